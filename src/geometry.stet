@@ -18,6 +18,12 @@ pub data Edge { from: Point, to: Point }
 pub data Square { corner: Point, width: Width }
   where corner.x + width - 1 <= highest_coordinate, corner.y + width - 1 <= highest_coordinate
 
+// Returns none if the square would hang over the end of the grid.
+pub fn Square.at(corner: Point, width: Width) -> Square? {
+  if max(corner.x, corner.y) + width - 1 > highest_coordinate { return none }
+  Square { corner, width }
+}
+
 // Returns the smallest square that holds the box from `low` to `high`. Its corner is `low`, unless
 // it would then hang over the end of the grid.
 pub fn Square.around(low: Point, high: Point) -> Square {
