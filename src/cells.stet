@@ -19,7 +19,7 @@ pub data Cell {
   crossing: List<Crossing>,
 }
 
-pub data Limits { max_edges: Size, min_size: Int } where min_size >= 1
+pub data Limits { max_edges: Int, min_size: Int } where max_edges >= 0, min_size >= 1
 
 // Returns the cell of the whole map. `restaurants` has the id of each zone's restaurant.
 pub fn Cell.of_map(zones: [Zone], restaurants: [RestaurantId]) -> Cell {

@@ -2,12 +2,17 @@
 import ./bodies { Leaf, MapBody }
 import ./cells { Cell, Limits }
 import ./records { Link, Writer }
-import ./zones { Zone }
+import ./zones { Zone, map_square }
 
 pub data Compiled { file: List<u8>, undivided_squares: Int }
 
 // Only the cells on the way to the current square are held at any time.
 type Builder { limits: Limits, writer: Writer = Writer.new(), undivided_squares: Int = 0 }
+
+// Where many zones share a border, no amount of dividing separates their edges, so all of that
+// border is cut into squares of the minimum size. Tying that size to the map keeps their number
+// down, whatever the grid's unit is.
+pub fn default_min_size(zones: [Zone]) -> Int { max(map_square(zones).width / 4096, 1) }
 
 pub fn compile(zones: [Zone], limits: Limits) -> Compiled {
   var builder = Builder { limits }
