@@ -1,5 +1,9 @@
 // Delivery zones, as their outlines describe them.
-import ./geometry { Edge, Point, Square }
+part proofs/zones
+
+import ./geometry {
+  Edge, Point, Square, is_within, lies_between_rays, lies_on, passes_east_of, separates,
+}
 
 // A name is printed on a line of its own, so it can't hold anything that would break that line.
 pub type Name = Text where is_name(it)
@@ -15,6 +19,8 @@ fn is_name(text: Str) -> Bool {
 }
 
 pub fn Ring.edges(self) -> List<Edge> {
+  claim result == edges_of(self)
+
   List.filled_by(@vertices.size, i => Edge {
     from: @vertices[i],
     to: @vertices[if i + 1 < @vertices.size { i + 1 } else { 0 }],
@@ -23,14 +29,53 @@ pub fn Ring.edges(self) -> List<Edge> {
 
 // Returns the smallest square that holds every outline.
 pub fn map_square(zones: [Zone]) -> Square {
+  // No address that's served is off the map.
+  claim every zone in zones {
+    every point: Point {
+      if serves(zone, point) { is_within(point, result) }
+    }
+  }
+
   start = if zones.first() is some(zone) { zone.outline.vertices[0] } else { Point { x: 0, y: 0 } }
   var low = start, high = start
-  for zone in zones {
-    for vertex in zone.outline.vertices {
+  for i, zone in zones {
+    invariant every done in zones[..i] { fit_in_box(done.outline.vertices, low, high) }
+
+    for j, vertex in zone.outline.vertices {
+      invariant every done in zones[..i] { fit_in_box(done.outline.vertices, low, high) }
+      invariant fit_in_box(zone.outline.vertices[..j], low, high)
+
       low = Point { x: min(low.x, vertex.x), y: min(low.y, vertex.y) }
       high = Point { x: max(high.x, vertex.x), y: max(high.y, vertex.y) }
     }
   }
 
+  prove every zone in zones {
+    every point: Point {
+      if serves(zone, point) { low.x <= point.x <= high.x and low.y <= point.y <= high.y }
+    }
+  } by {
+    ring_stays_in_box(zone.outline, low, high, point)
+  }
+
   Square.around(low, high)
+}
+
+// What it means for a zone to serve an address. Lookups are proved against this.
+pub spec fn serves(zone: Zone, point: Point) -> Bool {
+  (is_on(point, zone.outline) or is_enclosed(point, zone.outline))
+    and every hole in zone.holes { is_on(point, hole) or not is_enclosed(point, hole) }
+}
+
+pub spec fn is_on(point: Point, ring: Ring) -> Bool {
+  any edge in edges_of(ring) { lies_on(point, edge) }
+}
+
+pub spec fn is_enclosed(point: Point, ring: Ring) -> Bool {
+  edges_of(ring).count(edge => passes_east_of(edge, point)) % 2 == 1
+}
+
+pub spec fn edges_of(ring: Ring) -> [Edge] {
+  size = ring.vertices.size
+  range_list(0, size).map(i => Edge { from: ring.vertices[i], to: ring.vertices[(i + 1) % size] })
 }
