@@ -1,13 +1,16 @@
 // Divides a map of zones into a tree of squares, and lays that tree out as a cell file.
 import ./bodies { Leaf, MapBody }
-import ./cells { Cell, Limits }
+import ./cells { Cell, Limits, is_crowded_and_large, is_well_formed, matches_outlines }
 import ./records { Link, Writer }
 import ./zones { Zone, map_square }
 
 pub data Compiled { file: List<u8>, undivided_squares: Int }
 
+// What a tree is built from. `restaurants` has the id of each zone's restaurant.
+data Plan { zones: [Zone], restaurants: [Link], limits: Limits }
+
 // Only the cells on the way to the current square are held at any time.
-type Builder { limits: Limits, writer: Writer = Writer.new(), undivided_squares: Int = 0 }
+type Builder { writer: Writer = Writer.new(), undivided_squares: Int = 0 }
 
 // Where many zones share a border, no amount of dividing separates their edges, so all of that
 // border is cut into squares of the minimum size. Tying that size to the map keeps their number
@@ -15,30 +18,41 @@ type Builder { limits: Limits, writer: Writer = Writer.new(), undivided_squares:
 pub fn default_min_size(zones: [Zone]) -> Int { max(map_square(zones).width / 4096, 1) }
 
 pub fn compile(zones: [Zone], limits: Limits) -> Compiled {
-  var builder = Builder { limits }
+  var builder = Builder {}
 
   // A restaurant's id is the link to its name, so all of its zones have the same one.
   var restaurants = List<Link>()
   for zone in zones { restaurants.push(builder.writer.add(zone.restaurant)) }
 
   map = Cell.of_map(zones, restaurants)
-  root = builder.add_square(map)
+  root = builder.add_square(Plan { zones, restaurants, limits }, map)
   start = builder.writer.add(bodies.encode_map(MapBody { square: map.square, root }))
   Builder { writer, undivided_squares, .. } = take builder
   Compiled { file: writer.finish(start), undivided_squares }
 }
 
-fn Builder.add_square(edit self, cell: Cell) -> Link {
-  if cell.should_divide(@limits) { @add_divided(cell) } else { @add_undivided(cell) }
+fn Builder.add_square(edit self, plan: Plan, cell: Cell) -> Link {
+  proved require is_right(cell, plan)
+
+  if cell.should_divide(plan.limits) {
+    @add_divided(plan, cell)
+  } else {
+    @add_undivided(plan, cell)
+  }
 }
 
-fn Builder.add_divided(edit self, cell: Cell) -> Link {
+fn Builder.add_divided(edit self, plan: Plan, cell: Cell) -> Link {
+  proved require is_right(cell, plan) and is_crowded_and_large(cell, plan.limits)
+
   var quarters: [Link; 4] = [0; 4]
-  for quarter in 0..4 { quarters[quarter] = @add_square(cell.quarter(quarter)) }
+  for quarter in 0..4 { quarters[quarter] = @add_square(plan, cell.quarter(quarter)) }
   @writer.add(bodies.encode_square(:divided(quarters)))
 }
 
-fn Builder.add_undivided(edit self, cell: Cell) -> Link {
+fn Builder.add_undivided(edit self, plan: Plan, cell: Cell) -> Link {
+  // Whatever the limits are, each square that's written agrees with the outlines at every point.
+  proved require is_right(cell, plan) and not is_crowded_and_large(cell, plan.limits)
+
   @undivided_squares += 1
   leaf = Leaf {
     covering: @writer.add(bodies.encode_covering(cell.covering)),
@@ -47,4 +61,8 @@ fn Builder.add_undivided(edit self, cell: Cell) -> Link {
   }
 
   @writer.add(bodies.encode_square(:undivided(leaf)))
+}
+
+spec fn is_right(cell: Cell, plan: Plan) -> Bool {
+  is_well_formed(cell) and matches_outlines(cell, plan.zones, plan.restaurants)
 }
