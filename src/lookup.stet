@@ -23,6 +23,7 @@ pub fn look_up(path: Path, address: Point) -> Answer {
 // Follows the links down to the undivided square that holds the address.
 fn read_cell(edit reader: Reader, map: MapBody, address: Point) -> Cell {
   require map.square.has(address)
+  claim if succeeds { result.square.has(address) }
 
   var square = map.square, link = map.root
   loop {

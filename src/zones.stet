@@ -79,3 +79,29 @@ pub spec fn edges_of(ring: Ring) -> [Edge] {
   size = ring.vertices.size
   range_list(0, size).map(i => Edge { from: ring.vertices[i], to: ring.vertices[(i + 1) % size] })
 }
+
+// This checks `serves` itself, on a shape where the right answer needs no geometry. No courier is
+// sent into the park, and nobody else in the district is turned away, even on a fence.
+pub proof fn district_with_a_park(
+  zone: Zone,
+  district: (Point, Point),
+  park: (Point, Point),
+  point: Point,
+) {
+  require is_box(zone.outline, district.0, district.1)
+  require zone.holes.size == 1 and is_box(zone.holes[0], park.0, park.1)
+
+  spec is_in_district =
+    district.0.x <= point.x <= district.1.x and district.0.y <= point.y <= district.1.y
+  spec is_in_park = park.0.x < point.x < park.1.x and park.0.y < point.y < park.1.y
+  claim serves(zone, point) == (is_in_district and not is_in_park)
+
+  box_sides(zone.outline, district.0, district.1, point)
+  box_sides(zone.holes[0], park.0, park.1, point)
+}
+
+spec fn is_box(ring: Ring, low: Point, high: Point) -> Bool {
+  low.x < high.x
+    and low.y < high.y
+    and ring.vertices == [low, Point { x: high.x, y: low.y }, high, Point { x: low.x, y: high.y }]
+}

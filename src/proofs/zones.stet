@@ -63,3 +63,22 @@ proof fn chain_to_the_east(edges: [Edge], point: Point) {
   geometry.beside_edge(edges[edges.size - 1], point)
   if edges.size > 1 { chain_to_the_east(edges[..edges.size - 1], point) }
 }
+
+proof fn box_sides(ring: Ring, low: Point, high: Point, point: Point) {
+  require is_box(ring, low, high)
+  claim (is_on(point, ring) or is_enclosed(point, ring))
+    == (low.x <= point.x <= high.x and low.y <= point.y <= high.y)
+  claim (is_enclosed(point, ring) and not is_on(point, ring))
+    == (low.x < point.x < high.x and low.y < point.y < high.y)
+
+  [south, east, north, west] = edges_of(ring) else return
+  prove edges_of(ring) == [south, east, north, west]
+  geometry.beside_edge(east, point)
+  geometry.beside_edge(west, point)
+  prove is_enclosed(point, ring) == (passes_east_of(east, point) != passes_east_of(west, point))
+  prove is_on(point, ring)
+    == (lies_on(point, south)
+      or lies_on(point, east)
+      or lies_on(point, north)
+      or lies_on(point, west))
+}
