@@ -36,7 +36,6 @@ pub fn Cell.of_map(zones: [Zone], restaurants: [RestaurantId]) -> Cell {
   square = map_square(zones)
   var cell = Cell { square, covering: [], crossing: [] }
   for i, zone in zones {
-    invariant cell.square == square and is_well_formed(cell)
     invariant every point: Point, id: RestaurantId {
       if is_within(point, square) {
         lists(cell, id, point) == any j in 0..i { restaurants[j] == id and serves(zones[j], point) }
@@ -62,7 +61,6 @@ pub fn Cell.quarter(self, quarter: Quarter) -> Cell {
   square = @square.quarter(quarter)
   var cell = Cell { square, covering: @covering, crossing: [] }
   for i, zone in @crossing {
-    invariant cell.square == square and is_well_formed(cell)
     invariant every point: Point, id: RestaurantId {
       if is_within(point, square) {
         lists(cell, id, point)

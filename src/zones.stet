@@ -39,11 +39,8 @@ pub fn map_square(zones: [Zone]) -> Square {
   start = if zones.first() is some(zone) { zone.outline.vertices[0] } else { Point { x: 0, y: 0 } }
   var low = start, high = start
   for i, zone in zones {
-    invariant every done in zones[..i] { fit_in_box(done.outline.vertices, low, high) }
-
-    for j, vertex in zone.outline.vertices {
+    for vertex in zone.outline.vertices {
       invariant every done in zones[..i] { fit_in_box(done.outline.vertices, low, high) }
-      invariant fit_in_box(zone.outline.vertices[..j], low, high)
 
       low = Point { x: min(low.x, vertex.x), y: min(low.y, vertex.y) }
       high = Point { x: max(high.x, vertex.x), y: max(high.y, vertex.y) }

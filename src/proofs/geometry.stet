@@ -24,43 +24,18 @@ pub proof fn missing_edge_is_irrelevant(edge: Edge, square: Square, start: Point
   }
 }
 
-pub proof fn meets_outer_square(edge: Edge, inner: Square, outer: Square) {
-  require is_part_of(inner, outer), meets(edge, inner)
-  claim meets(edge, outer)
-
-  (west, south) = (outer.corner.x, outer.corner.y)
-  (east, north) = (west + outer.width - 1, south + outer.width - 1)
-  (x, y, last) = (inner.corner.x, inner.corner.y, inner.width - 1)
-  between_corners(edge, west, south, east, north, x, y)
-  between_corners(edge, west, south, east, north, x + last, y)
-  between_corners(edge, west, south, east, north, x, y + last)
-  between_corners(edge, west, south, east, north, x + last, y + last)
-}
-
 // If an edge is wholly to one side of a point, only their heights matter.
 pub proof fn beside_edge(edge: Edge, point: Point) {
   claim if max(edge.from.x, edge.to.x) <= point.x { not passes_east_of(edge, point) }
   claim if min(edge.from.x, edge.to.x) > point.x {
     passes_east_of(edge, point) == ((edge.from.y > point.y) != (edge.to.y > point.y))
   }
-
-  (from_x, from_y) = (edge.from.x - point.x, edge.from.y - point.y)
-  (to_x, to_y) = (edge.to.x - point.x, edge.to.y - point.y)
-  prove turn(edge, point.x, point.y) == from_x * to_y - to_x * from_y
-  sign_of_product(from_x, to_y)
-  sign_of_product(to_x, from_y)
 }
 
 proof fn level_with_ends(edge: Edge, x: Int) {
   claim turn(edge, x, edge.from.y).sign()
     == (edge.to.y - edge.from.y).sign() * (edge.from.x - x).sign()
   claim turn(edge, x, edge.to.y).sign() == (edge.to.y - edge.from.y).sign() * (edge.to.x - x).sign()
-
-  prove turn(edge, x, edge.from.y) == (edge.to.y - edge.from.y) * (edge.from.x - x)
-  prove turn(edge, x, edge.to.y) == (edge.to.y - edge.from.y) * (edge.to.x - x)
-
-  sign_of_product(edge.to.y - edge.from.y, edge.from.x - x)
-  sign_of_product(edge.to.y - edge.from.y, edge.to.x - x)
 }
 
 proof fn between_corners(edge: Edge, west: Int, south: Int, east: Int, north: Int, x: Int, y: Int) {
@@ -70,11 +45,6 @@ proof fn between_corners(edge: Edge, west: Int, south: Int, east: Int, north: In
   spec high_side = (turn(edge, west, north), turn(edge, east, north))
   claim turn(edge, x, y) >= min(min(low_side.0, low_side.1), min(high_side.0, high_side.1))
   claim turn(edge, x, y) <= max(max(low_side.0, low_side.1), max(high_side.0, high_side.1))
-
-  sign_of_product(edge.to.x - edge.from.x, y - south)
-  sign_of_product(edge.to.x - edge.from.x, north - y)
-  sign_of_product(edge.to.y - edge.from.y, x - west)
-  sign_of_product(edge.to.y - edge.from.y, east - x)
 }
 
 proof fn corners_are_extreme(edge: Edge, west: Int, south: Int, east: Int, north: Int) {
@@ -94,12 +64,4 @@ proof fn corners_are_extreme(edge: Edge, west: Int, south: Int, east: Int, north
       turn(edge, x, north) <= turn(edge, x, south)
     }
   }
-
-  sign_of_product(edge.to.x - edge.from.x, north - south)
-  sign_of_product(edge.to.y - edge.from.y, east - west)
-}
-
-proof fn sign_of_product(a: Int, b: Int) {
-  claim (a * b > 0) == ((a > 0 and b > 0) or (a < 0 and b < 0))
-  claim (a * b == 0) == (a == 0 or b == 0)
 }

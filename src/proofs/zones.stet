@@ -17,14 +17,11 @@ proof fn ring_stays_in_box(ring: Ring, low: Point, high: Point, point: Point) {
   }
 
   edges = edges_of(ring)
-  ring_is_closed(ring)
   prove every edge in edges { fit_in_box([edge.from, edge.to], low, high) }
   if point.x < low.x {
     chain_to_the_east(edges, point)
   } else if point.x > high.x or point.y < low.y or point.y > high.y {
-    prove every edge in edges { not passes_east_of(edge, point) } by {
-      geometry.beside_edge(edge, point)
-    }
+    prove every edge in edges { not passes_east_of(edge, point) }
   }
 }
 
@@ -72,7 +69,6 @@ proof fn box_sides(ring: Ring, low: Point, high: Point, point: Point) {
     == (low.x < point.x < high.x and low.y < point.y < high.y)
 
   [south, east, north, west] = edges_of(ring) else return
-  prove edges_of(ring) == [south, east, north, west]
   geometry.beside_edge(east, point)
   geometry.beside_edge(west, point)
   prove is_enclosed(point, ring) == (passes_east_of(east, point) != passes_east_of(west, point))
