@@ -20,3 +20,19 @@
 5. A list that several squares have in common is stored once.
 6. A damaged file is refused, and never gives a wrong answer.
 7. A compile that fails or is cut short leaves the previous file as it was.
+
+## Other rules
+- A lookup prints restaurants in the order of their names' bytes. Its last line is always the number
+  of bytes read, even if nobody delivers there or the address is off the map.
+- Two `restaurant` lines with exactly the same name are one restaurant.
+- A name can't hold control characters, or marks that change the direction of text.
+- A restaurant needs an outline, and an outline or a hole needs three points. A last point that
+  repeats the first is dropped. A file with no restaurants is fine.
+- A ring with no area is accepted. Such an outline serves just the points on its edges.
+- A `#` only begins a comment at the start of a line. The first mistake stops the compile.
+- A square's size is the number of grid points along its side, which is a power of two. So with a
+  minimum size of 10, a square of 16 can still be divided, into squares of 8.
+- An edge counts toward a square once for each ring that has it. It doesn't count if the square is
+  wholly outside its zone's outline, or wholly inside one of that zone's holes.
+- A compile's summary counts the undivided squares.
+- A compile refuses to write over its own input.
