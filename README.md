@@ -42,15 +42,15 @@ With the defaults, a crowded city of 10,000 zones and 680,000 edges compiles in 
 ## What's proved
 These hold for any zones and any limits. "The outlines" means the even-odd rule with boundaries
 included, as `serves` in src/zones.stet states it.
-- Each undivided square that the compiler hands over to be written gives exactly the outlines'
+- Each undivided square that a compile hands over to be written gives exactly the outlines'
   answer at every point in it. So the limits can't change what a square answers.
-- No address that's served is outside the map's square, and a lookup ends in a square that holds
-  its address.
+- No address that's served is outside the map's square, and a lookup on the map ends in a square
+  that holds its address.
 - A square is divided exactly when it has too many edges and is above the minimum size. Every edge
   that it keeps, and so counts, touches it.
 - For a rectangular zone with a rectangular hole, the outlines' answer is the obvious one.
 
-The compiler also checks that a lookup changes no file.
+The build also checks that a lookup changes no file.
 
 ## What's only tested
 - Reading the zones' text, matching restaurants to their names, and printing them.
