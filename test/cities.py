@@ -1,0 +1,116 @@
+#!/usr/bin/env python3
+"""Compiles the two cities that the program is tuned for, and checks and times lookups in them.
+
+Each has 10,000 restaurants. In one they have ragged outlines with parks as holes, and in the other
+they deliver to whole postal districts. To time more lookups than the default, pass their number.
+"""
+import heapq
+import math
+import os
+import random
+import subprocess
+import sys
+import time
+
+PROGRAM = os.environ["PROGRAM"]
+LOOKUPS = int(sys.argv[1]) if sys.argv[1:] else 100
+WIDTH, WEST, SOUTH = 400_000, 13_200_000, 52_300_000
+rng = random.Random(1)
+
+
+class Ring:
+    def __init__(self, points):
+        self.points = [(WEST + round(x), SOUTH + round(y)) for x, y in points]
+        self.text = " ".join(f"{x},{y}" for x, y in self.points)
+        xs, ys = zip(*self.points)
+        self.box = min(xs), min(ys), max(xs), max(ys)
+
+    def place(self, x, y):
+        """Returns 1 inside the ring, 0 on it and -1 outside, by its winding number."""
+        if not (self.box[0] <= x <= self.box[2] and self.box[1] <= y <= self.box[3]):
+            return -1
+        winding = 0
+        for (ax, ay), (bx, by) in zip(self.points, self.points[1:] + self.points[:1]):
+            area = (ax - x) * (by - y) - (ay - y) * (bx - x)
+            if area == 0 and (ax - x) * (bx - x) + (ay - y) * (by - y) <= 0:
+                return 0
+            winding += (ax <= x < bx and area < 0) - (bx <= x < ax and area > 0)
+        return 1 if winding else -1
+
+
+def anywhere():
+    return rng.uniform(0, WIDTH), rng.uniform(0, WIDTH)
+
+
+def restaurants():
+    """Yields each one's name and position. Half of them are crowded around eight centres."""
+    centres = [[rng.uniform(0.15, 0.85) * WIDTH for _ in "xy"] for _ in range(8)]
+    for number in range(10_000):
+        crowded = [rng.gauss(coordinate, 15_000) for coordinate in rng.choice(centres)]
+        yield f"Restaurant {number}", crowded if number % 2 else anywhere()
+
+
+def blob(centre, radius, point_count):
+    angles = [i * math.tau / point_count for i in range(point_count)]
+    reaches = [radius * rng.uniform(0.88, 1.12) for _ in angles]
+    return Ring((centre[0] + reach * math.cos(angle), centre[1] + reach * math.sin(angle))
+                for angle, reach in zip(angles, reaches))
+
+
+def ragged_city():
+    centres = [anywhere() for _ in range(80)]
+    parks = [(centre, blob(centre, rng.uniform(800, 2500), 24)) for centre in centres]
+    for name, position in restaurants():
+        radius = rng.uniform(15_000, 40_000)
+        holes = [park for centre, park in parks if math.dist(centre, position) < 0.8 * radius]
+        yield name, [(blob(position, radius, rng.randint(60, 200)), holes)]
+
+
+def postal_city():
+    """The districts are a crooked grid, in which neighbours have the same points along a border."""
+    step = WIDTH / 200
+    points = {(x, y): (x * step + rng.uniform(-500, 500), y * step + rng.uniform(-500, 500))
+              for x in range(201) for y in range(201)}
+    border = ([(i, 0) for i in range(10)] + [(10, i) for i in range(10)]
+              + [(10 - i, 10) for i in range(10)] + [(0, 10 - i) for i in range(10)])
+    districts = [(points[x + 5, y + 5], Ring(points[x + dx, y + dy] for dx, dy in border))
+                 for x in range(0, 200, 10) for y in range(0, 200, 10)]
+    for name, position in restaurants():
+        nearest = heapq.nsmallest(rng.randint(4, 9), districts,
+                                  key=lambda district: math.dist(district[0], position))
+        yield name, [(outline, []) for _, outline in nearest]
+
+
+def run(*arguments):
+    return subprocess.check_output([PROGRAM, *map(str, arguments)], text=True).splitlines()
+
+
+def check(title, city):
+    with open("zones", "w") as text:
+        for name, zones in city:
+            print("restaurant", name, file=text)
+            for outline, holes in zones:
+                print("outline", outline.text, file=text)
+                for hole in holes:
+                    print("hole", hole.text, file=text)
+
+    addresses = [(WEST + rng.randrange(WIDTH), SOUTH + rng.randrange(WIDTH)) for _ in range(LOOKUPS)]
+    started = time.monotonic()
+    summary = run("compile", "zones", "-o", "cells")
+    compiled = time.monotonic()
+    for x, y in addresses:
+        run("lookup", "cells", x, y)
+    print(f"{title}: {', '.join(summary)} in {compiled - started:.2f} s, "
+          f"and {LOOKUPS} lookups in {time.monotonic() - compiled:.2f} s")
+
+    on_borders = [rng.choice(ring.points) for _, [(outline, holes), *_] in rng.sample(city, 10)
+                  for ring in [outline] + holes[:1]]
+    for x, y in addresses[:10] + on_borders:
+        expected = sorted(name for name, zones in city if any(
+            outline.place(x, y) >= 0 and all(hole.place(x, y) <= 0 for hole in holes)
+            for outline, holes in zones))
+        assert run("lookup", "cells", x, y)[:-1] == expected, (title, x, y)
+
+
+check("ragged", list(ragged_city()))
+check("postal", list(postal_city()))
