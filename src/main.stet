@@ -52,24 +52,39 @@ fn run_compile(source: cli.File, options: CompileOptions) {
   Console.print("{compiled.file.size} bytes written")
 }
 
-fn run_lookup(file: cli.File, address: Point) {
+fn run_lookup(file: system.Setting, address: Point) {
   claim never uses files except [files.read]
 
-  answer = lookup.look_up(file.path(), address) catch Unreadable(reason) {
-    fail Failure { exit_code: bad_content, message: "{file.text()}: {reason.message}" }
+  answer = lookup.look_up("{file}", address) catch Unreadable(reason) {
+    fail Failure { exit_code: bad_content, message: "{file}: {reason.message}" }
   }
 
   for restaurant in answer.restaurants { Console.print(restaurant) }
   Console.print("{answer.bytes_read} bytes read")
 }
 
-fn main() -> u8 {
-  command = cli.read<Command>("zonecells") catch e { return cli.report(e) }
-  match command {
+// Returns the address if these arguments are plainly a lookup's, and none to leave them to std/cli.
+// A lookup is so short that setting that library up would be a tenth of its time.
+fn plain_lookup(command: Str, file: Str, x: Str, y: Str) -> Point? {
+  if command != "lookup" or file.is_empty() or file.starts_with("-") { return none }
+  Point { x: try Coordinate.of(try x.to_int()), y: try Coordinate.of(try y.to_int()) }
+}
+
+fn run() {
+  if Env.args() is [command, file, x, y] and plain_lookup(command, file, x, y) is some(address) {
+    return run_lookup(file, address)
+  }
+
+  match cli.read<Command>("zonecells") {
     :compile(source, options) => run_compile(source, options)
-    :lookup(file, x, y) => run_lookup(file, Point { x, y })
-  } catch e {
+    :lookup(file, x, y) => run_lookup(file.setting(), Point { x, y })
+  }
+}
+
+fn main() -> u8 {
+  run() catch e {
     return match e {
+      cli.Error(error) => cli.report(error)
       Failure(failure) => report(failure.exit_code, failure.message)
       io.Error(error) => report(bad_usage_or_file, error.unquoted())
     }

@@ -41,6 +41,27 @@ test "a compile prints a summary, and a lookup the restaurants and the bytes rea
   })
 }
 
+// A leading `--` sends the same operands through std/cli.
+test "a plain lookup's shortcut reads the arguments as std/cli does" with scenarios {
+  operands = each(
+    "cells 30 30",
+    "cells +30 030",
+    "cells -10 60",
+    "cells -0 50",
+    "cells 3e1 30",
+    "cells 30 x",
+    "cells 30 -2305843009213693953",
+    "gone 30 30",
+    "- 30 30",
+    "help 30 30",
+    "=x 30 30",
+  )
+  with_town(() => {
+    expect run_command("lookup {operands}") == run_command("lookup -- {operands}")
+    expect run_command("lookup --help 30 30").stdout.contains("usage")
+  })
+}
+
 test "the minimum size changes no answer" with scenarios {
   min_size = each(1, 10, 64, Int.max_value())
   with_town(() => {

@@ -47,6 +47,11 @@ test "a mistake is reported with its line" {
   expect mistake_in("restaurant A\noutline 0,0 1,0 0,1\nrestaurant B\n") == (3, :no_zone)
 }
 
+test "a name is any text that's safe to print" (text: Text, ascii: u8) {
+  name = "{Char(ascii % 128)}{text}"
+  expect zones.is_name(name) == not name.char_list().any(char => char.is_unsafe_to_print())
+}
+
 test "a hole can't attach to the previous restaurant's outline" {
   expect mistake_in("restaurant A\noutline 0,0 9,0 0,9\nrestaurant B\nhole 0,0 1,0 0,1")
     == (4, :no_outline)

@@ -14,8 +14,14 @@ pub data Ring { vertices: List<Point> } where vertices.size >= 3
 // A restaurant can have any number of zones. A zone's holes don't affect the others.
 pub data Zone { restaurant: Name, outline: Ring, holes: List<Ring> }
 
-fn is_name(text: Str) -> Bool {
-  not text.is_empty() and not text.char_list().any(char => char.is_unsafe_to_print())
+const printable_ascii = ascii_set_where(byte => byte is ' '..='~')
+
+pub fn is_name(text: Str) -> Bool {
+  for char in text[text.skip(0, printable_ascii)..].chars {
+    if char.is_unsafe_to_print() { return false }
+  }
+
+  not text.is_empty()
 }
 
 pub fn Ring.edges(self) -> List<Edge> {
