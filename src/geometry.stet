@@ -19,6 +19,18 @@ pub data Edge { from: Point, to: Point }
 pub data Square { corner: Point, width: Width }
   where corner.x + width - 1 <= highest_coordinate, corner.y + width - 1 <= highest_coordinate
 
+// The smallest box that holds some points.
+pub data Bounds { low: Point, high: Point }
+
+pub fn Bounds.of(point: Point) -> Bounds { Bounds { low: point, high: point } }
+
+pub fn Bounds.join(self, other: Bounds) -> Bounds {
+  Bounds {
+    low: Point { x: min(@low.x, other.low.x), y: min(@low.y, other.low.y) },
+    high: Point { x: max(@high.x, other.high.x), y: max(@high.y, other.high.y) },
+  }
+}
+
 // Returns none if the square would hang over the end of the grid.
 pub fn Square.at(corner: Point, width: Width) -> Square? {
   if max(corner.x, corner.y) + width - 1 > highest_coordinate { return none }

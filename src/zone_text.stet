@@ -20,7 +20,7 @@ pub table Problem | message: LogLine {
 
 pub data Mistake { line_number: Int, problem: Problem }
 
-type Line = blank | restaurant(Name) | outline(Ring) | hole(Ring)
+pub type Line = blank | restaurant(Name) | outline(Ring) | hole(Ring)
 
 // The restaurant that the next outline belongs to.
 data Heading { name: Name, line_number: Int, has_zone: Bool = false }
@@ -60,7 +60,7 @@ fn check_has_zone(heading: Heading?) {
   }
 }
 
-fn parse_line(bytes: [u8]) -> Line {
+pub fn parse_line(bytes: [u8]) -> Line {
   line = bytes.trim().utf8() else fail Problem.not_utf8
   if line.is_empty() or line.starts_with("#") { return :blank }
 

@@ -1,0 +1,216 @@
+// Reads the zones' text into an atlas, a piece at a time.
+//
+// Rings that are written in the usual way are read here, eight digits at once. Every other line
+// goes to zone_text, which decides what it means or what's wrong with it.
+import crc
+import io
+import ./atlas { Atlas }
+import ./geometry { Coordinate, Point }
+import ./vertices { Vertices }
+import ./zone_text { Mistake, Problem }
+
+// The restaurant that the next outline belongs to.
+data Heading { restaurant: Size, line_number: Int }
+
+type Parser {
+  atlas: Atlas = Atlas {},
+  restaurants: Map<Text, Size> = Map(),
+  shapes_by_checksum: Map<u32, Size> = Map(),
+  line_number: Int = 0,
+  unfinished_line: List<u8> = [],
+  heading: Heading? = none,
+
+  // The heading's latest zone, which may still get more holes. It has no rings before an outline.
+  zone_start: Size = 0,
+  ring_ends: List<Size> = [],
+  zone_checksum: u32 = 0,
+}
+
+// A piece this small stays in the processor's cache between being read and being parsed.
+const piece_size = 128 * 1024
+
+pub fn read(path: Path) -> Atlas {
+  if io.stat(path)?.kind == :file {
+    atlas = read_in_pieces(io.open(path)) catch io.Error { reason: :changed, .. } { none }
+    if atlas is not none { return take atlas else panic("it was just tested") }
+  }
+
+  // This also reads pipes, and tries again for a file that's being rewritten.
+  parse(io.read(path))
+}
+
+fn read_in_pieces(file: io.File) -> Atlas? {
+  file.fail_if_changed(() => {
+    var parser = Parser {}, piece = List.filled(piece_size, u8(0)), at = 0
+    loop {
+      size = file.read_at(at, edit piece)
+      if size == 0 { return parser.finish() }
+
+      parser.add(piece[..size])
+      at += size
+    }
+  })
+}
+
+pub fn parse(text: [u8]) -> Atlas {
+  var parser = Parser {}
+  parser.add(text)
+  parser.finish()
+}
+
+fn Parser.add(edit self, piece: [u8]) {
+  var rest = piece
+  while rest.find('\n') is some(end) {
+    if @unfinished_line.is_empty() {
+      @add_line(rest[..end])
+    } else {
+      @unfinished_line.extend(rest[..end])
+      @add_line(@unfinished_line.take())
+    }
+
+    rest = rest[end + 1..]
+  }
+
+  @unfinished_line.extend(rest)
+}
+
+fn Parser.finish(take self) -> Atlas {
+  @add_line(@unfinished_line.take())
+  @end_restaurant()
+  take @atlas
+}
+
+fn Parser.add_line(edit self, bytes: [u8]) {
+  @line_number += 1
+  line = if @line_number == 1 { bytes.strip_prefix("\u{feff}") else bytes } else { bytes }
+  if line.strip_prefix("outline ") is some(points) and @heading is not none {
+    // If the line turns out to be wrong, nothing more is read.
+    @end_zone()
+    if add_usual_ring(edit @atlas.vertices, points.trim()) { return @end_ring(line) }
+  } else if line.strip_prefix("hole ") is some(points) and not @ring_ends.is_empty() {
+    if add_usual_ring(edit @atlas.vertices, points.trim()) { return @end_ring(line) }
+  }
+
+  match zone_text.parse_line(line) catch problem { fail @mistake(problem) } {
+    :blank => {}
+    :restaurant(name) => {
+      @end_restaurant()
+      restaurant = @restaurants.get_or_insert(name, @atlas.names.size)
+      if restaurant == @atlas.names.size { @atlas.names.push(name) }
+      @heading = Heading { restaurant, line_number: @line_number }
+    }
+    :outline(outline) => {
+      if @heading is none { fail @mistake(:no_restaurant) }
+      @end_zone()
+      @add_ring(outline.vertices, line)
+    }
+    :hole(hole) => {
+      if @ring_ends.is_empty() { fail @mistake(:no_outline) }
+      @add_ring(hole.vertices, line)
+    }
+  }
+}
+
+fn Parser.mistake(self, problem: Problem) -> Mistake {
+  Mistake { line_number: @line_number, problem }
+}
+
+fn Parser.add_ring(edit self, points: [Point], line: [u8]) {
+  for point in points { @atlas.vertices.push(point) }
+  @atlas.vertices.push(points[0])
+  @end_ring(line)
+}
+
+fn Parser.end_ring(edit self, line: [u8]) {
+  @ring_ends.push(@atlas.vertices.count())
+  @zone_checksum = crc.crc32c(@zone_checksum, line)
+}
+
+fn Parser.end_zone(edit self) {
+  if @ring_ends.is_empty() { return }
+
+  heading = @heading else panic("an outline needs a restaurant")
+  guess = @shapes_by_checksum.get(@zone_checksum)
+  shape = @atlas.add_zone(heading.restaurant, @zone_start, @ring_ends, guess)
+  if guess is none { @shapes_by_checksum[@zone_checksum] = shape }
+
+  @zone_start = @atlas.vertices.count()
+  @ring_ends.clear()
+  @zone_checksum = 0
+}
+
+fn Parser.end_restaurant(edit self) {
+  if @heading is some(heading) and @ring_ends.is_empty() {
+    fail Mistake { line_number: heading.line_number, problem: :no_zone }
+  }
+
+  @end_zone()
+}
+
+// Adds a closed ring, if the text has enough points with single spaces between them, and no plus
+// signs. Otherwise it adds nothing, and returns false.
+fn add_usual_ring(edit vertices: Vertices, text: [u8]) -> Bool {
+  start = vertices.count()
+  if add_usual_points(edit vertices, text) {
+    first = vertices.at(start)
+    if vertices.at(vertices.count() - 1) != first { vertices.push(first) }
+    if vertices.count() - start > 3 { return true }
+  }
+
+  vertices.truncate(start)
+  false
+}
+
+fn add_usual_points(edit vertices: Vertices, text: [u8]) -> Bool {
+  var at: Size = 0
+  loop {
+    x = read_coordinate(text, edit at) else return false
+    if at >= text.size or text[at] != ',' { return false }
+
+    at += 1
+    y = read_coordinate(text, edit at) else return false
+    vertices.push(Point { x, y })
+    if at >= text.size { return true }
+    if text[at] != ' ' { return false }
+
+    at += 1
+  }
+}
+
+const each_byte: u64 = 0x0101_0101_0101_0101
+
+// Returns none if there's no number at this place, or it has more than 18 digits.
+inline fn read_coordinate(text: [u8], edit at: Size) -> Coordinate? {
+  is_negative = at < text.size and text[at] == '-'
+  if is_negative { at += 1 }
+
+  // A byte is now a digit's value, or else over 9. A carry only spoils the bytes after such a one.
+  digits = text[at..].load_le64_padded() ^ (each_byte * '0')
+  others = (digits | (digits +% each_byte * (0x80 - 10))) & (each_byte * 0x80)
+  var number = 0
+  if others == 0 {
+    number = eight_digits(digits)
+    at += 8
+    while at < text.size and text[at].is_digit() {
+      if number >= 100_000_000_000_000_000 { return none }
+      number = number * 10 + (text[at] - '0')
+      at += 1
+    }
+  } else {
+    count = others.trailing_zeros() / 8
+    if count == 0 { return none }
+
+    number = eight_digits(digits <<% (64 - 8 * count))
+    at += count
+  }
+
+  Coordinate.of(if is_negative { -number } else { number })
+}
+
+// Joins digits into pairs, those into fours and those into one number. The first is the lowest
+// byte. Each product has the sums that are needed in its lower half, and the rest of it is dropped.
+inline fn eight_digits(digits: u64) -> Int {
+  pairs = ((digits *% (10 * 0x100 + 1)) >> 8) & 0x00ff_00ff_00ff_00ff
+  fours = ((pairs *% (100 * 0x1_0000 + 1)) >> 16) & 0x0000_ffff_0000_ffff
+  Int((fours *% (10_000 * 0x1_0000_0000 + 1)) >> 32)
+}

@@ -1,0 +1,66 @@
+// A list of points that takes 8 bytes for each, as long as they're all near the first.
+import ./geometry { Bounds, Point }
+
+pub const near_reach = 1 << 30
+
+pub type Distance = i32 where -near_reach <= it < near_reach
+pub data Offset { x: Distance, y: Distance }
+
+// The points from `start` up to `end`.
+pub data Span { start: Size, end: Size }
+
+// `near` has the first points, less `origin`. `far` has the rest, from the first that didn't fit.
+pub type Vertices {
+  pub readonly origin: Point = Point { x: 0, y: 0 },
+  pub readonly near: List<Offset> = [],
+  far: List<Point> = [],
+}
+
+pub fn Vertices.new() -> Vertices { Vertices {} }
+
+pub fn Vertices.count(self) -> Size { @near.size + @far.size }
+
+pub inline fn Vertices.at(self, index: Size) -> Point {
+  if index >= @near.size { return @far[index - @near.size] }
+  Point { x: @origin.x + @near[index].x, y: @origin.y + @near[index].y }
+}
+
+pub inline fn Vertices.push(edit self, point: Point) {
+  if @near.is_empty() { @origin = point }
+  if @far.is_empty() and @offset_of(point) is some(offset) {
+    @near.push(offset)
+  } else {
+    @far.push(point)
+  }
+}
+
+pub inline fn Vertices.offset_of(self, point: Point) -> Offset? {
+  (x, y) = (point.x - @origin.x, point.y - @origin.y)
+  if not (-near_reach <= x < near_reach and -near_reach <= y < near_reach) { return none }
+  Offset { x: i32(x), y: i32(y) }
+}
+
+pub fn Vertices.truncate(edit self, count: Size) {
+  @far.truncate(max(count - @near.size, 0))
+  @near.truncate(count)
+}
+
+// Whether the points from `other` on begin with those of the span.
+pub fn Vertices.repeats(self, span: Span, other: Size) -> Bool {
+  size = span.end - span.start
+  if @far.is_empty() {
+    return @near[span.start..span.end] == @near[other..other + size]
+  }
+
+  for i in 0..size {
+    if @at(span.start + i) != @at(other + i) { return false }
+  }
+
+  true
+}
+
+pub fn Vertices.bounds(self, span: Span) -> Bounds {
+  var bounds = Bounds.of(@at(span.start))
+  for i in span.start..span.end { bounds = bounds.join(Bounds.of(@at(i))) }
+  bounds
+}
