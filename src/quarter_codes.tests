@@ -1,0 +1,58 @@
+import sim
+import ./geometry { Point }
+
+// Checks a batch of edges around a square whose centre is at 0,0. Returns how many were in reach.
+fn check_batch(half: SmallHalf, coordinate: fn() -> Distance) -> Int {
+  square = Square { corner: Point { x: -half, y: -half }, width: 2 * half }
+  var batch = Batch {}, edges = List<Edge>(), codes = [u8(0); batch_size]
+  for _ in 0..batch_size {
+    from = Offset { x: coordinate(), y: coordinate() }
+    to = Offset { x: coordinate(), y: coordinate() }
+    edge = Edge { from: Point { x: from.x, y: from.y }, to: Point { x: to.x, y: to.y } }
+    if not edge.touches(square) { continue }
+
+    batch.put(edges.size, from, to)
+    edges.push(edge)
+  }
+
+  batch.find_codes(edges.size, Offset { x: 0, y: 0 }, half, edit codes)
+  for i, edge in edges {
+    is_close = [edge.from.x, edge.from.y, edge.to.x, edge.to.y].all(it => it.abs() <= reach)
+    expect codes[i] == if is_close { exact_code(edge, square) } else { out_of_reach }
+  }
+
+  codes[..edges.size].count(code => code != out_of_reach)
+}
+
+test "a code, worked by hand" {
+  square = Square { corner: Point { x: 0, y: 0 }, width: 8 }
+  upright = Edge { from: Point { x: 2, y: -1 }, to: Point { x: 2, y: 3 } }
+  expect exact_code(upright, square) == 0b0010_0001
+}
+
+test "on a small grid, the vector code gives every edge its exact code" {
+  set_time_limit(120s)
+  half = i32(each(1, 2))
+  square = Square { corner: Point { x: -half, y: -half }, width: 2 * half }
+  for n in 0..7 * 7 * 7 * 7 {
+    (x0, y0, x1, y1) = (n % 7 - 3, n / 7 % 7 - 3, n / 49 % 7 - 3, n / 343 - 3)
+    edge = Edge { from: Point { x: x0, y: y0 }, to: Point { x: x1, y: y1 } }
+    if edge.touches(square) {
+      expect close_code(i32(x0), i32(y0), i32(x1), i32(y1), half) == exact_code(edge, square)
+    }
+  }
+}
+
+test "so it does for edges anywhere in reach" (level: u8) {
+  half = i32(1) << (Int(level) % 15)
+  spread = min(3 * Int(half), reach)
+  expect check_batch(half, () => i32(Sim.below(2 * spread + 1) - spread)) > 0
+}
+
+test "and at the limits of a square and of its reach" (level: u8) {
+  half = i32(1) << (14 - Int(level) % 3)
+  _ = check_batch(half, () => {
+    size = sim.one_of([0, 1, half - 1, half, reach - 1, reach, reach, reach + 1, (1 << 30) - 1])
+    if Sim.below(2) == 0 { size } else { -size }
+  })
+}
