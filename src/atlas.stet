@@ -20,7 +20,13 @@ pub data Atlas {
   rings: List<PackedRing> = [],
   shapes: List<Shape> = [],
   names: List<Name> = [],
+  has_shared_shapes: Bool = false,
+
+  // A ring's id is its shape's index, followed by this many bits for its place in that shape.
+  ring_bits: RingBits = 0,
 }
+
+pub type RingBits = Int where 0 <= it <= 56
 
 pub fn Atlas.zone_count(self) -> Int { @shapes.sum(shape => shape.restaurants.size) }
 
@@ -45,6 +51,7 @@ pub fn Atlas.add_zone(
   if guess is some(shape) and @is_repeated(@shapes[shape], start, ring_ends) {
     @vertices.truncate(start)
     @shapes[shape].restaurants.push(restaurant)
+    @has_shared_shapes = true
     return shape
   }
 
@@ -54,6 +61,7 @@ pub fn Atlas.add_zone(
     @rings.push(PackedRing { vertices: span, bounds: @vertices.bounds(span) })
   }
 
+  @ring_bits = max(@ring_bits, (ring_ends.size - 1).bit_width())
   @shapes.push(Shape { rings, restaurants: [restaurant] })
   @shapes.size - 1
 }

@@ -60,6 +60,12 @@ pub fn Square.has(self, point: Point) -> Bool {
   @corner.x <= point.x < @corner.x + @width and @corner.y <= point.y < @corner.y + @width
 }
 
+// Whether the point is in the square, but not on its south or west side. An edge between two such
+// points can't cross a path that runs between the corners of squares.
+pub fn Square.has_well_inside(self, point: Point) -> Bool {
+  @corner.x < point.x < @corner.x + @width and @corner.y < point.y < @corner.y + @width
+}
+
 pub fn Square.quarter(self, quarter: Quarter) -> Square {
   require @width > 1
   claim result.width * 2 == @width and is_part_of(result, self)

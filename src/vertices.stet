@@ -1,5 +1,5 @@
 // A list of points that takes 8 bytes for each, as long as they're all near the first.
-import ./geometry { Bounds, Point }
+import ./geometry { Bounds, Edge, Point, Square }
 
 pub const near_reach = 1 << 30
 
@@ -23,6 +23,21 @@ pub fn Vertices.count(self) -> Size { @near.size + @far.size }
 pub inline fn Vertices.at(self, index: Size) -> Point {
   if index >= @near.size { return @far[index - @near.size] }
   Point { x: @origin.x + @near[index].x, y: @origin.y + @near[index].y }
+}
+
+// Returns the edge from this point to the next.
+pub inline fn Vertices.edge(self, index: Size) -> Edge {
+  Edge { from: @at(index), to: @at(index + 1) }
+}
+
+// Counts the points from `start` that are well inside the square, up to `end` or the first that
+// isn't.
+pub fn Vertices.count_well_inside(self, start: Size, end: Size, square: Square) -> Int {
+  for i in start..end {
+    if not square.has_well_inside(@at(i)) { return i - start }
+  }
+
+  end - start
 }
 
 pub inline fn Vertices.push(edit self, point: Point) {
