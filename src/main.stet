@@ -4,10 +4,10 @@ import cli
 import io
 import system
 import ./cells { Limits }
-import ./compiler
 import ./geometry { Coordinate, Point }
 import ./lookup
-import ./records { Unreadable }
+import ./source { Unreadable }
+import ./v1/compiler
 import ./zone_text
 
 // Compiles restaurants' delivery zones into a tree of map squares, and looks addresses up in it.
@@ -32,13 +32,13 @@ const bad_usage_or_file = 2
 
 data Failure { exit_code: u8, message: Text }
 
-fn run_compile(source: cli.File, options: CompileOptions) {
-  if io.is_same_file(source.path(), options.out.path()) {
+fn run_compile(file: cli.File, options: CompileOptions) {
+  if io.is_same_file(file.path(), options.out.path()) {
     fail Failure { exit_code: bad_usage_or_file, message: "the output would replace the zones" }
   }
 
-  zones = zone_text.parse(io.read(source.path())) catch zone_text.Mistake(mistake) {
-    message = "{source.text()}:{mistake.line_number}: {mistake.problem.message}"
+  zones = zone_text.parse(io.read(file.path())) catch zone_text.Mistake(mistake) {
+    message = "{file.text()}:{mistake.line_number}: {mistake.problem.message}"
     fail Failure { exit_code: bad_content, message }
   }
 
@@ -76,7 +76,7 @@ fn run() {
   }
 
   match cli.read<Command>("zonecells") {
-    :compile(source, options) => run_compile(source, options)
+    :compile(file, options) => run_compile(file, options)
     :lookup(file, x, y) => run_lookup(file.setting(), Point { x, y })
   }
 }

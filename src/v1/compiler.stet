@@ -1,8 +1,8 @@
 // Divides a map of zones into a tree of squares, and lays that tree out as a cell file.
 import ./bodies { Leaf, MapBody }
-import ./cells { Cell, Limits, is_crowded_and_large, is_well_formed, matches_outlines }
+import /src/cells { Cell, Limits, is_crowded_and_large, is_well_formed, matches_outlines }
 import ./records { Link, Writer }
-import ./zones { Zone, map_square }
+import /src/zones { Zone, map_square }
 
 pub data Compiled { file: List<u8>, undivided_squares: Int }
 

@@ -2,10 +2,11 @@
 import cursor { Cursor }
 import leb128
 import cursor/low_bits
-import ./cells { Crossing, Piece }
-import ./geometry { Coordinate, Edge, Point, Square, Width }
-import ./records { Link, Unreadable }
-import ./zones { Name }
+import /src/cells { Crossing, Piece }
+import /src/geometry { Coordinate, Edge, Point, Square, Width }
+import ./records { Link }
+import /src/source { Unreadable }
+import /src/zones { Name }
 
 pub data MapBody { square: Square, root: Link }
 

@@ -1,10 +1,11 @@
 import system { FakeDisk }
-import ./cells { Limits }
+import /src/cells { Limits }
 import ./compiler
-import ./geometry { Square }
-import ./model { Sketch }
+import /src/geometry { Square }
+import /src/lookup { Answer, look_up }
+import /src/model { Sketch }
 import ./records { Writer }
-import ./zone_text
+import /src/zone_text
 
 with Fs, Disk, FileInfo, FileControl = FakeDisk.new()
 

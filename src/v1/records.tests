@@ -10,8 +10,11 @@ fn file_with(body: [u8]) -> List<u8> {
 
 fn first_record(file: [u8]) -> List<u8> {
   Fs.files["cells"] = copy file
-  var reader = Reader.open("cells")
-  reader.read_record(reader.read_start())
+  var source = Source.open("cells")
+  if source.read_signature() != signature.bytes { fail Unreadable.wrong_kind }
+
+  start = read_start(edit source)
+  read_record(edit source, start)
 }
 
 test "records read back, and only identical ones share a link" (bodies: List<List<u8>>) {
@@ -19,9 +22,9 @@ test "records read back, and only identical ones share a link" (bodies: List<Lis
   for body in bodies + bodies { links.push(writer.add(body)) }
   Fs.files["cells"] = writer.finish(0)
 
-  var reader = Reader.open("cells")
+  var source = Source.open("cells")
   for i, body in bodies {
-    expect reader.read_record(links[i]) == body
+    expect read_record(edit source, links[i]) == body
     expect links[i + bodies.size] == links[i]
   }
 }
@@ -40,9 +43,10 @@ test "reading a record costs its own bytes and no more" {
   next = writer.add("the next record")
   Fs.files["cells"] = writer.finish(link)
 
-  var reader = Reader.open("cells")
-  expect reader.read_record(reader.read_start()) == body
-  expect reader.bytes_read == next
+  var source = Source.open("cells")
+  expect source.read_signature() == signature.bytes and read_start(edit source) == link
+  expect read_record(edit source, link) == body
+  expect source.bytes_read == next
 }
 
 test "a flipped bit or a missing end is noticed" {

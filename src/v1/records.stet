@@ -2,18 +2,13 @@
 // has its own checksum, so that a reader can trust a record without reading the rest of the file.
 // FORMAT.md has the layout.
 import crc
-import io
 import leb128
+import /src/source { Source, Unreadable }
 
 // The offset of a record in its file.
 pub type Link = Size
 
-pub table Unreadable | message: LogLine {
-  wrong_kind         | "this isn't a zone cell file"
-  damaged            | "the file is damaged or incomplete"
-}
-
-const signature = "ZCELLS1\n"
+pub const signature = "ZCELLS1\n"
 const checksum_size = 4
 const header_size = signature.size + 8 + checksum_size
 
@@ -50,40 +45,22 @@ pub fn Writer.finish(take self, start: Link) -> List<u8> {
   take @output
 }
 
-pub type Reader { file: io.File, file_size: Size, pub readonly bytes_read: Int = 0 }
-
-pub fn Reader.open(path: Path) -> Reader {
-  file = io.open(path)
-  file_size = file.size()
-  Reader { file, file_size }
-}
-
-// Returns the link that was passed to `Writer.finish`.
-pub fn Reader.read_start(edit self) -> Link {
-  header = @read_bytes(0, min(header_size, @file_size))
-  if not header.starts_with(signature) { fail Unreadable.wrong_kind }
-
+// Returns the link that was passed to `Writer.finish`. The signature has been read already.
+pub fn read_start(edit source: Source) -> Link {
+  var header = copy signature.bytes
+  source.read(signature.size, header_size - signature.size, edit header)
   start = checked(header).le64(signature.size) else fail Unreadable.damaged
   Link.of(start) else fail Unreadable.damaged
 }
 
 // Returns a record's body. It reads the record's own bytes, once, and no others.
-pub fn Reader.read_record(edit self, link: Link) -> List<u8> {
-  var record = @read_bytes(link, smallest_record), body_start = 0
+pub fn read_record(edit source: Source, link: Link) -> List<u8> {
+  var record = List<u8>(), body_start = 0
+  source.read(link, smallest_record, edit record)
   body_size = leb128.read(record, edit body_start) else fail Unreadable.damaged
   record_size = body_start + Int(body_size) + checksum_size
-  record.append(@read_bytes(link + smallest_record, record_size - smallest_record))
+  source.read(link + smallest_record, record_size - smallest_record, edit record)
   copy checked(record)[body_start..]
-}
-
-// Every read goes through here, to be counted.
-fn Reader.read_bytes(edit self, at: Int, size: Int) -> List<u8> {
-  // This comes first so that a damaged size can't use up the memory.
-  if at + size > @file_size { fail Unreadable.damaged }
-
-  bytes = @file.read_exact(at, size) else fail Unreadable.damaged
-  @bytes_read += bytes.size
-  bytes
 }
 
 // Returns the bytes without the checksum at their end, if it's right.

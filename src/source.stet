@@ -1,0 +1,37 @@
+// A cell file that's open for a lookup. Every read goes through here, to be counted.
+import io
+
+pub table Unreadable | message: LogLine {
+  wrong_kind         | "this isn't a zone cell file"
+  damaged            | "the file is damaged or incomplete"
+}
+
+pub type Source { file: io.File, pub readonly size: Size, pub readonly bytes_read: Int = 0 }
+
+pub fn Source.open(path: Path) -> Source {
+  file = io.open(path)
+  size = file.size()
+  Source { file, size }
+}
+
+// Adds some of the file's bytes to the end of a list.
+pub fn Source.read(edit self, at: Int, size: Int, edit into: List<u8>) {
+  // This comes first so that a damaged size can't use up the memory.
+  if at < 0 or size < 0 or size > @size - at { fail Unreadable.damaged }
+
+  start = into.size
+  into.grow_by(size, 0)
+  if @file.read_at(at, edit into[start..]) < size { fail Unreadable.damaged }
+  @bytes_read += size
+}
+
+pub const signature_size = 8
+
+// Returns the first bytes of the file, which say what format it has.
+pub fn Source.read_signature(edit self) -> List<u8> {
+  if @size < signature_size { fail Unreadable.wrong_kind }
+
+  var signature = List<u8>()
+  @read(0, signature_size, edit signature)
+  signature
+}
