@@ -1,6 +1,6 @@
 // Writes a file of checksummed records as a stream, storing identical ones once, and reads them.
 import crc
-import ./buffer { Buffer, word_size }
+import ./buffer { Buffer, read_number, word_size }
 import ./source { Source, Unreadable }
 
 pub const checksum_size = 4
@@ -166,3 +166,47 @@ pub fn checked(record: [u8]) -> [u8] {
 
   record[..end]
 }
+
+pub inline fn put_link(edit buffer: Buffer, link: Link) {
+  buffer.put_number(link.size)
+  if link.size > 0 { buffer.put_number(link.at) }
+}
+
+pub fn read_link(bytes: [u8], edit at: Size) -> Link {
+  size = read_size(bytes, edit at)
+  if size == 0 { empty } else { Link { at: read_size(bytes, edit at), size } }
+}
+
+pub fn read_size(bytes: [u8], edit at: Size) -> Size {
+  Size.of(read_number(bytes, edit at)) else fail Unreadable.damaged
+}
+
+// Records of one size, one after another, so that each is found by its index.
+pub data Table { first: Link, count: Size }
+
+// Calls `visit` with the bodies of the records from `start` up to `end`, which take one read.
+pub fn Table.read<E>(
+  self,
+  edit source: Source,
+  start: Size,
+  end: Int,
+  edit scratch: List<u8>,
+  visit: fn(edit Source, [u8]) fails E | Unreadable,
+) {
+  size = @first.size + checksum_size
+  if not start <= end <= @count <= source.size / size { fail Unreadable.damaged }
+
+  scratch.clear()
+  source.read(@first.at + start * size, (end - start) * size, edit scratch)
+  for record in scratch.chunks(size) { visit(edit source, checked(record)) }
+}
+
+// Returns where the run of consecutive ids that begins at `start` ends.
+pub fn end_of_run(ids: [Size], start: Size) -> Size {
+  var end = start + 1
+  while end < ids.size and ids[end] == ids[end - 1] + 1 { end += 1 }
+  end
+}
+
+// How much output is gathered before it's handed over, where there's a choice.
+pub const flush_size = 256 * 1024

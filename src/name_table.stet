@@ -1,0 +1,122 @@
+// The table that says which restaurants have each shape. FORMAT.md has the layout.
+//
+// A shape's names are in the table itself if they're short, so that a lookup gets those of several
+// neighbouring shapes with one read.
+import ./atlas { Atlas }
+import ./buffer { Buffer, read_number, word_size }
+import ./records { Link, Table, Writer, end_of_run, flush_size, read_record, read_size }
+import ./source { Source, Unreadable }
+import ./zones { is_name }
+
+// A longer name is stored once, and linked to from each shape that has it.
+const longest_repeated_name = 64
+
+// The table can link to a list of names, and that to a long name.
+const most_links = 2
+
+// A list of lists of bytes.
+data Rows { buffer: Buffer = Buffer {}, ends: List<Size> = [] }
+
+fn Rows.row(self, i: Size) -> [u8] {
+  @buffer.room[(if i == 0 { 0 } else { @ends[i - 1] })..@ends[i]]
+}
+
+// Adds a row with these items, or with a link to them if they take more bytes than `limit`.
+fn Rows.add(edit self, edit writer: Writer, items: [u8], limit: Int) {
+  if items.size <= limit {
+    @buffer.make_room(items.size)
+    @buffer.put_bytes(items)
+  } else {
+    start = writer.output.size
+    writer.output.make_room(items.size)
+    writer.output.put_bytes(items)
+    link = writer.end_global(start)
+    @buffer.make_room(2 * word_size)
+    @buffer.put_number(2 * link.size + 1)
+    @buffer.put_number(link.at)
+  }
+
+  @ends.push(@buffer.size)
+}
+
+pub fn write<E>(edit writer: Writer, atlas: Atlas, add: fn([u8]) fails E) -> Table {
+  var names = Rows {}, items = Buffer {}
+  for name in atlas.names {
+    items.size = 0
+    items.make_room(word_size + name.size)
+    items.put_number(2 * name.size)
+    items.put_bytes(name)
+    names.add(edit writer, items.bytes(), longest_repeated_name)
+  }
+
+  // Every record of the table is as long as the longest, so a few long ones are kept out of it.
+  limit = 2 * names.buffer.size / max(atlas.names.size, 1)
+  var shapes = Rows {}, longest = 0
+  for i, shape in atlas.shapes {
+    items.size = 0
+    for j, restaurant in shape.restaurants {
+      if j > 0 and restaurant == shape.restaurants[j - 1] { continue }
+
+      items.make_room(names.row(restaurant).size)
+      items.put_bytes(names.row(restaurant))
+    }
+
+    shapes.add(edit writer, items.bytes(), limit)
+    longest = max(longest, shapes.row(i).size)
+  }
+
+  first = Link { at: writer.position(), size: longest }
+  padding = List.filled(longest, u8(0))
+  for i in 0..atlas.shapes.size {
+    start = writer.output.size
+    writer.output.make_room(longest)
+    writer.output.put_bytes(shapes.row(i))
+    writer.output.put_bytes(padding[shapes.row(i).size..])
+    _ = writer.end_unique(start)
+    if writer.output.size >= flush_size { writer.flush(add) }
+  }
+
+  Table { first, count: atlas.shapes.size }
+}
+
+// Returns the names of the restaurants that have these shapes, sorted and without repeats.
+pub fn read(edit source: Source, table: Table, shapes: [Size]) -> List<Text> {
+  var names = List<Text>(), scratch = List<u8>(), start: Size = 0
+  while start < shapes.size {
+    end = end_of_run(shapes, start)
+    table.read(
+      edit source,
+      shapes[start],
+      shapes[end - 1] + 1,
+      edit scratch,
+      (edit file, items) => { read_items(edit file, items, most_links, edit names) },
+    )
+
+    start = end
+  }
+
+  names.sort()
+  names.dedup()
+  names
+}
+
+fn read_items(edit source: Source, items: [u8], links_left: Int, edit names: List<Text>) {
+  var at: Size = 0
+  while at < items.size and items[at] != 0 {
+    heading = read_size(items, edit at)
+    size = heading / 2
+    if heading % 2 == 0 {
+      name = items.slice(at, at + size)?.utf8() else fail Unreadable.damaged
+      if not is_name(name) { fail Unreadable.damaged }
+
+      names.push(name)
+      at += size
+    } else {
+      if links_left == 0 { fail Unreadable.damaged }
+
+      var body = List<u8>()
+      read_record(edit source, Link { at: read_size(items, edit at), size }, edit body)
+      read_items(edit source, body, links_left - 1, edit names)
+    }
+  }
+}

@@ -1,0 +1,52 @@
+import system { FakeDisk }
+import ./atlas_text
+
+with Fs, Disk, FileInfo, FileControl = FakeDisk.new()
+
+// Saves the table of a map whose shape i belongs to the restaurants in owners[i].
+fn save_table(owners: [[Text]]) -> Table {
+  var text = "", file = List<u8>()
+  for i, names in owners {
+    for name in names { text.add("restaurant {name}\noutline 0,0 9,0 {i},9\n") }
+  }
+
+  var writer = Writer.start("signed", bytes => file.extend(bytes))
+  table = write(edit writer, atlas_text.parse(text), bytes => file.extend(bytes))
+  writer.flush(bytes => file.extend(bytes))
+  Fs.files["cells"] = file
+  table
+}
+
+data Owners { first: u8, more: List<u8>, is_wanted: Bool }
+
+test "any shapes' names read back, sorted and once each" (shapes: List<Owners>) {
+  // Some of these are too long for the table, and some for a list.
+  owners = shapes.map(shape => ([shape.first] + shape.more).map(n => "{n % 7}é".repeat(n % 29 + 1)))
+  table = save_table(owners.map(names => names[..]))
+
+  var source = Source.open("cells"), wanted = List<Size>(), expected = Set<Text>()
+  for i, shape in shapes {
+    if not shape.is_wanted { continue }
+    wanted.push(i)
+    expected.extend(owners[i])
+  }
+
+  expect read(edit source, table, wanted) == expected.keys().sorted()
+}
+
+test "a long name is stored once, and doesn't lengthen the others' records" {
+  (long, short): (List<Text>, List<Text>) = (["x".repeat(1000)], ["Wok"])
+  table = save_table(List.filled(20, long[..]) + [short[..]])
+  expect Fs.files["cells"].size < 1200
+
+  var source = Source.open("cells")
+  expect read(edit source, table, [20]) == ["Wok"] and source.bytes_read == 8
+  expect read(edit source, table, [21]) fails Unreadable.damaged
+}
+
+test "names that make no sense are refused" {
+  _ = save_table([])
+  var source = Source.open("cells"), names = List<Text>()
+  items: List<u8> = each([2 << 3, '\n'], [2 << 3, 0xff], [4 << 3, 'a'], [3 << 3, 6 << 3])
+  expect read_items(edit source, items, each(0, 1), edit names) fails Unreadable.damaged
+}

@@ -1,0 +1,55 @@
+import system { FakeDisk }
+import ./atlas_text
+import ./samples
+import ./zone_text
+
+with Fs, Disk, FileInfo, FileControl = FakeDisk.new()
+
+fn save_table(atlas: Atlas) -> VertexTable {
+  var file = List<u8>()
+  var writer = Writer.start("signed", bytes => file.extend(bytes))
+  table = write(edit writer, atlas, bytes => file.extend(bytes))
+  writer.flush(bytes => file.extend(bytes))
+  Fs.files["cells"] = file
+  table
+}
+
+test "every shape's edges read back" (_seed: u8) {
+  text = samples.any_map()
+  atlas = atlas_text.parse(text)
+  table = save_table(atlas)
+
+  var source = Source.open("cells"), edges = List<Size>()
+  for ring in atlas.rings {
+    for edge in ring.vertices.start..ring.vertices.end - 1 { edges.push(edge) }
+  }
+
+  crossing = table.read_crossing(edit source, edges, List.filled(edges.size, u8(0)))
+  found = crossing.map(shape => ([shape.outline] + shape.holes).map(piece => piece.edges))
+  zones = zone_text.parse(text)
+  expected = zones.map(zone => ([zone.outline] + zone.holes).map(ring => ring.edges()))
+  expect Set.of(found) == Set.of(expected)
+  expect crossing.map(shape => shape.restaurant) == List.filled_by(atlas.shapes.size, i => i)
+}
+
+const park = "restaurant A\noutline 0,0 9,0 0,9\nhole 1,1 2,1 1,2"
+
+test "a hole that's listed without its outline is inside it" {
+  table = save_table(atlas_text.parse(park))
+  var source = Source.open("cells")
+  edge = Edge { from: Point { x: 1, y: 1 }, to: Point { x: 2, y: 1 } }
+  expect table.read_crossing(edit source, [4], [1]) == [
+    Crossing {
+      restaurant: 0,
+      outline: Piece { encloses_corner: true, edges: [] },
+      holes: [Piece { encloses_corner: true, edges: [edge] }],
+    },
+  ]
+}
+
+test "an edge between two rings, past the last or with no corner bit is refused" {
+  table = save_table(atlas_text.parse(park))
+  var source = Source.open("cells")
+  expect table.read_crossing(edit source, [each(3, 7, 8)], [0]) fails Unreadable.damaged
+  expect table.read_crossing(edit source, [0], []) fails Unreadable.damaged
+}
