@@ -1,5 +1,9 @@
 // Answers for one address, from the few records of a cell file that concern it.
+import ./cells { Cell }
 import ./geometry { Point }
+import ./layout { MapBody, decode_ids, id_size }
+import ./name_table
+import ./records { Link, checksum_size, read_record }
 import ./source { Source, Unreadable }
 import ./v1/lookup as v1_lookup
 import ./v1/records as v1_records
@@ -9,8 +13,66 @@ pub data Answer { restaurants: List<Text>, bytes_read: Int }
 // The restaurants are sorted by name.
 pub fn look_up(path: Path, address: Point) -> Answer {
   var source = Source.open(path)
-  if source.read_signature() != v1_records.signature.bytes { fail Unreadable.wrong_kind }
+  signature = source.read_signature()
+  restaurants = if signature == layout.signature.bytes {
+    restaurants_at(edit source, address)
+  } else if signature == v1_records.signature.bytes {
+    v1_lookup.restaurants_at(edit source, address)
+  } else {
+    fail Unreadable.wrong_kind
+  }
 
-  restaurants = v1_lookup.restaurants_at(edit source, address)
   Answer { restaurants, bytes_read: source.bytes_read }
+}
+
+fn restaurants_at(edit source: Source, address: Point) -> List<Text> {
+  map = read_map(edit source)
+  if not map.square.has(address) { return [] }
+
+  shapes = read_cell(edit source, map, address).restaurants_at(address)
+  name_table.read(edit source, map.names, shapes)
+}
+
+fn read_map(edit source: Source) -> MapBody {
+  var body = List<u8>()
+  source.read(source.size - 1, 1, edit body)
+  size = body[0]
+  at = Size.of(source.size - 1 - checksum_size - size) else fail Unreadable.damaged
+  read_record(edit source, Link { at, size }, edit body)
+
+  // If the file has lost its end, another record could be in the map's place.
+  map = layout.decode_map(body)
+  if map.at != at { fail Unreadable.damaged }
+
+  map
+}
+
+// Follows the links down to the undivided square that holds the address. In the cell that it
+// returns, each restaurant's id is a shape's index.
+fn read_cell(edit source: Source, map: MapBody, address: Point) -> Cell {
+  require map.square.has(address)
+  claim if succeeds { result.square.has(address) }
+
+  edge_size = id_size(map.vertices.table)
+  var square = map.square, entry = map.root, covering = List<Size>(), body = List<u8>()
+  loop {
+    read_record(edit source, entry.covering, edit body)
+    decode_ids(body, id_size(map.names), edit covering)
+    read_record(edit source, entry.contents, edit body)
+    if not entry.is_divided { break }
+
+    // This also ends the search if the links go in a circle.
+    if square.width == 1 { fail Unreadable.damaged }
+
+    quarter = square.quarter_with(address)
+    square = square.quarter(quarter)
+    entry = layout.decode_quarters(body, edge_size)[quarter]
+  }
+
+  var edges = List<Size>()
+  decode_ids(body, edge_size, edit edges)
+  read_record(edit source, entry.linked_bits, edit body)
+  if body.is_empty() { body.put_le64(u64(entry.inline_bits)) }
+
+  Cell { square, covering, crossing: map.vertices.read_crossing(edit source, edges, body) }
 }

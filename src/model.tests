@@ -16,6 +16,20 @@ pub fn zones_of(sketches: [Sketch]) -> List<Zone> {
   })
 }
 
+// Each ring is closed, since the text's reader drops a last point that repeats the first.
+pub fn text_of(zones: [Zone]) -> Text {
+  var text = ""
+  for zone in zones {
+    text.add("restaurant {zone.restaurant}\n")
+    for i, ring in [zone.outline] + zone.holes {
+      points = (ring.vertices + [ring.vertices[0]]).map(point => "{point.x},{point.y}")
+      text.add("{if i == 0 { "outline" } else { "hole" }} {points.join(" ")}\n")
+    }
+  }
+
+  text
+}
+
 fn ring_of(shape: Shape) -> Ring {
   var pairs: List<(Small, Small)> = [shape.a, shape.b, shape.c]
   pairs.extend(shape.more)

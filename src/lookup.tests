@@ -1,0 +1,152 @@
+import sim
+import system { FakeDisk }
+import ./atlas_text
+import ./cells { Limits }
+import ./compiler { Summary }
+import ./geometry { Square }
+import ./layout { Entry }
+import ./model { Sketch }
+import ./records { Writer }
+import ./samples
+import ./v1/compiler as plain_compiler
+import ./zone_text
+import ./zones { map_square }
+
+with Fs, Disk, FileInfo, FileControl = FakeDisk.new()
+
+type FewEdges = Int where 0 <= it <= 12
+type SmallSize = Int where 1 <= it <= 17
+type Sketches = List<Sketch> where it.size <= 6
+
+const town = """
+  restaurant Wok
+  outline 0,0 15,0 15,15 0,15
+  hole 2,2 5,2 5,5 2,5
+  restaurant Deli
+  outline 0,0 15,0 0,15
+  outline 0,0 9,9 0,9
+  """
+
+// Saves the file as "cells".
+fn compile(text: Str, max_edges: Size, min_size: Int) -> Summary {
+  var file = List<u8>()
+  limits = Limits { max_edges, min_size }
+  summary = compiler.compile(atlas_text.parse(text), limits, bytes => file.extend(bytes))
+  expect summary.file_size == file.size
+  Fs.files["cells"] = file
+  summary
+}
+
+test "whatever the limits, a file gives the model's answers" (
+  sketches: Sketches,
+  max_edges: FewEdges,
+  min_size: SmallSize,
+) {
+  set_time_limit(120s)
+  zones = model.zones_of(sketches)
+  _ = compile(model.text_of(zones), max_edges, min_size)
+  for point in model.all_points() {
+    expect look_up("cells", point).restaurants == model.names_at(zones, point)
+  }
+}
+
+test "a file has the plain compiler's squares, and gives its answers" (_seed: u8) {
+  set_time_limit(120s)
+  text = samples.any_map()
+  zones = zone_text.parse(text)
+  map = map_square(zones)
+  limits = Limits {
+    max_edges: sim.one_of([0, 5, 32, 99, 9999]),
+    min_size: max(map.width >> Sim.below(7), 1),
+  }
+
+  plain = plain_compiler.compile(zones, limits)
+  Fs.files["plain"] = plain.file
+  expect compile(text, limits.max_edges, limits.min_size).undivided_squares
+    == plain.undivided_squares
+
+  for zone in zones {
+    for ring in [zone.outline] + zone.holes {
+      edges = ring.edges()
+      edge = edges[Sim.below(edges.size)]
+      middle = Point { x: (edge.from.x + edge.to.x) / 2, y: (edge.from.y + edge.to.y) / 2 }
+      for address in [
+        edge.from,
+        middle,
+        Point { x: edge.from.x, y: map.corner.y + map.width / 2 },
+      ] {
+        expect look_up("cells", address).restaurants == look_up("plain", address).restaurants
+      }
+    }
+  }
+}
+
+test "a restaurant is named once, even where its zones overlap" {
+  _ = compile(town, each(0, 99), 1)
+  expect look_up("cells", Point { x: 1, y: 6 }).restaurants == ["Deli", "Wok"]
+}
+
+test "dividing stops at either limit" {
+  box = "restaurant A\noutline 0,0 15,0 15,15 0,15\n"
+  expect compile(box, 4, 1).undivided_squares == 1
+  expect compile(box, 3, 1).undivided_squares == 4
+  expect compile(box, 0, 16).undivided_squares == 1
+  expect compile(box, 0, 8).undivided_squares == 4
+  expect compile(box, 0, 7).undivided_squares == 16
+  expect compile(box, 1, 1).undivided_squares == 4 * (3 + 3 + 4)  // Only the corners are divided.
+  expect compile(box + box, 7, 1).undivided_squares == 4  // A shared edge counts for each zone.
+}
+
+test "thousands of squares with the same lists make a small file" {
+  summary = compile("restaurant A\noutline 0,0 1023,0 1023,1023 0,1023", 0, 1)
+  expect summary.undivided_squares > 10_000 and summary.file_size < 2000
+}
+
+fn answer_unless_refused(address: Point) -> Answer? {
+  look_up("cells", address) catch Unreadable(_) { return none }
+}
+
+test "a damaged byte is refused if it's among those counted as read, and harmless if not" {
+  size = compile(town, 2, 2).file_size
+  address = Point { x: each(1, 3, 14, 99), y: 4 }
+  answer = look_up("cells", address)
+
+  var refusals = 0
+  for at in 0..size {
+    Fs.files["cells"][at] ^= 0x10
+    if answer_unless_refused(address) is some(given) {
+      expect given == answer
+    } else {
+      refusals += 1
+    }
+
+    Fs.files["cells"][at] ^= 0x10
+  }
+
+  expect refusals == answer.bytes_read and answer.bytes_read < size / 3
+}
+
+test "a file that has lost its end is refused, even for an address off the map" {
+  _ = compile(town, 2, 2)
+  while Fs.files["cells"].pop() is not none {
+    expect answer_unless_refused(Point { x: 99, y: 4 }) is none
+  }
+}
+
+test "links that go in a circle are refused" {
+  _ = compile(town, 99, 1)
+  var source = Source.open("cells"), file = copy Fs.files["cells"]
+  map = read_map(edit source)
+
+  // Each entry takes 5 bytes: 1 for its covering list, and 2 each for this size and offset.
+  root = Entry { is_divided: true, contents: Link { at: file.size, size: 20 } }
+  var writer = Writer.start(file, _ => {})
+  writer.output.make_room(4 * layout.largest_entry)
+  for _ in 0..4 { layout.put_entry(edit writer.output, root, 1) }
+  expect writer.end_unique(0) == root.contents
+  writer.flush(bytes => file.extend(bytes))
+
+  Fs.files["cells"] = file
+  source = Source.open("cells")
+  expect read_cell(edit source, MapBody { ..map, root }, Point { x: 5, y: 5 }) fails :damaged
+}
