@@ -3,8 +3,11 @@
 ## Open questions about the spec
 - **"A binary tree of map squares"** is read as a binary file that holds a tree with four branches
   at each square, since the spec goes on to divide the map into quarters.
-- **Which squares have lists?** Only the undivided ones. A divided square holds just the links to
-  its quarters, because a lookup never needs more of it.
+- **Which squares have lists?** Only the undivided ones list edges. A zone is listed as covering at
+  the largest square that it covers, and that stands for all the squares inside it, which share the
+  list. Repeating it in each of them made a crowded city's file five times as large.
+- **A square lists its edges by their place** in a table of vertices, and its zones by their place in
+  a table of names. Those records count as part of its lists, and a lookup reads no others.
 - **A hole's edge** is a boundary of its zone, so a point on it is served. But a hole never adds to
   a zone: where its edge runs outside the outline, or through another hole, nobody is served.
 - **An outline or a hole that crosses itself** is accepted, and read by the even-odd rule: a place
@@ -35,4 +38,5 @@
 - An edge counts toward a square once for each ring that has it. It doesn't count if the square is
   wholly outside its zone's outline, or wholly inside one of that zone's holes.
 - A compile's summary counts the undivided squares.
+- A lookup also reads cell files in the first format, which earlier versions wrote.
 - A compile refuses to write over its own input.

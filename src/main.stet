@@ -3,11 +3,13 @@
 import cli
 import io
 import system
+import ./atlas { Atlas }
+import ./atlas_text
 import ./cells { Limits }
+import ./compiler { Summary }
 import ./geometry { Coordinate, Point }
 import ./lookup
 import ./source { Unreadable }
-import ./v1/compiler
 import ./zone_text
 
 // Compiles restaurants' delivery zones into a tree of map squares, and looks addresses up in it.
@@ -37,19 +39,32 @@ fn run_compile(file: cli.File, options: CompileOptions) {
     fail Failure { exit_code: bad_usage_or_file, message: "the output would replace the zones" }
   }
 
-  zones = zone_text.parse(io.read(file.path())) catch zone_text.Mistake(mistake) {
+  atlas = atlas_text.read(file.path()) catch zone_text.Mistake(mistake) {
     message = "{file.text()}:{mistake.line_number}: {mistake.problem.message}"
     fail Failure { exit_code: bad_content, message }
   }
 
-  min_size = options.min_size else compiler.default_min_size(zones)
-  compiled = compiler.compile(zones, Limits { max_edges: options.max_edges, min_size })
-  io.save(options.out.path(), compiled.file)
+  min_size = options.min_size else compiler.default_min_size(atlas)
+  summary = save(options.out.path(), atlas, Limits { max_edges: options.max_edges, min_size })
 
-  zone_count = zones.size.with_noun("zone", "zones")
-  square_count = compiled.undivided_squares.with_noun("square", "squares")
+  zone_count = atlas.zone_count().with_noun("zone", "zones")
+  square_count = summary.undivided_squares.with_noun("square", "squares")
   Console.print("{zone_count}, {square_count}, minimum size {min_size}")
-  Console.print("{compiled.file.size} bytes written")
+  Console.print("{summary.file_size} bytes written")
+}
+
+fn save(path: Path, atlas: Atlas, limits: Limits) -> Summary {
+  var summary = Summary { undivided_squares: 0, file_size: 0 }
+  io.save_with(path, add => {
+    summary = compiler.compile(atlas, limits, add)
+  }) catch io.Error { reason: :invalid, .. } {
+    // A device, such as /dev/stdout, can only be saved whole.
+    var file = List<u8>()
+    summary = compiler.compile(atlas, limits, bytes => file.extend(bytes))
+    io.save(path, file)
+  }
+
+  summary
 }
 
 fn run_lookup(file: system.Setting, address: Point) {

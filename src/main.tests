@@ -1,4 +1,5 @@
 // These tests run the real main on a simulated machine.
+import codec
 import server/scenarios {
   CommandResult, check_all_or_nothing, check_concurrent, read_file, read_file_bytes, run_command,
   write_file,
@@ -34,10 +35,25 @@ fn failure(exit_code: u8, message: Str) -> CommandResult {
 test "a compile prints a summary, and a lookup the restaurants and the bytes read" with scenarios {
   with_town(() => {
     expect run_command("compile zones -o cells --max-edges 2")
-      == CommandResult { stdout: "2 zones, 37 squares, minimum size 1\n923 bytes written\n" }
+      == CommandResult { stdout: "2 zones, 37 squares, minimum size 1\n608 bytes written\n" }
     expect run_command("lookup cells 30 30")
+      == CommandResult { stdout: "Golden Wok\nLuigi's Pizza\n201 bytes read\n" }
+    expect run_command("lookup cells 999 0") == CommandResult { stdout: "62 bytes read\n" }
+  })
+}
+
+// The program wrote this before it was tuned, from the town's zones and the default limits.
+const first_format_file = """
+  5a43454c4c53310a84000000000000003930a1f80d4c7569676927732050697a7a61daa95cf40a476f6c64656e20576f
+  6bb069d601008def02d23c1401040000c80100000000c8010000c70100000000c7010450502800000000280000270000
+  000027260003b30127f00100000000f0010000ef01ef01fbcba4810401353a00bacf178c05630080027b3bec492b
+  """
+
+test "a file in the first format is still read" with scenarios {
+  with_town(() => {
+    write_file("old", codec.from_hex(first_format_file.replace("\n", "")) else panic("it's hex"))
+    expect run_command("lookup old 30 30")
       == CommandResult { stdout: "Golden Wok\nLuigi's Pizza\n142 bytes read\n" }
-    expect run_command("lookup cells 999 0") == CommandResult { stdout: "31 bytes read\n" }
   })
 }
 

@@ -27,6 +27,7 @@ data Heading { name: Name, line_number: Int, has_zone: Bool = false }
 
 const blanks = ascii_set(" \t")
 
+// The command uses src/atlas_text.stet. This is the plain version that the tests compare it with.
 pub fn parse(input: [u8]) -> List<Zone> {
   var parsed = List<Zone>(), heading: Heading? = none, line_number = 0
   for bytes in (input.strip_prefix("\u{feff}") else input).split('\n') {

@@ -1,19 +1,19 @@
 #!/usr/bin/env python3
 """Checks the built program's files from outside, with a reader that's written from FORMAT.md.
 
-Each map is compiled with several limits. Every square of each file is then checked against the rule
-for dividing, and lookups are compared with the outlines and with the sizes of the records they need.
+Each map is compiled with several limits. Every square of each file is then checked against the
+outlines and the rule for dividing, and lookups are compared with the outlines and with the sizes of
+the records they need.
 """
 import math
 import os
 import random
 import subprocess
-import zlib
+from collections import namedtuple
 from fractions import Fraction
 
 PROGRAM = os.environ["PROGRAM"]
 LOWEST, HIGHEST = -2**61, 2**61 - 1
-HEADER_SIZE = 20
 rng = random.Random(1)
 
 
@@ -55,87 +55,182 @@ def names_at(zones, x, y):
                    if place(outline, x, y) >= 0 and all(place(hole, x, y) <= 0 for hole in holes)})
 
 
-def edges_needed(zones, x, y, width):
-    """Counts the edges that touch a square, apart from those of zones that can't serve any of it."""
-    total = 0
-    for _, outline, holes in zones:
-        rings = [outline] + holes
-        counts = [sum(touches(edge, x, y, width) for edge in edges_of(ring)) for ring in rings]
-        whole = [place(ring, x, y) if count == 0 else 0 for ring, count in zip(rings, counts)]
-        if whole[0] != -1 and 1 not in whole[1:]:
-            total += sum(counts)
-    return total
+def edges_needed(rings, x, y, width):
+    """Returns a zone's edges that touch a square, unless it can't serve any of that square, and
+    whether it covers the square."""
+    edges = [[edge for edge in edges_of(ring) if touches(edge, x, y, width)] for ring in rings]
+    whole = [0 if touching else place(ring, x, y) for ring, touching in zip(rings, edges)]
+    if whole[0] == -1 or 1 in whole[1:]:
+        return [], False
+    return sum(edges, []), not any(edges)
 
 
-def numbers(data):
-    number = shift = 0
+def crc_of_byte(crc):
+    for _ in range(8):
+        crc = crc >> 1 ^ 0x82F63B78 * (crc & 1)
+    return crc
+
+
+CRC_TABLE = [crc_of_byte(byte) for byte in range(256)]
+
+
+def crc32c(data):
+    crc = 0xFFFFFFFF
     for byte in data:
-        number |= (byte & 127) << shift
-        shift += 7
-        if byte < 128:
-            yield number
-            number = shift = 0
+        crc = crc >> 8 ^ CRC_TABLE[crc & 255 ^ byte]
+    return crc ^ 0xFFFFFFFF
+
+
+class Body:
+    def __init__(self, data):
+        self.data = data
+
+    def take(self, size):
+        assert size <= len(self.data)
+        taken, self.data = self.data[:size], self.data[size:]
+        return taken
+
+    def field(self, size):
+        return int.from_bytes(self.take(size), "little")
+
+    def number(self):
+        return self.field((self.data[0] & 7) + 1) >> 3
+
+    def link(self, size=None):
+        size = self.number() if size is None else size
+        return (self.number(), size) if size else None
+
+    def point(self):
+        return self.field(8) + LOWEST, self.field(8) + LOWEST
+
+
+Table = namedtuple("Table", "at size count")
+Square = namedtuple("Square", "x y width covering is_divided contents bits_link")
+
+
+def id_size(table):
+    return (max(table.count - 1, 1).bit_length() + 7) // 8
+
+
+def slot(table, index):
+    assert index < table.count
+    return table.at + index * (table.size + 4), table.size
+
+
+def size_of(*links):
+    return sum(link[1] + 4 for link in links if link)
 
 
 class CellFile:
     def __init__(self, path):
         with open(path, "rb") as file:
-            data = file.read()
-        assert data[:8] == b"ZCELLS1\n"
-        self.bodies, self.sizes = {}, {}
-        at = HEADER_SIZE
-        while at < len(data):
-            size = next(numbers(data[at:at + 5]))
-            start = at + max(1, (size.bit_length() + 6) // 7)
-            end = start + size
-            assert zlib.crc32(data[at:end]) == int.from_bytes(data[end:end + 4], "little")
-            self.bodies[at], self.sizes[at] = data[start:end], end + 4 - at
-            at = end + 4
-        assert len(set(self.bodies.values())) == len(self.bodies), "a record is stored twice"
+            self.data = file.read()
+        assert self.data[:8] == b"ZCELLS2\n"
+        self.checked, self.links_by_body = set(), {}
+        self.map = (len(self.data) - 5 - self.data[-1], self.data[-1])
+        body = self.body(self.map)
+        assert body.number() == self.map[0]
+        (x, y), width = body.point(), 2 ** body.number()
+        self.names, self.vertices = [Table(*body.link(), body.number()) for _ in range(2)]
+        self.lowest, self.coordinate_size, self.ring_bits = body.point(), body.number(), body.number()
+        self.root = self.entry(body, x, y, width)
 
-        self.start = int.from_bytes(data[8:16], "little")
-        x, y, width, link = numbers(self.bodies[self.start])
-        self.root = (link, x >> 1 ^ -(x & 1), y >> 1 ^ -(y & 1), width)
+    def body(self, link, kind=None):
+        """Returns a record's body. No two records of one kind may have the same."""
+        if not link:
+            return Body(b"")
+        start, end = link[0], sum(link)
+        data = self.data[start:end]
+        if link not in self.checked:
+            assert crc32c(data) == int.from_bytes(self.data[end:end + 4], "little")
+            self.checked.add(link)
+        if kind:
+            assert self.links_by_body.setdefault((kind, data), link) == link, f"{kind} stored twice"
+        return Body(data)
 
-    def quarters(self, link, x, y, width):
-        tag, *links = numbers(self.bodies[link])
-        half = width // 2
-        return [] if tag else [(quarter, x + i % 2 * half, y + i // 2 * half, half)
-                               for i, quarter in enumerate(links)]
+    def entry(self, body, x, y, width):
+        covering, heading = body.link(), body.number()
+        is_divided, contents, bits_link = heading % 2, body.link(heading // 2), None
+        if contents and not is_divided:
+            if contents[1] <= 56 * id_size(self.vertices):
+                body.number()
+            else:
+                bits_link = body.link()
+        return Square(x, y, width, covering, is_divided, contents, bits_link)
 
-    def lists(self, link):
-        fields = numbers(self.bodies[link][1:])
-        return next(fields), next(fields)
+    def quarters(self, square):
+        if not square.is_divided:
+            return []
+        body, half = self.body(square.contents, "square"), square.width // 2
+        return [self.entry(body, square.x + i % 2 * half, square.y + i // 2 * half, half)
+                for i in range(4)]
 
-    def edge_count(self, link):
-        fields, total = numbers(self.bodies[self.lists(link)[1]]), 0
-        for _restaurant in fields:
-            for _ring in range(1 + next(fields)):
-                count = next(fields)
-                total += count
-                for _coordinate in range(4 * count):
-                    next(fields)
-        return total
+    def ids(self, link, kind, table):
+        body, ids = self.body(link, kind), []
+        while body.data:
+            ids.append(body.field(id_size(table)))
+        return ids
 
-    def bytes_needed(self, x, y, names):
-        links, squares = [self.start], [self.root]
-        while found := [s for s in squares if 0 <= x - s[1] < s[3] and 0 <= y - s[2] < s[3]]:
-            links.append(found[0][0])
-            squares = self.quarters(*found[0])
+    def covering(self, square):
+        return self.ids(square.covering, "covering list", self.names)
+
+    def edges(self, square):
+        return self.ids(square.contents, "edge list", self.vertices)
+
+    def vertex(self, index):
+        """Returns a point, its shape, and its ring's place in that shape."""
+        body = self.body(slot(self.vertices, index))
+        point = tuple(lowest + body.field(self.coordinate_size) for lowest in self.lowest)
+        return point, *divmod(body.field(len(body.data)), 2 ** self.ring_bits)
+
+    def rings_by_shape(self):
+        shapes = [{} for _ in range(self.names.count)]
+        for point, shape, ring in map(self.vertex, range(self.vertices.count)):
+            shapes[shape].setdefault(ring, []).append(point)
+        return [[rings[ring][:-1] for ring in range(len(rings))] for rings in shapes]
+
+    def name_links(self, link):
+        """Returns this link, and all those that its names lead to."""
+        body, links = self.body(link), [link]
+        while body.data and (heading := body.number()):
+            if heading % 2:
+                links += self.name_links(body.link(heading // 2))
+            else:
+                body.take(heading // 2)
+        return links
+
+    def bytes_needed(self, x, y, shapes):
+        links, squares = [self.map], [self.root]
+        while found := [s for s in squares if 0 <= x - s.x < s.width and 0 <= y - s.y < s.width]:
+            square = found[0]
+            links += [square.covering, square.contents, square.bits_link]
+            squares = self.quarters(square)
             if not squares:
-                links += self.lists(links[-1])
-        encoded = {name.encode() for name in names}
-        links += [link for link, body in self.bodies.items() if body in encoded]
-        return HEADER_SIZE + sum(self.sizes[link] for link in links)
+                ends = {edge + step for edge in self.edges(square) for step in (0, 1)}
+                links += [slot(self.vertices, vertex) for vertex in ends]
+        for shape, rings in enumerate(shapes):
+            if names_at([("", rings[0], rings[1:])], x, y):
+                links += self.name_links(slot(self.names, shape))
+        return len(b"ZCELLS2\n") + 1 + size_of(*links)
 
 
-def check_dividing(file, square, zones, max_edges, min_size):
-    link, x, y, width = square
-    needed, quarters = edges_needed(zones, x, y, width), file.quarters(*square)
-    assert bool(quarters) == (needed > max_edges and width > min_size), square
-    assert quarters or file.edge_count(link) == needed, square
-    for quarter in quarters:
-        check_dividing(file, quarter, zones, max_edges, min_size)
+def check_square(file, square, shapes, zones, limits, covering_above):
+    """Checks a square's lists and whether it's divided, and then does the same for its quarters."""
+    x, y, width = square[:3]
+    needed, covering = [], []
+    for shape, rings in enumerate(shapes):
+        edges, covers = edges_needed(rings, x, y, width)
+        needed += [(shape, edge) for edge in edges]
+        covering += [shape] * covers
+    assert sorted(covering_above + file.covering(square)) == covering, square
+
+    count = sum(len(edges_needed([outline] + holes, x, y, width)[0]) for _, outline, holes in zones)
+    assert square.is_divided == (count > limits[0] and width > limits[1]), square
+    if not square.is_divided:
+        ends = [(file.vertex(edge), file.vertex(edge + 1)) for edge in file.edges(square)]
+        assert [(start[1], (start[0], end[0])) for start, end in ends] == needed, square
+    for quarter in file.quarters(square):
+        check_square(file, quarter, shapes, zones, limits, covering)
 
 
 def addresses(zones):
@@ -151,13 +246,16 @@ def addresses(zones):
                 yield near
 
 
-def check_map(pick_coordinate, all_limits):
+def check_map(pick_coordinate, all_limits, has_copy=False):
     def ring():
         points = [(pick_coordinate(), pick_coordinate()) for _ in range(rng.randint(3, 5))]
         return points if points[0] != points[-1] else ring()
 
     zones = [(f"Café {rng.randrange(4)}", ring(), [ring() for _ in range(rng.randrange(3))])
              for _ in range(5)]
+    if has_copy:
+        zones.append(("The same zone, under a name that's too long to be kept in a list of names",
+                      *zones[0][1:]))
     with open("zones", "w", encoding="utf-8") as text:
         for name, outline, holes in zones:
             print("restaurant", name, file=text)
@@ -168,9 +266,11 @@ def check_map(pick_coordinate, all_limits):
     for max_edges, min_size in all_limits:
         run("compile", "zones", "-o", "cells", "--max-edges", max_edges, "--min-size", min_size)
         file = CellFile("cells")
-        check_dividing(file, file.root, zones, max_edges, min_size)
+        shapes = file.rings_by_shape()
+        assert sorted(shapes) == sorted([outline] + holes for _, outline, holes in zones[:5])
+        check_square(file, file.root, shapes, zones, (max_edges, min_size), [])
         for (x, y), names in expected.items():
-            last_line = f"{file.bytes_needed(x, y, names)} bytes read"
+            last_line = f"{file.bytes_needed(x, y, shapes)} bytes read"
             assert run("lookup", "cells", x, y) == names + [last_line], (zones, x, y)
 
 
@@ -180,3 +280,4 @@ for _ in range(4):
     check_map(lambda: rng.choice([LOWEST, HIGHEST, rng.randint(LOWEST, HIGHEST)]),
               [(6, 2**58), (6, 2**62)])
     check_map(lambda: HIGHEST - rng.randrange(20), [(3, 1)])
+    check_map(lambda: rng.randint(-60, 60), [(0, 1), (8, 2)], has_copy=True)
