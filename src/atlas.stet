@@ -39,6 +39,36 @@ pub fn Atlas.map_square(self) -> Square {
   Square.around(bounds.low, bounds.high)
 }
 
+// Puts shapes of about the same size and place next to each other. Those tend to serve the same
+// addresses, so a lookup finds their names in a few runs of the file.
+pub fn Atlas.sort_shapes(edit self) {
+  map = @map_square()
+  shift = max(map.width.trailing_zeros() - curve_levels, 0)
+  @shapes.sort_by_int(shape => {
+    Bounds { low, high } = @rings[shape.rings.start].bounds
+    x = (low.x + (high.x - low.x) / 2 - map.corner.x) >> shift
+    y = (low.y + (high.y - low.y) / 2 - map.corner.y) >> shift
+    size = ((high.x - low.x) >> shift) + ((high.y - low.y) >> shift)
+
+    // Shapes are in one class if their areas are within about a factor of two.
+    ((size * size).bit_width() << (2 * curve_levels)) + place_on_curve(x, y)
+  })
+}
+
+const curve_levels = 12
+
+// Returns how far along a Hilbert curve a point is.
+fn place_on_curve(x: Int, y: Int) -> Int {
+  var across = x, up = y, place = 0
+  for level in reverse 0..curve_levels {
+    (east, north) = ((across >> level) & 1, (up >> level) & 1)
+    place = 4 * place + ((3 * east) ^ north)
+    if north == 0 { (across, up) = (up ^ -east, across ^ -east) }
+  }
+
+  place
+}
+
 // Adds a zone whose rings are the last vertices, from `start` on, and end at `ring_ends`. If it has
 // the shape that's guessed, it shares that, and its vertices are dropped. Returns its shape.
 pub fn Atlas.add_zone(

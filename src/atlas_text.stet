@@ -77,6 +77,7 @@ fn Parser.add(edit self, piece: [u8]) {
 fn Parser.finish(take self) -> Atlas {
   @add_line(@unfinished_line.take())
   @end_restaurant()
+  @atlas.sort_shapes()
   take @atlas
 }
 

@@ -10,8 +10,11 @@ fn save_table(owners: [[Text]]) -> Table {
     for name in names { text.add("restaurant {name}\noutline 0,0 9,0 {i},9\n") }
   }
 
+  var atlas = atlas_text.parse(text)
+  atlas.shapes.sort_by(shape => shape.rings.start)  // This puts them back in the text's order.
+
   var writer = Writer.start("signed", bytes => file.extend(bytes))
-  table = write(edit writer, atlas_text.parse(text), bytes => file.extend(bytes))
+  table = write(edit writer, atlas, bytes => file.extend(bytes))
   writer.flush(bytes => file.extend(bytes))
   Fs.files["cells"] = file
   table

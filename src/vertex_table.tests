@@ -20,7 +20,7 @@ test "every shape's edges read back" (_seed: u8) {
   table = save_table(atlas)
 
   var source = Source.open("cells"), edges = List<Size>()
-  for ring in atlas.rings {
+  for ring in atlas.shapes.flat_map(shape => copy atlas.rings[shape.rings.start..shape.rings.end]) {
     for edge in ring.vertices.start..ring.vertices.end - 1 { edges.push(edge) }
   }
 
