@@ -34,7 +34,8 @@ A ring's vertices are in order, and its last repeats its first. An edge has the 
 that it starts from, and ends at the next.
 
 *Names* are any count of items. Each begins with a number, n.
-- If n is even, a name follows, in n / 2 bytes of UTF-8.
+- If n is even, a name's rank follows, as a number, and then the name, in n / 2 bytes of UTF-8. The
+  rank is how many of the file's names come before it, in the order of their bytes.
 - If it's odd, the offset of a record with more names follows, as a number. Its body has (n - 1) / 2
   bytes. No name is more than two such links from the table.
 

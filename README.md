@@ -17,11 +17,11 @@ and run:
 
     $ out/zonecells compile town.zones -o town.cells --max-edges 2
     2 zones, 37 squares, minimum size 1
-    608 bytes written
+    610 bytes written
     $ out/zonecells lookup town.cells 30 30
     Golden Wok
     Luigi's Pizza
-    201 bytes read
+    203 bytes read
 
 A restaurant can have several outlines. Coordinates are whole numbers from -2^61 to 2^61 - 1. A point
 on the boundary of an outline or a hole counts as inside the zone. The exit code is 1 for a mistake

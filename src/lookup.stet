@@ -2,13 +2,13 @@
 import ./cells { Cell }
 import ./geometry { Point }
 import ./layout { MapBody, decode_ids, id_size }
-import ./name_table
+import ./name_table { Names }
 import ./records { Link, checksum_size, read_record }
 import ./source { Source, Unreadable }
 import ./v1/lookup as v1_lookup
 import ./v1/records as v1_records
 
-pub data Answer { restaurants: List<Text>, bytes_read: Int }
+pub data Answer { restaurants: Names, bytes_read: Int }
 
 // The restaurants are sorted by name.
 pub fn look_up(path: Path, address: Point) -> Answer {
@@ -17,7 +17,7 @@ pub fn look_up(path: Path, address: Point) -> Answer {
   restaurants = if signature == layout.signature.bytes {
     restaurants_at(edit source, address)
   } else if signature == v1_records.signature.bytes {
-    v1_lookup.restaurants_at(edit source, address)
+    Names.of_sorted(v1_lookup.restaurants_at(edit source, address))
   } else {
     fail Unreadable.wrong_kind
   }
@@ -25,9 +25,9 @@ pub fn look_up(path: Path, address: Point) -> Answer {
   Answer { restaurants, bytes_read: source.bytes_read }
 }
 
-fn restaurants_at(edit source: Source, address: Point) -> List<Text> {
+fn restaurants_at(edit source: Source, address: Point) -> Names {
   map = read_map(edit source)
-  if not map.square.has(address) { return [] }
+  if not map.square.has(address) { return Names.of_sorted([]) }
 
   shapes = read_cell(edit source, map, address).restaurants_at(address)
   name_table.read(edit source, map.names, shapes)

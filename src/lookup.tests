@@ -46,7 +46,7 @@ test "whatever the limits, a file gives the model's answers" (
   zones = model.zones_of(sketches)
   _ = compile(model.text_of(zones), max_edges, min_size)
   for point in model.all_points() {
-    expect look_up("cells", point).restaurants == model.names_at(zones, point)
+    expect look_up("cells", point).restaurants.list() == model.names_at(zones, point)
   }
 }
 
@@ -75,7 +75,8 @@ test "a file has the plain compiler's squares, and gives its answers" (_seed: u8
         middle,
         Point { x: edge.from.x, y: map.corner.y + map.width / 2 },
       ] {
-        expect look_up("cells", address).restaurants == look_up("plain", address).restaurants
+        expect look_up("cells", address).restaurants.list()
+          == look_up("plain", address).restaurants.list()
       }
     }
   }
@@ -83,7 +84,7 @@ test "a file has the plain compiler's squares, and gives its answers" (_seed: u8
 
 test "a restaurant is named once, even where its zones overlap" {
   _ = compile(town, each(0, 99), 1)
-  expect look_up("cells", Point { x: 1, y: 6 }).restaurants == ["Deli", "Wok"]
+  expect look_up("cells", Point { x: 1, y: 6 }).restaurants.list() == ["Deli", "Wok"]
 }
 
 test "dividing stops at either limit" {

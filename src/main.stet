@@ -74,7 +74,7 @@ fn run_lookup(file: system.Setting, address: Point) {
     fail Failure { exit_code: bad_content, message: "{file}: {reason.message}" }
   }
 
-  for restaurant in answer.restaurants { Console.print(restaurant) }
+  answer.restaurants.each(restaurant => Console.print(restaurant))
   Console.print("{answer.bytes_read} bytes read")
 }
 

@@ -35,9 +35,9 @@ fn failure(exit_code: u8, message: Str) -> CommandResult {
 test "a compile prints a summary, and a lookup the restaurants and the bytes read" with scenarios {
   with_town(() => {
     expect run_command("compile zones -o cells --max-edges 2")
-      == CommandResult { stdout: "2 zones, 37 squares, minimum size 1\n608 bytes written\n" }
+      == CommandResult { stdout: "2 zones, 37 squares, minimum size 1\n610 bytes written\n" }
     expect run_command("lookup cells 30 30")
-      == CommandResult { stdout: "Golden Wok\nLuigi's Pizza\n201 bytes read\n" }
+      == CommandResult { stdout: "Golden Wok\nLuigi's Pizza\n203 bytes read\n" }
     expect run_command("lookup cells 999 0") == CommandResult { stdout: "62 bytes read\n" }
   })
 }

@@ -3,10 +3,10 @@
 // A shape's names are in the table itself if they're short, so that a lookup gets those of several
 // neighbouring shapes with one read.
 import ./atlas { Atlas }
-import ./buffer { Buffer, read_number, word_size }
+import ./buffer { Buffer, word_size }
 import ./records { Link, Table, Writer, end_of_run, flush_size, read_record, read_size }
 import ./source { Source, Unreadable }
-import ./zones { is_name }
+import ./zones { Name, is_name }
 
 // A longer name is stored once, and linked to from each shape that has it.
 const longest_repeated_name = 64
@@ -41,10 +41,11 @@ fn Rows.add(edit self, edit writer: Writer, items: [u8], limit: Int) {
 
 pub fn write<E>(edit writer: Writer, atlas: Atlas, add: fn([u8]) fails E) -> Table {
   var names = Rows {}, items = Buffer {}
-  for name in atlas.names {
+  for (name, rank) in ranked(atlas.names) {
     items.size = 0
-    items.make_room(word_size + name.size)
+    items.make_room(2 * word_size + name.size)
     items.put_number(2 * name.size)
+    items.put_number(rank)
     items.put_bytes(name)
     names.add(edit writer, items.bytes(), longest_repeated_name)
   }
@@ -79,9 +80,69 @@ pub fn write<E>(edit writer: Writer, atlas: Atlas, add: fn([u8]) fails E) -> Tab
   Table { first, count: atlas.shapes.size }
 }
 
+// Gives each name its place in sorted order, which saves a lookup from comparing any.
+fn ranked(names: [Name]) -> List<(Str, Size)> {
+  var pairs: List<(Str, Size)> = names.map(name => (name[..], 0))
+  for rank, i in List.filled_by(names.size, i => i).sorted_by(i => names[i][..]) {
+    pairs[i].1 = rank
+  }
+
+  pairs
+}
+
+// Names in one piece of memory, since each page that a lookup touches is much of its time.
+pub type Names {
+  lines: Text = "",
+
+  // A rank for each line as they're read, and then where the lines start, in the order to print
+  // them.
+  order: List<Int> = [],
+}
+
+pub Names is Equal
+
+pub fn Names.of_sorted(names: [Text]) -> Names {
+  var result = Names {}
+  for name in names { result.add(name, result.lines.size) }
+  result
+}
+
+pub fn Names.each(self, visit: fn(Str)) {
+  for start in @order { visit(@lines[start..].cut('\n').0) }
+}
+
+pub fn Names.list(self) -> List<Text> {
+  var names = List<Text>()
+  @each(name => names.push(name))
+  names
+}
+
+fn Names.add(edit self, name: Str, rank: Int) {
+  @lines.add(name)
+  @lines.push('\n')
+  @order.push(rank)
+}
+
+fn Names.sort(edit self) {
+  bits = @lines.size.bit_width()
+  var start = 0
+  for edit key in @order {
+    if key.bit_width() + bits > 62 { fail Unreadable.damaged }
+
+    key = (key << bits) + start
+    start += @lines.bytes[start..].find_or_end('\n') + 1
+  }
+
+  @order.sort()
+  @order.dedup_by(key => key >> bits)
+  for edit key in @order { key &= (1 << bits) - 1 }
+}
+
 // Returns the names of the restaurants that have these shapes, sorted and without repeats.
-pub fn read(edit source: Source, table: Table, shapes: [Size]) -> List<Text> {
-  var names = List<Text>(), scratch = List<u8>(), start: Size = 0
+pub fn read(edit source: Source, table: Table, shapes: [Size]) -> Names {
+  var names = Names {}, scratch = List<u8>(), start: Size = 0
+  names.lines.reserve(shapes.size * table.first.size)
+  names.order.reserve_exact(shapes.size)
   while start < shapes.size {
     end = end_of_run(shapes, start)
     table.read(
@@ -96,26 +157,27 @@ pub fn read(edit source: Source, table: Table, shapes: [Size]) -> List<Text> {
   }
 
   names.sort()
-  names.dedup()
   names
 }
 
-fn read_items(edit source: Source, items: [u8], links_left: Int, edit names: List<Text>) {
+fn read_items(edit source: Source, items: [u8], links_left: Int, edit names: Names) {
   var at: Size = 0
   while at < items.size and items[at] != 0 {
     heading = read_size(items, edit at)
     size = heading / 2
     if heading % 2 == 0 {
+      rank = read_size(items, edit at)
       name = items.slice(at, at + size)?.utf8() else fail Unreadable.damaged
       if not is_name(name) { fail Unreadable.damaged }
 
-      names.push(name)
+      names.add(name, rank)
       at += size
     } else {
       if links_left == 0 { fail Unreadable.damaged }
 
       var body = List<u8>()
       read_record(edit source, Link { at: read_size(items, edit at), size }, edit body)
+      names.lines.reserve(body.size)
       read_items(edit source, body, links_left - 1, edit names)
     }
   }

@@ -34,22 +34,22 @@ test "any shapes' names read back, sorted and once each" (shapes: List<Owners>) 
     expected.extend(owners[i])
   }
 
-  expect read(edit source, table, wanted) == expected.keys().sorted()
+  expect read(edit source, table, wanted).list() == expected.keys().sorted()
 }
 
 test "a long name is stored once, and doesn't lengthen the others' records" {
   (long, short): (List<Text>, List<Text>) = (["x".repeat(1000)], ["Wok"])
   table = save_table(List.filled(20, long[..]) + [short[..]])
-  expect Fs.files["cells"].size < 1200
+  expect Fs.files["cells"].size == "signed".size + (1003 + 4) + 21 * (5 + 4)
 
   var source = Source.open("cells")
-  expect read(edit source, table, [20]) == ["Wok"] and source.bytes_read == 8
+  expect read(edit source, table, [20]).list() == ["Wok"] and source.bytes_read == 9
   expect read(edit source, table, [21]) fails Unreadable.damaged
 }
 
 test "names that make no sense are refused" {
   _ = save_table([])
-  var source = Source.open("cells"), names = List<Text>()
-  items: List<u8> = each([2 << 3, '\n'], [2 << 3, 0xff], [4 << 3, 'a'], [3 << 3, 6 << 3])
+  var source = Source.open("cells"), names = Names {}
+  items: List<u8> = each([2 << 3, 0, '\n'], [2 << 3, 0, 0xff], [4 << 3, 0, 'a'], [3 << 3, 6 << 3])
   expect read_items(edit source, items, each(0, 1), edit names) fails Unreadable.damaged
 }

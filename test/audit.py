@@ -196,6 +196,7 @@ class CellFile:
             if heading % 2:
                 links += self.name_links(body.link(heading // 2))
             else:
+                body.number()
                 body.take(heading // 2)
         return links
 

@@ -35,13 +35,13 @@ test "whatever the limits, a file gives the model's answers" (
   zones = model.zones_of(sketches)
   Fs.files["cells"] = compiler.compile(zones, Limits { max_edges, min_size }).file
   for point in model.all_points() {
-    expect look_up("cells", point).restaurants == model.names_at(zones, point)
+    expect look_up("cells", point).restaurants.list() == model.names_at(zones, point)
   }
 }
 
 test "a restaurant is named once, even where its zones overlap" {
   Fs.files["cells"] = compile(town, each(0, 99), 1).file
-  expect look_up("cells", Point { x: 1, y: 6 }).restaurants == ["Deli", "Wok"]
+  expect look_up("cells", Point { x: 1, y: 6 }).restaurants.list() == ["Deli", "Wok"]
 }
 
 test "dividing stops at either limit" {
