@@ -56,7 +56,7 @@ above it. A square's *entry* has:
 2. If it's divided, the link to its record, and otherwise the link to its edge list. In this link the
    size is doubled, and 1 is added if it's divided.
 3. If it's undivided and has edges, its corner bits. For up to 56 edges they're a number, with the
-   first edge in its lowest bit. For more, this is the link to their record.
+   last edge in its lowest bit. For more, this is the link to their record.
 
 An edge's corner bit is 1 if its ring shuts out the square's lowest corner, which an outline does by
 not enclosing it, and a hole by enclosing it. The corner is first nudged by a hair toward high x, and

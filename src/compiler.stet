@@ -1,8 +1,9 @@
 // Divides a map into a tree of squares, and streams that tree out as a cell file.
 //
 // The tests compare each square with what the plain, proved compiler in src/v1 makes of it.
+import hint
 import ./atlas { Atlas }
-import ./buffer { FieldSize, word_size }
+import ./buffer { Buffer, FieldSize }
 import ./cells { Limits }
 import ./geometry { Quarter, Square }
 import ./layout { Entry, MapBody, id_size, largest_entry, most_inline_bits, put_entry }
@@ -26,9 +27,18 @@ data Plan {
 // links to such a list. So those records are local, and are forgotten after the neighbourhood.
 const neighbourhoods_across = 32
 
-type Builder { writer: Writer, neighbourhood: Square, undivided_squares: Int = 0 }
+type Builder {
+  writer: Writer,
+  neighbourhood: Square,
+  undivided_squares: Int = 0,
+  waiting: Buffer = Buffer {},  // The covering lists of the squares that are under way, as a stack.
+}
 
-data Written { entry: Entry, is_local: Bool }
+// A square's covering lists are made before its quarters and written after them, which gives the
+// writer time to get ready. They lie between these bounds in `waiting`.
+data Coverings { bounds: [Size; 5], checksums: [u32; 4] }
+
+data Written { entry: Entry = Entry {}, is_local: Bool = false }
 
 // Where many zones share a border, no amount of dividing separates their edges, so all of that
 // border is cut into squares of the minimum size. Tying that size to the map keeps their number
@@ -66,7 +76,7 @@ pub fn compile<E>(atlas: Atlas, limits: Limits, add: fn([u8]) fails E) -> Summar
 }
 
 // Writes a square, which is that quarter of `parent`. `patches` has one for each level from there.
-inline fn Builder.add_square<E>(
+fn Builder.add_square<E>(
   edit self,
   plan: Plan,
   parent: Patch,
@@ -80,68 +90,125 @@ inline fn Builder.add_square<E>(
     @neighbourhood = square
   }
 
-  var written = if square.width > plan.limits.min_size
-      and parent.has_more_edges(plan.atlas, quarter, plan.limits.max_edges) {
-    patches[0].divide(plan.atlas, parent, quarter, square)
-    @add_divided(plan, patches[0], square, edit patches[1..], add)
-  } else {
-    @add_undivided(plan, parent, quarter)
+  if @add_if_undivided(plan, parent, quarter, square.width) is some(written) { return written }
+
+  patches[0].divide(plan.atlas, parent, quarter, square)
+  coverings = @make_coverings(plan, patches[0])
+  var quarters = [Written {}; 4]
+  for i in 0..4 {
+    quarters[i] = @add_square(plan, patches[0], i, square.quarter(i), edit patches[1..], add)
   }
 
-  written.entry.covering = @add_covering(plan, parent, quarter)
-  written
+  @add_divided(plan, coverings, edit quarters)
 }
 
-simd fn Builder.add_divided<E>(
-  edit self,
-  plan: Plan,
-  patch: Patch,
-  square: Square,
-  edit patches: [Patch],
-  add: fn([u8]) fails E,
-) -> Written {
-  require square.width > 1
-
-  var quarters = [Entry {}; 4], is_local = false
-  for quarter in 0..4 {
-    written = @add_square(plan, patch, quarter, square.quarter(quarter), edit patches, add)
-    quarters[quarter] = written.entry
-    is_local |= written.is_local
+simd fn Builder.make_coverings(edit self, plan: Plan, patch: Patch) -> Coverings {
+  hint.no_inline()
+  var bounds: [Size; 5] = [@waiting.size; 5], checksums = [u32(0); 4]
+  for i in 0..4 {
+    put_covering(edit @waiting, plan, patch, i)
+    bounds[i + 1] = @waiting.size
   }
 
+  for i in 0..4 {
+    checksums[i] = @writer.expect_global(@waiting.room[bounds[i]..bounds[i + 1]])
+  }
+
+  Coverings { bounds, checksums }
+}
+
+simd fn Builder.add_divided(
+  edit self,
+  plan: Plan,
+  coverings: Coverings,
+  edit quarters: [Written; 4],
+) -> Written {
+  hint.no_inline()
+  Coverings { bounds, checksums } = coverings
+  for i in 0..4 {
+    quarters[i].entry.covering =
+      @writer.add_global(@waiting.room[bounds[i]..bounds[i + 1]], checksums[i])
+  }
+
+  @waiting.size = bounds[0]
   start = @writer.output.size
   @writer.output.make_room(4 * largest_entry)
-  for entry in quarters { put_entry(edit @writer.output, entry, plan.edge_size) }
+  for quarter in quarters {
+    put_entry(edit @writer.output, quarter.entry, plan.edge_size)
+  }
+
+  is_local = quarters.any(quarter => quarter.is_local)
   Written { entry: Entry { is_divided: true, contents: @end(start, is_local) }, is_local }
 }
 
-inline fn Builder.add_undivided(edit self, plan: Plan, parent: Patch, quarter: Quarter) -> Written {
+simd fn Builder.add_if_undivided(
+  edit self,
+  plan: Plan,
+  parent: Patch,
+  quarter: Quarter,
+  width: Int,
+) -> Written? {
+  hint.no_inline()
+  limits = plan.limits
+  if width > limits.min_size and parent.has_more_edges(plan.atlas, quarter, limits.max_edges) {
+    return none
+  }
+
   @undivided_squares += 1
-
-  start = @writer.output.size
-  var count = 0, bits = u64(0), is_local = false
-  parent.each_kept(quarter, (run, is_blocking) => {
-    @writer.output.make_room(run.count() * plan.edge_size)
-    for edge in run.first()..run.first() + run.count() {
-      @writer.output.put_field(edge, plan.edge_size)
-      if count < most_inline_bits { bits |= u64(is_blocking) << count }
-      count += 1
-    }
-
-    if not is_local {
-      edge = plan.atlas.vertices.edge(run.first())
-      is_local = @neighbourhood.has(edge.from) and @neighbourhood.has(edge.to)
-    }
+  is_local = parent.any_kept(quarter, run => {
+    edge = plan.atlas.vertices.edge(run.first())
+    @neighbourhood.has(edge.from) & @neighbourhood.has(edge.to)
   })
 
+  start = @writer.output.size
+  bits = if parent.has_single_edges {
+    put_single_edges(edit @writer.output, parent, quarter, plan.edge_size)
+  } else {
+    put_edges(edit @writer.output, parent, quarter, plan.edge_size)
+  }
+
   var entry = Entry { contents: @end(start, is_local) }
-  if count <= most_inline_bits {
+  if entry.contents.size <= most_inline_bits * plan.edge_size {
     entry.inline_bits = Int(bits)
   } else {
-    entry.linked_bits = @add_corner_bits(parent, quarter, count)
+    entry.linked_bits = @add_corner_bits(parent, quarter, entry.contents.size / plan.edge_size)
   }
 
   Written { entry, is_local }
+}
+
+// Puts a quarter's list of edges, and returns the corner bits of the last 64, with the last lowest.
+fn put_edges(edit output: Buffer, patch: Patch, quarter: Quarter, size: FieldSize) -> u64 {
+  var bits = u64(0)
+  patch.each_kept(quarter, (run, is_blocking) => {
+    output.make_room(run.count() * size)
+    for edge in run.first()..run.first() + run.count() {
+      output.put_field(edge, size)
+      bits = (bits <<% 1) | u64(is_blocking)
+    }
+  })
+
+  bits
+}
+
+// The same, for a patch whose runs are all one edge long.
+inline fn put_single_edges(
+  edit output: Buffer,
+  patch: Patch,
+  quarter: Quarter,
+  size: FieldSize,
+) -> u64 {
+  output.make_room(patch.size() * size)
+  edit room = output.room[..]
+  var at = output.size, bits = u64(0)
+  patch.each_kept(quarter, (run, is_blocking) => {
+    room.store_le64(at, u64(run.first()))
+    at += size
+    bits = (bits <<% 1) | u64(is_blocking)
+  })
+
+  output.size = at
+  bits
 }
 
 fn Builder.add_corner_bits(edit self, parent: Patch, quarter: Quarter, edge_count: Int) -> Link {
@@ -162,14 +229,17 @@ fn Builder.add_corner_bits(edit self, parent: Patch, quarter: Quarter, edge_coun
   @writer.end_global(start)
 }
 
-inline fn Builder.add_covering(edit self, plan: Plan, parent: Patch, quarter: Quarter) -> Link {
-  start = @writer.output.size
-  parent.each_covering(quarter, run => {
-    @writer.output.make_room(word_size)
-    @writer.output.put_field(run.shape(plan.atlas), plan.shape_size)
+inline fn put_covering(edit output: Buffer, plan: Plan, patch: Patch, quarter: Quarter) {
+  (size, ring_bits) = (plan.shape_size, plan.atlas.ring_bits)
+  output.make_room(patch.size() * size)
+  edit room = output.room[..]
+  var at = output.size
+  patch.each_covering(quarter, run => {
+    room.store_le64(at, u64(run.shape(ring_bits)))
+    at += size
   })
 
-  @writer.end_global(start)
+  output.size = at
 }
 
 inline fn Builder.end(edit self, start: Size, is_local: Bool) -> Link {

@@ -1,7 +1,7 @@
 // Answers for one address, from the few records of a cell file that concern it.
 import ./cells { Cell }
 import ./geometry { Point }
-import ./layout { MapBody, decode_ids, id_size }
+import ./layout { MapBody, decode_ids, id_size, most_inline_bits }
 import ./name_table { Names }
 import ./records { Link, checksum_size, read_record }
 import ./source { Source, Unreadable }
@@ -72,7 +72,9 @@ fn read_cell(edit source: Source, map: MapBody, address: Point) -> Cell {
   var edges = List<Size>()
   decode_ids(body, edge_size, edit edges)
   read_record(edit source, entry.linked_bits, edit body)
-  if body.is_empty() { body.put_le64(u64(entry.inline_bits)) }
+  if body.is_empty() and 0 < edges.size <= most_inline_bits {
+    body.put_le64(u64(entry.inline_bits).reverse_bits() >> (64 - edges.size))
+  }
 
   Cell { square, covering, crossing: map.vertices.read_crossing(edit source, edges, body) }
 }

@@ -4,7 +4,7 @@
 // where a Cell copies them, and it works out all four quarters in one pass.
 import hint
 import masks
-import ./atlas { Atlas, PackedRing }
+import ./atlas { Atlas, PackedRing, RingBits }
 import ./blocks { Block, Masks, block_size }
 import ./geometry { Bounds, Edge, Point, Quarter, Square }
 import ./quarter_codes { Batch, exact_code, out_of_reach, widest_small_square }
@@ -23,7 +23,7 @@ inline fn Run.of(first: Size, count: u8, ring: u64) -> Run {
 
 pub inline fn Run.first(self) -> Size { Int(@edges >> 8) }
 pub inline fn Run.count(self) -> u8 { u8(@edges & 0xff) }
-pub inline fn Run.shape(self, atlas: Atlas) -> Int { Int(@ring >> 1) >> atlas.ring_bits }
+pub inline fn Run.shape(self, ring_bits: RingBits) -> Int { Int(@ring >> (ring_bits + 1)) }
 
 // A patch's lists are reused from one square to the next.
 pub type Patch {
@@ -94,6 +94,21 @@ pub inline fn Patch.each_covering(self, quarter: Quarter, visit: fn(Run)) {
   }
 }
 
+pub inline fn Patch.any_kept(self, quarter: Quarter, test: fn(Run) -> Bool) -> Bool {
+  for i, block in @blocks {
+    var kept = block.kept[quarter]
+    while kept != 0 {
+      if test(@runs[i * block_size + kept.trailing_zeros()]) { return true }
+      kept = masks.clear_first_set_bit(kept)
+    }
+  }
+
+  false
+}
+
+// There are at least as many runs as there are shapes that cover a quarter.
+pub inline fn Patch.size(self) -> Size { @runs.size }
+
 pub inline fn Patch.run_count(self, quarter: Quarter) -> Int {
   @blocks.sum(block => block.kept[quarter].count_ones())
 }
@@ -105,7 +120,7 @@ pub inline fn Patch.has_more_edges(self, atlas: Atlas, quarter: Quarter, limit: 
 
   var count = 0
   @each_kept(quarter, (run, _) => {
-    count += run.count() * atlas.shapes[run.shape(atlas)].restaurants.size
+    count += run.count() * atlas.shapes[run.shape(atlas.ring_bits)].restaurants.size
   })
 
   count > limit

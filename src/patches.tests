@@ -21,7 +21,7 @@ fn kept_by_cell(cell: Cell, names: [Text]) -> List<Kept> {
 }
 
 fn names_of(run: Run, atlas: Atlas) -> List<Text> {
-  atlas.shapes[run.shape(atlas)].restaurants.map(id => atlas.names[id])
+  atlas.shapes[run.shape(atlas.ring_bits)].restaurants.map(id => atlas.names[id])
 }
 
 fn kept_by_patch(patch: Patch, quarter: Quarter, atlas: Atlas) -> List<Kept> {

@@ -1,6 +1,7 @@
 // Writes a file of checksummed records as a stream, storing identical ones once, and reads them.
 import crc
 import ./buffer { Buffer, read_number, word_size }
+import ./index { Index }
 import ./source { Source, Unreadable }
 
 pub const checksum_size = 4
@@ -14,13 +15,12 @@ pub const empty = Link { at: 0, size: 0 }
 //
 // To tell exactly whether a record has been written before, its body has to be kept. That would be
 // the whole file. But most records are *local*: the caller knows that they can't come up again
-// after the next `flush`. So they're only looked for in `output`, and the rest are also in `kept`.
+// after the next `flush`. So they're only looked for in `output`, and only the rest are kept.
 pub type Writer {
   pub output: Buffer = Buffer {},
   flushed: Size,
-  local: Index = Index {},   // Its places are offsets in the file.
-  global: Index = Index {},  // Its places are in `kept`, counting from 1.
-  kept: Buffer = Buffer {},  // Each record's offset and size, as numbers, and then its body.
+  local: Index = Index.new(),  // Its places are in `output`.
+  global: Globals = Globals {},
 }
 
 // The signature is handed over at once, so that no record is at offset 0.
@@ -38,7 +38,7 @@ pub fn Writer.flush<E>(edit self, write: fn([u8]) fails E) {
   write(@output.bytes())
   @flushed += @output.size
   @output.size = 0
-  @local.count = 0
+  @local.clear()
 }
 
 // Ends the record whose body began at `start` in the output, without looking for another like it.
@@ -57,13 +57,12 @@ pub inline fn Writer.end_local(edit self, start: Size) -> Link {
   link = @end_unique(start)
   record = @output.room[start..@output.size]
   checksum = record.load_le32(link.size)
-  same = @local.find_or_add(checksum, link.at, oldest: @flushed, at => {
-    @output.room[at - @flushed..start].starts_with(record)
-  })
+  same =
+    @local.find_or_add(checksum, start, place => { @output.room[place..start].starts_with(record) })
 
-  at = same else return link
+  place = same else return link
   @output.size = start
-  Link { at, size: link.size }
+  Link { at: @flushed + place, size: link.size }
 }
 
 // The same, for a record that may come up anywhere in the file.
@@ -71,82 +70,53 @@ pub inline fn Writer.end_global(edit self, start: Size) -> Link {
   if @output.size == start { return empty }
 
   link = @end_unique(start)
-  body = @output.room[start..start + link.size]
   checksum = @output.room.load_le32(start + link.size)
-  var at = link.at
-  same = @global.find_or_add(checksum, @kept.size + 1, oldest: 1, place => {
-    (kept_at, kept_body) = kept_record(@kept, place - 1)
-    at = kept_at
-    kept_body == body
-  })
+  at = @global.find_or_keep(@output.room[start..start + link.size], checksum, link.at)
+    else return link
+  @output.size = start
+  Link { at, size: link.size }
+}
 
-  if same is not none {
-    @output.size = start
-    return Link { at, size: link.size }
-  }
+// Most of the time that a global record takes is spent waiting for memory. So if its body is known
+// early, call this, do other work, and then pass the checksum that this returns to `add_global`.
+pub inline fn Writer.expect_global(self, body: [u8]) -> u32 {
+  checksum = crc.crc32c(0, body)
+  @global.index.prefetch(checksum)
+  checksum
+}
+
+pub inline fn Writer.add_global(edit self, body: [u8], checksum: u32) -> Link {
+  if body.is_empty() { return empty }
+
+  link = Link { at: @position(), size: body.size }
+  if @global.find_or_keep(body, checksum, link.at) is some(at) { return Link { ..link, at } }
+
+  @output.make_room(body.size + checksum_size)
+  @output.put_bytes(body)
+  @output.put_field(checksum, checksum_size)
+  link
+}
+
+// `kept` has each record's offset and size, as numbers, and then its body. The index's places are
+// in that.
+type Globals { index: Index = Index.new(), kept: Buffer = Buffer {} }
+
+// Returns the offset of a record with this body. If there's none, it notes that one is at `at`.
+inline fn Globals.find_or_keep(edit self, body: [u8], checksum: u32, at: Size) -> Size? {
+  same = @index.find_or_add(checksum, @kept.size, place => kept_record(@kept, place).1 == body)
+  if same is some(place) { return kept_record(@kept, place).0 }
 
   @kept.make_room(2 * word_size + body.size)
-  @kept.put_number(link.at)
-  @kept.put_number(link.size)
+  @kept.put_number(at)
+  @kept.put_number(body.size)
   @kept.put_bytes(body)
-  link
+  none
 }
 
 inline fn kept_record(kept: Buffer, place: Size) -> (Size, [u8]) {
   var next = place
   (at, size) = (kept.number_at(edit next), kept.number_at(edit next))
   (at, kept.room[next..next + size])
-}
-
-// A hash table of places. Each slot has a place, below the top bits of its record's checksum. A
-// slot whose place is too old counts as free, so that the table never has to be cleared.
-type Index { slots: List<u64> = [], count: Int = 0 }
-
-const place_bits = 40
-const place_mask = (u64(1) << place_bits) - 1
-
-// Returns the place of the same record. If there's none, it adds this one's.
-inline fn Index.find_or_add(
-  edit self,
-  checksum: u32,
-  place: Size,
-  oldest: Size,
-  is_same: fn(Size) -> Bool,
-) -> Size? {
-  require place <= place_mask
-
-  if 4 * @count >= 3 * @slots.size { @grow(oldest) }
-  entry = (u64(checksum >> 8) << place_bits) | u64(place)
-  var i = home(entry, @slots.size)
-  while Int(@slots[i] & place_mask) >= oldest {
-    slot = @slots[i]
-    if slot ^ entry <= place_mask and is_same(Int(slot & place_mask)) {
-      return Int(slot & place_mask)
-    }
-
-    i = (i + 1) & (@slots.size - 1)
-  }
-
-  @slots[i] = entry
-  @count += 1
-  none
-}
-
-fn Index.grow(edit self, oldest: Size) {
-  var slots = List.filled(max(2 * @slots.size, 256), u64(0))
-  for slot in @slots {
-    if Int(slot & place_mask) < oldest { continue }
-
-    var i = home(slot, slots.size)
-    while slots[i] != 0 { i = (i + 1) & (slots.size - 1) }
-    slots[i] = slot
-  }
-
-  @slots = slots
-}
-
-inline fn home(slot: u64, slot_count: Size) -> Int {
-  Int((slot & ~place_mask).mul_high(u64(slot_count)))
 }
 
 // Makes `body` that of the record. It reads the record's own bytes, once, and no others.

@@ -2,9 +2,11 @@ import system { FakeDisk }
 
 with Fs, Disk, FileInfo, FileControl = FakeDisk.new()
 
-type Scope = local | global
+type Scope = local | global | expected
 
 fn Writer.add(edit self, body: [u8], scope: Scope) -> Link {
+  if scope is :expected { return @add_global(body, @expect_global(body)) }
+
   start = @output.size
   @output.make_room(body.size)
   @output.put_bytes(body)
@@ -39,7 +41,7 @@ test "identical records share a link, and global ones do so across a flush" (
   links = links_of([(bodies + bodies)[..], bodies[..]], scope)
   for i, body in bodies {
     expect links[i + bodies.size] == links[i]
-    expect (links[i + 2 * bodies.size] == links[i]) == (scope == :global or body.is_empty())
+    expect (links[i + 2 * bodies.size] == links[i]) == (scope != :local or body.is_empty())
   }
 }
 
