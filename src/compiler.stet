@@ -155,8 +155,7 @@ simd fn Builder.add_if_undivided(
   }
 
   @undivided_squares += 1
-  is_local = parent.any_kept(quarter, run => {
-    edge = plan.atlas.vertices.edge(run.first())
+  is_local = parent.any_first_edge(quarter, plan.atlas.vertices, edge => {
     @neighbourhood.has(edge.from) & @neighbourhood.has(edge.to)
   })
 
@@ -198,7 +197,7 @@ inline fn put_single_edges(
   quarter: Quarter,
   size: FieldSize,
 ) -> u64 {
-  output.make_room(patch.size() * size)
+  output.make_room(patch.size * size)
   edit room = output.room[..]
   var at = output.size, bits = u64(0)
   patch.each_kept(quarter, (run, is_blocking) => {
@@ -231,7 +230,7 @@ fn Builder.add_corner_bits(edit self, parent: Patch, quarter: Quarter, edge_coun
 
 inline fn put_covering(edit output: Buffer, plan: Plan, patch: Patch, quarter: Quarter) {
   (size, ring_bits) = (plan.shape_size, plan.atlas.ring_bits)
-  output.make_room(patch.size() * size)
+  output.make_room(patch.size * size)
   edit room = output.room[..]
   var at = output.size
   patch.each_covering(quarter, run => {

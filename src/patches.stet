@@ -7,7 +7,9 @@ import masks
 import ./atlas { Atlas, PackedRing, RingBits }
 import ./blocks { Block, Masks, block_size }
 import ./geometry { Bounds, Edge, Point, Quarter, Square }
-import ./quarter_codes { Batch, exact_code, out_of_reach, widest_small_square }
+import ./quarter_codes {
+  Ends, distant_ends, exact_code, find_codes, lanes, out_of_reach, widest_small_square,
+}
 import ./vertices { Offset, Vertices }
 
 // Edges in a row of one ring. In a large square most edges are in long runs, which stay whole as
@@ -21,43 +23,62 @@ inline fn Run.of(first: Size, count: u8, ring: u64) -> Run {
   Run { edges: (u64(first) << 8) | count, ring }
 }
 
+const no_run = Run { edges: 0, ring: 0 }
+
+inline fn Run.with_corner(self, is_blocking: Bool) -> Run {
+  Run { edges: @edges, ring: (@ring & ~1) | u64(is_blocking) }
+}
+
 pub inline fn Run.first(self) -> Size { Int(@edges >> 8) }
 pub inline fn Run.count(self) -> u8 { u8(@edges & 0xff) }
 pub inline fn Run.shape(self, ring_bits: RingBits) -> Int { Int(@ring >> (ring_bits + 1)) }
 
-// A patch's lists are reused from one square to the next.
+// A patch's lists are reused from one square to the next. Vectors read whole blocks, so `runs` and
+// `ends` go on for `slack` items past the patch's `size`.
 pub type Patch {
-  pub readonly has_single_edges: Bool = false,  // Every run is known to be one edge long.
+  pub readonly size: Size = 0,
   runs: List<Run> = [],
   blocks: List<Block> = [],
-  spare_runs: List<Run> = [],
-  codes: List<u8> = [],
+
+  // From the first small square down, each run is one edge, and has its coordinates beside it.
+  pub readonly has_single_edges: Bool = false,
+  ends: List<Ends> = [],
+}
+
+const slack = block_size + 1
+
+// Runs with their codes, as they're made for a square that isn't small.
+data Coded { runs: List<Run> = [], codes: List<u8> = [] }
+
+inline fn Coded.add(edit self, run: Run, code: u8) {
+  @runs.push(run)
+  @codes.push(code)
 }
 
 pub fn Patch.new() -> Patch { Patch {} }
 
 // Returns a patch whose first quarter is the map's square, so that the map is like any quarter.
 pub fn Patch.around_map(atlas: Atlas, map: Square) -> Patch {
-  var patch = Patch {}
+  var coded = Coded {}
   for index, shape in atlas.shapes {
     for place, ring in atlas.rings[shape.rings.start..shape.rings.end] {
       id = u64((index << atlas.ring_bits) + place)
-      patch.add_ring(atlas.vertices, ring, (id << 1) | u64(place == 0), map)
+      coded.add_ring(atlas.vertices, ring, (id << 1) | u64(place == 0), map)
     }
   }
 
-  patch.add_coded_blocks(atlas)
-  blocks.settle(edit patch.blocks)
+  var patch = Patch {}
+  patch.set_coded(coded, atlas.ring_bits)
   patch
 }
 
 // A ring starts out as if the corner were outside it. Each edge that the corner's ray meets changes
 // that.
-fn Patch.add_ring(edit self, vertices: Vertices, ring: PackedRing, tag: u64, map: Square) {
+fn Coded.add_ring(edit self, vertices: Vertices, ring: PackedRing, tag: u64, map: Square) {
   end = ring.vertices.end - 1
   if map.has_well_inside(ring.bounds.low) and map.has_well_inside(ring.bounds.high) {
     for first in ring.vertices.start..end by longest_run {
-      @add_coded(Run.of(first, u8(min(end - first, longest_run)), tag), 1)
+      @add(Run.of(first, u8(min(end - first, longest_run)), tag), 1)
     }
 
     return
@@ -66,18 +87,20 @@ fn Patch.add_ring(edit self, vertices: Vertices, ring: PackedRing, tag: u64, map
   for first in ring.vertices.start..end {
     edge = vertices.edge(first)
     code = u8(edge.touches(map)) | (u8(edge.crosses_ray(map.corner)) << 4)
-    @add_coded(Run.of(first, 1, tag), code)
+    @add(Run.of(first, 1, tag), code)
   }
 }
+
+inline fn Patch.runs_from(self, block: Size) -> [Run] { @runs[block * block_size..][..slack] }
 
 // Calls `visit` with each run that counts toward a quarter, and whether its ring blocks the corner.
 pub inline fn Patch.each_kept(self, quarter: Quarter, visit: fn(Run, Bool)) {
   for i, block in @blocks {
     var kept = block.kept[quarter]
-    blocking = block.blocking[quarter]
+    (runs, blocking) = (@runs_from(i), block.blocking[quarter])
     while kept != 0 {
       lane = kept.trailing_zeros()
-      visit(@runs[i * block_size + lane], (blocking >> lane) & 1 == 1)
+      visit(runs[lane], (blocking >> lane) & 1 == 1)
       kept = masks.clear_first_set_bit(kept)
     }
   }
@@ -87,18 +110,25 @@ pub inline fn Patch.each_kept(self, quarter: Quarter, visit: fn(Run, Bool)) {
 pub inline fn Patch.each_covering(self, quarter: Quarter, visit: fn(Run)) {
   for i, block in @blocks {
     var covering = block.covering[quarter]
+    runs = @runs_from(i)
     while covering != 0 {
-      visit(@runs[i * block_size + covering.trailing_zeros()])
+      visit(runs[covering.trailing_zeros()])
       covering = masks.clear_first_set_bit(covering)
     }
   }
 }
 
-pub inline fn Patch.any_kept(self, quarter: Quarter, test: fn(Run) -> Bool) -> Bool {
+// Tests the first edge of each run that counts toward a quarter.
+pub inline fn Patch.any_first_edge(
+  self,
+  quarter: Quarter,
+  vertices: Vertices,
+  test: fn(Edge) -> Bool,
+) -> Bool {
   for i, block in @blocks {
     var kept = block.kept[quarter]
     while kept != 0 {
-      if test(@runs[i * block_size + kept.trailing_zeros()]) { return true }
+      if test(@first_edge(i * block_size + kept.trailing_zeros(), vertices)) { return true }
       kept = masks.clear_first_set_bit(kept)
     }
   }
@@ -106,8 +136,18 @@ pub inline fn Patch.any_kept(self, quarter: Quarter, test: fn(Run) -> Bool) -> B
   false
 }
 
-// There are at least as many runs as there are shapes that cover a quarter.
-pub inline fn Patch.size(self) -> Size { @runs.size }
+// The coordinates beside a run are much quicker to reach than those among all the vertices.
+inline fn Patch.first_edge(self, i: Size, vertices: Vertices) -> Edge {
+  if not @has_single_edges or @ends[i].x0 == distant_ends.x0 {
+    return vertices.edge(@runs[i].first())
+  }
+
+  Ends { x0, y0, x1, y1 } = @ends[i]
+  Edge {
+    from: vertices.point_of(Offset { x: x0, y: y0 }),
+    to: vertices.point_of(Offset { x: x1, y: y1 }),
+  }
+}
 
 pub inline fn Patch.run_count(self, quarter: Quarter) -> Int {
   @blocks.sum(block => block.kept[quarter].count_ones())
@@ -130,150 +170,207 @@ pub inline fn Patch.has_more_edges(self, atlas: Atlas, quarter: Quarter, limit: 
 pub simd fn Patch.divide(edit self, atlas: Atlas, parent: Patch, quarter: Quarter, square: Square) {
   require square.width > 1
 
-  @runs.clear()
-  @blocks.clear()
-  parent.each_kept(quarter, (run, is_blocking) => {
-    @runs.push(Run { edges: run.edges, ring: (run.ring & ~1) | u64(is_blocking) })
-  })
-
-  @has_single_edges = parent.has_single_edges
-  if square.width <= widest_small_square
-      and atlas.vertices.offset_of(square.quarter(3).corner) is some(centre)
-      and (@has_single_edges or @has_short_runs()) {
-    if not @has_single_edges { @cut_into_single_edges() }
-    @add_small_square_blocks(atlas, square, centre)
+  if parent.has_single_edges {
+    @take_single_edges(parent, quarter)
+  } else if is_small(square, atlas.vertices) and parent.has_short_runs(quarter) {
+    @cut_into_single_edges(parent, quarter, atlas.vertices)
   } else {
-    @cut_between_quarters(atlas.vertices, square)
-    @add_coded_blocks(atlas)
+    return @set_coded(parent.cut_between_quarters(quarter, atlas.vertices, square), atlas.ring_bits)
   }
 
-  blocks.settle(edit @blocks)
+  centre = atlas.vertices.offset_of(square.quarter(3).corner) else panic("the square is small")
+  make_blocks(@runs, @size, atlas.ring_bits, edit @blocks, (start, count) => {
+    var codes = find_codes(@ends[start..], count, centre, i32(square.width / 2))
+    var left_over = masks.bitmask_x64(lane => codes[lane] == out_of_reach) & first_lanes(count)
+    while left_over != 0 {
+      lane = left_over.trailing_zeros()
+      codes[lane] = exact_code(atlas.vertices.edge(@runs[start + lane].first()), square)
+      left_over = masks.clear_first_set_bit(left_over)
+    }
+
+    codes
+  })
+}
+
+fn is_small(square: Square, vertices: Vertices) -> Bool {
+  square.width <= widest_small_square
+    and vertices.offset_of(square.corner) is not none
+    and vertices.offset_of(square.far_corner()) is not none
 }
 
 // Below about this length, it's quicker to put each edge in a vector's lane than to follow a run.
 const short_run = 8
 
-fn Patch.has_short_runs(self) -> Bool {
-  @runs.sum(run => Int(run.count())) < short_run * @runs.size
+fn Patch.has_short_runs(self, quarter: Quarter) -> Bool {
+  @edge_count(quarter) < short_run * @run_count(quarter)
 }
 
-fn Patch.cut_into_single_edges(edit self) {
-  swap(edit @runs, edit @spare_runs)
-  @runs.clear()
-  for run in @spare_runs {
-    for first in run.first()..run.first() + run.count() { @runs.push(Run.of(first, 1, run.ring)) }
+fn Patch.edge_count(self, quarter: Quarter) -> Int {
+  var count = 0
+  @each_kept(quarter, (run, _) => { count += run.count() })
+  count
+}
+
+inline fn Patch.start_single_edges(edit self, size: Size) {
+  (@size, @has_single_edges) = (size, true)
+  @runs.grow_to(size + slack, no_run)
+  @ends.grow_to(size + slack, distant_ends)
+}
+
+inline fn Patch.take_single_edges(edit self, parent: Patch, quarter: Quarter) {
+  @start_single_edges(parent.run_count(quarter))
+  var at: Size = 0
+  for i, block in parent.blocks {
+    var kept = block.kept[quarter]
+    (count, blocking) = (kept.count_ones(), block.blocking[quarter])
+    (runs, ends) = (parent.runs_from(i), parent.ends[i * block_size..][..slack])
+    edit new_runs = @runs[at..at + count]
+    edit new_ends = @ends[at..at + count]
+    for j in 0..count {
+      lane = kept.trailing_zeros()
+      new_runs[j] = runs[lane].with_corner((blocking >> lane) & 1 == 1)
+      new_ends[j] = ends[lane]
+      kept = masks.clear_first_set_bit(kept)
+    }
+
+    at += count
   }
-
-  @has_single_edges = true
 }
 
-// Cuts the runs so that each is well inside one quarter, or else is one edge, and finds their
-// codes.
-fn Patch.cut_between_quarters(edit self, vertices: Vertices, square: Square) {
+simd fn Patch.cut_into_single_edges(
+  edit self,
+  parent: Patch,
+  quarter: Quarter,
+  vertices: Vertices,
+) {
+  hint.no_inline()
+  @start_single_edges(parent.edge_count(quarter))
+  parent.each_kept(quarter, (run, _) => vertices.prefetch(run.first(), run.count()))
+
+  var at: Size = 0
+  parent.each_kept(quarter, (run, is_blocking) => {
+    ring = run.with_corner(is_blocking).ring
+    for first in run.first()..run.first() + run.count() {
+      @runs[at] = Run.of(first, 1, ring)
+      @ends[at] = if first + 1 < vertices.near.size {
+        Ends.of(vertices.near[first], vertices.near[first + 1])
+      } else {
+        distant_ends
+      }
+
+      at += 1
+    }
+  })
+}
+
+// How many runs ahead to ask for vertices, which are scattered through memory.
+const runs_ahead = 4
+
+// Cuts a quarter's runs so that each is well inside one of its own quarters, or else is one edge.
+simd fn Patch.cut_between_quarters(
+  self,
+  quarter: Quarter,
+  vertices: Vertices,
+  square: Square,
+) -> Coded {
   require square.width > 1
 
   hint.no_inline()
 
-  whole_runs = replace(edit @runs, @spare_runs.take())
-  @runs.clear()
-  @codes.clear()
-  for run in whole_runs {
+  var runs = List<Run>(), coded = Coded {}
+  @each_kept(quarter, (run, is_blocking) => runs.push(run.with_corner(is_blocking)))
+  for i, run in runs {
+    if runs.get(i + runs_ahead) is some(later) { vertices.prefetch(later.first(), later.count()) }
+
     var first = run.first()
     end = first + run.count()
     while first < end {
-      quarter = square.quarter_with(vertices.at(first))
-      inner_edges = vertices.count_well_inside(first, end + 1, square.quarter(quarter)) - 1
+      inner = square.quarter_with(vertices.at(first))
+      inner_edges = vertices.count_well_inside(first, end + 1, square.quarter(inner)) - 1
       count = max(inner_edges, 1)
-      code = if inner_edges > 0 {
-        u8(1) << quarter
-      } else {
-        exact_code(vertices.edge(first), square)
-      }
-
-      @add_coded(Run.of(first, u8(count), run.ring), code)
+      code = if inner_edges > 0 { u8(1) << inner } else { exact_code(vertices.edge(first), square) }
+      coded.add(Run.of(first, u8(count), run.ring), code)
       first += count
     }
   }
 
-  @spare_runs = whole_runs
+  coded
 }
 
-inline fn Patch.add_coded(edit self, run: Run, code: u8) {
-  @runs.push(run)
-  @codes.push(code)
+simd fn Patch.set_coded(edit self, take coded: Coded, ring_bits: RingBits) {
+  hint.no_inline()
+  Coded { runs, codes } = take coded
+  (@size, @has_single_edges, @runs) = (runs.size, false, runs)
+  @runs.grow_by(slack, no_run)
+  make_blocks(@runs, @size, ring_bits, edit @blocks, (start, count) => {
+    var block_codes = [u8(0); block_size]
+    block_codes[..count].copy_from(codes[start..start + count])
+    block_codes
+  })
 }
 
-simd fn Patch.add_coded_blocks(edit self, atlas: Atlas) {
-  var codes = [u8(0); block_size], marks = Marks {}
-  for start in 0..@runs.size by block_size {
-    count = min(@runs.size - start, block_size)
-    codes[..count].copy_from(@codes[start..start + count])
-    for lane, run in @runs[start..start + count] { marks.put(lane, run) }
-    @blocks.push(marks.block(codes, count, atlas))
-  }
-}
+// `codes_of` gives the codes of so many runs, from a start.
+inline fn make_blocks(
+  runs: [Run],
+  size: Size,
+  ring_bits: RingBits,
+  edit settled: List<Block>,
+  codes_of: fn(Size, Int) -> [u8; block_size],
+) {
+  settled.clear()
+  var joins = Joins {}
+  for start in 0..size by block_size {
+    count = min(size - start, block_size)
+    (used, earlier) = (first_lanes(count), joins)
+    joins = Joins.of(runs[start..][..slack], count, ring_bits)
+    same_ring = ((joins.ring_goes_on <<% 1) | (earlier.ring_goes_on >> 63)) & used
+    same_shape = ((joins.shape_goes_on <<% 1) | (earlier.shape_goes_on >> 63)) & used
 
-inline fn Patch.add_small_square_blocks(edit self, atlas: Atlas, square: Square, centre: Offset) {
-  require 1 < square.width <= widest_small_square
-
-  near = atlas.vertices.near[..]
-  var batch = Batch {}, codes = [u8(0); block_size], marks = Marks {}
-  for start in 0..@runs.size by block_size {
-    runs = @runs[start..min(start + block_size, @runs.size)]
-    var left_over = u64(0)
-    for lane, run in runs {
-      marks.put(lane, run)
-      if run.first() + 1 < near.size {
-        batch.put(lane, near[run.first()], near[run.first() + 1])
-      } else {
-        left_over |= u64(1) << lane
-      }
+    codes = codes_of(start, count)
+    var kept: Masks = [
+      with_bit(codes, 1),
+      with_bit(codes, 2),
+      with_bit(codes, 4),
+      with_bit(codes, 8),
+    ]
+    var blocking: Masks = [
+      with_bit(codes, 16),
+      with_bit(codes, 32),
+      with_bit(codes, 64),
+      with_bit(codes, 128),
+    ]
+    for q in 0..4 { kept[q] &= used }
+    for q in 0..4 {
+      blocking[q] = (blocking[q] ^ (joins.blocks_corner & ~same_ring)) & used
     }
 
-    batch.find_codes(runs.size, centre, i32(square.width / 2), edit codes)
-    left_over |= masks.bitmask_x64(lane => codes[lane] == out_of_reach) & first_lanes(runs.size)
-    while left_over != 0 {
-      lane = left_over.trailing_zeros()
-      codes[lane] = exact_code(atlas.vertices.edge(runs[lane].first()), square)
-      left_over = masks.clear_first_set_bit(left_over)
-    }
-
-    @blocks.push(marks.block(codes, runs.size, atlas))
+    settled.push(Block { same_ring, same_shape, kept, blocking, covering: [used; 4] })
   }
+
+  blocks.settle(edit settled)
 }
 
-// What a block needs to know of its runs' rings, with a byte for each so that vectors can read it.
-type Marks {
-  previous: u64 = u64.max_value(),
-  // How far up a run's `ring` differs from the last.
-  changed_bits: [u8; block_size] = [0; block_size],
-  low_bytes: [u8; block_size] = [0; block_size],
-}
+// What a block's runs say about their rings. A ring or a shape goes on if the next run has it too.
+data Joins { ring_goes_on: u64 = 0, shape_goes_on: u64 = 0, blocks_corner: u64 = 0 }
 
-inline fn Marks.put(edit self, lane: masks.Lane64, run: Run) {
-  @changed_bits[lane] = u8((run.ring ^ @previous).bit_width())
-  @low_bytes[lane] = u8.wrap(run.ring)
-  @previous = run.ring
-}
+inline fn Joins.of(runs: [Run], count: Int, ring_bits: RingBits) -> Joins {
+  require runs.size == slack
 
-inline fn Marks.block(self, codes: [u8; block_size], count: Int, atlas: Atlas) -> Block {
-  require 0 < count <= block_size
+  var joins = Joins {}
+  shape_step = u64(2) << ring_bits
+  for group in 0..block_size / lanes {
+    first = group * lanes
+    if first >= count { break }
 
-  (used, shape_shift) = (first_lanes(count), u8(atlas.ring_bits + 1))
-  same_ring = masks.bitmask_x64(lane => @changed_bits[lane] == 0) & used
-  same_shape = masks.bitmask_x64(lane => @changed_bits[lane] <= shape_shift) & used
-  blocks_corner = with_bit(@low_bytes, 1) & ~same_ring
+    var rings = [u64(0); lanes], changes = [u64(0); lanes]
+    for k in 0..lanes { rings[k] = runs[first + k].ring }
+    for k in 0..lanes { changes[k] = rings[k] ^ runs[first + k + 1].ring }
+    joins.ring_goes_on |= u64(masks.bitmask_x16(k => changes[k] == 0)) << first
+    joins.shape_goes_on |= u64(masks.bitmask_x16(k => changes[k] < shape_step)) << first
+    joins.blocks_corner |= u64(masks.bitmask_x16(k => rings[k] & 1 != 0)) << first
+  }
 
-  var kept: Masks = [with_bit(codes, 1), with_bit(codes, 2), with_bit(codes, 4), with_bit(codes, 8)]
-  var blocking: Masks = [
-    with_bit(codes, 16),
-    with_bit(codes, 32),
-    with_bit(codes, 64),
-    with_bit(codes, 128),
-  ]
-  for q in 0..4 { kept[q] &= used }
-  for q in 0..4 { blocking[q] = (blocking[q] ^ blocks_corner) & used }
-  Block { same_ring, same_shape, kept, blocking, covering: [used; 4] }
+  joins
 }
 
 inline fn with_bit(bytes: [u8; block_size], bit: u8) -> u64 {

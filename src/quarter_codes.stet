@@ -2,9 +2,8 @@
 //
 // Bit q of an edge's *code* says that it touches quarter q. Bit 4 + q says that it crosses the path
 // from the square's corner to that quarter's.
-import masks
 import ./geometry { Edge, Square }
-import ./vertices { Distance, Offset }
+import ./vertices { Distance, Offset, near_reach }
 
 pub fn exact_code(edge: Edge, square: Square) -> u8 {
   require square.width > 1
@@ -30,36 +29,37 @@ type Close = i32 where -reach <= it <= reach
 pub const out_of_reach: u8 = 16
 
 pub const batch_size = 64
-const lanes = 16
+pub const lanes = 16
 
-pub data Batch {
-  from_x: [Distance; batch_size] = [0; batch_size],
-  from_y: [Distance; batch_size] = [0; batch_size],
-  to_x: [Distance; batch_size] = [0; batch_size],
-  to_y: [Distance; batch_size] = [0; batch_size],
+// An edge's two offsets. Vectors can only read a record whose fields are numbers.
+pub data Ends { x0: Distance, y0: Distance, x1: Distance, y1: Distance }
+
+pub inline fn Ends.of(from: Offset, to: Offset) -> Ends {
+  Ends { x0: from.x, y0: from.y, x1: to.x, y1: to.y }
 }
 
-pub inline fn Batch.put(edit self, lane: masks.Lane64, from: Offset, to: Offset) {
-  (@from_x[lane], @from_y[lane], @to_x[lane], @to_y[lane]) = (from.x, from.y, to.x, to.y)
-}
+// This stands for an edge whose ends aren't offsets. No centre is close to both of these.
+pub const distant_ends = Ends { x0: -near_reach, y0: 0, x1: near_reach - 1, y1: 0 }
 
 // Gives the first `count` edges their codes, or marks them `out_of_reach`. They all have to touch
 // the square. `centre` is the corner of its last quarter, and `half` is a quarter's width.
-pub simd fn Batch.find_codes(
-  self,
+pub simd fn find_codes(
+  edges: [Ends],
   count: Int,
   centre: Offset,
   half: SmallHalf,
-  edit codes: [u8; batch_size],
-) {
+) -> [u8; batch_size] {
+  require edges.size >= batch_size
+
+  var codes = [u8(0); batch_size]
   for group in 0..batch_size / lanes {
     first = group * lanes
-    if first >= count { return }
+    if first >= count { break }
 
     var row = [i32(0); lanes]
     for k in 0..lanes {
-      (x0, y0) = (@from_x[first + k] - centre.x, @from_y[first + k] - centre.y)
-      (x1, y1) = (@to_x[first + k] - centre.x, @to_y[first + k] - centre.y)
+      (x0, y0) = (edges[first + k].x0 - centre.x, edges[first + k].y0 - centre.y)
+      (x1, y1) = (edges[first + k].x1 - centre.x, edges[first + k].y1 - centre.y)
       is_close =
         (min(min(x0, y0), min(x1, y1)) >= -reach) & (max(max(x0, y0), max(x1, y1)) <= reach)
       code = close_code(closer(x0), closer(y0), closer(x1), closer(y1), half)
@@ -68,6 +68,8 @@ pub simd fn Batch.find_codes(
 
     for k in 0..lanes { codes[first + k] = u8.wrap(row[k]) }
   }
+
+  codes
 }
 
 // A lane can't skip its work, so an edge that's out of reach is given a code that isn't used.

@@ -4,18 +4,18 @@ import ./geometry { Point }
 // Checks a batch of edges around a square whose centre is at 0,0. Returns how many were in reach.
 fn check_batch(half: SmallHalf, coordinate: fn() -> Distance) -> Int {
   square = Square { corner: Point { x: -half, y: -half }, width: 2 * half }
-  var batch = Batch {}, edges = List<Edge>(), codes = [u8(0); batch_size]
+  var batch = [distant_ends; batch_size], edges = List<Edge>()
   for _ in 0..batch_size {
     from = Offset { x: coordinate(), y: coordinate() }
     to = Offset { x: coordinate(), y: coordinate() }
     edge = Edge { from: Point { x: from.x, y: from.y }, to: Point { x: to.x, y: to.y } }
     if not edge.touches(square) { continue }
 
-    batch.put(edges.size, from, to)
+    batch[edges.size] = Ends.of(from, to)
     edges.push(edge)
   }
 
-  batch.find_codes(edges.size, Offset { x: 0, y: 0 }, half, edit codes)
+  codes = find_codes(batch, edges.size, Offset { x: 0, y: 0 }, half)
   for i, edge in edges {
     is_close = [edge.from.x, edge.from.y, edge.to.x, edge.to.y].all(it => it.abs() <= reach)
     expect codes[i] == if is_close { exact_code(edge, square) } else { out_of_reach }

@@ -1,4 +1,5 @@
 // A list of points that takes 8 bytes for each, as long as they're all near the first.
+import masks
 import ./geometry { Bounds, Edge, Point, Square }
 
 pub const near_reach = 1 << 30
@@ -22,7 +23,11 @@ pub fn Vertices.count(self) -> Size { @near.size + @far.size }
 
 pub inline fn Vertices.at(self, index: Size) -> Point {
   if index >= @near.size { return @far[index - @near.size] }
-  Point { x: @origin.x + @near[index].x, y: @origin.y + @near[index].y }
+  @point_of(@near[index])
+}
+
+pub inline fn Vertices.point_of(self, offset: Offset) -> Point {
+  Point { x: @origin.x + offset.x, y: @origin.y + offset.y }
 }
 
 // Returns the edge from this point to the next.
@@ -30,11 +35,35 @@ pub inline fn Vertices.edge(self, index: Size) -> Edge {
   Edge { from: @at(index), to: @at(index + 1) }
 }
 
+// Asks for the points of so many edges, which will be read soon.
+pub inline fn Vertices.prefetch(self, start: Size, edge_count: u8) {
+  for i in start..start + edge_count + points_per_line by points_per_line { @near.prefetch(i) }
+}
+
+const points_per_line = 8
+const lanes = 16
+
 // Counts the points from `start` that are well inside the square, up to `end` or the first that
 // isn't.
-pub fn Vertices.count_well_inside(self, start: Size, end: Size, square: Square) -> Int {
-  for i in start..end {
-    if not square.has_well_inside(@at(i)) { return i - start }
+pub inline fn Vertices.count_well_inside(self, start: Size, end: Size, square: Square) -> Int {
+  if end + lanes <= @near.size
+      and @offset_of(square.corner) is some(low)
+      and @offset_of(square.far_corner()) is some(high) {
+    for first in start..end by lanes {
+      points = @near[first..first + lanes]
+      outside = ~masks.bitmask_x16(k => {
+        (low.x < points[k].x)
+          & (points[k].x <= high.x)
+          & (low.y < points[k].y)
+          & (points[k].y <= high.y)
+      })
+
+      if outside != 0 { return min(first + outside.trailing_zeros(), end) - start }
+    }
+  } else {
+    for i in start..end {
+      if not square.has_well_inside(@at(i)) { return i - start }
+    }
   }
 
   end - start
