@@ -8,7 +8,7 @@ import ./atlas { Atlas, PackedRing, RingBits }
 import ./blocks { Block, Masks, block_size }
 import ./geometry { Bounds, Edge, Point, Quarter, Square }
 import ./quarter_codes {
-  Ends, distant_ends, exact_code, find_codes, lanes, out_of_reach, widest_small_square,
+  Ends, distant_ends, code_of, find_codes, lanes, out_of_reach, widest_small_square,
 }
 import ./vertices { Offset, Vertices }
 
@@ -184,7 +184,7 @@ pub simd fn Patch.divide(edit self, atlas: Atlas, parent: Patch, quarter: Quarte
     var left_over = masks.bitmask_x64(lane => codes[lane] == out_of_reach) & first_lanes(count)
     while left_over != 0 {
       lane = left_over.trailing_zeros()
-      codes[lane] = exact_code(atlas.vertices.edge(@runs[start + lane].first()), square)
+      codes[lane] = code_of(atlas.vertices.edge(@runs[start + lane].first()), square)
       left_over = masks.clear_first_set_bit(left_over)
     }
 
@@ -282,13 +282,18 @@ simd fn Patch.cut_between_quarters(
   for i, run in runs {
     if runs.get(i + runs_ahead) is some(later) { vertices.prefetch(later.first(), later.count()) }
 
+    if run.count() == 1 {
+      coded.add(run, code_of(vertices.edge(run.first()), square))
+      continue
+    }
+
     var first = run.first()
     end = first + run.count()
     while first < end {
       inner = square.quarter_with(vertices.at(first))
       inner_edges = vertices.count_well_inside(first, end + 1, square.quarter(inner)) - 1
       count = max(inner_edges, 1)
-      code = if inner_edges > 0 { u8(1) << inner } else { exact_code(vertices.edge(first), square) }
+      code = if inner_edges > 0 { u8(1) << inner } else { code_of(vertices.edge(first), square) }
       coded.add(Run.of(first, u8(count), run.ring), code)
       first += count
     }

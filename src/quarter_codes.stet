@@ -2,20 +2,89 @@
 //
 // Bit q of an edge's *code* says that it touches quarter q. Bit 4 + q says that it crosses the path
 // from the square's corner to that quarter's.
+import hint
 import ./geometry { Edge, Square }
 import ./vertices { Distance, Offset, near_reach }
 
-pub fn exact_code(edge: Edge, square: Square) -> u8 {
+// Returns the code of any edge that touches the square. It has no branches, since a processor can't
+// guess where an edge goes.
+pub simd fn code_of(edge: Edge, square: Square) -> u8 {
   require square.width > 1
 
-  var code = u8(0)
-  for quarter in 0..4 {
-    part = square.quarter(quarter)
-    if edge.touches(part) { code |= u8(1) << quarter }
-    if quarter > 0 and edge.crosses_path(square.corner, part.corner) { code |= u8(16) << quarter }
-  }
+  hint.no_inline()
 
-  code
+  (half, centre) = (square.width / 2, square.quarter(3).corner)
+  (x0, y0) = (edge.from.x - centre.x, edge.from.y - centre.y)
+  (x1, y1) = (edge.to.x - centre.x, edge.to.y - centre.y)
+  (dx, dy) = (edge.to.x - edge.from.x, edge.to.y - edge.from.y)
+
+  // The edge's turn to each quarter's corner, and how far that can fall and rise across a quarter.
+  turn3 = i128(x0) * y1 - i128(x1) * y0
+  turn2 = turn3 + i128(dy) * half
+  turn1 = turn3 - i128(dx) * half
+  turn0 = turn2 - i128(dx) * half
+  fall = i128(max(dy, 0) - min(dx, 0)) * (half - 1)
+  rise = i128(max(dx, 0) - min(dy, 0)) * (half - 1)
+
+  // This is the least turn that's positive. The test is reversed for an edge that goes south.
+  (goes_north, least) = (dy > 0, i128(Int(dy > 0)))
+  u8(
+    Facts {
+      west: min(x0, x1) < 0,
+      east: max(x0, x1) >= 0,
+      south: min(y0, y1) < 0,
+      north: max(y0, y1) >= 0,
+      line_meets: (
+        (-rise <= turn0) & (turn0 <= fall),
+        (-rise <= turn1) & (turn1 <= fall),
+        (-rise <= turn2) & (turn2 <= fall),
+        (-rise <= turn3) & (turn3 <= fall),
+      ),
+      line_is_east: (
+        (turn0 >= least) == goes_north,
+        (turn1 >= least) == goes_north,
+        (turn2 >= least) == goes_north,
+        (turn3 >= least) == goes_north,
+      ),
+      is_level_with_south: (y0 > -half) != (y1 > -half),
+      is_level_with_north: (y0 > 0) != (y1 > 0),
+      has_one_end_in_strip: ((min(x0, y0) > -half) & (y0 <= 0))
+        != ((min(x1, y1) > -half) & (y1 <= 0)),
+    }.code()
+  )
+}
+
+// What a code depends on, whatever the width of the numbers that it's found with. The terms are
+// those of `Edge.touches` and `Edge.crosses_path`.
+data Facts {
+  west: Bool,  // The edge reaches this half of the square.
+  east: Bool,
+  south: Bool,
+  north: Bool,
+  line_meets: (Bool, Bool, Bool, Bool),    // For each quarter.
+  line_is_east: (Bool, Bool, Bool, Bool),  // Of each quarter's corner.
+  is_level_with_south: Bool,               // With the corners of those two quarters.
+  is_level_with_north: Bool,
+  has_one_end_in_strip: Bool,
+}
+
+inline fn Facts.code(self) -> i32 {
+  touches = bit(@west & @south & @line_meets.0, 1)
+    | bit(@east & @south & @line_meets.1, 2)
+    | bit(@west & @north & @line_meets.2, 4)
+    | bit(@east & @north & @line_meets.3, 8)
+
+  crossings = bit(@is_level_with_south & @line_is_east.0, 32 + 64 + 128)
+    ^ bit(@is_level_with_south & @line_is_east.1, 32)
+    ^ bit(@is_level_with_north & @line_is_east.2, 64)
+    ^ bit(@is_level_with_north & @line_is_east.3, 128)
+    ^ bit(@has_one_end_in_strip, 64 + 128)
+
+  touches | crossings
+}
+
+inline fn bit(is_set: Bool, value: i32) -> i32 {
+  if is_set { value } else { 0 }
 }
 
 // For a square this small, and an edge this near its centre, all of the arithmetic fits in 32 bits.
@@ -75,46 +144,38 @@ pub simd fn find_codes(
 // A lane can't skip its work, so an edge that's out of reach is given a code that isn't used.
 inline fn closer(distance: i32) -> Close { max(min(distance, reach), -reach) }
 
-// This is `exact_code` for an edge that touches the square, with the square's centre at 0,0.
+// This is `code_of` in 32 bits, with the square's centre at 0,0.
 inline fn close_code(x0: Close, y0: Close, x1: Close, y1: Close, half: SmallHalf) -> i32 {
   (dx, dy) = (x1 - x0, y1 - y0)
-
-  // The edge's turn to each quarter's corner, and how far that falls and rises across a quarter.
   turn3 = x0 * y1 - x1 * y0
   turn2 = turn3 + dy * half
   turn1 = turn3 - dx * half
   turn0 = turn2 - dx * half
   fall = (max(dy, 0) - min(dx, 0)) * (half - 1)
-  rise = (min(dy, 0) - max(dx, 0)) * (half - 1)
+  rise = (max(dx, 0) - min(dy, 0)) * (half - 1)
 
-  (west, east) = (min(x0, x1) < 0, max(x0, x1) >= 0)
-  (south, north) = (min(y0, y1) < 0, max(y0, y1) >= 0)
-  touches = bit(west & south & (rise <= turn0) & (turn0 <= fall), 1)
-    | bit(east & south & (rise <= turn1) & (turn1 <= fall), 2)
-    | bit(west & north & (rise <= turn2) & (turn2 <= fall), 4)
-    | bit(east & north & (rise <= turn3) & (turn3 <= fall), 8)
-
-  // These follow `Edge.crosses_path`.
-  is_level_with_south = (y0 > -half) != (y1 > -half)
-  is_level_with_north = (y0 > 0) != (y1 > 0)
-  crosses_first_ray = is_level_with_south & is_to_the_east(turn0, dy)
-  is_from_in_strip = (min(x0, y0) > -half) & (y0 <= 0)
-  is_to_in_strip = (min(x1, y1) > -half) & (y1 <= 0)
-  crossings = bit(crosses_first_ray, 32 + 64 + 128)
-    ^ bit(is_level_with_south & is_to_the_east(turn1, dy), 32)
-    ^ bit(is_level_with_north & is_to_the_east(turn2, dy), 64)
-    ^ bit(is_level_with_north & is_to_the_east(turn3, dy), 128)
-    ^ bit(is_from_in_strip != is_to_in_strip, 64 + 128)
-
-  touches | crossings
-}
-
-inline fn bit(is_set: Bool, value: i32) -> i32 {
-  if is_set { value } else { 0 }
-}
-
-// Whether the turn is positive for an edge that goes north, or negative for one that goes south.
-inline fn is_to_the_east(turn: i32, dy: i32) -> Bool {
+  // For an edge that goes south this is -1, which reverses a turn's sign.
   south = dy >> 31
-  turn ^ south > south
+  Facts {
+    west: min(x0, x1) < 0,
+    east: max(x0, x1) >= 0,
+    south: min(y0, y1) < 0,
+    north: max(y0, y1) >= 0,
+    line_meets: (
+      (-rise <= turn0) & (turn0 <= fall),
+      (-rise <= turn1) & (turn1 <= fall),
+      (-rise <= turn2) & (turn2 <= fall),
+      (-rise <= turn3) & (turn3 <= fall),
+    ),
+    line_is_east: (
+      turn0 ^ south > south,
+      turn1 ^ south > south,
+      turn2 ^ south > south,
+      turn3 ^ south > south,
+    ),
+    is_level_with_south: (y0 > -half) != (y1 > -half),
+    is_level_with_north: (y0 > 0) != (y1 > 0),
+    has_one_end_in_strip: ((min(x0, y0) > -half) & (y0 <= 0))
+      != ((min(x1, y1) > -half) & (y1 <= 0)),
+  }.code()
 }

@@ -1,5 +1,17 @@
 import sim
-import ./geometry { Point }
+import ./geometry { Coordinate, Point, highest_coordinate, lowest_coordinate }
+
+// The plain version, which asks the proved geometry about one quarter at a time.
+fn exact_code(edge: Edge, square: Square) -> u8 {
+  var code = u8(0)
+  for quarter in 0..4 {
+    part = square.quarter(quarter)
+    if edge.touches(part) { code |= u8(1) << quarter }
+    if edge.crosses_path(square.corner, part.corner) { code |= u8(16) << quarter }
+  }
+
+  code
+}
 
 // Checks a batch of edges around a square whose centre is at 0,0. Returns how many were in reach.
 fn check_batch(half: SmallHalf, coordinate: fn() -> Distance) -> Int {
@@ -30,7 +42,7 @@ test "a code, worked by hand" {
   expect exact_code(upright, square) == 0b0010_0001
 }
 
-test "on a small grid, the vector code gives every edge its exact code" {
+test "on a small grid, every edge gets its exact code" {
   set_time_limit(120s)
   half = i32(each(1, 2))
   square = Square { corner: Point { x: -half, y: -half }, width: 2 * half }
@@ -39,6 +51,7 @@ test "on a small grid, the vector code gives every edge its exact code" {
     edge = Edge { from: Point { x: x0, y: y0 }, to: Point { x: x1, y: y1 } }
     if edge.touches(square) {
       expect close_code(i32(x0), i32(y0), i32(x1), i32(y1), half) == exact_code(edge, square)
+      expect code_of(edge, square) == exact_code(edge, square)
     }
   }
 }
@@ -55,4 +68,17 @@ test "and at the limits of a square and of its reach" (level: u8) {
     size = sim.one_of([0, 1, half - 1, half, reach - 1, reach, reach, reach + 1, (1 << 30) - 1])
     if Sim.below(2) == 0 { size } else { -size }
   })
+}
+
+test "and anywhere on the grid, in a square of any size" (level: u8, others: [Coordinate; 4]) {
+  width = 2 << (Int(level) % 62)
+  start = sim.one_of([lowest_coordinate, -width / 2, highest_coordinate - width + 1])
+  square = Square { corner: Point { x: start, y: start }, width }
+  middle = start + width / 2
+  choices = [lowest_coordinate, highest_coordinate, start, middle - 1, middle, start + width - 1]
+  for _ in 0..50 {
+    picks = others.map(other => if Sim.below(4) == 0 { other } else { sim.one_of(choices) })
+    edge = Edge { from: Point { x: picks[0], y: picks[1] }, to: Point { x: picks[2], y: picks[3] } }
+    if edge.touches(square) { expect code_of(edge, square) == exact_code(edge, square) }
+  }
 }
