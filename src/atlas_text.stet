@@ -6,7 +6,7 @@ import crc
 import io
 import ./atlas { Atlas }
 import ./geometry { Coordinate, Point }
-import ./vertices { Vertices }
+import ./vertices { Offset, Vertices }
 import ./zone_text { Mistake, Problem }
 
 // The restaurant that the next outline belongs to.
@@ -16,6 +16,7 @@ type Parser {
   atlas: Atlas = Atlas {},
   restaurants: Map<Text, Size> = Map(),
   shapes_by_checksum: Map<u32, Size> = Map(),
+  recent: RecentRings = RecentRings {},
   line_number: Int = 0,
   unfinished_line: List<u8> = [],
   heading: Heading? = none,
@@ -87,9 +88,9 @@ fn Parser.add_line(edit self, bytes: [u8]) {
   if line.strip_prefix("outline ") is some(points) and @heading is not none {
     // If the line turns out to be wrong, nothing more is read.
     @end_zone()
-    if add_usual_ring(edit @atlas.vertices, points.trim()) { return @end_ring(line) }
+    if @add_usual_ring(points.trim()) { return }
   } else if line.strip_prefix("hole ") is some(points) and not @ring_ends.is_empty() {
-    if add_usual_ring(edit @atlas.vertices, points.trim()) { return @end_ring(line) }
+    if @add_usual_ring(points.trim()) { return }
   }
 
   match zone_text.parse_line(line) catch problem { fail @mistake(problem) } {
@@ -103,11 +104,11 @@ fn Parser.add_line(edit self, bytes: [u8]) {
     :outline(outline) => {
       if @heading is none { fail @mistake(:no_restaurant) }
       @end_zone()
-      @add_ring(outline.vertices, line)
+      @add_ring(outline.vertices, crc.crc32c(0, line))
     }
     :hole(hole) => {
       if @ring_ends.is_empty() { fail @mistake(:no_outline) }
-      @add_ring(hole.vertices, line)
+      @add_ring(hole.vertices, crc.crc32c(0, line))
     }
   }
 }
@@ -116,15 +117,31 @@ fn Parser.mistake(self, problem: Problem) -> Mistake {
   Mistake { line_number: @line_number, problem }
 }
 
-fn Parser.add_ring(edit self, points: [Point], line: [u8]) {
+fn Parser.add_ring(edit self, points: [Point], checksum: u32) {
   for point in points { @atlas.vertices.push(point) }
   @atlas.vertices.push(points[0])
-  @end_ring(line)
+  @end_ring(checksum)
 }
 
-fn Parser.end_ring(edit self, line: [u8]) {
+// Adds the ring and returns true, unless it's written in some unusual way.
+fn Parser.add_usual_ring(edit self, text: [u8]) -> Bool {
+  (checksum, start) = (crc.crc32c(0, text), @atlas.vertices.count())
+  if @recent.offsets_of(text, checksum) is some(offsets) and @atlas.vertices.are_all_near() {
+    @atlas.vertices.extend_near(offsets)
+  } else {
+    if not parse_usual_ring(edit @atlas.vertices, text) { return false }
+    if @atlas.vertices.are_all_near() {
+      @recent.note(text, checksum, @atlas.vertices.near[start..])
+    }
+  }
+
+  @end_ring(checksum)
+  true
+}
+
+fn Parser.end_ring(edit self, checksum: u32) {
   @ring_ends.push(@atlas.vertices.count())
-  @zone_checksum = crc.crc32c(@zone_checksum, line)
+  @zone_checksum = crc.crc32c(@zone_checksum, checksum.le_bytes())
 }
 
 fn Parser.end_zone(edit self) {
@@ -148,11 +165,37 @@ fn Parser.end_restaurant(edit self) {
   @end_zone()
 }
 
+// Districts and parks are written out again and again, so a ring whose checksum comes up twice is
+// remembered. This starts afresh when it's full.
+type RecentRings { by_checksum: Map<u32, KnownRing?> = Map(), size: Int = 0 }
+
+data KnownRing { text: List<u8>, offsets: List<Offset> }
+
+const most_recent_bytes = 2 << 20
+const bytes_per_checksum = 128
+
+fn RecentRings.offsets_of(self, text: [u8], checksum: u32) -> [Offset]? {
+  some(some(ring)) = @by_checksum.get(checksum) else return none
+  if ring.text == text { ring.offsets[..] } else { none }
+}
+
+fn RecentRings.note(edit self, text: [u8], checksum: u32, offsets: [Offset]) {
+  if @size > most_recent_bytes { self = RecentRings {} }
+
+  if @by_checksum.has(checksum) {
+    @by_checksum[checksum] = some(KnownRing { text: copy text, offsets: copy offsets })
+    @size += text.size + 8 * offsets.size
+  } else {
+    @by_checksum[checksum] = none
+    @size += bytes_per_checksum
+  }
+}
+
 // Adds a closed ring, if the text has enough points with single spaces between them, and no plus
 // signs. Otherwise it adds nothing, and returns false.
-fn add_usual_ring(edit vertices: Vertices, text: [u8]) -> Bool {
+fn parse_usual_ring(edit vertices: Vertices, text: [u8]) -> Bool {
   start = vertices.count()
-  if add_usual_points(edit vertices, text) {
+  if parse_usual_points(edit vertices, text) {
     first = vertices.at(start)
     if vertices.at(vertices.count() - 1) != first { vertices.push(first) }
     if vertices.count() - start > 3 { return true }
@@ -162,7 +205,7 @@ fn add_usual_ring(edit vertices: Vertices, text: [u8]) -> Bool {
   false
 }
 
-fn add_usual_points(edit vertices: Vertices, text: [u8]) -> Bool {
+fn parse_usual_points(edit vertices: Vertices, text: [u8]) -> Bool {
   var at: Size = 0
   loop {
     x = read_coordinate(text, edit at) else return false

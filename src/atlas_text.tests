@@ -107,6 +107,23 @@ test "zones share a shape only if their holes are the same too" {
   expect atlas.vertices.count() == 12
 }
 
+test "a ring that's remembered is read the same, even after a vertex that's far away" {
+  ring = "outline 5,5 9,0 0,9\nhole 5,5 9,0 0,9\n".repeat(2)
+  text = "restaurant A\n{ring}outline 0,0 9,0 0,{each(9, 1 << 40)}\n{ring}"
+  expect outcome_in_pieces(text, 999) == plain_outcome(text)
+}
+
+test "a ring is only recalled for the very same text, and until the memory is full" {
+  var recent = RecentRings {}
+  offsets = [Offset { x: 1, y: 2 }]
+  for _ in 0..2 { recent.note("text", 7, offsets) }
+  expect recent.offsets_of("text", 7) == offsets[..] and recent.offsets_of("next", 7) is none
+
+  recent.size = most_recent_bytes + 1
+  recent.note("other", 8, offsets)
+  expect recent.offsets_of("text", 7) is none
+}
+
 test "a wrong guess at a zone's shape isn't shared" {
   var atlas = parse("restaurant A\noutline 0,0 9,0 0,9\noutline 0,0 9,0 0,{each(8, 1 << 40)}")
   start = atlas.vertices.count()

@@ -78,6 +78,14 @@ pub inline fn Vertices.push(edit self, point: Point) {
   }
 }
 
+pub fn Vertices.are_all_near(self) -> Bool { @far.is_empty() }
+
+pub fn Vertices.extend_near(edit self, offsets: [Offset]) {
+  require @are_all_near()
+
+  @near.extend(offsets)
+}
+
 pub inline fn Vertices.offset_of(self, point: Point) -> Offset? {
   (x, y) = (point.x - @origin.x, point.y - @origin.y)
   if not (-near_reach <= x < near_reach and -near_reach <= y < near_reach) { return none }
@@ -104,7 +112,23 @@ pub fn Vertices.repeats(self, span: Span, other: Size) -> Bool {
 }
 
 pub fn Vertices.bounds(self, span: Span) -> Bounds {
+  if span.end <= @near.size { return @near_bounds(span) }
+
   var bounds = Bounds.of(@at(span.start))
   for i in span.start..span.end { bounds = bounds.join(Bounds.of(@at(i))) }
   bounds
+}
+
+simd fn Vertices.near_bounds(self, span: Span) -> Bounds {
+  var west = @near[span.start].x, south = @near[span.start].y
+  var east = west, north = south
+  for offset in @near[span.start..span.end] {
+    (west, south) = (min(west, offset.x), min(south, offset.y))
+    (east, north) = (max(east, offset.x), max(north, offset.y))
+  }
+
+  Bounds {
+    low: @point_of(Offset { x: west, y: south }),
+    high: @point_of(Offset { x: east, y: north }),
+  }
 }
