@@ -32,25 +32,37 @@ const piece_size = 128 * 1024
 
 pub fn read(path: Path) -> Atlas {
   if io.stat(path)?.kind == :file {
-    atlas = read_in_pieces(io.open(path)) catch io.Error { reason: :changed, .. } { none }
-    if atlas is not none { return take atlas else panic("it was just tested") }
+    match take read_if_unchanged(io.open(path)) {
+      :parsed(atlas) => return atlas
+      :refused(mistake) => fail mistake
+      :changed => {}
+    }
   }
 
   // This also reads pipes, and tries again for a file that's being rewritten.
   parse(io.read(path))
 }
 
-fn read_in_pieces(file: io.File) -> Atlas? {
-  file.fail_if_changed(() => {
-    var parser = Parser {}, piece = List.filled(piece_size, u8(0)), at = 0
-    loop {
-      size = file.read_at(at, edit piece)
-      if size == 0 { return parser.finish() }
+type Reading = parsed(Atlas) | refused(Mistake) | changed
 
-      parser.add(piece[..size])
-      at += size
-    }
-  })
+// If the file changed meanwhile, a mistake in what was read isn't to be believed either.
+fn read_if_unchanged(file: io.File) -> Reading {
+  file.fail_if_changed(() => {
+    Reading.parsed(read_in_pieces(file)) catch Mistake(mistake) { Reading.refused(mistake) }
+  }) catch io.Error { reason: :changed, .. } {
+    Reading.changed
+  }
+}
+
+fn read_in_pieces(file: io.File) -> Atlas {
+  var parser = Parser {}, piece = List.filled(piece_size, u8(0)), at = 0
+  loop {
+    size = file.read_at(at, edit piece)
+    if size == 0 { return parser.finish() }
+
+    parser.add(piece[..size])
+    at += size
+  }
 }
 
 pub fn parse(text: [u8]) -> Atlas {
