@@ -75,19 +75,20 @@ pub fn Patch.around_map(atlas: Atlas, map: Square) -> Patch {
 // A ring starts out as if the corner were outside it. Each edge that the corner's ray meets changes
 // that.
 fn Coded.add_ring(edit self, vertices: Vertices, ring: PackedRing, tag: u64, map: Square) {
-  end = ring.vertices.end - 1
-  if map.has_well_inside(ring.bounds.low) and map.has_well_inside(ring.bounds.high) {
-    for first in ring.vertices.start..end by longest_run {
-      @add(Run.of(first, u8(min(end - first, longest_run)), tag), 1)
+  is_inside = map.has_well_inside(ring.bounds.low) and map.has_well_inside(ring.bounds.high)
+  var first = ring.vertices.start
+  while first + 1 < ring.vertices.end {
+    end = min(first + 1 + longest_run, ring.vertices.end)
+    inner_edges =
+      (if is_inside { end - first } else { vertices.count_well_inside(first, end, map) }) - 1
+    if inner_edges > 0 {
+      @add(Run.of(first, u8(inner_edges), tag), 1)
+      first += inner_edges
+    } else {
+      edge = vertices.edge(first)
+      @add(Run.of(first, 1, tag), u8(edge.touches(map)) | (u8(edge.crosses_ray(map.corner)) << 4))
+      first += 1
     }
-
-    return
-  }
-
-  for first in ring.vertices.start..end {
-    edge = vertices.edge(first)
-    code = u8(edge.touches(map)) | (u8(edge.crosses_ray(map.corner)) << 4)
-    @add(Run.of(first, 1, tag), code)
   }
 }
 
