@@ -1,6 +1,6 @@
 // Divides a map into a tree of squares, and streams that tree out as a cell file.
 //
-// The tests compare each square with what the plain, proved compiler in src/v1 makes of it.
+// The tests compare its squares and answers with those of the plain, proved compiler in src/v1.
 import hint
 import ./atlas { Atlas }
 import ./buffer { Buffer, FieldSize }
@@ -141,6 +141,7 @@ simd fn Builder.add_divided(
   Written { entry: Entry { is_divided: true, contents: @end(start, is_local) }, is_local }
 }
 
+// Returns none, and writes nothing, if the square has to be divided.
 simd fn Builder.add_if_undivided(
   edit self,
   plan: Plan,
