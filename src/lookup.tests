@@ -82,6 +82,11 @@ test "a file has the plain compiler's squares, and gives its answers" (_seed: u8
   }
 }
 
+test "a map that's a single point serves it" {
+  _ = compile("restaurant A\noutline 5,5 5,5 5,5 5,5", each(0, 99), 1)
+  expect look_up("cells", Point { x: 5, y: 5 }).restaurants.list() == ["A"]
+}
+
 test "a restaurant is named once, even where its zones overlap" {
   _ = compile(town, each(0, 99), 1)
   expect look_up("cells", Point { x: 1, y: 6 }).restaurants.list() == ["Deli", "Wok"]

@@ -24,7 +24,10 @@ pub fn write<E>(edit writer: Writer, atlas: Atlas, add: fn([u8]) fails E) -> Ver
     }
   }
 
-  coordinate_size = field_size(max(bounds.high.x - bounds.low.x, bounds.high.y - bounds.low.y))
+  // A coordinate takes a byte even if they're all the same, since a link can't lead to an empty
+  // body.
+  extent = max(bounds.high.x - bounds.low.x, bounds.high.y - bounds.low.y)
+  coordinate_size = field_size(max(extent, 1))
   id_size = field_size(ring_ids.max() else 0)
   first = Link { at: writer.position(), size: 2 * coordinate_size + id_size }
   record_size = first.size + checksum_size
