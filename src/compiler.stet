@@ -20,6 +20,7 @@ data Plan {
   edge_size: FieldSize,
   shape_size: FieldSize,
   neighbourhood_width: Int,
+  piece_size: Int,
 }
 
 // A *neighbourhood* is a square of a certain width, whose records are written together. A list with
@@ -45,8 +46,13 @@ data Written { entry: Entry = Entry {}, is_local: Bool = false }
 // down, whatever the grid's unit is.
 pub fn default_min_size(atlas: Atlas) -> Int { max(atlas.map_square().width / 4096, 1) }
 
-// Passes the file to `add`, a piece at a time.
-pub fn compile<E>(atlas: Atlas, limits: Limits, add: fn([u8]) fails E) -> Summary {
+// Passes the file to `add`, a piece at a time. The size of the pieces doesn't change the file.
+pub fn compile<E>(
+  atlas: Atlas,
+  limits: Limits,
+  piece_size: Int = flush_size,
+  add: fn([u8]) fails E,
+) -> Summary {
   var writer = Writer.start(layout.signature, add)
   names = name_table.write(edit writer, atlas, add)
   vertices = vertex_table.write(edit writer, atlas, add)
@@ -58,6 +64,7 @@ pub fn compile<E>(atlas: Atlas, limits: Limits, add: fn([u8]) fails E) -> Summar
     edge_size: id_size(vertices.table),
     shape_size: id_size(names),
     neighbourhood_width: max(square.width / neighbourhoods_across, 1),
+    piece_size,
   }
 
   var builder = Builder { writer, neighbourhood: square }
@@ -86,7 +93,7 @@ fn Builder.add_square<E>(
   add: fn([u8]) fails E,
 ) -> Written {
   if square.width >= plan.neighbourhood_width {
-    if @writer.output.size >= flush_size { @writer.flush(add) }
+    if @writer.output.size >= plan.piece_size { @writer.flush(add) }
     @neighbourhood = square
   }
 

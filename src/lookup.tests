@@ -82,6 +82,24 @@ test "a file has the plain compiler's squares, and gives its answers" (_seed: u8
   }
 }
 
+// With pieces of no size, each neighbourhood's local records are forgotten as soon as it's done.
+test "forgetting local records never stores one twice" (_seed: u8) {
+  set_time_limit(120s)
+  atlas = atlas_text.parse(samples.any_map())
+  limits = Limits {
+    max_edges: sim.one_of([0, 5, 32]),
+    min_size: max(atlas.map_square().width >> 7, 1),
+  }
+
+  files = [0, Int.max_value()].map(piece_size => {
+    var file = List<u8>()
+    _ = compiler.compile(atlas, limits, piece_size, bytes => file.extend(bytes))
+    file
+  })
+
+  expect files[0] == files[1]
+}
+
 test "a map that's a single point serves it" {
   _ = compile("restaurant A\noutline 5,5 5,5 5,5 5,5", each(0, 99), 1)
   expect look_up("cells", Point { x: 5, y: 5 }).restaurants.list() == ["A"]
