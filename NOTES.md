@@ -5,7 +5,7 @@
   at each square, since the spec goes on to divide the map into quarters.
 - **Which squares have lists?** Only the undivided ones list edges. A zone is listed as covering at
   the largest square that it covers, and that stands for all the squares inside it, which share the
-  list. Repeating it in each of them made a crowded city's file five times as large.
+  list. Repeating it in each of them made a crowded city's file several times as large.
 - **A square lists its edges by their place** in a table of vertices, and its zones by their place in
   a table of names. Those records count as part of its lists, and a lookup reads no others.
 - **A hole's edge** is a boundary of its zone, so a point on it is served. But a hole never adds to
@@ -37,6 +37,7 @@
   minimum size of 10, a square of 16 can still be divided, into squares of 8.
 - An edge counts toward a square once for each ring that has it. It doesn't count if the square is
   wholly outside its zone's outline, or wholly inside one of that zone's holes.
+- The bytes written and read depend on the file's format, and may change with it.
 - A compile's summary counts the undivided squares.
 - A lookup also reads cell files in the first format, which earlier versions wrote.
 - A compile refuses to write over its own input.

@@ -36,30 +36,52 @@ of which a lookup usually reads less. Neither changes an answer.
 A border that more than `--max-edges` zones share is divided down to the minimum size all along its
 length, so a tiny `--min-size` on a vast map can take a very long time.
 
-With the defaults, a crowded city of 10,000 zones and 680,000 edges compiles in about 4 seconds and
-450 MB of memory, to a file of 170 MB. A lookup that finds 300 restaurants reads about 6 KB of it.
+## Speed
+test/cities.py makes two cities of 10,000 restaurants. With the defaults, on one core of a shared
+2.1 GHz server:
+
+| City | Text | Compile | Memory | Cell file | Lookup |
+|-|-|-|-|-|-|
+| Ragged outlines, with parks | 28 MB | 0.5 s | 57 MB | 95 MB | 0.6 ms, reading 5 KB |
+| Shared postal districts | 48 MB | 0.1 s | 7 MB | 5 MB | 0.55 ms, reading 4 KB |
+
+Most of a lookup's time goes to starting the program. It uses no threads, because the runtime that
+they need adds about 0.3 ms to every start. A map whose edges are mostly over 20,000 units long
+compiles about half as fast, and zones only share their work if they're written the same way.
 
 ## What's proved
-These hold for any zones and any limits. "The outlines" means the even-odd rule with boundaries
-included, as `serves` in src/zones.stet states it.
-- Each undivided square that a compile hands over to be written gives exactly the outlines'
-  answer at every point in it. So the limits can't change what a square answers.
-- No address that's served is outside the map's square, and a lookup on the map ends in a square
-  that holds its address.
+"The outlines" means the even-odd rule with boundaries included, as `serves` in src/zones.stet
+states it.
+
+Of the code that the command runs:
+- A lookup on the map ends in a square that holds its address. From that square's edges and corner,
+  as they were read, it finds exactly the zones that serve the address. That the file has the right
+  edges is only tested.
+- The build checks that a lookup changes no file.
+
+Of the plain compiler in src/v1, for any zones and any limits. **The command doesn't run this one.**
+The tests compare it with the fast compiler that the command does run.
+- Each undivided square that it hands over to be written gives exactly the outlines' answer at every
+  point in it. So the limits can't change what a square answers.
+- No address that's served is outside the map's square.
 - A square is divided exactly when it has too many edges and is above the minimum size. Every edge
   that it keeps, and so counts, touches it.
-- For a rectangular zone with a rectangular hole, the outlines' answer is the obvious one.
 
-The build also checks that a lookup changes no file.
+And for a rectangular zone with a rectangular hole, the outlines' answer is the obvious one.
 
 ## What's only tested
-- Reading the zones' text, matching restaurants to their names, and printing them.
+- The fast compiler: that it has the same map, squares, edges and covering zones as the plain one,
+  and so gives the outlines' answers whatever the limits are. They're compared on generated maps of
+  every scale.
+- Reading the zones' text, which is compared with a plain parser, matching restaurants to their
+  names, and printing them in order.
 - The file: that squares read back as they were written, that links lead to the right quarters, that
   identical lists are stored once, and that a lookup reads only what it needs and counts it rightly.
   Whole lookups are compared with a plain model on generated maps, and test/audit.py checks the
   files with a reader of its own.
+- That files in the first format, which earlier versions wrote, are still read.
 - That a compile which fails, is killed or loses power leaves the old file or the new one.
 
 ## What's checked as it runs
-Each record that a lookup reads has to match its CRC-32 and make sense, or the lookup is refused.
+Each record that a lookup reads has to match its checksum and make sense, or the lookup is refused.
 That catches accidents, but not someone who rewrites the checksums too.
