@@ -1,7 +1,6 @@
 // Divides a map into a tree of squares, and streams that tree out as a cell file.
 //
 // The tests compare its squares and answers with those of the plain, proved compiler in src/v1.
-import hint
 import ./atlas { Atlas }
 import ./buffer { Buffer, FieldSize }
 import ./cells { Limits }
@@ -110,7 +109,6 @@ fn Builder.add_square<E>(
 }
 
 simd fn Builder.make_coverings(edit self, plan: Plan, patch: Patch) -> Coverings {
-  hint.no_inline()
   var bounds: [Size; 5] = [@waiting.size; 5], checksums = [u32(0); 4]
   for i in 0..4 {
     put_covering(edit @waiting, plan, patch, i)
@@ -130,7 +128,6 @@ simd fn Builder.add_divided(
   coverings: Coverings,
   edit quarters: [Written; 4],
 ) -> Written {
-  hint.no_inline()
   Coverings { bounds, checksums } = coverings
   for i in 0..4 {
     quarters[i].entry.covering =
@@ -156,7 +153,6 @@ simd fn Builder.add_if_undivided(
   quarter: Quarter,
   width: Int,
 ) -> Written? {
-  hint.no_inline()
   limits = plan.limits
   if width > limits.min_size and parent.has_more_edges(plan.atlas, quarter, limits.max_edges) {
     return none

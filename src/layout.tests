@@ -1,5 +1,3 @@
-import arrays
-
 type SmallSize = Int where 1 <= it <= 1000
 data Sketch { covering: SmallSize?, size: SmallSize?, at: Size, is_divided: Bool, bits: Number }
 
@@ -37,7 +35,7 @@ test "a divided square reads back" (sketches: [Sketch; 4]) {
   var buffer = Buffer {}
   buffer.make_room(4 * largest_entry)
   for sketch in sketches { put_entry(edit buffer, entry_of(sketch), 2) }
-  expect decode_quarters(buffer.bytes(), 2) == arrays.map(sketches, sketch => entry_of(sketch))
+  expect decode_quarters(buffer.bytes(), 2)[..] == sketches.map(sketch => entry_of(sketch))
 }
 
 test "a map reads back, and its size fits in a byte" (corner: Point, level: u8, root: Sketch) {

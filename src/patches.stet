@@ -2,7 +2,6 @@
 //
 // It does the job of a Cell (src/cells.stet), which the tests compare it with. But it names edges
 // where a Cell copies them, and it works out all four quarters in one pass.
-import hint
 import masks
 import ./atlas { Atlas, PackedRing, RingBits }
 import ./blocks { Block, block_size }
@@ -222,7 +221,6 @@ simd fn Patch.cut_into_single_edges(
   quarter: Quarter,
   vertices: Vertices,
 ) {
-  hint.no_inline()
   @start_single_edges(parent.edge_count(quarter))
   parent.each_kept(quarter, (run, _) => vertices.prefetch(run.first(), run.count()))
 
@@ -254,8 +252,6 @@ simd fn Patch.cut_between_quarters(
 ) -> Coded {
   require square.width > 1
 
-  hint.no_inline()
-
   var runs = List<Run>(), coded = Coded {}
   @each_kept(quarter, (run, is_blocking) => runs.push(run.with_corner(is_blocking)))
   for i, run in runs {
@@ -282,7 +278,6 @@ simd fn Patch.cut_between_quarters(
 }
 
 simd fn Patch.set_coded(edit self, take coded: Coded, ring_bits: RingBits) {
-  hint.no_inline()
   Coded { runs, codes } = take coded
   (@size, @has_single_edges, @runs) = (runs.size, false, runs)
   @runs.grow_by(slack, no_run)

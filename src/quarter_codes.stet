@@ -2,7 +2,6 @@
 //
 // Bit q of an edge's *code* says that it touches quarter q. Bit 4 + q says that it crosses the path
 // from the square's corner to that quarter's.
-import hint
 import ./geometry { Edge, Square }
 import ./vertices { Distance, Offset, near_reach }
 
@@ -10,8 +9,6 @@ import ./vertices { Distance, Offset, near_reach }
 // guess where an edge goes.
 pub simd fn code_of(edge: Edge, square: Square) -> u8 {
   require square.width > 1
-
-  hint.no_inline()
 
   (half, centre) = (square.width / 2, square.quarter(3).corner)
   (x0, y0) = (edge.from.x - centre.x, edge.from.y - centre.y)
