@@ -42,8 +42,8 @@ test/cities.py makes two cities of 10,000 restaurants. With the defaults, on one
 
 | City | Text | Compile | Memory | Cell file | Lookup |
 |-|-|-|-|-|-|
-| Ragged outlines, with parks | 28 MB | 0.5 s | 57 MB | 95 MB | 0.6 ms, reading 5 KB |
-| Shared postal districts | 48 MB | 0.1 s | 7 MB | 5 MB | 0.55 ms, reading 4 KB |
+| Ragged outlines, with parks | 28 MB | 0.6 s | 57 MB | 95 MB | 0.6 ms, reading 5 KB |
+| Shared postal districts | 48 MB | 0.12 s | 7 MB | 5 MB | 0.55 ms, reading 3.5 KB |
 
 Most of a lookup's time goes to starting the program. It uses no threads, because the runtime that
 they need adds about 0.3 ms to every start. A map whose edges are mostly over 20,000 units long
@@ -54,9 +54,9 @@ compiles about half as fast, and zones only share their work if they're written 
 states it.
 
 Of the code that the command runs:
-- A lookup on the map ends in a square that holds its address. From that square's edges and corner,
-  as they were read, it finds exactly the zones that serve the address. That the file has the right
-  edges is only tested.
+- A lookup on the map ends in a square that holds its address. It then picks exactly the zones that
+  cover that square, or whose edges there put the address inside or on a boundary. That those lists
+  are the right ones, and are read rightly, is only tested.
 - The build checks that a lookup changes no file.
 
 Of the plain compiler in src/v1, for any zones and any limits. **The command doesn't run this one.**
