@@ -3,18 +3,25 @@
 A *field* is a whole number in a given count of bytes, lowest first. A *number* is a field of 1 to 8
 bytes, whose lowest three bits are that count less 1, and whose other bits are its value.
 
-A *record* is a body, and then the body's CRC-32C as a field of 4 bytes. A *link* is the size of a
-record's body and then the record's offset in the file, both as numbers. An empty body has no
-record, and its link has no offset. Squares and lists of one kind that are identical share a record.
+A *record* is a body, and then a field of 4 bytes: the body's CRC-32C, exclusive-or the record's
+*seal*. A *link* is the size of a record's body and then the record's offset in the file, both as
+numbers. An empty body has no record, and its link has no offset. Squares and lists of one kind that
+are identical share a record.
 
 | Bytes | What |
 |-|-|
-| 8 | `ZCELLS2` and a line feed |
+| 8 | `ZCELLS3` and a line feed |
+| 4 | the *stamp*, as a field |
 | any | records, of which the map is the last |
 | 1 | the size of the map's body |
 
-A lookup also reads files that begin with `ZCELLS1`, which [src/v1/FORMAT.md](src/v1/FORMAT.md)
-describes.
+A record's seal is the low 32 bits of stamp + offset + offset / 2^32, so a record only passes in its
+own place in its own file. The stamp is a hash of the zones and the limits, which a reader takes as
+it finds it.
+
+A lookup also reads two earlier formats. One begins with `ZCELLS2`, and differs only in having no
+stamp, and seals of 0. The other begins with `ZCELLS1`, and [src/v1/FORMAT.md](src/v1/FORMAT.md)
+describes it.
 
 ## Shapes and tables
 A *shape* is an outline with its holes, which one or more zones have. A *ring's id* is its shape's

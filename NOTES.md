@@ -21,8 +21,11 @@
 4. A lookup reads only the squares that hold the address, with their lists and the names that it
    prints, and the number of bytes that it reports is the number that it read.
 5. A list that several squares have in common is stored once.
-6. A damaged file is refused, and never gives a wrong answer.
+6. A damaged file is refused, and never gives a wrong answer. That includes a file with a sound
+   record in the wrong place, or with part of another file in it.
 7. A compile that fails or is cut short leaves the previous file as it was.
+8. The same zones, written the same way, and the same limits always give the same file. So a change
+   to what's written for them needs a new signature, or rule 6 would miss a mix of old and new.
 
 ## Other rules
 - A lookup prints restaurants in the order of their names' bytes. Its last line is always the number
@@ -39,5 +42,6 @@
   wholly outside its zone's outline, or wholly inside one of that zone's holes.
 - The bytes written and read depend on the file's format, and may change with it.
 - A compile's summary counts the undivided squares.
-- A lookup also reads cell files in the first format, which earlier versions wrote.
+- A lookup also reads cell files in the two earlier formats. Their records don't say where they
+  belong, so one that's sound but misplaced can go unnoticed there. Compiling again mends that.
 - A compile refuses to write over its own input.

@@ -17,11 +17,11 @@ and run:
 
     $ out/zonecells compile town.zones -o town.cells --max-edges 2
     2 zones, 37 squares, minimum size 1
-    610 bytes written
+    614 bytes written
     $ out/zonecells lookup town.cells 30 30
     Golden Wok
     Luigi's Pizza
-    203 bytes read
+    207 bytes read
 
 A restaurant can have several outlines. Coordinates are whole numbers from -2^61 to 2^61 - 1. A point
 on the boundary of an outline or a hole counts as inside the zone. The exit code is 1 for a mistake
@@ -79,9 +79,11 @@ And for a rectangular zone with a rectangular hole, the outlines' answer is the 
   identical lists are stored once, and that a lookup reads only what it needs and counts it rightly.
   Whole lookups are compared with a plain model on generated maps, and test/audit.py checks the
   files with a reader of its own.
-- That files in the first format, which earlier versions wrote, are still read.
+- That files in the two earlier formats are still read.
 - That a compile which fails, is killed or loses power leaves the old file or the new one.
 
 ## What's checked as it runs
 Each record that a lookup reads has to match its checksum and make sense, or the lookup is refused.
-That catches accidents, but not someone who rewrites the checksums too.
+The checksum covers the record's place and the file's stamp, so a record from elsewhere is refused
+too, except in files of the two earlier formats. That catches all but about one accident in four
+billion, but not someone who rewrites the checksums too.

@@ -9,6 +9,7 @@ import ./layout { Entry, MapBody, id_size, largest_entry, most_inline_bits, put_
 import ./name_table
 import ./patches { Patch }
 import ./records { Link, Writer, flush_size }
+import ./stamp
 import ./vertex_table
 
 pub data Summary { undivided_squares: Int, file_size: Size }
@@ -52,7 +53,7 @@ pub fn compile<E>(
   piece_size: Int = flush_size,
   add: fn([u8]) fails E,
 ) -> Summary {
-  var writer = Writer.start(layout.signature, add)
+  var writer = Writer.start(layout.signature, stamp.of(atlas, limits), add)
   names = name_table.write(edit writer, atlas, add)
   vertices = vertex_table.write(edit writer, atlas, add)
 

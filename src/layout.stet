@@ -6,7 +6,10 @@ import ./records { Link, Table, put_link, read_link, read_size }
 import ./source { Unreadable }
 import ./vertex_table { VertexTable }
 
-pub const signature = "ZCELLS2\n"
+pub const signature = "ZCELLS3\n"
+
+// The second format differs only in having no stamp and no seals.
+pub const unsealed_signature = "ZCELLS2\n"
 
 // A square's corner bits are a number if it has no more edges than this, and else a record.
 pub const most_inline_bits = 56

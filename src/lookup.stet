@@ -15,6 +15,9 @@ pub fn look_up(path: Path, address: Point) -> Answer {
   var source = Source.open(path)
   signature = source.read_signature()
   restaurants = if signature == layout.signature.bytes {
+    source.read_stamp()
+    restaurants_at(edit source, address)
+  } else if signature == layout.unsealed_signature.bytes {
     restaurants_at(edit source, address)
   } else if signature == v1_records.signature.bytes {
     Names.of_sorted(v1_lookup.restaurants_at(edit source, address))

@@ -8,6 +8,7 @@ import ./layout { Entry }
 import ./model { Sketch }
 import ./records { Writer }
 import ./samples
+import ./stamped { open_stamped }
 import ./v1/compiler as plain_compiler
 import ./zone_text
 import ./zones { map_square }
@@ -150,6 +151,58 @@ test "a damaged byte is refused if it's among those counted as read, and harmles
   expect refusals == answer.bytes_read and answer.bytes_read < size / 3
 }
 
+fn file_of(text: Str, max_edges: Size) -> List<u8> {
+  _ = compile(text, max_edges, 2)
+  Fs.files["cells"]
+}
+
+const wok = "restaurant Wok\noutline 0,0 4,0 0,4\n"
+const pho = "restaurant Pho\noutline 10,10 14,10 10,14\n"
+
+test "a file that begins as another one does is refused" {
+  (both, other) = (file_of(wok + pho, 32), file_of(pho, 32))
+  for size in source.signature_size + source.stamp_size..=other.size {
+    Fs.files["cells"] = other[..size] + both[size..]
+    expect answer_unless_refused(Point { x: 1, y: 1 }) is none
+  }
+}
+
+test "two names that have changed places are refused" {
+  file = file_of(wok + pho, 32)
+  (first, second) = (file[12..21], file[21..30])
+  expect first.contains("Wok") and second.contains("Pho")
+  Fs.files["cells"] = concat([file[..12], second, first, file[30..]])
+  expect answer_unless_refused(Point { x: 1, y: 1 }) is none
+}
+
+// These files are so alike that their records are mostly at the same offsets.
+test "a stretch from elsewhere in the file, or from another file, changes no answer" (_seed: u8) {
+  set_time_limit(120s)
+  (text, max_edges) = sim.one_of([
+    (town, 2),
+    (town, 3),
+    (town.replace("Wok", "Pho"), 2),
+    (town.replace("9,9", "9,8"), 2),
+    (town.replace("2,2 5,2", "2,2 5,3"), 2),
+  ])
+
+  (other, file) = (file_of(text, max_edges), file_of(town, 2))
+  addresses = List.filled_by(8, _ => Point { x: Sim.below(16), y: Sim.below(16) })
+  answers = addresses.map(address => look_up("cells", address))
+  for _ in 0..20 {
+    // Vertices take 7 bytes, and names 10.
+    to = 1 + Sim.below(file.size - 1)
+    from = (to + sim.one_of([0, 0, 7, -7, 10, -10, Sim.below(99)])).clamp(0, other.size)
+    size = Sim.below(min(file.size - to, other.size - from) + 1)
+    Fs.files["cells"] = concat([file[..to], other[from..from + size], file[to + size..]])
+    if Fs.files["cells"] == other { continue }
+
+    for i, address in addresses {
+      if answer_unless_refused(address) is some(given) { expect given == answers[i] }
+    }
+  }
+}
+
 test "a file that has lost its end is refused, even for an address off the map" {
   _ = compile(town, 2, 2)
   while Fs.files["cells"].pop() is not none {
@@ -159,18 +212,18 @@ test "a file that has lost its end is refused, even for an address off the map" 
 
 test "links that go in a circle are refused" {
   _ = compile(town, 99, 1)
-  var source = Source.open("cells"), file = copy Fs.files["cells"]
+  var source = open_stamped("cells"), file = copy Fs.files["cells"]
   map = read_map(edit source)
 
   // Each entry takes 5 bytes: 1 for its covering list, and 2 each for this size and offset.
   root = Entry { is_divided: true, contents: Link { at: file.size, size: 20 } }
-  var writer = Writer.start(file, _ => {})
+  var writer = Writer.start(file[4..], file.load_le32(8), _ => {})
   writer.output.make_room(4 * layout.largest_entry)
   for _ in 0..4 { layout.put_entry(edit writer.output, root, 1) }
   expect writer.end_unique(0) == root.contents
   writer.flush(bytes => file.extend(bytes))
 
   Fs.files["cells"] = file
-  source = Source.open("cells")
+  source = open_stamped("cells")
   expect read_cell(edit source, MapBody { ..map, root }, Point { x: 5, y: 5 }) fails :damaged
 }

@@ -4,6 +4,7 @@ import server/scenarios {
   CommandResult, check_all_or_nothing, check_concurrent, read_file, read_file_bytes, run_command,
   write_file,
 }
+import xxh
 
 const town = """
   restaurant Luigi's Pizza
@@ -35,10 +36,10 @@ fn failure(exit_code: u8, message: Str) -> CommandResult {
 test "a compile prints a summary, and a lookup the restaurants and the bytes read" with scenarios {
   with_town(() => {
     expect run_command("compile zones -o cells --max-edges 2")
-      == CommandResult { stdout: "2 zones, 37 squares, minimum size 1\n610 bytes written\n" }
+      == CommandResult { stdout: "2 zones, 37 squares, minimum size 1\n614 bytes written\n" }
     expect run_command("lookup cells 30 30")
-      == CommandResult { stdout: "Golden Wok\nLuigi's Pizza\n203 bytes read\n" }
-    expect run_command("lookup cells 999 0") == CommandResult { stdout: "62 bytes read\n" }
+      == CommandResult { stdout: "Golden Wok\nLuigi's Pizza\n207 bytes read\n" }
+    expect run_command("lookup cells 999 0") == CommandResult { stdout: "66 bytes read\n" }
   })
 }
 
@@ -54,6 +55,33 @@ test "a file in the first format is still read" with scenarios {
     write_file("old", codec.from_hex(first_format_file.replace("\n", "")) else panic("it's hex"))
     expect run_command("lookup old 30 30")
       == CommandResult { stdout: "Golden Wok\nLuigi's Pizza\n142 bytes read\n" }
+  })
+}
+
+// The program wrote this before files had stamps, from the town's zones with `--max-edges 8`.
+const second_format_file = """
+  5a43454c4c53320ad0084c7569676927732050697a7a614b84c143a000476f6c64656e20576f6b000000524687793200
+  00e977edbe960000a45f504a9664007e1b46843264003333fb70320000e977edbe5a2801589169b06e2801dcb351bf6e
+  3c0181231ece5a3c01050126c15a2801589169b0001402d04310f0781402527bc29e788c0292b3d0c7001402d04310f0
+  00030a0c32b75b5500050607080a0b8989157402030c3e96af56020b0c8655bbcb00408104780070c104180030190538
+  00305105007803616d000102fa4bfd920b0c23d3d115004901890500304906000020810618000072356f325907ceffff
+  ffffffff1f00000000000000204078401018710170ceffffffffffff1f00000000000000200808001901b106bd05769b
+  31
+  """
+
+test "so is a file in the second format" with scenarios {
+  with_town(() => {
+    write_file("old", codec.from_hex(second_format_file.replace("\n", "")) else panic("it's hex"))
+    expect run_command("lookup old 30 30")
+      == CommandResult { stdout: "Golden Wok\nLuigi's Pizza\n226 bytes read\n" }
+  })
+}
+
+// A stamp doesn't tell two versions of the program apart, so their files mustn't differ.
+test "the same zones and limits always give the same file" with scenarios {
+  with_town(() => {
+    expect run_command("compile zones -o cells --max-edges 2").exit_code == 0
+    expect xxh.xxh32(read_file_bytes("cells") else []) == 3_330_020_778
   })
 }
 

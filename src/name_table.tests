@@ -1,4 +1,5 @@
 import system { FakeDisk }
+import ./stamped { open_stamped }
 import ./atlas_text
 
 with Fs, Disk, FileInfo, FileControl = FakeDisk.new()
@@ -13,7 +14,7 @@ fn save_table(owners: [[Text]]) -> Table {
   var atlas = atlas_text.parse(text)
   atlas.shapes.sort_by(shape => shape.rings.start)  // This puts them back in the text's order.
 
-  var writer = Writer.start("signed", bytes => file.extend(bytes))
+  var writer = Writer.start("8 bytes\n", 77, bytes => file.extend(bytes))
   table = write(edit writer, atlas, bytes => file.extend(bytes))
   writer.flush(bytes => file.extend(bytes))
   Fs.files["cells"] = file
@@ -27,7 +28,7 @@ test "any shapes' names read back, sorted and once each" (shapes: List<Owners>) 
   owners = shapes.map(shape => ([shape.first] + shape.more).map(n => "{n % 7}é".repeat(n % 29 + 1)))
   table = save_table(owners.map(names => names[..]))
 
-  var source = Source.open("cells"), wanted = List<Size>(), expected = Set<Text>()
+  var source = open_stamped("cells"), wanted = List<Size>(), expected = Set<Text>()
   for i, shape in shapes {
     if not shape.is_wanted { continue }
     wanted.push(i)
@@ -40,16 +41,16 @@ test "any shapes' names read back, sorted and once each" (shapes: List<Owners>) 
 test "a long name is stored once, and doesn't lengthen the others' records" {
   (long, short): (List<Text>, List<Text>) = (["x".repeat(1000)], ["Wok"])
   table = save_table(List.filled(20, long[..]) + [short[..]])
-  expect Fs.files["cells"].size == "signed".size + (1003 + 4) + 21 * (5 + 4)
+  expect Fs.files["cells"].size == 12 + (1003 + 4) + 21 * (5 + 4)
 
-  var source = Source.open("cells")
-  expect read(edit source, table, [20]).list() == ["Wok"] and source.bytes_read == 9
+  var source = open_stamped("cells")
+  expect read(edit source, table, [20]).list() == ["Wok"] and source.bytes_read == 4 + 9
   expect read(edit source, table, [21]) fails Unreadable.damaged
 }
 
 test "names that make no sense are refused" {
   _ = save_table([])
-  var source = Source.open("cells"), names = Names {}
+  var source = open_stamped("cells"), names = Names {}
   items: List<u8> = each([2 << 3, 0, '\n'], [2 << 3, 0, 0xff], [4 << 3, 0, 'a'], [3 << 3, 6 << 3])
   expect read_items(edit source, items, each(0, 1), edit names) fails Unreadable.damaged
 }

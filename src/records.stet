@@ -11,6 +11,10 @@ pub data Link { at: Size, size: Size }
 
 pub const empty = Link { at: 0, size: 0 }
 
+// A record's checksum is stored with the seal of its place. So a record that's sound, but belongs
+// somewhere else or in another file, is refused like any other damage.
+inline fn seal(stamp: u32, at: Int) -> u32 { stamp +% u32.wrap(at) +% u32.wrap(at >> 32) }
+
 // A record is written by putting its body in `output`, and then calling one of the `end` methods.
 //
 // To tell exactly whether a record has been written before, its body has to be kept. That would be
@@ -18,17 +22,17 @@ pub const empty = Link { at: 0, size: 0 }
 // after the next `flush`. So they're only looked for in `output`, and only the rest are kept.
 pub type Writer {
   pub output: Buffer = Buffer {},
+  stamp: u32,
   flushed: Size,
   local: Index = Index.new(),  // Its places are in `output`.
   global: Globals = Globals {},
 }
 
-// The signature is handed over at once, so that no record is at offset 0.
-pub fn Writer.start<E>(signature: [u8], write: fn([u8]) fails E) -> Writer {
-  require signature.size > 0
-
-  write(signature)
-  Writer { flushed: signature.size }
+// The signature and the stamp are handed over at once, so that no record is at offset 0.
+pub fn Writer.start<E>(signature: [u8], stamp: u32, write: fn([u8]) fails E) -> Writer {
+  header = concat([signature, stamp.le_bytes()[..]])
+  write(header)
+  Writer { stamp, flushed: header.size }
 }
 
 pub fn Writer.position(self) -> Size { @flushed + @output.size }
@@ -41,40 +45,48 @@ pub fn Writer.flush<E>(edit self, write: fn([u8]) fails E) {
   @local.clear()
 }
 
+// Returns what's stored after a body with this checksum, if it's at `start` in the output.
+pub inline fn Writer.sealed(self, checksum: u32, start: Size) -> u32 {
+  checksum ^ seal(@stamp, @flushed + start)
+}
+
+inline fn Writer.end_with(edit self, start: Size, checksum: u32) -> Link {
+  link = Link { at: @flushed + start, size: @output.size - start }
+  @output.make_room(checksum_size)
+  @output.put_field(@sealed(checksum, start), checksum_size)
+  link
+}
+
 // Ends the record whose body began at `start` in the output, without looking for another like it.
 pub inline fn Writer.end_unique(edit self, start: Size) -> Link {
-  link = Link { at: @flushed + start, size: @output.size - start }
-  checksum = crc.crc32c(0, @output.room[start..@output.size])
-  @output.make_room(checksum_size)
-  @output.put_field(checksum, checksum_size)
-  link
+  @end_with(start, crc.crc32c(0, @output.room[start..@output.size]))
 }
 
 // The same, but if such a local record is in the output already, it takes this one back.
 pub inline fn Writer.end_local(edit self, start: Size) -> Link {
   if @output.size == start { return empty }
 
-  link = @end_unique(start)
-  record = @output.room[start..@output.size]
-  checksum = record.load_le32(link.size)
-  same =
-    @local.find_or_add(checksum, start, place => { @output.room[place..start].starts_with(record) })
+  body = @output.room[start..@output.size]
+  (size, checksum) = (body.size, crc.crc32c(0, body))
+  same = @local.find_or_add(checksum, start, place => {
+    earlier = @output.room[place..start]
+    earlier.le32(size) == checksum ^ seal(@stamp, @flushed + place) and earlier.starts_with(body)
+  })
 
-  place = same else return link
+  place = same else return @end_with(start, checksum)
   @output.size = start
-  Link { at: @flushed + place, size: link.size }
+  Link { at: @flushed + place, size }
 }
 
 // The same, for a record that may come up anywhere in the file.
 pub inline fn Writer.end_global(edit self, start: Size) -> Link {
   if @output.size == start { return empty }
 
-  link = @end_unique(start)
-  checksum = @output.room.load_le32(start + link.size)
-  at = @global.find_or_keep(@output.room[start..start + link.size], checksum, link.at)
-    else return link
+  body = @output.room[start..@output.size]
+  (size, checksum) = (body.size, crc.crc32c(0, body))
+  at = @global.find_or_keep(body, checksum, @flushed + start) else return @end_with(start, checksum)
   @output.size = start
-  Link { at, size: link.size }
+  Link { at, size }
 }
 
 // Most of the time that a global record takes is spent waiting for memory. So if its body is known
@@ -91,10 +103,10 @@ pub inline fn Writer.add_global(edit self, body: [u8], checksum: u32) -> Link {
   link = Link { at: @position(), size: body.size }
   if @global.find_or_keep(body, checksum, link.at) is some(at) { return Link { ..link, at } }
 
-  @output.make_room(body.size + checksum_size)
+  start = @output.size
+  @output.make_room(body.size)
   @output.put_bytes(body)
-  @output.put_field(checksum, checksum_size)
-  link
+  @end_with(start, checksum)
 }
 
 // `kept` has each record's offset and size, as numbers, and then its body. The index's places are
@@ -125,13 +137,14 @@ pub fn read_record(edit source: Source, link: Link, edit body: List<u8>) {
   if link.size == 0 { return }
 
   source.read(link.at, link.size + checksum_size, edit body)
-  body.truncate(checked(body).size)
+  body.truncate(checked(body, source.stamp, link.at).size)
 }
 
-// Returns a record's body, if its checksum is right.
-pub fn checked(record: [u8]) -> [u8] {
+// Returns a record's body, if its checksum is right for that offset in a file with that stamp.
+fn checked(record: [u8], stamp: u32?, at: Int) -> [u8] {
   end = record.size - checksum_size
-  checksum = record.le32(end) else fail Unreadable.damaged
+  stored = record.le32(end) else fail Unreadable.damaged
+  checksum = if stamp is some(known) { stored ^ seal(known, at) } else { stored }
   if checksum != crc.crc32c(0, record[..end]) { fail Unreadable.damaged }
 
   record[..end]
@@ -166,9 +179,13 @@ pub fn Table.read<E>(
   size = @first.size + checksum_size
   if not start <= end <= @count <= source.size / size { fail Unreadable.damaged }
 
+  var at = @first.at + start * size
   scratch.clear()
-  source.read(@first.at + start * size, (end - start) * size, edit scratch)
-  for record in scratch.chunks(size) { visit(edit source, checked(record)) }
+  source.read(at, (end - start) * size, edit scratch)
+  for record in scratch.chunks(size) {
+    visit(edit source, checked(record, source.stamp, at))
+    at += size
+  }
 }
 
 // Returns where the run of consecutive ids that begins at `start` ends.

@@ -1,4 +1,5 @@
 import system { FakeDisk }
+import ./stamped { open_stamped }
 
 with Fs, Disk, FileInfo, FileControl = FakeDisk.new()
 
@@ -16,7 +17,7 @@ fn Writer.add(edit self, body: [u8], scope: Scope) -> Link {
 // Writes the bodies, with a flush after each group, and checks that they all read back.
 fn links_of(groups: [[List<u8>]], scope: Scope) -> List<Link> {
   var file = List<u8>(), links = List<Link>(), body = List<u8>()
-  var writer = Writer.start("signed", bytes => file.extend(bytes))
+  var writer = Writer.start("8 bytes\n", 77, bytes => file.extend(bytes))
   for group in groups {
     for item in group { links.push(writer.add(item, scope)) }
     writer.flush(bytes => file.extend(bytes))
@@ -24,13 +25,13 @@ fn links_of(groups: [[List<u8>]], scope: Scope) -> List<Link> {
 
   expect writer.position() == file.size
   Fs.files["cells"] = file
-  var source = Source.open("cells")
+  var source = open_stamped("cells")
   for i, item in groups.flat_map(group => copy group) {
     read_record(edit source, links[i], edit body)
     expect body == item
   }
 
-  expect source.bytes_read == links.filter(link => link != empty).sum(link => link.size + 4)
+  expect source.bytes_read == 4 + links.filter(link => link != empty).sum(link => link.size + 4)
   links
 }
 
@@ -70,14 +71,24 @@ test "a flipped bit or a missing end is noticed" {
     Fs.files["cells"] = file
     Fs.files["cells"][at] ^= u8(1) << (at % 8)
     for path in ["short", "cells"] {
-      var source = Source.open("./{path}")
+      var source = open_stamped("./{path}")
       expect read_record(edit source, link, edit body) fails Unreadable.damaged
     }
   }
 }
 
+test "a sound record is refused at any other offset, and under any other stamp" {
+  link = links_of([[copy "noodles".bytes][..]], :local)[0]
+  record = copy Fs.files["cells"][link.at..]
+  expect checked(record, 77, link.at) == "noodles".bytes
+
+  step = each(1, 11, 4096, 1 << 31, 1 << 32, 1 << 40)
+  expect checked(record, 77, link.at + step) fails Unreadable.damaged
+  expect checked(record, each(none, some(u32(76)), some(u32(0))), link.at) fails Unreadable.damaged
+}
+
 test "a size of many gigabytes is refused before anything is allocated" {
   Fs.files["cells"] = [0; 99]
-  var source = Source.open("cells"), body = List<u8>()
+  var source = open_stamped("cells"), body = List<u8>()
   expect read_record(edit source, Link { at: 8, size: 1 << 50 }, edit body) fails Unreadable.damaged
 }

@@ -6,7 +6,12 @@ pub table Unreadable | message: LogLine {
   damaged            | "the file is damaged or incomplete"
 }
 
-pub type Source { file: io.File, pub readonly size: Size, pub readonly bytes_read: Int = 0 }
+pub type Source {
+  file: io.File,
+  pub readonly size: Size,
+  pub readonly bytes_read: Int = 0,
+  pub readonly stamp: u32? = none,  // The earlier formats have none.
+}
 
 pub fn Source.open(path: Path) -> Source {
   file = io.open(path)
@@ -34,4 +39,13 @@ pub fn Source.read_signature(edit self) -> List<u8> {
   var signature = List<u8>()
   @read(0, signature_size, edit signature)
   signature
+}
+
+pub const stamp_size = 4
+
+// Reads the stamp that follows the signature. Records are checked against it from then on.
+pub fn Source.read_stamp(edit self) {
+  var field = List<u8>()
+  @read(signature_size, stamp_size, edit field)
+  @stamp = field.load_le32(0)
 }

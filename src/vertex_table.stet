@@ -45,7 +45,7 @@ pub fn write<E>(edit writer: Writer, atlas: Atlas, add: fn([u8]) fails E) -> Ver
     // Reading bytes just after they were stored in pieces is slow, so this is a second pass.
     for at in start..writer.output.size by record_size {
       checksum = crc.crc32c(0, writer.output.room[at..at + first.size])
-      writer.output.room.store_le32(at + first.size, checksum)
+      writer.output.room.store_le32(at + first.size, writer.sealed(checksum, at))
     }
 
     if writer.output.size >= flush_size { writer.flush(add) }

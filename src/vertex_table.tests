@@ -1,4 +1,5 @@
 import system { FakeDisk }
+import ./stamped { open_stamped }
 import ./atlas_text
 import ./samples
 import ./zone_text
@@ -7,7 +8,7 @@ with Fs, Disk, FileInfo, FileControl = FakeDisk.new()
 
 fn save_table(atlas: Atlas) -> VertexTable {
   var file = List<u8>()
-  var writer = Writer.start("signed", bytes => file.extend(bytes))
+  var writer = Writer.start("8 bytes\n", 77, bytes => file.extend(bytes))
   table = write(edit writer, atlas, bytes => file.extend(bytes))
   writer.flush(bytes => file.extend(bytes))
   Fs.files["cells"] = file
@@ -19,7 +20,7 @@ test "every shape's edges read back" (_seed: u8) {
   atlas = atlas_text.parse(text)
   table = save_table(atlas)
 
-  var source = Source.open("cells"), edges = List<Size>()
+  var source = open_stamped("cells"), edges = List<Size>()
   for ring in atlas.shapes.flat_map(shape => copy atlas.rings[shape.rings.start..shape.rings.end]) {
     for edge in ring.vertices.start..ring.vertices.end - 1 { edges.push(edge) }
   }
@@ -36,7 +37,7 @@ const park = "restaurant A\noutline 0,0 9,0 0,9\nhole 1,1 2,1 1,2"
 
 test "a hole that's listed without its outline is inside it" {
   table = save_table(atlas_text.parse(park))
-  var source = Source.open("cells")
+  var source = open_stamped("cells")
   edge = Edge { from: Point { x: 1, y: 1 }, to: Point { x: 2, y: 1 } }
   expect table.read_crossing(edit source, [4], [1]) == [
     Crossing {
@@ -49,7 +50,7 @@ test "a hole that's listed without its outline is inside it" {
 
 test "an edge between two rings, past the last or with no corner bit is refused" {
   table = save_table(atlas_text.parse(park))
-  var source = Source.open("cells")
+  var source = open_stamped("cells")
   expect table.read_crossing(edit source, [each(3, 7, 8)], [0]) fails Unreadable.damaged
   expect table.read_crossing(edit source, [0], []) fails Unreadable.damaged
 }

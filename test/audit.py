@@ -125,7 +125,8 @@ class CellFile:
     def __init__(self, path):
         with open(path, "rb") as file:
             self.data = file.read()
-        assert self.data[:8] == b"ZCELLS2\n"
+        assert self.data[:8] == b"ZCELLS3\n"
+        self.stamp = int.from_bytes(self.data[8:12], "little")
         self.checked, self.links_by_body = set(), {}
         self.map = (len(self.data) - 5 - self.data[-1], self.data[-1])
         body = self.body(self.map)
@@ -142,7 +143,8 @@ class CellFile:
         start, end = link[0], sum(link)
         data = self.data[start:end]
         if link not in self.checked:
-            assert crc32c(data) == int.from_bytes(self.data[end:end + 4], "little")
+            seal = (self.stamp + start + (start >> 32)) % 2**32
+            assert crc32c(data) ^ seal == int.from_bytes(self.data[end:end + 4], "little")
             self.checked.add(link)
         if kind:
             assert self.links_by_body.setdefault((kind, data), link) == link, f"{kind} stored twice"
@@ -212,7 +214,7 @@ class CellFile:
         for shape, rings in enumerate(shapes):
             if names_at([("", rings[0], rings[1:])], x, y):
                 links += self.name_links(slot(self.names, shape))
-        return len(b"ZCELLS2\n") + 1 + size_of(*links)
+        return len(b"ZCELLS3\n") + 4 + 1 + size_of(*links)
 
 
 def check_square(file, square, shapes, zones, limits, covering_above):

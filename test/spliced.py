@@ -1,0 +1,53 @@
+#!/usr/bin/env python3
+"""Mixes the files of two maps that are nearly alike, as an interrupted copy would, and checks that
+each lookup is refused or right."""
+import math
+import os
+import random
+import subprocess
+
+PROGRAM = os.environ["PROGRAM"]
+PAGE = 4096
+rng = random.Random(1)
+
+
+def zone(number):
+    x, y, radius = rng.randrange(10_000), rng.randrange(10_000), rng.randint(500, 2000)
+    reaches = [(i * math.tau / 30, radius * rng.uniform(0.8, 1.2)) for i in range(30)]
+    points = [f"{round(x + r * math.cos(a))},{round(y + r * math.sin(a))}" for a, r in reaches]
+    return f"restaurant Kitchen {number}\noutline {' '.join(points)}\n"
+
+
+def compiled(zones):
+    with open("zones", "w") as text:
+        text.writelines(zones)
+    subprocess.run([PROGRAM, "compile", "zones", "-o", "cells"], check=True, capture_output=True)
+    with open("cells", "rb") as file:
+        return file.read()
+
+
+def answers(data):
+    """Returns what each lookup prints, or None where it's refused as damaged."""
+    with open("cells", "wb") as file:
+        file.write(data)
+    runs = [subprocess.run([PROGRAM, "lookup", "cells", str(x), str(y)], capture_output=True)
+            for x, y in addresses]
+    for run in runs:
+        assert run.returncode == 0 or (run.returncode == 1 and b"damaged" in run.stderr), run
+    return [None if run.returncode else run.stdout for run in runs]
+
+
+zones = [zone(number) for number in range(300)]
+addresses = [(rng.randrange(10_000), rng.randrange(10_000)) for _ in range(300)]
+first, second = compiled(zones), compiled(zones[:-1])
+assert compiled(zones) == first
+expected = answers(first)
+assert None not in expected
+
+assert set(answers(second[:PAGE] + first[PAGE:])) == {None}
+assert set(answers(second + first[len(second):])) == {None}
+
+# With the start and the end left alone, only the lookups that read these pages can tell.
+for start, end in [(PAGE, 2 * PAGE), (4 * PAGE, 8 * PAGE), (len(second) // 2, len(second) - PAGE)]:
+    given = answers(first[:start] + second[start:end] + first[end:])
+    assert None in given and all(answer in (None, right) for answer, right in zip(given, expected))
