@@ -2,14 +2,18 @@
 //
 // Bit q of an edge's *code* says that it touches quarter q. Bit 4 + q says that it crosses the path
 // from the square's corner to that quarter's.
-import ./geometry { Edge, Square }
+part proofs/quarter_codes
+
+import ./geometry { Edge, Point, Square, meets, passes_east_of, separates, turn }
 import ./vertices { Distance, Offset, near_reach }
 
 // Returns the code of any edge that touches the square. It has no branches, since a processor can't
 // guess where an edge goes.
 pub simd fn code_of(edge: Edge, square: Square) -> u8 {
   require square.width > 1
+  claim if meets(edge, square) { is_code(result, edge, square) }
 
+  proof facts_give_code(edge, square)
   (half, centre) = (square.width / 2, square.quarter(3).corner)
   (x0, y0) = (edge.from.x - centre.x, edge.from.y - centre.y)
   (x1, y1) = (edge.to.x - centre.x, edge.to.y - centre.y)
@@ -24,31 +28,32 @@ pub simd fn code_of(edge: Edge, square: Square) -> u8 {
   rise = i128(max(dx, 0) - min(dy, 0)) * (half - 1)
 
   // This is the least turn that's positive. The test is reversed for an edge that goes south.
-  (goes_north, least) = (dy > 0, i128(Int(dy > 0)))
-  u8(
-    Facts {
-      west: min(x0, x1) < 0,
-      east: max(x0, x1) >= 0,
-      south: min(y0, y1) < 0,
-      north: max(y0, y1) >= 0,
-      line_meets: (
-        (-rise <= turn0) & (turn0 <= fall),
-        (-rise <= turn1) & (turn1 <= fall),
-        (-rise <= turn2) & (turn2 <= fall),
-        (-rise <= turn3) & (turn3 <= fall),
-      ),
-      line_is_east: (
-        (turn0 >= least) == goes_north,
-        (turn1 >= least) == goes_north,
-        (turn2 >= least) == goes_north,
-        (turn3 >= least) == goes_north,
-      ),
-      is_level_with_south: (y0 > -half) != (y1 > -half),
-      is_level_with_north: (y0 > 0) != (y1 > 0),
-      has_one_end_in_strip: ((min(x0, y0) > -half) & (y0 <= 0))
-        != ((min(x1, y1) > -half) & (y1 <= 0)),
-    }.code()
-  )
+  (goes_north, least) = (dy >= 0, i128(Int(dy >= 0)))
+  facts = Facts {
+    west: min(x0, x1) < 0,
+    east: max(x0, x1) >= 0,
+    south: min(y0, y1) < 0,
+    north: max(y0, y1) >= 0,
+    line_meets: (
+      (-rise <= turn0) & (turn0 <= fall),
+      (-rise <= turn1) & (turn1 <= fall),
+      (-rise <= turn2) & (turn2 <= fall),
+      (-rise <= turn3) & (turn3 <= fall),
+    ),
+    line_is_east: (
+      (turn0 >= least) == goes_north,
+      (turn1 >= least) == goes_north,
+      (turn2 >= least) == goes_north,
+      (turn3 >= least) == goes_north,
+    ),
+    is_level_with_south: (y0 > -half) != (y1 > -half),
+    is_level_with_north: (y0 > 0) != (y1 > 0),
+    has_one_end_in_strip: ((min(x0, y0) > -half) & (y0 <= 0))
+      != ((min(x1, y1) > -half) & (y1 <= 0)),
+  }
+
+  prove facts == facts_about(x0, y0, x1, y1, half)
+  u8(facts.code())
 }
 
 // What a code depends on, whatever the width of the numbers that it's found with. The terms are
@@ -116,14 +121,19 @@ pub simd fn find_codes(
   half: SmallHalf,
 ) -> [u8; batch_size] {
   require edges.size >= batch_size
+  claim every i in 0..min(count, batch_size) { result[i] == lane_code(edges[i], centre, half) }
 
   var codes = [u8(0); batch_size]
   for group in 0..batch_size / lanes {
+    invariant every i in 0..group * lanes { codes[i] == lane_code(edges[i], centre, half) }
+
     first = group * lanes
     if first >= count { break }
 
     var row = [i32(0); lanes]
     for k in 0..lanes {
+      invariant every j in 0..k { row[j] == lane_code(edges[first + j], centre, half) }
+
       (x0, y0) = (edges[first + k].x0 - centre.x, edges[first + k].y0 - centre.y)
       (x1, y1) = (edges[first + k].x1 - centre.x, edges[first + k].y1 - centre.y)
       is_close =
@@ -143,6 +153,8 @@ inline fn closer(distance: i32) -> Close { max(min(distance, reach), -reach) }
 
 // This is `code_of` in 32 bits, with the square's centre at 0,0.
 inline fn close_code(x0: Close, y0: Close, x1: Close, y1: Close, half: SmallHalf) -> i32 {
+  claim result == facts_about(x0, y0, x1, y1, half).code()
+
   (dx, dy) = (x1 - x0, y1 - y0)
   turn3 = x0 * y1 - x1 * y0
   turn2 = turn3 + dy * half
@@ -153,7 +165,7 @@ inline fn close_code(x0: Close, y0: Close, x1: Close, y1: Close, half: SmallHalf
 
   // For an edge that goes south this is -1, which reverses a turn's sign.
   south = dy >> 31
-  Facts {
+  facts = Facts {
     west: min(x0, x1) < 0,
     east: max(x0, x1) >= 0,
     south: min(y0, y1) < 0,
@@ -174,5 +186,34 @@ inline fn close_code(x0: Close, y0: Close, x1: Close, y1: Close, half: SmallHalf
     is_level_with_north: (y0 > 0) != (y1 > 0),
     has_one_end_in_strip: ((min(x0, y0) > -half) & (y0 <= 0))
       != ((min(x1, y1) > -half) & (y1 <= 0)),
-  }.code()
+  }
+
+  prove facts == facts_about(x0, y0, x1, y1, half)
+  facts.code()
+}
+
+pub spec fn is_code(code: u8, edge: Edge, square: Square) -> Bool {
+  opaque
+  square.width > 1 and every quarter in 0..4 {
+    part = square.quarter(quarter)
+    has_bit(code, quarter) == meets(edge, part)
+      and has_bit(code, 4 + quarter) == separates(edge, square.corner, part.corner)
+  }
+}
+
+// What `find_codes` gives one edge. The lemma `lane_gives_code` says what that means.
+pub spec fn lane_code(ends: Ends, centre: Offset, half: Int) -> u8 {
+  opaque
+  (x0, y0) = (Int(ends.x0) - centre.x, Int(ends.y0) - centre.y)
+  (x1, y1) = (Int(ends.x1) - centre.x, Int(ends.y1) - centre.y)
+  if max(max(x0.abs(), y0.abs()), max(x1.abs(), y1.abs())) > reach { return out_of_reach }
+  u8(facts_about(x0, y0, x1, y1, half).code())
+}
+
+// The ends are those of this edge, as offsets from `origin`.
+pub spec fn are_ends_of(ends: Ends, edge: Edge, origin: Point) -> Bool {
+  edge.from.x == origin.x + ends.x0
+    and edge.from.y == origin.y + ends.y0
+    and edge.to.x == origin.x + ends.x1
+    and edge.to.y == origin.y + ends.y1
 }

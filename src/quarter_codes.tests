@@ -1,5 +1,5 @@
 import sim
-import ./geometry { Coordinate, Point, highest_coordinate, lowest_coordinate }
+import ./geometry { Coordinate, highest_coordinate, lowest_coordinate }
 
 // The plain version, which asks the proved geometry about one quarter at a time.
 fn exact_code(edge: Edge, square: Square) -> u8 {
