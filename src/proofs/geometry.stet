@@ -65,3 +65,16 @@ proof fn corners_are_extreme(edge: Edge, west: Int, south: Int, east: Int, north
     }
   }
 }
+
+pub proof fn part_meets_less(edge: Edge, inner: Square, outer: Square) {
+  require is_part_of(inner, outer), meets(edge, inner)
+  claim meets(edge, outer)
+
+  (west, south) = (outer.corner.x, outer.corner.y)
+  (east, north) = (west + outer.width - 1, south + outer.width - 1)
+  (x, y, last) = (inner.corner.x, inner.corner.y, inner.width - 1)
+  between_corners(edge, west, south, east, north, x, y)
+  between_corners(edge, west, south, east, north, x + last, y)
+  between_corners(edge, west, south, east, north, x, y + last)
+  between_corners(edge, west, south, east, north, x + last, y + last)
+}
