@@ -6,7 +6,7 @@ import crc
 import io
 import ./atlas { Atlas }
 import ./geometry { Coordinate, Point }
-import ./vertices { Offset, Vertices }
+import ./vertices { Excerpt, Vertices }
 import ./zone_text { Mistake, Problem }
 
 // The restaurant that the next outline belongs to.
@@ -138,13 +138,10 @@ fn Parser.add_ring(edit self, points: [Point], checksum: u32) {
 // Adds the ring and returns true, unless it's written in some unusual way.
 fn Parser.add_usual_ring(edit self, text: [u8]) -> Bool {
   (checksum, start) = (crc.crc32c(0, text), @atlas.vertices.count())
-  if @recent.offsets_of(text, checksum) is some(offsets) and @atlas.vertices.are_all_near() {
-    @atlas.vertices.extend_near(offsets)
-  } else {
+  is_recalled = @recent.recall(text, checksum) is some(ring) and @atlas.vertices.extend(ring)
+  if not is_recalled {
     if not parse_usual_ring(edit @atlas.vertices, text) { return false }
-    if @atlas.vertices.are_all_near() {
-      @recent.note(text, checksum, @atlas.vertices.near[start..])
-    }
+    if @atlas.vertices.are_all_near() { @recent.note(text, checksum, @atlas.vertices, start) }
   }
 
   @end_ring(checksum)
@@ -181,22 +178,23 @@ fn Parser.end_restaurant(edit self) {
 // remembered. This starts afresh when it's full.
 type RecentRings { by_checksum: Map<u32, KnownRing?> = Map(), size: Int = 0 }
 
-data KnownRing { text: List<u8>, offsets: List<Offset> }
+data KnownRing { text: List<u8>, vertices: Excerpt }
 
 const most_recent_bytes = 2 << 20
 const bytes_per_checksum = 128
 
-fn RecentRings.offsets_of(self, text: [u8], checksum: u32) -> [Offset]? {
+fn RecentRings.recall(self, text: [u8], checksum: u32) -> read Excerpt? {
   some(some(ring)) = @by_checksum.get(checksum) else return none
-  if ring.text == text { ring.offsets[..] } else { none }
+  if ring.text == text { ring.vertices } else { none }
 }
 
-fn RecentRings.note(edit self, text: [u8], checksum: u32, offsets: [Offset]) {
+// The ring is the last of the vertices, from `start` on.
+fn RecentRings.note(edit self, text: [u8], checksum: u32, vertices: Vertices, start: Size) {
   if @size > most_recent_bytes { self = RecentRings {} }
 
   if @by_checksum.has(checksum) {
-    @by_checksum[checksum] = some(KnownRing { text: copy text, offsets: copy offsets })
-    @size += text.size + 8 * offsets.size
+    @by_checksum[checksum] = some(KnownRing { text: copy text, vertices: vertices.excerpt(start) })
+    @size += text.size + 8 * (vertices.count() - start)
   } else {
     @by_checksum[checksum] = none
     @size += bytes_per_checksum

@@ -115,13 +115,13 @@ test "a ring that's remembered is read the same, even after a vertex that's far 
 
 test "a ring is only recalled for the very same text, and until the memory is full" {
   var recent = RecentRings {}
-  offsets = [Offset { x: 1, y: 2 }]
-  for _ in 0..2 { recent.note("text", 7, offsets) }
-  expect recent.offsets_of("text", 7) == offsets[..] and recent.offsets_of("next", 7) is none
+  vertices = parse("restaurant A\noutline 0,0 9,0 0,9").vertices
+  for _ in 0..2 { recent.note("text", 7, vertices, 0) }
+  expect recent.recall("text", 7)?.offsets == vertices.near and recent.recall("next", 7) is none
 
   recent.size = most_recent_bytes + 1
-  recent.note("other", 8, offsets)
-  expect recent.offsets_of("text", 7) is none
+  recent.note("other", 8, vertices, 0)
+  expect recent.recall("text", 7) is none
 }
 
 test "a wrong guess at a zone's shape isn't shared" {
