@@ -2,8 +2,10 @@
 //
 // A *shape* is an outline with its holes. Zones that are written the same way share one shape, so
 // that the work on a border is done once, however many restaurants have it.
+part proofs/atlas
+
 import ./geometry { Bounds, Point, Square }
-import ./vertices { Span, Vertices }
+import ./vertices { Span, Vertices, is_in_bounds }
 import ./zones { Name }
 
 pub data Shape {
@@ -42,6 +44,13 @@ pub fn Atlas.map_square(self) -> Square {
 // Puts shapes of about the same size and place next to each other. Those tend to serve the same
 // addresses, so a lookup finds their names in a few runs of the file.
 pub fn Atlas.sort_shapes(edit self) {
+  proved require is_sound(self)
+  claim is_sound(self)
+
+  // Nothing else changes.
+  claim is_permutation(@shapes, old @shapes)
+    and identical(self, Atlas { ..old self, shapes: @shapes })
+
   map = @map_square()
   shift = max(map.width.trailing_zeros() - curve_levels, 0)
   @shapes.sort_by_int(shape => {
@@ -78,32 +87,151 @@ pub fn Atlas.add_zone(
   ring_ends: [Size],
   guess: Size?,
 ) -> Size {
+  proved require is_sound_up_to(self, start) and restaurant < @names.size
+  proved require ring_ends.size > 0 and are_closed(@vertices.points, start, ring_ends)
+  claim is_sound(self) and @names == old @names
+
+  // Whether or not it's shared, the shape has just these rings, and no other shape changes.
+  claim result < @shapes.size
+    and outlines_of(self, result) == rings_ending((old @vertices).points, start, ring_ends)
+  claim restaurants_of(self, result) == restaurants_of(old self, result) + [restaurant]
+  claim @shapes.size == max(old @shapes.size, result + 1) and result <= old @shapes.size
+  claim every shape in 0..old @shapes.size {
+    outlines_of(self, shape) == outlines_of(old self, shape)
+      and (shape == result or restaurants_of(self, shape) == restaurants_of(old self, shape))
+  }
+
+  spec before = self
   if guess is some(shape) and @is_repeated(@shapes[shape], start, ring_ends) {
     @vertices.truncate(start)
     @shapes[shape].restaurants.push(restaurant)
     @has_shared_shapes = true
+    proof earlier_shapes_stay(before, self, start)
     return shape
   }
 
   rings = Span { start: @rings.size, end: @rings.size + ring_ends.size }
   for i, end in ring_ends {
+    invariant @rings.size == before.rings.size + i and @rings[..before.rings.size] == before.rings
+    invariant every j in 0..i {
+      ring = @rings[before.rings.size + j]
+      ring.vertices.start == ring_start(start, ring_ends, j)
+        and ring.vertices.end == ring_ends[j]
+        and is_packed(ring, @vertices.points)
+    }
+
     span = Span { start: if i == 0 { start } else { ring_ends[i - 1] }, end }
     @rings.push(PackedRing { vertices: span, bounds: @vertices.bounds(span) })
   }
 
   @ring_bits = max(@ring_bits, (ring_ends.size - 1).bit_width())
   @shapes.push(Shape { rings, restaurants: [restaurant] })
+  proof earlier_shapes_stay(before, self, start)
+  proof new_shape_is_sound(before, self, start, ring_ends)
   @shapes.size - 1
 }
 
 fn Atlas.is_repeated(self, shape: Shape, start: Size, ring_ends: [Size]) -> Bool {
+  proved require is_sound_up_to(self, start) and @shapes.has(shape)
+  proved require are_closed(@vertices.points, start, ring_ends)
+  claim if result {
+    rings_in(self, shape).map(ring => points_of(ring, @vertices.points))
+      == rings_ending(@vertices.points, start, ring_ends)
+  }
+
   rings = @rings[shape.rings.start..shape.rings.end]
   if rings.size != ring_ends.size { return false }
 
   whole = Span { start: rings[0].vertices.start, end: rings[rings.size - 1].vertices.end }
   for i, ring in rings {
+    invariant every j in 0..i { rings[j].vertices.end - whole.start == ring_ends[j] - start }
+
     if ring.vertices.end - whole.start != ring_ends[i] - start { return false }
   }
 
+  proof same_points_give_same_rings(@vertices.points, rings, start, ring_ends)
   @vertices.repeats(whole, start)
+}
+
+// The rest are the terms that claims are stated in.
+
+// The vertices of a shape's outline, and then those of each hole. Each ends with its first again.
+pub spec fn outlines_of(atlas: Atlas, shape: Int) -> [List<Point>] {
+  found = atlas.shapes.get(shape) else return []
+  rings_in(atlas, found).map(ring => points_of(ring, atlas.vertices.points))
+}
+
+pub spec fn restaurants_of(atlas: Atlas, shape: Int) -> [Size] {
+  if atlas.shapes.get(shape) is some(found) { found.restaurants } else { [] }
+}
+
+pub spec fn rings_in(atlas: Atlas, shape: Shape) -> [PackedRing] {
+  Span { start, end } = shape.rings
+  if start <= end <= atlas.rings.size { atlas.rings[start..end] } else { [] }
+}
+
+pub spec fn points_of(ring: PackedRing, points: [Point]) -> [Point] {
+  between(points, ring.vertices.start, ring.vertices.end)
+}
+
+pub spec fn is_sound(atlas: Atlas) -> Bool { is_sound_up_to(atlas, atlas.vertices.points.size) }
+
+// The rings take up just the vertices before `end`.
+pub spec fn is_sound_up_to(atlas: Atlas, end: Int) -> Bool {
+  0 <= end <= atlas.vertices.points.size
+    and are_packed(atlas.rings, atlas.vertices.points[..end])
+    and are_apart(atlas.shapes)
+    and every shape in atlas.shapes {
+      shape.rings.start < shape.rings.end <= atlas.rings.size
+        and shape.rings.end - shape.rings.start <= 1 << atlas.ring_bits
+        and shape.restaurants.size > 0
+        and (atlas.has_shared_shapes or shape.restaurants.size == 1)
+        and every restaurant in shape.restaurants { restaurant < atlas.names.size }
+    }
+}
+
+pub spec fn are_packed(rings: [PackedRing], points: [Point]) -> Bool {
+  opaque
+  points.size == (rings.last()?.vertices.end else 0) and every i, ring in rings {
+    is_packed(ring, points)
+      and ring.vertices.start == if i == 0 { 0 } else { rings[i - 1].vertices.end }
+  }
+}
+
+pub spec fn is_packed(ring: PackedRing, points: [Point]) -> Bool {
+  Span { start, end } = ring.vertices
+  is_closed(points, start, end) and every i in start..end { is_in_bounds(points[i], ring.bounds) }
+}
+
+pub spec fn are_apart(shapes: [Shape]) -> Bool {
+  every j in 0..shapes.size {
+    every i in 0..j {
+      shapes[i].rings.end <= shapes[j].rings.start or shapes[j].rings.end <= shapes[i].rings.start
+    }
+  }
+}
+
+pub spec fn is_closed(points: [Point], start: Int, end: Int) -> Bool {
+  0 <= start and start + 4 <= end <= points.size and points[start] == points[end - 1]
+}
+
+// The points from `start` on are closed rings, which end at `ring_ends`.
+pub spec fn are_closed(points: [Point], start: Int, ring_ends: [Size]) -> Bool {
+  points.size == ring_start(start, ring_ends, ring_ends.size) and every i, end in ring_ends {
+    start <= ring_start(start, ring_ends, i)
+      and is_closed(points, ring_start(start, ring_ends, i), end)
+  }
+}
+
+pub spec fn ring_start(start: Int, ring_ends: [Size], i: Int) -> Int {
+  ring_ends.get(i - 1) else start
+}
+
+pub spec fn rings_ending(points: [Point], start: Int, ring_ends: [Size]) -> [List<Point>] {
+  range_list(0, ring_ends.size)
+    .map(i => between(points, ring_start(start, ring_ends, i), ring_start(start, ring_ends, i + 1)))
+}
+
+spec fn between(points: [Point], start: Int, end: Int) -> [Point] {
+  if 0 <= start <= end <= points.size { points[start..end] } else { [] }
 }

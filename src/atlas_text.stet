@@ -4,7 +4,7 @@
 // goes to zone_text, which decides what it means or what's wrong with it.
 import crc
 import io
-import ./atlas { Atlas }
+import ./atlas { Atlas, are_closed, is_closed, is_sound, is_sound_up_to, ring_start }
 import ./geometry { Coordinate, Point }
 import ./vertices { Excerpt, Vertices }
 import ./zone_text { Mistake, Problem }
@@ -31,6 +31,8 @@ type Parser {
 const piece_size = 128 * 1024
 
 pub fn read(path: Path) -> Atlas {
+  claim if succeeds { is_finished(result) }
+
   if io.stat(path)?.kind == :file {
     match take read_if_unchanged(io.open(path)) {
       :parsed(atlas) => return atlas
@@ -47,6 +49,8 @@ type Reading = parsed(Atlas) | refused(Mistake) | changed
 
 // If the file changed meanwhile, a mistake in what was read isn't to be believed either.
 fn read_if_unchanged(file: io.File) -> Reading {
+  claim if succeeds and result is :parsed(atlas) { is_finished(atlas) }
+
   file.fail_if_changed(() => {
     Reading.parsed(read_in_pieces(file)) catch Mistake(mistake) { Reading.refused(mistake) }
   }) catch io.Error { reason: :changed, .. } {
@@ -55,8 +59,12 @@ fn read_if_unchanged(file: io.File) -> Reading {
 }
 
 fn read_in_pieces(file: io.File) -> Atlas {
+  claim if succeeds { is_finished(result) }
+
   var parser = Parser {}, piece = List.filled(piece_size, u8(0)), at = 0
   loop {
+    invariant is_between_lines(parser)
+
     size = file.read_at(at, edit piece)
     if size == 0 { return parser.finish() }
 
@@ -66,14 +74,21 @@ fn read_in_pieces(file: io.File) -> Atlas {
 }
 
 pub fn parse(text: [u8]) -> Atlas {
+  claim if succeeds { is_finished(result) }
+
   var parser = Parser {}
   parser.add(text)
   parser.finish()
 }
 
 fn Parser.add(edit self, piece: [u8]) {
+  proved require is_between_lines(self)
+  claim if succeeds { is_between_lines(self) }
+
   var rest = piece
   while rest.find('\n') is some(end) {
+    invariant is_between_lines(self)
+
     if @unfinished_line.is_empty() {
       @add_line(rest[..end])
     } else {
@@ -88,6 +103,9 @@ fn Parser.add(edit self, piece: [u8]) {
 }
 
 fn Parser.finish(take self) -> Atlas {
+  proved require is_between_lines(self)
+  claim if succeeds { is_finished(result) }
+
   @add_line(@unfinished_line.take())
   @end_restaurant()
   @atlas.sort_shapes()
@@ -95,6 +113,9 @@ fn Parser.finish(take self) -> Atlas {
 }
 
 fn Parser.add_line(edit self, bytes: [u8]) {
+  proved require is_between_lines(self)
+  claim if succeeds { is_between_lines(self) }
+
   @line_number += 1
   line = if @line_number == 1 { bytes.strip_prefix("\u{feff}") else bytes } else { bytes }
   if line.strip_prefix("outline ") is some(points) and @heading is not none {
@@ -130,13 +151,24 @@ fn Parser.mistake(self, problem: Problem) -> Mistake {
 }
 
 fn Parser.add_ring(edit self, points: [Point], checksum: u32) {
-  for point in points { @atlas.vertices.push(point) }
+  proved require is_between_lines(self) and points.size >= 3
+  claim is_between_lines(self)
+
+  for i, point in points {
+    invariant @atlas.vertices.points == (old self).atlas.vertices.points + points[..i]
+
+    @atlas.vertices.push(point)
+  }
+
   @atlas.vertices.push(points[0])
   @end_ring(checksum)
 }
 
 // Adds the ring and returns true, unless it's written in some unusual way.
 fn Parser.add_usual_ring(edit self, text: [u8]) -> Bool {
+  proved require is_between_lines(self)
+  claim is_between_lines(self)
+
   (checksum, start) = (crc.crc32c(0, text), @atlas.vertices.count())
   is_recalled = @recent.recall(text, checksum) is some(ring) and @atlas.vertices.extend(ring)
   if not is_recalled {
@@ -149,11 +181,19 @@ fn Parser.add_usual_ring(edit self, text: [u8]) -> Bool {
 }
 
 fn Parser.end_ring(edit self, checksum: u32) {
+  spec start = ring_start(old @zone_start, old @ring_ends, old @ring_ends.size)
+  proved require is_sound_before(self, start)
+  proved require is_closed(@atlas.vertices.points, start, @atlas.vertices.points.size)
+  claim is_between_lines(self)
+
   @ring_ends.push(@atlas.vertices.count())
   @zone_checksum = crc.crc32c(@zone_checksum, checksum.le_bytes())
 }
 
 fn Parser.end_zone(edit self) {
+  proved require is_between_lines(self)
+  claim is_between_lines(self) and @ring_ends.is_empty()
+
   if @ring_ends.is_empty() { return }
 
   heading = @heading else panic("an outline needs a restaurant")
@@ -167,6 +207,9 @@ fn Parser.end_zone(edit self) {
 }
 
 fn Parser.end_restaurant(edit self) {
+  proved require is_between_lines(self)
+  claim if succeeds { is_between_lines(self) and @ring_ends.is_empty() }
+
   if @heading is some(heading) and @ring_ends.is_empty() {
     fail Mistake { line_number: heading.line_number, problem: :no_zone }
   }
@@ -178,7 +221,8 @@ fn Parser.end_restaurant(edit self) {
 // remembered. This starts afresh when it's full.
 type RecentRings { by_checksum: Map<u32, KnownRing?> = Map(), size: Int = 0 }
 
-data KnownRing { text: List<u8>, vertices: Excerpt }
+type KnownRing { text: List<u8>, vertices: Excerpt }
+  claim is_closed(@vertices.points, 0, @vertices.points.size)
 
 const most_recent_bytes = 2 << 20
 const bytes_per_checksum = 128
@@ -190,6 +234,8 @@ fn RecentRings.recall(self, text: [u8], checksum: u32) -> read Excerpt? {
 
 // The ring is the last of the vertices, from `start` on.
 fn RecentRings.note(edit self, text: [u8], checksum: u32, vertices: Vertices, start: Size) {
+  proved require is_closed(vertices.points, start, vertices.points.size)
+
   if @size > most_recent_bytes { self = RecentRings {} }
 
   if @by_checksum.has(checksum) {
@@ -204,6 +250,13 @@ fn RecentRings.note(edit self, text: [u8], checksum: u32, vertices: Vertices, st
 // Adds a closed ring, if the text has enough points with single spaces between them, and no plus
 // signs. Otherwise it adds nothing, and returns false.
 fn parse_usual_ring(edit vertices: Vertices, text: [u8]) -> Bool {
+  claim (old vertices).points.is_prefix_of(vertices.points)
+  claim if result {
+    is_closed(vertices.points, (old vertices).points.size, vertices.points.size)
+  } else {
+    vertices.points == (old vertices).points
+  }
+
   start = vertices.count()
   if parse_usual_points(edit vertices, text) {
     first = vertices.at(start)
@@ -216,8 +269,12 @@ fn parse_usual_ring(edit vertices: Vertices, text: [u8]) -> Bool {
 }
 
 fn parse_usual_points(edit vertices: Vertices, text: [u8]) -> Bool {
+  claim (old vertices).points.is_prefix_of(vertices.points)
+
   var at: Size = 0
   loop {
+    invariant (old vertices).points.is_prefix_of(vertices.points)
+
     x = read_coordinate(text, edit at) else return false
     if at >= text.size or text[at] != ',' { return false }
 
@@ -267,4 +324,26 @@ inline fn eight_digits(digits: u64) -> Int {
   pairs = ((digits *% (10 * 0x100 + 1)) >> 8) & 0x00ff_00ff_00ff_00ff
   fours = ((pairs *% (100 * 0x1_0000 + 1)) >> 16) & 0x0000_ffff_0000_ffff
   Int((fours *% (10_000 * 0x1_0000_0000 + 1)) >> 32)
+}
+
+// The atlas is fit to compile, and has no name twice.
+pub spec fn is_finished(atlas: Atlas) -> Bool {
+  is_sound(atlas) and every j in 0..atlas.names.size {
+    every i in 0..j { atlas.names[i] != atlas.names[j] }
+  }
+}
+
+spec fn is_between_lines(parser: Parser) -> Bool {
+  is_sound_before(parser, parser.atlas.vertices.points.size)
+}
+
+// All is well, apart from any vertices from `end` on.
+spec fn is_sound_before(parser: Parser, end: Int) -> Bool {
+  atlas = parser.atlas
+  0 <= parser.zone_start <= end <= atlas.vertices.points.size
+    and is_sound_up_to(atlas, parser.zone_start)
+    and are_closed(atlas.vertices.points[..end], parser.zone_start, parser.ring_ends)
+    and (parser.heading?.restaurant else -1) < atlas.names.size
+    and (every i, name in atlas.names { parser.restaurants.get(name) == i })
+    and every _, restaurant in parser.restaurants { restaurant < atlas.names.size }
 }
