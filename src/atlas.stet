@@ -4,9 +4,9 @@
 // that the work on a border is done once, however many restaurants have it.
 part proofs/atlas
 
-import ./geometry { Bounds, Point, Square }
+import ./geometry { Bounds, Edge, Point, Square, is_within, lies_on, passes_east_of }
 import ./vertices { Span, Vertices, is_in_bounds }
-import ./zones { Name }
+import ./zones { Name, Ring, Zone, edges_of, fit_in_box, is_loop, serves }
 
 pub data Shape {
   rings: Span,              // These are indexes of `Atlas.rings`. The outline comes first.
@@ -36,8 +36,26 @@ pub fn Atlas.outline(self, shape: Shape) -> PackedRing { @rings[shape.rings.star
 
 // Returns the smallest square that holds every outline.
 pub fn Atlas.map_square(self) -> Square {
+  proved require is_sound(self)
+
+  // No address that's served is off the map.
+  claim every shape in 0..@shapes.size {
+    every point: Point {
+      if shape_serves(self, shape, point) { is_within(point, result) }
+    }
+  }
+
   var bounds = Bounds.of(if @shapes.is_empty() { Point { x: 0, y: 0 } } else { @vertices.at(0) })
   for shape in @shapes { bounds = bounds.join(@outline(shape).bounds) }
+
+  prove every shape in 0..@shapes.size {
+    every point: Point {
+      if shape_serves(self, shape, point) { is_in_bounds(point, bounds) }
+    }
+  } by {
+    shape_stays_in_bounds(self, shape, point)
+  }
+
   Square.around(bounds.low, bounds.high)
 }
 
@@ -154,6 +172,43 @@ fn Atlas.is_repeated(self, shape: Shape, start: Size, ring_ends: [Size]) -> Bool
 }
 
 // The rest are the terms that claims are stated in.
+
+// What it means for a shape to serve an address. The lemma below ties it to `serves`.
+pub spec fn shape_serves(atlas: Atlas, shape: Int, point: Point) -> Bool {
+  opaque
+  0 <= shape < atlas.shapes.size and every place, ring in outlines_of(atlas, shape) {
+    lets_in(edges_along(ring), place > 0, point)
+  }
+}
+
+pub proof fn shape_serves_as_its_zone_does(atlas: Atlas, shape: Int, zone: Zone, point: Point) {
+  require outlines_of(atlas, shape) == [closed(zone.outline)] + zone.holes.map(hole => closed(hole))
+  claim shape_serves(atlas, shape, point) == serves(zone, point)
+
+  rings = outlines_of(atlas, shape)
+  closing_keeps_edges(zone.outline)
+  prove edges_along(rings[0]) == edges_of(zone.outline)
+  prove every i, hole in zone.holes { edges_along(rings[i + 1]) == edges_of(hole) } by {
+    closing_keeps_edges(hole)
+  }
+
+  prove every place in 1..rings.size {
+    edges_along(rings[place]) == edges_of(zone.holes[place - 1])
+  }
+
+  unfold shape_serves(atlas, shape, point)
+}
+
+spec fn closed(ring: Ring) -> [Point] { ring.vertices + [ring.vertices[0]] }
+
+pub spec fn lets_in(edges: [Edge], is_hole: Bool, point: Point) -> Bool {
+  (any edge in edges { lies_on(point, edge) })
+    or (edges.count(edge => passes_east_of(edge, point)) % 2 == 1) != is_hole
+}
+
+pub spec fn edges_along(ring: [Point]) -> [Edge] {
+  range_list(0, ring.size - 1).map(i => Edge { from: ring[i], to: ring[i + 1] })
+}
 
 // The vertices of a shape's outline, and then those of each hole. Each ends with its first again.
 pub spec fn outlines_of(atlas: Atlas, shape: Int) -> [List<Point>] {

@@ -1,7 +1,7 @@
 // Divides a map into a tree of squares, and streams that tree out as a cell file.
 //
 // The tests compare its squares and answers with those of the plain, proved compiler in src/v1.
-import ./atlas { Atlas }
+import ./atlas { Atlas, is_sound }
 import ./buffer { Buffer, FieldSize }
 import ./cells { Limits }
 import ./geometry { Quarter, Square }
@@ -44,7 +44,11 @@ data Written { entry: Entry = Entry {}, is_local: Bool = false }
 // Where many zones share a border, no amount of dividing separates their edges, so all of that
 // border is cut into squares of the minimum size. Tying that size to the map keeps their number
 // down, whatever the grid's unit is.
-pub fn default_min_size(atlas: Atlas) -> Int { max(atlas.map_square().width / 4096, 1) }
+pub fn default_min_size(atlas: Atlas) -> Int {
+  proved require is_sound(atlas)
+
+  max(atlas.map_square().width / 4096, 1)
+}
 
 // Passes the file to `add`, a piece at a time. The size of the pieces doesn't change the file.
 pub fn compile<E>(
@@ -53,6 +57,8 @@ pub fn compile<E>(
   piece_size: Int = flush_size,
   add: fn([u8]) fails E,
 ) -> Summary {
+  proved require is_sound(atlas)
+
   var writer = Writer.start(layout.signature, stamp.of(atlas, limits), add)
   names = name_table.write(edit writer, atlas, add)
   vertices = vertex_table.write(edit writer, atlas, add)

@@ -3,7 +3,7 @@
 import cli
 import io
 import system
-import ./atlas { Atlas }
+import ./atlas { Atlas, is_sound }
 import ./atlas_text
 import ./cells { Limits }
 import ./compiler { Summary }
@@ -54,6 +54,8 @@ fn run_compile(file: cli.File, options: CompileOptions) {
 }
 
 fn save(path: Path, atlas: Atlas, limits: Limits) -> Summary {
+  proved require is_sound(atlas)
+
   var summary = Summary { undivided_squares: 0, file_size: 0 }
   io.save_with(path, add => {
     summary = compiler.compile(atlas, limits, add)

@@ -70,3 +70,22 @@ proof fn same_points_give_same_rings(
     }
   }
 }
+
+proof fn closing_keeps_edges(ring: Ring) { claim edges_along(closed(ring)) == edges_of(ring) }
+
+proof fn shape_stays_in_bounds(atlas: Atlas, shape: Int, point: Point) {
+  require is_sound(atlas), shape_serves(atlas, shape, point), 0 <= shape < atlas.shapes.size
+  claim is_in_bounds(point, atlas.rings[atlas.shapes[shape].rings.start].bounds)
+
+  (ring, points) = (atlas.rings[atlas.shapes[shape].rings.start], atlas.vertices.points)
+  prove is_packed(ring, points)
+  prove outlines_of(atlas, shape)[0] == points_of(ring, points)
+  edges = edges_along(points_of(ring, points))
+  prove lets_in(edges, false, point)
+  prove is_loop(edges)
+  prove every edge in edges {
+    fit_in_box([edge.from, edge.to], ring.bounds.low, ring.bounds.high)
+  }
+
+  zones.loop_stays_in_box(edges, ring.bounds.low, ring.bounds.high, point)
+}

@@ -16,8 +16,17 @@ proof fn ring_stays_in_box(ring: Ring, low: Point, high: Point, point: Point) {
     low.x <= point.x <= high.x and low.y <= point.y <= high.y
   }
 
-  edges = edges_of(ring)
-  prove every edge in edges { fit_in_box([edge.from, edge.to], low, high) }
+  ring_is_closed(ring)
+  loop_stays_in_box(edges_of(ring), low, high, point)
+}
+
+pub proof fn loop_stays_in_box(edges: [Edge], low: Point, high: Point, point: Point) {
+  require is_loop(edges), every edge in edges { fit_in_box([edge.from, edge.to], low, high) }
+  claim if (any edge in edges { lies_on(point, edge) })
+      or edges.count(edge => passes_east_of(edge, point)) % 2 == 1 {
+    low.x <= point.x <= high.x and low.y <= point.y <= high.y
+  }
+
   if point.x < low.x {
     chain_to_the_east(edges, point)
   } else if point.x > high.x or point.y < low.y or point.y > high.y {
@@ -25,7 +34,7 @@ proof fn ring_stays_in_box(ring: Ring, low: Point, high: Point, point: Point) {
   }
 }
 
-spec fn fit_in_box(points: [Point], low: Point, high: Point) -> Bool {
+pub spec fn fit_in_box(points: [Point], low: Point, high: Point) -> Bool {
   every point in points { low.x <= point.x <= high.x and low.y <= point.y <= high.y }
 }
 
@@ -33,13 +42,14 @@ spec fn is_chain(edges: [Edge]) -> Bool {
   edges.size > 0 and every i in 1..edges.size { edges[i - 1].to == edges[i].from }
 }
 
-proof fn ring_is_closed(ring: Ring) {
-  spec edges = edges_of(ring)
-  claim is_chain(edges) and edges[edges.size - 1].to == edges[0].from
+pub spec fn is_loop(edges: [Edge]) -> Bool {
+  is_chain(edges) and edges[edges.size - 1].to == edges[0].from
 }
 
+proof fn ring_is_closed(ring: Ring) { claim is_loop(edges_of(ring)) }
+
 // Each inner vertex of a chain is counted by two edges, so only the chain's ends are left.
-proof fn chain_crossings(edges: [Edge], start: Point, end: Point) {
+pub proof fn chain_crossings(edges: [Edge], start: Point, end: Point) {
   require is_chain(edges)
   claim (
     edges.count(edge => passes_east_of(edge, start))
