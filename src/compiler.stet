@@ -190,13 +190,14 @@ simd fn Builder.add_if_undivided(
 // Puts a quarter's list of edges, and returns the corner bits of the last 64, with the last lowest.
 fn put_edges(edit output: Buffer, patch: Patch, quarter: Quarter, size: FieldSize) -> u64 {
   var bits = u64(0)
-  patch.each_kept(quarter, (run, is_blocking) => {
+  for (at, is_blocking) in patch.kept(quarter) {
+    run = patch.runs[at]
     output.make_room(run.count() * size)
     for edge in run.first()..run.first() + run.count() {
       output.put_field(edge, size)
       bits = (bits <<% 1) | u64(is_blocking)
     }
-  })
+  }
 
   bits
 }
@@ -211,11 +212,11 @@ inline fn put_single_edges(
   output.make_room(patch.size * size)
   edit room = output.room[..]
   var at = output.size, bits = u64(0)
-  patch.each_kept(quarter, (run, is_blocking) => {
-    room.store_le64(at, u64(run.first()))
+  for (run, is_blocking) in patch.kept(quarter) {
+    room.store_le64(at, u64(patch.runs[run].first()))
     at += size
     bits = (bits <<% 1) | u64(is_blocking)
-  })
+  }
 
   output.size = at
   bits
@@ -229,12 +230,12 @@ fn Builder.add_corner_bits(edit self, parent: Patch, quarter: Quarter, edge_coun
   bytes.fill(0)
 
   var count = 0
-  parent.each_kept(quarter, (run, is_blocking) => {
-    for _ in 0..run.count() {
+  for (run, is_blocking) in parent.kept(quarter) {
+    for _ in 0..parent.runs[run].count() {
       bytes[count / 8] |= u8(is_blocking) << (count % 8)
       count += 1
     }
-  })
+  }
 
   @writer.end_global(start)
 }
@@ -244,10 +245,10 @@ inline fn put_covering(edit output: Buffer, plan: Plan, patch: Patch, quarter: Q
   output.make_room(patch.size * size)
   edit room = output.room[..]
   var at = output.size
-  patch.each_covering(quarter, run => {
-    room.store_le64(at, u64(run.shape(ring_bits)))
+  for (run, _) in patch.covering(quarter) {
+    room.store_le64(at, u64(patch.runs[run].shape(ring_bits)))
     at += size
-  })
+  }
 
   output.size = at
 }

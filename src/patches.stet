@@ -6,6 +6,7 @@ import masks
 import ./atlas { Atlas, PackedRing, RingBits }
 import ./blocks { Block, block_size }
 import ./geometry { Edge, Point, Quarter, Square }
+import ./marks { Marks }
 import ./quarter_codes {
   Ends, distant_ends, code_of, find_codes, out_of_reach, widest_small_square,
 }
@@ -16,7 +17,7 @@ import ./vertices { Offset, Vertices }
 // past the patch's `size`.
 pub type Patch {
   pub readonly size: Size = 0,
-  runs: List<Run> = [],
+  pub readonly runs: List<Run> = [],
   blocks: List<Block> = [],
 
   // From the first small square down, each run is one edge, and has its coordinates beside it.
@@ -69,31 +70,12 @@ fn Coded.add_ring(edit self, vertices: Vertices, ring: PackedRing, tag: u64, map
   }
 }
 
-inline fn Patch.runs_from(self, block: Size) -> [Run] { @runs[block * block_size..][..slack] }
+// Gives the index of each run that counts toward a quarter, and whether its ring blocks the corner.
+pub inline fn Patch.kept(self, quarter: Quarter) -> Marks { Marks.new(@blocks, quarter, :kept) }
 
-// Calls `visit` with each run that counts toward a quarter, and whether its ring blocks the corner.
-pub inline fn Patch.each_kept(self, quarter: Quarter, visit: fn(Run, Bool)) {
-  for i, block in @blocks {
-    var kept = block.kept[quarter]
-    (runs, blocking) = (@runs_from(i), block.blocking[quarter])
-    while kept != 0 {
-      lane = kept.trailing_zeros()
-      visit(runs[lane], (blocking >> lane) & 1 == 1)
-      kept = masks.clear_first_set_bit(kept)
-    }
-  }
-}
-
-// Calls `visit` with a run of each shape that covers a quarter, but doesn't cover the whole square.
-pub inline fn Patch.each_covering(self, quarter: Quarter, visit: fn(Run)) {
-  for i, block in @blocks {
-    var covering = block.covering[quarter]
-    runs = @runs_from(i)
-    while covering != 0 {
-      visit(runs[covering.trailing_zeros()])
-      covering = masks.clear_first_set_bit(covering)
-    }
-  }
+// Gives a run of each shape that covers a quarter, but doesn't cover the whole square.
+pub inline fn Patch.covering(self, quarter: Quarter) -> Marks {
+  Marks.new(@blocks, quarter, :covering)
 }
 
 // Tests the first edge of each run that counts toward a quarter.
@@ -103,12 +85,8 @@ pub inline fn Patch.any_first_edge(
   vertices: Vertices,
   test: fn(Edge) -> Bool,
 ) -> Bool {
-  for i, block in @blocks {
-    var kept = block.kept[quarter]
-    while kept != 0 {
-      if test(@first_edge(i * block_size + kept.trailing_zeros(), vertices)) { return true }
-      kept = masks.clear_first_set_bit(kept)
-    }
+  for (at, _) in @kept(quarter) {
+    if test(@first_edge(at, vertices)) { return true }
   }
 
   false
@@ -128,7 +106,7 @@ inline fn Patch.first_edge(self, i: Size, vertices: Vertices) -> Edge {
 }
 
 pub inline fn Patch.run_count(self, quarter: Quarter) -> Int {
-  @blocks.sum(block => block.kept[quarter].count_ones())
+  marks.count(@blocks, quarter, :kept)
 }
 
 // An edge counts once for each zone that has its shape.
@@ -137,9 +115,10 @@ pub inline fn Patch.has_more_edges(self, atlas: Atlas, quarter: Quarter, limit: 
   if @has_single_edges and not atlas.has_shared_shapes { return false }
 
   var count = 0
-  @each_kept(quarter, (run, _) => {
+  for (at, _) in @kept(quarter) {
+    run = @runs[at]
     count += run.count() * atlas.shapes[run.shape(atlas.ring_bits)].restaurants.size
-  })
+  }
 
   count > limit
 }
@@ -185,7 +164,7 @@ fn Patch.has_short_runs(self, quarter: Quarter) -> Bool {
 
 fn Patch.edge_count(self, quarter: Quarter) -> Int {
   var count = 0
-  @each_kept(quarter, (run, _) => { count += run.count() })
+  for (at, _) in @kept(quarter) { count += @runs[at].count() }
   count
 }
 
@@ -198,20 +177,10 @@ inline fn Patch.start_single_edges(edit self, size: Size) {
 inline fn Patch.take_single_edges(edit self, parent: Patch, quarter: Quarter) {
   @start_single_edges(parent.run_count(quarter))
   var at: Size = 0
-  for i, block in parent.blocks {
-    var kept = block.kept[quarter]
-    (count, blocking) = (kept.count_ones(), block.blocking[quarter])
-    (runs, ends) = (parent.runs_from(i), parent.ends[i * block_size..][..slack])
-    edit new_runs = @runs[at..at + count]
-    edit new_ends = @ends[at..at + count]
-    for j in 0..count {
-      lane = kept.trailing_zeros()
-      new_runs[j] = runs[lane].with_corner((blocking >> lane) & 1 == 1)
-      new_ends[j] = ends[lane]
-      kept = masks.clear_first_set_bit(kept)
-    }
-
-    at += count
+  for (from, is_blocking) in parent.kept(quarter) {
+    @runs[at] = parent.runs[from].with_corner(is_blocking)
+    @ends[at] = parent.ends[from]
+    at += 1
   }
 }
 
@@ -222,13 +191,15 @@ simd fn Patch.cut_into_single_edges(
   vertices: Vertices,
 ) {
   @start_single_edges(parent.edge_count(quarter))
-  parent.each_kept(quarter, (run, _) => vertices.prefetch(run.first(), run.count()))
+  for (from, _) in parent.kept(quarter) {
+    vertices.prefetch(parent.runs[from].first(), parent.runs[from].count())
+  }
 
   var at: Size = 0
-  parent.each_kept(quarter, (run, is_blocking) => {
-    ring = run.with_corner(is_blocking).ring
+  for (from, is_blocking) in parent.kept(quarter) {
+    run = parent.runs[from].with_corner(is_blocking)
     for first in run.first()..run.first() + run.count() {
-      @runs[at] = Run.of(first, 1, ring)
+      @runs[at] = Run.of(first, 1, run.ring)
       @ends[at] = if first + 1 < vertices.near.size {
         Ends.of(vertices.near[first], vertices.near[first + 1])
       } else {
@@ -237,7 +208,7 @@ simd fn Patch.cut_into_single_edges(
 
       at += 1
     }
-  })
+  }
 }
 
 // How many runs ahead to ask for vertices, which are scattered through memory.
@@ -253,7 +224,7 @@ simd fn Patch.cut_between_quarters(
   require square.width > 1
 
   var runs = List<Run>(), coded = Coded {}
-  @each_kept(quarter, (run, is_blocking) => runs.push(run.with_corner(is_blocking)))
+  for (at, is_blocking) in @kept(quarter) { runs.push(@runs[at].with_corner(is_blocking)) }
   for i, run in runs {
     if runs.get(i + runs_ahead) is some(later) { vertices.prefetch(later.first(), later.count()) }
 

@@ -26,14 +26,15 @@ fn names_of(run: Run, atlas: Atlas) -> List<Text> {
 
 fn kept_by_patch(patch: Patch, quarter: Quarter, atlas: Atlas) -> List<Kept> {
   var kept = List<Kept>()
-  patch.each_kept(quarter, (run, is_blocking) => {
+  for (at, is_blocking) in patch.kept(quarter) {
+    run = patch.runs[at]
     is_hole = Int(run.ring >> 1) % (1 << atlas.ring_bits) > 0
     for name in names_of(run, atlas) {
       for first in run.first()..run.first() + run.count() {
         kept.push(Kept { name, is_hole, edge: atlas.vertices.edge(first), is_blocking })
       }
     }
-  })
+  }
 
   kept
 }
@@ -63,7 +64,7 @@ test "all the way down, each quarter has the edges and the covering zones of its
       expect not patch.has_more_edges(atlas, q, part.edge_count())
 
       var covering = List<Text>()
-      patch.each_covering(q, run => covering.append(names_of(run, atlas)))
+      for (at, _) in patch.covering(q) { covering.append(names_of(patch.runs[at], atlas)) }
       expect covering.sorted() == part.covering[cell.covering.size..].map(i => names[i]).sorted()
     }
 
