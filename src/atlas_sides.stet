@@ -7,8 +7,8 @@ import ./atlas {
 }
 import ./geometry { Edge, Point, lies_on, passes_east_of, separates }
 import ./sides {
-  Side, are_in_order, are_rings, blocks, crosses, crosses_oddly, crossings, has_shape, is_closed,
-  is_on_edge, is_on_ring, is_served, precedes,
+  Side, are_in_order, are_rings, ring_blocks, crosses, crosses_oddly, crossings, has_shape,
+  is_closed, is_on_edge, is_on_ring, is_served, precedes,
 }
 import ./vertices { edge_at }
 import ./zones { is_loop }
@@ -40,7 +40,7 @@ pub proof fn sides_serve_as_shapes_do(atlas: Atlas, shape: Int, point: Point) {
     ring_has_a_side(atlas, shape, 0)
     prove every side in all {
       if side.shape == shape {
-        is_on_ring(all, side.ring, point) or not blocks(all, side, point)
+        is_on_ring(all, side.ring, point) or not ring_blocks(all, side, point)
       }
     } by {
       side_answers_for_its_ring(atlas, side, point)

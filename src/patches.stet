@@ -10,7 +10,7 @@ import ./marks { Marks }
 import ./quarter_codes {
   Ends, distant_ends, code_of, find_codes, out_of_reach, widest_small_square,
 }
-import ./runs { Run, first_lanes, longest_run, make_blocks, no_run, slack }
+import ./runs { Run, first_lanes, longest_run, block_of, no_run, slack }
 import ./vertices { Offset, Vertices }
 
 // A patch's lists are reused from one square to the next. `runs` and `ends` go on for `slack` items
@@ -136,17 +136,32 @@ pub simd fn Patch.divide(edit self, atlas: Atlas, parent: Patch, quarter: Quarte
   }
 
   centre = atlas.vertices.offset_of(square.quarter(3).corner) else panic("the square is small")
-  make_blocks(@runs, @size, atlas.ring_bits, edit @blocks, (start, count) => {
-    var codes = find_codes(@ends[start..], count, centre, i32(square.width / 2))
-    var left_over = masks.bitmask_x64(lane => codes[lane] == out_of_reach) & first_lanes(count)
-    while left_over != 0 {
-      lane = left_over.trailing_zeros()
-      codes[lane] = code_of(atlas.vertices.edge(@runs[start + lane].first()), square)
-      left_over = masks.clear_first_set_bit(left_over)
-    }
+  @blocks.clear()
+  for start in 0..@size by block_size {
+    codes = @single_codes(start, atlas, centre, square)
+    @blocks.push(block_of(@runs, @size, start, atlas.ring_bits, codes))
+  }
 
-    codes
-  })
+  blocks.settle(edit @blocks)
+}
+
+inline fn Patch.single_codes(
+  self,
+  start: Size,
+  atlas: Atlas,
+  centre: Offset,
+  square: Square,
+) -> [u8; block_size] {
+  count = min(@size - start, block_size)
+  var codes = find_codes(@ends[start..], count, centre, i32(square.width / 2))
+  var left_over = masks.bitmask_x64(lane => codes[lane] == out_of_reach) & first_lanes(count)
+  while left_over != 0 {
+    lane = left_over.trailing_zeros()
+    codes[lane] = code_of(atlas.vertices.edge(@runs[start + lane].first()), square)
+    left_over = masks.clear_first_set_bit(left_over)
+  }
+
+  codes
 }
 
 fn is_small(square: Square, vertices: Vertices) -> Bool {
@@ -252,9 +267,13 @@ simd fn Patch.set_coded(edit self, take coded: Coded, ring_bits: RingBits) {
   Coded { runs, codes } = take coded
   (@size, @has_single_edges, @runs) = (runs.size, false, runs)
   @runs.grow_by(slack, no_run)
-  make_blocks(@runs, @size, ring_bits, edit @blocks, (start, count) => {
+  @blocks.clear()
+  for start in 0..@size by block_size {
+    count = min(@size - start, block_size)
     var block_codes = [u8(0); block_size]
     block_codes[..count].copy_from(codes[start..start + count])
-    block_codes
-  })
+    @blocks.push(block_of(@runs, @size, start, ring_bits, block_codes))
+  }
+
+  blocks.settle(edit @blocks)
 }

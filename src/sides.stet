@@ -25,7 +25,7 @@ pub spec fn is_shut_out(all: [Side], shape: Int, region: Square?) -> Bool {
   opaque
   any side in all {
     side.shape == shape
-      and blocks(all, side, region?.corner)
+      and ring_blocks(all, side, region?.corner)
       and not ring_touches(all, side.ring, region)
   }
 }
@@ -42,7 +42,7 @@ pub spec fn has_shape(sides: [Side], shape: Int) -> Bool {
 }
 
 // The side's ring is an outline that the point is outside, or a hole that it's inside.
-pub spec fn blocks(all: [Side], side: Side, point: Point?) -> Bool {
+pub spec fn ring_blocks(all: [Side], side: Side, point: Point?) -> Bool {
   is_enclosed = point is some(end) and crosses_oddly(all, side.ring, none, end)
   is_enclosed == side.is_hole
 }
@@ -51,7 +51,7 @@ pub spec fn blocks(all: [Side], side: Side, point: Point?) -> Bool {
 pub spec fn is_served(all: [Side], shape: Int, point: Point) -> Bool {
   has_shape(all, shape) and every side in all {
     if side.shape == shape {
-      is_on_ring(all, side.ring, point) or not blocks(all, side, point)
+      is_on_ring(all, side.ring, point) or not ring_blocks(all, side, point)
     }
   }
 }
@@ -73,7 +73,7 @@ pub spec fn is_served_by_list(
 }
 
 pub spec fn corner_bits_in(all: [Side], square: Square) -> [Bool] {
-  sides_in(all, square).map(side => blocks(all, side, square.corner))
+  sides_in(all, square).map(side => ring_blocks(all, side, square.corner))
 }
 
 // A square's lists give the outlines' answer at every point in it.
@@ -92,11 +92,11 @@ pub proof fn lists_give_the_answer(all: [Side], square: Square, shape: Int, poin
       if side.shape == shape {
         if ring_touches(all, side.ring, square) {
           is_on_ring(sides, side.ring, point) == is_on_ring(all, side.ring, point)
-            and blocks(all, side, point)
-              == (blocks(all, side, square.corner)
+            and ring_blocks(all, side, point)
+              == (ring_blocks(all, side, square.corner)
                 != crosses_oddly(sides, side.ring, square.corner, point))
         } else {
-          not blocks(all, side, point)
+          not ring_blocks(all, side, point)
         }
       }
     } by {
@@ -121,7 +121,7 @@ pub proof fn lists_give_the_answer(all: [Side], square: Square, shape: Int, poin
     } else if is_served_by_list(sides, bits, square.corner, shape, point) {
       prove every side in all {
         if side.shape == shape and ring_touches(all, side.ring, square) {
-          is_on_ring(all, side.ring, point) or not blocks(all, side, point)
+          is_on_ring(all, side.ring, point) or not ring_blocks(all, side, point)
         }
       } by {
         touching_ring_is_listed(all, side, square)

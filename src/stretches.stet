@@ -3,7 +3,7 @@ part proofs/stretches
 
 import ./geometry { Square }
 import ./sides {
-  Side, are_in_order, are_rings, blocks, counts, covers, crosses_oddly, crossings, has_shape,
+  Side, are_in_order, are_rings, ring_blocks, counts, covers, crosses_oddly, crossings, has_shape,
   is_inside, is_shut_out, precedes, ring_touches, sides_in, touches,
 }
 
@@ -73,7 +73,7 @@ pub spec fn is_true(stretch: Stretch, all: [Side], inner: Square, outer: Square?
     and every side in stretch.sides {
       side.shape == stretch.shape
         and side.ring == stretch.ring
-        and stretch.blocks_outer == blocks(all, side, outer?.corner)
+        and stretch.blocks_outer == ring_blocks(all, side, outer?.corner)
         and stretch.touches == touches(side.edge, inner)
     }
 }
@@ -107,7 +107,7 @@ pub proof fn rules_give_the_inner_lists(
   claim are_grouped(stretches)
   claim every stretch in stretches {
     every side in stretch.sides {
-      blocks_inner(stretches, stretch) == blocks(all, side, inner.corner)
+      blocks_inner(stretches, stretch) == ring_blocks(all, side, inner.corner)
         and is_kept(stretches, stretch) == counts(all, side, inner)
     }
   } by {

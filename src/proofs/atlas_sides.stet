@@ -169,7 +169,7 @@ proof fn side_answers_for_its_ring(atlas: Atlas, side: Side, point: Point) {
 
   spec (all, place) = (all_sides(atlas), place_of(side.ring, atlas.ring_bits))
   claim outlines_of(atlas, side.shape).get(place) is some(ring)
-    and (is_on_ring(all, side.ring, point) or not blocks(all, side, point))
+    and (is_on_ring(all, side.ring, point) or not ring_blocks(all, side, point))
       == lets_in(edges_along(ring), place > 0, point)
 
   side_is_in_its_ring(atlas, side)

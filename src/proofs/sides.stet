@@ -25,8 +25,8 @@ proof fn ring_has_one_shape(all: [Side], side: Side) {
 
 proof fn crossing_changes_blocking(all: [Side], side: Side, start: Point?, end: Point) {
   require are_rings(all), all.has(side)
-  claim blocks(all, side, end)
-    == (blocks(all, side, start) != crosses_oddly(all, side.ring, start, end))
+  claim ring_blocks(all, side, end)
+    == (ring_blocks(all, side, start) != crosses_oddly(all, side.ring, start, end))
 
   prove is_closed(all, side.ring)
 
@@ -38,7 +38,7 @@ proof fn missing_ring_is_irrelevant(all: [Side], side: Side, region: Square?, po
     all.has(side),
     holds(region, point),
     not ring_touches(all, side.ring, region)
-  claim blocks(all, side, point) == blocks(all, side, region?.corner)
+  claim ring_blocks(all, side, point) == ring_blocks(all, side, region?.corner)
   claim not is_on_ring(all, side.ring, point)
 
   prove every other in all {
@@ -60,8 +60,9 @@ proof fn listed_ring_is_whole(all: [Side], side: Side, region: Square?, point: P
 
   spec sides = sides_in(all, region)
   claim is_on_ring(sides, side.ring, point) == is_on_ring(all, side.ring, point)
-  claim blocks(all, side, point)
-    == (blocks(all, side, region?.corner) != crosses_oddly(sides, side.ring, region?.corner, point))
+  claim ring_blocks(all, side, point)
+    == (ring_blocks(all, side, region?.corner)
+      != crosses_oddly(sides, side.ring, region?.corner, point))
 
   ring_has_one_shape(all, side)
   prove every other in all {
@@ -96,8 +97,8 @@ proof fn shut_out_serves_nobody(all: [Side], square: Square, shape: Int, point: 
 
   unfold is_shut_out(all, shape, square)
   prove every side in all {
-    if blocks(all, side, square.corner) and not ring_touches(all, side.ring, square) {
-      blocks(all, side, point) and not is_on_ring(all, side.ring, point)
+    if ring_blocks(all, side, square.corner) and not ring_touches(all, side.ring, square) {
+      ring_blocks(all, side, point) and not is_on_ring(all, side.ring, point)
     }
   } by {
     missing_ring_is_irrelevant(all, side, square, point)
@@ -122,7 +123,7 @@ pub proof fn inner_inherits(all: [Side], shape: Int, inner: Square, outer: Squar
   inner_touches_less(all, inner, outer)
   prove every side in all {
     if not ring_touches(all, side.ring, outer) {
-      blocks(all, side, inner.corner) == blocks(all, side, outer?.corner)
+      ring_blocks(all, side, inner.corner) == ring_blocks(all, side, outer?.corner)
         and not ring_touches(all, side.ring, inner)
     }
   } by {
@@ -153,8 +154,8 @@ pub proof fn list_knows_its_rings(all: [Side], side: Side, inner: Square, outer:
   require are_rings(all), is_inside(inner, outer), sides_in(all, outer).has(side)
 
   spec sides = sides_in(all, outer)
-  claim blocks(all, side, inner.corner)
-    == (blocks(all, side, outer?.corner)
+  claim ring_blocks(all, side, inner.corner)
+    == (ring_blocks(all, side, outer?.corner)
       != crosses_oddly(sides, side.ring, outer?.corner, inner.corner))
   claim ring_touches(sides, side.ring, inner) == ring_touches(all, side.ring, inner)
 
@@ -170,7 +171,7 @@ pub proof fn list_knows_its_shapes(all: [Side], shape: Int, inner: Square, outer
   spec sides = sides_in(all, outer)
   spec is_blocked = any side in sides {
     side.shape == shape
-      and blocks(all, side, inner.corner)
+      and ring_blocks(all, side, inner.corner)
       and not ring_touches(all, side.ring, inner)
   }
 
@@ -191,7 +192,7 @@ pub proof fn list_knows_its_shapes(all: [Side], shape: Int, inner: Square, outer
 
   prove every side in all {
     if side.shape == shape
-        and blocks(all, side, inner.corner)
+        and ring_blocks(all, side, inner.corner)
         and not ring_touches(all, side.ring, inner) {
       is_blocked
     }

@@ -62,7 +62,7 @@ proof fn stretch_knows_its_ring(
 ) {
   require are_list(stretches, all, inner, outer), stretches.has(stretch), stretch.sides.has(side)
   claim sides_in(all, outer).has(side)
-  claim blocks_inner(stretches, stretch) == blocks(all, side, inner.corner)
+  claim blocks_inner(stretches, stretch) == ring_blocks(all, side, inner.corner)
   claim has_touching_ring(stretches, stretch.ring) == ring_touches(all, side.ring, inner)
 
   members(stretches)
@@ -92,7 +92,7 @@ proof fn stretches_know_their_shapes(
   prove every stretch in stretches {
     every side in stretch.sides {
       blocks_all(stretches, stretch)
-        == (blocks(all, side, inner.corner) and not ring_touches(all, side.ring, inner))
+        == (ring_blocks(all, side, inner.corner) and not ring_touches(all, side.ring, inner))
     }
   } by {
     stretch_knows_its_ring(stretches, stretch, side, all, inner, outer)
@@ -103,7 +103,7 @@ proof fn stretches_know_their_shapes(
     == any side in listed { side.shape == shape and touches(side.edge, inner) }
   prove has_blocking_ring(stretches, shape) == any side in listed {
     side.shape == shape
-      and blocks(all, side, inner.corner)
+      and ring_blocks(all, side, inner.corner)
       and not ring_touches(all, side.ring, inner)
   }
 
