@@ -7,7 +7,7 @@ import ./cells { Limits }
 import ./geometry { Quarter, Square }
 import ./layout { Entry, MapBody, id_size, largest_entry, most_inline_bits, put_entry }
 import ./name_table
-import ./patches { Patch }
+import ./patches { Patch, edges_counted, has_edges }
 import ./records { Link, Writer, flush_size }
 import ./stamp
 import ./vertex_table
@@ -98,12 +98,14 @@ fn Builder.add_square<E>(
   edit patches: [Patch],
   add: fn([u8]) fails E,
 ) -> Written {
+  proved require is_sound(plan.atlas) and has_edges(parent, quarter, plan.atlas, square)
+
   if square.width >= plan.neighbourhood_width {
     if @writer.output.size >= plan.piece_size { @writer.flush(add) }
     @neighbourhood = square
   }
 
-  if @add_if_undivided(plan, parent, quarter, square.width) is some(written) { return written }
+  if @add_if_undivided(plan, parent, quarter, square) is some(written) { return written }
 
   patches[0].divide(plan.atlas, parent, quarter, square)
   coverings = @make_coverings(plan, patches[0])
@@ -158,10 +160,14 @@ simd fn Builder.add_if_undivided(
   plan: Plan,
   parent: Patch,
   quarter: Quarter,
-  width: Int,
+  square: Square,
 ) -> Written? {
+  proved require is_sound(plan.atlas) and has_edges(parent, quarter, plan.atlas, square)
+  claim (result is none) == is_crowded_and_large(plan.atlas, square, plan.limits)
+
   limits = plan.limits
-  if width > limits.min_size and parent.has_more_edges(plan.atlas, quarter, limits.max_edges) {
+  if square.width > limits.min_size
+      and parent.has_more_edges(plan.atlas, quarter, square, limits.max_edges) {
     return none
   }
 
@@ -264,4 +270,8 @@ fn Builder.add_map(edit self, map: MapBody) {
   size = u8(@writer.end_unique(start).size)
   @writer.output.make_room(1)
   @writer.output.put_field(size, 1)
+}
+
+pub spec fn is_crowded_and_large(atlas: Atlas, square: Square, limits: Limits) -> Bool {
+  edges_counted(atlas, square) > limits.max_edges and square.width > limits.min_size
 }

@@ -60,8 +60,8 @@ test "all the way down, each quarter has the edges and the covering zones of its
     parts = [0, 1, 2, 3].map(q => cell.quarter(q))
     for q, part in parts {
       expect tally(kept_by_patch(patch, q, atlas)) == tally(kept_by_cell(part, names))
-      expect patch.has_more_edges(atlas, q, part.edge_count() - 1)
-      expect not patch.has_more_edges(atlas, q, part.edge_count())
+      expect patch.has_more_edges(atlas, q, part.square, part.edge_count() - 1)
+      expect not patch.has_more_edges(atlas, q, part.square, part.edge_count())
 
       var covering = List<Text>()
       for (at, _) in patch.covering(q) { covering.append(names_of(patch.runs[at], atlas)) }
