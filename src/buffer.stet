@@ -180,3 +180,8 @@ pub proof fn parts_are_at(bytes: [u8], at: Int, first: [u8], second: [u8]) {
   claim is_at(bytes, at, first + second)
     == (is_at(bytes, at, first) and is_at(bytes, at + first.size, second))
 }
+
+pub proof fn part_stays(bytes: [u8], longer: [u8], at: Int, part: [u8]) {
+  about is_at(bytes, at, part), bytes.is_prefix_of(longer)
+  claim if is_at(bytes, at, part) and bytes.is_prefix_of(longer) { is_at(longer, at, part) }
+}

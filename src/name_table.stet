@@ -145,13 +145,10 @@ pub fn read(edit source: Source, table: Table, shapes: [Size]) -> Names {
   names.order.reserve_exact(shapes.size)
   while start < shapes.size {
     end = end_of_run(shapes, start)
-    table.read(
-      edit source,
-      shapes[start],
-      shapes[end - 1] + 1,
-      edit scratch,
-      (edit file, items) => { read_items(edit file, items, most_links, edit names) },
-    )
+    table.read(edit source, shapes[start], shapes[end - 1] + 1, edit scratch)
+    for i in 0..end - start {
+      read_items(edit source, table.row(scratch, i), most_links, edit names)
+    }
 
     start = end
   }

@@ -48,6 +48,7 @@ pub fn write<E>(edit writer: Writer, atlas: Atlas, add: fn([u8]) fails E) -> Ver
       writer.output.room.store_le32(at + first.size, writer.sealed(checksum, at))
     }
 
+    writer.end_all(start)
     if writer.output.size >= flush_size { writer.flush(add) }
   }
 
@@ -69,8 +70,9 @@ pub fn VertexTable.read_crossing(
   while start < edges.size {
     end = end_of_run(edges, start)
     var from: Point? = none
-    @table.read(edit source, edges[start], edges[end - 1] + 2, edit scratch, (edit _, body) => {
-      (to, id) = @decode(body)
+    @table.read(edit source, edges[start], edges[end - 1] + 2, edit scratch)
+    for i in 0..=end - start {
+      (to, id) = @decode(@table.row(scratch, i))
       if ring != id {
         if from is not none { fail Unreadable.damaged }
         @add_ring(edit crossing, id, (corner_bits[start / 8] >> (start % 8)) & 1 == 1)
@@ -89,7 +91,7 @@ pub fn VertexTable.read_crossing(
       }
 
       from = to
-    })
+    }
 
     start = end
   }
