@@ -1,7 +1,7 @@
 // Answers for one address, from the few records of a cell file that concern it.
-import ./cells { Cell }
 import ./geometry { Point }
 import ./layout { MapBody, decode_ids, id_size, most_inline_bits }
+import ./listed_edges { add_serving_shapes }
 import ./name_table { Names }
 import ./records { Link, checksum_size, read_record }
 import ./source { Source, Unreadable }
@@ -32,8 +32,7 @@ fn restaurants_at(edit source: Source, address: Point) -> Names {
   map = read_map(edit source)
   if not map.square.has(address) { return Names.of_sorted([]) }
 
-  shapes = read_cell(edit source, map, address).restaurants_at(address)
-  name_table.read(edit source, map.names, shapes)
+  name_table.read(edit source, map.names, shapes_at(edit source, map, address))
 }
 
 fn read_map(edit source: Source) -> MapBody {
@@ -50,17 +49,16 @@ fn read_map(edit source: Source) -> MapBody {
   map
 }
 
-// Follows the links down to the undivided square that holds the address. In the cell that it
-// returns, each restaurant's id is a shape's index.
-fn read_cell(edit source: Source, map: MapBody, address: Point) -> Cell {
+// Follows the links down to the undivided square that holds the address, and returns the shapes
+// that serve it, in order.
+fn shapes_at(edit source: Source, map: MapBody, address: Point) -> List<Size> {
   require map.square.has(address)
-  claim if succeeds { result.square.has(address) }
 
   edge_size = id_size(map.vertices.table)
-  var square = map.square, entry = map.root, covering = List<Size>(), body = List<u8>()
+  var square = map.square, entry = map.root, shapes = List<Size>(), body = List<u8>()
   loop {
     read_record(edit source, entry.covering, edit body)
-    decode_ids(body, id_size(map.names), edit covering)
+    decode_ids(body, id_size(map.names), edit shapes)
     read_record(edit source, entry.contents, edit body)
     if not entry.is_divided { break }
 
@@ -79,5 +77,9 @@ fn read_cell(edit source: Source, map: MapBody, address: Point) -> Cell {
     body.put_le64(u64(entry.inline_bits).reverse_bits() >> (64 - edges.size))
   }
 
-  Cell { square, covering, crossing: map.vertices.read_crossing(edit source, edges, body) }
+  listed = map.vertices.read_edges(edit source, edges, body)
+  add_serving_shapes(listed, map.vertices.ring_bits, square.corner, address, edit shapes)
+  shapes.sort()
+  shapes.dedup()
+  shapes
 }

@@ -225,5 +225,5 @@ test "links that go in a circle are refused" {
 
   Fs.files["cells"] = file
   source = open_stamped("cells")
-  expect read_cell(edit source, MapBody { ..map, root }, Point { x: 5, y: 5 }) fails :damaged
+  expect shapes_at(edit source, MapBody { ..map, root }, Point { x: 5, y: 5 }) fails :damaged
 }

@@ -62,7 +62,7 @@ pub fn Writer.flush<E>(edit self, write: fn([u8]) fails E) {
 }
 
 // Returns what's stored after a body with this checksum, if it's at `start` in the output.
-pub inline fn Writer.sealed(self, checksum: u32, start: Size) -> u32 {
+inline fn Writer.sealed(self, checksum: u32, start: Size) -> u32 {
   checksum ^ seal(@stamp, @flushed + start)
 }
 
@@ -80,10 +80,39 @@ inline fn Writer.end_with(edit self, start: Size, checksum: u32) -> Link {
   link
 }
 
-// Ends the records that the caller has put in the output, checksums and all.
-pub inline fn Writer.end_all(edit self, start: Size) {
-  proved require is_writing(self, start)
-  claim is_at_rest(self) and @file == old @file + body_from(old self, start)
+// Ends `count` records of one size. The caller has put each body, and left room for its checksum.
+// Reading bytes just after they were stored in pieces is slow, so this is a second pass.
+pub inline fn Writer.end_rows(edit self, start: Size, size: Size, count: Size) {
+  spec first = (old @file).size
+  spec rows = old @output.room
+  proved require is_writing(self, start) and @output.size == start + count * (size + checksum_size)
+  claim is_at_rest(self) and (old @file).is_prefix_of(@file)
+  claim @file.size == first + count * (size + checksum_size)
+  claim every i in 0..count {
+    is_at(@file, first + i * (size + checksum_size), row_in(rows, start, size, i))
+  } by {
+    prove row_in(@output.room, start, size, i) == row_in(rows, start, size, i)
+    rows_are_apart(size, count)
+  }
+
+  for i in 0..count {
+    spec untouched = start + i * (size + checksum_size)
+
+    invariant @output.room.size == rows.size and @output.room[..start] == rows[..start]
+    invariant every k in untouched..rows.size { @output.room[k] == rows[k] }
+    invariant every j in 0..i {
+      row_in(@output.room, start, size, j) == row_in(rows, start, size, j)
+    }
+
+    at = start + i * (size + checksum_size)
+    checksum = @sealed(crc.crc32c(0, @output.room[at..at + size]), at)
+    spec before = @output.room
+    @output.room.store_le32(at + size, checksum)
+    proof rows_are_apart(size, i + 1)
+    prove every j in 0..=i {
+      row_in(@output.room, start, size, j) == row_in(before, start, size, j)
+    }
+  }
 
   @file = proof_only(@handed_over + held(@output))
   prove (old @file).is_prefix_of(@file)

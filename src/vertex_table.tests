@@ -25,12 +25,14 @@ test "every shape's edges read back" (_seed: u8) {
     for edge in ring.vertices.start..ring.vertices.end - 1 { edges.push(edge) }
   }
 
-  crossing = table.read_crossing(edit source, edges, List.filled(edges.size, u8(0)))
-  found = crossing.map(shape => ([shape.outline] + shape.holes).map(piece => piece.edges))
+  listed = table.read_edges(edit source, edges, List.filled(edges.size, u8(0)))
+  shapes = listed.chunks_by(it => it.ring >> table.ring_bits)
+  found = shapes.map(shape => shape.chunks_by(it => it.ring).map(ring => ring.map(it => it.edge)))
   zones = zone_text.parse(text)
   expected = zones.map(zone => ([zone.outline] + zone.holes).map(ring => ring.edges()))
   expect Set.of(found) == Set.of(expected)
-  expect crossing.map(shape => shape.restaurant) == List.filled_by(atlas.shapes.size, i => i)
+  expect shapes.map(shape => shape[0].ring >> table.ring_bits)
+    == List.filled_by(atlas.shapes.size, i => i)
 }
 
 const park = "restaurant A\noutline 0,0 9,0 0,9\nhole 1,1 2,1 1,2"
@@ -39,18 +41,27 @@ test "a hole that's listed without its outline is inside it" {
   table = save_table(atlas_text.parse(park))
   var source = open_stamped("cells")
   edge = Edge { from: Point { x: 1, y: 1 }, to: Point { x: 2, y: 1 } }
-  expect table.read_crossing(edit source, [4], [1]) == [
-    Crossing {
-      restaurant: 0,
-      outline: Piece { encloses_corner: true, edges: [] },
-      holes: [Piece { encloses_corner: true, edges: [edge] }],
-    },
-  ]
+  listed = table.read_edges(edit source, [4], [1])
+  expect listed == [ListedEdge { ring: 1, index: 4, edge, is_blocking: true }]
+
+  // The corner is in the hole, and these points are on the edge, across it and on the corner's
+  // side.
+  for (y, expected) in [(1, 1), (0, 1), (2, 0)] {
+    var shapes = List<Size>()
+    listed_edges.add_serving_shapes(
+      listed,
+      table.ring_bits,
+      Point { x: 1, y: 2 },
+      Point { x: 1, y },
+      edit shapes,
+    )
+    expect shapes.size == expected
+  }
 }
 
 test "an edge between two rings, past the last or with no corner bit is refused" {
   table = save_table(atlas_text.parse(park))
   var source = open_stamped("cells")
-  expect table.read_crossing(edit source, [each(3, 7, 8)], [0]) fails Unreadable.damaged
-  expect table.read_crossing(edit source, [0], []) fails Unreadable.damaged
+  expect table.read_edges(edit source, [each(3, 7, 8)], [0]) fails Unreadable.damaged
+  expect table.read_edges(edit source, [0], []) fails Unreadable.damaged
 }

@@ -72,7 +72,21 @@ proof fn seals_differ(checksum: u32, stamp: u32, at: Size, other_stamp: u32, oth
   spec stored = checksum ^ seal(stamp, at)
   claim if other_at != at and max(at, other_at) < 1 << 32 {
     stored != checksum ^ seal(stamp, other_at)
-  } by bits
+  }
 
-  claim if other_stamp != stamp { stored != checksum ^ seal(other_stamp, at) } by bits
+  claim if other_stamp != stamp { stored != checksum ^ seal(other_stamp, at) }
+
+  xor_keeps_apart(checksum, seal(stamp, at), seal(stamp, other_at))
+  xor_keeps_apart(checksum, seal(stamp, at), seal(other_stamp, at))
+}
+
+proof fn xor_keeps_apart(checksum: u32, one: u32, other: u32) {
+  claim if one != other { checksum ^ one != checksum ^ other } by bits
+}
+
+proof fn rows_are_apart(size: Int, i: Int) {
+  require size >= 0
+  claim every j in 0..i {
+    0 <= j * (size + checksum_size) <= (i - 1) * (size + checksum_size)
+  }
 }
