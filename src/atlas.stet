@@ -229,6 +229,15 @@ pub spec fn points_of(ring: PackedRing, points: [Point]) -> [Point] {
   between(points, ring.vertices.start, ring.vertices.end)
 }
 
+// The atlas is fit to compile, and has no name twice.
+pub spec fn is_finished(atlas: Atlas) -> Bool { is_sound(atlas) and are_distinct(atlas.names) }
+
+pub spec fn are_distinct(names: [Name]) -> Bool {
+  every j in 0..names.size {
+    every i in 0..j { names[i] != names[j] }
+  }
+}
+
 pub spec fn is_sound(atlas: Atlas) -> Bool { is_sound_up_to(atlas, atlas.vertices.points.size) }
 
 // The rings take up just the vertices before `end`.

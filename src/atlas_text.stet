@@ -4,7 +4,7 @@
 // goes to zone_text, which decides what it means or what's wrong with it.
 import crc
 import io
-import ./atlas { Atlas, are_closed, is_closed, is_sound, is_sound_up_to, ring_start }
+import ./atlas { Atlas, are_closed, is_closed, is_finished, is_sound_up_to, ring_start }
 import ./geometry { Coordinate, Point }
 import ./vertices { Excerpt, Vertices }
 import ./zone_text { Mistake, Problem }
@@ -324,13 +324,6 @@ inline fn eight_digits(digits: u64) -> Int {
   pairs = ((digits *% (10 * 0x100 + 1)) >> 8) & 0x00ff_00ff_00ff_00ff
   fours = ((pairs *% (100 * 0x1_0000 + 1)) >> 16) & 0x0000_ffff_0000_ffff
   Int((fours *% (10_000 * 0x1_0000_0000 + 1)) >> 32)
-}
-
-// The atlas is fit to compile, and has no name twice.
-pub spec fn is_finished(atlas: Atlas) -> Bool {
-  is_sound(atlas) and every j in 0..atlas.names.size {
-    every i in 0..j { atlas.names[i] != atlas.names[j] }
-  }
 }
 
 spec fn is_between_lines(parser: Parser) -> Bool {

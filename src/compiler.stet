@@ -1,7 +1,7 @@
 // Divides a map into a tree of squares, and streams that tree out as a cell file.
 //
 // The tests compare its squares and answers with those of the plain, proved compiler in src/v1.
-import ./atlas { Atlas, is_sound }
+import ./atlas { Atlas, is_finished, is_sound }
 import ./buffer { Buffer, FieldSize }
 import ./cells { Limits }
 import ./geometry { Quarter, Square }
@@ -57,7 +57,7 @@ pub fn compile<E>(
   piece_size: Int = flush_size,
   add: fn([u8]) fails E,
 ) -> Summary {
-  proved require is_sound(atlas)
+  proved require is_finished(atlas)
 
   var writer = Writer.start(layout.signature, stamp.of(atlas, limits), add)
   names = name_table.write(edit writer, atlas, add)

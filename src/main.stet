@@ -3,7 +3,7 @@
 import cli
 import io
 import system
-import ./atlas { Atlas, is_sound }
+import ./atlas { Atlas, is_finished }
 import ./atlas_text
 import ./cells { Limits }
 import ./compiler { Summary }
@@ -54,7 +54,7 @@ fn run_compile(file: cli.File, options: CompileOptions) {
 }
 
 fn save(path: Path, atlas: Atlas, limits: Limits) -> Summary {
-  proved require is_sound(atlas)
+  proved require is_finished(atlas)
 
   var summary = Summary { undivided_squares: 0, file_size: 0 }
   io.save_with(path, add => {

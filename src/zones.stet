@@ -17,6 +17,8 @@ pub data Zone { restaurant: Name, outline: Ring, holes: List<Ring> }
 const printable_ascii = ascii_set_where(byte => byte is ' '..='~')
 
 pub fn is_name(text: Str) -> Bool {
+  claim if result { text.size > 0 }
+
   for char in text[text.skip(0, printable_ascii)..].chars {
     if char.is_unsafe_to_print() { return false }
   }
