@@ -1,8 +1,13 @@
 // Writes and reads the bodies of a map and of its squares. FORMAT.md has the layouts.
+part proofs/layout
+
 import ./atlas { RingBits }
-import ./buffer { Buffer, FieldSize, Number, field_size, read_field, read_number, word_size }
+import ./buffer {
+  Buffer, FieldSize, Number, between, field_bytes, field_in, field_size, fits, is_at, is_extended,
+  number_bytes, number_end, number_in, read_field, read_number, word_size,
+}
 import ./geometry { Coordinate, Point, Square, lowest_coordinate }
-import ./records { Link, Table, put_link, read_link, read_size }
+import ./records { Link, Table, is_link, link_bytes, put_link, read_link, read_size }
 import ./source { Unreadable }
 import ./vertex_table { VertexTable }
 
@@ -29,9 +34,15 @@ pub const largest_entry = 6 * word_size
 pub data MapBody { at: Size, square: Square, names: Table, vertices: VertexTable, root: Entry }
 
 // The size of each id in a list of a table's records.
-pub fn id_size(table: Table) -> FieldSize { field_size(max(table.count - 1, 1)) }
+pub fn id_size(table: Table) -> FieldSize {
+  claim result > 0 and table.count <= pow256(result)
+
+  field_size(max(table.count - 1, 1))
+}
 
 pub inline fn put_entry(edit buffer: Buffer, entry: Entry, edge_size: FieldSize) {
+  claim is_extended(buffer, old buffer, entry_bytes(entry, edge_size))
+
   put_link(edit buffer, entry.covering)
   buffer.put_number(2 * entry.contents.size + Int(entry.is_divided))
   if entry.contents.size == 0 { return }
@@ -47,6 +58,17 @@ pub inline fn put_entry(edit buffer: Buffer, entry: Entry, edge_size: FieldSize)
 }
 
 fn read_entry(body: [u8], edit at: Size, edge_size: FieldSize) -> Entry {
+  spec start = old at
+  claim every entry: Entry {
+    if succeeds
+        and is_entry(entry, edge_size)
+        and is_at(body, start, entry_bytes(entry, edge_size)) {
+      result == entry and at == start + entry_bytes(entry, edge_size).size
+    }
+  } by {
+    entry_reads_back(body, start, entry, edge_size)
+  }
+
   covering = read_link(body, edit at)
   heading = read_size(body, edit at)
   var entry = Entry { covering, is_divided: heading % 2 == 1 }
@@ -65,22 +87,44 @@ fn read_entry(body: [u8], edit at: Size, edge_size: FieldSize) -> Entry {
 }
 
 pub fn decode_quarters(body: [u8], edge_size: FieldSize) -> [Entry; 4] {
-  var quarters = [Entry {}; 4], at: Size = 0
-  for edit entry in quarters { entry = read_entry(body, edit at, edge_size) }
+  claim every quarters: [Entry; 4] {
+    if succeeds and is_divided_body(body, quarters, edge_size) { result == quarters }
+  } by {
+    unfold is_divided_body(body, quarters, edge_size)
+    prove is_at(body, 0, quarters_bytes(quarters, edge_size))
+  }
+
+  var at: Size = 0
+  southwest = read_entry(body, edit at, edge_size)
+  southeast = read_entry(body, edit at, edge_size)
+  northwest = read_entry(body, edit at, edge_size)
+  northeast = read_entry(body, edit at, edge_size)
   if at != body.size { fail Unreadable.damaged }
 
-  quarters
+  [southwest, southeast, northwest, northeast]
 }
 
 // Adds the ids in a list to the end of `ids`.
 pub fn decode_ids(body: [u8], size: FieldSize, edit ids: List<Size>) {
+  proved require size > 0
+  claim if succeeds { ids == old ids + ids_in(body, size) }
+
   var at: Size = 0
   while at < body.size {
+    spec count = ids.size - (old ids).size
+
+    invariant count >= 0 and at == count * size and at <= body.size
+    invariant ids == old ids + range_list(0, count).map(i => field_in(body, i * size, size))
+
     ids.push(Size.of(read_field(body, edit at, size)) else fail Unreadable.damaged)
   }
 }
 
 pub fn put_map(edit buffer: Buffer, map: MapBody) {
+  claim if old buffer.size <= (old buffer).room.size {
+    is_extended(buffer, old buffer, map_bytes(map))
+  }
+
   buffer.make_room(14 * word_size + largest_entry)
   buffer.put_number(map.at)
   put_point(edit buffer, map.square.corner)
@@ -94,6 +138,12 @@ pub fn put_map(edit buffer: Buffer, map: MapBody) {
 }
 
 pub fn decode_map(body: [u8]) -> MapBody {
+  claim every map: MapBody {
+    if succeeds and is_map(map) and body == map_bytes(map) { result == map }
+  } by {
+    map_reads_back(map)
+  }
+
   var at: Size = 0
   own_offset = read_size(body, edit at)
   corner = read_point(body, edit at)
@@ -116,21 +166,132 @@ pub fn decode_map(body: [u8]) -> MapBody {
 }
 
 fn put_table(edit buffer: Buffer, table: Table) {
+  claim is_extended(buffer, old buffer, table_bytes(table))
+
   put_link(edit buffer, table.first)
   buffer.put_number(table.count)
 }
 
 fn read_table(body: [u8], edit at: Size) -> Table {
+  spec start = old at
+  claim every table: Table {
+    if succeeds and is_link(table.first) and is_at(body, start, table_bytes(table)) {
+      result == table and at == start + table_bytes(table).size
+    }
+  } by {
+    unfold table_bytes(table)
+    buffer.number_reads_back(body, start + link_bytes(table.first).size, table.count)
+  }
+
   Table { first: read_link(body, edit at), count: read_size(body, edit at) }
 }
 
 fn put_point(edit buffer: Buffer, point: Point) {
+  claim is_extended(buffer, old buffer, point_bytes(point))
+
   buffer.put_field(point.x - lowest_coordinate, word_size)
   buffer.put_field(point.y - lowest_coordinate, word_size)
 }
 
 fn read_point(body: [u8], edit at: Size) -> Point {
+  spec start = old at
+  claim every point: Point {
+    if succeeds and is_at(body, start, point_bytes(point)) {
+      result == point and at == start + point_bytes(point).size
+    }
+  } by {
+    unfold point_bytes(point)
+    buffer.field_reads_back(body, start, point.x - lowest_coordinate, word_size)
+    buffer.field_reads_back(body, start + word_size, point.y - lowest_coordinate, word_size)
+  }
+
   x = Coordinate.of(read_field(body, edit at, word_size) + lowest_coordinate)
   y = Coordinate.of(read_field(body, edit at, word_size) + lowest_coordinate)
   Point { x: x else fail Unreadable.damaged, y: y else fail Unreadable.damaged }
+}
+
+// The rest are the terms that claims are stated in.
+
+// The fields that aren't written for such an entry have their defaults.
+pub spec fn is_entry(entry: Entry, edge_size: FieldSize) -> Bool {
+  has_edges = not entry.is_divided and entry.contents.size > 0
+  is_short = entry.contents.size <= most_inline_bits * edge_size
+  is_link(entry.covering)
+    and is_link(entry.contents)
+    and is_link(entry.linked_bits)
+    and (entry.inline_bits == 0 or (has_edges and is_short))
+    and (entry.linked_bits == records.empty or (has_edges and not is_short))
+}
+
+pub spec fn entry_bytes(entry: Entry, edge_size: FieldSize) -> [u8] {
+  opaque
+  start = link_bytes(entry.covering) + number_bytes(2 * entry.contents.size + Int(entry.is_divided))
+  if entry.contents.size == 0 { return start }
+
+  linked = start + number_bytes(entry.contents.at)
+  if entry.is_divided { return linked }
+  if entry.contents.size <= most_inline_bits * edge_size {
+    return linked + number_bytes(entry.inline_bits)
+  }
+
+  linked + link_bytes(entry.linked_bits)
+}
+
+pub spec fn quarters_bytes(quarters: [Entry; 4], edge_size: FieldSize) -> [u8] {
+  entry_bytes(quarters[0], edge_size)
+    + entry_bytes(quarters[1], edge_size)
+    + entry_bytes(quarters[2], edge_size)
+    + entry_bytes(quarters[3], edge_size)
+}
+
+pub spec fn is_divided_body(body: [u8], quarters: [Entry; 4], edge_size: FieldSize) -> Bool {
+  opaque
+  body == quarters_bytes(quarters, edge_size)
+    and every entry in quarters { is_entry(entry, edge_size) }
+}
+
+pub spec fn is_map(map: MapBody) -> Bool {
+  is_link(map.names.first)
+    and is_link(map.vertices.table.first)
+    and is_entry(map.root, id_size(map.vertices.table))
+}
+
+pub spec fn map_bytes(map: MapBody) -> [u8] {
+  opaque
+  number_bytes(map.at)
+    + point_bytes(map.square.corner)
+    + number_bytes(map.square.width.trailing_zeros())
+    + table_bytes(map.names)
+    + table_bytes(map.vertices.table)
+    + point_bytes(map.vertices.lowest)
+    + number_bytes(map.vertices.coordinate_size)
+    + number_bytes(map.vertices.ring_bits)
+    + entry_bytes(map.root, id_size(map.vertices.table))
+}
+
+pub spec fn ids_in(body: [u8], size: Int) -> [Int] {
+  if size > 0 {
+    range_list(0, body.size / size).map(i => field_in(body, i * size, size))
+  } else {
+    []
+  }
+}
+
+pub spec fn are_ids(body: [u8], size: Int, ids: [Int]) -> Bool {
+  opaque
+  body.size == ids.size * size and ids_in(body, size) == ids
+}
+
+pub proof fn one_more_id(body: [u8], size: FieldSize, ids: [Int], id: Int) {
+  require size > 0, are_ids(body, size, ids), fits(id, size)
+  claim are_ids(body + field_bytes(id, size), size, ids + [id])
+
+  longer = body + field_bytes(id, size)
+  unfold are_ids(body, size, ids)
+  buffer.field_reads_back(longer, body.size, id, size)
+  prove every i in 0..ids.size {
+    field_in(longer, i * size, size) == field_in(body, i * size, size)
+  } by {
+    prove between(longer, i * size, i * size + size) == between(body, i * size, i * size + size)
+  }
 }

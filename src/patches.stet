@@ -19,7 +19,7 @@ import ./quarter_codes {
 import ./runs {
   Run, are_blocks_of, bit_in, block_of, covering_shapes, first_lanes, has_code, id_in,
   is_covering_list, is_list, is_run, is_tag, kept_runs, longest_run, no_run, one_more_block, run_at,
-  run_sides, sides_along, slack, span_of,
+  run_sides, runs_have_listed_sides, sides_along, slack, span_of,
 }
 import ./sides { counts, crosses, crossings, is_inside, sides_in, touches }
 import ./vertices { Offset, Vertices, edge_at, is_in_bounds, is_offset }

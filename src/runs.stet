@@ -237,7 +237,7 @@ pub spec fn is_tag(ring: u64, atlas: Atlas, region: Square?) -> Bool {
 pub spec fn is_covering_list(shapes: [Int], atlas: Atlas, inner: Square, outer: Square?) -> Bool {
   opaque
   all = all_sides(atlas)
-  every shape: Size {
+  (every shape in shapes { 0 <= shape < atlas.shapes.size }) and every shape: Size {
     shapes.has(shape) == (covers(all, shape, inner) and not covers(all, shape, outer))
   }
 }

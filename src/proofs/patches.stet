@@ -174,15 +174,6 @@ spec fn run_meets(run: Run, atlas: Atlas, square: Square) -> Bool {
   }
 }
 
-proof fn runs_have_listed_sides(runs: [Run], atlas: Atlas) {
-  decreases runs.size
-  claim every run in runs {
-    every side in run_sides(atlas, run) { sides_along(atlas, runs).has(side) }
-  }
-
-  if runs.size > 0 { runs_have_listed_sides(runs[..runs.size - 1], atlas) }
-}
-
 proof fn listed_edges_meet(runs: [Run], atlas: Atlas, square: Square) {
   require is_list(runs, atlas, square)
   claim every run in runs { run_meets(run, atlas, square) }
@@ -304,13 +295,7 @@ proof fn runs_count_the_edges(patch: Patch, quarter: Quarter, atlas: Atlas, squa
   }
 
   weights_add_up(kept, atlas)
-  runs_have_listed_sides(kept, atlas)
-  prove every run in kept {
-    0 <= shape_of(id_in(run.ring), atlas.ring_bits) < atlas.shapes.size
-  } by {
-    atlas_sides.side_is_in_its_ring(atlas, run_sides(atlas, run)[0])
-  }
-
+  runs.listed_shapes_exist(kept, atlas, square)
   prove every run in kept { weight_of(run, atlas) >= 1 }
   if patch.has_single_edges and not atlas.has_shared_shapes {
     prove every run in kept { span_of(run).1 == span_of(run).0 + 1 }

@@ -141,6 +141,7 @@ pub proof fn blocks_give_the_lists(
   kept_from(blocks, runs, q, atlas, inner, 0)
   sides.inner_list_is_part(all, inner, outer)
   covering_from(blocks, runs, codes, q, atlas, 0)
+  listed_shapes_exist(runs, atlas, outer)
 }
 
 proof fn lanes_start_right(before: [Block], runs: [Run], codes: [u8], q: Quarter, atlas: Atlas) {
@@ -237,4 +238,24 @@ proof fn covering_from(
   if n >= block_size * blocks.size { return }
   covering_from(blocks, runs, codes, q, atlas, n + 1)
   unfold ends_as(lane_at(blocks, q, n), pieces, n)
+}
+
+pub proof fn runs_have_listed_sides(runs: [Run], atlas: Atlas) {
+  decreases runs.size
+  claim every run in runs {
+    every side in run_sides(atlas, run) { sides_along(atlas, runs).has(side) }
+  }
+
+  if runs.size > 0 { runs_have_listed_sides(runs[..runs.size - 1], atlas) }
+}
+
+pub proof fn listed_shapes_exist(runs: [Run], atlas: Atlas, region: Square?) {
+  require is_list(runs, atlas, region)
+  claim every run in runs {
+    0 <= shape_of(id_in(run.ring), atlas.ring_bits) < atlas.shapes.size
+  } by {
+    atlas_sides.side_is_in_its_ring(atlas, run_sides(atlas, run)[0])
+  }
+
+  runs_have_listed_sides(runs, atlas)
 }
