@@ -38,6 +38,11 @@ pub fn Atlas.outline(self, shape: Shape) -> PackedRing { @rings[shape.rings.star
 pub fn Atlas.map_square(self) -> Square {
   proved require is_sound(self)
 
+  claim every shape in @shapes {
+    @vertices.points.get(@rings[shape.rings.start].vertices.start) is some(first)
+      and is_within(first, result)
+  }
+
   // No address that's served is off the map.
   claim every shape in 0..@shapes.size {
     every point: Point {
@@ -46,7 +51,13 @@ pub fn Atlas.map_square(self) -> Square {
   }
 
   var bounds = Bounds.of(if @shapes.is_empty() { Point { x: 0, y: 0 } } else { @vertices.at(0) })
-  for shape in @shapes { bounds = bounds.join(@outline(shape).bounds) }
+  for i, shape in @shapes {
+    invariant every earlier in @shapes[..i] {
+      bounds.join(@rings[earlier.rings.start].bounds) == bounds
+    }
+
+    bounds = bounds.join(@outline(shape).bounds)
+  }
 
   prove every shape in 0..@shapes.size {
     every point: Point {
@@ -54,6 +65,13 @@ pub fn Atlas.map_square(self) -> Square {
     }
   } by {
     shape_stays_in_bounds(self, shape, point)
+  }
+
+  prove every shape in @shapes {
+    @vertices.points.get(@rings[shape.rings.start].vertices.start) is some(first)
+      and is_in_bounds(first, bounds)
+  } by {
+    prove is_packed(@rings[shape.rings.start], @vertices.points)
   }
 
   Square.around(bounds.low, bounds.high)

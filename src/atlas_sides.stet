@@ -5,10 +5,10 @@ import ./atlas {
   Atlas, PackedRing, RingBits, edges_along, is_packed, is_sound, lets_in, outlines_of, points_of,
   rings_in, shape_serves,
 }
-import ./geometry { Edge, Point, lies_on, passes_east_of, separates }
+import ./geometry { Edge, Point, Square, is_within, lies_on, meets, passes_east_of, separates }
 import ./sides {
-  Side, are_in_order, are_rings, ring_blocks, crosses, crosses_oddly, crossings, has_shape,
-  is_closed, is_on_edge, is_on_ring, is_served, precedes,
+  Side, covers, touches, are_in_order, are_rings, ring_blocks, crosses, crosses_oddly, crossings,
+  has_shape, is_closed, is_on_edge, is_on_ring, is_served, precedes,
 }
 import ./vertices { edge_at }
 import ./zones { is_loop }

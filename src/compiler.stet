@@ -1,18 +1,38 @@
 // Divides a map into a tree of squares, and streams that tree out as a cell file.
-//
-// The tests compare its squares and answers with those of the plain, proved compiler in src/v1.
-import ./atlas { Atlas, is_finished, is_sound }
-import ./buffer { Buffer, FieldSize }
-import ./cells { Limits }
-import ./geometry { Quarter, Square }
-import ./layout { Entry, MapBody, id_size, largest_entry, most_inline_bits, put_entry }
-import ./name_table
-import ./patches { Patch, edges_counted, has_edges }
-import ./records { Link, Writer, flush_size }
-import ./stamp
-import ./vertex_table
+part proofs/compiler
 
-pub data Summary { undivided_squares: Int, file_size: Size }
+import ./atlas { Atlas, is_finished, is_sound }
+import ./atlas_sides { all_sides }
+import ./buffer { Buffer, FieldSize, between, held, is_at, is_extended }
+import ./cell_file {
+  Basis, basis_of, ends_with_map, has_contents, has_covering, has_edge_list, has_square,
+  holds_every_address, is_crowded_and_large, is_file_of, is_map_of, without_covering,
+}
+import ./cells { Limits }
+import ./geometry { Quarter, Square, is_within }
+import ./layout {
+  Entry, MapBody, are_ids, entry_bytes, id_size, ids_in, is_divided_body, is_entry, is_map,
+  largest_entry, map_bytes, most_inline_bits, put_entry, quarters_bytes,
+}
+import ./name_table { has_names }
+import ./patches { Patch, covered_by, has_edges, has_lists }
+import ./records {
+  Link, Writer, body_at, body_from, checksum_size, flush_size, has_added, is_at_rest, is_link,
+  is_writing,
+}
+import ./runs { is_covering_list }
+import ./sides
+import ./square_lists {
+  Goal, added, bits_of, edges_of, has_put, put_covering, put_edges, set_corner_bits,
+}
+import ./stamp
+import ./vertex_table { bit_of, has_vertices }
+
+pub data Summary {
+  undivided_squares: Int,
+  file_size: Size,
+  file: ProofOnly<List<u8>> = proof_only([]),  // All that was passed to `add`.
+}
 
 data Plan {
   atlas: read Atlas,
@@ -58,6 +78,9 @@ pub fn compile<E>(
   add: fn([u8]) fails E,
 ) -> Summary {
   proved require is_finished(atlas)
+  claim every file: List<u8> {
+    if succeeds and file == result.file { is_file_of(file, atlas, limits) }
+  }
 
   var writer = Writer.start(layout.signature, stamp.of(atlas, limits), add)
   names = name_table.write(edit writer, atlas, add)
@@ -75,17 +98,22 @@ pub fn compile<E>(
 
   var builder = Builder { writer, neighbourhood: square }
   var patches = List.filled(square.width.trailing_zeros(), Patch.new())
+  proof nothing_covers_the_map(atlas, square)
   root = builder.add_square(plan, Patch.around_map(atlas, square), 0, square, edit patches, add)
-  builder.add_map(MapBody {
-    at: builder.writer.position(),
-    square,
-    names,
-    vertices,
-    root: root.entry,
-  })
+  map = MapBody { at: builder.writer.position(), square, names, vertices, root: root.entry }
+  spec written = builder.writer.file
+  write_map(edit builder.writer, map, add)
+  prove every file: List<u8> {
+    if file == builder.writer.file { is_file_of(file, atlas, limits) }
+  } by {
+    parts_make_the_file(written, file, map, atlas, limits)
+  }
 
-  builder.writer.flush(add)
-  Summary { undivided_squares: builder.undivided_squares, file_size: builder.writer.position() }
+  Summary {
+    undivided_squares: builder.undivided_squares,
+    file_size: builder.writer.position(),
+    file: builder.writer.handed_over,
+  }
 }
 
 // Writes a square, which is that quarter of `parent`. `patches` has one for each level from there.
@@ -98,7 +126,14 @@ fn Builder.add_square<E>(
   edit patches: [Patch],
   add: fn([u8]) fails E,
 ) -> Written {
-  proved require is_sound(plan.atlas) and has_edges(parent, quarter, plan.atlas, square)
+  proved require is_plan(plan) and is_ready(self) and has_edges(parent, quarter, plan.atlas, square)
+  claim if succeeds {
+    has_moved_on(self, old self) and held(@waiting) == held(old @waiting)
+  }
+
+  claim if succeeds {
+    is_written(@writer.file, result.entry, square, basis_in(plan))
+  }
 
   if square.width >= plan.neighbourhood_width {
     if @writer.output.size >= plan.piece_size { @writer.flush(add) }
@@ -108,19 +143,58 @@ fn Builder.add_square<E>(
   if @add_if_undivided(plan, parent, quarter, square) is some(written) { return written }
 
   patches[0].divide(plan.atlas, parent, quarter, square)
-  coverings = @make_coverings(plan, patches[0])
+  coverings = @make_coverings(plan, patches[0], proof_only(square))
+  spec (stack, patch) = (held(@waiting), patches[0])
   var quarters = [Written {}; 4]
   for i in 0..4 {
+    invariant has_moved_on(self, old self)
+      and held(@waiting) == stack
+      and identical(patches[0], patch)
+    invariant every j in 0..i {
+      is_written(@writer.file, quarters[j].entry, square.quarter(j), basis_in(plan))
+    }
+
     quarters[i] = @add_square(plan, patches[0], i, square.quarter(i), edit patches[1..], add)
   }
 
-  @add_divided(plan, coverings, edit quarters)
+  @add_divided(plan, coverings, quarters, proof_only(square))
 }
 
-simd fn Builder.make_coverings(edit self, plan: Plan, patch: Patch) -> Coverings {
+simd fn Builder.make_coverings(
+  edit self,
+  plan: Plan,
+  patch: Patch,
+  square: ProofOnly<Square>,
+) -> Coverings {
+  proved require is_plan(plan) and is_ready(self) and square.width > 1
+  proved require every i in 0..4 { has_lists(patch, i, plan.atlas, square.quarter(i), square) }
+  claim is_ready(self)
+    and held(old @waiting).is_prefix_of(held(@waiting))
+    and result.bounds[0] == (old @waiting).size
+  claim every i in 0..4 {
+    is_waiting(held(@waiting), result.bounds[i], result.bounds[i + 1], square, i, plan)
+  }
+
   var bounds: [Size; 5] = [@waiting.size; 5], checksums = [u32(0); 4]
   for i in 0..4 {
-    put_covering(edit @waiting, plan, patch, i)
+    invariant is_ready(self) and held(old @waiting).is_prefix_of(held(@waiting))
+    invariant bounds[0] == (old @waiting).size and bounds[i] == @waiting.size
+    invariant every j in 0..i {
+      is_waiting(held(@waiting), bounds[j], bounds[j + 1], square, j, plan)
+    }
+
+    spec before = held(@waiting)
+    proof unfold is_covering_list(
+      covered_by(patch, i, plan.atlas),
+      plan.atlas,
+      square.quarter(i),
+      square,
+    )
+    put_covering(edit @waiting, plan.atlas, patch, i, plan.shape_size)
+    prove every j in 0..i {
+      between(held(@waiting), bounds[j], bounds[j + 1]) == between(before, bounds[j], bounds[j + 1])
+    }
+
     bounds[i + 1] = @waiting.size
   }
 
@@ -135,23 +209,48 @@ simd fn Builder.add_divided(
   edit self,
   plan: Plan,
   coverings: Coverings,
-  edit quarters: [Written; 4],
+  quarters: [Written; 4],
+  square: ProofOnly<Square>,
 ) -> Written {
+  proved require is_ready(self) and is_crowded_and_large(plan.atlas, square, plan.limits)
+  proved require every i in 0..4 {
+    is_waiting(held(@waiting), coverings.bounds[i], coverings.bounds[i + 1], square, i, plan)
+      and is_written(@writer.file, quarters[i].entry, square.quarter(i), basis_in(plan))
+  }
+
+  claim has_moved_on(self, old self) and held(@waiting) == held(old @waiting)[..coverings.bounds[0]]
+  claim is_written(@writer.file, result.entry, square, basis_in(plan))
+
   Coverings { bounds, checksums } = coverings
+  var entries = [Entry {}; 4]
   for i in 0..4 {
-    quarters[i].entry.covering =
-      @writer.add_global(@waiting.room[bounds[i]..bounds[i + 1]], checksums[i])
+    invariant has_moved_on(self, old self)
+    invariant every j in 0..i {
+      is_linked(@writer.file, entries[j], square, j, basis_in(plan))
+    }
+
+    list = @waiting.room[bounds[i]..bounds[i + 1]]
+    prove list == between(held(@waiting), bounds[i], bounds[i + 1])
+    covering = @writer.add_global(list, checksums[i])
+    proof covering_is_linked(
+      @writer.file,
+      quarters[i].entry,
+      covering,
+      list,
+      square,
+      i,
+      basis_in(plan),
+    )
+    entries[i] = Entry { ..quarters[i].entry, covering }
   }
 
   @waiting.size = bounds[0]
   start = @writer.output.size
-  @writer.output.make_room(4 * largest_entry)
-  for quarter in quarters {
-    put_entry(edit @writer.output, quarter.entry, plan.edge_size)
-  }
-
+  layout.put_quarters(edit @writer.output, entries, plan.edge_size)
   is_local = quarters.any(quarter => quarter.is_local)
-  Written { entry: Entry { is_divided: true, contents: @end(start, is_local) }, is_local }
+  contents = end_record(edit @writer, start, is_local)
+  proof quarters_make_the_square(@writer.file, contents, entries, square, basis_in(plan))
+  Written { entry: Entry { is_divided: true, contents }, is_local }
 }
 
 // Returns none, and writes nothing, if the square has to be divided.
@@ -162,8 +261,12 @@ simd fn Builder.add_if_undivided(
   quarter: Quarter,
   square: Square,
 ) -> Written? {
-  proved require is_sound(plan.atlas) and has_edges(parent, quarter, plan.atlas, square)
+  proved require is_plan(plan) and is_ready(self) and has_edges(parent, quarter, plan.atlas, square)
   claim (result is none) == is_crowded_and_large(plan.atlas, square, plan.limits)
+  claim has_moved_on(self, old self)
+  claim if result is some(written) {
+    is_written(@writer.file, written.entry, square, basis_in(plan))
+  }
 
   limits = plan.limits
   if square.width > limits.min_size
@@ -176,102 +279,101 @@ simd fn Builder.add_if_undivided(
     @neighbourhood.has(edge.from) & @neighbourhood.has(edge.to)
   })
 
-  start = @writer.output.size
-  bits = if parent.has_single_edges {
-    put_single_edges(edit @writer.output, parent, quarter, plan.edge_size)
-  } else {
-    put_edges(edit @writer.output, parent, quarter, plan.edge_size)
-  }
-
-  var entry = Entry { contents: @end(start, is_local) }
-  if entry.contents.size <= most_inline_bits * plan.edge_size {
-    entry.inline_bits = Int(bits)
-  } else {
-    entry.linked_bits = @add_corner_bits(parent, quarter, entry.contents.size / plan.edge_size)
-  }
-
+  goal: ProofOnly<Goal> = proof_only(Goal { atlas: plan.atlas, square })
+  entry = add_edge_list(edit @writer, parent, quarter, plan.edge_size, is_local, goal)
+  proof edge_list_is_written(@writer.file, entry, square, basis_in(plan))
   Written { entry, is_local }
 }
 
-// Puts a quarter's list of edges, and returns the corner bits of the last 64, with the last lowest.
-fn put_edges(edit output: Buffer, patch: Patch, quarter: Quarter, size: FieldSize) -> u64 {
-  var bits = u64(0)
-  for (at, is_blocking) in patch.kept(quarter) {
-    run = patch.runs[at]
-    output.make_room(run.count() * size)
-    for edge in run.first()..run.first() + run.count() {
-      output.put_field(edge, size)
-      bits = (bits <<% 1) | u64(is_blocking)
-    }
-  }
-
-  bits
-}
-
-// The same, for a patch whose runs are all one edge long.
-inline fn put_single_edges(
-  edit output: Buffer,
-  patch: Patch,
+inline fn add_edge_list(
+  edit writer: Writer,
+  parent: Patch,
   quarter: Quarter,
   size: FieldSize,
-) -> u64 {
-  output.make_room(patch.size * size)
-  edit room = output.room[..]
-  var at = output.size, bits = u64(0)
-  for (run, is_blocking) in patch.kept(quarter) {
-    room.store_le64(at, u64(patch.runs[run].first()))
-    at += size
-    bits = (bits <<% 1) | u64(is_blocking)
+  is_local: Bool,
+  goal: ProofOnly<Goal>,
+) -> Entry {
+  proved require is_at_rest(writer) and square_lists.can_put(parent, quarter, size, goal)
+  claim is_at_rest(writer) and (old writer).file.is_prefix_of(writer.file)
+  claim is_entry(result, size) and result.covering == records.empty and not result.is_divided
+  claim every file: List<u8> {
+    if writer.file.is_prefix_of(file) { has_edge_list(file, result, goal, size) }
   }
 
-  output.size = at
-  bits
+  start = writer.output.size
+  bits = put_edges(edit writer.output, parent, quarter, size, goal)
+  spec list = body_from(writer, start)
+  prove has_put(list, bits, size, goal, edges_of(goal).size)
+  proof list_has_its_size(list, bits, size, goal)
+  var entry = Entry { contents: end_record(edit writer, start, is_local) }
+  if entry.contents.size <= most_inline_bits * size {
+    entry.inline_bits = Int(bits)
+  } else {
+    entry.linked_bits =
+      add_corner_bits(edit writer, parent, quarter, entry.contents.size / size, goal)
+  }
+
+  prove every file: List<u8> {
+    if writer.file.is_prefix_of(file) { has_edge_list(file, entry, goal, size) }
+  } by {
+    records.record_is_found(writer.file, file, entry.contents, list)
+    unfold has_put(list, bits, size, goal, edges_of(goal).size)
+    unfold has_edge_list(file, entry, goal, size)
+  }
+
+  entry
 }
 
-fn Builder.add_corner_bits(edit self, parent: Patch, quarter: Quarter, edge_count: Int) -> Link {
-  (start, size) = (@writer.output.size, edge_count.ceil_div(8))
-  @writer.output.make_room(size)
-  @writer.output.size += size
-  edit bytes = @writer.output.room[start..start + size]
-  bytes.fill(0)
-
-  var count = 0
-  for (run, is_blocking) in parent.kept(quarter) {
-    for _ in 0..parent.runs[run].count() {
-      bytes[count / 8] |= u8(is_blocking) << (count % 8)
-      count += 1
+fn add_corner_bits(
+  edit writer: Writer,
+  parent: Patch,
+  quarter: Quarter,
+  edge_count: Int,
+  goal: ProofOnly<Goal>,
+) -> Link {
+  proved require is_at_rest(writer)
+    and is_sound(goal.atlas)
+    and has_edges(parent, quarter, goal.atlas, goal.square)
+  claim is_at_rest(writer) and (old writer).file.is_prefix_of(writer.file) and is_link(result)
+  claim every file: List<u8> {
+    if writer.file.is_prefix_of(file) {
+      every i, bit in bits_of(goal) { bit_of(body_at(file, result), i) == bit }
     }
   }
 
-  @writer.end_global(start)
-}
-
-inline fn put_covering(edit output: Buffer, plan: Plan, patch: Patch, quarter: Quarter) {
-  (size, ring_bits) = (plan.shape_size, plan.atlas.ring_bits)
-  output.make_room(patch.size * size)
-  edit room = output.room[..]
-  var at = output.size
-  for (run, _) in patch.covering(quarter) {
-    room.store_le64(at, u64(patch.runs[run].shape(ring_bits)))
-    at += size
+  (start, size) = (writer.output.size, edge_count.ceil_div(8))
+  writer.output.make_room(size)
+  writer.output.size += size
+  set_corner_bits(edit writer.output.room[start..start + size], parent, quarter, goal)
+  spec bits = body_from(writer, start)
+  link = writer.end_global(start)
+  prove every file: List<u8> {
+    if writer.file.is_prefix_of(file) { body_at(file, link) == bits }
+  } by {
+    records.record_is_found(writer.file, file, link, bits)
   }
 
-  output.size = at
+  link
 }
 
-inline fn Builder.end(edit self, start: Size, is_local: Bool) -> Link {
-  if is_local { @writer.end_local(start) } else { @writer.end_global(start) }
+inline fn end_record(edit writer: Writer, start: Size, is_local: Bool) -> Link {
+  proved require is_writing(writer, start)
+  claim has_added(writer, old writer, result, body_from(old writer, start))
+
+  if is_local { writer.end_local(start) } else { writer.end_global(start) }
 }
 
 // The file ends with the map's size, so that a reader can find where the map starts.
-fn Builder.add_map(edit self, map: MapBody) {
-  start = @writer.output.size
-  layout.put_map(edit @writer.output, map)
-  size = u8(@writer.end_unique(start).size)
-  @writer.output.make_room(1)
-  @writer.output.put_field(size, 1)
-}
+fn write_map<E>(edit writer: Writer, map: MapBody, add: fn([u8]) fails E) {
+  proved require is_at_rest(writer) and is_map(map)
+  claim if succeeds {
+    (old writer).file.is_prefix_of(writer.file) and ends_with_map(writer.file, map)
+  }
 
-pub spec fn is_crowded_and_large(atlas: Atlas, square: Square, limits: Limits) -> Bool {
-  edges_counted(atlas, square) > limits.max_edges and square.width > limits.min_size
+  claim if succeeds { writer.handed_over == writer.file }
+
+  start = writer.output.size
+  layout.put_map(edit writer.output, map)
+  size = u8(writer.end_unique(start).size)
+  writer.finish(size, add)
 }

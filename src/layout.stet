@@ -86,6 +86,17 @@ fn read_entry(body: [u8], edit at: Size, edge_size: FieldSize) -> Entry {
   entry
 }
 
+pub inline fn put_quarters(edit buffer: Buffer, quarters: [Entry; 4], edge_size: FieldSize) {
+  proved require buffer.size <= buffer.room.size
+  claim is_extended(buffer, old buffer, quarters_bytes(quarters, edge_size))
+
+  buffer.make_room(4 * largest_entry)
+  put_entry(edit buffer, quarters[0], edge_size)
+  put_entry(edit buffer, quarters[1], edge_size)
+  put_entry(edit buffer, quarters[2], edge_size)
+  put_entry(edit buffer, quarters[3], edge_size)
+}
+
 pub fn decode_quarters(body: [u8], edge_size: FieldSize) -> [Entry; 4] {
   claim every quarters: [Entry; 4] {
     if succeeds and is_divided_body(body, quarters, edge_size) { result == quarters }

@@ -33,8 +33,11 @@ fn encoded_map(corner: Point, level: u8, root: Sketch) -> (MapBody, List<u8>)? {
 
 test "a divided square reads back" (sketches: [Sketch; 4]) {
   var buffer = Buffer {}
-  buffer.make_room(4 * largest_entry)
-  for sketch in sketches { put_entry(edit buffer, entry_of(sketch), 2) }
+  put_quarters(
+    edit buffer,
+    [entry_of(sketches[0]), entry_of(sketches[1]), entry_of(sketches[2]), entry_of(sketches[3])],
+    2,
+  )
   expect decode_quarters(buffer.bytes(), 2)[..] == sketches.map(sketch => entry_of(sketch))
 }
 

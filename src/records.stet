@@ -61,6 +61,18 @@ pub fn Writer.flush<E>(edit self, write: fn([u8]) fails E) {
   @local.clear()
 }
 
+// Hands over the rest of the file, and then one byte that's no part of a record.
+pub fn Writer.finish<E>(edit self, last: u8, write: fn([u8]) fails E) {
+  proved require is_at_rest(self)
+  claim if succeeds { @file == old @file + [last] and @handed_over == @file }
+
+  @output.make_room(1)
+  @output.put_bytes([last])
+  @file = proof_only(@file + [last])
+  prove (old @file).is_prefix_of(@file)
+  @flush(write)
+}
+
 // Returns what's stored after a body with this checksum, if it's at `start` in the output.
 inline fn Writer.sealed(self, checksum: u32, start: Size) -> u32 {
   checksum ^ seal(@stamp, @flushed + start)

@@ -181,3 +181,40 @@ proof fn side_answers_for_its_ring(atlas: Atlas, side: Side, point: Point) {
   count_same(edges, edge => crosses(edge, none, point), edge => passes_east_of(edge, point))
   prove every edge in edges { is_on_edge(point, edge) == lies_on(point, edge) }
 }
+
+pub proof fn side_has_its_vertices(atlas: Atlas, side: Side) {
+  require is_sound(atlas), all_sides(atlas).has(side)
+  claim 0 <= side.index < atlas.vertices.points.size - 1
+
+  side_is_in_its_ring(atlas, side)
+  prove ring_with(atlas, side.ring) is some(ring) and is_packed(ring, atlas.vertices.points)
+}
+
+pub proof fn outline_touches_the_map(atlas: Atlas, shape: Int, map: Square) {
+  require is_sound(atlas)
+  require every each in atlas.shapes {
+    atlas.vertices.points.get(atlas.rings[each.rings.start].vertices.start) is some(first)
+      and is_within(first, map)
+  }
+
+  claim not covers(all_sides(atlas), shape, map)
+
+  all = all_sides(atlas)
+  unfold covers(all, shape, map)
+  prove every side in all { 0 <= side.shape < atlas.shapes.size } by {
+    side_is_in_its_ring(atlas, side)
+  }
+
+  if not 0 <= shape < atlas.shapes.size { return }
+
+  id_splits(shape, 0, atlas.ring_bits)
+  ring_has_a_side(atlas, shape, 0)
+  side = ring_sides(atlas, ring_id(shape, 0, atlas.ring_bits))[0]
+  prove side.index == atlas.rings[atlas.shapes[shape].rings.start].vertices.start
+  prove is_within(side.edge.from, map)
+  if not meets(side.edge, map) {
+    geometry.missing_edge_is_irrelevant(side.edge, map, side.edge.from, side.edge.from)
+  }
+
+  prove touches(side.edge, map)
+}
