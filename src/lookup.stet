@@ -1,17 +1,49 @@
 // Answers for one address, from the few records of a cell file that concern it.
-import ./geometry { Point }
-import ./layout { MapBody, decode_ids, id_size, most_inline_bits }
-import ./listed_edges { add_serving_shapes }
-import ./name_table { Names }
-import ./records { Link, checksum_size, read_record }
+part proofs/lookup
+
+import io
+import ./atlas { Atlas, is_sound, shape_serves }
+import ./atlas_sides { all_sides }
+import ./blocks { is_set }
+import ./buffer { between, is_at }
+import ./cell_file {
+  Basis, basis_of, ends_with_map, has_contents, has_covering, has_edge_list, has_square, is_file_of,
+  is_map_of, without_covering,
+}
+import ./cells { Limits }
+import ./geometry { Point, Quarter, Square, is_within }
+import ./layout {
+  Entry, MapBody, decode_ids, id_size, ids_in, is_divided_body, map_bytes, most_inline_bits,
+}
+import ./listed_edges {
+  ListedEdge, add_serving_shapes, corner_bits_of, has_one_bit_for_each_ring, sides_of,
+}
+import ./name_table {
+  Names, are_names_of, has_restaurant, is_rising, is_sorted_from, items_for, listed,
+}
+import ./records { Link, body_at, checksum_size, read_record }
+import ./runs { is_covering_list }
+import ./sides { are_in_order, covers, is_served_by_list, precedes, ring_blocks, sides_in }
 import ./source { Source, Unreadable }
+import ./square_lists { Goal, bits_of, edges_of }
 import ./v1/lookup as v1_lookup
 import ./v1/records as v1_records
+import ./vertex_table { bit_of, has_vertices, is_in_file }
 
 pub data Answer { restaurants: Names, bytes_read: Int }
 
 // The restaurants are sorted by name.
 pub fn look_up(path: Path, address: Point) -> Answer {
+  claim never uses files except [files.read]
+
+  // Whatever limits the file was compiled with, the answer is the outlines'.
+  // - It says nothing of a lookup that's refused, or of the earlier formats.
+  claim every contents: List<u8>, atlas: Atlas, limits: Limits {
+    if succeeds and io.holds(path.display(), contents) and is_file_of(contents, atlas, limits) {
+      is_answer(listed(result.restaurants), atlas, address)
+    }
+  }
+
   var source = Source.open(path)
   signature = source.read_signature()
   restaurants = if signature == layout.signature.bytes {
@@ -28,14 +60,51 @@ pub fn look_up(path: Path, address: Point) -> Answer {
   Answer { restaurants, bytes_read: source.bytes_read }
 }
 
+// The names are just those of the restaurants that serve the address, each once and in order.
+pub spec fn is_answer(names: [List<u8>], atlas: Atlas, address: Point) -> Bool {
+  is_rising(names) and every name: List<u8> {
+    names.has(name) == any shape in 0..atlas.shapes.size {
+      shape_serves(atlas, shape, address) and has_restaurant(atlas, shape, name)
+    }
+  }
+}
+
 fn restaurants_at(edit source: Source, address: Point) -> Names {
+  claim every contents: List<u8>, atlas: Atlas, limits: Limits {
+    if succeeds and source.holds(contents) and is_file_of(contents, atlas, limits) {
+      is_answer(listed(result), atlas, address)
+    }
+  }
+
   map = read_map(edit source)
+  prove every contents: List<u8>, atlas: Atlas, limits: Limits {
+    if source.holds(contents) and is_file_of(contents, atlas, limits) {
+      is_map_of(contents, map, atlas, limits)
+    }
+  } by {
+    unfold is_file_of(contents, atlas, limits)
+  }
+
   if not map.square.has(address) { return Names.of_sorted([]) }
 
-  name_table.read(edit source, map.names, shapes_at(edit source, map, address))
+  shapes = shapes_at(edit source, map, address)
+  names = name_table.read(edit source, map.names, shapes)
+  prove every contents: List<u8>, atlas: Atlas, limits: Limits {
+    if source.holds(contents) and is_map_of(contents, map, atlas, limits) {
+      is_answer(listed(names), atlas, address)
+    }
+  } by {
+    shapes_give_the_answer(contents, map, atlas, limits, address, shapes, listed(names))
+  }
+
+  names
 }
 
 fn read_map(edit source: Source) -> MapBody {
+  claim every contents: List<u8>, map: MapBody {
+    if succeeds and source.holds(contents) and ends_with_map(contents, map) { result == map }
+  }
+
   var body = List<u8>()
   source.read(source.size - 1, 1, edit body)
   size = body[0]
@@ -43,43 +112,147 @@ fn read_map(edit source: Source) -> MapBody {
   read_record(edit source, Link { at, size }, edit body)
 
   // If the file has lost its end, another record could be in the map's place.
-  map = layout.decode_map(body)
-  if map.at != at { fail Unreadable.damaged }
+  found = layout.decode_map(body)
+  if found.at != at { fail Unreadable.damaged }
 
-  map
+  found
 }
 
-// Follows the links down to the undivided square that holds the address, and returns the shapes
-// that serve it, in order.
+// Returns the shapes that serve the address, in order.
 fn shapes_at(edit source: Source, map: MapBody, address: Point) -> List<Size> {
   require map.square.has(address)
+  claim every contents: List<u8>, atlas: Atlas, limits: Limits {
+    if succeeds and source.holds(contents) and is_map_of(contents, map, atlas, limits) {
+      are_serving(result, atlas, address)
+    }
+  }
 
-  edge_size = id_size(map.vertices.table)
-  var square = map.square, entry = map.root, shapes = List<Size>(), body = List<u8>()
+  var shapes = List<Size>()
+  (square, entry) = descend(edit source, map, address, edit shapes)
+  spec covering = shapes
+  edges = read_edge_list(edit source, map, entry)
+  add_serving_shapes(edges, map.vertices.ring_bits, square.corner, address, edit shapes)
+  prove every contents: List<u8>, atlas: Atlas, limits: Limits {
+    if source.holds(contents) and is_map_of(contents, map, atlas, limits) {
+      are_serving(shapes, atlas, address)
+    }
+  } by {
+    square_reads_back(contents, map, atlas, limits, square, entry, edges)
+    lists_give_the_shapes(atlas, square, address, covering, edges, shapes)
+  }
+
+  shapes.sort()
+  shapes.dedup()
+  shapes
+}
+
+// Follows the links down to the undivided square that holds the address, and gathers the shapes
+// that cover it.
+fn descend(
+  edit source: Source,
+  map: MapBody,
+  address: Point,
+  edit shapes: List<Size>,
+) -> (Square, Entry) {
+  require map.square.has(address), shapes.is_empty()
+  claim if succeeds { result.0.has(address) and not result.1.is_divided }
+  claim every contents: List<u8>, atlas: Atlas, limits: Limits {
+    if succeeds and source.holds(contents) and is_map_of(contents, map, atlas, limits) {
+      are_covering(shapes, atlas, result.0)
+        and has_contents(
+          contents,
+          without_covering(result.1),
+          result.0,
+          basis_of(map, atlas, limits),
+        )
+    }
+  }
+
+  var square = map.square, entry = map.root, body = List<u8>()
+  spec var outer: Square? = none
+  prove every atlas: Atlas { are_covering(shapes, atlas, none) } by {
+    sides.plane_has_everything(all_sides(atlas))
+  }
+
   loop {
+    invariant is_within(address, square) and sides.is_inside(square, outer)
+    invariant every contents: List<u8>, atlas: Atlas, limits: Limits {
+      if source.holds(contents) and is_map_of(contents, map, atlas, limits) {
+        are_covering(shapes, atlas, outer)
+          and has_square(contents, entry, square, outer, basis_of(map, atlas, limits))
+      }
+    }
+
+    spec earlier = shapes
     read_record(edit source, entry.covering, edit body)
     decode_ids(body, id_size(map.names), edit shapes)
-    read_record(edit source, entry.contents, edit body)
-    if not entry.is_divided { break }
+    prove every contents: List<u8>, atlas: Atlas, limits: Limits {
+      if source.holds(contents) and is_map_of(contents, map, atlas, limits) {
+        are_covering(shapes, atlas, square)
+      }
+    } by {
+      coverings_add_up(atlas, square, outer, earlier, ids_in(body, id_size(map.names)), shapes)
+    }
+
+    if not entry.is_divided { return (square, entry) }
 
     // This also ends the search if the links go in a circle.
     if square.width == 1 { fail Unreadable.damaged }
 
+    read_record(edit source, entry.contents, edit body)
     quarter = square.quarter_with(address)
-    square = square.quarter(quarter)
-    entry = layout.decode_quarters(body, edge_size)[quarter]
+    quarters = layout.decode_quarters(body, id_size(map.vertices.table))
+    prove every contents: List<u8>, atlas: Atlas, limits: Limits {
+      if source.holds(contents) and is_map_of(contents, map, atlas, limits) {
+        has_square(
+          contents,
+          quarters[quarter],
+          square.quarter(quarter),
+          square,
+          basis_of(map, atlas, limits),
+        )
+      }
+    } by {
+      link_leads_to_its_quarter(
+        contents,
+        entry,
+        square,
+        basis_of(map, atlas, limits),
+        quarters,
+        quarter,
+      )
+    }
+
+    spec outer = square
+    (square, entry) = (square.quarter(quarter), quarters[quarter])
+  }
+}
+
+fn read_edge_list(edit source: Source, map: MapBody, entry: Entry) -> List<ListedEdge> {
+  claim every contents: List<u8> {
+    if succeeds and source.holds(contents) { is_read_from(result, contents, map, entry) }
   }
 
-  var edges = List<Size>()
-  decode_ids(body, edge_size, edit edges)
+  var indexes = List<Size>(), body = List<u8>()
+  read_record(edit source, entry.contents, edit body)
+  decode_ids(body, id_size(map.vertices.table), edit indexes)
   read_record(edit source, entry.linked_bits, edit body)
-  if body.is_empty() and 0 < edges.size <= most_inline_bits {
-    body.put_le64(u64(entry.inline_bits).reverse_bits() >> (64 - edges.size))
+  if body.is_empty() and 0 < indexes.size <= most_inline_bits {
+    put_inline_bits(edit body, u64(entry.inline_bits), indexes.size)
   }
 
-  listed = map.vertices.read_edges(edit source, edges, body)
-  add_serving_shapes(listed, map.vertices.ring_bits, square.corner, address, edit shapes)
-  shapes.sort()
-  shapes.dedup()
-  shapes
+  map.vertices.read_edges(edit source, indexes, body)
+}
+
+// Turns so many bits, of which the last is lowest, into bytes like those of a record.
+inline fn put_inline_bits(edit bytes: List<u8>, bits: u64, count: Int) {
+  spec word = bits.reverse_bits() >> (64 - count)
+  proved require bytes.is_empty() and 0 < count <= 64
+  claim every i in 0..count { bit_of(bytes, i) == is_set(bits, count - 1 - i) } by {
+    prove is_set(word, i) == is_set(bits, count - 1 - i) by bits
+    prove is_set(u8.wrap(word >> (8 * (i / 8))), i % 8) == is_set(word, i) by bits
+    prove bytes[i / 8] == u8.wrap(word >> (8 * (i / 8))) by { cases i / 8 }
+  }
+
+  bytes.put_le64(bits.reverse_bits() >> (64 - count))
 }

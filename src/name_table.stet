@@ -333,7 +333,7 @@ pub fn read(edit source: Source, table: Table, shapes: [Size]) -> Names {
 }
 
 fn read_items(edit source: Source, items: [u8], links_left: Size, edit names: Names) {
-  claim source.size == (old source).size and source.file.name == (old source).file.name
+  claim source.size == (old source).size and source.name() == (old source).name()
   claim every contents: List<u8> {
     if succeeds and source.holds(contents) {
       items_in(names) == items_in(old names) + items_from(contents, items, 0, links_left)
@@ -342,7 +342,7 @@ fn read_items(edit source: Source, items: [u8], links_left: Size, edit names: Na
 
   var at: Size = 0
   while at < items.size and items[at] != 0 {
-    invariant source.size == (old source).size and source.file.name == (old source).file.name
+    invariant source.size == (old source).size and source.name() == (old source).name()
     invariant every contents: List<u8> {
       if source.holds(contents) {
         items_in(names) + items_from(contents, items, at, links_left)

@@ -8,7 +8,7 @@ pub table Unreadable | message: LogLine {
 }
 
 pub type Source {
-  pub readonly file: io.File,
+  file: io.File,
   pub readonly size: Size,
   pub readonly bytes_read: Int = 0,
   pub readonly stamp: u32? = none,  // The earlier formats have none.
@@ -67,6 +67,8 @@ pub fn Source.read_stamp(edit self) {
   @read(signature_size, stamp_size, edit field)
   @stamp = field.load_le32(0)
 }
+
+pub spec fn Source.name(self) -> Str { @file.name }
 
 // Every read so far has agreed with these contents.
 pub spec fn Source.holds(self, contents: [u8]) -> Bool {
