@@ -5,6 +5,7 @@
 part proofs/atlas
 
 import ./geometry { Bounds, Edge, Point, Square, is_within, lies_on, passes_east_of }
+import ./text_meaning { closed }
 import ./vertices { Span, Vertices, is_in_bounds }
 import ./zones { Name, Ring, Zone, edges_of, fit_in_box, is_loop, serves }
 
@@ -216,8 +217,6 @@ pub proof fn shape_serves_as_its_zone_does(atlas: Atlas, shape: Int, zone: Zone,
 
   unfold shape_serves(atlas, shape, point)
 }
-
-spec fn closed(ring: Ring) -> [Point] { ring.vertices + [ring.vertices[0]] }
 
 pub spec fn lets_in(edges: [Edge], is_hole: Bool, point: Point) -> Bool {
   (any edge in edges { lies_on(point, edge) })

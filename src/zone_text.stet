@@ -4,6 +4,10 @@
 //   outline X,Y X,Y X,Y …    a zone of the restaurant above
 //   hole X,Y X,Y X,Y …       a hole in the outline above
 import ./geometry { Coordinate, Point }
+import ./text_meaning {
+  Drawn, Meaning, Progress, after, after_lines, closed, coordinate_in, drawn, meaning_of, point_in,
+  points_in, ring_in, without_mark, zones_in,
+}
 import ./zones { Name, Ring, Zone }
 
 pub table Problem | message: LogLine {
@@ -29,8 +33,18 @@ const blanks = ascii_set(" \t")
 
 // The command uses src/atlas_text.stet. This is the plain version that the tests compare it with.
 pub fn parse(input: [u8]) -> List<Zone> {
+  claim if succeeds { result.map(zone => drawn(zone)) == zones_in(input) }
+
+  spec lines = input.parts('\n')
+  spec unmarked = without_mark(input).parts('\n')
+  proof text_meaning.mark_is_in_the_first_line(input)
   var parsed = List<Zone>(), heading: Heading? = none, line_number = 0
   for bytes in (input.strip_prefix("\u{feff}") else input).split('\n') {
+    invariant 0 <= line_number <= lines.size and _rest.remaining() == unmarked[line_number..]
+    invariant progress_of(parsed, heading) == after_lines(lines[..line_number])
+
+    spec before = progress_of(parsed, heading)
+    prove after_lines(lines[..line_number + 1]) == after(before, meaning_of(bytes))
     line_number += 1
     line = parse_line(bytes) catch problem { fail Mistake { line_number, problem } }
     match take line {
@@ -49,6 +63,8 @@ pub fn parse(input: [u8]) -> List<Zone> {
         parsed[parsed.size - 1].holes.push(hole)
       }
     }
+
+    prove progress_of(parsed, heading) == after(before, meaning_of(bytes))
   }
 
   check_has_zone(heading)
@@ -62,11 +78,18 @@ fn check_has_zone(heading: Heading?) {
 }
 
 pub fn parse_line(bytes: [u8]) -> Line {
+  claim if succeeds { meaning(result) == meaning_of(bytes) }
+
+  proof text_meaning.trimming_keeps_words(bytes)
   line = bytes.trim().utf8() else fail Problem.not_utf8
   if line.is_empty() or line.starts_with("#") { return :blank }
 
   word_end = line.find_in(blanks) else line.size
   rest = line[word_end..].trim()
+  proof if word_end > 0 and every byte in line.bytes[..word_end] { not byte.is_space() } {
+    text_meaning.first_word_and_rest(line.bytes, word_end)
+  }
+
   match line[..word_end] {
     "restaurant" => :restaurant(Name.of(rest) else fail Problem.bad_name)
     "outline" => :outline(parse_ring(rest))
@@ -76,8 +99,14 @@ pub fn parse_line(bytes: [u8]) -> Line {
 }
 
 fn parse_ring(text: Str) -> Ring {
+  claim if succeeds { closed(result) == ring_in(text.word_list()) }
+
+  spec words = text.word_list()
   var vertices = List<Point>()
   for word in text.words() {
+    invariant vertices.size <= words.size and _rest.remaining() == words[vertices.size..]
+    invariant vertices == points_in(words[..vertices.size])
+
     (x, some(y)) = word.cut(',') else fail Problem.bad_point
     vertices.push(Point { x: parse_coordinate(x), y: parse_coordinate(y) })
   }
@@ -90,9 +119,27 @@ fn parse_ring(text: Str) -> Ring {
 }
 
 fn parse_coordinate(text: Str) -> Coordinate {
+  claim if succeeds { result == coordinate_in(text.bytes) }
+
   digits = text.strip_prefix("-") else text.trim_prefix("+")
   if digits.is_empty() or not digits.bytes.all(byte => byte.is_digit()) { fail Problem.bad_point }
 
   number = text.to_int() else fail Problem.off_grid
   Coordinate.of(number) else fail Problem.off_grid
+}
+
+pub spec fn meaning(line: Line) -> Meaning {
+  match line {
+    :blank => :nothing
+    :restaurant(name) => :restaurant(name.bytes)
+    :outline(ring) => :outline(closed(ring))
+    :hole(ring) => :hole(closed(ring))
+  }
+}
+
+spec fn progress_of(parsed: [Zone], heading: Heading?) -> Progress {
+  Progress {
+    name: if heading is some(known) { known.name.bytes } else { [] },
+    zones: parsed.map(zone => drawn(zone)),
+  }
 }
