@@ -2,10 +2,13 @@
 //
 // Rings that are written in the usual way are read here, eight digits at once. Every other line
 // goes to zone_text, which decides what it means or what's wrong with it.
+part proofs/atlas_text
+
 import crc
 import io
 import ./atlas { Atlas, are_closed, is_closed, is_finished, is_sound_up_to, ring_start }
 import ./geometry { Coordinate, Point }
+import ./text_meaning { point_in, points_in, ring_in }
 import ./vertices { Excerpt, Vertices }
 import ./zone_text { Mistake, Problem }
 
@@ -223,6 +226,7 @@ type RecentRings { by_checksum: Map<u32, KnownRing?> = Map(), size: Int = 0 }
 
 type KnownRing { text: List<u8>, vertices: Excerpt }
   claim is_closed(@vertices.points, 0, @vertices.points.size)
+  claim @vertices.points == ring_in(@text.word_list())
 
 const most_recent_bytes = 2 << 20
 const bytes_per_checksum = 128
@@ -235,6 +239,7 @@ fn RecentRings.recall(self, text: [u8], checksum: u32) -> read Excerpt? {
 // The ring is the last of the vertices, from `start` on.
 fn RecentRings.note(edit self, text: [u8], checksum: u32, vertices: Vertices, start: Size) {
   proved require is_closed(vertices.points, start, vertices.points.size)
+  proved require vertices.points[start..] == ring_in(text.word_list())
 
   if @size > most_recent_bytes { self = RecentRings {} }
 
@@ -253,6 +258,7 @@ fn parse_usual_ring(edit vertices: Vertices, text: [u8]) -> Bool {
   claim (old vertices).points.is_prefix_of(vertices.points)
   claim if result {
     is_closed(vertices.points, (old vertices).points.size, vertices.points.size)
+      and vertices.points == (old vertices).points + ring_in(text.word_list())
   } else {
     vertices.points == (old vertices).points
   }
@@ -270,20 +276,28 @@ fn parse_usual_ring(edit vertices: Vertices, text: [u8]) -> Bool {
 
 fn parse_usual_points(edit vertices: Vertices, text: [u8]) -> Bool {
   claim (old vertices).points.is_prefix_of(vertices.points)
+  claim if result {
+    vertices.points == (old vertices).points + points_in(text.word_list())
+  }
 
   var at: Size = 0
   loop {
-    invariant (old vertices).points.is_prefix_of(vertices.points)
+    invariant at <= text.size and (at == 0 or text[at - 1] == ' ')
+    invariant vertices.points == (old vertices).points + points_in(text[..at].word_list())
 
+    spec start = at
     x = read_coordinate(text, edit at) else return false
     if at >= text.size or text[at] != ',' { return false }
 
+    spec comma = at
     at += 1
     y = read_coordinate(text, edit at) else return false
+    proof one_more_point(text, start, comma, at, Point { x, y })
     vertices.push(Point { x, y })
     if at >= text.size { return true }
     if text[at] != ' ' { return false }
 
+    proof space_adds_no_word(text[..at + 1])
     at += 1
   }
 }
@@ -292,35 +306,52 @@ const each_byte: u64 = 0x0101_0101_0101_0101
 
 // Returns none if there's no number at this place, or it has more than 18 digits.
 inline fn read_coordinate(text: [u8], edit at: Size) -> Coordinate? {
+  claim if result is some(number) { is_number(text, old at, at, number) }
+
   is_negative = at < text.size and text[at] == '-'
   if is_negative { at += 1 }
 
+  spec start = at
+  number = try read_digits(text, edit at)
+  proof sign_and_digits(text, old at, start, at)
+  Coordinate.of(if is_negative { -number } else { number })
+}
+
+inline fn read_digits(text: [u8], edit at: Size) -> Int? {
+  claim if result is some(number) { old at < at and are_digits(text, old at, at, number) }
+
   // A byte is now a digit's value, or else over 9. A carry only spoils the bytes after such a one.
-  digits = text[at..].load_le64_padded() ^ (each_byte * '0')
+  word = text[at..].load_le64_padded()
+  digits = word ^ (each_byte * '0')
   others = (digits | (digits +% each_byte * (0x80 - 10))) & (each_byte * 0x80)
-  var number = 0
   if others == 0 {
-    number = eight_digits(digits)
+    proof word_has_digits(text, at, word, 8)
+    var number = eight_digits(digits)
     at += 8
     while at < text.size and text[at].is_digit() {
+      invariant old at < at and are_digits(text, old at, at, number)
+
       if number >= 100_000_000_000_000_000 { return none }
       number = number * 10 + (text[at] - '0')
       at += 1
     }
-  } else {
-    count = others.trailing_zeros() / 8
-    if count == 0 { return none }
 
-    number = eight_digits(digits <<% (64 - 8 * count))
-    at += count
+    return number
   }
 
-  Coordinate.of(if is_negative { -number } else { number })
+  count = others.trailing_zeros() / 8
+  if count == 0 { return none }
+
+  proof word_has_digits(text, at, word, count)
+  at += count
+  eight_digits(digits <<% (64 - 8 * count))
 }
 
 // Joins digits into pairs, those into fours and those into one number. The first is the lowest
 // byte. Each product has the sums that are needed in its lower half, and the rest of it is dropped.
 inline fn eight_digits(digits: u64) -> Int {
+  claim if every k in 0..8 { byte_in(digits, k) <= 9 } { result == value_in(digits) }
+
   pairs = ((digits *% (10 * 0x100 + 1)) >> 8) & 0x00ff_00ff_00ff_00ff
   fours = ((pairs *% (100 * 0x1_0000 + 1)) >> 16) & 0x0000_ffff_0000_ffff
   Int((fours *% (10_000 * 0x1_0000_0000 + 1)) >> 32)
