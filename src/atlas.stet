@@ -5,7 +5,7 @@
 part proofs/atlas
 
 import ./geometry { Bounds, Edge, Point, Square, is_within, lies_on, passes_east_of }
-import ./text_meaning { closed }
+import ./text_meaning { Drawn, closed }
 import ./vertices { Span, Vertices, is_in_bounds }
 import ./zones { Name, Ring, Zone, edges_of, fit_in_box, is_loop, serves }
 
@@ -235,6 +235,36 @@ pub spec fn outlines_of(atlas: Atlas, shape: Int) -> [List<Point>] {
 
 pub spec fn restaurants_of(atlas: Atlas, shape: Int) -> [Size] {
   if atlas.shapes.get(shape) is some(found) { found.restaurants } else { [] }
+}
+
+pub spec fn has_restaurant(atlas: Atlas, shape: Int, name: [u8]) -> Bool {
+  any restaurant in restaurants_of(atlas, shape) {
+    atlas.names.get(restaurant) is some(own) and own.bytes == name
+  }
+}
+
+// The atlas has each of these zones, and no other.
+pub spec fn has_zones(atlas: Atlas, zones: [Drawn]) -> Bool {
+  opaque
+  (every zone in zones { has_zone(atlas, zone) }) and every shape in 0..atlas.shapes.size {
+    every restaurant in restaurants_of(atlas, shape) {
+      zones.has(zone_of(atlas, shape, restaurant))
+    }
+  }
+}
+
+pub spec fn has_zone(atlas: Atlas, zone: Drawn) -> Bool {
+  any shape in 0..atlas.shapes.size {
+    any restaurant in restaurants_of(atlas, shape) { zone == zone_of(atlas, shape, restaurant) }
+  }
+}
+
+pub spec fn zone_of(atlas: Atlas, shape: Int, restaurant: Int) -> Drawn {
+  Drawn { name: name_of(atlas, restaurant), rings: outlines_of(atlas, shape) }
+}
+
+pub spec fn name_of(atlas: Atlas, restaurant: Int) -> [u8] {
+  if atlas.names.get(restaurant) is some(name) { name.bytes } else { [] }
 }
 
 pub spec fn rings_in(atlas: Atlas, shape: Shape) -> [PackedRing] {

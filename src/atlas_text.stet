@@ -6,11 +6,18 @@ part proofs/atlas_text
 
 import crc
 import io
-import ./atlas { Atlas, are_closed, is_closed, is_finished, is_sound_up_to, ring_start }
+import ./atlas {
+  Atlas, are_closed, has_zones, is_closed, is_finished, is_sound_up_to, name_of, ring_start,
+  rings_ending, zone_of,
+}
 import ./geometry { Coordinate, Point }
-import ./text_meaning { point_in, points_in, ring_in }
+import ./text_meaning {
+  Drawn, Meaning, Progress, after, after_lines, meaning_of, point_in, points_in, ring_in,
+  without_mark, zones_in,
+}
 import ./vertices { Excerpt, Vertices }
 import ./zone_text { Mistake, Problem }
+import ./zones { Name }
 
 // The restaurant that the next outline belongs to.
 data Heading { restaurant: Size, line_number: Int }
@@ -28,13 +35,23 @@ type Parser {
   zone_start: Size = 0,
   ring_ends: List<Size> = [],
   zone_checksum: u32 = 0,
+
+  lines: ProofOnly<List<List<u8>>> = proof_only([]),
+  zones: ProofOnly<List<Drawn>> = proof_only([]),  // Those that have been added to the atlas.
 }
 
 // A piece this small stays in the processor's cache between being read and being parsed.
 const piece_size = 128 * 1024
 
 pub fn read(path: Path) -> Atlas {
+  claim never uses files except [files.read]
   claim if succeeds { is_finished(result) }
+
+  // It has the zones of the text that was read whole, or else of the one that the pieces came from.
+  claim if succeeds {
+    (any io.read(_, _) returned text { has_zones(result, zones_in(text)) })
+      or is_read_from(result, path.display())
+  }
 
   if io.stat(path)?.kind == :file {
     match take read_if_unchanged(io.open(path)) {
@@ -48,11 +65,19 @@ pub fn read(path: Path) -> Atlas {
   parse(io.read(path))
 }
 
+spec fn is_read_from(atlas: Atlas, name: Str) -> Bool {
+  every text: List<u8> {
+    if io.holds(name, text) { has_zones(atlas, zones_in(text)) }
+  }
+}
+
 type Reading = parsed(Atlas) | refused(Mistake) | changed
 
 // If the file changed meanwhile, a mistake in what was read isn't to be believed either.
 fn read_if_unchanged(file: io.File) -> Reading {
-  claim if succeeds and result is :parsed(atlas) { is_finished(atlas) }
+  claim if succeeds and result is :parsed(atlas) {
+    is_finished(atlas) and is_read_from(atlas, file.name)
+  }
 
   file.fail_if_changed(() => {
     Reading.parsed(read_in_pieces(file)) catch Mistake(mistake) { Reading.refused(mistake) }
@@ -62,11 +87,14 @@ fn read_if_unchanged(file: io.File) -> Reading {
 }
 
 fn read_in_pieces(file: io.File) -> Atlas {
-  claim if succeeds { is_finished(result) }
+  claim if succeeds { is_finished(result) and is_read_from(result, file.name) }
 
   var parser = Parser {}, piece = List.filled(piece_size, u8(0)), at = 0
   loop {
-    invariant is_between_lines(parser)
+    invariant has_seen(parser, seen_by(parser)) and seen_by(parser).size == at and piece.size > 0
+    invariant every text: List<u8> {
+      if io.holds(file.name, text) { seen_by(parser).is_prefix_of(text) }
+    }
 
     size = file.read_at(at, edit piece)
     if size == 0 { return parser.finish() }
@@ -77,7 +105,7 @@ fn read_in_pieces(file: io.File) -> Atlas {
 }
 
 pub fn parse(text: [u8]) -> Atlas {
-  claim if succeeds { is_finished(result) }
+  claim if succeeds { is_finished(result) and has_zones(result, zones_in(text)) }
 
   var parser = Parser {}
   parser.add(text)
@@ -85,13 +113,16 @@ pub fn parse(text: [u8]) -> Atlas {
 }
 
 fn Parser.add(edit self, piece: [u8]) {
-  proved require is_between_lines(self)
-  claim if succeeds { is_between_lines(self) }
+  spec text = seen_by(old self) + piece
+  proved require has_seen(self, seen_by(self))
+  claim if succeeds { has_seen(self, text) }
 
   var rest = piece
   while rest.find('\n') is some(end) {
-    invariant is_between_lines(self)
+    invariant has_seen(self, seen_by(self)) and seen_by(self) + rest == text
 
+    spec line = @unfinished_line + rest[..end]
+    spec earlier = @lines
     if @unfinished_line.is_empty() {
       @add_line(rest[..end])
     } else {
@@ -99,6 +130,8 @@ fn Parser.add(edit self, piece: [u8]) {
       @add_line(@unfinished_line.take())
     }
 
+    prove ended(@lines) == ended(earlier) + line + ['\n']
+    prove rest == rest[..end] + ['\n'] + rest[end + 1..]
     rest = rest[end + 1..]
   }
 
@@ -106,36 +139,62 @@ fn Parser.add(edit self, piece: [u8]) {
 }
 
 fn Parser.finish(take self) -> Atlas {
-  proved require is_between_lines(self)
-  claim if succeeds { is_finished(result) }
+  proved require has_seen(self, seen_by(self))
+  claim if succeeds {
+    is_finished(result) and has_zones(result, zones_in(seen_by(old self)))
+  }
 
+  proof lines_are_parts(@lines, @unfinished_line, seen_by(self))
   @add_line(@unfinished_line.take())
   @end_restaurant()
+  spec unsorted = @atlas
   @atlas.sort_shapes()
+  proof atlas.order_keeps_zones(unsorted, @atlas, @zones)
   take @atlas
 }
 
 fn Parser.add_line(edit self, bytes: [u8]) {
-  proved require is_between_lines(self)
-  claim if succeeds { is_between_lines(self) }
+  proved require is_up_to_date(self)
+  claim if succeeds { is_up_to_date(self) and @lines == old @lines + [bytes] }
 
   @line_number += 1
   line = if @line_number == 1 { bytes.strip_prefix("\u{feff}") else bytes } else { bytes }
+  prove after_lines(@lines + [bytes]) == after(progress_of(self), meaning_of(line))
+  if not @add_usual_line(line) { @add_any_line(line) }
+  @lines = proof_only(@lines + [bytes])
+}
+
+// Returns false if the line has yet to be read.
+inline fn Parser.add_usual_line(edit self, line: [u8]) -> Bool {
+  proved require is_between_lines(self)
+  claim is_between_lines(self)
+  claim progress_of(self)
+    == if result { after(progress_of(old self), meaning_of(line)) } else { progress_of(old self) }
+
   if line.strip_prefix("outline ") is some(points) and @heading is not none {
     // If the line turns out to be wrong, nothing more is read.
     @end_zone()
-    if @add_usual_ring(points.trim()) { return }
+    proof usual_line(line, "outline".bytes)
+    @add_usual_ring(points.trim())
   } else if line.strip_prefix("hole ") is some(points) and not @ring_ends.is_empty() {
-    if @add_usual_ring(points.trim()) { return }
+    proof usual_line(line, "hole".bytes)
+    @add_usual_ring(points.trim())
+  } else {
+    false
+  }
+}
+
+fn Parser.add_any_line(edit self, line: [u8]) {
+  proved require is_between_lines(self)
+  claim if succeeds {
+    is_between_lines(self) and progress_of(self) == after(progress_of(old self), meaning_of(line))
   }
 
   match zone_text.parse_line(line) catch problem { fail @mistake(problem) } {
     :blank => {}
     :restaurant(name) => {
       @end_restaurant()
-      restaurant = @restaurants.get_or_insert(name, @atlas.names.size)
-      if restaurant == @atlas.names.size { @atlas.names.push(name) }
-      @heading = Heading { restaurant, line_number: @line_number }
+      @start_restaurant(name)
     }
     :outline(outline) => {
       if @heading is none { fail @mistake(:no_restaurant) }
@@ -149,13 +208,24 @@ fn Parser.add_line(edit self, bytes: [u8]) {
   }
 }
 
+fn Parser.start_restaurant(edit self, name: Name) {
+  proved require is_between_lines(self) and @ring_ends.is_empty()
+  claim is_between_lines(self)
+    and progress_of(self) == after(progress_of(old self), :restaurant(name.bytes))
+
+  restaurant = @restaurants.get_or_insert(name, @atlas.names.size)
+  if restaurant == @atlas.names.size { @atlas.names.push(name) }
+  @heading = Heading { restaurant, line_number: @line_number }
+  proof atlas.zones_stay(old @atlas, @atlas, @zone_start, @zones)
+}
+
 fn Parser.mistake(self, problem: Problem) -> Mistake {
   Mistake { line_number: @line_number, problem }
 }
 
 fn Parser.add_ring(edit self, points: [Point], checksum: u32) {
-  proved require is_between_lines(self) and points.size >= 3
-  claim is_between_lines(self)
+  proved require is_between_lines(self) and points.size >= 3 and @heading is not none
+  claim is_between_lines(self) and progress_of(self) == after_ring(old self, points + [points[0]])
 
   for i, point in points {
     invariant @atlas.vertices.points == (old self).atlas.vertices.points + points[..i]
@@ -164,44 +234,60 @@ fn Parser.add_ring(edit self, points: [Point], checksum: u32) {
   }
 
   @atlas.vertices.push(points[0])
+  proof vertices_leave_the_rest(old self, self)
   @end_ring(checksum)
 }
 
 // Adds the ring and returns true, unless it's written in some unusual way.
 fn Parser.add_usual_ring(edit self, text: [u8]) -> Bool {
-  proved require is_between_lines(self)
+  proved require is_between_lines(self) and @heading is not none
   claim is_between_lines(self)
+  claim progress_of(self)
+    == if result { after_ring(old self, ring_in(text.word_list())) } else { progress_of(old self) }
 
   (checksum, start) = (crc.crc32c(0, text), @atlas.vertices.count())
   is_recalled = @recent.recall(text, checksum) is some(ring) and @atlas.vertices.extend(ring)
   if not is_recalled {
-    if not parse_usual_ring(edit @atlas.vertices, text) { return false }
+    if not parse_usual_ring(edit @atlas.vertices, text) {
+      proof vertices_leave_the_rest(old self, self)
+      return false
+    }
+
     if @atlas.vertices.are_all_near() { @recent.note(text, checksum, @atlas.vertices, start) }
   }
 
+  proof vertices_leave_the_rest(old self, self)
   @end_ring(checksum)
   true
 }
 
 fn Parser.end_ring(edit self, checksum: u32) {
   spec start = ring_start(old @zone_start, old @ring_ends, old @ring_ends.size)
-  proved require is_sound_before(self, start)
+  proved require is_sound_before(self, start) and @heading is not none
   proved require is_closed(@atlas.vertices.points, start, @atlas.vertices.points.size)
   claim is_between_lines(self)
+    and progress_of(self) == after_ring(old self, @atlas.vertices.points[start..])
 
   @ring_ends.push(@atlas.vertices.count())
+  prove rings_ending(@atlas.vertices.points, @zone_start, @ring_ends)
+    == rings_ending(@atlas.vertices.points, @zone_start, old @ring_ends)
+      + [@atlas.vertices.points[start..]]
   @zone_checksum = crc.crc32c(@zone_checksum, checksum.le_bytes())
 }
 
 fn Parser.end_zone(edit self) {
   proved require is_between_lines(self)
-  claim is_between_lines(self) and @ring_ends.is_empty()
+  claim is_between_lines(self)
+    and @ring_ends.is_empty()
+    and progress_of(self) == progress_of(old self)
 
   if @ring_ends.is_empty() { return }
 
   heading = @heading else panic("an outline needs a restaurant")
   guess = @shapes_by_checksum.get(@zone_checksum)
   shape = @atlas.add_zone(heading.restaurant, @zone_start, @ring_ends, guess)
+  proof atlas.zone_is_added(old @atlas, @atlas, @zones, shape, heading.restaurant)
+  @zones = proof_only(@zones + [zone_of(@atlas, shape, heading.restaurant)])
   if guess is none { @shapes_by_checksum[@zone_checksum] = shape }
 
   @zone_start = @atlas.vertices.count()
@@ -211,7 +297,9 @@ fn Parser.end_zone(edit self) {
 
 fn Parser.end_restaurant(edit self) {
   proved require is_between_lines(self)
-  claim if succeeds { is_between_lines(self) and @ring_ends.is_empty() }
+  claim if succeeds {
+    is_between_lines(self) and @ring_ends.is_empty() and progress_of(self) == progress_of(old self)
+  }
 
   if @heading is some(heading) and @ring_ends.is_empty() {
     fail Mistake { line_number: heading.line_number, problem: :no_zone }
@@ -355,19 +443,4 @@ inline fn eight_digits(digits: u64) -> Int {
   pairs = ((digits *% (10 * 0x100 + 1)) >> 8) & 0x00ff_00ff_00ff_00ff
   fours = ((pairs *% (100 * 0x1_0000 + 1)) >> 16) & 0x0000_ffff_0000_ffff
   Int((fours *% (10_000 * 0x1_0000_0000 + 1)) >> 32)
-}
-
-spec fn is_between_lines(parser: Parser) -> Bool {
-  is_sound_before(parser, parser.atlas.vertices.points.size)
-}
-
-// All is well, apart from any vertices from `end` on.
-spec fn is_sound_before(parser: Parser, end: Int) -> Bool {
-  atlas = parser.atlas
-  0 <= parser.zone_start <= end <= atlas.vertices.points.size
-    and is_sound_up_to(atlas, parser.zone_start)
-    and are_closed(atlas.vertices.points[..end], parser.zone_start, parser.ring_ends)
-    and (parser.heading?.restaurant else -1) < atlas.names.size
-    and (every i, name in atlas.names { parser.restaurants.get(name) == i })
-    and every _, restaurant in parser.restaurants { restaurant < atlas.names.size }
 }

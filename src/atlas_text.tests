@@ -21,10 +21,10 @@ fn outcome_in_pieces(text: [u8], size: Int) -> Outcome {
   }
 
   atlas = parser.finish() catch mistake { return :refused(mistake) }
-  :parsed(describe(zones_in(atlas)), atlas.map_square())
+  :parsed(describe(zones_held_by(atlas)), atlas.map_square())
 }
 
-fn zones_in(atlas: Atlas) -> List<Zone> {
+fn zones_held_by(atlas: Atlas) -> List<Zone> {
   atlas.shapes.flat_map(shape => {
     rings = atlas.rings[shape.rings.start..shape.rings.end].map(ring => {
       span = ring.vertices
@@ -134,5 +134,5 @@ test "a wrong guess at a zone's shape isn't shared" {
 test "a file of several pieces is read whole" {
   text = "restaurant A\n" + "# A long comment\n".repeat(piece_size / 8) + "outline 0,0 9,0 0,9"
   Fs.files["zones"] = copy text.bytes
-  expect zones_in(read("zones")) == zone_text.parse(text)
+  expect zones_held_by(read("zones")) == zone_text.parse(text)
 }

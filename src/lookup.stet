@@ -2,7 +2,9 @@
 part proofs/lookup
 
 import io
-import ./atlas { Atlas, is_sound, shape_serves }
+import ./atlas {
+  Atlas, has_restaurant, has_zones, is_sound, outlines_of, restaurants_of, zone_of, shape_serves,
+}
 import ./atlas_sides { all_sides }
 import ./blocks { is_set }
 import ./buffer { between, is_at }
@@ -18,17 +20,17 @@ import ./layout {
 import ./listed_edges {
   ListedEdge, add_serving_shapes, corner_bits_of, has_one_bit_for_each_ring, sides_of,
 }
-import ./name_table {
-  Names, are_names_of, has_restaurant, is_rising, is_sorted_from, items_for, listed,
-}
+import ./name_table { Names, are_names_of, is_rising, is_sorted_from, items_for, listed }
 import ./records { Link, body_at, checksum_size, read_record }
 import ./runs { is_covering_list }
 import ./sides { are_in_order, covers, is_served_by_list, precedes, ring_blocks, sides_in }
 import ./source { Source, Unreadable }
 import ./square_lists { Goal, bits_of, edges_of }
+import ./text_meaning { drawn }
 import ./v1/lookup as v1_lookup
 import ./v1/records as v1_records
 import ./vertex_table { bit_of, has_vertices, is_in_file }
+import ./zones { Zone, serves }
 
 pub data Answer { restaurants: Names, bytes_read: Int }
 
@@ -66,6 +68,23 @@ pub spec fn is_answer(names: [List<u8>], atlas: Atlas, address: Point) -> Bool {
     names.has(name) == any shape in 0..atlas.shapes.size {
       shape_serves(atlas, shape, address) and has_restaurant(atlas, shape, name)
     }
+  }
+}
+
+// That answer, in terms of the zones themselves. Both parsers claim that a text has these zones.
+pub proof fn answer_follows_the_zones(
+  names: [List<u8>],
+  atlas: Atlas,
+  zones: [Zone],
+  address: Point,
+) {
+  require is_sound(atlas),
+    has_zones(atlas, zones.map(zone => drawn(zone))),
+    is_answer(names, atlas, address)
+  claim every name: List<u8> {
+    names.has(name) == any zone in zones { zone.restaurant.bytes == name and serves(zone, address) }
+  } by {
+    shapes_serve_as_zones_do(atlas, zones, name, address)
   }
 }
 

@@ -4,7 +4,7 @@
 // neighbouring shapes with one read.
 part proofs/name_table
 
-import ./atlas { Atlas, are_distinct, is_sound, restaurants_of }
+import ./atlas { Atlas, are_distinct, has_restaurant, is_sound, restaurants_of }
 import ./buffer {
   Buffer, between, held, is_at, is_extended, number_bytes, number_end, number_in, word_size,
 }
@@ -378,12 +378,6 @@ pub spec fn listed(names: Names) -> [List<u8>] { items_in(names).map(item => ite
 pub spec fn are_names_of(names: [List<u8>], atlas: Atlas, shapes: [Size]) -> Bool {
   is_rising(names) and every name: List<u8> {
     names.has(name) == any shape in shapes { has_restaurant(atlas, shape, name) }
-  }
-}
-
-pub spec fn has_restaurant(atlas: Atlas, shape: Int, name: [u8]) -> Bool {
-  any restaurant in restaurants_of(atlas, shape) {
-    atlas.names.get(restaurant) is some(own) and own.bytes == name
   }
 }
 

@@ -89,3 +89,80 @@ proof fn shape_stays_in_bounds(atlas: Atlas, shape: Int, point: Point) {
 
   zones.loop_stays_in_box(edges, ring.bounds.low, ring.bounds.high, point)
 }
+
+// Vertices and names that no shape has yet make no difference.
+pub proof fn zones_stay(before: Atlas, after: Atlas, end: Int, zones: [Drawn]) {
+  require is_sound_up_to(before, end), has_zones(before, zones)
+  require after.rings == before.rings,
+    after.shapes == before.shapes,
+    before.names.is_prefix_of(after.names)
+  require before.vertices.points[..end].is_prefix_of(after.vertices.points)
+  claim has_zones(after, zones)
+
+  earlier_shapes_stay(before, after, end)
+  prove every shape in 0..before.shapes.size {
+    every restaurant in restaurants_of(before, shape) {
+      zone_of(after, shape, restaurant) == zone_of(before, shape, restaurant)
+    }
+  }
+
+  unfold has_zones(before, zones)
+  unfold has_zones(after, zones)
+}
+
+pub proof fn zone_is_added(
+  before: Atlas,
+  after: Atlas,
+  zones: [Drawn],
+  shape: Int,
+  restaurant: Size,
+) {
+  require has_zones(before, zones), after.names == before.names
+  require 0 <= shape <= before.shapes.size, after.shapes.size == max(before.shapes.size, shape + 1)
+  require restaurants_of(after, shape) == restaurants_of(before, shape) + [restaurant]
+  require every other in 0..before.shapes.size {
+    outlines_of(after, other) == outlines_of(before, other)
+      and (other == shape or restaurants_of(after, other) == restaurants_of(before, other))
+  }
+
+  claim has_zones(after, zones + [zone_of(after, shape, restaurant)])
+
+  prove every other in 0..before.shapes.size {
+    every each in restaurants_of(before, other) {
+      restaurants_of(after, other).has(each)
+        and zone_of(after, other, each) == zone_of(before, other, each)
+    }
+  }
+
+  prove restaurants_of(after, shape).has(restaurant)
+
+  unfold has_zones(before, zones)
+  unfold has_zones(after, zones + [zone_of(after, shape, restaurant)])
+}
+
+pub proof fn order_keeps_zones(before: Atlas, after: Atlas, zones: [Drawn]) {
+  require has_zones(before, zones), is_permutation(after.shapes, before.shapes)
+  require identical(after, Atlas { ..before, shapes: after.shapes })
+  claim has_zones(after, zones)
+
+  unfold has_zones(before, zones)
+  prove every i in 0..before.shapes.size {
+    every restaurant in restaurants_of(before, i) {
+      has_zone(after, zone_of(before, i, restaurant))
+    }
+  } by {
+    j = after.shapes.find(before.shapes[i]) else 0
+    prove after.shapes[j] == before.shapes[i]
+    prove restaurants_of(after, j).has(restaurant)
+      and zone_of(after, j, restaurant) == zone_of(before, i, restaurant)
+  }
+
+  prove every j in 0..after.shapes.size {
+    every restaurant in restaurants_of(after, j) { zones.has(zone_of(after, j, restaurant)) }
+  } by {
+    i = before.shapes.find(after.shapes[j]) else 0
+    prove after.shapes[j] == before.shapes[i]
+    prove restaurants_of(before, i).has(restaurant)
+      and zone_of(after, j, restaurant) == zone_of(before, i, restaurant)
+  }
+}

@@ -1,4 +1,5 @@
-// Why eight digits at a time give the numbers that a text has.
+// Why eight digits at a time give the numbers that a text has, and its lines in any pieces its
+// zones.
 part of atlas_text
 
 spec fn byte_in(word: u64, k: Int) -> Int {
@@ -102,4 +103,109 @@ proof fn space_adds_no_word(text: [u8]) {
 
   text_meaning.words_split(text, text.size - 1)
   text_meaning.no_words(text[text.size - 1..])
+}
+
+spec fn is_between_lines(parser: Parser) -> Bool {
+  is_sound_before(parser, parser.atlas.vertices.points.size)
+}
+
+// All is well, apart from any vertices from `end` on.
+spec fn is_sound_before(parser: Parser, end: Int) -> Bool {
+  atlas = parser.atlas
+  0 <= parser.zone_start <= end <= atlas.vertices.points.size
+    and is_sound_up_to(atlas, parser.zone_start)
+    and has_zones(atlas, parser.zones)
+    and (parser.ring_ends.is_empty() or parser.heading is not none)
+    and are_closed(atlas.vertices.points[..end], parser.zone_start, parser.ring_ends)
+    and (parser.heading?.restaurant else -1) < atlas.names.size
+    and (every i, name in atlas.names { parser.restaurants.get(name) == i })
+    and every name, restaurant in parser.restaurants { atlas.names.get(restaurant) == name }
+}
+
+// The zones that have been ended, and the one that's under way.
+spec fn progress_of(parser: Parser) -> Progress {
+  name = name_of(parser.atlas, parser.heading?.restaurant else -1)
+  rings = rings_ending(parser.atlas.vertices.points, parser.zone_start, parser.ring_ends)
+  Progress { name, zones: parser.zones + if rings.size > 0 { [Drawn { name, rings }] } else { [] } }
+}
+
+// A ring is an outline if no zone is under way, and otherwise a hole.
+spec fn after_ring(parser: Parser, ring: [Point]) -> Progress {
+  after(progress_of(parser), if parser.ring_ends.is_empty() { :outline(ring) } else { :hole(ring) })
+}
+
+spec fn is_up_to_date(parser: Parser) -> Bool {
+  is_between_lines(parser)
+    and parser.line_number == parser.lines.size
+    and progress_of(parser) == after_lines(parser.lines)
+}
+
+spec fn has_seen(parser: Parser, text: [u8]) -> Bool {
+  is_up_to_date(parser) and are_lines(parser.lines, parser.unfinished_line, text)
+}
+
+spec fn are_lines(lines: [List<u8>], unfinished: [u8], text: [u8]) -> Bool {
+  not unfinished.has('\n')
+    and (every line in lines { not line.has('\n') })
+    and text == ended(lines) + unfinished
+}
+
+spec fn ended(lines: [List<u8>]) -> [u8] { lines.flat_map(line => line + ['\n']) }
+
+spec fn seen_by(parser: Parser) -> [u8] { ended(parser.lines) + parser.unfinished_line }
+
+proof fn lines_are_parts(lines: [List<u8>], last: [u8], text: [u8]) {
+  require are_lines(lines, last, text)
+  decreases lines.size
+  claim text.parts('\n') == lines + [last]
+
+  line = lines.last() else {
+    parts_one(last, '\n')
+    return
+  }
+
+  earlier = lines[..lines.size - 1]
+  lines_are_parts(earlier, line, ended(earlier) + line)
+  prove text == (ended(earlier) + line) + ['\n'] + last
+  parts_join(ended(earlier) + line, '\n', last)
+}
+
+proof fn rings_stay(points: [Point], longer: [Point], start: Int, ring_ends: [Size]) {
+  require are_closed(points, start, ring_ends), points.is_prefix_of(longer)
+  claim rings_ending(longer, start, ring_ends) == rings_ending(points, start, ring_ends)
+
+  prove every i in 0..ring_ends.size {
+    rings_ending(longer, start, ring_ends)[i] == rings_ending(points, start, ring_ends)[i]
+  }
+}
+
+proof fn vertices_leave_the_rest(before: Parser, after: Parser) {
+  spec points = before.atlas.vertices.points
+
+  require is_between_lines(before), points.is_prefix_of(after.atlas.vertices.points)
+  require identical(after, Parser {
+    ..before,
+    atlas: Atlas { ..before.atlas, vertices: after.atlas.vertices },
+    recent: after.recent,
+  })
+
+  claim is_sound_before(after, points.size) and progress_of(after) == progress_of(before)
+
+  atlas.zones_stay(before.atlas, after.atlas, before.zone_start, before.zones)
+  rings_stay(points, after.atlas.vertices.points, before.zone_start, before.ring_ends)
+}
+
+proof fn usual_line(line: [u8], word: [u8]) {
+  require word == "outline".bytes or word == "hole".bytes, line.starts_with(word + [' '])
+
+  spec ring = ring_in(line[word.size + 1..].trim().word_list())
+  claim meaning_of(line)
+    == if word == "hole".bytes { Meaning.hole(ring) } else { Meaning.outline(ring) }
+
+  text_meaning.words_split(line, word.size + 1)
+  space_adds_no_word(line[..word.size + 1])
+  text_meaning.one_word(word)
+  text_meaning.trimming_keeps_words(line[word.size + 1..])
+  prove line[..word.size + 1][..word.size] == word
+  prove line.word_list() == [word] + line[word.size + 1..].trim().word_list()
 }

@@ -164,3 +164,39 @@ proof fn shapes_give_the_answer(
 
   name_table.rows_give_the_names(file, map.names, atlas, shapes, names)
 }
+
+proof fn shapes_serve_as_zones_do(all: Atlas, zones: [Zone], name: [u8], address: Point) {
+  spec written = zones.map(zone => drawn(zone))
+  spec is_by_shape = any shape in 0..all.shapes.size {
+    shape_serves(all, shape, address) and has_restaurant(all, shape, name)
+  }
+
+  spec is_by_zone = any zone in zones { zone.restaurant.bytes == name and serves(zone, address) }
+
+  require is_sound(all), has_zones(all, written)
+
+  claim is_by_shape == is_by_zone
+
+  unfold has_zones(all, written)
+  prove every i, zone in zones {
+    every shape in 0..all.shapes.size {
+      if outlines_of(all, shape) == written[i].rings {
+        shape_serves(all, shape, address) == serves(zone, address)
+      }
+    }
+  } by {
+    atlas.shape_serves_as_its_zone_does(all, shape, zone, address)
+  }
+
+  prove every shape in 0..all.shapes.size {
+    every restaurant in restaurants_of(all, shape) {
+      restaurant < all.names.size and written.has(zone_of(all, shape, restaurant))
+    }
+  }
+
+  prove every i, zone in zones {
+    if zone.restaurant.bytes == name and serves(zone, address) { is_by_shape }
+  } by {
+    prove atlas.has_zone(all, written[i])
+  }
+}
