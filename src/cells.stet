@@ -3,7 +3,8 @@
 // It keeps only the edges that touch its square. For each ring it also keeps whether the square's
 // corner is inside, so a point is placed by counting the edges between it and that corner.
 //
-// A lookup answers from a cell. Only the plain compiler divides them, and the fast one has patches.
+// Only the first format's compiler and lookup use cells. The fast compiler has patches, and a
+// lookup in its files has src/listed_edges.stet.
 part proofs/cells
 
 import ./geometry { Edge, Point, Quarter, Square, is_part_of, is_within, lies_on, meets, separates }

@@ -37,6 +37,7 @@ pub data Answer { restaurants: Names, bytes_read: Int }
 // The restaurants are sorted by name.
 pub fn look_up(path: Path, address: Point) -> Answer {
   claim never uses files except [files.read]
+  claim never uses files except [Source.open, Source.read]  // So no read goes uncounted.
 
   // Whatever limits the file was compiled with, the answer is the outlines'.
   // - It says nothing of a lookup that's refused, or of the earlier formats.
