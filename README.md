@@ -51,36 +51,57 @@ compiles about half as fast, and zones only share their work if they're written 
 
 ## What's proved
 "The outlines" means the even-odd rule with boundaries included, as `serves` in src/zones.stet
-states it.
+states it. The proofs are about the code that the command runs, for any zones and any limits. They
+go from the text to the answer in three steps, each of which starts where the last one ends.
 
-Of the code that the command runs:
-- A lookup on the map ends in a square that holds its address. It then picks exactly the zones that
-  cover that square, or whose edges there put the address inside or on a boundary. That those lists
-  are the right ones, and are read rightly, is only tested.
-- The build checks that a lookup changes no file.
+**Reading the text** (`read` in src/atlas_text.stet). If a text is accepted, the map has each of its
+zones, under the right name, and no others. src/text_meaning.stet says which zones a text has.
 
-Of the plain compiler in src/v1, for any zones and any limits. **The command doesn't run this one.**
-The tests compare it with the fast compiler that the command does run.
-- Each undivided square that it hands over to be written gives exactly the outlines' answer at every
-  point in it. So the limits can't change what a square answers.
+**Compiling** (`compile` in src/compiler.stet). The bytes that it hands over to be saved are a cell
+file of that map, as src/cell_file.stet defines one:
+- Each square lists exactly the zones that cover it but not its parent. An undivided one lists
+  exactly the edges that touch it, unless it's wholly outside their zone's outline or in its hole.
+- Those lists give exactly the outlines' answer at every point in the square.
 - No address that's served is outside the map's square.
-- A square is divided exactly when it has too many edges and is above the minimum size. Every edge
-  that it keeps, and so counts, touches it.
+- A square is divided exactly when it has too many edges and is above the minimum size.
+- Each quarter's link leads to that quarter.
+- Each shape, which is what zones that are written alike share, has just its restaurants' names.
 
-And for a rectangular zone with a rectangular hole, the outlines' answer is the obvious one.
+**Looking up** (`look_up` in src/lookup.stet). It decodes such a file as it was written. If it
+answers, it names exactly the restaurants whose outlines serve the address, each once and in order.
+So the limits can't change an answer.
+
+Also:
+- A record that matches its checksum in one place can't do so at another offset in the first 4 GiB,
+  or at the same offset in a file with another stamp.
+- The build checks that a lookup changes no file, and that all of its reads go through the one
+  function that counts them.
+- For a rectangular zone with a rectangular hole, the outlines' answer is the obvious one.
+- The plain compiler in src/v1, which only the tests run, has its own proofs that its squares give
+  the outlines' answers and are divided by the same rule. The tests compare the two compilers.
+
+### Where the proofs stop
+- They say that a result is right, and not that there is one. They'd still hold if a good text or a
+  sound file were refused, or if the program panicked or never finished.
+- They're about a file that has just the bytes that were compiled, and doesn't change while it's
+  read. They say nothing of a damaged one, or of the two earlier formats.
+- An edge counts toward "too many" once for each zone that the map has it in. If a restaurant has
+  the very same zone twice, it isn't proved that the map has it twice. That can't change an answer.
+- src/main.stet, which joins the three steps to the command line, has no proof of its own.
 
 ## What's only tested
-- The fast compiler: that it has the same map, squares, edges and covering zones as the plain one,
-  and so gives the outlines' answers whatever the limits are. They're compared on generated maps of
-  every scale.
-- Reading the zones' text, which is compared with a plain parser, matching restaurants to their
-  names, and printing them in order.
-- The file: that squares read back as they were written, that links lead to the right quarters, that
-  identical lists are stored once, and that a lookup reads only what it needs and counts it rightly.
-  Whole lookups are compared with a plain model on generated maps, and test/audit.py checks the
-  files with a reader of its own.
+- That good text is accepted, and each mistake is refused with its line. The parser is compared with
+  a plain one.
+- That a sound file is never refused, which includes its checksums' being written rightly. Whole
+  lookups are compared with a plain model on generated maps of every scale, and test/audit.py checks
+  the files with a reader of its own.
+- That a lookup is refused if it meets damage: a changed byte, a lost end, a record in the wrong
+  place or a part of another file. Also that other zones or limits give another stamp.
+- That the same zones and limits give the same file, and that identical lists are stored once.
+- That a lookup reads only what it needs, and reports the count rightly.
 - That files in the two earlier formats are still read.
-- That a compile which fails, is killed or loses power leaves the old file or the new one.
+- The command: its options, what it prints, and that it saves the bytes that it's handed. A compile
+  which fails, is killed or loses power leaves the old file or the new one.
 
 ## What's checked as it runs
 Each record that a lookup reads has to match its checksum and make sense, or the lookup is refused.
