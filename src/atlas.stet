@@ -71,8 +71,6 @@ pub fn Atlas.map_square(self) -> Square {
   prove every shape in @shapes {
     @vertices.points.get(@rings[shape.rings.start].vertices.start) is some(first)
       and is_in_bounds(first, bounds)
-  } by {
-    prove is_packed(@rings[shape.rings.start], @vertices.points)
   }
 
   Square.around(bounds.low, bounds.high)
@@ -150,12 +148,6 @@ pub fn Atlas.add_zone(
   rings = Span { start: @rings.size, end: @rings.size + ring_ends.size }
   for i, end in ring_ends {
     invariant @rings.size == before.rings.size + i and @rings[..before.rings.size] == before.rings
-    invariant every j in 0..i {
-      ring = @rings[before.rings.size + j]
-      ring.vertices.start == ring_start(start, ring_ends, j)
-        and ring.vertices.end == ring_ends[j]
-        and is_packed(ring, @vertices.points)
-    }
 
     span = Span { start: if i == 0 { start } else { ring_ends[i - 1] }, end }
     @rings.push(PackedRing { vertices: span, bounds: @vertices.bounds(span) })
@@ -163,7 +155,6 @@ pub fn Atlas.add_zone(
 
   @ring_bits = max(@ring_bits, (ring_ends.size - 1).bit_width())
   @shapes.push(Shape { rings, restaurants: [restaurant] })
-  proof earlier_shapes_stay(before, self, start)
   proof new_shape_is_sound(before, self, start, ring_ends)
   @shapes.size - 1
 }
@@ -186,7 +177,6 @@ fn Atlas.is_repeated(self, shape: Shape, start: Size, ring_ends: [Size]) -> Bool
     if ring.vertices.end - whole.start != ring_ends[i] - start { return false }
   }
 
-  proof same_points_give_same_rings(@vertices.points, rings, start, ring_ends)
   @vertices.repeats(whole, start)
 }
 
@@ -204,18 +194,7 @@ pub proof fn shape_serves_as_its_zone_does(atlas: Atlas, shape: Int, zone: Zone,
   require outlines_of(atlas, shape) == [closed(zone.outline)] + zone.holes.map(hole => closed(hole))
   claim shape_serves(atlas, shape, point) == serves(zone, point)
 
-  rings = outlines_of(atlas, shape)
   closing_keeps_edges(zone.outline)
-  prove edges_along(rings[0]) == edges_of(zone.outline)
-  prove every i, hole in zone.holes { edges_along(rings[i + 1]) == edges_of(hole) } by {
-    closing_keeps_edges(hole)
-  }
-
-  prove every place in 1..rings.size {
-    edges_along(rings[place]) == edges_of(zone.holes[place - 1])
-  }
-
-  unfold shape_serves(atlas, shape, point)
 }
 
 pub spec fn lets_in(edges: [Edge], is_hole: Bool, point: Point) -> Bool {

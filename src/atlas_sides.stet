@@ -35,7 +35,6 @@ pub proof fn sides_serve_as_shapes_do(atlas: Atlas, shape: Int, point: Point) {
   claim is_served(all_sides(atlas), shape, point) == shape_serves(atlas, shape, point)
 
   (all, rings) = (all_sides(atlas), outlines_of(atlas, shape))
-  unfold shape_serves(atlas, shape, point)
   if shape_serves(atlas, shape, point) {
     ring_has_a_side(atlas, shape, 0)
     prove every side in all {

@@ -121,8 +121,6 @@ fn Parser.add(edit self, piece: [u8]) {
   while rest.find('\n') is some(end) {
     invariant has_seen(self, seen_by(self)) and seen_by(self) + rest == text
 
-    spec line = @unfinished_line + rest[..end]
-    spec earlier = @lines
     if @unfinished_line.is_empty() {
       @add_line(rest[..end])
     } else {
@@ -130,8 +128,6 @@ fn Parser.add(edit self, piece: [u8]) {
       @add_line(@unfinished_line.take())
     }
 
-    prove ended(@lines) == ended(earlier) + line + ['\n']
-    prove rest == rest[..end] + ['\n'] + rest[end + 1..]
     rest = rest[end + 1..]
   }
 
@@ -159,7 +155,6 @@ fn Parser.add_line(edit self, bytes: [u8]) {
 
   @line_number += 1
   line = if @line_number == 1 { bytes.strip_prefix("\u{feff}") else bytes } else { bytes }
-  prove after_lines(@lines + [bytes]) == after(progress_of(self), meaning_of(line))
   if not @add_usual_line(line) { @add_any_line(line) }
   @lines = proof_only(@lines + [bytes])
 }
@@ -370,6 +365,7 @@ fn parse_usual_points(edit vertices: Vertices, text: [u8]) -> Bool {
 
   var at: Size = 0
   loop {
+    // Each turn starts at a word, and the words before it have become vertices.
     invariant at <= text.size and (at == 0 or text[at - 1] == ' ')
     invariant vertices.points == (old vertices).points + points_in(text[..at].word_list())
 
@@ -399,9 +395,7 @@ inline fn read_coordinate(text: [u8], edit at: Size) -> Coordinate? {
   is_negative = at < text.size and text[at] == '-'
   if is_negative { at += 1 }
 
-  spec start = at
   number = try read_digits(text, edit at)
-  proof sign_and_digits(text, old at, start, at)
   Coordinate.of(if is_negative { -number } else { number })
 }
 
@@ -417,8 +411,6 @@ inline fn read_digits(text: [u8], edit at: Size) -> Int? {
     var number = eight_digits(digits)
     at += 8
     while at < text.size and text[at].is_digit() {
-      invariant old at < at and are_digits(text, old at, at, number)
-
       if number >= 100_000_000_000_000_000 { return none }
       number = number * 10 + (text[at] - '0')
       at += 1

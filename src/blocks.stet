@@ -79,7 +79,6 @@ inline fn carry_up(edit blocks: [Block]) {
     ring_ends = ~goes_on(blocks, i, block => block.same_ring)
     shape_ends = ~goes_on(blocks, i, block => block.same_shape)
     prove ring_ends == ~ring_goes_on(old blocks, i) and shape_ends == ~shape_goes_on(old blocks, i)
-    spec earlier = working_at(blocks, i - 1)
     edit block = blocks[i]
     spec found = block
     parity = running_parity(block.blocking, block.same_ring, parity)
@@ -107,8 +106,6 @@ inline fn carry_up(edit blocks: [Block]) {
         shut_so_far: shut_out,
       }
     )
-
-    prove is_carried_up(block, old blocks, i, earlier)
   }
 }
 
@@ -129,15 +126,11 @@ inline fn carry_down(edit blocks: [Block]) {
 
     rings_go_on = goes_on(blocks, i, block => block.same_ring)
     shapes_go_on = goes_on(blocks, i, block => block.same_shape)
-    prove rings_go_on == ring_goes_on(old blocks, i)
-      and shapes_go_on == shape_goes_on(old blocks, i)
-    spec later = block_at(blocks, i + 1)
     edit block = blocks[i]
     parity = spread_down(block.blocking, rings_go_on, parity)
     shut_out = spread_down(block.shut_out, shapes_go_on, shut_out)
     (block.blocking, block.shut_out) = (parity, shut_out)
     for q in 0..4 { block.kept[q] &= ~shut_out[q] }
-    prove is_carried_down(block, old blocks, i, later)
   }
 }
 

@@ -38,7 +38,6 @@ pub inline fn store_field(edit room: [u8], at: Size, value: u64, size: FieldSize
   claim at + size <= room.size and room[..at + size] == (old room)[..at] + field_bytes(value, size)
 
   room.store_le64(at, value)
-  prove every k in 0..8 { room[at + k] == byte_of(value, k) } by { cases k }
 }
 
 pub inline fn Buffer.put_number(edit self, number: Number) {
@@ -46,7 +45,6 @@ pub inline fn Buffer.put_number(edit self, number: Number) {
 
   extra_bytes = (number.bit_width() + 2) / 8
   word = (u64(number) << 3) | u64(extra_bytes)
-  prove word == 8 * number + extra_bytes by bits
   store_field(edit @room, @size, word, extra_bytes + 1)
   @size += extra_bytes + 1
 }
@@ -72,7 +70,7 @@ pub inline fn Buffer.number_at(self, edit at: Size) -> Number {
 // Returns the size of a field that holds any value up to this one.
 pub fn field_size(highest: Int) -> FieldSize {
   require highest >= 0
-  claim fits(highest, result) and (highest == 0 or result > 0) by { cases result }
+  claim fits(highest, result) and (highest == 0 or result > 0)
 
   highest.bit_width().ceil_div(8)
 }
@@ -159,7 +157,6 @@ pub proof fn field_reads_back(bytes: [u8], at: Int, value: Int, size: Int) {
   claim field_in(bytes, at, size) == value
 
   low_bytes_add_up(value, size)
-  prove between(bytes, at, at + size) == field_bytes(value, size)
 }
 
 pub proof fn number_reads_back(bytes: [u8], at: Int, number: Int) {
@@ -169,7 +166,6 @@ pub proof fn number_reads_back(bytes: [u8], at: Int, number: Int) {
 
   extra_bytes = (number.bit_width() + 2) / 8
   word = 8 * number + extra_bytes
-  prove fits(word, extra_bytes + 1) by { cases extra_bytes }
   prove number_bytes(number) == field_bytes(word, extra_bytes + 1)
   field_reads_back(bytes, at, word, extra_bytes + 1)
   prove bytes[at] == field_bytes(word, extra_bytes + 1)[0] and bytes[at] == word % 256

@@ -150,6 +150,8 @@ fn Builder.add_square<E>(
     invariant has_moved_on(self, old self)
       and held(@waiting) == stack
       and identical(patches[0], patch)
+
+    // What's written for a later quarter leaves the earlier ones as they were.
     invariant every j in 0..i {
       is_written(@writer.file, quarters[j].entry, square.quarter(j), basis_in(plan))
     }
@@ -177,7 +179,6 @@ simd fn Builder.make_coverings(
 
   var bounds: [Size; 5] = [@waiting.size; 5], checksums = [u32(0); 4]
   for i in 0..4 {
-    invariant is_ready(self) and held(old @waiting).is_prefix_of(held(@waiting))
     invariant bounds[0] == (old @waiting).size and bounds[i] == @waiting.size
     invariant every j in 0..i {
       is_waiting(held(@waiting), bounds[j], bounds[j + 1], square, j, plan)
@@ -225,6 +226,8 @@ simd fn Builder.add_divided(
   var entries = [Entry {}; 4]
   for i in 0..4 {
     invariant has_moved_on(self, old self)
+
+    // Entry j leads to quarter j's covering list and contents, and to no other quarter's.
     invariant every j in 0..i {
       is_linked(@writer.file, entries[j], square, j, basis_in(plan))
     }
@@ -281,7 +284,6 @@ simd fn Builder.add_if_undivided(
 
   goal: ProofOnly<Goal> = proof_only(Goal { atlas: plan.atlas, square })
   entry = add_edge_list(edit @writer, parent, quarter, plan.edge_size, is_local, goal)
-  proof edge_list_is_written(@writer.file, entry, square, basis_in(plan))
   Written { entry, is_local }
 }
 
@@ -303,7 +305,6 @@ inline fn add_edge_list(
   start = writer.output.size
   bits = put_edges(edit writer.output, parent, quarter, size, goal)
   spec list = body_from(writer, start)
-  prove has_put(list, bits, size, goal, edges_of(goal).size)
   proof list_has_its_size(list, bits, size, goal)
   var entry = Entry { contents: end_record(edit writer, start, is_local) }
   if entry.contents.size <= most_inline_bits * size {
@@ -317,8 +318,6 @@ inline fn add_edge_list(
     if writer.file.is_prefix_of(file) { has_edge_list(file, entry, goal, size) }
   } by {
     records.record_is_found(writer.file, file, entry.contents, list)
-    unfold has_put(list, bits, size, goal, edges_of(goal).size)
-    unfold has_edge_list(file, entry, goal, size)
   }
 
   entry
@@ -345,13 +344,7 @@ fn add_corner_bits(
   writer.output.make_room(size)
   writer.output.size += size
   set_corner_bits(edit writer.output.room[start..start + size], parent, quarter, goal)
-  spec bits = body_from(writer, start)
   link = writer.end_global(start)
-  prove every file: List<u8> {
-    if writer.file.is_prefix_of(file) { body_at(file, link) == bits }
-  } by {
-    records.record_is_found(writer.file, file, link, bits)
-  }
 
   link
 }

@@ -126,16 +126,10 @@ simd fn Index.grow(edit self) {
     invariant every place in larger.places { @places.has(place) }
 
     for j, tag in tags {
-      invariant every place in larger.places { @places.has(place) }
-
       if tag == 0 { break }
 
       var group = larger.home(@slots[i][j])
-      while not larger.add_to_group(group, tag, @slots[i][j]) {
-        invariant every place in larger.places { @places.has(place) }
-
-        group = larger.after(group)
-      }
+      while not larger.add_to_group(group, tag, @slots[i][j]) { group = larger.after(group) }
     }
   }
 

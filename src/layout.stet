@@ -100,9 +100,6 @@ pub inline fn put_quarters(edit buffer: Buffer, quarters: [Entry; 4], edge_size:
 pub fn decode_quarters(body: [u8], edge_size: FieldSize) -> [Entry; 4] {
   claim every quarters: [Entry; 4] {
     if succeeds and is_divided_body(body, quarters, edge_size) { result == quarters }
-  } by {
-    unfold is_divided_body(body, quarters, edge_size)
-    prove is_at(body, 0, quarters_bytes(quarters, edge_size))
   }
 
   var at: Size = 0
@@ -190,7 +187,6 @@ fn read_table(body: [u8], edit at: Size) -> Table {
       result == table and at == start + table_bytes(table).size
     }
   } by {
-    unfold table_bytes(table)
     buffer.number_reads_back(body, start + link_bytes(table.first).size, table.count)
   }
 
@@ -211,9 +207,7 @@ fn read_point(body: [u8], edit at: Size) -> Point {
       result == point and at == start + point_bytes(point).size
     }
   } by {
-    unfold point_bytes(point)
     buffer.field_reads_back(body, start, point.x - lowest_coordinate, word_size)
-    buffer.field_reads_back(body, start + word_size, point.y - lowest_coordinate, word_size)
   }
 
   x = Coordinate.of(read_field(body, edit at, word_size) + lowest_coordinate)
@@ -298,11 +292,8 @@ pub proof fn one_more_id(body: [u8], size: FieldSize, ids: [Int], id: Int) {
   claim are_ids(body + field_bytes(id, size), size, ids + [id])
 
   longer = body + field_bytes(id, size)
-  unfold are_ids(body, size, ids)
   buffer.field_reads_back(longer, body.size, id, size)
   prove every i in 0..ids.size {
     field_in(longer, i * size, size) == field_in(body, i * size, size)
-  } by {
-    prove between(longer, i * size, i * size + size) == between(body, i * size, i * size + size)
   }
 }

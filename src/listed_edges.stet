@@ -34,7 +34,6 @@ pub fn add_serving_shapes(
 
   var start: Size = 0
   while start < listed.size {
-    invariant start <= listed.size
     invariant if is_sensible and 0 < start < listed.size {
       sides[start - 1].shape < sides[start].shape
     }
@@ -95,12 +94,10 @@ inline fn follow_ring(
   ring = listed[start].ring
   var end = start, is_on = false, is_blocked = listed[start].is_blocking
   while end < listed.size and listed[end].ring == ring {
-    invariant start <= end <= listed.size and every i in start..end { listed[i].ring == ring }
     invariant is_on == is_on_ring(sides[start..end], ring, point)
     invariant is_blocked == (bits[start] != crosses_oddly(sides[start..end], ring, corner, point))
 
     edge = listed[end].edge
-    proof one_more_side(sides[start..end + 1], ring, corner, point)
     is_on = is_on or edge.has(point)
     is_blocked = is_blocked != edge.crosses_path(corner, point)
     end += 1
@@ -139,18 +136,6 @@ spec fn lets_in(sides: [Side], bits: [Bool], i: Int, corner: Point, point: Point
       or bits.get(i) == crosses_oddly(sides, side.ring, corner, point))
 }
 
-proof fn one_more_side(sides: [Side], ring: Int, corner: Point, point: Point) {
-  require sides.size > 0, sides[sides.size - 1].ring == ring
-
-  spec (earlier, edge) = (sides[..sides.size - 1], sides[sides.size - 1].edge)
-  claim is_on_ring(sides, ring, point) == (is_on_ring(earlier, ring, point) or lies_on(point, edge))
-  claim crosses_oddly(sides, ring, corner, point)
-    == (crosses_oddly(earlier, ring, corner, point) != separates(edge, corner, point))
-
-  prove is_on_edge(point, edge) == lies_on(point, edge)
-    and crosses(edge, corner, point) == separates(edge, corner, point)
-}
-
 proof fn ring_is_all_here(sides: [Side], start: Int, end: Int, corner: Point, point: Point) {
   require are_in_order(sides), 0 <= start < end <= sides.size
 
@@ -163,7 +148,6 @@ proof fn ring_is_all_here(sides: [Side], start: Int, end: Int, corner: Point, po
   claim is_on_ring(sides, ring, point) == is_on_ring(sides[start..end], ring, point)
   claim crossings(sides, ring, corner, point) == crossings(sides[start..end], ring, corner, point)
 
-  prove every i, side in sides { start <= i < end or side.ring != ring }
   prove crossings(sides[..start], ring, corner, point) == 0
     and crossings(sides[end..], ring, corner, point) == 0
 }

@@ -97,13 +97,6 @@ fn restaurants_at(edit source: Source, address: Point) -> Names {
   }
 
   map = read_map(edit source)
-  prove every contents: List<u8>, atlas: Atlas, limits: Limits {
-    if source.holds(contents) and is_file_of(contents, atlas, limits) {
-      is_map_of(contents, map, atlas, limits)
-    }
-  } by {
-    unfold is_file_of(contents, atlas, limits)
-  }
 
   if not map.square.has(address) { return Names.of_sorted([]) }
 
@@ -271,7 +264,7 @@ inline fn put_inline_bits(edit bytes: List<u8>, bits: u64, count: Int) {
   claim every i in 0..count { bit_of(bytes, i) == is_set(bits, count - 1 - i) } by {
     prove is_set(word, i) == is_set(bits, count - 1 - i) by bits
     prove is_set(u8.wrap(word >> (8 * (i / 8))), i % 8) == is_set(word, i) by bits
-    prove bytes[i / 8] == u8.wrap(word >> (8 * (i / 8))) by { cases i / 8 }
+    prove bytes[i / 8] == u8.wrap(word >> (8 * (i / 8))) by { cases i / 8 }  // Saves a long search.
   }
 
   bytes.put_le64(bits.reverse_bits() >> (64 - count))

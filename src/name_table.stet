@@ -106,9 +106,6 @@ fn ranks_of(names: [Name]) -> List<Size> {
   claim is_ranking(names, result)
 
   order = List.filled_by(names.size, i => i).sorted_by(i => names[i][..])
-  prove every j in 0..order.size {
-    every i in 0..j { order[i] != order[j] and names[order[i]] < names[order[j]] }
-  }
 
   var ranks: List<Size> = List.filled(names.size, 0)
   for rank, i in order {
@@ -117,7 +114,6 @@ fn ranks_of(names: [Name]) -> List<Size> {
     ranks[i] = rank
   }
 
-  prove every i in 0..names.size { order.has(i) and order.get(ranks[i]) == i }
   ranks
 }
 
@@ -165,6 +161,7 @@ fn shape_rows(
   limit = 2 * names.buffer.size / max(atlas.names.size, 1)
   var rows = Rows {}, items = Buffer {}
   for i, shape in atlas.shapes {
+    // Row j spells the names of shape j, by way of any links into what has been written.
     invariant are_rows(rows) and is_at_rest(writer) and (old writer).file.is_prefix_of(writer.file)
     invariant rows.rows.size == i and every j, row in rows.rows {
       spells(
@@ -176,7 +173,6 @@ fn shape_rows(
     }
 
     items.size = 0
-    proof nothing_is_spelled((old writer).file, 1)
     for j, restaurant in shape.restaurants {
       spec so_far = items_of(atlas.names, ranks, shape.restaurants[..j])
 
@@ -219,11 +215,7 @@ fn put_table<E>(edit writer: Writer, shapes: Rows, add: fn([u8]) fails E) -> Tab
   }
 
   var longest: Size = 0
-  for i in 0..shapes.ends.size {
-    invariant every row in shapes.rows[..i] { row.size <= longest }
-
-    longest = max(longest, shapes.row(i).size)
-  }
+  for i in 0..shapes.ends.size { longest = max(longest, shapes.row(i).size) }
 
   if longest == 0 {
     return Table { first: records.empty, count: shapes.ends.size }
@@ -232,7 +224,6 @@ fn put_table<E>(edit writer: Writer, shapes: Rows, add: fn([u8]) fails E) -> Tab
   table = Table { first: Link { at: writer.position(), size: longest }, count: shapes.ends.size }
   padding = List.filled(longest, u8(0))
   for i in 0..table.count {
-    invariant is_at_rest(writer) and (old writer).file.is_prefix_of(writer.file)
     invariant writer.file.size == table.first.at + i * (longest + checksum_size)
     invariant every j in 0..i { has_row(writer.file, table, j, shapes.rows[j]) }
 
@@ -318,9 +309,6 @@ pub fn read(edit source: Source, table: Table, shapes: [Size]) -> Names {
       }
 
       row = table.row(rows, i - start)
-      prove every contents: List<u8> {
-        if source.holds(contents) { row == row_at(contents, table, shapes[i]) }
-      }
 
       read_items(edit source, row, most_links, edit names)
     }
@@ -342,7 +330,6 @@ fn read_items(edit source: Source, items: [u8], links_left: Size, edit names: Na
 
   var at: Size = 0
   while at < items.size and items[at] != 0 {
-    invariant source.size == (old source).size and source.name() == (old source).name()
     invariant every contents: List<u8> {
       if source.holds(contents) {
         items_in(names) + items_from(contents, items, at, links_left)
@@ -405,7 +392,6 @@ pub proof fn rows_give_the_names(
   require is_sorted_from(names, items_for(file, table, shapes))
   claim are_names_of(names, atlas, shapes)
 
-  unfold has_names(file, table, atlas)
   prove every ranks: List<Size> {
     if lists_names(file, table, atlas, ranks) { are_names_of(names, atlas, shapes) }
   } by {

@@ -70,13 +70,10 @@ pub fn Patch.around_map(atlas: Atlas, map: Square) -> Patch {
 
   spec bits = atlas.ring_bits
   var coded = Coded {}
-  proof atlas_sides.id_splits(0, 0, bits)
   for index, shape in atlas.shapes {
-    invariant is_coded(coded, atlas, whole(map))
     invariant sides_along(atlas, coded.runs) == sides_below(atlas, ring_id(index, 0, bits))
 
     for place, ring in atlas.rings[shape.rings.start..shape.rings.end] {
-      invariant is_coded(coded, atlas, whole(map))
       invariant sides_along(atlas, coded.runs) == sides_below(atlas, ring_id(index, place, bits))
 
       tag = (u64((index << atlas.ring_bits) + place) << 1) | u64(place == 0)
@@ -88,7 +85,6 @@ pub fn Patch.around_map(atlas: Atlas, map: Square) -> Patch {
   }
 
   proof sides.plane_has_everything(all_sides(atlas))
-  prove is_list(coded.runs, atlas, none)
   var patch = Patch {}
   patch.set_coded(coded, atlas, proof_only(whole(map)))
   patch
@@ -108,6 +104,7 @@ fn Coded.add_ring(edit self, atlas: Atlas, ring: PackedRing, tag: u64, map: Squa
   is_well_inside = map.has_well_inside(ring.bounds.low) and map.has_well_inside(ring.bounds.high)
   var first = ring.vertices.start
   while first + 1 < ring.vertices.end {
+    // However the ring is cut, its runs so far have each edge before `first`, once and in order.
     invariant is_coded(self, atlas, whole(map)) and ring.vertices.start <= first < ring.vertices.end
     invariant sides_along(atlas, @runs)
       == sides_along(atlas, old @runs)
@@ -125,7 +122,6 @@ fn Coded.add_ring(edit self, atlas: Atlas, ring: PackedRing, tag: u64, map: Squa
     }
 
     @add(atlas, proof_only(whole(map)), first, next, tag, code)
-    proof spans_join(atlas, id_in(tag), ring.vertices.start, first, next)
     first = next
   }
 }
@@ -248,8 +244,6 @@ inline fn Patch.set_single_blocks(edit self, atlas: Atlas, square: Square) {
   @blocks.clear()
   for start in 0..@size by block_size {
     invariant all_codes.size == start == block_size * @blocks.size
-    invariant are_blocks_of(@blocks, runs, atlas.ring_bits, all_codes)
-    invariant every n in 0..min(start, @size) { has_codes(runs[n], all_codes[n], atlas, split) }
 
     codes = @single_codes(start, atlas, centre, square)
     block = block_of(@runs, @size, start, atlas.ring_bits, codes)
@@ -284,7 +278,6 @@ inline fn Patch.single_codes(
   prove every k in 0..count {
     codes[k] == out_of_reach or is_code(codes[k], first_edge_of(@runs[start + k], atlas), square)
   } by {
-    prove meets(first_edge_of(@runs[..@size][start + k], atlas), square)
     quarter_codes.lane_gives_code(
       @ends[start + k],
       centre,
@@ -296,7 +289,6 @@ inline fn Patch.single_codes(
 
   far = masks.bitmask_x64(lane => codes[lane] == out_of_reach)
   var left_over = far & first_lanes(count)
-  prove every k in 0..64 { has_bit(left_over, k) == (has_bit(far, k) and k < count) } by bits
   while left_over != 0 {
     invariant every k in 0..64 {
       if has_bit(left_over, k) {
@@ -386,7 +378,6 @@ simd fn Patch.cut_into_single_edges(
   (@size, @has_single_edges) = (0, true)
   for (from, is_blocking) in parent.kept(quarter) {
     invariant 0 <= done <= kept.size and _rest.remaining() == kept_marks(parent, quarter)[done..]
-    invariant has_single_runs(self, atlas, square)
     invariant sides_along(atlas, @runs[..@size]) == sides_along(atlas, kept[..done])
 
     run = parent.runs[from].with_corner(is_blocking)
@@ -416,14 +407,10 @@ inline fn Patch.add_single_edges(edit self, run: Run, atlas: Atlas, square: Proo
     } else {
       distant_ends
     }
-
-    prove is_single(@runs[start + i], @ends[start + i], atlas)
   }
 
   @size += count
   proof single_edges_make_the_run(@runs[start..@size], id_in(run.ring), first, atlas)
-  proof flat_map_join(@runs[..start], @runs[start..@size], each => run_sides(atlas, each))
-  prove @runs[..@size] == @runs[..start] + @runs[start..@size]
 }
 
 // How many runs ahead to ask for vertices, which are scattered through memory.
@@ -469,14 +456,12 @@ inline fn Coded.add_cut(edit self, run: Run, atlas: Atlas, square: Square) {
   var first = run.first()
   end = first + run.count()
   while first < end {
-    invariant is_coded(self, atlas, quarters_of(square)) and span_of(run).0 <= first <= end
     invariant sides_along(atlas, @runs)
       == sides_along(atlas, old @runs)
         + sides_between(atlas, id_in(run.ring), span_of(run).0, first)
 
     (next, code) = cut_once(atlas, first, end, square)
     @add(atlas, proof_only(quarters_of(square)), first, next, run.ring, code)
-    proof spans_join(atlas, id_in(run.ring), span_of(run).0, first, next)
     first = next
   }
 }
@@ -512,14 +497,9 @@ simd fn Patch.set_coded(edit self, take coded: Coded, atlas: Atlas, split: Proof
   Coded { runs, codes } = take coded
   (@size, @has_single_edges, @runs) = (runs.size, false, runs)
   @runs.grow_by(slack, no_run)
-  prove @runs[..@size] == listed
   spec var all_codes = List<u8>()
   @blocks.clear()
   for start in 0..@size by block_size {
-    invariant all_codes.size == start == block_size * @blocks.size
-    invariant are_blocks_of(@blocks, listed, atlas.ring_bits, all_codes)
-    invariant every n in 0..min(start, @size) { all_codes[n] == codes[n] }
-
     count = min(@size - start, block_size)
     var block_codes = [u8(0); block_size]
     block_codes[..count].copy_from(codes[start..start + count])

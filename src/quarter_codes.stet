@@ -125,15 +125,11 @@ pub simd fn find_codes(
 
   var codes = [u8(0); batch_size]
   for group in 0..batch_size / lanes {
-    invariant every i in 0..group * lanes { codes[i] == lane_code(edges[i], centre, half) }
-
     first = group * lanes
     if first >= count { break }
 
     var row = [i32(0); lanes]
     for k in 0..lanes {
-      invariant every j in 0..k { row[j] == lane_code(edges[first + j], centre, half) }
-
       (x0, y0) = (edges[first + k].x0 - centre.x, edges[first + k].y0 - centre.y)
       (x1, y1) = (edges[first + k].x1 - centre.x, edges[first + k].y1 - centre.y)
       is_close =

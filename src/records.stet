@@ -69,7 +69,6 @@ pub fn Writer.finish<E>(edit self, last: u8, write: fn([u8]) fails E) {
   @output.make_room(1)
   @output.put_bytes([last])
   @file = proof_only(@file + [last])
-  prove (old @file).is_prefix_of(@file)
   @flush(write)
 }
 
@@ -104,30 +103,17 @@ pub inline fn Writer.end_rows(edit self, start: Size, size: Size, count: Size) {
     is_at(@file, first + i * (size + checksum_size), row_in(rows, start, size, i))
   } by {
     prove row_in(@output.room, start, size, i) == row_in(rows, start, size, i)
-    rows_are_apart(size, count)
   }
 
   for i in 0..count {
-    spec untouched = start + i * (size + checksum_size)
-
     invariant @output.room.size == rows.size and @output.room[..start] == rows[..start]
-    invariant every k in untouched..rows.size { @output.room[k] == rows[k] }
-    invariant every j in 0..i {
-      row_in(@output.room, start, size, j) == row_in(rows, start, size, j)
-    }
 
     at = start + i * (size + checksum_size)
     checksum = @sealed(crc.crc32c(0, @output.room[at..at + size]), at)
-    spec before = @output.room
     @output.room.store_le32(at + size, checksum)
-    proof rows_are_apart(size, i + 1)
-    prove every j in 0..=i {
-      row_in(@output.room, start, size, j) == row_in(before, start, size, j)
-    }
   }
 
   @file = proof_only(@handed_over + held(@output))
-  prove (old @file).is_prefix_of(@file)
 }
 
 // Ends the record whose body began at `start` in the output, without looking for another like it.
@@ -234,8 +220,6 @@ inline fn Globals.find_or_keep(edit self, body: [u8], checksum: u32, at: Size) -
   @kept.put_number(body.size)
   @kept.put_bytes(body)
   @noted = proof_only(@noted + [record])
-  prove held(@kept) == before + kept_bytes(record)
-  prove before.is_prefix_of(held(@kept)) and is_at(held(@kept), record.place, kept_bytes(record))
   none
 }
 
@@ -313,8 +297,6 @@ pub fn Table.read(self, edit source: Source, start: Size, end: Int, edit rows: L
         row_in(rows, 0, @first.size, i - start) == row_at(contents, self, i)
       }
     }
-  } by {
-    rows_are_in_file(contents, self, start, end)
   }
 
   size = @first.size + checksum_size

@@ -134,7 +134,6 @@ inline fn Joins.of(runs: [Run], count: Int, ring_bits: RingBits) -> Joins {
   var joins = Joins {}
   shape_step = u64(2) << ring_bits
   for group in 0..block_size / lanes {
-    invariant every k in 0..group * lanes { is_join(joins, runs, ring_bits, k) }
     invariant every k in group * lanes..64 {
       not (is_set(joins.ring_goes_on, k)
         or is_set(joins.shape_goes_on, k)
@@ -181,7 +180,6 @@ inline fn with_bit(bytes: [u8; block_size], bit: Int) -> u64 {
   require 0 <= bit < 8
   claim every k in 0..64 { is_set(result, k) == is_set(bytes[k], bit) }
 
-  prove every byte: u8 { (byte & (u8(1) << bit) != 0) == is_set(byte, bit) } by bits
   masks.bitmask_x64(lane => bytes[lane] & (u8(1) << bit) != 0)
 }
 

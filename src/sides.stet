@@ -86,7 +86,6 @@ pub proof fn lists_give_the_answer(all: [Side], square: Square, shape: Int, poin
 
   if is_shut_out(all, shape, square) {
     shut_out_serves_nobody(all, square, shape, point)
-    prove not has_shape(sides, shape)
   } else {
     prove every side in all {
       if side.shape == shape {
@@ -101,17 +100,14 @@ pub proof fn lists_give_the_answer(all: [Side], square: Square, shape: Int, poin
       }
     } by {
       listed_ring_is_whole(all, side, square, point)
+
+      // A ring that misses the square treats all of it alike, so it can be left out.
       if not ring_touches(all, side.ring, square) {
         missing_ring_is_irrelevant(all, side, square, point)
       }
-
-      unfold is_shut_out(all, shape, square)
     }
 
-    filter_is(all, side => counts(all, side, square))
-    unfold covers(all, shape, square)
     if is_served(all, shape, point) {
-      prove covers(all, shape, square) or has_shape(sides, shape)
       prove every i, side in sides {
         if side.shape == shape {
           is_on_ring(sides, side.ring, point)

@@ -46,7 +46,6 @@ fn put_runs(
   spec kept = kept_by(patch, quarter)
   spec var done = 0
   spec var list = List<u8>()
-  proof nothing_is_put(kept, size, goal)
   var bits = u64(0)
   for (at, is_blocking) in patch.kept(quarter) {
     invariant 0 <= done <= kept.size and _rest.remaining() == kept_marks(patch, quarter)[done..]
@@ -58,9 +57,6 @@ fn put_runs(
     proof run_comes_next(kept, done, goal)
     output.make_room(count * size)
     for i in 0..count {
-      invariant is_extended(output, old output, list)
-        and has_put(list, bits, size, goal, edges_before(kept, done, goal) + i)
-
       proof one_more_edge(
         list,
         bits,
@@ -98,14 +94,12 @@ inline fn put_single_edges(
   spec kept = kept_by(patch, quarter)
   spec var done = 0
   spec var list = List<u8>()
-  proof nothing_is_put(kept, size, goal)
   output.make_room(patch.size * size)
   edit room = output.room[..]
   var end = output.size, bits = u64(0)
   for (at, is_blocking) in patch.kept(quarter) {
     invariant 0 <= done <= kept.size and _rest.remaining() == kept_marks(patch, quarter)[done..]
     invariant end <= room.size and room[..end] == held(old output) + list
-    invariant has_put(list, bits, size, goal, edges_before(kept, done, goal))
 
     edge = patch.runs[at].first()
     prove span_of(kept[done]) == (edge, edge + 1) and bit_in(kept[done].ring) == is_blocking
@@ -130,7 +124,6 @@ pub fn set_corner_bits(edit bytes: [u8], patch: Patch, quarter: Quarter, goal: P
   spec kept = kept_by(patch, quarter)
   spec var done = 0
   bytes.fill(0)
-  prove every i in 0..8 * bytes.size { not bit_of(bytes, i) }
   var count: Size = 0
   for (at, is_blocking) in patch.kept(quarter) {
     invariant 0 <= done <= kept.size and _rest.remaining() == kept_marks(patch, quarter)[done..]
@@ -140,9 +133,6 @@ pub fn set_corner_bits(edit bytes: [u8], patch: Patch, quarter: Quarter, goal: P
     prove span_of(kept[done]) == span_of(patch.runs[at]) and bit_in(kept[done].ring) == is_blocking
     proof run_comes_next(kept, done, goal)
     for i in 0..patch.runs[at].count() {
-      invariant count == edges_before(kept, done, goal) + i
-        and has_first_bits(bytes, bits_of(goal), count)
-
       add_bit(edit bytes, count, is_blocking)
       count += 1
     }
@@ -158,9 +148,6 @@ inline fn add_bit(edit bytes: [u8], at: Size, is_on: Bool) {
 
   (byte, place) = (bytes[at / 8], at % 8)
   changed = byte | (u8(is_on) << place)
-  prove every k in 0..8 {
-    is_set(changed, k) == (is_set(byte, k) or (k == place and is_on))
-  } by bits
 
   bytes[at / 8] = changed
 }

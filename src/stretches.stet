@@ -121,6 +121,5 @@ pub proof fn rules_give_the_inner_lists(
     stretches_know_their_shapes(stretches, shape, all, inner, outer)
   }
 
-  sides.list_is_in_order(all, outer)
   order_groups(stretches, all, inner, outer)
 }

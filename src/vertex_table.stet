@@ -40,16 +40,11 @@ pub fn write<E>(edit writer: Writer, atlas: Atlas, add: fn([u8]) fails E) -> Ver
   ids = ring_ids(atlas)
   table = plan_table(atlas, ids, writer.position())
   for i, ring in atlas.rings {
-    invariant is_at_rest(writer) and (old writer).file.is_prefix_of(writer.file)
     invariant writer.file.size
       == row_start(table, if i == 0 { 0 } else { atlas.rings[i - 1].vertices.end })
     invariant every j in 0..i { has_ring(writer.file, table, atlas, atlas.rings[j], ids[j]) }
 
-    spec before = writer.file
     put_ring(edit writer, table, atlas, ring, ids[i])
-    prove every j in 0..i { has_ring(writer.file, table, atlas, atlas.rings[j], ids[j]) } by {
-      ring_stays(before, writer.file, table, atlas, atlas.rings[j], ids[j])
-    }
 
     if writer.output.size >= flush_size { writer.flush(add) }
   }
@@ -72,17 +67,7 @@ fn ring_ids(atlas: Atlas) -> List<Int> {
   for index, shape in atlas.shapes {
     invariant every earlier in 0..index { has_ids(ids, atlas, earlier) }
 
-    spec before = ids
     for ring in shape.rings.start..shape.rings.end {
-      invariant every other in 0..ids.size {
-        ids[other]
-          == if shape.rings.start <= other < ring {
-            ring_id(index, other - shape.rings.start, atlas.ring_bits)
-          } else {
-            before[other]
-          }
-      }
-
       ids[ring] = (index << atlas.ring_bits) + ring - shape.rings.start
     }
   }
@@ -143,24 +128,11 @@ inline fn put_ring(
     writer.output.put_field(vertex.y - table.lowest.y, table.coordinate_size)
     writer.output.put_field(id, size - 2 * table.coordinate_size)
     writer.output.put_field(0, checksum_size)
-    proof one_more_row(rows, vertex_bytes(table, vertex, id), field_bytes(0, checksum_size), i)
     spec rows += vertex_bytes(table, vertex, id) + field_bytes(0, checksum_size)
   }
 
   proof rows_keep_their_places(writer.output.room, start, rows, size, count)
-  spec (first, room) = (writer.file.size, writer.output.room)
   writer.end_rows(start, size, count)
-  prove every index in ring.vertices.start..ring.vertices.end {
-    is_at(
-      writer.file,
-      row_start(table, index),
-      vertex_bytes(table, atlas.vertices.points[index], id),
-    )
-  } by {
-    i = index - ring.vertices.start
-    prove row_start(table, index) == first + i * (size + checksum_size)
-    prove row_in(room, start, size, i) == vertex_bytes(table, atlas.vertices.points[index], id)
-  }
 }
 
 // Reads a square's edges. `corner_bits` says whether each one's ring blocks the square's corner.

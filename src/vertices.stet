@@ -85,10 +85,6 @@ pub inline fn Vertices.count_well_inside(self, start: Size, end: Size, square: S
           & (points[k].y <= high.y)
       })
 
-      prove every k in 0..lanes {
-        has_bit(outside, k) or square.has_well_inside(@points[first + k])
-      }
-
       if outside != 0 { return min(first + outside.trailing_zeros(), end) - start }
     }
   } else {

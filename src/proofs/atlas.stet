@@ -8,14 +8,6 @@ proof fn earlier_shapes_stay(before: Atlas, after: Atlas, end: Int) {
   require every i, shape in before.shapes { after.shapes[i].rings == shape.rings }
   claim every shape in 0..before.shapes.size {
     outlines_of(after, shape) == outlines_of(before, shape)
-  } by {
-    prove rings_in(after, after.shapes[shape]) == rings_in(before, before.shapes[shape])
-  }
-
-  prove every ring in before.rings {
-    points_of(ring, after.vertices.points) == points_of(ring, before.vertices.points)
-  } by {
-    prove is_packed(ring, before.vertices.points[..end])
   }
 }
 
@@ -34,41 +26,6 @@ proof fn new_shape_is_sound(before: Atlas, after: Atlas, start: Int, ring_ends: 
   claim are_packed(after.rings, points)
   claim after.rings[first..].map(ring => points_of(ring, points))
     == rings_ending(points, start, ring_ends)
-
-  unfold are_packed(before.rings, points[..start])
-  prove every i, ring in after.rings {
-    is_packed(ring, points)
-      and ring.vertices.start == if i == 0 { 0 } else { after.rings[i - 1].vertices.end }
-  } by {
-    if i < first {
-      prove is_packed(before.rings[i], points[..start])
-    } else {
-      prove ring == after.rings[first + (i - first)]
-    }
-  }
-}
-
-proof fn same_points_give_same_rings(
-  points: [Point],
-  rings: [PackedRing],
-  start: Int,
-  ring_ends: [Size],
-) {
-  require rings.size == ring_ends.size > 0, are_closed(points, start, ring_ends)
-  require every i, ring in rings {
-    is_closed(points, ring.vertices.start, ring.vertices.end)
-      and (i == 0 or ring.vertices.start == rings[i - 1].vertices.end)
-      and ring.vertices.end - rings[0].vertices.start == ring_ends[i] - start
-  }
-
-  spec (first, last) = (rings[0].vertices.start, rings[rings.size - 1].vertices.end)
-  claim if every i in first..last { points.get(i) == points.get(start + i - first) } {
-    rings.map(ring => points_of(ring, points)) == rings_ending(points, start, ring_ends)
-  } by {
-    prove every i, ring in rings {
-      points_of(ring, points) == rings_ending(points, start, ring_ends)[i]
-    }
-  }
 }
 
 proof fn closing_keeps_edges(ring: Ring) { claim edges_along(closed(ring)) == edges_of(ring) }
@@ -81,11 +38,6 @@ proof fn shape_stays_in_bounds(atlas: Atlas, shape: Int, point: Point) {
   prove is_packed(ring, points)
   prove outlines_of(atlas, shape)[0] == points_of(ring, points)
   edges = edges_along(points_of(ring, points))
-  prove lets_in(edges, false, point)
-  prove is_loop(edges)
-  prove every edge in edges {
-    fit_in_box([edge.from, edge.to], ring.bounds.low, ring.bounds.high)
-  }
 
   zones.loop_stays_in_box(edges, ring.bounds.low, ring.bounds.high, point)
 }
@@ -100,14 +52,6 @@ pub proof fn zones_stay(before: Atlas, after: Atlas, end: Int, zones: [Drawn]) {
   claim has_zones(after, zones)
 
   earlier_shapes_stay(before, after, end)
-  prove every shape in 0..before.shapes.size {
-    every restaurant in restaurants_of(before, shape) {
-      zone_of(after, shape, restaurant) == zone_of(before, shape, restaurant)
-    }
-  }
-
-  unfold has_zones(before, zones)
-  unfold has_zones(after, zones)
 }
 
 pub proof fn zone_is_added(
@@ -133,36 +77,10 @@ pub proof fn zone_is_added(
         and zone_of(after, other, each) == zone_of(before, other, each)
     }
   }
-
-  prove restaurants_of(after, shape).has(restaurant)
-
-  unfold has_zones(before, zones)
-  unfold has_zones(after, zones + [zone_of(after, shape, restaurant)])
 }
 
 pub proof fn order_keeps_zones(before: Atlas, after: Atlas, zones: [Drawn]) {
   require has_zones(before, zones), is_permutation(after.shapes, before.shapes)
   require identical(after, Atlas { ..before, shapes: after.shapes })
   claim has_zones(after, zones)
-
-  unfold has_zones(before, zones)
-  prove every i in 0..before.shapes.size {
-    every restaurant in restaurants_of(before, i) {
-      has_zone(after, zone_of(before, i, restaurant))
-    }
-  } by {
-    j = after.shapes.find(before.shapes[i]) else 0
-    prove after.shapes[j] == before.shapes[i]
-    prove restaurants_of(after, j).has(restaurant)
-      and zone_of(after, j, restaurant) == zone_of(before, i, restaurant)
-  }
-
-  prove every j in 0..after.shapes.size {
-    every restaurant in restaurants_of(after, j) { zones.has(zone_of(after, j, restaurant)) }
-  } by {
-    i = before.shapes.find(after.shapes[j]) else 0
-    prove after.shapes[j] == before.shapes[i]
-    prove restaurants_of(before, i).has(restaurant)
-      and zone_of(after, j, restaurant) == zone_of(before, i, restaurant)
-  }
 }

@@ -30,9 +30,6 @@ pub proof fn unused_ids(atlas: Atlas, shape: Int, place: Int) {
   if place < 1 << atlas.ring_bits {
     id_splits(shape, place, atlas.ring_bits)
     unused_ids(atlas, shape, place + 1)
-    prove ring_id(shape, place + 1, atlas.ring_bits) == ring_id(shape, place, atlas.ring_bits) + 1
-  } else {
-    prove ring_id(shape + 1, 0, atlas.ring_bits) == ring_id(shape, place, atlas.ring_bits)
   }
 }
 
@@ -51,7 +48,6 @@ proof fn below_has_ring(atlas: Atlas, end: Int, id: Int) {
   claim sides_below(atlas, end).filter(side => side.ring == id) == ring_sides(atlas, id)
 
   (earlier, last) = (sides_below(atlas, end - 1), ring_sides(atlas, end - 1))
-  filter_join(earlier, last, side => side.ring == id)
   if id < end - 1 {
     below_has_ring(atlas, end - 1, id)
     filter_none(last, side => side.ring == id)
@@ -69,16 +65,6 @@ proof fn below_is_in_order(atlas: Atlas, end: Int) {
   if end <= 0 { return }
   below_is_in_order(atlas, end - 1)
   below_has_its_rings(atlas, end - 1)
-  prove every side in sides_below(atlas, end - 1) {
-    side.ring < end - 1 and side.shape <= shape_of(end - 1, atlas.ring_bits)
-  } by {
-    ids_keep_order(side.ring, end - 1, atlas.ring_bits)
-  }
-
-  prove are_in_order(ring_sides(atlas, end - 1))
-  prove every side in sides_below(atlas, end - 1) {
-    every other in ring_sides(atlas, end - 1) { precedes(side, other) }
-  }
 }
 
 pub proof fn side_is_in_its_ring(atlas: Atlas, side: Side) {
@@ -144,7 +130,6 @@ proof fn ring_is_closed(atlas: Atlas, id: Int) {
   } by {
     loop_is_closed(edges_along(points_of(ring, atlas.vertices.points)), start, end)
     ring_counts(all, id, none, start)
-    ring_counts(all, id, none, end)
     ring_counts(all, id, start, end)
   }
 }
@@ -175,7 +160,6 @@ proof fn side_answers_for_its_ring(atlas: Atlas, side: Side, point: Point) {
   side_is_in_its_ring(atlas, side)
   ring = ring_with(atlas, side.ring) else return
   edges = edges_along(points_of(ring, atlas.vertices.points))
-  prove outlines_of(atlas, side.shape).get(place) == points_of(ring, atlas.vertices.points)
   ring_is_in_all(atlas, side.ring, ring)
   ring_counts(all, side.ring, none, point)
   count_same(edges, edge => crosses(edge, none, point), edge => passes_east_of(edge, point))
@@ -187,7 +171,6 @@ pub proof fn side_has_its_vertices(atlas: Atlas, side: Side) {
   claim 0 <= side.index < atlas.vertices.points.size - 1
 
   side_is_in_its_ring(atlas, side)
-  prove ring_with(atlas, side.ring) is some(ring) and is_packed(ring, atlas.vertices.points)
 }
 
 pub proof fn outline_touches_the_map(atlas: Atlas, shape: Int, map: Square) {
@@ -200,7 +183,6 @@ pub proof fn outline_touches_the_map(atlas: Atlas, shape: Int, map: Square) {
   claim not covers(all_sides(atlas), shape, map)
 
   all = all_sides(atlas)
-  unfold covers(all, shape, map)
   prove every side in all { 0 <= side.shape < atlas.shapes.size } by {
     side_is_in_its_ring(atlas, side)
   }
@@ -210,11 +192,7 @@ pub proof fn outline_touches_the_map(atlas: Atlas, shape: Int, map: Square) {
   id_splits(shape, 0, atlas.ring_bits)
   ring_has_a_side(atlas, shape, 0)
   side = ring_sides(atlas, ring_id(shape, 0, atlas.ring_bits))[0]
-  prove side.index == atlas.rings[atlas.shapes[shape].rings.start].vertices.start
-  prove is_within(side.edge.from, map)
   if not meets(side.edge, map) {
     geometry.missing_edge_is_irrelevant(side.edge, map, side.edge.from, side.edge.from)
   }
-
-  prove touches(side.edge, map)
 }

@@ -48,15 +48,10 @@ proof fn word_has_digits(text: [u8], at: Int, word: u64, count: Int) {
     }
   } by bits
 
-  prove every k in 0..8 { byte_in(shifted, k) == byte_in(digits, k + count - 8) } by {
-    cases count, k
-  }
+  prove every k in 0..8 { byte_in(shifted, k) == byte_in(digits, k + count - 8) }
 
-  prove byte_in(word, count - 1) != 0 and at + count <= text.size
   prove every i in at..at + count {
     text[i].is_digit() and byte_in(digits, i - at) == text[i] - '0'
-  } by {
-    prove byte_in(word, i - at) == text[i]
   }
 
   prove every k in 0..8 {
@@ -65,19 +60,7 @@ proof fn word_has_digits(text: [u8], at: Int, word: u64, count: Int) {
 
   prove value_in(shifted) == value_of_digits(text[at..at + count], 10) by {
     unfold value_of_digits(text[at..at + count], 10) 9
-    cases count
   }
-}
-
-proof fn sign_and_digits(text: [u8], start: Int, first_digit: Int, end: Int) {
-  require 0 <= start <= first_digit < end <= text.size,
-    every i in first_digit..end { text[i].is_digit() }
-  require first_digit == start + Int(text[start] == '-')
-
-  spec number = value_of_digits(text[first_digit..end], 10)
-  claim is_number(text, start, end, if first_digit > start { -number } else { number })
-
-  prove text[start..end][first_digit - start..] == text[first_digit..end]
 }
 
 proof fn one_more_point(text: [u8], start: Int, comma: Int, end: Int, point: Point) {
@@ -89,20 +72,12 @@ proof fn one_more_point(text: [u8], start: Int, comma: Int, end: Int, point: Poi
 
   word = text[start..end]
   text_meaning.words_split(text[..end], start)
-  text_meaning.one_word(word)
-  prove text[..end][..start] == text[..start] and text[..end][start..] == word
-  prove word[comma - start] == ',' and word.find(',') == comma - start
-  prove word[..comma - start] == text[start..comma]
-    and word[comma - start + 1..] == text[comma + 1..end]
   prove point_in(word) == point
 }
 
 proof fn space_adds_no_word(text: [u8]) {
   require text.last() == ' '
   claim text.word_list() == text[..text.size - 1].word_list()
-
-  text_meaning.words_split(text, text.size - 1)
-  text_meaning.no_words(text[text.size - 1..])
 }
 
 spec fn is_between_lines(parser: Parser) -> Bool {
@@ -166,17 +141,6 @@ proof fn lines_are_parts(lines: [List<u8>], last: [u8], text: [u8]) {
 
   earlier = lines[..lines.size - 1]
   lines_are_parts(earlier, line, ended(earlier) + line)
-  prove text == (ended(earlier) + line) + ['\n'] + last
-  parts_join(ended(earlier) + line, '\n', last)
-}
-
-proof fn rings_stay(points: [Point], longer: [Point], start: Int, ring_ends: [Size]) {
-  require are_closed(points, start, ring_ends), points.is_prefix_of(longer)
-  claim rings_ending(longer, start, ring_ends) == rings_ending(points, start, ring_ends)
-
-  prove every i in 0..ring_ends.size {
-    rings_ending(longer, start, ring_ends)[i] == rings_ending(points, start, ring_ends)[i]
-  }
 }
 
 proof fn vertices_leave_the_rest(before: Parser, after: Parser) {
@@ -192,7 +156,6 @@ proof fn vertices_leave_the_rest(before: Parser, after: Parser) {
   claim is_sound_before(after, points.size) and progress_of(after) == progress_of(before)
 
   atlas.zones_stay(before.atlas, after.atlas, before.zone_start, before.zones)
-  rings_stay(points, after.atlas.vertices.points, before.zone_start, before.ring_ends)
 }
 
 proof fn usual_line(line: [u8], word: [u8]) {
@@ -204,8 +167,5 @@ proof fn usual_line(line: [u8], word: [u8]) {
 
   text_meaning.words_split(line, word.size + 1)
   space_adds_no_word(line[..word.size + 1])
-  text_meaning.one_word(word)
   text_meaning.trimming_keeps_words(line[word.size + 1..])
-  prove line[..word.size + 1][..word.size] == word
-  prove line.word_list() == [word] + line[word.size + 1..].trim().word_list()
 }

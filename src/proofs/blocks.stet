@@ -214,19 +214,13 @@ proof fn passes_settle_lane(
   (block, middle) = (blocks[i], halfway[i])
   (ring_on, shape_on) =
     (from_above(block.same_ring, later.same_ring), from_above(block.same_shape, later.same_shape))
-  prove ring_on == ring_goes_on(halfway, i) and ring_on == ring_goes_on(before, i)
-  prove shape_on == shape_goes_on(halfway, i) and shape_on == shape_goes_on(before, i)
-  prove working_at(halfway, i - 1) == working_at(blocks, i - 1)
   prove went_up(middle, working_at(blocks, i - 1), q, ring_on, shape_on)
   prove went_down(block, middle, later, q, ring_on, shape_on)
   bits_follow(before[i], middle, block, working_at(blocks, i - 1), later, q, k)
-  prove lane_at(blocks, q, n) == lane_of(block, q, k)
-    and lane_at(before, q, n) == lane_of(before[i], q, k)
   prove if k > 0 { lane_at(blocks, q, n - 1) == lane_of(block, q, k - 1) }
   prove if k == 0 and i > 0 { lane_at(blocks, q, n - 1) == lane_of(blocks[i - 1], q, 63) }
   prove lane_at(blocks, q, n + 1)
     == if k < 63 { lane_of(block, q, k + 1) } else { lane_of(later, q, 0) }
-  unfold follows_at(blocks, before, q, n)
 }
 
 proof fn bits_follow(
@@ -336,25 +330,15 @@ pub proof fn settling_follows_the_rules(
   lanes = lanes_of(blocks, q, stretches.size)
   prove every n in 0..block_size * blocks.size { follows_at(blocks, before, q, n) }
   prove not lane_at(blocks, q, stretches.size).same_ring
-      and not lane_at(blocks, q, stretches.size).same_shape by {
-    if stretches.size < block_size * blocks.size {
-      unfold follows_at(blocks, before, q, stretches.size)
-    }
-  }
+    and not lane_at(blocks, q, stretches.size).same_shape
 
   prove every n in 0..stretches.size { obeys(lanes, stretches, n) } by {
-    unfold follows_at(blocks, before, q, n)
     prove starts_as(lane_at(before, q, n), stretches, n)
     prove if n + 1 < stretches.size { starts_as(lane_at(before, q, n + 1), stretches, n + 1) }
-    if n + 1 < stretches.size { unfold follows_at(blocks, before, q, n + 1) }
   }
 
   prove every n in 0..block_size * blocks.size { ends_as(lane_at(blocks, q, n), stretches, n) } by {
-    if n < stretches.size {
-      lane_is_right(lanes, stretches, n)
-    } else {
-      unfold follows_at(blocks, before, q, n)
-    }
+    if n < stretches.size { lane_is_right(lanes, stretches, n) }
   }
 }
 
@@ -396,12 +380,7 @@ proof fn parity_so_far(lanes: [Lane], stretches: [Stretch], n: Int) {
   decreases n
   claim lanes[n].parity == blocks_inner(stretches[..n + 1], stretches[n])
 
-  unfold obeys(lanes, stretches, n)
-  if joins_ring(stretches, n) {
-    parity_so_far(lanes, stretches, n - 1)
-  } else {
-    prove every stretch in stretches[..n] { stretch.ring != stretches[n].ring }
-  }
+  if joins_ring(stretches, n) { parity_so_far(lanes, stretches, n - 1) }
 }
 
 proof fn touches_so_far(lanes: [Lane], stretches: [Stretch], n: Int) {
@@ -415,7 +394,6 @@ proof fn touches_so_far(lanes: [Lane], stretches: [Stretch], n: Int) {
     stretches[i].shape == stretches[n].shape and stretches[i].touches
   }
 
-  unfold obeys(lanes, stretches, n)
   if n > 0 { touches_so_far(lanes, stretches, n - 1) }
 }
 
@@ -426,12 +404,6 @@ proof fn at_end_of_ring(lanes: [Lane], stretches: [Stretch], n: Int) {
 
   parity_so_far(lanes, stretches, n)
   touches_so_far(lanes, stretches, n)
-  prove every stretch in stretches[n + 1..] { stretch.ring != stretches[n].ring }
-  count_join(
-    stretches[..n + 1],
-    stretches[n + 1..],
-    other => other.ring == stretches[n].ring and other.crosses,
-  )
 }
 
 proof fn blocking_is_right(lanes: [Lane], stretches: [Stretch], n: Int) {
@@ -439,7 +411,6 @@ proof fn blocking_is_right(lanes: [Lane], stretches: [Stretch], n: Int) {
   decreases lanes.size - n
   claim lanes[n].blocking == blocks_inner(stretches, stretches[n])
 
-  unfold obeys(lanes, stretches, n)
   if joins_ring(stretches, n + 1) {
     blocking_is_right(lanes, stretches, n + 1)
   } else {
@@ -457,7 +428,6 @@ proof fn shut_so_far_is_right(lanes: [Lane], stretches: [Stretch], n: Int) {
       and blocks_all(stretches, stretches[i])
   }
 
-  unfold obeys(lanes, stretches, n)
   if not joins_ring(stretches, n + 1) { at_end_of_ring(lanes, stretches, n) }
   if n > 0 { shut_so_far_is_right(lanes, stretches, n - 1) }
 }
@@ -481,7 +451,6 @@ proof fn at_end_of_shape(lanes: [Lane], stretches: [Stretch], n: Int) {
 
   shut_so_far_is_right(lanes, stretches, n)
   touches_so_far(lanes, stretches, n)
-  prove every i in n + 1..stretches.size { stretches[i].shape != stretches[n].shape }
   prove every i in 0..stretches.size {
     if stretches[i].shape == stretches[n].shape and blocks_all(stretches, stretches[i]) {
       lanes[n].shut_so_far
@@ -500,8 +469,6 @@ proof fn shut_out_is_right(lanes: [Lane], stretches: [Stretch], n: Int) {
   if joins_shape(stretches, n + 1) {
     shut_out_is_right(lanes, stretches, n + 1)
     shut_so_far_is_right(lanes, stretches, n)
-  } else {
-    at_end_of_shape(lanes, stretches, n)
   }
 }
 

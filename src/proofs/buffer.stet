@@ -21,9 +21,7 @@ proof fn word_has_its_number(bytes: [u8], at: Int, word: u64) {
 
   size = Int(word & 7) + 1
   low = word & (u64.max_value() >> (64 - 8 * size))
-  prove every k in 0..size { bytes[at + k] == byte_of(low, k) } by { cases k }
+  prove every k in 0..size { bytes[at + k] == byte_of(low, k) }
   prove bytes[at..at + size] == field_bytes(low, size)
-  prove fits(low, size) by { cases size }
   low_bytes_add_up(low, size)
-  prove number_end(bytes, at) == at + size
 }

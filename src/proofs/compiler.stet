@@ -102,26 +102,6 @@ proof fn list_has_its_size(list: [u8], bits: u64, size: FieldSize, goal: Goal) {
   claim (list.size <= most_inline_bits * size) == (bits_of(goal).size <= most_inline_bits)
 
   unfold has_put(list, bits, size, goal, edges_of(goal).size)
-  prove are_ids(list, size, edges_of(goal))
-  prove list.size == edges_of(goal).size * size
-}
-
-proof fn edge_list_is_written(written: [u8], entry: Entry, square: Square, basis: Basis) {
-  require not is_crowded_and_large(basis.atlas, square, basis.limits), not entry.is_divided
-  require is_entry(entry, basis.edge_size), entry.covering == records.empty
-  require every file: List<u8> {
-    if written.is_prefix_of(file) {
-      has_edge_list(file, entry, Goal { atlas: basis.atlas, square }, basis.edge_size)
-    }
-  }
-
-  claim is_written(written, entry, square, basis)
-
-  prove every file: List<u8> {
-    if written.is_prefix_of(file) { has_contents(file, entry, square, basis) }
-  } by {
-    unfold has_contents(file, entry, square, basis)
-  }
 }
 
 proof fn covering_is_linked(
@@ -144,14 +124,6 @@ proof fn covering_is_linked(
     square,
   )
   claim is_linked(written, Entry { ..entry, covering }, square, quarter, basis)
-
-  unfold is_written(written, entry, square.quarter(quarter), basis)
-  prove without_covering(Entry { ..entry, covering }) == entry
-  prove every file: List<u8> {
-    if written.is_prefix_of(file) { body_at(file, covering) == list }
-  } by {
-    records.record_is_found(written, file, covering, list)
-  }
 }
 
 proof fn quarters_make_the_square(
@@ -172,19 +144,8 @@ proof fn quarters_make_the_square(
 
   claim is_written(written, entry, square, basis)
 
-  prove every i in 0..4 { is_entry(quarters[i], basis.edge_size) }
-  prove is_divided_body(body, quarters, basis.edge_size)
   prove every file: List<u8> {
     if written.is_prefix_of(file) { has_contents(file, entry, square, basis) }
-  } by {
-    records.record_is_found(written, file, contents, body)
-    prove every i in 0..4 {
-      has_square(file, quarters[i], square.quarter(i), square, basis)
-    } by {
-      unfold is_linked(written, quarters[i], square, i, basis)
-    }
-
-    unfold has_contents(file, entry, square, basis)
   }
 }
 
@@ -221,7 +182,5 @@ proof fn parts_make_the_file(
     file.size <= 1 << 48
   claim is_file_of(file, atlas, limits)
 
-  unfold is_written(written, map.root, map.square, basis_of(map, atlas, limits))
-  prove without_covering(map.root) == map.root
   prove is_map_of(file, map, atlas, limits)
 }

@@ -42,7 +42,6 @@ proof fn entry_reads_back(body: [u8], at: Int, entry: Entry, edge_size: FieldSiz
     }
   }
 
-  unfold entry_bytes(entry, edge_size)
   buffer.number_reads_back(body, second, heading)
   if entry.contents.size == 0 { return }
 
@@ -73,7 +72,6 @@ proof fn map_reads_back(map: MapBody) {
   claim is_at(body, root_at, entry_bytes(map.root, id_size(map.vertices.table)))
 
   unfold map_bytes(map)
-  prove is_at(body, 0, body)
   buffer.number_reads_back(body, 0, map.at)
   buffer.number_reads_back(body, level_at, level)
   buffer.number_reads_back(body, size_at, map.vertices.coordinate_size)

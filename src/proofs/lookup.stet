@@ -23,8 +23,6 @@ proof fn coverings_add_up(
   claim are_covering(shapes, atlas, square)
 
   atlas_sides.sides_are_rings(atlas)
-  unfold are_covering(earlier, atlas, outer)
-  unfold is_covering_list(list, atlas, square, outer)
   prove every shape: Size { shapes.has(shape) == covers(all_sides(atlas), shape, square) } by {
     sides.inner_inherits(all_sides(atlas), shape, square, outer)
   }
@@ -48,8 +46,6 @@ proof fn link_leads_to_its_quarter(
   }
 
   claim has_square(file, decoded[quarter], square.quarter(quarter), square, basis)
-
-  unfold has_contents(file, without_covering(entry), square, basis)
 }
 
 spec fn is_read_from(edges: [ListedEdge], file: [u8], map: MapBody, entry: Entry) -> Bool {
@@ -93,8 +89,6 @@ proof fn square_reads_back(
 
   (goal, written) = (Goal { atlas, square }, sides_in(all_sides(atlas), square))
   unfold is_map_of(file, map, atlas, limits)
-  unfold has_vertices(file, map.vertices, atlas)
-  unfold has_contents(file, without_covering(entry), square, basis_of(map, atlas, limits))
   unfold has_edge_list(file, without_covering(entry), goal, id_size(map.vertices.table))
   prove edges.map(edge => edge.index) == edges_of(goal) and edges.size == written.size
   prove every i, side in written { sides_of(edges, atlas.ring_bits)[i] == side } by {
@@ -132,12 +126,7 @@ proof fn lists_give_the_shapes(
   all = all_sides(atlas)
   atlas_sides.sides_are_rings(atlas)
   sides.list_is_in_order(all, square)
-  prove every i in 0..edges.size {
-    corner_bits_of(edges)[i] == ring_blocks(all, written[i], square.corner)
-  }
 
-  prove has_one_bit_for_each_ring(edges)
-  unfold are_covering(covering, atlas, square)
   prove every shape: Size { shapes.has(shape) == shape_serves(atlas, shape, address) } by {
     sides.lists_give_the_answer(all, square, shape, address)
     atlas_sides.sides_serve_as_shapes_do(atlas, shape, address)
@@ -157,7 +146,6 @@ proof fn shapes_give_the_answer(
   require is_sorted_from(names, items_for(file, map.names, shapes))
   claim is_answer(names, atlas, address)
 
-  unfold is_map_of(file, map, atlas, limits)
   prove every shape in shapes { shape < atlas.shapes.size } by {
     unfold shape_serves(atlas, shape, address)
   }
@@ -177,7 +165,6 @@ proof fn shapes_serve_as_zones_do(all: Atlas, zones: [Zone], name: [u8], address
 
   claim is_by_shape == is_by_zone
 
-  unfold has_zones(all, written)
   prove every i, zone in zones {
     every shape in 0..all.shapes.size {
       if outlines_of(all, shape) == written[i].rings {
@@ -186,17 +173,5 @@ proof fn shapes_serve_as_zones_do(all: Atlas, zones: [Zone], name: [u8], address
     }
   } by {
     atlas.shape_serves_as_its_zone_does(all, shape, zone, address)
-  }
-
-  prove every shape in 0..all.shapes.size {
-    every restaurant in restaurants_of(all, shape) {
-      restaurant < all.names.size and written.has(zone_of(all, shape, restaurant))
-    }
-  }
-
-  prove every i, zone in zones {
-    if zone.restaurant.bytes == name and serves(zone, address) { is_by_shape }
-  } by {
-    prove atlas.has_zone(all, written[i])
   }
 }

@@ -36,7 +36,6 @@ proof fn rest_of_mask(blocks: [Block], quarter: Quarter, kind: Kind, i: Int, lan
   if lane == 64 { return }
   rest_of_mask(blocks, quarter, kind, i, lane + 1)
   lowest_bit(mask, lane)
-  unfold lane_at(blocks, quarter, first + lane)
 }
 
 proof fn mask_has_its_marks(blocks: [Block], quarter: Quarter, kind: Kind, i: Int) {
@@ -46,7 +45,6 @@ proof fn mask_has_its_marks(blocks: [Block], quarter: Quarter, kind: Kind, i: In
       + marks_from(blocks, quarter, kind, block_size * (i + 1))
 
   rest_of_mask(blocks, quarter, kind, i, 0)
-  prove bits_from(mask_of(blocks[i], quarter, kind), 0) == mask_of(blocks[i], quarter, kind)
 }
 
 proof fn mask_counts(mask: u64, blocking: u64, first: Int) {

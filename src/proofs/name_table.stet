@@ -137,9 +137,6 @@ proof fn spelled_here(written: [u8], part: [u8], links: Int, items: [Item], plac
   require is_at(place.bytes, place.at, part)
   claim items_from(place.file, place.bytes, place.at, place.links)
     == items + items_from(place.file, place.bytes, place.at + part.size, place.links)
-
-  unfold spells(written, part, links, items)
-  prove is_read_as(place, part, items)
 }
 
 proof fn spelling_stays(written: [u8], longer: [u8], part: [u8], links: Int, items: [Item]) {
@@ -148,8 +145,6 @@ proof fn spelling_stays(written: [u8], longer: [u8], part: [u8], links: Int, ite
     spells(longer, part, links, items)
   }
 }
-
-proof fn nothing_is_spelled(written: [u8], links: Int) { claim spells(written, [], links, []) }
 
 proof fn name_is_spelled(written: [u8], rank: Size, name: [u8]) {
   require 0 < name.size < 1 << 60
@@ -161,7 +156,6 @@ proof fn name_is_spelled(written: [u8], rank: Size, name: [u8]) {
     if is_at(place.bytes, place.at, part) {
       buffer.number_reads_back(place.bytes, place.at, 2 * name.size)
       buffer.number_reads_back(place.bytes, number_end(place.bytes, place.at), rank)
-      unfold items_from(place.file, place.bytes, place.at, place.links)
     }
   }
 }
@@ -176,17 +170,6 @@ proof fn both_are_spelled(
 ) {
   require spells(written, first, links, items), spells(written, second, links, more)
   claim spells(written, first + second, links, items + more)
-
-  prove every place: Place {
-    if written.is_prefix_of(place.file) and place.links >= links {
-      is_read_as(place, first + second, items + more)
-    }
-  } by {
-    if is_at(place.bytes, place.at, first + second) {
-      spelled_here(written, first, links, items, place)
-      spelled_here(written, second, links, more, Place { ..place, at: place.at + first.size })
-    }
-  }
 }
 
 proof fn link_is_spelled(written: [u8], link: Link, body: [u8], links: Size, items: [Item]) {
@@ -201,15 +184,12 @@ proof fn link_is_spelled(written: [u8], link: Link, body: [u8], links: Size, ite
     if is_at(place.bytes, place.at, link_item(link)) {
       buffer.number_reads_back(place.bytes, place.at, 2 * link.size + 1)
       buffer.number_reads_back(place.bytes, number_end(place.bytes, place.at), link.at)
-      records.record_is_found(written, place.file, link, body)
       spelled_here(written, body, links, items, Place {
         file: place.file,
         bytes: body,
         at: 0,
         links: place.links - 1,
       })
-
-      unfold items_from(place.file, place.bytes, place.at, place.links)
     }
   }
 }
@@ -227,7 +207,6 @@ proof fn row_is_spelled(
     stands_for(longer, row, body)
   claim spells(longer, row, links + 1, items)
 
-  prove spells(longer, body, links, items)
   prove every link: Link {
     if link.size == body.size and is_at(longer, link.at, body) {
       spells(longer, link_item(link), links + 1, items)
@@ -257,10 +236,6 @@ proof fn row_reads_back(
   require linked.is_prefix_of(written), written.is_prefix_of(file)
   require spells(linked, row, most_links, items), has_row(written, table, i, row)
   claim items_from(file, row_at(file, table, i), 0, most_links) == items
-
-  bytes = padded(row, table.first.size)
-  prove row_at(file, table, i) == bytes
-  spelled_here(linked, row, most_links, items, Place { file, bytes, at: 0, links: most_links })
 }
 
 proof fn repeats_are_dropped(sorted: [NameSpan]) {
@@ -283,13 +258,6 @@ proof fn ranks_give_the_order(before: Names, after: Names) {
   }
 
   claim is_sorted_from(listed(after), items_in(before))
-
-  prove every item in items_in(after) { items_in(before).has(item) }
-  prove every item in items_in(before) {
-    any other in items_in(after) { other.rank == item.rank }
-  }
-
-  unfold is_sorted_from(listed(after), items_in(before))
 }
 
 proof fn items_for_shapes(file: [u8], table: Table, atlas: Atlas, ranks: [Size], shapes: [Size]) {
@@ -332,16 +300,5 @@ proof fn ranked_rows_give_the_names(
   require is_sorted_from(names, items_for(file, table, shapes))
   claim are_names_of(names, atlas, shapes)
 
-  items = items_for(file, table, shapes)
   items_for_shapes(file, table, atlas, ranks, shapes)
-  prove is_ranking(atlas.names, ranks)
-  prove every item in items {
-    any i in 0..atlas.names.size { item == item_of(atlas.names, ranks, i) }
-  }
-
-  prove every one in items {
-    every other in items { are_ranked(one, other) }
-  }
-
-  unfold is_sorted_from(names, items)
 }

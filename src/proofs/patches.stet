@@ -50,44 +50,24 @@ proof fn run_has_its_code(run: Run, code: u8, atlas: Atlas, split: Split) {
       touches(side.edge, part) == is_set(code, q)
         and crosses(side.edge, split.outer?.corner, part.corner) == is_set(code, 4 + q)
     }
-
-    prove crossings(own, id_in(run.ring), split.outer?.corner, part.corner)
-      == Int(is_set(code, 4 + q))
   }
 }
 
 proof fn edge_fits_its_code(atlas: Atlas, first: Int, code: u8, square: Square) {
   require is_code(code, edge_at(atlas.vertices.points, first), square)
   claim fits_code(atlas, first, first + 1, code, quarters_of(square))
-
-  edge = edge_at(atlas.vertices.points, first)
-  unfold is_code(code, edge, square)
-  prove every q in 0..4 {
-    part = square.quarter(q)
-    quarters_of(square).parts[q] == part
-      and touches(edge, part) == is_set(code, q)
-      and crosses(edge, square.corner, part.corner) == is_set(code, 4 + q)
-  } by {
-    unfold touches(edge, square.quarter(q))
-    unfold crosses(edge, square.corner, square.quarter(q).corner)
-  }
 }
 
 proof fn single_run_has_its_code(run: Run, code: u8, atlas: Atlas, square: Square) {
   require span_of(run).1 == span_of(run).0 + 1, is_code(code, first_edge_of(run, atlas), square)
   claim has_codes(run, code, atlas, quarters_of(square))
 
-  edge_fits_its_code(atlas, span_of(run).0, code, square)
   run_has_its_code(run, code, atlas, quarters_of(square))
 }
 
 proof fn well_inside_meets(edge: Edge, square: Square) {
   require square.has_well_inside(edge.from)
   claim meets(edge, square)
-
-  if not meets(edge, square) {
-    geometry.missing_edge_is_irrelevant(edge, square, edge.from, edge.from)
-  }
 }
 
 spec fn are_well_inside(atlas: Atlas, first: Int, end: Int, square: Square) -> Bool {
@@ -100,12 +80,10 @@ proof fn well_inside_the_map(atlas: Atlas, first: Int, end: Int, map: Square) {
   require are_well_inside(atlas, first, end, map)
   claim fits_code(atlas, first, end, 1, whole(map))
 
-  prove is_set(1, 0) and not is_set(1, 4)
   prove every index in first..end {
     edge = edge_at(atlas.vertices.points, index)
     touches(edge, map) and not crosses(edge, none, map.corner)
   } by {
-    unfold edge_at(atlas.vertices.points, index)
     well_inside_meets(edge_at(atlas.vertices.points, index), map)
   }
 }
@@ -118,32 +96,20 @@ proof fn edge_stays_in_its_quarter(edge: Edge, square: Square, inner: Quarter, q
   claim not crosses(edge, square.corner, square.quarter(q).corner)
 
   well_inside_meets(edge, square.quarter(inner))
-  prove not passes_east_of(edge, square.corner)
-    and not passes_east_of(edge, square.quarter(q).corner)
-  prove not separates(edge, square.corner, square.quarter(q).corner)
 }
 
 proof fn well_inside_a_quarter(atlas: Atlas, first: Int, end: Int, square: Square, inner: Quarter) {
   require square.width > 1, are_well_inside(atlas, first, end, square.quarter(inner))
   claim fits_code(atlas, first, end, u8(1) << inner, quarters_of(square))
 
-  prove every k in 0..8 { is_set(u8(1) << inner, k) == (k == inner) } by bits
   prove every q, part in quarters_of(square).parts {
     every index in first..end {
       edge = edge_at(atlas.vertices.points, index)
       touches(edge, part) == (q == inner) and not crosses(edge, square.corner, part.corner)
     }
   } by {
-    unfold edge_at(atlas.vertices.points, index)
-    prove part == square.quarter(q)
     edge_stays_in_its_quarter(edge_at(atlas.vertices.points, index), square, inner, q)
   }
-}
-
-proof fn spans_join(atlas: Atlas, id: Int, start: Int, middle: Int, end: Int) {
-  require start <= middle <= end
-  claim sides_between(atlas, id, start, end)
-    == sides_between(atlas, id, start, middle) + sides_between(atlas, id, middle, end)
 }
 
 proof fn first_tag(atlas: Atlas, shape: Int, place: Int, tag: u64) {
@@ -159,9 +125,6 @@ proof fn first_tag(atlas: Atlas, shape: Int, place: Int, tag: u64) {
     == sides_below(atlas, id) + sides_between(atlas, id, ring.vertices.start, ring.vertices.end - 1)
 
   atlas_sides.id_splits(shape, place, atlas.ring_bits)
-  prove id_in(tag) == id and bit_in(tag) == (place == 0)
-  prove ring_id(shape, place + 1, atlas.ring_bits) == id + 1
-  prove ring_with(atlas, id) == ring
 }
 
 spec fn first_edge_of(run: Run, atlas: Atlas) -> Edge {
@@ -178,7 +141,6 @@ proof fn listed_edges_meet(runs: [Run], atlas: Atlas, square: Square) {
   require is_list(runs, atlas, square)
   claim every run in runs { run_meets(run, atlas, square) }
 
-  runs_have_listed_sides(runs, atlas)
   prove every run in runs {
     every index in span_of(run).0..span_of(run).1 {
       meets(edge_at(atlas.vertices.points, index), square)
@@ -186,7 +148,6 @@ proof fn listed_edges_meet(runs: [Run], atlas: Atlas, square: Square) {
   } by {
     side = run_sides(atlas, run)[index - span_of(run).0]
     prove counts(all_sides(atlas), side, square)
-    unfold touches(side.edge, square)
   }
 }
 
@@ -221,7 +182,6 @@ proof fn single_edges_make_the_run(runs: [Run], id: Int, first: Int, atlas: Atla
 
   if runs.size == 0 { return }
   single_edges_make_the_run(runs[..runs.size - 1], id, first, atlas)
-  spans_join(atlas, id, first, first + runs.size - 1, first + runs.size)
 }
 
 proof fn patch_has_lists(patch: Patch, before: [Block], codes: [u8], atlas: Atlas, split: Split) {
@@ -238,16 +198,7 @@ proof fn patch_has_lists(patch: Patch, before: [Block], codes: [u8], atlas: Atla
   require not patch.has_single_edges or are_single(patch.runs, patch.ends, patch.size, atlas)
 
   claim every q, part in split.parts { has_lists(patch, q, atlas, part, split.outer) } by {
-    prove every n, run in listed { has_code(run, codes[n], q, atlas, part, split.outer) } by {
-      unfold has_codes(run, codes[n], atlas, split)
-    }
-
     runs.blocks_give_the_lists(patch.blocks, before, listed, codes, q, atlas, part, split.outer)
-    both = kept_marks(patch, q) + covering_marks(patch, q)
-    prove every i, mark in kept_marks(patch, q) { both[i] == mark and 0 <= mark.0 < patch.size }
-    prove every i, mark in covering_marks(patch, q) {
-      both[kept_marks(patch, q).size + i] == mark and 0 <= mark.0 < patch.size
-    }
 
     prove kept_by(patch, q) == kept_runs(patch.blocks, listed, q)
     prove covered_by(patch, q, atlas) == covering_shapes(patch.blocks, listed, q, atlas.ring_bits)
@@ -268,7 +219,6 @@ proof fn span_weighs(atlas: Atlas, id: Int, start: Int, count: Int) {
 
   if count == 0 { return }
   span_weighs(atlas, id, start, count - 1)
-  spans_join(atlas, id, start, start + count - 1, start + count)
 }
 
 proof fn weights_add_up(runs: [Run], atlas: Atlas) {
@@ -280,8 +230,6 @@ proof fn weights_add_up(runs: [Run], atlas: Atlas) {
   last = runs.last() else return
   weights_add_up(runs[..runs.size - 1], atlas)
   span_weighs(atlas, id_in(last.ring), span_of(last).0, span_of(last).1 - span_of(last).0)
-  prove sides_along(atlas, runs)
-    == sides_along(atlas, runs[..runs.size - 1]) + run_sides(atlas, last)
 }
 
 proof fn runs_count_the_edges(patch: Patch, quarter: Quarter, atlas: Atlas, square: Square) {

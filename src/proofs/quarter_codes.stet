@@ -57,13 +57,11 @@ proof fn meets_by_span(edge: Edge, square: Square) {
   spec corner = square.corner
   spec (dx, dy) = (edge.to.x - edge.from.x, edge.to.y - edge.from.y)
   claim meets(edge, square)
-      == (max(edge.from.x, edge.to.x) >= corner.x
-        and min(edge.from.x, edge.to.x) < corner.x + square.width
-        and max(edge.from.y, edge.to.y) >= corner.y
-        and min(edge.from.y, edge.to.y) < corner.y + square.width
-        and is_in_span(turn(edge, corner.x, corner.y), dx, dy, square.width)) by {
-    cases dx >= 0, dy >= 0
-  }
+    == (max(edge.from.x, edge.to.x) >= corner.x
+      and min(edge.from.x, edge.to.x) < corner.x + square.width
+      and max(edge.from.y, edge.to.y) >= corner.y
+      and min(edge.from.y, edge.to.y) < corner.y + square.width
+      and is_in_span(turn(edge, corner.x, corner.y), dx, dy, square.width))
 }
 
 proof fn code_has_facts(facts: Facts) {
@@ -111,10 +109,6 @@ proof fn facts_give_code(edge: Edge, square: Square) {
   turns_from_centre(edge, d.corner.x, d.corner.y, half)
   (turn0, turn1) = (turn(edge, a.corner.x, a.corner.y), turn(edge, b.corner.x, b.corner.y))
   (turn2, turn3) = (turn(edge, c.corner.x, c.corner.y), turn(edge, d.corner.x, d.corner.y))
-  prove facts.line_meets.0 == is_in_span(turn0, dx, dy, half)
-  prove facts.line_meets.1 == is_in_span(turn1, dx, dy, half)
-  prove facts.line_meets.2 == is_in_span(turn2, dx, dy, half)
-  prove facts.line_meets.3 == is_in_span(turn3, dx, dy, half)
   prove facts.line_is_east
     == (is_east(turn0, dy), is_east(turn1, dy), is_east(turn2, dy), is_east(turn3, dy))
 
@@ -123,7 +117,6 @@ proof fn facts_give_code(edge: Edge, square: Square) {
   prove has_bit(code, 1) == meets(edge, b) by { meets_by_span(edge, b) }
   prove has_bit(code, 2) == meets(edge, c) by { meets_by_span(edge, c) }
   prove has_bit(code, 3) == meets(edge, d) by { meets_by_span(edge, d) }
-  prove has_bit(code, 4) == separates(edge, square.corner, a.corner)
   prove has_bit(code, 5) == separates(edge, square.corner, b.corner)
   prove has_bit(code, 6) == separates(edge, square.corner, c.corner)
   prove has_bit(code, 7) == separates(edge, square.corner, d.corner)

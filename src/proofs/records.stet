@@ -31,8 +31,6 @@ proof fn noted_reads_back(kept: Buffer, record: Noted) {
   require is_at(held(kept), record.place, kept_bytes(record))
   claim kept_at(kept.room, record.place) == (record.at, record.body)
 
-  buffer.part_stays(held(kept), kept.room, record.place, kept_bytes(record))
-  prove record.body.size <= kept.room.size
   buffer.number_reads_back(kept.room, record.place, record.at)
   buffer.number_reads_back(kept.room, number_end(kept.room, record.place), record.body.size)
 }
@@ -45,20 +43,8 @@ proof fn link_reads_back(bytes: [u8], at: Int, link: Link) {
   claim if link.size > 0 { number_in(bytes, second) == link.at }
   claim at + link_bytes(link).size == if link.size > 0 { number_end(bytes, second) } else { second }
 
-  unfold link_bytes(link)
   buffer.number_reads_back(bytes, at, link.size)
   if link.size > 0 { buffer.number_reads_back(bytes, second, link.at) }
-}
-
-proof fn rows_are_in_file(file: [u8], table: Table, start: Int, end: Int) {
-  spec size = table.first.size + checksum_size
-  spec at = table.first.at + start * size
-  spec rows = between(file, at, at + (end - start) * size)
-  claim if rows.size == (end - start) * size {
-    every i in start..end {
-      row_in(rows, 0, table.first.size, i - start) == row_at(file, table, i)
-    }
-  }
 }
 
 pub proof fn record_is_found(file: [u8], whole: [u8], link: Link, body: [u8]) {
@@ -82,11 +68,4 @@ proof fn seals_differ(checksum: u32, stamp: u32, at: Size, other_stamp: u32, oth
 
 proof fn xor_keeps_apart(checksum: u32, one: u32, other: u32) {
   claim if one != other { checksum ^ one != checksum ^ other } by bits
-}
-
-proof fn rows_are_apart(size: Int, i: Int) {
-  require size >= 0
-  claim every j in 0..i {
-    0 <= j * (size + checksum_size) <= (i - 1) * (size + checksum_size)
-  }
 }

@@ -44,20 +44,6 @@ pub proof fn one_more_block(
   require are_blocks_of(blocks, runs, ring_bits, codes), codes.size == block_size * blocks.size
   require is_block_of(block, runs, codes.size, ring_bits, more)
   claim are_blocks_of(blocks + [block], runs, ring_bits, codes + more)
-
-  unfold are_blocks_of(blocks, runs, ring_bits, codes)
-  prove every q in 0..4 {
-    every n in 0..block_size * (blocks.size + 1) {
-      is_lane_of(lane_at(blocks + [block], q, n), runs, n, ring_bits, (codes + more)[n], q)
-    }
-  } by {
-    unfold lane_at(blocks + [block], q, n)
-    if n < codes.size {
-      prove lane_at(blocks + [block], q, n) == lane_at(blocks, q, n)
-    } else {
-      prove lane_at(blocks + [block], q, n) == lane_of(block, q, n - codes.size)
-    }
-  }
 }
 
 spec fn stretches_of(runs: [Run], codes: [u8], q: Int, atlas: Atlas) -> [Stretch] {
@@ -76,8 +62,6 @@ pub proof fn tag_fits_each_side(run: Run, atlas: Atlas, region: Square?) {
     is_tag(run.ring, atlas, region)
       == (bit_in(run.ring) == ring_blocks(all_sides(atlas), side, region?.corner))
   }
-
-  unfold is_tag(run.ring, atlas, region)
 }
 
 proof fn runs_are_stretches(
@@ -127,16 +111,8 @@ pub proof fn blocks_give_the_lists(
   (pieces, all) = (stretches_of(runs, codes, q, atlas), all_sides(atlas))
   runs_are_stretches(runs, codes, q, atlas, inner, outer)
   stretches.rules_give_the_inner_lists(pieces, all, inner, outer)
-  prove blocks.size == before.size
   lanes_start_right(before, runs, codes, q, atlas)
   settling_follows_the_rules(blocks, before, q, pieces)
-
-  prove every n in 0..block_size * blocks.size {
-    is_right_lane(lane_at(blocks, q, n), runs, n, atlas, inner)
-  } by {
-    unfold ends_as(lane_at(blocks, q, n), pieces, n)
-    if n < runs.size { prove is_run(runs[n], atlas, outer) }
-  }
 
   kept_from(blocks, runs, q, atlas, inner, 0)
   sides.inner_list_is_part(all, inner, outer)
@@ -150,7 +126,6 @@ proof fn lanes_start_right(before: [Block], runs: [Run], codes: [u8], q: Quarter
   require are_blocks_of(before, runs, atlas.ring_bits, codes), are_grouped(pieces)
 
   claim every n in 0..block_size * before.size { starts_as(lane_at(before, q, n), pieces, n) } by {
-    prove is_lane_of(lane_at(before, q, n), runs, n, atlas.ring_bits, codes.get(n) else 0, q)
     if 0 < n < runs.size { tags_differ(runs[n - 1].ring, runs[n].ring, atlas.ring_bits) }
   }
 }
@@ -183,7 +158,6 @@ proof fn kept_from(blocks: [Block], runs: [Run], q: Quarter, atlas: Atlas, inner
   if n >= block_size * blocks.size { return }
   kept_from(blocks, runs, q, atlas, inner, n + 1)
   lane = lane_at(blocks, q, n)
-  prove is_right_lane(lane, runs, n, atlas, inner)
   if n >= runs.size { return }
 
   (own, later) = (run_sides(atlas, runs[n]), sides_along(atlas, runs[n + 1..]))
@@ -195,9 +169,6 @@ proof fn kept_from(blocks: [Block], runs: [Run], q: Quarter, atlas: Atlas, inner
     tag_fits_each_side(run, atlas, inner)
     prove bit_in(run.ring) == ring_blocks(all_sides(atlas), own[0], inner.corner)
     filter_all(own, side => counts(all_sides(atlas), side, inner))
-    prove found.map(mark => run_at(runs, mark))
-      == [run] + marks_from(blocks, q, :kept, n + 1).map(mark => run_at(runs, mark))
-    first_and_rest(atlas, found.map(mark => run_at(runs, mark)))
   } else {
     filter_none(own, side => counts(all_sides(atlas), side, inner))
   }
@@ -206,8 +177,6 @@ proof fn kept_from(blocks: [Block], runs: [Run], q: Quarter, atlas: Atlas, inner
 proof fn first_and_rest(atlas: Atlas, runs: [Run]) {
   require runs.size > 0
   claim sides_along(atlas, runs) == run_sides(atlas, runs[0]) + sides_along(atlas, runs[1..])
-
-  flat_map_join(runs[..1], runs[1..], run => run_sides(atlas, run))
 }
 
 proof fn covering_from(
@@ -256,6 +225,4 @@ pub proof fn listed_shapes_exist(runs: [Run], atlas: Atlas, region: Square?) {
   } by {
     atlas_sides.side_is_in_its_ring(atlas, run_sides(atlas, run)[0])
   }
-
-  runs_have_listed_sides(runs, atlas)
 }

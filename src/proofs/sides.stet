@@ -27,10 +27,6 @@ proof fn crossing_changes_blocking(all: [Side], side: Side, start: Point?, end: 
   require are_rings(all), all.has(side)
   claim ring_blocks(all, side, end)
     == (ring_blocks(all, side, start) != crosses_oddly(all, side.ring, start, end))
-
-  prove is_closed(all, side.ring)
-
-  unfold is_closed(all, side.ring)
 }
 
 proof fn missing_ring_is_irrelevant(all: [Side], side: Side, region: Square?, point: Point) {
@@ -75,7 +71,6 @@ proof fn listed_ring_is_whole(all: [Side], side: Side, region: Square?, point: P
 
   prove crossings(sides, side.ring, region?.corner, point)
     == crossings(all, side.ring, region?.corner, point)
-  crossing_changes_blocking(all, side, region?.corner, point)
 }
 
 proof fn touching_ring_is_listed(all: [Side], side: Side, region: Square?) {
@@ -86,16 +81,12 @@ proof fn touching_ring_is_listed(all: [Side], side: Side, region: Square?) {
   claim any other in sides_in(all, region) {
     other.ring == side.ring and other.shape == side.shape and other.is_hole == side.is_hole
   }
-
-  ring_has_one_shape(all, side)
-  filter_is(all, other => counts(all, other, region))
 }
 
 proof fn shut_out_serves_nobody(all: [Side], square: Square, shape: Int, point: Point) {
   require are_rings(all), is_within(point, square), is_shut_out(all, shape, square)
   claim not is_served(all, shape, point)
 
-  unfold is_shut_out(all, shape, square)
   prove every side in all {
     if ring_blocks(all, side, square.corner) and not ring_touches(all, side.ring, square) {
       ring_blocks(all, side, point) and not is_on_ring(all, side.ring, point)
@@ -129,24 +120,11 @@ pub proof fn inner_inherits(all: [Side], shape: Int, inner: Square, outer: Squar
   } by {
     missing_ring_is_irrelevant(all, side, outer, inner.corner)
   }
-
-  unfold is_shut_out(all, shape, outer)
-  unfold is_shut_out(all, shape, inner)
-  if covers(all, shape, outer) {
-    unfold covers(all, shape, outer)
-    prove every side in all {
-      if side.shape == shape { not ring_touches(all, side.ring, outer) }
-    } by {
-      ring_has_one_shape(all, side)
-    }
-  }
 }
 
 pub proof fn list_is_in_order(all: [Side], region: Square?) {
   require are_rings(all)
   claim are_in_order(sides_in(all, region))
-
-  prove are_in_order(all)
 }
 
 // What the outer region's list says of one of its edges is true of the whole map.
@@ -159,7 +137,6 @@ pub proof fn list_knows_its_rings(all: [Side], side: Side, inner: Square, outer:
       != crosses_oddly(sides, side.ring, outer?.corner, inner.corner))
   claim ring_touches(sides, side.ring, inner) == ring_touches(all, side.ring, inner)
 
-  filter_is(all, other => counts(all, other, outer))
   inner_touches_less(all, inner, outer)
   ring_has_one_shape(all, side)
   listed_ring_is_whole(all, side, outer, inner.corner)
@@ -180,15 +157,9 @@ pub proof fn list_knows_its_shapes(all: [Side], shape: Int, inner: Square, outer
   claim (covers(all, shape, inner) and not covers(all, shape, outer))
     == (has_shape(sides, shape) and not is_blocked and not is_touched)
 
-  filter_is(all, other => counts(all, other, outer))
   inner_touches_less(all, inner, outer)
   inner_inherits(all, shape, inner, outer)
-  unfold covers(all, shape, outer)
-  unfold covers(all, shape, inner)
-  if is_shut_out(all, shape, outer) {
-    prove not has_shape(sides, shape)
-    return
-  }
+  if is_shut_out(all, shape, outer) { return }
 
   prove every side in all {
     if side.shape == shape
@@ -201,11 +172,8 @@ pub proof fn list_knows_its_shapes(all: [Side], shape: Int, inner: Square, outer
       touching_ring_is_listed(all, side, outer)
     } else {
       missing_ring_is_irrelevant(all, side, outer, inner.corner)
-      unfold is_shut_out(all, shape, outer)
     }
   }
-
-  prove is_shut_out(all, shape, inner) == is_blocked by { unfold is_shut_out(all, shape, inner) }
 }
 
 pub proof fn inner_list_is_part(all: [Side], inner: Square, outer: Square?) {
@@ -232,8 +200,4 @@ proof fn filter_twice(all: [Side], loose: fn(Side) -> Bool, strict: fn(Side) -> 
 pub proof fn plane_has_everything(all: [Side]) {
   claim sides_in(all, none) == all
   claim every shape: Int { not covers(all, shape, none) }
-
-  prove every side in all { counts(all, side, none) } by {
-    prove every other in all { ring_touches(all, other.ring, none) }
-  }
 }

@@ -12,10 +12,6 @@ spec fn has_first_bits(bytes: [u8], bits: [Bool], count: Int) -> Bool {
     and every i in 0..8 * bytes.size { bit_of(bytes, i) == (i < count and bits.get(i) == true) }
 }
 
-proof fn nothing_is_put(kept: [Run], size: FieldSize, goal: Goal) {
-  claim has_put([], 0, size, goal, 0) and edges_before(kept, 0, goal) == 0
-}
-
 proof fn run_comes_next(kept: [Run], done: Int, goal: Goal) {
   require is_sound(goal.atlas), is_list(kept, goal.atlas, goal.square), 0 <= done < kept.size
 
@@ -29,11 +25,8 @@ proof fn run_comes_next(kept: [Run], done: Int, goal: Goal) {
 
   (atlas, all) = (goal.atlas, all_sides(goal.atlas))
   (own, listed) = (run_sides(atlas, kept[done]), sides_in(all, goal.square))
-  flat_map_join(kept[..done + 1], kept[done + 1..], run => run_sides(atlas, run))
   prove sides_along(atlas, kept[..done + 1]) == sides_along(atlas, kept[..done]) + own
   prove listed == sides_along(atlas, kept[..done]) + own + sides_along(atlas, kept[done + 1..])
-  prove every i in start..start + own.size { listed[i] == own[i - start] }
-  runs.tag_fits_each_side(kept[done], atlas, goal.square)
   prove listed[start + own.size - 1] == own[own.size - 1]
   atlas_sides.side_has_its_vertices(atlas, own[own.size - 1])
 }
@@ -56,6 +49,5 @@ proof fn one_more_edge(
   unfold has_put(list, bits, size, goal, count)
   one_more_id(list, size, edges_of(goal)[..count], edge)
   prove edges_of(goal)[..count + 1] == edges_of(goal)[..count] + [edge]
-  prove is_set(more, 0) == is_blocking by bits
   prove every k in 1..64 { is_set(more, k) == is_set(bits, k - 1) } by bits
 }

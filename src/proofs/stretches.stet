@@ -22,12 +22,7 @@ proof fn order_groups(stretches: [Stretch], all: [Side], inner: Square, outer: S
 
   last = stretches.last() else return
   earlier = stretches[..stretches.size - 1]
-  prove sides_of(stretches) == sides_of(earlier) + last.sides
-  prove are_in_order(sides_of(earlier))
   order_groups(earlier, all, inner, outer)
-  members(earlier)
-  prove sides_of(stretches)[sides_of(earlier).size] == last.sides[0]
-  prove every side in sides_of(earlier) { precedes(side, last.sides[0]) }
   prove every stretch in earlier { precedes(stretch.sides[0], last.sides[0]) }
 }
 
@@ -46,7 +41,6 @@ proof fn parities_add_up(
   last = stretches.last() else return
   earlier = stretches[..stretches.size - 1]
   parities_add_up(earlier, ring, all, inner, outer)
-  prove sides_of(stretches) == sides_of(earlier) + last.sides
   prove if last.ring != ring {
     crossings(last.sides, ring, outer?.corner, inner.corner) == 0
   }
@@ -98,9 +92,6 @@ proof fn stretches_know_their_shapes(
     stretch_knows_its_ring(stretches, stretch, side, all, inner, outer)
   }
 
-  prove has_shape(listed, shape) == any stretch in stretches { stretch.shape == shape }
-  prove has_touching_shape(stretches, shape)
-    == any side in listed { side.shape == shape and touches(side.edge, inner) }
   prove has_blocking_ring(stretches, shape) == any side in listed {
     side.shape == shape
       and ring_blocks(all, side, inner.corner)

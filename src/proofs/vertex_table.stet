@@ -50,18 +50,6 @@ spec fn has_room(table: VertexTable, atlas: Atlas, ids: [Int]) -> Bool {
     }
 }
 
-proof fn one_more_row(rows: [u8], body: [u8], checksum: [u8], count: Int) {
-  require count >= 0,
-    checksum.size == checksum_size,
-    rows.size == count * (body.size + checksum_size)
-
-  spec longer = rows + (body + checksum)
-  claim row_in(longer, 0, body.size, count) == body
-  claim every i in 0..count {
-    row_in(longer, 0, body.size, i) == row_in(rows, 0, body.size, i)
-  }
-}
-
 proof fn rows_keep_their_places(room: [u8], start: Int, rows: [u8], size: Int, count: Int) {
   require size >= 0,
     0 <= start,
@@ -81,10 +69,7 @@ proof fn vertex_reads_back(file: [u8], table: VertexTable, index: Int, point: Po
 
   body = vertex_bytes(table, point, id)
   prove row_at(file, table.table, index) == body
-  prove is_at(body, 0, body)
   buffer.field_reads_back(body, 0, x, size)
-  buffer.field_reads_back(body, size, y, size)
-  buffer.field_reads_back(body, 2 * size, id, id_size(table))
 }
 
 proof fn rings_give_the_vertices(
@@ -108,15 +93,9 @@ proof fn rings_give_the_vertices(
     atlas_sides.id_joins(side.ring, atlas.ring_bits)
     i = atlas.shapes[side.shape].rings.start + place_of(side.ring, atlas.ring_bits)
     ring = atlas.rings[i]
-    prove ring_with(atlas, side.ring) == ring
-    prove has_ids(ids, atlas, side.shape) and ids[i] == side.ring
     prove is_packed(ring, points)
-    prove is_in_bounds(points[side.index], ring.bounds)
-      and is_in_bounds(points[side.index + 1], ring.bounds)
     ring_stays(written, file, table, atlas, ring, side.ring)
-    unfold has_ring(file, table, atlas, ring, side.ring)
     vertex_reads_back(file, table, side.index, points[side.index], side.ring)
     vertex_reads_back(file, table, side.index + 1, points[side.index + 1], side.ring)
-    unfold edge_at(points, side.index)
   }
 }

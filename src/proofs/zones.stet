@@ -16,7 +16,6 @@ proof fn ring_stays_in_box(ring: Ring, low: Point, high: Point, point: Point) {
     low.x <= point.x <= high.x and low.y <= point.y <= high.y
   }
 
-  ring_is_closed(ring)
   loop_stays_in_box(edges_of(ring), low, high, point)
 }
 
