@@ -38,5 +38,8 @@ ln -s zones link
 expect_exit 2 "$PROGRAM" compile zones -o link
 expect_text err 'would replace the zones'
 
+"$PROGRAM" compile zones -o /dev/stdout | cat > piped
+cmp cells piped
+
 expect_exit 0 "$PROGRAM" --help
 expect_text out usage
