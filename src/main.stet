@@ -35,6 +35,9 @@ const bad_usage_or_file = 2
 data Failure { exit_code: u8, message: Text }
 
 fn run_compile(file: cli.File, options: CompileOptions) {
+  // Nothing is printed unless the cells went to a file of their own, so no text ends up among them.
+  claim before Console.print(_) { io.save_with returned _ }
+
   if io.is_same_file(file.path(), options.out.path()) {
     fail Failure { exit_code: bad_usage_or_file, message: "the output would replace the zones" }
   }
