@@ -41,7 +41,8 @@
 - An edge counts toward a square once for each ring that has it. It doesn't count if the square is
   wholly outside its zone's outline, or wholly inside one of that zone's holes.
 - The bytes written and read depend on the file's format, and may change with it.
-- A compile's summary counts the undivided squares.
+- A compile's summary counts the undivided squares. There's no summary if the output is a stream
+  such as /dev/stdout, since it could end up in the cell file. A named pipe is refused as the output.
 - A lookup also reads cell files in the two earlier formats. Their records don't say where they
   belong, so one that's sound but misplaced can go unnoticed there. Compiling again mends that.
 - A compile refuses to write over its own input.

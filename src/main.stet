@@ -48,7 +48,10 @@ fn run_compile(file: cli.File, options: CompileOptions) {
   }
 
   min_size = options.min_size else compiler.default_min_size(atlas)
-  summary = save(options.out.path(), atlas, Limits { max_edges: options.max_edges, min_size })
+  limits = Limits { max_edges: options.max_edges, min_size }
+  summary = save(options.out.path(), atlas, limits) catch io.Error { reason: :invalid, .. } {
+    return write_to_device(options.out.path(), atlas, limits)
+  }
 
   zone_count = atlas.zone_count().with_noun("zone", "zones")
   square_count = summary.undivided_squares.with_noun("square", "squares")
@@ -56,20 +59,22 @@ fn run_compile(file: cli.File, options: CompileOptions) {
   Console.print("{summary.file_size} bytes written")
 }
 
+// Fails with `invalid` for a device.
 fn save(path: Path, atlas: Atlas, limits: Limits) -> Summary {
   proved require is_finished(atlas)
 
   var summary = Summary { undivided_squares: 0, file_size: 0 }
-  io.save_with(path, add => {
-    summary = compiler.compile(atlas, limits, add)
-  }) catch io.Error { reason: :invalid, .. } {
-    // A device, such as /dev/stdout, can only be saved whole.
-    var file = List<u8>()
-    summary = compiler.compile(atlas, limits, bytes => file.extend(bytes))
-    io.save(path, file)
-  }
-
+  io.save_with(path, add => { summary = compiler.compile(atlas, limits, add) })
   summary
+}
+
+// A device, such as /dev/stdout, can only be saved whole.
+fn write_to_device(path: Path, atlas: Atlas, limits: Limits) {
+  proved require is_finished(atlas)
+
+  var file = List<u8>()
+  _ = compiler.compile(atlas, limits, bytes => file.extend(bytes))
+  io.save(path, file)
 }
 
 fn run_lookup(file: system.Setting, address: Point) {
