@@ -149,6 +149,19 @@ test "a compile that's refused changes no file" with scenarios {
   })
 }
 
+test "a carriage return doesn't hide the lines after it in a comment" with scenarios {
+  text = each(
+    "# Town\rrestaurant A\routline 0,0 9,0 0,9\r",
+    "restaurant A\noutline 0,0 9,0 0,9\n# The park\rhole 1,1 5,1 1,5\n",
+  )
+  with_town(() => {
+    before = read_file_bytes("cells")
+    write_file("zones", text)
+    expect run_command("compile zones -o cells").exit_code == 1
+    expect read_file_bytes("cells") == before
+  })
+}
+
 test "a lookup that can't be answered prints no restaurant" with scenarios {
   with_town(() => {
     file = read_file_bytes("cells") else panic("it was just compiled")
