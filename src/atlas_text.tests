@@ -83,6 +83,26 @@ test "good or damaged text, in any pieces, is read as the plain parser reads it"
   expect outcome_in_pieces(text, Int(size) + 1) == plain_outcome(text)
 }
 
+test "however its lines end, a text is refused or has all of its zones" (_seed: u8) {
+  text = any_text().replace("\r\n", "\n")
+  var ended = List<u8>(), has_lone_return = false
+  for line in text.split('\n') {
+    ending = sim.one_of(["\n", "\n", "\n", "\r\n", "\r\r\n", "\n\r", "\r"])
+    has_lone_return = has_lone_return or ending == "\r"
+    ended.extend(line)
+    ended.extend(ending)
+  }
+
+  outcome = outcome_in_pieces(ended, 99)
+  if not (has_lone_return and outcome is :refused(_)) {
+    expect zones_of(outcome) == zones_of(plain_outcome(text))
+  }
+}
+
+fn zones_of(outcome: Outcome) -> List<Text>? {
+  if outcome is :parsed(zones, _) { zones } else { none }
+}
+
 test "each mistake is the plain parser's" {
   text = each(
     "outline 0,0 1,0 0,1",
