@@ -36,6 +36,8 @@
   repeats the first is dropped. A file with no restaurants is fine.
 - A ring with no area is accepted. Such an outline serves just the points on its edges.
 - A `#` only begins a comment at the start of a line. The first mistake stops the compile.
+- A line ends with LF or CR LF. A comment with a lone CR inside it is refused, since what follows
+  looks like another line.
 - A square's size is the number of grid points along its side, which is a power of two. So with a
   minimum size of 10, a square of 16 can still be divided, into squares of 8.
 - An edge counts toward a square once for each ring that has it. It doesn't count if the square is

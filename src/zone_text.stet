@@ -13,6 +13,7 @@ import ./zones { Name, Ring, Zone }
 pub table Problem | message: LogLine {
   not_utf8        | "the line isn't UTF-8"
   unknown_word    | "a line has to begin with restaurant, outline, hole or #"
+  lone_return     | "a line has to end with a line feed, and not just a carriage return"
   bad_name        | "a restaurant needs a name, with no control characters in it"
   bad_point       | "a point has to be two whole numbers with a comma between them, as in 10,-20"
   off_grid        | "a coordinate has to be from -2^61 to 2^61 - 1"
@@ -82,7 +83,11 @@ pub fn parse_line(bytes: [u8]) -> Line {
 
   proof text_meaning.trimming_keeps_words(bytes)
   line = bytes.trim().utf8() else fail Problem.not_utf8
-  if line.is_empty() or line.starts_with("#") { return :blank }
+  if line.is_empty() or line.starts_with("#") {
+    // An editor shows what follows a carriage return as another line, which would be lost here.
+    if line.has('\r') { fail Problem.lone_return }
+    return :blank
+  }
 
   word_end = line.find_in(blanks) else line.size
   rest = line[word_end..].trim()

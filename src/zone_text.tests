@@ -40,6 +40,7 @@ test "a file from Windows is read, and so is an empty one" {
 test "a mistake is reported with its line" {
   expect mistake_in([u8('\n'), 0xff]) == (2, :not_utf8)
   expect mistake_in("restaurants A") == (1, :unknown_word)
+  expect mistake_in("\n# note\rrestaurant A") == (2, :lone_return)
   expect mistake_in(each("restaurant", "restaurant a\rb", "restaurant \u{1b}[m")) == (1, :bad_name)
   expect mistake_in("outline 0,0 1,0 0,1") == (1, :no_restaurant)
   expect mistake_in("hole 0,0 1,0 0,1") == (1, :no_outline)
