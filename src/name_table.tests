@@ -54,3 +54,10 @@ test "names that make no sense are refused" {
   items: List<u8> = each([2 << 3, 0, '\n'], [2 << 3, 0, 0xff], [4 << 3, 0, 'a'], [3 << 3, 6 << 3])
   expect read_items(edit source, items, each(0, 1), edit names) fails Unreadable.damaged
 }
+
+test "rows that are said to be larger than the file are refused" {
+  table = save_table([["Wok"]])
+  var source = open_stamped("cells")
+  vast = Table { ..table, first: Link { ..table.first, size: 1 << 50 } }
+  expect read(edit source, vast, [0]) fails Unreadable.damaged
+}
