@@ -1,3 +1,4 @@
+import crc
 import sim
 import system { FakeDisk }
 import ./atlas_text
@@ -207,6 +208,52 @@ test "a file that has lost its end is refused, even for an address off the map" 
   _ = compile(town, 2, 2)
   while Fs.files["cells"].pop() is not none {
     expect answer_unless_refused(Point { x: 99, y: 4 }) is none
+  }
+}
+
+fn seal_at(file: [u8], at: Int) -> u32 { file.load_le32(source.signature_size) +% u32.wrap(at) }
+
+// Finds each record by its checksum.
+fn records_of(file: [u8]) -> List<Link> {
+  var links = List<Link>(), at = source.signature_size + source.stamp_size
+  for end in at..file.size {
+    if end > at and file.le32(end) == crc.crc32c(0, file[at..end]) ^ seal_at(file, at) {
+      links.push(Link { at, size: end - at })
+      at = end + checksum_size
+    }
+  }
+
+  expect at == file.size - 1
+  links
+}
+
+// Puts a number of any magnitude into a record, and makes the checksum right again. Only the map,
+// which is last, can change its size.
+fn forge(file: [u8], link: Link) -> List<u8> {
+  var number = buffer.Buffer {}
+  number.make_room(buffer.word_size)
+  number.put_number((1 << Sim.below(61)) - Sim.below(2))
+
+  var body = copy file[link.at..link.at + link.size]
+  (at, rest) = (Sim.below(body.size), file[link.at + link.size + checksum_size..])
+  is_map = rest.size == 1
+  replaced = if is_map { (body[at] & 7) + 1 } else { number.size }
+  body.replace_range(at, min(at + replaced, body.size), copy number.bytes())
+  if not is_map { body.truncate(link.size) }
+
+  checksum = crc.crc32c(0, body) ^ seal_at(file, link.at)
+  end: List<u8> = if is_map { [u8(body.size)] } else { copy rest }
+  concat([file[..link.at], body, checksum.le_bytes()[..], end])
+}
+
+test "whatever its records say, a file is refused or answered, and never crashes" (_seed: u8) {
+  set_time_limit(120s)
+  file = file_of("{town}\nrestaurant {"Long ".repeat(20)}\noutline 0,0 15,0 0,15", each(8, 99))
+  links = records_of(file)
+  for _ in 0..50 {
+    link = sim.one_of([links[Sim.below(links.size)], links[links.size - 1]])
+    Fs.files["cells"] = forge(file, link)
+    _ = answer_unless_refused(Point { x: Sim.below(16), y: Sim.below(16) })
   }
 }
 
