@@ -291,6 +291,8 @@ pub fn read(edit source: Source, table: Table, shapes: [Size]) -> Names {
     }
   }
 
+  if shapes.size > table.count or not table.fits_in(source) { fail Unreadable.damaged }
+
   var names = Names {}, rows = List<u8>(), start: Size = 0
   names.text.reserve(shapes.size * table.first.size)
   names.spans.reserve_exact(shapes.size)

@@ -289,6 +289,11 @@ pub fn read_size(bytes: [u8], edit at: Size) -> Size {
 // Records of one size, one after another, so that each is found by its index.
 pub data Table { first: Link, count: Size }
 
+// A table's sizes come from the file, so ask this before they decide how much memory to take.
+pub fn Table.fits_in(self, source: Source) -> Bool {
+  @count <= source.size / (@first.size + checksum_size)
+}
+
 // Makes `rows` the records from `start` up to `end`, which take one read. `row` gives their bodies.
 pub fn Table.read(self, edit source: Source, start: Size, end: Int, edit rows: List<u8>) {
   claim every contents: List<u8> {
@@ -299,9 +304,9 @@ pub fn Table.read(self, edit source: Source, start: Size, end: Int, edit rows: L
     }
   }
 
-  size = @first.size + checksum_size
-  if not start <= end <= @count <= source.size / size { fail Unreadable.damaged }
+  if not (start <= end <= @count and @fits_in(source)) { fail Unreadable.damaged }
 
+  size = @first.size + checksum_size
   var at = @first.at + start * size
   rows.clear()
   source.read(at, (end - start) * size, edit rows)
