@@ -48,6 +48,15 @@ test "a long name is stored once, and doesn't lengthen the others' records" {
   expect read(edit source, table, [21]) fails Unreadable.damaged
 }
 
+test "a long name is read once, however many of its shapes serve the address" {
+  long: List<Text> = ["x".repeat(1000)]
+  table = save_table(List.filled(20, long[..]))
+
+  var source = open_stamped("cells")
+  expect read(edit source, table, List.filled_by(20, i => i)).list() == long
+  expect source.bytes_read == 4 + (1003 + 4) + 20 * (5 + 4)
+}
+
 test "names that make no sense are refused" {
   _ = save_table([])
   var source = open_stamped("cells"), names = Names {}
