@@ -23,9 +23,13 @@ fn save_table(owners: [[Text]]) -> Table {
 
 data Owners { first: u8, more: List<u8>, is_wanted: Bool }
 
+// Some of these are too long for the table, and some for a list.
+fn names_of(shapes: [Owners]) -> List<List<Text>> {
+  shapes.map(shape => ([shape.first] + shape.more).map(n => "{n % 7}é".repeat(n % 29 + 1)))
+}
+
 test "any shapes' names read back, sorted and once each" (shapes: List<Owners>) {
-  // Some of these are too long for the table, and some for a list.
-  owners = shapes.map(shape => ([shape.first] + shape.more).map(n => "{n % 7}é".repeat(n % 29 + 1)))
+  owners = names_of(shapes)
   table = save_table(owners.map(names => names[..]))
 
   var source = open_stamped("cells"), wanted = List<Size>(), expected = Set<Text>()
@@ -36,6 +40,15 @@ test "any shapes' names read back, sorted and once each" (shapes: List<Owners>) 
   }
 
   expect read(edit source, table, wanted).list() == expected.keys().sorted()
+}
+
+test "reading every shape's names takes each byte of their records once" (shapes: List<Owners>) {
+  owners = names_of(shapes + shapes)
+  table = save_table(owners.map(names => names[..]))
+
+  var file = open_stamped("cells")
+  _ = read(edit file, table, List.filled_by(owners.size, i => i))
+  expect file.bytes_read == file.size - source.signature_size
 }
 
 test "a long name is stored once, and doesn't lengthen the others' records" {

@@ -211,9 +211,9 @@ class CellFile:
             if not squares:
                 ends = {edge + step for edge in self.edges(square) for step in (0, 1)}
                 links += [slot(self.vertices, vertex) for vertex in ends]
-        for shape, rings in enumerate(shapes):
-            if names_at([("", rings[0], rings[1:])], x, y):
-                links += self.name_links(slot(self.names, shape))
+        links += {link for shape, rings in enumerate(shapes)
+                  if names_at([("", rings[0], rings[1:])], x, y)
+                  for link in self.name_links(slot(self.names, shape))}
         return len(b"ZCELLS3\n") + 4 + 1 + size_of(*links)
 
 
@@ -257,8 +257,8 @@ def check_map(pick_coordinate, all_limits, has_copy=False):
     zones = [(f"Café {rng.randrange(4)}", ring(), [ring() for _ in range(rng.randrange(3))])
              for _ in range(5)]
     if has_copy:
-        zones.append(("The same zone, under a name that's too long to be kept in a list of names",
-                      *zones[0][1:]))
+        zones += [("The same zones, under a name that's too long to be kept in a list of names",
+                   *zone[1:]) for zone in zones[:3]]
     with open("zones", "w", encoding="utf-8") as text:
         for name, outline, holes in zones:
             print("restaurant", name, file=text)
