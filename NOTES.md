@@ -19,7 +19,8 @@
 2. Changing the minimum size, or the number of edges that's too many, never changes an answer.
 3. A square is divided only while it has too many edges and is above the minimum size.
 4. A lookup reads only the squares that hold the address, with their lists and the names that it
-   prints, and the number of bytes that it reports is the number that it read.
+   prints, and the number of bytes that it reports is the number that it read. It reads no record of
+   names twice.
 5. A list that several squares have in common is stored once.
 6. A damaged file is refused, and never gives a wrong answer. That includes a file with a sound
    record in the wrong place, or with part of another file in it.

@@ -293,13 +293,14 @@ pub fn read(edit source: Source, table: Table, shapes: [Size]) -> Names {
 
   if shapes.size > table.count or not table.fits_in(source) { fail Unreadable.damaged }
 
-  var names = Names {}, rows = List<u8>(), start: Size = 0
+  var names = Names {}, followed = Set<Link>(), rows = List<u8>(), start: Size = 0
   names.text.reserve(shapes.size * table.first.size)
   names.spans.reserve_exact(shapes.size)
   while start < shapes.size {
     invariant start <= shapes.size and every contents: List<u8> {
       if source.holds(contents) {
-        items_in(names) == items_for(contents, table, shapes[..start])
+        are_same(items_in(names), items_for(contents, table, shapes[..start]))
+          and has_followed(items_in(names), contents, followed)
       }
     }
 
@@ -307,12 +308,15 @@ pub fn read(edit source: Source, table: Table, shapes: [Size]) -> Names {
     table.read(edit source, shapes[start], shapes[end - 1] + 1, edit rows)
     for i in start..end {
       invariant every contents: List<u8> {
-        if source.holds(contents) { items_in(names) == items_for(contents, table, shapes[..i]) }
+        if source.holds(contents) {
+          are_same(items_in(names), items_for(contents, table, shapes[..i]))
+            and has_followed(items_in(names), contents, followed)
+        }
       }
 
       row = table.row(rows, i - start)
 
-      read_items(edit source, row, most_links, edit names)
+      read_items(edit source, row, most_links, edit names, edit followed)
     }
 
     start = end
@@ -322,20 +326,45 @@ pub fn read(edit source: Source, table: Table, shapes: [Size]) -> Names {
   names
 }
 
-fn read_items(edit source: Source, items: [u8], links_left: Size, edit names: Names) {
+// Many shapes can link to one record, so this skips the links whose names have all been added.
+fn read_items(
+  edit source: Source,
+  items: [u8],
+  links_left: Size,
+  edit names: Names,
+  edit followed: Set<Link>,
+) {
   claim source.size == (old source).size and source.name() == (old source).name()
   claim every contents: List<u8> {
-    if succeeds and source.holds(contents) {
-      items_in(names) == items_in(old names) + items_from(contents, items, 0, links_left)
+    if succeeds
+        and source.holds(contents)
+        and has_followed(items_in(old names), contents, old followed) {
+      has_followed(items_in(names), contents, followed)
+        and are_among(items_in(old names), items_in(names))
+        and are_among(
+          items_in(names),
+          items_in(old names) + items_from(contents, items, 0, links_left),
+        )
+        and has_all_from(items_in(names), contents, items)
     }
   }
 
   var at: Size = 0
   while at < items.size and items[at] != 0 {
     invariant every contents: List<u8> {
-      if source.holds(contents) {
-        items_in(names) + items_from(contents, items, at, links_left)
-          == items_in(old names) + items_from(contents, items, 0, links_left)
+      if source.holds(contents) and has_followed(items_in(old names), contents, old followed) {
+        has_followed(items_in(names), contents, followed)
+          and are_among(items_in(old names), items_in(names))
+          and are_among(
+            items_in(names) + items_from(contents, items, at, links_left),
+            items_in(old names) + items_from(contents, items, 0, links_left),
+          )
+          and every links: Int {
+            are_among(
+              items_from(contents, items, 0, links),
+              items_in(names) + items_from(contents, items, at, links),
+            )
+          }
       }
     }
 
@@ -351,10 +380,14 @@ fn read_items(edit source: Source, items: [u8], links_left: Size, edit names: Na
     } else {
       if links_left == 0 { fail Unreadable.damaged }
 
+      link = Link { at: read_size(items, edit at), size }
+      if followed.has(link) { continue }
+
       var body = List<u8>()
-      read_record(edit source, Link { at: read_size(items, edit at), size }, edit body)
+      read_record(edit source, link, edit body)
       names.text.reserve(body.size)
-      read_items(edit source, body, links_left - 1, edit names)
+      read_items(edit source, body, links_left - 1, edit names, edit followed)
+      followed.add(link)
     }
   }
 }

@@ -67,14 +67,20 @@ test "a long name is read once, however many of its shapes serve the address" {
 
   var source = open_stamped("cells")
   expect read(edit source, table, List.filled_by(20, i => i)).list() == long
-  expect source.bytes_read == 4 + (1003 + 4) + 20 * (5 + 4)
+  expect source.bytes_read == 4 + (1003 + 4) + 20 * (3 + 4)
 }
 
 test "names that make no sense are refused" {
   _ = save_table([])
-  var source = open_stamped("cells"), names = Names {}
+  var source = open_stamped("cells"), names = Names {}, followed = Set<Link>()
   items: List<u8> = each([2 << 3, 0, '\n'], [2 << 3, 0, 0xff], [4 << 3, 0, 'a'], [3 << 3, 6 << 3])
-  expect read_items(edit source, items, each(0, 1), edit names) fails Unreadable.damaged
+  expect read_items(
+    edit source,
+    items,
+    each(0, 1),
+    edit names,
+    edit followed,
+  ) fails Unreadable.damaged
 }
 
 test "rows that are said to be larger than the file are refused" {

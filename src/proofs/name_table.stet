@@ -35,6 +35,23 @@ spec fn items_in(names: Names) -> [Item] {
   })
 }
 
+spec fn are_among(items: [Item], others: [Item]) -> Bool {
+  every item in items { others.has(item) }
+}
+
+spec fn are_same(items: [Item], others: [Item]) -> Bool {
+  are_among(items, others) and are_among(others, items)
+}
+
+// The items include all that these bytes lead to, through any number of links.
+spec fn has_all_from(items: [Item], file: [u8], bytes: [u8]) -> Bool {
+  every links: Int { are_among(items_from(file, bytes, 0, links), items) }
+}
+
+spec fn has_followed(items: [Item], file: [u8], followed: Set<Link>) -> Bool {
+  every link in followed { has_all_from(items, file, body_at(file, link)) }
+}
+
 spec fn item_of(names: [Name], ranks: [Size], restaurant: Int) -> Item {
   Item {
     rank: ranks.get(restaurant) else 0,
