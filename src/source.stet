@@ -15,6 +15,7 @@ pub type Source {
 }
 
 pub fn Source.open(path: Path) -> Source {
+  claim never uses files except [io.open, io.File.size]  // So it reads nothing.
   claim if succeeds { result.file.name == path.display() }
   claim every contents: List<u8> {
     if succeeds and io.holds(path.display(), contents) { result.size == contents.size }
