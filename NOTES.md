@@ -12,6 +12,15 @@
   a zone: where its edge runs outside the outline, or through another hole, nobody is served.
 - **An outline or a hole that crosses itself** is accepted, and read by the even-odd rule: a place
   that it goes around twice isn't enclosed.
+- **Should a lookup still read the two earlier formats?** It does, but their records don't say where
+  they belong, so they're an exception to rule 6. With two names swapped in such a file, a lookup
+  names the wrong restaurant and exits with 0. Refusing them would make everyone compile again.
+- **Should the default minimum size follow the map's width?** It does, so one stray point coarsens the
+  whole map. A point 5 billion units from a city took a lookup there from 3 KB to 13 MB of a 19 MB
+  file, with the same answer. A default that follows the zones' typical size would avoid that.
+- **May a square stay whole when dividing can't separate its edges?** Today it's divided down to the
+  minimum size. With `--min-size 1`, 33 copies of a square that's 10 million wide take 13 s to
+  compile, and the time grows with the width. The spec would allow stopping sooner.
 
 ## Rules that must always hold
 1. A lookup names exactly the restaurants whose outlines serve the address, each once. An address
@@ -46,6 +55,6 @@
 - The bytes written and read depend on the file's format, and may change with it.
 - A compile's summary counts the undivided squares. There's no summary if the output is a stream
   such as /dev/stdout, since it could end up in the cell file. A named pipe is refused as the output.
-- A lookup also reads cell files in the two earlier formats. Their records don't say where they
-  belong, so one that's sound but misplaced can go unnoticed there. Compiling again mends that.
+- The summary is printed after the file is saved. So if it can't be printed, the compile exits with
+  an error although the new file is in place.
 - A compile refuses to write over its own input.

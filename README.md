@@ -26,7 +26,8 @@ and run:
 A restaurant can have several outlines. Coordinates are whole numbers from -2^61 to 2^61 - 1. A point
 on the boundary of an outline or a hole counts as inside the zone. The exit code is 1 for a mistake
 in the zones or a damaged cell file, and 2 for a wrong command line or a file that can't be read or
-written. [FORMAT.md](FORMAT.md) describes the cell file.
+written. It's 101 if standard output can't be written. With `-o /dev/stdout`, a compile prints the
+cell file and no summary. [FORMAT.md](FORMAT.md) describes the cell file.
 
 ## Options
 A square is divided while it has more than `--max-edges` edges (32 by default), and is wider than
@@ -34,7 +35,8 @@ A square is divided while it has more than `--max-edges` edges (32 by default), 
 of which a lookup usually reads less. Neither changes an answer.
 
 A border that more than `--max-edges` zones share is divided down to the minimum size all along its
-length, so a tiny `--min-size` on a vast map can take a very long time.
+length, so a tiny `--min-size` on a vast map can take a very long time. And one point far from the rest
+widens the map, and so the default size, which makes lookups read far more. Give `--min-size` then.
 
 ## Speed
 test/cities.py makes two cities of 10,000 restaurants. With the defaults, on one core of a shared
@@ -57,8 +59,8 @@ go from the text to the answer in three steps, each of which starts where the la
 **Reading the text** (`read` in src/atlas_text.stet). If a text is accepted, the map has each of its
 zones, under the right name, and no others. src/text_meaning.stet says which zones a text has.
 
-**Compiling** (`compile` in src/compiler.stet). The bytes that it hands over to be saved are a cell
-file of that map, as src/cell_file.stet defines one:
+**Compiling** (`compile` in src/compiler.stet). The bytes that it puts together are a cell file of
+that map, as src/cell_file.stet defines one:
 - Each square lists exactly the zones that cover it but not its parent. An undivided one lists
   exactly the edges that touch it, unless it's wholly outside their zone's outline or in its hole.
 - Those lists give exactly the outlines' answer at every point in the square.
@@ -72,6 +74,7 @@ answers, it names exactly the restaurants whose outlines serve the address, each
 So the limits can't change an answer.
 
 Also:
+- A compile prints its summary only if it has saved the cells as a file of their own.
 - A record that matches its checksum in one place can't do so at another offset in the first 4 GiB,
   or at the same offset in a file with another stamp.
 - The build checks that a lookup changes no file, and that all of its reads go through the one
@@ -87,21 +90,25 @@ Also:
   read. They say nothing of a damaged one, or of the two earlier formats.
 - An edge counts toward "too many" once for each zone that the map has it in. If a restaurant has
   the very same zone twice, it isn't proved that the map has it twice. That can't change an answer.
-- src/main.stet, which joins the three steps to the command line, has no proof of its own.
+- The definition of a text's zones passes over any line that it doesn't understand. So it isn't
+  proved that a wrong line is refused, and not skipped.
+- It isn't proved that the bytes which are saved are those that were put together, or that the names
+  which are printed are those that were found. Nor is it that src/main.stet joins the steps rightly.
 
 ## What's only tested
 - That good text is accepted, and each mistake is refused with its line. The parser is compared with
-  a plain one.
+  a plain one, and tried with every kind of line ending.
 - That a sound file is never refused, which includes its checksums' being written rightly. Whole
   lookups are compared with a plain model on generated maps of every scale, and test/audit.py checks
   the files with a reader of its own.
 - That a lookup is refused if it meets damage: a changed byte, a lost end, a record in the wrong
-  place or a part of another file. Also that other zones or limits give another stamp.
+  place or a part of another file. Also that other zones or limits give another stamp, and that
+  nonsense with a right checksum doesn't crash a lookup.
 - That the same zones and limits give the same file, and that identical lists are stored once.
 - That a lookup reads only what it needs, and reports the count rightly.
 - That files in the two earlier formats are still read.
-- The command: its options, what it prints, and that it saves the bytes that it's handed. A compile
-  which fails, is killed or loses power leaves the old file or the new one.
+- The command: its options, what it prints, and that it saves just the cell file, to a file or a
+  stream. A compile which fails, is killed or loses power leaves the old file or the new one.
 
 ## What's checked as it runs
 Each record that a lookup reads has to match its checksum and make sense, or the lookup is refused.
