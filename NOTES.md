@@ -6,8 +6,8 @@
 - **Which squares have lists?** Only the undivided ones list edges. A zone is listed as covering at
   the largest square that it covers, and that stands for all the squares inside it, which share the
   list. Repeating it in each of them made a crowded city's file several times as large.
-- **A square lists its edges by their place** in a table of vertices, and its zones by their place in
-  a table of names. Those records count as part of its lists, and a lookup reads no others.
+- **A square lists its edges by their place** in a table of vertices, and its zones by their place
+  in a table of names. Those records count as part of its lists, and a lookup reads no others.
 - **A hole's edge** is a boundary of its zone, so a point on it is served. But a hole never adds to
   a zone: where its edge runs outside the outline, or through another hole, nobody is served.
 - **An outline or a hole that crosses itself** is accepted, and read by the even-odd rule: a place
@@ -15,9 +15,9 @@
 - **Should a lookup still read the two earlier formats?** It does, but their records don't say where
   they belong, so they're an exception to rule 6. With two names swapped in such a file, a lookup
   names the wrong restaurant and exits with 0. Refusing them would make everyone compile again.
-- **Should the default minimum size follow the map's width?** It does, so one stray point coarsens the
-  whole map. A point 5 billion units from a city took a lookup there from 3 KB to 13 MB of a 19 MB
-  file, with the same answer. A default that follows the zones' typical size would avoid that.
+- **Should the default minimum size follow the map's width?** It does, so one stray point coarsens
+  the whole map. A point 5 billion units from a city took a lookup there from 3 KB to 13 MB of a 19
+  MB file, with the same answer. A default that follows the zones' typical size would avoid that.
 - **May a square stay whole when dividing can't separate its edges?** Today it's divided down to the
   minimum size. With `--min-size 1`, 33 copies of a square that's 10 million wide take 13 s to
   compile, and the time grows with the width. The spec would allow stopping sooner.
@@ -54,7 +54,8 @@
   wholly outside its zone's outline, or wholly inside one of that zone's holes.
 - The bytes written and read depend on the file's format, and may change with it.
 - A compile's summary counts the undivided squares. There's no summary if the output is a stream
-  such as /dev/stdout, since it could end up in the cell file. A named pipe is refused as the output.
+  such as /dev/stdout, since it could end up in the cell file. A named pipe is refused as the
+  output.
 - The summary is printed after the file is saved. So if it can't be printed, the compile exits with
   an error although the new file is in place.
 - A compile refuses to write over its own input.

@@ -23,11 +23,11 @@ and run:
     Luigi's Pizza
     207 bytes read
 
-A restaurant can have several outlines. Coordinates are whole numbers from -2^61 to 2^61 - 1. A point
-on the boundary of an outline or a hole counts as inside the zone. The exit code is 1 for a mistake
-in the zones or a damaged cell file, and 2 for a wrong command line or a file that can't be read or
-written. It's 101 if standard output can't be written. With `-o /dev/stdout`, a compile prints the
-cell file and no summary. [FORMAT.md](FORMAT.md) describes the cell file.
+A restaurant can have several outlines. Coordinates are whole numbers from -2^61 to 2^61 - 1. A
+point on the boundary of an outline or a hole counts as inside the zone. The exit code is 1 for a
+mistake in the zones or a damaged cell file, and 2 for a wrong command line or a file that can't be
+read or written. It's 101 if standard output can't be written. With `-o /dev/stdout`, a compile
+prints the cell file and no summary. [FORMAT.md](FORMAT.md) describes the cell file.
 
 ## Options
 A square is divided while it has more than `--max-edges` edges (32 by default), and is wider than
@@ -35,8 +35,9 @@ A square is divided while it has more than `--max-edges` edges (32 by default), 
 of which a lookup usually reads less. Neither changes an answer.
 
 A border that more than `--max-edges` zones share is divided down to the minimum size all along its
-length, so a tiny `--min-size` on a vast map can take a very long time. And one point far from the rest
-widens the map, and so the default size, which makes lookups read far more. Give `--min-size` then.
+length, so a tiny `--min-size` on a vast map can take a very long time. And one point far from the
+rest widens the map, and so the default size, which makes lookups read far more. Give `--min-size`
+then.
 
 ## Speed
 test/cities.py makes two cities of 10,000 restaurants. With the defaults, on one core of a shared

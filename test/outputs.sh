@@ -1,6 +1,6 @@
 #!/bin/sh
-# Names the output in each way that a shell can. A compile has to deliver just the cell file, or else
-# be refused and deliver none of it.
+# Names the output in each way that a shell can. A compile has to deliver just the cell file, or
+# else be refused and deliver none of it.
 set -eu
 
 printf 'restaurant Golden Wok\noutline -50,20 70,20 70,140\n' > zones
@@ -19,7 +19,8 @@ check() {
   : > got
   eval "$2" > /dev/null 2>&1
   [ "$(cat code)" = "$1" ] || { echo "$2: expected exit code $1, but got $(cat code)"; exit 1; }
-  if [ "$1" = 0 ]; then cmp -s cells got; else [ ! -s got ]; fi || { echo "$2: wrong bytes"; exit 1; }
+  if [ "$1" = 0 ]; then expected=cells; else expected=/dev/null; fi
+  cmp -s "$expected" got || { echo "$2: wrong bytes"; exit 1; }
 }
 
 check 0 'compile got'
