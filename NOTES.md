@@ -1,6 +1,7 @@
 # Notes
 
 ## Open questions about the spec
+None. The owner has decided all of these:
 - **"A binary tree of map squares"** is read as a binary file that holds a tree with four branches
   at each square, since the spec goes on to divide the map into quarters.
 - **Which squares have lists?** Only the undivided ones list edges. A zone is listed as covering at
@@ -12,30 +13,38 @@
   a zone: where its edge runs outside the outline, or through another hole, nobody is served.
 - **An outline or a hole that crosses itself** is accepted, and read by the even-odd rule: a place
   that it goes around twice isn't enclosed.
-- **Should a lookup still read the two earlier formats?** It does, but their records don't say where
-  they belong, so they're an exception to rule 6. With two names swapped in such a file, a lookup
-  names the wrong restaurant and exits with 0. Refusing them would make everyone compile again.
-- **Should the default minimum size follow the map's width?** It does, so one stray point coarsens
-  the whole map. A point 5 billion units from a city took a lookup there from 3 KB to 13 MB of a 19
-  MB file, with the same answer. A default that follows the zones' typical size would avoid that.
-- **May a square stay whole when dividing can't separate its edges?** Today it's divided down to the
-  minimum size. With `--min-size 1`, 33 copies of a square that's 10 million wide take 13 s to
-  compile, and the time grows with the width. The spec would allow stopping sooner.
+- **The limits in package.stet** stay.
+- **Files in the two earlier formats** are still read, though their records don't say where they
+  belong (rule 6).
+- **The default minimum size** follows the edges' average length as well as the map's width (rule
+  9). So a map with very short edges gets a small default, and a large file.
+- **A square whose edges can't be separated** is still divided, down to the minimum size (rule 3).
+- **Guarding against accidental damage** is enough. Forged checksums are out of scope (rule 6).
+- **A compile that can't print its summary** may exit with an error, though it has saved its file
+  (rule 7).
 
 ## Rules that must always hold
 1. A lookup names exactly the restaurants whose outlines serve the address, each once. An address
    on a boundary is served, and one inside a hole isn't.
-2. Changing the minimum size, or the number of edges that's too many, never changes an answer.
-3. A square is divided only while it has too many edges and is above the minimum size.
+2. Neither the minimum size, default or given, nor the number of edges that's too many ever changes
+   which restaurants a lookup names.
+3. A square is divided exactly when it has too many edges and is above the minimum size, even where
+   that can't separate its edges.
 4. A lookup reads only the squares that hold the address, with their lists and the names that it
    prints, and the number of bytes that it reports is the number that it read. It reads no record of
    names twice.
 5. A list that several squares have in common is stored once.
-6. A damaged file is refused, and never gives a wrong answer. That includes a file with a sound
-   record in the wrong place, or with part of another file in it.
-7. A compile that fails or is cut short leaves the previous file as it was.
+6. A file that's damaged by accident is refused, and never gives a wrong answer. A sound record in
+   the wrong place, or a part of another file, is caught only in the current format, and not in the
+   two earlier ones.
+7. A compile that fails or is cut short leaves the previous file as it was. The exception is one
+   that has saved its file and then can't print its summary. That exits with an error, although the
+   new file is in place.
 8. The same zones, written the same way, and the same limits always give the same file. So a change
    to what's written for them needs a new signature, or rule 6 would miss a mix of old and new.
+9. A default minimum size above 1 is never more than a quarter of the average edge's length, however
+   far apart the cities lie.
+10. Leaving out `--min-size` gives the same file as giving the size that the summary prints.
 
 ## Other rules
 - A lookup prints restaurants in the order of their names' bytes. Its last line is always the number
@@ -50,12 +59,15 @@
   looks like another line.
 - A square's size is the number of grid points along its side, which is a power of two. So with a
   minimum size of 10, a square of 16 can still be divided, into squares of 8.
+- The default minimum size is the smaller of the map's width / 4096 and a quarter of the edges'
+  average length. It's exact, rounded down once at the end, and at least 1. With no zones it's 1.
+- That average is over every edge of every outline and hole, once for each zone that has it, even if
+  one restaurant has the same zone twice. A point that repeats the one before it makes an edge of
+  length 0, which counts, unless it's a last point that's dropped.
 - An edge counts toward a square once for each ring that has it. It doesn't count if the square is
   wholly outside its zone's outline, or wholly inside one of that zone's holes.
 - The bytes written and read depend on the file's format, and may change with it.
 - A compile's summary counts the undivided squares. There's no summary if the output is a stream
   such as /dev/stdout, since it could end up in the cell file. A named pipe is refused as the
   output.
-- The summary is printed after the file is saved. So if it can't be printed, the compile exits with
-  an error although the new file is in place.
 - A compile refuses to write over its own input.
