@@ -31,13 +31,19 @@ prints the cell file and no summary. [FORMAT.md](FORMAT.md) describes the cell f
 
 ## Options
 A square is divided while it has more than `--max-edges` edges (32 by default), and is wider than
-`--min-size` (by default the map's width / 4096, and at least 1). Lower values make a larger file,
-of which a lookup usually reads less. Neither changes an answer.
+`--min-size`. Lower values make a larger file, of which a lookup usually reads less. Neither changes
+an answer.
+
+The default minimum size is the smaller of the map's width / 4096 and a quarter of the edges'
+average length, rounded down, and at least 1. So one file can hold cities that are far apart. An
+edge's length is the larger of its differences in x and in y, and each edge of an outline or a hole
+counts once for each zone that has it. The summary prints the size that was used.
+
+That's one size for the whole map. So very long edges, such as a stray point's among few zones,
+still raise it, which makes lookups read far more. Give `--min-size` then.
 
 A border that more than `--max-edges` zones share is divided down to the minimum size all along its
-length, so a tiny `--min-size` on a vast map can take a very long time. And one point far from the
-rest widens the map, and so the default size, which makes lookups read far more. Give `--min-size`
-then.
+length, so a tiny `--min-size` on a vast map can take a very long time.
 
 ## Speed
 test/cities.py makes two cities of 10,000 restaurants. With the defaults, on one core of a shared

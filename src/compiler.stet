@@ -9,6 +9,7 @@ import ./cell_file {
   holds_every_address, is_crowded_and_large, is_file_of, is_map_of, without_covering,
 }
 import ./cells { Limits }
+import ./edge_lengths
 import ./geometry { Quarter, Square, is_within }
 import ./layout {
   Entry, MapBody, are_ids, entry_bytes, id_size, ids_in, is_divided_body, is_entry, is_map,
@@ -63,11 +64,16 @@ data Written { entry: Entry = Entry {}, is_local: Bool = false }
 
 // Where many zones share a border, no amount of dividing separates their edges, so all of that
 // border is cut into squares of the minimum size. Tying that size to the map keeps their number
-// down, whatever the grid's unit is.
+// down, whatever the grid's unit is. But cities that lie far apart make a map wide, so the size is
+// also held to a quarter of the average edge's length.
 pub fn default_min_size(atlas: Atlas) -> Int {
   proved require is_sound(atlas)
 
-  max(atlas.map_square().width / 4096, 1)
+  edges = edge_lengths.totals(atlas)
+  if edges.count == 0 { return 1 }
+
+  quarter_edge = Int(edges.length / (4 * edges.count))
+  max(min(atlas.map_square().width / 4096, quarter_edge), 1)
 }
 
 // Passes the file to `add`, a piece at a time. The size of the pieces doesn't change the file.

@@ -20,7 +20,10 @@ type Command =
 data CompileOptions {
   out: cli.File,             // the cell file to write
   max_edges: MaxEdges = 32,  // divide a square that has more edges than this
-  min_size: MinSize?,        // but not one this wide or less (default: the map's width / 4096)
+
+  // but not one this wide or less (default: the smaller of the map's width / 4096
+  // and a quarter of the average edge's length, and at least 1)
+  min_size: MinSize?,
 }
 
 type MaxEdges = Int where it >= 0, "can't be negative"

@@ -13,10 +13,17 @@ data Plan { zones: [Zone], restaurants: [Link], limits: Limits }
 // Only the cells on the way to the current square are held at any time.
 type Builder { writer: Writer = Writer.new(), undivided_squares: Int = 0 }
 
-// Where many zones share a border, no amount of dividing separates their edges, so all of that
-// border is cut into squares of the minimum size. Tying that size to the map keeps their number
-// down, whatever the grid's unit is.
-pub fn default_min_size(zones: [Zone]) -> Int { max(map_square(zones).width / 4096, 1) }
+// The smaller of the map's width / 4096 and a quarter of the average edge's length, and at least 1.
+pub fn default_min_size(zones: [Zone]) -> Int {
+  if zones.is_empty() { return 1 }
+
+  lengths = zones
+    .flat_map(zone => [zone.outline] + zone.holes)
+    .flat_map(ring => ring.edges())
+    .map(edge => i128(max((edge.to.x - edge.from.x).abs(), (edge.to.y - edge.from.y).abs())))
+
+  max(min(map_square(zones).width / 4096, Int(lengths.sum() / lengths.size / 4)), 1)
+}
 
 pub fn compile(zones: [Zone], limits: Limits) -> Compiled {
   var builder = Builder {}
