@@ -81,6 +81,9 @@ answers, it names exactly the restaurants whose outlines serve the address, each
 So the limits can't change an answer.
 
 Also:
+- The default minimum size is exactly what Options says, for the map's square and its zones' edges.
+  Above 1, it's never more than a quarter of their average length, and so of the longest edge's,
+  however far apart the cities lie.
 - A compile prints its summary only if it has saved the cells as a file of their own.
 - A record that matches its checksum in one place can't do so at another offset in the first 4 GiB,
   or at the same offset in a file with another stamp.
@@ -95,8 +98,9 @@ Also:
   sound file were refused, or if the program panicked or never finished.
 - They're about a file that has just the bytes that were compiled, and doesn't change while it's
   read. They say nothing of a damaged one, or of the two earlier formats.
-- An edge counts toward "too many" once for each zone that the map has it in. If a restaurant has
-  the very same zone twice, it isn't proved that the map has it twice. That can't change an answer.
+- An edge counts toward "too many", and toward the average length, once for each zone that the map
+  has it in. It isn't proved that the map has a zone just as many times as the text does, nor that
+  the map's square is the smallest that would do. Neither can change an answer.
 - The definition of a text's zones passes over any line that it doesn't understand. So it isn't
   proved that a wrong line is refused, and not skipped.
 - It isn't proved that the bytes which are saved are those that were put together, or that the names
@@ -112,6 +116,8 @@ Also:
   place or a part of another file. Also that other zones or limits give another stamp, and that
   nonsense with a right checksum doesn't crash a lookup.
 - That the same zones and limits give the same file, and that identical lists are stored once.
+- That a text's default minimum size is the plain compiler's, with repeated zones counted, and that
+  giving that size gives the same file.
 - That a lookup reads only what it needs, and reports the count rightly.
 - That files in the two earlier formats are still read.
 - The command: its options, what it prints, and that it saves just the cell file, to a file or a

@@ -9,7 +9,7 @@ import ./cell_file {
   holds_every_address, is_crowded_and_large, is_file_of, is_map_of, without_covering,
 }
 import ./cells { Limits }
-import ./edge_lengths
+import ./edge_lengths { edge_count, has_no_edge_over, total_length }
 import ./geometry { Quarter, Square, is_within }
 import ./layout {
   Entry, MapBody, are_ids, entry_bytes, id_size, ids_in, is_divided_body, is_entry, is_map,
@@ -67,7 +67,25 @@ data Written { entry: Entry = Entry {}, is_local: Bool = false }
 // down, whatever the grid's unit is. But cities that lie far apart make a map wide, so the size is
 // also held to a quarter of the average edge's length.
 pub fn default_min_size(atlas: Atlas) -> Int {
+  spec count = edge_count(atlas)
+  spec length = total_length(atlas)
   proved require is_sound(atlas)
+  claim result
+    == if count == 0 {
+      1
+    } else {
+      max(min(atlas.map_square().width / 4096, length / (4 * count)), 1)
+    }
+
+  // Above 1, it's never more than a quarter of the average edge's length.
+  claim if result > 1 { count > 0 and 4 * result * count <= length }
+
+  // So no distance between cities can make their squares larger than their own edges call for.
+  claim every longest: Int {
+    if result > 1 and has_no_edge_over(atlas, longest) { 4 * result <= longest }
+  } by {
+    edge_lengths.average_is_at_most_the_longest(atlas, longest)
+  }
 
   edges = edge_lengths.totals(atlas)
   if edges.count == 0 { return 1 }
