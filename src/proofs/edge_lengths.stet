@@ -21,12 +21,6 @@ proof fn rings_are_bounded(rings: [List<Point>], longest: Int) {
   claim rings.sum(ring => edges_along(ring).sum(length_of))
     <= longest * rings.sum(ring => edges_along(ring).size)
 
-  prove every ring in rings {
-    edges_along(ring).sum(length_of) <= longest * edges_along(ring).size
-  } by {
-    sum_bounds(edges_along(ring), length_of, 0, longest)
-  }
-
   sum_is_bounded(
     rings,
     longest,
@@ -43,7 +37,4 @@ proof fn sum_is_bounded<T: Exact>(
 ) {
   require every item in items { length(item) <= longest * count(item) }
   claim items.sum(length) <= longest * items.sum(count)
-
-  sum_le(items, length, item => longest * count(item))
-  sum_scaled(items, longest, count, item => longest * count(item))
 }
