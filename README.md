@@ -56,7 +56,9 @@ test/cities.py makes two cities of 10,000 restaurants. With the defaults, on one
 
 Most of a lookup's time goes to starting the program. It uses no threads, because the runtime that
 they need adds about 0.3 ms to every start. A map whose edges are mostly over 20,000 units long
-compiles about half as fast, and zones only share their work if they're written the same way.
+compiles about half as fast, and zones only share their work if they're written the same way. Cities
+that are far apart take more memory, since the file is saved a city at a time: ten ragged ones take
+6 s and 500 MB, for a file of 750 MB.
 
 ## What's proved
 "The outlines" means the even-odd rule with boundaries included, as `serves` in src/zones.stet
@@ -118,7 +120,8 @@ Also:
 - That the same zones and limits give the same file, and that identical lists are stored once.
 - That a text's default minimum size is the plain compiler's, with repeated zones counted, and that
   giving that size gives the same file.
-- That a lookup reads only what it needs, and reports the count rightly.
+- That a lookup reads only what it needs, and reports the count rightly. In the two test cities, a
+  far restaurant or a mistyped point doesn't double what a typical one reads.
 - That files in the two earlier formats are still read.
 - The command: its options, what it prints, and that it saves just the cell file, to a file or a
   stream. A compile which fails, is killed or loses power leaves the old file or the new one.

@@ -3,11 +3,16 @@
 
 Each has 10,000 restaurants. In one they have ragged outlines with parks as holes, and in the other
 they deliver to whole postal districts. To time more lookups than the default, pass their number.
+
+Each is then compiled with one more restaurant, which mustn't make lookups in the city much larger.
 """
+import filecmp
 import heapq
 import math
 import os
 import random
+import shutil
+import statistics
 import subprocess
 import sys
 import time
@@ -16,6 +21,10 @@ PROGRAM = os.environ["PROGRAM"]
 LOOKUPS = int(sys.argv[1]) if sys.argv[1:] else 100
 WIDTH, WEST, SOUTH = 400_000, 13_200_000, 52_300_000
 rng = random.Random(1)
+FAR_OUTLINES = {
+    "another city": "151200000,-33900000 151230000,-33900000 151200000,-33870000",
+    "a mistyped point": "13300000,52400000 13310000,52400000 5013300000,52410000",
+}
 
 
 class Ring:
@@ -110,6 +119,31 @@ def check(title, city):
             outline.place(x, y) >= 0 and all(hole.place(x, y) <= 0 for hole in holes)
             for outline, holes in zones))
         assert run("lookup", "cells", x, y)[:-1] == expected, (title, x, y)
+
+    check_with_far_outlines(title, addresses[:100])
+
+
+def look_up(cells, addresses):
+    """Returns the names at each address, and the bytes that a typical lookup reads."""
+    outputs = [run("lookup", cells, x, y) for x, y in addresses]
+    sizes = [int(output[-1].removesuffix(" bytes read")) for output in outputs]
+    return [output[:-1] for output in outputs], statistics.median_low(sizes)
+
+
+def check_with_far_outlines(title, addresses):
+    names, size = look_up("cells", addresses)
+    for kind, outline in FAR_OUTLINES.items():
+        shutil.copy("zones", "wide")
+        with open("wide", "a") as text:
+            print(f"restaurant Far\noutline {outline}", file=text)
+
+        min_size = run("compile", "wide", "-o", "default")[0].split()[-1]
+        run("compile", "wide", "-o", "given", "--min-size", min_size)
+        assert filecmp.cmp("default", "given", shallow=False), (title, kind)
+
+        wide_names, wide_size = look_up("default", addresses)
+        print(f"{title}, with {kind}: a lookup reads {wide_size} bytes in place of {size}")
+        assert wide_names == names and wide_size < 2 * size, (title, kind)
 
 
 check("ragged", list(ragged_city()))
