@@ -26,8 +26,12 @@ and run:
 A restaurant can have several outlines. Coordinates are whole numbers from -2^61 to 2^61 - 1. A
 point on the boundary of an outline or a hole counts as inside the zone. The exit code is 1 for a
 mistake in the zones or a damaged cell file, and 2 for a wrong command line or a file that can't be
-read or written. It's 101 if standard output can't be written. With `-o /dev/stdout`, a compile
-prints the cell file and no summary. [FORMAT.md](FORMAT.md) describes the cell file.
+read or written. It's 101 if standard output can't be written, even if a compile has saved its file
+by then. With `-o /dev/stdout`, a compile prints the cell file and no summary.
+
+[FORMAT.md](FORMAT.md) describes the cell file. Files in the two earlier formats, which begin with
+`ZCELLS1` or `ZCELLS2`, are still read, but you should compile them again. Only in the current
+format is a misplaced record or a part of another file caught.
 
 ## Options
 A square is divided while it has more than `--max-edges` edges (32 by default), and is wider than
