@@ -1,7 +1,14 @@
 # Notes
 
 ## Open questions about the spec
-None. The owner has decided all of these:
+- **Is damage to a file's map found by an empty list?** The ticket refuses a file that "can't be
+  read" at once, and damage "at the first address that meets it". Every address meets the map, which
+  is the record that a file loses if it's cut short. So a batch reads it on opening the file, and
+  refuses the file then, even for an empty list. A service learns of it before it sends a line.
+- **Which spaces can't an ID have?** Only the ASCII space and the tab, which end it. Others, such as
+  a no-break space, are allowed, as they are in a name.
+
+The owner has decided all of these:
 - **"A binary tree of map squares"** is read as a binary file that holds a tree with four branches
   at each square, since the spec goes on to divide the map into quarters.
 - **Which squares have lists?** Only the undivided ones list edges. A zone is listed as covering at
@@ -45,6 +52,14 @@ None. The owner has decided all of these:
 9. A default minimum size above 1 is never more than a quarter of the average edge's length, however
    far apart the cities lie.
 10. Leaving out `--min-size` gives the same file as giving the size that the summary prints.
+11. A batch names for each address exactly the restaurants that a single lookup names, whatever came
+    before it in the list, and from the file that it opened, even if a compile has replaced that.
+12. With `--since`, an address's old restaurants, plus the printed gains and less the printed
+    losses, are exactly its new ones. Two files of the same zones show no change.
+13. A batch changes no file, and reports exactly the bytes that it read from the cell files. For one
+    address or more, that's never more than separate lookups would read together.
+14. A batch writes each answer out before it waits for more input, and prints no part of a line for
+    an address that meets damage. Its memory doesn't grow with the list's length.
 
 ## Other rules
 - A lookup prints restaurants in the order of their names' bytes. Its last line is always the number
@@ -71,3 +86,11 @@ None. The owner has decided all of these:
   such as /dev/stdout, since it could end up in the cell file. A named pipe is refused as the
   output.
 - A compile refuses to write over its own input.
+- In a list of addresses, only spaces and tabs can come between the ID and the point, and nothing
+  can follow the point. A line that begins with `#` is a comment, so no ID does.
+- A comment in a list is refused where one in a zones file is: if it isn't UTF-8, or has a lone CR.
+- A line of a list can be any length, and a batch holds one whole line at a time.
+- With `--since`, CELLS is opened and read before OLD, so it's the one named if both are at fault.
+- A batch's summary has no commas in its numbers, and counts an address each time that it's listed.
+  There's none if the run stops early, or if any of its output was lost.
+- What stops a batch sets its exit code, even if lines were refused before that.
