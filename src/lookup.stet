@@ -27,6 +27,7 @@ import ./sides { are_in_order, covers, is_served_by_list, precedes, ring_blocks,
 import ./source { Source, Unreadable }
 import ./square_lists { Goal, bits_of, edges_of }
 import ./text_meaning { drawn }
+import ./v1/bodies as v1_bodies
 import ./v1/lookup as v1_lookup
 import ./v1/records as v1_records
 import ./vertex_table { bit_of, has_vertices, is_in_file }
@@ -47,20 +48,71 @@ pub fn look_up(path: Path, address: Point) -> Answer {
     }
   }
 
+  var file = CellFile.open(path)
+  restaurants = file.restaurants_at(address)
+  Answer { restaurants, bytes_read: file.bytes_read() }
+}
+
+// An open cell file, which can answer for any number of addresses. All that it keeps from one to
+// the next is its map, and the count of bytes read.
+pub type CellFile { source: Source, map: AnyMap }
+
+// The second format's map is like the current one's.
+type AnyMap = current(MapBody) | first(v1_bodies.MapBody)
+
+// Reads just what a lookup of any address would.
+pub fn CellFile.open(path: Path) -> CellFile {
+  claim if succeeds { result.name() == path.display() }
+  claim every contents: List<u8>, atlas: Atlas, limits: Limits {
+    if succeeds and io.holds(path.display(), contents) and is_file_of(contents, atlas, limits) {
+      result.is_open_on(contents, atlas, limits)
+    }
+  }
+
   var source = Source.open(path)
   signature = source.read_signature()
-  restaurants = if signature == layout.signature.bytes {
+  map: AnyMap = if signature == layout.signature.bytes {
     source.read_stamp()
-    restaurants_at(edit source, address)
+    :current(read_map(edit source))
   } else if signature == layout.unsealed_signature.bytes {
-    restaurants_at(edit source, address)
+    :current(read_map(edit source))
   } else if signature == v1_records.signature.bytes {
-    Names.of_sorted(v1_lookup.restaurants_at(edit source, address))
+    :first(v1_lookup.read_map(edit source))
   } else {
     fail Unreadable.wrong_kind
   }
 
-  Answer { restaurants, bytes_read: source.bytes_read }
+  CellFile { source, map }
+}
+
+pub fn CellFile.restaurants_at(edit self, address: Point) -> Names {
+  claim every contents: List<u8>, atlas: Atlas, limits: Limits {
+    if succeeds and io.holds(@name(), contents) and (old self).is_open_on(contents, atlas, limits) {
+      is_answer(listed(result), atlas, address)
+    }
+  }
+
+  // So the same goes for the next address, whatever this one was.
+  claim @name() == (old self).name()
+  claim every contents: List<u8>, atlas: Atlas, limits: Limits {
+    @is_open_on(contents, atlas, limits) == (old self).is_open_on(contents, atlas, limits)
+  }
+
+  match @map {
+    :current(map) => names_at(edit @source, map, address)
+    :first(map) => Names.of_sorted(v1_lookup.restaurants_at(edit @source, map, address))
+  }
+}
+
+pub fn CellFile.bytes_read(self) -> Int { @source.bytes_read }
+
+pub spec fn CellFile.name(self) -> Str { @source.name() }
+
+// What it kept is right for a file with these contents, which was compiled from this atlas.
+pub spec fn CellFile.is_open_on(self, contents: [u8], atlas: Atlas, limits: Limits) -> Bool {
+  @source.size == contents.size
+    and @map is :current(map)
+    and is_map_of(contents, map, atlas, limits)
 }
 
 // The names are just those of the restaurants that serve the address, each once and in order.
@@ -89,14 +141,12 @@ pub proof fn answer_follows_the_zones(
   }
 }
 
-fn restaurants_at(edit source: Source, address: Point) -> Names {
+fn names_at(edit source: Source, map: MapBody, address: Point) -> Names {
   claim every contents: List<u8>, atlas: Atlas, limits: Limits {
-    if succeeds and source.holds(contents) and is_file_of(contents, atlas, limits) {
+    if succeeds and source.holds(contents) and is_map_of(contents, map, atlas, limits) {
       is_answer(listed(result), atlas, address)
     }
   }
-
-  map = read_map(edit source)
 
   if not map.square.has(address) { return Names.of_sorted([]) }
 

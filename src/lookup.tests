@@ -52,6 +52,29 @@ test "whatever the limits, a file gives the model's answers" (
   }
 }
 
+type Addresses = List<(model.Small, model.Small)> where it.size <= 20
+
+test "an open file answers each address as a lookup does, and reads its map only once" (
+  sketches: Sketches,
+  max_edges: FewEdges,
+  addresses: Addresses,
+  is_first_format: Bool,
+) {
+  zones = model.zones_of(sketches)
+  _ = compile(model.text_of(zones), max_edges, 1)
+  if is_first_format {
+    Fs.files["cells"] = plain_compiler.compile(zones, Limits { max_edges, min_size: 1 }).file
+  }
+
+  var file = CellFile.open("cells")
+  opening = file.bytes_read()
+  for (x, y) in addresses {
+    (alone, before) = (look_up("cells", Point { x, y }), file.bytes_read())
+    expect file.restaurants_at(Point { x, y }) == alone.restaurants
+    expect opening + file.bytes_read() - before == alone.bytes_read
+  }
+}
+
 test "a file has the plain compiler's squares, and gives its answers" (_seed: u8) {
   set_time_limit(120s)
   text = samples.any_map()

@@ -5,11 +5,15 @@ import /src/geometry { Point }
 import ./records { read_record }
 import /src/source { Source, Unreadable }
 
-// Returns the restaurants, sorted by name. The file's signature has been read already.
-pub fn restaurants_at(edit source: Source, address: Point) -> List<Text> {
-  var restaurants = List<Text>()
+// The file's signature has been read already.
+pub fn read_map(edit source: Source) -> MapBody {
   start = records.read_start(edit source)
-  map = bodies.decode_map(read_record(edit source, start))
+  bodies.decode_map(read_record(edit source, start))
+}
+
+// Returns the restaurants, sorted by name.
+pub fn restaurants_at(edit source: Source, map: MapBody, address: Point) -> List<Text> {
+  var restaurants = List<Text>()
   if map.square.has(address) {
     for link in read_cell(edit source, map, address).restaurants_at(address) {
       restaurants.push(bodies.decode_name(read_record(edit source, link)))
