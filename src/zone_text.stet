@@ -30,7 +30,7 @@ pub type Line = blank | restaurant(Name) | outline(Ring) | hole(Ring)
 // The restaurant that the next outline belongs to.
 data Heading { name: Name, line_number: Int, has_zone: Bool = false }
 
-const blanks = ascii_set(" \t")
+pub const blanks = ascii_set(" \t")
 
 // The command uses src/atlas_text.stet. This is the plain version that the tests compare it with.
 pub fn parse(input: [u8]) -> List<Zone> {
@@ -82,13 +82,7 @@ pub fn parse_line(bytes: [u8]) -> Line {
   claim if succeeds { meaning(result) == meaning_of(bytes) }
 
   proof text_meaning.trimming_keeps_words(bytes)
-  line = bytes.trim().utf8() else fail Problem.not_utf8
-  if line.is_empty() or line.starts_with("#") {
-    // An editor shows what follows a carriage return as another line, which would be lost here.
-    if line.has('\r') { fail Problem.lone_return }
-    return :blank
-  }
-
+  line = content_of(bytes) else return :blank
   word_end = line.find_in(blanks) else line.size
   rest = line[word_end..].trim()
   proof if word_end > 0 and every byte in line.bytes[..word_end] { not byte.is_space() } {
@@ -103,6 +97,18 @@ pub fn parse_line(bytes: [u8]) -> Line {
   }
 }
 
+// Returns a line without the blanks around it, or none if it's blank or a comment.
+pub fn content_of(bytes: [u8]) -> Str? {
+  line = bytes.trim().utf8() else fail Problem.not_utf8
+  if line.is_empty() or line.starts_with("#") {
+    // An editor shows what follows a carriage return as another line, which would be lost here.
+    if line.has('\r') { fail Problem.lone_return }
+    return none
+  }
+
+  line
+}
+
 fn parse_ring(text: Str) -> Ring {
   claim if succeeds { closed(result) == ring_in(text.word_list()) }
 
@@ -112,8 +118,7 @@ fn parse_ring(text: Str) -> Ring {
     invariant vertices.size <= words.size and _rest.remaining() == words[vertices.size..]
     invariant vertices == points_in(words[..vertices.size])
 
-    (x, some(y)) = word.cut(',') else fail Problem.bad_point
-    vertices.push(Point { x: parse_coordinate(x), y: parse_coordinate(y) })
+    vertices.push(parse_point(word))
   }
 
   // Many map tools close a ring by repeating its first point.
@@ -121,6 +126,13 @@ fn parse_ring(text: Str) -> Ring {
   if vertices.size < 3 { fail Problem.too_few_points }
 
   Ring { vertices }
+}
+
+pub fn parse_point(word: Str) -> Point {
+  claim if succeeds { result == point_in(word.bytes) }
+
+  (x, some(y)) = word.cut(',') else fail Problem.bad_point
+  Point { x: parse_coordinate(x), y: parse_coordinate(y) }
 }
 
 fn parse_coordinate(text: Str) -> Coordinate {
