@@ -1,10 +1,12 @@
 // zonecells compile ZONES -o CELLS
 // zonecells lookup CELLS X Y
+// zonecells batch CELLS
 import cli
 import io
 import system
 import ./atlas { Atlas, is_finished }
 import ./atlas_text
+import ./batch { BadFile, Batch, OutputLost }
 import ./cells { Limits }
 import ./compiler { Summary }
 import ./geometry { Coordinate, Point }
@@ -16,6 +18,7 @@ import ./zone_text
 type Command =
   | compile(zones: cli.File, CompileOptions)               // turn outlines into a cell file
   | lookup(cells: cli.File, x: Coordinate, y: Coordinate)  // list the restaurants that serve X Y
+  | batch(cells: cli.File)                                 // answer each ID X,Y on standard input
 
 data CompileOptions {
   out: cli.File,             // the cell file to write
@@ -34,6 +37,7 @@ CompileOptions is cli.Cli { out as "-o --out CELLS" }
 
 const bad_content = 1
 const bad_usage_or_file = 2
+const lost_output = 101
 
 data Failure { exit_code: u8, message: Text }
 
@@ -91,6 +95,16 @@ fn run_lookup(file: system.Setting, address: Point) {
   Console.print("{answer.bytes_read} bytes read")
 }
 
+// Returns the exit code.
+fn run_batch(file: cli.File) -> u8 {
+  claim never uses files except [files.read]
+
+  var list = Batch.open(file.setting())
+  list.answer_all(message => { _ = report(bad_content, message) })
+  io.print_error(list.summary())
+  if list.has_refused { bad_content } else { 0 }
+}
+
 // Returns the address if these arguments are plainly a lookup's, and none to leave them to std/cli.
 // A lookup is so short that setting that library up would be a tenth of its time.
 fn plain_lookup(command: Str, file: Str, x: Str, y: Str) -> Point? {
@@ -98,27 +112,36 @@ fn plain_lookup(command: Str, file: Str, x: Str, y: Str) -> Point? {
   Point { x: try Coordinate.of(try x.to_int()), y: try Coordinate.of(try y.to_int()) }
 }
 
-fn run() {
+fn run() -> u8 {
   if Env.args() is [command, file, x, y] and plain_lookup(command, file, x, y) is some(address) {
-    return run_lookup(file, address)
+    run_lookup(file, address)
+    return 0
   }
 
   match cli.read<Command>("zonecells") {
     :compile(file, options) => run_compile(file, options)
     :lookup(file, x, y) => run_lookup(file.setting(), Point { x, y })
+    :batch(file) => return run_batch(file)
   }
+
+  0
 }
 
 fn main() -> u8 {
   run() catch e {
-    return match e {
+    match e {
       cli.Error(error) => cli.report(error)
       Failure(failure) => report(failure.exit_code, failure.message)
+      BadFile(file) => report(bad_content, "{file.name}: {file.reason.message}")
+      OutputLost(_) => report_lost_output()
       io.Error(error) => report(bad_usage_or_file, error.unquoted())
     }
   }
+}
 
-  0
+// The runtime ends a lookup in this way, and with these words.
+fn report_lost_output() -> u8 {
+  io.report(lost_output, "The program couldn't write its standard output.")
 }
 
 fn report(exit_code: u8, message: Str) -> u8 {

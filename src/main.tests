@@ -1,8 +1,8 @@
 // These tests run the real main on a simulated machine.
 import codec
 import server/scenarios {
-  CommandResult, check_all_or_nothing, check_concurrent, read_file, read_file_bytes, run_command,
-  write_file,
+  CommandResult, becomes_true, check_all_or_nothing, check_concurrent, read_file, read_file_bytes,
+  run_command, start_command, write_file,
 }
 import xxh
 
@@ -290,6 +290,124 @@ test "a lookup that can't be answered prints no restaurant" with scenarios {
 test "whatever fails during a compile, the file is the old one or the new one" with scenarios {
   with_town(() => {
     check_all_or_nothing("compile zones -o cells --max-edges 4", reads: ["lookup cells 30 30"])
+  })
+}
+
+const old_town = "{town}\nrestaurant bao bar\noutline 80,0 120,0 120,30 80,30\n"
+
+const nine_addresses = """
+  c1 30,30
+  in-hole 50,50
+  hole-edge 60,50
+  corner 100,0
+  slope -10,60
+  past-slope -10,61
+  far -2305843009213693952,2305843009213693951
+  c1 30,30
+  c1 120,30
+
+  """
+
+test "a batch prints a line for each address, in order" with scenarios {
+  with_town(() => {
+    expect summary_of(old_town, "--max-edges 2")
+      == "3 zones, 70 squares, minimum size 1\n986 bytes written\n"
+    result = run_command("batch cells", input: nine_addresses)
+    expect result.exit_code == 0 and result.stderr.starts_with("9 addresses, ")
+    expect result.stdout == """
+      c1\tGolden Wok\tLuigi's Pizza
+      in-hole\tGolden Wok
+      hole-edge\tGolden Wok\tLuigi's Pizza
+      corner\tLuigi's Pizza\tbao bar
+      slope\tGolden Wok
+      past-slope
+      far
+      c1\tGolden Wok\tLuigi's Pizza
+      c1\tbao bar
+
+      """
+  })
+}
+
+test "a wrong line is refused in its place, and the batch goes on" with scenarios {
+  input = "\u{feff}# Monday's orders\r\n\r\n  Zoë\t+10,5  \r\n30,30\r\nb 30 30\r\n"
+    + "c 2305843009213693952,0\r\nd 1.5,2\r\ne 30,30 extra\r\nf\u{7} 30,30\r\ng#1 90,10"
+  refusals = List.filled_by(6, i => "# line {i + 4} refused\n").join("")
+  with_town(() => {
+    _ = summary_of(old_town, "--max-edges 2")
+    result = run_command("batch cells", input)
+    expect result.exit_code == 1
+    expect result.stdout == "Zoë\tLuigi's Pizza\n{refusals}g#1\tLuigi's Pizza\tbao bar\n"
+
+    errors = result.stderr.lines()
+    expect errors.size == 7 and errors[6].starts_with("2 addresses, ")
+    for i in 0..6 { expect errors[i].starts_with("zonecells: line {i + 4}: ") }
+    expect errors[2] == "zonecells: line 6: a coordinate has to be from -2^61 to 2^61 - 1"
+  })
+}
+
+test "only the first thing in a list can be a byte order mark" with scenarios {
+  with_town(() => {
+    expect run_command("batch cells", input: "\u{feff}\u{feff}a 999,0\n\u{feff}b 999,0").stdout
+      == "\u{feff}a\n\u{feff}b\n"
+  })
+}
+
+test "a batch's summary counts its addresses and its bytes, with no commas" with scenarios {
+  with_town(() => {
+    _ = summary_of(town, "--max-edges 2")
+    expect run_command("batch cells") == CommandResult { stderr: "0 addresses, 66 bytes read\n" }
+    expect run_command("batch cells", input: "a 30,30").stderr == "1 address, 207 bytes read\n"
+    expect run_command("batch cells", input: "a 30,30\n".repeat(1200)).stderr
+      == "1200 addresses, {66 + 1200 * (207 - 66)} bytes read\n"
+  })
+}
+
+test "a file that a lookup can't open is refused before any line of a batch" with scenarios {
+  name = each("zones", "./././zones", "short", "empty", "gone", ".")
+  input = each("", "wrong\na 30,30\n")
+  with_town(() => {
+    file = read_file_bytes("cells") else panic("it was just compiled")
+    write_file("short", file[..file.size - 1])
+    write_file("empty", "")
+    refusal = run_command("lookup {name} 30 30")
+    expect refusal.exit_code != 0 and run_command("batch {name}", input) == refusal
+  })
+}
+
+// Makes a copy of "cells", in which only the addresses that Luigi's Pizza serves meet damage.
+fn write_damaged(name: Str) {
+  var file = read_file_bytes("cells") else panic("it was just compiled")
+  file[file.find_bytes("Luigi") else panic("it has the name")] ^= 1
+  write_file(name, file)
+}
+
+test "damage stops a batch at the first address that meets it" with scenarios {
+  with_town(() => {
+    write_damaged("bad")
+    expect run_command("batch bad", input: "a 50,50\nb 30,30\nc 50,50\n") == CommandResult {
+      ..failure(1, "bad: the file is damaged or incomplete"),
+      stdout: "a\tGolden Wok\n",
+    }
+  })
+}
+
+test "a batch answers as its lines come, from the file that it opened" with scenarios {
+  with_town(() => {
+    service = start_command("batch cells")
+    service.type_text("a 50,50\nb 9")
+    expect becomes_true(1s, () => service.stdout() == "a\tGolden Wok\n")
+
+    _ = summary_of("restaurant New\noutline 0,0 999,0 0,999")
+    expect run_command("batch cells", input: "b 90,10").stdout == "b\tNew\n"
+    service.type_text("0,10\nwrong\n")
+    expect becomes_true(
+      1s,
+      () => service.stdout().ends_with("b\tLuigi's Pizza\n# line 3 refused\n"),
+    )
+
+    service.close_input()
+    expect service.wait_for_exit(1s) == 1 and service.stderr().contains("\n2 addresses, ")
   })
 }
 
