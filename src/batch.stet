@@ -1,11 +1,15 @@
-// Answers each address in a list, as it arrives on standard input.
+// Answers each address in a list, as it arrives on standard input, or says how its restaurants
+// differ between two cell files.
 import io
 import streams
 import system { Setting, Stdout }
 import ./address_text { Address }
+import ./atlas { Atlas }
+import ./cells { Limits }
+import ./changes { Change, has_change }
 import ./geometry { Point }
-import ./lookup { CellFile }
-import ./name_table { Names }
+import ./lookup { CellFile, delivers, is_answer }
+import ./name_table { Names, listed }
 import ./source { Source, Unreadable }
 import ./zone_text
 
@@ -22,15 +26,27 @@ fn NamedFile.open(file: Setting) -> NamedFile {
 }
 
 fn NamedFile.restaurants_at(edit self, point: Point) -> Names {
+  claim every compiled: Compiled {
+    if succeeds and has_read(old self, compiled) {
+      is_answer(listed(result), compiled.atlas, point)
+    }
+  }
+
   @cells.restaurants_at(point) catch Unreadable(reason) { fail BadFile { name: @name, reason } }
 }
 
-pub type Batch { file: NamedFile, addresses: Int = 0, pub readonly has_refused: Bool = false }
+pub type Batch {
+  file: NamedFile,
+  since: NamedFile?,
+  addresses: Int = 0,
+  changed: Int = 0,
+  pub readonly has_refused: Bool = false,
+}
 
-pub fn Batch.open(cells: Setting) -> Batch {
+pub fn Batch.open(file: Setting, since: Setting?) -> Batch {
   claim never uses files except [Source.open, Source.read]  // So no read goes uncounted.
 
-  Batch { file: NamedFile.open(cells) }
+  Batch { file: NamedFile.open(file), since: since.map(name => NamedFile.open(name)) }
 }
 
 // Prints what each line of standard input calls for. `refuse` is told what's wrong with a line.
@@ -52,7 +68,7 @@ pub fn Batch.answer_all(edit self, refuse: fn(Str)) {
       continue
     }
 
-    if address is some(known) { Console.print(@answer(known)) }
+    if address is some(known) and @answer(known) is some(answer) { Console.print(answer) }
   }
 
   flush()
@@ -77,17 +93,66 @@ fn flush() {
   if Stdout.flush() is :failed(_) { fail OutputLost {} }
 }
 
-// The line is whole before any of it is printed, since the address may meet damage.
-fn Batch.answer(edit self, address: Address) -> Text {
-  restaurants = @file.restaurants_at(address.point)
+// Returns the address's line, if it has one. None of it is printed yet, in case it meets damage.
+fn Batch.answer(edit self, address: Address) -> Text? {
   @addresses += 1
 
   var line = copy address.id
-  restaurants.each(name => line.add("\t{name}"))
+  if edit @since is some(since) {
+    found = changes_at(edit since, edit @file, address.point)
+    if found.is_empty() { return none }
+
+    @changed += 1
+    for change in found { line.add("\t{change.kind.sign}{change.name}") }
+  } else {
+    @file.restaurants_at(address.point).each(name => line.add("\t{name}"))
+  }
+
   line
 }
 
+fn changes_at(edit before: NamedFile, edit after: NamedFile, point: Point) -> List<Change> {
+  // Whatever limits the files were compiled with, the changes are those of their outlines.
+  claim every was: Compiled, now: Compiled {
+    if succeeds and has_read(old before, was) and has_read(old after, now) {
+      every name: List<u8> {
+        did = delivers(was.atlas, name, point)
+        does = delivers(now.atlas, name, point)
+        has_change(result, :gained, name) == (does and not did)
+          and has_change(result, :lost, name) == (did and not does)
+      }
+    }
+  }
+
+  // So nobody is told of a change when the zones have only been compiled again.
+  claim every was: Compiled, now: Compiled {
+    if succeeds and has_read(old before, was) and has_read(old after, now) {
+      if was.atlas == now.atlas { result.is_empty() }
+    }
+  } by {
+    prove if succeeds and result.first() is some(change) {
+      has_change(result, change.kind, change.name.bytes)
+    }
+  }
+
+  restaurants = after.restaurants_at(point).list()
+  changes.between(before.restaurants_at(point).list(), restaurants)
+}
+
 pub fn Batch.summary(self) -> Text {
-  noun = if @addresses == 1 { "address" } else { "addresses" }
-  "{@addresses} {noun}, {@file.cells.bytes_read()} bytes read"
+  addresses = "{@addresses} {if @addresses == 1 { "address" } else { "addresses" }}"
+  bytes_read = @file.cells.bytes_read()
+  since = @since else return "{addresses}, {bytes_read} bytes read"
+  "{addresses}, {@changed} changed, {bytes_read + since.cells.bytes_read()} bytes read"
+}
+
+// The rest are the terms that claims are stated in.
+
+// A `spec data` could hold values that no real file has, which CellFile's claims don't cover.
+data Compiled { contents: List<u8>, atlas: Atlas, limits: Limits }
+
+// The file was opened on what was compiled, and every read so far has agreed with that.
+spec fn has_read(file: NamedFile, compiled: Compiled) -> Bool {
+  file.cells.is_open_on(compiled.contents, compiled.atlas, compiled.limits)
+    and io.holds(file.cells.name(), compiled.contents)
 }

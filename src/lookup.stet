@@ -117,10 +117,12 @@ pub spec fn CellFile.is_open_on(self, contents: [u8], atlas: Atlas, limits: Limi
 
 // The names are just those of the restaurants that serve the address, each once and in order.
 pub spec fn is_answer(names: [List<u8>], atlas: Atlas, address: Point) -> Bool {
-  is_rising(names) and every name: List<u8> {
-    names.has(name) == any shape in 0..atlas.shapes.size {
-      shape_serves(atlas, shape, address) and has_restaurant(atlas, shape, name)
-    }
+  is_rising(names) and every name: List<u8> { names.has(name) == delivers(atlas, name, address) }
+}
+
+pub spec fn delivers(atlas: Atlas, name: [u8], address: Point) -> Bool {
+  any shape in 0..atlas.shapes.size {
+    shape_serves(atlas, shape, address) and has_restaurant(atlas, shape, name)
   }
 }
 

@@ -1,6 +1,6 @@
 // zonecells compile ZONES -o CELLS
 // zonecells lookup CELLS X Y
-// zonecells batch CELLS
+// zonecells batch CELLS [--since OLD]
 import cli
 import io
 import system
@@ -18,7 +18,7 @@ import ./zone_text
 type Command =
   | compile(zones: cli.File, CompileOptions)               // turn outlines into a cell file
   | lookup(cells: cli.File, x: Coordinate, y: Coordinate)  // list the restaurants that serve X Y
-  | batch(cells: cli.File)                                 // answer each ID X,Y on standard input
+  | batch(cells: cli.File, BatchOptions)                   // answer each ID X,Y on standard input
 
 data CompileOptions {
   out: cli.File,             // the cell file to write
@@ -29,11 +29,16 @@ data CompileOptions {
   min_size: MinSize?,
 }
 
+data BatchOptions {
+  since: cli.File?,  // print only the restaurants gained or lost since this older cell file
+}
+
 type MaxEdges = Int where it >= 0, "can't be negative"
 type MinSize = Int where it >= 1, "has to be at least 1"
 
 Command is cli.Cli
 CompileOptions is cli.Cli { out as "-o --out CELLS" }
+BatchOptions is cli.Cli { since as "--since OLD" }
 
 const bad_content = 1
 const bad_usage_or_file = 2
@@ -96,10 +101,10 @@ fn run_lookup(file: system.Setting, address: Point) {
 }
 
 // Returns the exit code.
-fn run_batch(file: cli.File) -> u8 {
+fn run_batch(file: cli.File, options: BatchOptions) -> u8 {
   claim never uses files except [files.read]
 
-  var list = Batch.open(file.setting())
+  var list = Batch.open(file.setting(), options.since?.setting())
   list.answer_all(message => { _ = report(bad_content, message) })
   io.print_error(list.summary())
   if list.has_refused { bad_content } else { 0 }
@@ -121,7 +126,7 @@ fn run() -> u8 {
   match cli.read<Command>("zonecells") {
     :compile(file, options) => run_compile(file, options)
     :lookup(file, x, y) => run_lookup(file.setting(), Point { x, y })
-    :batch(file) => return run_batch(file)
+    :batch(file, options) => return run_batch(file, options)
   }
 
   0

@@ -372,6 +372,8 @@ test "a file that a lookup can't open is refused before any line of a batch" wit
     write_file("empty", "")
     refusal = run_command("lookup {name} 30 30")
     expect refusal.exit_code != 0 and run_command("batch {name}", input) == refusal
+    expect run_command("batch {name} --since cells", input) == refusal
+    expect run_command("batch cells --since {name}", input) == refusal
   })
 }
 
@@ -408,6 +410,86 @@ test "a batch answers as its lines come, from the file that it opened" with scen
 
     service.close_input()
     expect service.wait_for_exit(1s) == 1 and service.stderr().contains("\n2 addresses, ")
+  })
+}
+
+const new_town = """
+  restaurant Luigi's Pizza
+  outline 0,0 50,0 50,100 0,100
+  restaurant Luigi's Pizza
+  outline 50,0 90,0 90,100 50,100
+  restaurant Golden Wok
+  outline -50,20 70,20 70,140
+  restaurant Bao Bar
+  outline 80,0 120,0 120,30 80,30
+  restaurant Noodle Hut
+  outline 95,90 1000,90 1000,1000 95,1000
+  """
+
+// Runs a test's commands with the old town compiled into "old", and these zones into "cells".
+fn with_old_town(zones: Str, summary: Str, scene: fn()) {
+  with_town(() => {
+    write_file("zones", old_town)
+    expect run_command("compile zones -o old --max-edges 2").exit_code == 0
+    expect summary_of(zones) == summary
+    scene()
+  })
+}
+
+test "with --since, a batch prints just the gains and the losses" with scenarios {
+  input = "same 30,30\npark 50,50\nseam 50,10\nedge 90,50\ndropped 91,50\nswapped 100,100\n"
+    + "renamed 95,10\nnew-town 1000,1000\nnowhere 1001,1000\n"
+  with_old_town(new_town, "5 zones, 1 square, minimum size 1\n403 bytes written\n", () => {
+    result = run_command("batch cells --since old", input)
+    expect result.exit_code == 0 and result.stderr.starts_with("9 addresses, 5 changed, ")
+    expect result.stdout == """
+      park\t+Luigi's Pizza
+      dropped\t-Luigi's Pizza
+      swapped\t-Luigi's Pizza\t+Noodle Hut
+      renamed\t+Bao Bar\t-Luigi's Pizza\t-bao bar
+      new-town\t+Noodle Hut
+
+      """
+
+    refused = run_command("batch cells --since old", input: "wrong\npark 50,50")
+    expect refused.exit_code == 1 and refused.stdout == "# line 1 refused\npark\t+Luigi's Pizza\n"
+    expect refused.stderr.contains("\n1 address, 1 changed, ")
+  })
+}
+
+test "two files of the same zones show no change" with scenarios {
+  since = each("old", "cells")
+  with_old_town(old_town, "3 zones, 1 square, minimum size 1\n277 bytes written\n", () => {
+    result = run_command("batch cells --since {since}", input: nine_addresses)
+    expect result.exit_code == 0 and result.stdout.is_empty()
+    expect result.stderr.starts_with("9 addresses, 0 changed, ")
+  })
+}
+
+test "a batch reads the earlier formats, and compares them with the current one" with scenarios {
+  hex = each(first_format_file, second_format_file)
+  with_town(() => {
+    write_file("old", codec.from_hex(hex.replace("\n", "")) else panic("it's hex"))
+    expect run_command("batch old", input: nine_addresses).stdout
+      == run_command("batch cells", input: nine_addresses).stdout
+
+    _ = summary_of(old_town)
+    expect run_command("batch cells --since old", input: nine_addresses).stdout
+      == "corner\t+bao bar\nc1\t+bao bar\n"
+    expect run_command("batch old --since cells", input: nine_addresses).stdout
+      == "corner\t-bao bar\nc1\t-bao bar\n"
+  })
+}
+
+test "with --since, the message names whichever file is damaged" with scenarios {
+  (arguments, sign) = each(("bad --since cells", "+"), ("cells --since bad", "-"))
+  with_town(() => {
+    write_damaged("bad")
+    _ = summary_of("")
+    expect run_command("batch {arguments}", input: "a 50,50\nb 30,30\nc 50,50\n") == CommandResult {
+      ..failure(1, "bad: the file is damaged or incomplete"),
+      stdout: "a\t{sign}Golden Wok\n",
+    }
   })
 }
 
