@@ -5,6 +5,7 @@ import server/scenarios {
   run_command, start_command, write_file,
 }
 import xxh
+import ./model { Sketch, Small }
 
 const town = """
   restaurant Luigi's Pizza
@@ -490,6 +491,45 @@ test "with --since, the message names whichever file is damaged" with scenarios 
       ..failure(1, "bad: the file is damaged or incomplete"),
       stdout: "a\t{sign}Golden Wok\n",
     }
+  })
+}
+
+type Sketches = List<Sketch> where it.size <= 3
+type Addresses = List<(Small, Small)> where it.size <= 12
+
+test "a batch prints the model's restaurants, and the model's changes" (
+  kept: Sketches,
+  dropped: Sketches,
+  added: Sketches,
+  addresses: Addresses,
+) with scenarios {
+  set_time_limit(120s)
+  (old_zones, new_zones) = (model.zones_of(dropped + kept), model.zones_of(kept + added))
+  var input = "", answers = "", differences = ""
+  for i, (x, y) in addresses {
+    before = model.names_at(old_zones, Point { x, y })
+    after = model.names_at(new_zones, Point { x, y })
+    marked = Set.of(before + after)
+      .keys()
+      .sorted()
+      .filter(name => before.has(name) != after.has(name))
+      .map(name => if after.has(name) { "+{name}" } else { "-{name}" })
+
+    input.add("c{i} {x},{y}\n")
+    answers.add("c{i}{after.map(name => "\t{name}").join("")}\n")
+    if not marked.is_empty() { differences.add("c{i}\t{marked.join("\t")}\n") }
+  }
+
+  scenarios.run(main, autostart: false, () => {
+    write_file("was", model.text_of(old_zones))
+    write_file("now", model.text_of(new_zones))
+    expect run_command("compile was -o old").exit_code == 0
+    expect run_command("compile now -o cells --max-edges 2").exit_code == 0
+    expect run_command("batch cells", input).stdout == answers
+
+    result = run_command("batch cells --since old", input)
+    expect result.exit_code == 0 and result.stdout == differences
+    expect result.stderr.contains(", {differences.lines().size} changed, ")
   })
 }
 

@@ -4,6 +4,8 @@
 Each has 10,000 restaurants. In one they have ragged outlines with parks as holes, and in the other
 they deliver to whole postal districts. To time more lookups than the default, pass their number.
 
+A batch has to give the same answers, and is timed on 200 times as many addresses.
+
 Each is then compiled with one more restaurant, which mustn't make lookups in the city much larger.
 """
 import filecmp
@@ -109,8 +111,9 @@ def check(title, city):
     compiled = time.monotonic()
     for x, y in addresses:
         run("lookup", "cells", x, y)
+    looked_up = time.monotonic()
     print(f"{title}: {', '.join(summary)} in {compiled - started:.2f} s, "
-          f"and {LOOKUPS} lookups in {time.monotonic() - compiled:.2f} s")
+          f"and {LOOKUPS} lookups in {looked_up - compiled:.2f} s")
 
     on_borders = [rng.choice(ring.points) for _, [(outline, holes), *_] in rng.sample(city, 10)
                   for ring in [outline] + holes[:1]]
@@ -120,7 +123,37 @@ def check(title, city):
             for outline, holes in zones))
         assert run("lookup", "cells", x, y)[:-1] == expected, (title, x, y)
 
+    check_batch(title, addresses[:100] + on_borders, (looked_up - compiled) / LOOKUPS)
     check_with_far_outlines(title, addresses[:100])
+
+
+def batch(addresses, *arguments, stdout=subprocess.PIPE):
+    """Returns how it ended, and the seconds that it took for each address."""
+    lines = "".join(f"c{i} {x},{y}\n" for i, (x, y) in enumerate(addresses))
+    started = time.monotonic()
+    ended = subprocess.run([PROGRAM, "batch", *arguments], input=lines, text=True, check=True,
+                           stdout=stdout, stderr=subprocess.PIPE)
+    return ended, (time.monotonic() - started) / len(addresses)
+
+
+def check_batch(title, addresses, lookup_time):
+    outputs = [run("lookup", "cells", x, y) for x, y in addresses]
+    ended, _ = batch(addresses, "cells")
+    assert ended.stdout.splitlines() == ["\t".join([f"c{i}", *output[:-1]])
+                                         for i, output in enumerate(outputs)], title
+    assert int(ended.stderr.split()[-3]) <= sum(int(output[-1].split()[0]) for output in outputs)
+
+    # These have a generator of their own, so that their number doesn't change the next city.
+    spread = random.Random(2)
+    many = [(WEST + spread.randrange(WIDTH), SOUTH + spread.randrange(WIDTH))
+            for _ in range(200 * LOOKUPS)]
+    run("compile", "zones", "-o", "coarse", "--max-edges", 100)
+    _, batch_time = batch(many, "cells", stdout=subprocess.DEVNULL)
+    ended, since_time = batch(many, "cells", "--since", "coarse")
+    print(f"{title}: a batch of {len(many)} takes {batch_time * 1e6:.0f} us an address, "
+          f"and {since_time * 1e6:.0f} us with --since")
+    assert not ended.stdout and ended.stderr.startswith(f"{len(many)} addresses, 0 changed, ")
+    assert 3 * batch_time < lookup_time, title
 
 
 def look_up(cells, addresses):
