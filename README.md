@@ -33,6 +33,34 @@ by then. With `-o /dev/stdout`, a compile prints the cell file and no summary.
 `ZCELLS1` or `ZCELLS2`, are still read, but you should compile them again. Only in the current
 format is a misplaced record or a part of another file caught.
 
+## Lists of addresses
+`zonecells batch CELLS` answers each line of standard input, which is an ID, spaces or tabs, and a
+point. It prints the ID, and then a tab and a name for each restaurant:
+
+    $ printf 'c17 30,30\nc18 999,0\n' | out/zonecells batch town.cells
+    c17	Golden Wok	Luigi's Pizza
+    c18
+    2 addresses, 207 bytes read
+
+With `--since OLD`, it prints only the addresses whose restaurants differ from those in an older
+cell file, with `+` before each one gained and `-` before each one lost. The files' limits, extents
+and formats needn't match. If new.cells is the town without Luigi's hole:
+
+    $ printf 'c17 30,30\nc19 50,50\n' | out/zonecells batch new.cells --since town.cells
+    c19	+Luigi's Pizza
+    2 addresses, 1 changed, 650 bytes read
+
+- An ID is like a restaurant's name, but has no spaces. Blank lines, comments and line endings are
+  as in a zones file.
+- The summary goes to standard error, once the list has ended.
+- Each answer is written out before it waits for more input, so a service can keep it running. It
+  answers from the files that it opened, so start it again to use a newly compiled one.
+- A wrong line gets `# line 7 refused` in its place, and its reason on standard error. The run goes
+  on, and then exits with 1.
+- Damage stops the run at the first address that meets it, with exit code 1, and the earlier answers
+  stand. A file that can't be read, isn't a cell file or has lost its end is refused at the start.
+  Standard input that can't be read gives exit code 2.
+
 ## Options
 A square is divided while it has more than `--max-edges` edges (32 by default), and is wider than
 `--min-size`. Lower values make a larger file, of which a lookup usually reads less. Neither changes
@@ -64,6 +92,17 @@ compiles about half as fast, and zones only share their work if they're written 
 that are far apart take more memory, since the file is saved a city at a time: ten ragged ones take
 6 s and 500 MB, for a file of 750 MB.
 
+A batch starts only once, which makes it 12 to 40 times as fast as separate lookups. For a million
+addresses spread over each city, on one core of a 2.6 GHz server, with the output thrown away:
+
+| City | Separate lookups | Batch | With `--since` |
+|-|-|-|-|
+| Ragged outlines, with parks | 0.36 ms each, so 6 minutes | 30 s | 61 s |
+| Shared postal districts | 0.34 ms each, so 6 minutes | 8.5 s | 17 s |
+
+It takes about 1 MB of memory there, however long the list is. A very long line takes twice its
+size.
+
 ## What's proved
 "The outlines" means the even-odd rule with boundaries included, as `serves` in src/zones.stet
 states it. The proofs are about the code that the command runs, for any zones and any limits. They
@@ -86,6 +125,14 @@ that map, as src/cell_file.stet defines one:
 answers, it names exactly the restaurants whose outlines serve the address, each once and in order.
 So the limits can't change an answer.
 
+**Batches** (`CellFile` in src/lookup.stet, and `changes_at` in src/batch.stet). A batch and a
+lookup find restaurants with the same code.
+- An open file gives that same exact answer for each address, whichever it was asked for before.
+- The gains that are found for an address are exactly the restaurants whose outlines serve it in the
+  new map and not in the old, and the losses are the reverse. So two files of one map show no
+  change, whatever their limits.
+- Comparing two sorted lists of names gives each change once, and in order.
+
 Also:
 - The default minimum size is exactly what Options says, for the map's square and its zones' edges.
   Above 1, it's never more than a quarter of their average length, and so of the longest edge's,
@@ -93,8 +140,8 @@ Also:
 - A compile prints its summary only if it has saved the cells as a file of their own.
 - A record that matches its checksum in one place can't do so at another offset in the first 4 GiB,
   or at the same offset in a file with another stamp.
-- The build checks that a lookup changes no file, and that all of its reads go through the one
-  function that counts them.
+- The build checks that a lookup or a batch changes no file, and that all of its reads of files go
+  through the one function that counts them.
 - For a rectangular zone with a rectangular hole, the outlines' answer is the obvious one.
 - The plain compiler in src/v1, which only the tests run, has its own proofs that its squares give
   the outlines' answers and are divided by the same rule. The tests compare the two compilers.
@@ -111,6 +158,8 @@ Also:
   proved that a wrong line is refused, and not skipped.
 - It isn't proved that the bytes which are saved are those that were put together, or that the names
   which are printed are those that were found. Nor is it that src/main.stet joins the steps rightly.
+- A batch's proofs are about one address at a time. Reading the list, printing its lines, telling
+  the old file from the new and adding up the summary are only tested.
 
 ## What's only tested
 - That good text is accepted, and each mistake is refused with its line. The parser is compared with
@@ -126,12 +175,16 @@ Also:
   giving that size gives the same file.
 - That a lookup reads only what it needs, and reports the count rightly. In the two test cities, a
   far restaurant or a mistyped point doesn't double what a typical one reads.
-- That files in the two earlier formats are still read.
+- That files in the two earlier formats are still read, by a lookup and by a batch.
+- That a batch prints the plain model's restaurants and changes, refuses just the wrong lines, and
+  stops at damage or a stream that fails. test/batch.py checks on real pipes that it answers before
+  it waits, keeps the files that it opened, stays the same size over a million addresses, and counts
+  its bytes as the system does. It reads what separate lookups would, less the repeats of the map.
 - The command: its options, what it prints, and that it saves just the cell file, to a file or a
   stream. A compile which fails, is killed or loses power leaves the old file or the new one.
 
 ## What's checked as it runs
-Each record that a lookup reads has to match its checksum and make sense, or the lookup is refused.
+Each record that's read has to match its checksum and make sense, or the lookup or batch is stopped.
 The checksum covers the record's place and the file's stamp, so a record from elsewhere is refused
 too, except in files of the two earlier formats. That catches all but about one accident in four
 billion, but not someone who rewrites the checksums too.
