@@ -1,12 +1,12 @@
 # Notes
 
 ## Open questions about the spec
-- **Is damage to a file's map found by an empty list?** The ticket refuses a file that "can't be
-  read" at once, and damage "at the first address that meets it". Every address meets the map, which
-  is the record that a file loses if it's cut short. So a batch reads it on opening the file, and
-  refuses the file then, even for an empty list. A service learns of it before it sends a line.
-- **Which spaces can't an ID have?** Only the ASCII space and the tab, which end it. Others, such as
-  a no-break space, are allowed, as they are in a name.
+- **May a compile that fails have replaced OLD?** The ticket says that the old file "moves", but
+  rule 7 keeps it at the output until the new one is there. So it's copied, once the new cells are
+  on disk and just before they take its place. A compile that fails or is cut short between those
+  two steps leaves the old file under both names, and the earlier OLD is gone.
+- **What if OLD is the zones file?** The ticket doesn't say, and a compile never writes over its
+  input. So it's refused with exit code 2, unless there's no old file to keep.
 
 The owner has decided all of these:
 - **"A binary tree of map squares"** is read as a binary file that holds a tree with four branches
@@ -20,7 +20,7 @@ The owner has decided all of these:
   a zone: where its edge runs outside the outline, or through another hole, nobody is served.
 - **An outline or a hole that crosses itself** is accepted, and read by the even-odd rule: a place
   that it goes around twice isn't enclosed.
-- **The limits in package.stet** stay.
+- **The limits in package.stet** stay. They let a compile write just its output, and OLD.
 - **Files in the two earlier formats** are still read, though their records don't say where they
   belong (rule 6).
 - **The default minimum size** follows the edges' average length as well as the map's width (rule
@@ -29,6 +29,8 @@ The owner has decided all of these:
 - **Guarding against accidental damage** is enough. Forged checksums are out of scope (rule 6).
 - **A compile that can't print its summary** may exit with an error, though it has saved its file
   (rule 7).
+- **Damage to a file's map** is refused when a batch opens the file, even for an empty list.
+- **Only the ASCII space and the tab end an ID.** Other spaces are allowed, as they are in a name.
 
 ## Rules that must always hold
 1. A lookup names exactly the restaurants whose outlines serve the address, each once. An address
@@ -46,7 +48,7 @@ The owner has decided all of these:
    two earlier ones.
 7. A compile that fails or is cut short leaves the previous file as it was. The exception is one
    that has saved its file and then can't print its summary. That exits with an error, although the
-   new file is in place.
+   new file is in place. One that can't keep the old file fails, and so doesn't replace it.
 8. The same zones, written the same way, and the same limits always give the same file. So a change
    to what's written for them needs a new signature, or rule 6 would miss a mix of old and new.
 9. A default minimum size above 1 is never more than a quarter of the average edge's length, however
@@ -60,6 +62,9 @@ The owner has decided all of these:
     address or more, that's never more than separate lookups would read together.
 14. A batch writes each answer out before it waits for more input, and prints no part of a line for
     an address that meets damage. Its memory doesn't grow with the list's length.
+15. When a compile says that it kept the old file, OLD has exactly the bytes that the output had
+    before, whatever they were. When it says that there's none to keep, it hasn't touched OLD.
+16. The new cell file is the same with `--keep` as without it.
 
 ## Other rules
 - A lookup prints restaurants in the order of their names' bytes. Its last line is always the number
@@ -85,7 +90,12 @@ The owner has decided all of these:
 - A compile's summary counts the undivided squares. There's no summary if the output is a stream
   such as /dev/stdout, since it could end up in the cell file. A named pipe is refused as the
   output.
-- A compile refuses to write over its own input.
+- A compile refuses to write over its own input, as the output or as OLD.
+- OLD and the output are the same file if they're hard links of one, or if both names lead to one
+  place, even where there's no file yet. That and a stream are refused before the zones are read.
+- For `--keep`, any pipe, socket or device is a stream, and so is a redirected /dev/stdout.
+- A symbolic link, as OLD or as the output, is followed and stays a link.
+- OLD's folder isn't made if it's missing.
 - In a list of addresses, only spaces and tabs can come between the ID and the point, and nothing
   can follow the point. A line that begins with `#` is a comment, so no ID does.
 - A comment in a list is refused where one in a zones file is: if it isn't UTF-8, or has a lone CR.
