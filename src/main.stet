@@ -1,4 +1,4 @@
-// zonecells compile ZONES -o CELLS
+// zonecells compile ZONES -o CELLS [--keep OLD]
 // zonecells lookup CELLS X Y
 // zonecells batch CELLS [--since OLD]
 import cli
@@ -10,6 +10,7 @@ import ./batch { BadFile, Batch, OutputLost }
 import ./cells { Limits }
 import ./compiler { Summary }
 import ./geometry { Coordinate, Point }
+import ./keeping
 import ./lookup
 import ./source { Unreadable }
 import ./zone_text
@@ -22,6 +23,7 @@ type Command =
 
 data CompileOptions {
   out: cli.File,             // the cell file to write
+  keep: cli.File?,           // keep the file that it replaces, under this name
   max_edges: MaxEdges = 32,  // divide a square that has more edges than this
 
   // but not one this wide or less (default: the smaller of the map's width / 4096
@@ -37,7 +39,7 @@ type MaxEdges = Int where it >= 0, "can't be negative"
 type MinSize = Int where it >= 1, "has to be at least 1"
 
 Command is cli.Cli
-CompileOptions is cli.Cli { out as "-o --out CELLS" }
+CompileOptions is cli.Cli { out as "-o --out CELLS", keep as "--keep OLD" }
 BatchOptions is cli.Cli { since as "--since OLD" }
 
 const bad_content = 1
@@ -48,7 +50,7 @@ data Failure { exit_code: u8, message: Text }
 
 fn run_compile(file: cli.File, options: CompileOptions) {
   // Nothing is printed unless the cells went to a file of their own, so no text ends up among them.
-  claim before Console.print(_) { io.save_with returned _ }
+  claim before Console.print(_) { io.save_with returned _ or keeping.save returned _ }
 
   if io.is_same_file(file.path(), options.out.path()) {
     fail Failure { exit_code: bad_usage_or_file, message: "the output would replace the zones" }
@@ -61,14 +63,37 @@ fn run_compile(file: cli.File, options: CompileOptions) {
 
   min_size = options.min_size else compiler.default_min_size(atlas)
   limits = Limits { max_edges: options.max_edges, min_size }
+  if options.keep is some(keep) {
+    return save_and_keep(options.out.path(), keep, atlas, limits)
+  }
+
   summary = save(options.out.path(), atlas, limits) catch io.Error { reason: :invalid, .. } {
     return write_to_device(options.out.path(), atlas, limits)
   }
 
+  print_summary(atlas, limits, summary)
+}
+
+fn print_summary(atlas: Atlas, limits: Limits, summary: Summary) {
   zone_count = atlas.zone_count().with_noun("zone", "zones")
   square_count = summary.undivided_squares.with_noun("square", "squares")
-  Console.print("{zone_count}, {square_count}, minimum size {min_size}")
+  Console.print("{zone_count}, {square_count}, minimum size {limits.min_size}")
   Console.print("{summary.file_size} bytes written")
+}
+
+fn save_and_keep(path: Path, keep: cli.File, atlas: Atlas, limits: Limits) {
+  proved require is_finished(atlas)
+
+  var summary = Summary { undivided_squares: 0, file_size: 0 }
+  has_kept =
+    keeping.save(path, keep.path(), add => { summary = compiler.compile(atlas, limits, add) })
+
+  print_summary(atlas, limits, summary)
+  if has_kept {
+    system.print_name("kept the old file as {keep.text()}")
+  } else {
+    Console.print("no old file to keep")
+  }
 }
 
 // Fails with `invalid` for a device.

@@ -1,8 +1,8 @@
 // These tests run the real main on a simulated machine.
 import codec
 import server/scenarios {
-  CommandResult, becomes_true, check_all_or_nothing, check_concurrent, read_file, read_file_bytes,
-  run_command, start_command, write_file,
+  CommandResult, becomes_true, check_all_or_nothing, check_concurrent, main_host, read_file,
+  read_file_bytes, run_command, start_command, write_file,
 }
 import xxh
 import ./model { Sketch, Small }
@@ -530,6 +530,136 @@ test "a batch prints the model's restaurants, and the model's changes" (
     result = run_command("batch cells --since old", input)
     expect result.exit_code == 0 and result.stdout == differences
     expect result.stderr.contains(", {differences.lines().size} changed, ")
+  })
+}
+
+const narrow_town = """
+  restaurant Luigi's Pizza
+  outline 0,0 80,0 80,100 0,100
+  restaurant Golden Wok
+  outline -50,20 70,20 70,140
+  """
+
+const narrow_summary = "2 zones, 1 square, minimum size 1\n179 bytes written\n"
+
+test "--keep keeps the file that a compile replaces, for --since to compare with" with scenarios {
+  compile = "compile town.zones -o town.cells --keep yesterday.cells"
+  compare = "batch town.cells --since yesterday.cells"
+  input = "home 30,30\npark 50,50\nedge 80,10\ndropped 81,10\nnowhere 500,500\n"
+  kept = CommandResult { stdout: "{narrow_summary}kept the old file as yesterday.cells\n" }
+  scenarios.run(main, autostart: false, files: [("town.zones", town)], () => {
+    expect run_command("{compile} --max-edges 2") == CommandResult {
+      stdout: "2 zones, 37 squares, minimum size 1\n614 bytes written\nno old file to keep\n",
+    }
+
+    expect read_file_bytes("yesterday.cells") is none
+
+    write_file("town.zones", narrow_town)
+    expect run_command(compile) == kept
+    changed = run_command(compare, input)
+    expect changed.exit_code == 0 and changed.stderr.starts_with("5 addresses, 2 changed, ")
+    expect changed.stdout == "park\t+Luigi's Pizza\ndropped\t-Luigi's Pizza\n"
+
+    expect run_command(compile) == kept
+    same = run_command(compare, input)
+    expect same.exit_code == 0 and same.stderr.starts_with("5 addresses, 0 changed, ")
+    expect same.stdout.is_empty()
+  })
+}
+
+test "what's kept needn't be a cell file, and replaces a file in another folder" with scenarios {
+  noodles = """
+    restaurant Bao Bar
+    outline 0,0 30,0 30,30 0,30
+    restaurant Noodle Hut
+    outline 20,20 50,20 50,50 20,50
+    restaurant Noodle Hut
+    outline 60,0 70,0 70,10 60,10
+    """
+  scenarios.run(main, autostart: false, files: [("town.zones", narrow_town)], () => {
+    write_file("town.cells", noodles)
+    write_file("archive/kept", "something older\n")
+    expect run_command("compile town.zones --keep ./archive/kept -o town.cells")
+      == CommandResult { stdout: "{narrow_summary}kept the old file as ./archive/kept\n" }
+    expect run_command("compile archive/kept -o other.cells")
+      == CommandResult { stdout: "3 zones, 1 square, minimum size 1\n236 bytes written\n" }
+  })
+}
+
+// The fake machine's /tmp is another disk.
+test "any bytes are kept exactly, and the new file is the same as without --keep" (
+  sketches: Sketches,
+  before: List<u8>?,
+  earlier: List<u8>?,
+  is_on_another_disk: Bool,
+) with scenarios {
+  set_time_limit(120s)
+  keep = if is_on_another_disk { "/tmp/old" } else { "old" }
+  scenarios.run(main, autostart: false, () => {
+    write_file("zones", model.text_of(model.zones_of(sketches)))
+    if before is some(bytes) { write_file("cells", bytes) }
+    if earlier is some(bytes) { write_file(keep, bytes) }
+
+    plain = run_command("compile zones -o plain --max-edges 2")
+    last_line = if before is none { "no old file to keep" } else { "kept the old file as {keep}" }
+    expect run_command("compile zones -o cells --max-edges 2 --keep {keep}")
+      == CommandResult { stdout: "{plain.stdout}{last_line}\n" }
+    expect read_file_bytes("cells") == read_file_bytes("plain")
+    expect read_file_bytes(keep) == (before else earlier)
+  })
+}
+
+// Like `with_town`, with an earlier file at "old", and zones that have changed since the compile.
+fn with_kept_town(scene: fn()) {
+  with_town(() => {
+    write_file("old", "something older")
+    write_file("zones", narrow_town)
+    scene()
+  })
+}
+
+// Runs a command, and checks that it changes no file and leaves no new one.
+fn run_without_change(arguments: Str) -> CommandResult {
+  before = main_host().edit_disk(disk => copy disk.files)
+  result = run_command(arguments)
+  expect main_host().edit_disk(disk => copy disk.files) == before
+  result
+}
+
+test "if the old file can't be kept, the compile fails and names the file at fault" with scenarios {
+  (keep, reason) = each(
+    ("gone/old", "no such file or folder"),
+    ("zones/old", "it isn't a folder"),
+    ("/tmp", "it's a folder"),
+  )
+  with_kept_town(() => {
+    expect run_without_change("compile zones -o cells --keep {keep}")
+      == failure(2, "{keep}: {reason}")
+    expect run_command("compile zones -o first --keep {keep}")
+      == CommandResult { stdout: "{narrow_summary}no old file to keep\n" }
+  })
+}
+
+test "the message says which of the two files is denied" with scenarios {
+  name = each("cells", "old")
+  with_kept_town(() => {
+    main_host().edit_disk(disk => { disk.denied = [name] })
+    expect run_without_change("compile zones -o cells --keep old")
+      == failure(2, "{name}: access is denied")
+  })
+}
+
+test "a mistake in the zones or a full disk leaves both files as they were" with scenarios {
+  (free_bytes, at_fault) = each((100, "cells"), (200, "old"))
+  with_kept_town(() => {
+    write_file("bad", "restaurant A\noutline 0,0 1,1\n")
+    expect run_without_change("compile bad -o cells --keep old").exit_code == 1
+
+    write_file("cells", "x".repeat(50))
+    main_host().edit_disk(disk => { disk.free_bytes = free_bytes })
+    result = run_without_change("compile zones -o cells --keep old")
+    expect result.exit_code == 2 and result.stdout.is_empty()
+    expect result.stderr.contains("zonecells: {at_fault}: ")
   })
 }
 
