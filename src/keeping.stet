@@ -3,8 +3,47 @@ import file_changes
 import file_details
 import io
 
+pub data Refused { message: Text }
+
+// Refuses two names that can't be used together, whether or not there's a file to keep yet.
+pub fn check_names(out: Path, keep: Path) {
+  claim never uses files except [files.read]
+
+  out_place = place_of(out)
+  is_same = {
+    keep_place = place_of(keep)
+    io.is_same_file(out, keep)
+      or (io.is_within(out_place, keep_place) and io.is_within(keep_place, out_place))
+  } catch io.Error { reason: :not_folder, .. } {
+    false  // No file can have this name, which only matters if one has to be saved there.
+  }
+
+  if is_same {
+    fail Refused { message: "{keep.display()}: it's the same file as the output" }
+  }
+}
+
+// Returns where a save to this path would put its file. Refuses a stream.
+fn place_of(path: Path) -> Path {
+  // Both names come whole from the command line, and a save would follow the same links.
+  place = file_details.resolve_link(path)
+
+  // The links that are left are those in /dev, which are streams even if they lead to a file.
+  if io.stat_no_follow(place) is some(stat) and stat.kind is not :file | :folder {
+    fail Refused { message: "{path.display()}: --keep needs a file, and this is a stream" }
+  }
+
+  place
+}
+
 // Saves what `fill` adds at `out`. Returns true if a file was there, which is now at `keep`.
-pub fn save(out: Path, keep: Path, fill: fn(fn([u8]) fails io.Error) fails io.Error) -> Bool {
+// That never replaces `zones`.
+pub fn save(
+  zones: Path,
+  out: Path,
+  keep: Path,
+  fill: fn(fn([u8]) fails io.Error) fails io.Error,
+) -> Bool {
   var has_kept = false
   file_changes.save_by_writer(out, (edit draft) => {
     fill(bytes => draft.add(bytes))
@@ -12,10 +51,19 @@ pub fn save(out: Path, keep: Path, fill: fn(fn([u8]) fails io.Error) fails io.Er
     // This comes first so that a full or failing disk is found while `keep` is still as it was.
     draft.sync()
 
-    // It's copied and not renamed, so that `out` has a whole file wherever this is cut short.
-    has_kept = io.stat(out) is not none
-    if has_kept { file_details.copy_with_times(out, keep) }
+    has_kept = keep_old_file(zones, out, keep)
   })
 
   has_kept
+}
+
+fn keep_old_file(zones: Path, out: Path, keep: Path) -> Bool {
+  if io.stat(out) is none { return false }
+  if io.is_same_file(zones, keep) {
+    fail Refused { message: "{keep.display()}: the old file would replace the zones" }
+  }
+
+  // It's copied and not renamed, so that `out` has a whole file wherever this is cut short.
+  file_details.copy_with_times(out, keep)
+  true
 }

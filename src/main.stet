@@ -56,6 +56,8 @@ fn run_compile(file: cli.File, options: CompileOptions) {
     fail Failure { exit_code: bad_usage_or_file, message: "the output would replace the zones" }
   }
 
+  if options.keep is some(keep) { keeping.check_names(options.out.path(), keep.path()) }
+
   atlas = atlas_text.read(file.path()) catch zone_text.Mistake(mistake) {
     message = "{file.text()}:{mistake.line_number}: {mistake.problem.message}"
     fail Failure { exit_code: bad_content, message }
@@ -64,7 +66,7 @@ fn run_compile(file: cli.File, options: CompileOptions) {
   min_size = options.min_size else compiler.default_min_size(atlas)
   limits = Limits { max_edges: options.max_edges, min_size }
   if options.keep is some(keep) {
-    return save_and_keep(options.out.path(), keep, atlas, limits)
+    return save_and_keep(file.path(), options.out.path(), keep.setting(), atlas, limits)
   }
 
   summary = save(options.out.path(), atlas, limits) catch io.Error { reason: :invalid, .. } {
@@ -81,16 +83,16 @@ fn print_summary(atlas: Atlas, limits: Limits, summary: Summary) {
   Console.print("{summary.file_size} bytes written")
 }
 
-fn save_and_keep(path: Path, keep: cli.File, atlas: Atlas, limits: Limits) {
+fn save_and_keep(zones: Path, out: Path, keep: system.Setting, atlas: Atlas, limits: Limits) {
   proved require is_finished(atlas)
 
   var summary = Summary { undivided_squares: 0, file_size: 0 }
   has_kept =
-    keeping.save(path, keep.path(), add => { summary = compiler.compile(atlas, limits, add) })
+    keeping.save(zones, out, "{keep}", add => { summary = compiler.compile(atlas, limits, add) })
 
   print_summary(atlas, limits, summary)
   if has_kept {
-    system.print_name("kept the old file as {keep.text()}")
+    system.print_name("kept the old file as {keep}")
   } else {
     Console.print("no old file to keep")
   }
@@ -163,6 +165,7 @@ fn main() -> u8 {
       cli.Error(error) => cli.report(error)
       Failure(failure) => report(failure.exit_code, failure.message)
       BadFile(file) => report(bad_content, "{file.name}: {file.reason.message}")
+      keeping.Refused(refusal) => report(bad_usage_or_file, refusal.message)
       OutputLost(_) => report_lost_output()
       io.Error(error) => report(bad_usage_or_file, error.unquoted())
     }

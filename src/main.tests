@@ -1,5 +1,6 @@
 // These tests run the real main on a simulated machine.
 import codec
+import file_details
 import server/scenarios {
   CommandResult, becomes_true, check_all_or_nothing, check_concurrent, main_host, read_file,
   read_file_bytes, run_command, start_command, write_file,
@@ -660,6 +661,49 @@ test "a mistake in the zones or a full disk leaves both files as they were" with
     result = run_without_change("compile zones -o cells --keep old")
     expect result.exit_code == 2 and result.stdout.is_empty()
     expect result.stderr.contains("zonecells: {at_fault}: ")
+  })
+}
+
+test "OLD can't be the output, however it's spelled, even if there's no file yet" with scenarios {
+  (out, keep) = each(
+    ("town.cells", "town.cells"),
+    ("town.cells", "./town.cells"),
+    ("town.cells", "/here/town.cells"),
+    ("archive/../town.cells", "town.cells"),
+    ("town.cells", "link"),
+    ("link", "town.cells"),
+    ("link", "link_to_link"),
+  )
+  has_file = each(true, false)
+  with_kept_town(() => {
+    write_file("archive/other", "")
+    if has_file { write_file("town.cells", "the old file") }
+    main_host().run_function(() => {
+      file_details.make_symlink("town.cells", "link") catch e { panic("{e}") }
+      file_details.make_symlink("link", "link_to_link") catch e { panic("{e}") }
+    })
+
+    expect run_without_change("compile zones -o {out} --keep {keep}")
+      == failure(2, "{keep}: it's the same file as the output")
+  })
+}
+
+// test/keep.py tries the streams that the fake machine doesn't have.
+test "with --keep, neither file can be a stream" with scenarios {
+  names = each("cells --keep /dev/null", "first --keep /dev/null", "/dev/null --keep old")
+  with_kept_town(() => {
+    expect run_without_change("compile zones -o {names}")
+      == failure(2, "/dev/null: --keep needs a file, and this is a stream")
+  })
+}
+
+test "the old file never replaces the zones" with scenarios {
+  with_kept_town(() => {
+    expect run_without_change("compile zones -o cells --keep ./zones")
+      == failure(2, "./zones: the old file would replace the zones")
+    expect run_command("compile zones -o first --keep zones")
+      == CommandResult { stdout: "{narrow_summary}no old file to keep\n" }
+    expect read_file("zones") == narrow_town
   })
 }
 
