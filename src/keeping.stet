@@ -44,26 +44,47 @@ pub fn save(
   keep: Path,
   fill: fn(fn([u8]) fails io.Error) fails io.Error,
 ) -> Bool {
-  var has_kept = false
+  // Its lock lasts until the new file has taken its place.
+  var kept: io.File? = none
   file_changes.save_by_writer(out, (edit draft) => {
     fill(bytes => draft.add(bytes))
 
     // This comes first so that a full or failing disk is found while `keep` is still as it was.
     draft.sync()
 
-    has_kept = keep_old_file(zones, out, keep)
+    kept = keep_old_file(zones, out, keep)
   })
 
-  has_kept
+  kept is not none
 }
 
-fn keep_old_file(zones: Path, out: Path, keep: Path) -> Bool {
-  if io.stat(out) is none { return false }
-  if io.is_same_file(zones, keep) {
-    fail Refused { message: "{keep.display()}: the old file would replace the zones" }
-  }
+// Returns the file that it kept, with a lock that makes other compiles wait to keep it.
+fn keep_old_file(zones: Path, out: Path, keep: Path) -> io.File? {
+  loop {
+    // Nothing is written to it, but a lock needs the right to.
+    file = io.open_to_write(
+      out,
+      create: false,
+      durable: false,
+    ) catch io.Error { reason: :missing, .. } {
+      return none
+    }
 
-  // It's copied and not renamed, so that `out` has a whole file wherever this is cut short.
-  file_details.copy_with_times(out, keep)
-  true
+    if io.is_same_file(zones, keep) {
+      fail Refused { message: "{keep.display()}: the old file would replace the zones" }
+    }
+
+    file.lock()
+    if not is_at(file, out) { continue }  // The compile that had the lock has replaced it.
+
+    // It's copied and not renamed, so that `out` has a whole file wherever this is cut short.
+    file_details.copy_with_times(out, keep)
+
+    // A compile without --keep takes no lock, so one may have replaced it during the copy.
+    if is_at(file, out) { return file }
+  }
+}
+
+fn is_at(file: io.File, path: Path) -> Bool {
+  io.stat(path) is some(stat) and stat.is_same_file(file.stat())
 }

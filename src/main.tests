@@ -2,9 +2,10 @@
 import codec
 import file_details
 import server/scenarios {
-  CommandResult, becomes_true, check_all_or_nothing, check_concurrent, main_host, read_file,
-  read_file_bytes, run_command, start_command, write_file,
+  CommandResult, becomes_true, check_all_or_nothing, check_concurrent, main_host, power_loss,
+  read_file, read_file_bytes, run_command, start_command, write_file,
 }
+import sim
 import xxh
 import ./model { Sketch, Small }
 
@@ -704,6 +705,59 @@ test "the old file never replaces the zones" with scenarios {
     expect run_command("compile zones -o first --keep zones")
       == CommandResult { stdout: "{narrow_summary}no old file to keep\n" }
     expect read_file("zones") == narrow_town
+  })
+}
+
+test "whatever fails, the old file is at the output or else it has been kept" with scenarios {
+  set_time_limit(120s)
+  keep = each("old", "/tmp/old")
+  with_kept_town(() => {
+    write_file(keep, "something older")
+    expect run_command("compile zones -o plain").exit_code == 0
+    (earlier, before) = (read_file_bytes(keep), read_file_bytes("cells"))
+    result = simulate(() => run_command("compile zones -o cells --keep {keep}"))
+    power_loss()
+
+    now = (read_file_bytes("cells"), read_file_bytes(keep))
+    is_done = now == (read_file_bytes("plain"), before)
+    expect is_done or now == (before, earlier) or now == (before, before)
+    if result.exit_code == 0 or result.stdout.contains("kept") { expect is_done }
+  })
+}
+
+test "compiles that keep at once act as if one ran after the other" with scenarios {
+  second = each(
+    "compile zones -o cells --max-edges 2 --keep old",
+    "compile zones -o cells --max-edges 2 --keep other",
+    "lookup cells 90 10",
+    "lookup old 90 10",
+  )
+  with_kept_town(() => check_concurrent("compile zones -o cells --keep old", second))
+}
+
+test "a file that another compile saves before the copy ends is the one that's kept"
+    with scenarios {
+  set_time_limit(120s)
+  last_operation = 60
+  operation = each(1..=last_operation)
+  with_kept_town(() => {
+    original = read_file_bytes("cells")
+    (result, other) = sim.pause_at_file_operation(
+      operation,
+      1m,
+      () => run_command("compile zones -o cells --keep old"),
+      _ => {
+        if read_file("old") == "something older" {
+          expect run_command("compile zones -o cells --max-edges 2").exit_code == 0
+          write_file("meanwhile", read_file_bytes("cells") else panic("it was just compiled"))
+        }
+      },
+    )
+
+    if operation == last_operation { expect other is none }  // So no operation was left out.
+    expect result == CommandResult { stdout: "{narrow_summary}kept the old file as old\n" }
+    expect read_file_bytes("old") == (read_file_bytes("meanwhile") else original)
+    expect read_file_bytes("cells")?.size == 179
   })
 }
 
