@@ -95,9 +95,11 @@ The owner has decided all of these:
   place, even where there's no file yet. That and a stream are refused before the zones are read.
 - For `--keep`, any pipe, socket or device is a stream, and so is a redirected /dev/stdout.
 - A symbolic link, as OLD or as the output, is followed and stays a link.
-- Compiles that keep one file take turns, by a lock on it. One without `--keep` never waits. So if
-  that saves in the instant before another replaces the output, its file is lost and not kept. The
-  same goes for two that both find no old file.
+- Compiles that keep one file take turns, by a lock on it, if its disk has locks. One without
+  `--keep` never waits. So if that saves in the instant before another replaces the output, its file
+  is lost and not kept. The same goes for two that both find no old file.
+- OLD gets the old file's time of last change, and its permissions if OLD's disk can hold them. An
+  earlier OLD that the user may not write isn't replaced, and the compile fails.
 - OLD's folder isn't made if it's missing.
 - In a list of addresses, only spaces and tabs can come between the ID and the point, and nothing
   can follow the point. A line that begins with `#` is a comment, so no ID does.

@@ -74,14 +74,25 @@ fn keep_old_file(zones: Path, out: Path, keep: Path) -> io.File? {
       fail Refused { message: "{keep.display()}: the old file would replace the zones" }
     }
 
-    file.lock()
+    file.lock() catch io.Error { reason: :unsupported, .. } {}  // The disk has no locks.
     if not is_at(file, out) { continue }  // The compile that had the lock has replaced it.
 
     // It's copied and not renamed, so that `out` has a whole file wherever this is cut short.
     file_details.copy_with_times(out, keep)
+    give_permissions(file, keep)
 
     // A compile without --keep takes no lock, so one may have replaced it during the copy.
     if is_at(file, out) { return file }
+  }
+}
+
+// A copy has the permissions of the file that it replaced, but a file that's moved brings its own.
+fn give_permissions(original: io.File, keep: Path) {
+  {
+    copied = io.open_to_write(keep, create: false, durable: false)
+    _ = file_details.copy_permissions(original, copied)
+  } catch io.Error { reason: :denied | :unsupported, .. } {
+    // Some disks, such as FAT, can't hold them. The bytes are kept all the same.
   }
 }
 

@@ -3,9 +3,10 @@ import codec
 import file_details
 import server/scenarios {
   CommandResult, becomes_true, check_all_or_nothing, check_concurrent, main_host, power_loss,
-  read_file, read_file_bytes, run_command, start_command, write_file,
+  read_file, read_file_bytes, run_command, start_command, wait, write_file,
 }
 import sim
+import unix
 import xxh
 import ./model { Sketch, Small }
 
@@ -758,6 +759,44 @@ test "a file that another compile saves before the copy ends is the one that's k
     expect result == CommandResult { stdout: "{narrow_summary}kept the old file as old\n" }
     expect read_file_bytes("old") == (read_file_bytes("meanwhile") else original)
     expect read_file_bytes("cells")?.size == 179
+  })
+}
+
+fn metadata(path: Path) -> unix.Metadata {
+  main_host().run_function(() => {
+    (file_details.metadata(path, follow: true) catch e { panic("{e}") }) else panic("it's missing")
+  })
+}
+
+test "the old file keeps its time and its permissions, and so does the output its own"
+    with scenarios {
+  mode = each(0o600, 0o666)
+  keep: Path = each("old", "new", "/tmp/new")
+  with_kept_town(() => {
+    main_host().run_function(() => file_details.chmod("cells", mode) catch e { panic("{e}") })
+    modified = metadata("cells").modified
+    wait(1m)
+
+    expect run_command("compile zones -o cells --keep {keep.display()}").exit_code == 0
+    expect metadata(keep).modified == modified and metadata("cells").modified != modified
+    expect metadata(keep).mode == mode and metadata("cells").mode == mode
+  })
+}
+
+test "a file is kept on a disk that has no locks, no modes or no owners" with scenarios {
+  lack = each("locks", "modes", "owners")
+  scenarios.run(main, autostart: false, files: [("zones", narrow_town)], () => {
+    main_host().edit_disk(disk => match lack {
+      "locks" => { disk.has_flock = false }
+      "modes" => { disk.fixed_mode = 0o777 }
+      else => { disk.mapped_user = 65534 }
+    })
+
+    expect run_command("compile zones -o cells --max-edges 2").exit_code == 0
+    before = read_file_bytes("cells")
+    expect run_command("compile zones -o cells --keep old")
+      == CommandResult { stdout: "{narrow_summary}kept the old file as old\n" }
+    expect read_file_bytes("old") == before
   })
 }
 
