@@ -44,6 +44,9 @@ pub fn save(
   keep: Path,
   fill: fn(fn([u8]) fails io.Error) fails io.Error,
 ) -> Bool {
+  claim if succeeds and result { file_details.copy_with_times(out, keep) returned _ }
+  claim if succeeds and not result { file_details.copy_with_times never called }
+
   // Its lock lasts until the new file has taken its place.
   var kept: io.File? = none
   file_changes.save_by_writer(out, (edit draft) => {
@@ -60,20 +63,28 @@ pub fn save(
 
 // Returns the file that it kept, with a lock that makes other compiles wait to keep it.
 fn keep_old_file(zones: Path, out: Path, keep: Path) -> io.File? {
+  claim if succeeds and result is not none { file_details.copy_with_times(out, keep) returned _ }
+  claim if succeeds and result is none {
+    file_details.copy_with_times never called and give_permissions never called
+  }
+
+  claim before file_details.copy_with_times(_, to) { io.is_same_file(zones, to) returned false }
+  claim never uses files except [
+    files.read,
+    io.open_to_write,
+    io.File.lock,
+    file_details.copy_with_times,
+    give_permissions,
+  ]
+
+  if io.stat(out) is none { return none }
+  if io.is_same_file(zones, keep) {
+    fail Refused { message: "{keep.display()}: the old file would replace the zones" }
+  }
+
   loop {
     // Nothing is written to it, but a lock needs the right to.
-    file = io.open_to_write(
-      out,
-      create: false,
-      durable: false,
-    ) catch io.Error { reason: :missing, .. } {
-      return none
-    }
-
-    if io.is_same_file(zones, keep) {
-      fail Refused { message: "{keep.display()}: the old file would replace the zones" }
-    }
-
+    file = io.open_to_write(out, create: false, durable: false)
     file.lock() catch io.Error { reason: :unsupported, .. } {}  // The disk has no locks.
     if not is_at(file, out) { continue }  // The compile that had the lock has replaced it.
 

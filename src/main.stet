@@ -51,6 +51,7 @@ data Failure { exit_code: u8, message: Text }
 fn run_compile(file: cli.File, options: CompileOptions) {
   // Nothing is printed unless the cells went to a file of their own, so no text ends up among them.
   claim before Console.print(_) { io.save_with returned _ or keeping.save returned _ }
+  claim before keeping.save(_, out, keep, _) { keeping.check_names(out, keep) returned _ }
 
   if io.is_same_file(file.path(), options.out.path()) {
     fail Failure { exit_code: bad_usage_or_file, message: "the output would replace the zones" }
@@ -66,7 +67,7 @@ fn run_compile(file: cli.File, options: CompileOptions) {
   min_size = options.min_size else compiler.default_min_size(atlas)
   limits = Limits { max_edges: options.max_edges, min_size }
   if options.keep is some(keep) {
-    return save_and_keep(file.path(), options.out.path(), keep.setting(), atlas, limits)
+    return save_and_keep(file.path(), options.out.path(), keep.path(), keep.text(), atlas, limits)
   }
 
   summary = save(options.out.path(), atlas, limits) catch io.Error { reason: :invalid, .. } {
@@ -83,16 +84,17 @@ fn print_summary(atlas: Atlas, limits: Limits, summary: Summary) {
   Console.print("{summary.file_size} bytes written")
 }
 
-fn save_and_keep(zones: Path, out: Path, keep: system.Setting, atlas: Atlas, limits: Limits) {
+fn save_and_keep(zones: Path, out: Path, keep: Path, keep_name: Str, atlas: Atlas, limits: Limits) {
   proved require is_finished(atlas)
+  claim before system.print_name(_) { keeping.save(zones, out, keep, _) returned true }
 
   var summary = Summary { undivided_squares: 0, file_size: 0 }
   has_kept =
-    keeping.save(zones, out, "{keep}", add => { summary = compiler.compile(atlas, limits, add) })
+    keeping.save(zones, out, keep, add => { summary = compiler.compile(atlas, limits, add) })
 
   print_summary(atlas, limits, summary)
   if has_kept {
-    system.print_name("kept the old file as {keep}")
+    system.print_name("kept the old file as {keep_name}")
   } else {
     Console.print("no old file to keep")
   }
