@@ -44,6 +44,7 @@ pub fn save(
   keep: Path,
   fill: fn(fn([u8]) fails io.Error) fails io.Error,
 ) -> Bool {
+  claim if succeeds { file_changes.save_by_writer(path: out) returned _ }
   claim if succeeds and result { file_details.copy_with_times(out, keep) returned _ }
   claim if succeeds and not result { file_details.copy_with_times never called }
 
