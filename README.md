@@ -61,6 +61,37 @@ and formats needn't match. If new.cells is the town without Luigi's hole:
   stand. A file that can't be read, isn't a cell file or has lost its end is refused at the start.
   Standard input that can't be read gives exit code 2.
 
+## Keeping the old file
+With `--keep OLD`, the file that a compile replaces is kept as OLD, in place of any earlier one.
+Take Luigi's hole out of town.zones, and then:
+
+    $ out/zonecells compile town.zones -o town.cells --keep yesterday.cells
+    2 zones, 1 square, minimum size 1
+    179 bytes written
+    kept the old file as yesterday.cells
+
+See who was affected:
+
+    $ printf 'c17 30,30\nc19 50,50\n' | out/zonecells batch town.cells --since yesterday.cells
+    c19	+Luigi's Pizza
+    2 addresses, 1 changed, 650 bytes read
+
+If that's wrong, go back to the old file before you compile again, which would replace it:
+
+    $ cp -p yesterday.cells town.cells.tmp && mv town.cells.tmp town.cells
+
+That works from another disk too, and a lookup never meets half a file. It doesn't undo the change
+to town.zones.
+
+- The old file is kept as it is, whatever it holds. OLD may be in any folder that exists.
+- If there's no file at the output yet, OLD is left alone, and the last line is
+  `no old file to keep`.
+- The exit code is 2 if OLD and the output are one file, if either is a stream, if the old file
+  would replace the zones, or if it can't be kept. The output then stays as it was.
+- The old file is copied, so OLD's disk needs room for it beside any earlier OLD. That happens once
+  the new cells are on disk, just before they take its place. A compile that's stopped between
+  those two steps leaves the old file under both names.
+
 ## Options
 A square is divided while it has more than `--max-edges` edges (32 by default), and is wider than
 `--min-size`. Lower values make a larger file, of which a lookup usually reads less. Neither changes
@@ -90,7 +121,8 @@ Most of a lookup's time goes to starting the program. It uses no threads, becaus
 they need adds about 0.3 ms to every start. A map whose edges are mostly over 20,000 units long
 compiles about half as fast, and zones only share their work if they're written the same way. Cities
 that are far apart take more memory, since the file is saved a city at a time: ten ragged ones take
-6 s and 500 MB, for a file of 750 MB.
+6 s and 500 MB, for a file of 750 MB. `--keep` adds the time to copy the old file, which was about
+0.5 s for that one, and takes no more memory.
 
 A batch starts only once, which makes it 12 to 40 times as fast as separate lookups. For a million
 addresses spread over each city, on one core of a 2.6 GHz server, with the output thrown away:
@@ -138,6 +170,8 @@ Also:
   Above 1, it's never more than a quarter of their average length, and so of the longest edge's,
   however far apart the cities lie.
 - A compile prints its summary only if it has saved the cells as a file of their own.
+- It says that it kept the old file only if a copy from the output to OLD has succeeded, and so has
+  the save of the new one. It makes no copy unless it has found that OLD isn't the zones file.
 - A record that matches its checksum in one place can't do so at another offset in the first 4 GiB,
   or at the same offset in a file with another stamp.
 - The build checks that a lookup or a batch changes no file, and that all of its reads of files go
@@ -182,6 +216,9 @@ Also:
   its bytes as the system does. It reads what separate lookups would, less the repeats of the map.
 - The command: its options, what it prints, and that it saves just the cell file, to a file or a
   stream. A compile which fails, is killed or loses power leaves the old file or the new one.
+- That with `--keep`, OLD has exactly the old bytes, and the new file is the same as without it.
+  Whatever fails, the old file is still at the output or has been kept, and compiles that keep at
+  once take turns. test/keep.py tries the refusals on real streams and links, and another disk.
 
 ## What's checked as it runs
 Each record that's read has to match its checksum and make sense, or the lookup or batch is stopped.
