@@ -137,21 +137,22 @@ size.
 
 ## What's proved
 "The outlines" means the even-odd rule with boundaries included, as `serves` in src/zones.stet
-states it. The proofs are about the code that the command runs, for any zones and any limits. They
-go from the text to the answer in three steps, each of which starts where the last one ends.
+states it. The proofs are about the code that the command runs, for any zones and any "limits",
+which are `--max-edges` and `--min-size`. They go from the text to the answer in three steps.
 
 **Reading the text** (`read` in src/atlas_text.stet). If a text is accepted, the map has each of its
 zones, under the right name, and no others. src/text_meaning.stet says which zones a text has.
 
 **Compiling** (`compile` in src/compiler.stet). The bytes that it puts together are a cell file of
 that map, as src/cell_file.stet defines one:
-- Each square lists exactly the zones that cover it but not its parent. An undivided one lists
-  exactly the edges that touch it, unless it's wholly outside their zone's outline or in its hole.
+- Each square lists exactly the zones that cover it but not the square that it's a quarter of.
+- An undivided square lists exactly the edges that touch it. But it leaves out a zone's edges if
+  it's wholly outside that zone's outline, or wholly inside one of its holes.
 - Those lists give exactly the outlines' answer at every point in the square.
 - No address that's served is outside the map's square.
 - A square is divided exactly when it has too many edges and is above the minimum size.
 - Each quarter's link leads to that quarter.
-- Each shape, which is what zones that are written alike share, has just its restaurants' names.
+- Each outline, with its holes, is stored with the names of just the restaurants that have it.
 
 **Looking up** (`look_up` in src/lookup.stet). It decodes such a file as it was written. If it
 answers, it names exactly the restaurants whose outlines serve the address, each once and in order.
@@ -165,15 +166,20 @@ lookup find restaurants with the same code.
   change, whatever their limits.
 - Comparing two sorted lists of names gives each change once, and in order.
 
+**Saving and keeping** (`run_compile` in src/main.stet, and `save` in src/keeping.stet).
+- A compile prints its summary only after it has saved a file. Writing to a stream doesn't count.
+- It says that it kept the old file only if it has both copied the output to OLD and saved the new
+  file. It isn't proved that the file which it copied is the one that it replaced, nor that
+  `no old file to keep` means that there was none.
+- It makes no copy unless it has found that OLD isn't the zones file.
+
 Also:
-- The default minimum size is exactly what Options says, for the map's square and its zones' edges.
-  Above 1, it's never more than a quarter of their average length, and so of the longest edge's,
-  however far apart the cities lie.
-- A compile prints its summary only if it has saved the cells as a file of their own.
-- It says that it kept the old file only if a copy from the output to OLD has succeeded, and so has
-  the save of the new one. It makes no copy unless it has found that OLD isn't the zones file.
+- The default minimum size is exactly what Options says, where the map's width is that of its
+  square, which is a power of two. Above 1, it's never more than a quarter of the edges' average
+  length, however far apart the cities lie. That doesn't promise small lookups, since one very long
+  edge can raise the average, even among thousands of zones.
 - A record that matches its checksum in one place can't do so at another offset in the first 4 GiB,
-  or at the same offset in a file with another stamp.
+  or at the same offset in a file with another stamp, which is a hash of the zones and the limits.
 - The build checks that a lookup or a batch changes no file, and that all of its reads of files go
   through the one function that counts them.
 - For a rectangular zone with a rectangular hole, the outlines' answer is the obvious one.
@@ -183,8 +189,8 @@ Also:
 ### Where the proofs stop
 - They say that a result is right, and not that there is one. They'd still hold if a good text or a
   sound file were refused, or if the program panicked or never finished.
-- They're about a file that has just the bytes that were compiled, and doesn't change while it's
-  read. They say nothing of a damaged one, or of the two earlier formats.
+- They're about files that don't change while they're read, and a cell file with just the bytes that
+  were compiled. They say nothing of the answers from a damaged one, or from the earlier formats.
 - An edge counts toward "too many", and toward the average length, once for each zone that the map
   has it in. It isn't proved that the map has a zone just as many times as the text does, nor that
   the map's square is the smallest that would do. Neither can change an answer.
