@@ -83,3 +83,70 @@ Each of these follows from what README.md or NOTES.md says, but could hurt a use
 - `--keep` with links, hard links, `..`, folders, streams, odd names, another disk and a 5 GB file,
   and with an error or a kill at each write, sync and rename. I ran as root, so I didn't try files
   that the user may not read or write.
+
+## 2027-01-07, a second review, of commit 5eec054
+The code is the same as in the review above, so I looked elsewhere. I found two more bugs, both when
+another program writes a file in place during a compile. No lookup or batch disagreed with the zones
+that had been compiled.
+
+### Bugs, worst first
+**1. If the zones are written during a compile, it can save a map with few or none of them, and exit
+with 0.** README.md says that the proofs stop at files that change, but not that this can follow.
+
+    cp ragged.zones town.zones; sync
+    zonecells compile town.zones -o town.cells &
+    sleep 0.01; cp ragged.zones town.zones    # the same 10,000 zones again
+
+- Right: a map of 10,000 zones, which the file had both when the compile began and after the `cp`.
+  Or else an error, with town.cells left as it was. The change can be detected: strace shows that
+  the compile finds the size to be 27 MB, and later 0, and opens the file again.
+- Seen, 9 times in 20: `0 zones, 1 square, minimum size 1`, exit code 0 and no warning. The working
+  town.cells is replaced, and an address that had 197 restaurants has none.
+- An export that's still writing town.zones does it too. With the file growing all through the
+  compile's reading of it, 19 compiles in 20 exited with 0, and saved only 750 to 1,228 zones.
+- Replacing the zones with `mv` was right, 10 times in 10.
+
+**2. If the output is being written in place, `--keep` can keep just a part of it, and say that it
+kept it.** Here someone goes back with a plain `cp`, just as a compile starts:
+
+    # yesterday.cells is the ragged city's, and small.zones has one triangle.
+    cp yesterday.cells town.cells &
+    sleep 0.005; zonecells compile small.zones -o town.cells --keep yesterday.cells
+
+- Right: yesterday.cells has exactly the bytes of the file that was replaced, by the ticket and rule
+  15. Or else the compile fails with exit code 2, as it does (`it's busy`) when `dd conv=notrunc`
+  overwrites the output during the copy.
+- Seen, 20 times in 20: `kept the old file as yesterday.cells`, but a lookup in that says
+  `the file is damaged or incomplete`. The good file is now under neither name.
+- It isn't only that the `cp` hasn't finished. In 27 of 60 more tries it had, and town.cells had all
+  95 MB before it was replaced. Those exited with 0 too, and kept only the first 31 to 94 MB.
+
+### For the owner to decide
+- **Zones that are cut short are often accepted,** even with no line feed at the end. If
+  `outline 0,0 100,0 100,100 0,100` loses its last digit, 10,90 isn't served. An export that fails
+  and prints nothing, as in `compile <(cat missing)`, replaces the output with an empty map, and
+  exits with 0. A batch likewise answers a last line of `c1 30,3` that should have been `c1 30,30`.
+- **Commenting out just a `restaurant` line gives its outlines to the restaurant above,** and
+  commenting out just an `outline` line gives its holes to the outline above, if it's that
+  restaurant's. `restaurant A # closed` delivers under that whole name. None of these is refused.
+- **In two lists that are joined with `cat`, the second's byte order mark becomes part of an ID.**
+  It's printed with the ID, where it can't be seen, so that answer won't match its customer.
+- **`-o /dev/null` prints a summary,** with its `bytes written`, though NOTES.md says that a stream
+  gets none. `-o >(gzip > x)` is refused, though `-o /dev/stdout | gzip` works. No data is lost.
+
+### What else I tried, and found right
+- Files and folders that may not be read or written, and those of another owner or group, as root
+  without its capabilities. One oddity: under umask 277, a new OLD gets mode 400 and not the old
+  file's.
+- Seven kinds of error at each of a compile's calls on files, with and without `--keep`. Besides bug
+  3 of the review above, none lost the old file, and each failure named a file. A single `EINVAL`
+  makes a plain compile save its file and print no summary.
+- 6,000 compiles and batches on one output, twelve at a time, with 550 of them killed. Every file
+  that was read was whole, and no hidden file was left at the end.
+- Cell files of 1.9 GB and 5.4 GB, with 101 addresses in each against a model of my own.
+- Twelve awkward maps, for time and memory, such as 20,000 zones that meet at a point, one outline
+  written from 2,000 starting points and 300,000 restaurants at one address. The slowest compile
+  took 11 s, for 50,000 large hexagons.
+- A batch on pipes, sockets and a terminal, blocking or not, with a slow reader and with both of its
+  outputs joined. Odd numbers and repeated options on the command line, file names of 255 bytes,
+  and limits on open files and on a file's size.
