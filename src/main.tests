@@ -812,3 +812,28 @@ test "two commands at once act as if one ran after the other" (
 ) with scenarios {
   with_town(() => check_concurrent(first.arguments, second.arguments))
 }
+
+// More than any compile below makes.
+const most_operations = 80
+
+// Runs a command, and `meanwhile` just before its nth file operation, if it makes that many.
+fn run_interrupted(arguments: Str, n: Int, meanwhile: concurrent fn()) -> CommandResult {
+  wait(1s)  // So that a write changes a file's time.
+  (result, other) =
+    sim.pause_at_file_operation(n, 1m, () => run_command(arguments), _ => meanwhile())
+  if n == most_operations { expect other is none }  // So no operation was left out.
+  result
+}
+
+const has_changed = "it has changed since it was read"
+
+test "zones that are emptied while they're read don't replace the map" with scenarios {
+  with_town(() => {
+    results = List.filled_by(most_operations, i => {
+      write_file("zones", town)
+      run_interrupted("compile zones -o cells", i + 1, () => write_file("zones", ""))
+    })
+
+    expect results.has(failure(2, "zones: {has_changed}"))
+  })
+}
