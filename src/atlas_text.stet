@@ -46,6 +46,7 @@ const piece_size = 128 * 1024
 pub fn read(path: Path) -> Atlas {
   claim never uses files except [files.read]
   claim if succeeds { is_finished(result) }
+  claim if succeeds { io.File.fail_if_changed never failed }
 
   // It has the zones of the text that was read whole, or else of the one that the pieces came from.
   claim if succeeds {

@@ -837,3 +837,81 @@ test "zones that are emptied while they're read don't replace the map" with scen
     expect results.has(failure(2, "zones: {has_changed}"))
   })
 }
+
+// Acts as another program on the machine.
+fn as_other_program(act: fn() fails io.Error) {
+  main_host().run_function(() => act() catch e { panic("{e}") })
+}
+
+type Write = emptied | cut | extended | overwritten
+
+// Returns what the file then holds.
+fn write_in_place(path: Path, write: Write) -> List<u8> {
+  as_other_program(() => {
+    file = io.open_to_write(path, create: false, durable: false)
+    match write {
+      :emptied => file.resize(0)
+      :cut => file.resize(file.size() - 4)
+      :extended => file.add("\nrestaurant Late\noutline 0,0 9,0 0,9\n")
+      :overwritten => file.write_at(11, "X")
+    }
+  })
+
+  read_file_bytes(path.display()) else panic("it was just written")
+}
+
+// The output and OLD.
+fn both_files() -> (List<u8>?, List<u8>?) { (read_file_bytes("cells"), read_file_bytes("old")) }
+
+// The comment makes them three pieces long.
+fn long_zones() -> Text { "{town}\n#{" ".repeat(300_000)}\n{narrow_town}" }
+
+// Compiles these zones over the same two files each time.
+fn compile_afresh(
+  zones: [u8],
+  options: Str,
+  n: Int,
+  meanwhile: concurrent fn(),
+) -> (CommandResult, (List<u8>?, List<u8>?)) {
+  write_file("zones", zones)
+  write_file("cells", "the old file")
+  write_file("old", "something older")
+  (run_interrupted("compile zones -o cells {options}", n, meanwhile), both_files())
+}
+
+test "any write to the zones comes before they're read, or after, or stops the compile"
+    with scenarios {
+  set_time_limit(120s)
+  (write, options) = (each(Write.all), each("", "--keep old"))
+  zones = long_zones()
+  with_town(() => {
+    as_they_were = compile_afresh(zones, options, most_operations, () => {})
+    as_written = compile_afresh(write_in_place("zones", write), options, most_operations, () => {})
+    var stages = List.filled_by(most_operations, i => {
+      outcome = compile_afresh(zones, options, i + 1, () => { _ = write_in_place("zones", write) })
+      if outcome == as_written { return "before" }
+      if outcome == as_they_were { return "after" }
+
+      expect outcome.0 == failure(2, "zones: {has_changed}")
+      expect read_file("cells") == "the old file" and read_file("old") == "something older"
+      "during"
+    })
+
+    expect stages.count(stage => stage == "during") > 3  // That's each piece, and the end.
+    stages.dedup()
+    expect stages == ["before", "during", "after"]
+  })
+}
+
+test "zones that are replaced by a rename are compiled as one whole version" with scenarios {
+  set_time_limit(120s)
+  zones = long_zones()
+  with_town(() => {
+    versions = [zones, old_town].map(text => compile_afresh(text, "", most_operations, () => {}))
+    for n in 1..=most_operations {
+      outcome =
+        compile_afresh(zones, "", n, () => as_other_program(() => io.save("zones", old_town)))
+      expect versions.has(outcome)
+    }
+  })
+}
