@@ -1,12 +1,7 @@
 # Notes
 
 ## Open questions about the spec
-- **May a compile that fails have replaced OLD?** The ticket says that the old file "moves", but
-  rule 7 keeps it at the output until the new one is there. So it's copied, once the new cells are
-  on disk and just before they take its place. A compile that fails or is cut short between those
-  two steps leaves the old file under both names, and the earlier OLD is gone.
-- **What if OLD is the zones file?** The ticket doesn't say, and a compile never writes over its
-  input. So it's refused with exit code 2, unless there's no old file to keep.
+None.
 
 The owner has decided all of these:
 - **"A binary tree of map squares"** is read as a binary file that holds a tree with four branches
@@ -31,6 +26,11 @@ The owner has decided all of these:
   (rule 7).
 - **Damage to a file's map** is refused when a batch opens the file, even for an empty list.
 - **Only the ASCII space and the tab end an ID.** Other spaces are allowed, as they are in a name.
+- **A compile that fails or is cut short after its copy** may have replaced the earlier OLD. The old
+  file is then under both names.
+- **OLD can't be the zones file,** unless there's no old file to keep.
+- **A file's size and time of last change** are enough to tell whether it was written to. A writer
+  that pauses throughout, or a change in the last instant before a replacement, may be missed.
 
 ## Rules that must always hold
 1. A lookup names exactly the restaurants whose outlines serve the address, each once. An address
@@ -65,6 +65,8 @@ The owner has decided all of these:
 15. When a compile says that it kept the old file, OLD has exactly the bytes that the output had
     before, whatever they were. When it says that there's none to keep, it hasn't touched OLD.
 16. The new cell file is the same with `--keep` as without it.
+17. A compile never saves zones from a file that it saw change while reading it. It fails with exit
+    code 2 and doesn't try again, even if what it read has a mistake.
 
 ## Other rules
 - A lookup prints restaurants in the order of their names' bytes. Its last line is always the number

@@ -92,6 +92,17 @@ to town.zones.
   the new cells are on disk, just before they take its place. A compile that's stopped between
   those two steps leaves the old file under both names.
 
+## Files that other programs write
+Write the zones under another name, and then rename them into place with `mv`. A compile then reads
+one whole version.
+
+If the zones file is written to while it's read, the compile exits with 2, says that it has changed,
+and leaves the output and OLD as they were. Pipes and empty files are accepted.
+
+A compile only goes by a file's size and its time of last change. So it may miss a writer that
+pauses throughout. That includes a `cp` which started first, and is still emptying a large zones
+file.
+
 ## Options
 A square is divided while it has more than `--max-edges` edges (32 by default), and is wider than
 `--min-size`. Lower values make a larger file, of which a lookup usually reads less. Neither changes
@@ -142,6 +153,8 @@ which are `--max-edges` and `--min-size`. They go from the text to the answer in
 
 **Reading the text** (`read` in src/atlas_text.stet). If a text is accepted, the map has each of its
 zones, under the right name, and no others. src/text_meaning.stet says which zones a text has.
+It never accepts a file after its check for a change has failed. That the check sees a write is only
+tested.
 
 **Compiling** (`compile` in src/compiler.stet). The bytes that it puts together are a cell file of
 that map, as src/cell_file.stet defines one:
@@ -222,6 +235,7 @@ Also:
   its bytes as the system does. It reads what separate lookups would, less the repeats of the map.
 - The command: its options, what it prints, and that it saves just the cell file, to a file or a
   stream. A compile which fails, is killed or loses power leaves the old file or the new one.
+- That a write to the zones while they're read stops the compile, and that a rename doesn't.
 - That with `--keep`, OLD has exactly the old bytes, and the new file is the same as without it.
   Whatever fails, the old file is still at the output or has been kept, and compiles that keep at
   once take turns. test/keep.py tries the refusals on real streams and links, and another disk.

@@ -43,27 +43,24 @@ type Parser {
 // A piece this small stays in the processor's cache between being read and being parsed.
 const piece_size = 128 * 1024
 
+// Fails with `changed` if the file is written to meanwhile.
 pub fn read(path: Path) -> Atlas {
   claim never uses files except [files.read]
-  claim if succeeds { is_finished(result) }
+  claim if succeeds { is_finished(result) and is_read_from(result, path.display()) }
   claim if succeeds { io.File.fail_if_changed never failed }
 
-  // It has the zones of the text that was read whole, or else of the one that the pieces came from.
-  claim if succeeds {
-    (any io.read(_, _) returned text { has_zones(result, zones_in(text)) })
-      or is_read_from(result, path.display())
-  }
+  file = io.open(path)
+  if file.stat().kind != :file { return parse(file.read_all()) }
 
-  if io.stat(path)?.kind == :file {
-    match take read_if_unchanged(io.open(path)) {
-      :parsed(atlas) => return atlas
-      :refused(mistake) => fail mistake
-      :changed => {}
-    }
-  }
+  // If the file changed meanwhile, a mistake in what was read isn't to be believed either.
+  reading = file.fail_if_changed(() => {
+    Reading.parsed(read_in_pieces(file)) catch Mistake(mistake) { Reading.refused(mistake) }
+  })
 
-  // This also reads pipes, and tries again for a file that's being rewritten.
-  parse(io.read(path))
+  match take reading {
+    :parsed(atlas) => atlas
+    :refused(mistake) => fail mistake
+  }
 }
 
 spec fn is_read_from(atlas: Atlas, name: Str) -> Bool {
@@ -72,20 +69,7 @@ spec fn is_read_from(atlas: Atlas, name: Str) -> Bool {
   }
 }
 
-type Reading = parsed(Atlas) | refused(Mistake) | changed
-
-// If the file changed meanwhile, a mistake in what was read isn't to be believed either.
-fn read_if_unchanged(file: io.File) -> Reading {
-  claim if succeeds and result is :parsed(atlas) {
-    is_finished(atlas) and is_read_from(atlas, file.name)
-  }
-
-  file.fail_if_changed(() => {
-    Reading.parsed(read_in_pieces(file)) catch Mistake(mistake) { Reading.refused(mistake) }
-  }) catch io.Error { reason: :changed, .. } {
-    Reading.changed
-  }
-}
+type Reading = parsed(Atlas) | refused(Mistake)
 
 fn read_in_pieces(file: io.File) -> Atlas {
   claim if succeeds { is_finished(result) and is_read_from(result, file.name) }
