@@ -915,3 +915,18 @@ test "zones that are replaced by a rename are compiled as one whole version" wit
     }
   })
 }
+
+const not_durable = "it was replaced, but may not be safely on disk"
+
+test "a compile whose last sync fails says that it replaced the output" with scenarios {
+  options = each("", "--keep old")
+  with_kept_town(() => {
+    results = List.filled_by(8, good_syncs => {
+      main_host().edit_disk(disk => { disk.syncs_before_failure = good_syncs })
+      run_command("compile zones -o cells {options}")
+    })
+
+    expect results[7].exit_code == 0
+    expect results.last_where(result => result.exit_code != 0) == failure(3, "cells: {not_durable}")
+  })
+}
