@@ -3,7 +3,7 @@ import codec
 import file_details
 import server/scenarios {
   CommandResult, becomes_true, check_all_or_nothing, check_concurrent, main_host, power_loss,
-  read_file, read_file_bytes, run_command, start_command, wait, write_file,
+  read_file, read_file_bytes, remove_file, run_command, start_command, wait, write_file,
 }
 import sim
 import unix
@@ -928,5 +928,32 @@ test "a compile whose last sync fails says that it replaced the output" with sce
 
     expect results[7].exit_code == 0
     expect results.last_where(result => result.exit_code != 0) == failure(3, "cells: {not_durable}")
+  })
+}
+
+test "whichever call fails, the exit code says whether the output was replaced" with scenarios {
+  set_time_limit(120s)
+  (out, options) = (each("cells", "link", "first"), each("", "--keep old"))
+  with_kept_town(() => {
+    as_other_program(() => file_details.make_symlink("cells", "link"))
+    expect run_command("compile zones -o plain").exit_code == 0
+    target = if out == "link" { "cells" } else { out }
+    for good_calls in 0..=2 * most_operations {
+      remove_file("first")
+      write_file("cells", "the old file")
+      before = read_file_bytes(target)
+      main_host().edit_disk(disk => { disk.failing_calls = [good_calls] })
+      result = run_command("compile zones -o {out} {options}")
+      is_untried = main_host().edit_disk(disk => not disk.failing_calls.take().is_empty())
+      if good_calls == 2 * most_operations { expect is_untried }  // So no call was left out.
+
+      if read_file_bytes(target) == before {
+        expect result.exit_code == 2 and result.stdout.is_empty()
+      } else {
+        expect read_file_bytes(target) == read_file_bytes("plain")
+        expect result == failure(3, "{out}: {not_durable}")
+          or (result.exit_code == 0 and result.stdout.starts_with(narrow_summary))
+      }
+    }
   })
 }
