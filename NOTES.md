@@ -46,9 +46,10 @@ The owner has decided all of these:
 6. A file that's damaged by accident is refused, and never gives a wrong answer. A sound record in
    the wrong place, or a part of another file, is caught only in the current format, and not in the
    two earlier ones.
-7. A compile that fails or is cut short leaves the previous file as it was. The exception is one
-   that has saved its file and then can't print its summary. That exits with an error, although the
-   new file is in place. One that can't keep the old file fails, and so doesn't replace it.
+7. A compile that fails or is cut short leaves the previous file as it was, and one that exits with
+   1 or 2 hasn't replaced it. There are two exceptions, in which the new file is in place: saving
+   fails after the replacement (exit code 3), or the summary can't be printed (101). One that can't
+   keep the old file fails, and so doesn't replace it.
 8. The same zones, written the same way, and the same limits always give the same file. So a change
    to what's written for them needs a new signature, or rule 6 would miss a mix of old and new.
 9. A default minimum size above 1 is never more than a quarter of the average edge's length, however
@@ -92,6 +93,9 @@ The owner has decided all of these:
 - A compile's summary counts the undivided squares. There's no summary if the output is a stream
   such as /dev/stdout, since it could end up in the cell file. A named pipe is refused as the
   output.
+- Exit code 3 is also given for a first file, and if a rename fails on a disk that's too broken to
+  show whether it happened.
+- A message about the output or OLD names it as it was given, and not where its link leads.
 - A compile refuses to write over its own input, as the output or as OLD.
 - OLD and the output are the same file if they're hard links of one, or if both names lead to one
   place, even where there's no file yet. That and a stream are refused before the zones are read.

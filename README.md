@@ -26,8 +26,10 @@ and run:
 A restaurant can have several outlines. Coordinates are whole numbers from -2^61 to 2^61 - 1. A
 point on the boundary of an outline or a hole counts as inside the zone. The exit code is 1 for a
 mistake in the zones or a damaged cell file, and 2 for a wrong command line or a file that can't be
-read or written. It's 101 if standard output can't be written, even if a compile has saved its file
-by then. With `-o /dev/stdout`, a compile prints the cell file and no summary.
+read or written. A compile that exits with either hasn't replaced its output. It's 3 if the output
+was replaced, but may not be safely on disk. It's 101 if standard output can't be written, even if a
+compile has saved its file by then. With `-o /dev/stdout`, a compile prints the cell file and no
+summary.
 
 [FORMAT.md](FORMAT.md) describes the cell file. Files in the two earlier formats, which begin with
 `ZCELLS1` or `ZCELLS2`, are still read, but you should compile them again. Only in the current
@@ -91,6 +93,8 @@ to town.zones.
 - The old file is copied, so OLD's disk needs room for it beside any earlier OLD. That happens once
   the new cells are on disk, just before they take its place. A compile that's stopped between
   those two steps leaves the old file under both names.
+- **Don't just run it again after exit code 3 or 101.** The output may have the new cells by then,
+  so a retry would replace OLD with those, and lose the old file. Retry without `--keep`.
 
 ## Files that other programs write
 Write the zones under another name, and then rename them into place with `mv`. A compile then reads
@@ -179,7 +183,9 @@ lookup find restaurants with the same code.
   change, whatever their limits.
 - Comparing two sorted lists of names gives each change once, and in order.
 
-**Saving and keeping** (`run_compile` in src/main.stet, and `save` in src/keeping.stet).
+**Saving and keeping** (src/main.stet, src/saving.stet and src/keeping.stet).
+- The exit code is never 1 or 2 once the system has said that the new cells took the output's name.
+  What happens if it reports that the rename failed is only tested. Streams aren't covered.
 - A compile prints its summary only after it has saved a file. Writing to a stream doesn't count.
 - It says that it kept the old file only if it has both copied the output to OLD and saved the new
   file. It isn't proved that the file which it copied is the one that it replaced, nor that
@@ -235,6 +241,7 @@ Also:
   its bytes as the system does. It reads what separate lookups would, less the repeats of the map.
 - The command: its options, what it prints, and that it saves just the cell file, to a file or a
   stream. A compile which fails, is killed or loses power leaves the old file or the new one.
+  Whichever of its calls fails, the exit code says which. test/syncs.sh tries that on a real disk.
 - That a write to the zones while they're read stops the compile, and that a rename doesn't.
 - That with `--keep`, OLD has exactly the old bytes, and the new file is the same as without it.
   Whatever fails, the old file is still at the output or has been kept, and compiles that keep at

@@ -1,7 +1,7 @@
 // Saves a file, and keeps the one that it replaces under another name.
-import file_changes
 import file_details
 import io
+import ./saving { Place }
 
 pub data Refused { message: Text }
 
@@ -9,11 +9,11 @@ pub data Refused { message: Text }
 pub fn check_names(out: Path, keep: Path) {
   claim never uses files except [files.read]
 
-  out_place = place_of(out)
+  out_target = file_target(out)
   is_same = {
-    keep_place = place_of(keep)
+    keep_target = file_target(keep)
     io.is_same_file(out, keep)
-      or (io.is_within(out_place, keep_place) and io.is_within(keep_place, out_place))
+      or (io.is_within(out_target, keep_target) and io.is_within(keep_target, out_target))
   } catch io.Error { reason: :not_folder, .. } {
     false  // No file can have this name, which only matters if one has to be saved there.
   }
@@ -24,41 +24,32 @@ pub fn check_names(out: Path, keep: Path) {
 }
 
 // Returns where a save to this path would put its file. Refuses a stream.
-fn place_of(path: Path) -> Path {
-  // Both names come whole from the command line, and a save would follow the same links.
-  place = file_details.resolve_link(path)
-
-  // The links that are left are those in /dev, which are streams even if they lead to a file.
-  if io.stat_no_follow(place) is some(stat) and stat.kind is not :file | :folder {
+fn file_target(path: Path) -> Path {
+  if saving.is_stream(path) {
     fail Refused { message: "{path.display()}: --keep needs a file, and this is a stream" }
   }
 
-  place
+  saving.target_of(path)
 }
 
 // Saves what `fill` adds at `out`. Returns true if a file was there, which is now at `keep`.
 // That never replaces `zones`.
 pub fn save(
   zones: Path,
-  out: Path,
+  out: Place,
   keep: Path,
   fill: fn(fn([u8]) fails io.Error) fails io.Error,
 ) -> Bool {
-  claim if succeeds { file_changes.save_by_writer(path: out) returned _ }
-  claim if succeeds and result { file_details.copy_with_times(out, keep) returned _ }
+  claim if succeeds { Place.replace_output(out, _) returned _ }
+  claim if succeeds and result { file_details.copy_with_times(out.path, keep) returned _ }
   claim if succeeds and not result { file_details.copy_with_times never called }
 
+  // This comes first so that a full or failing disk is found while `keep` is still as it was.
+  draft = out.write_draft(fill)
+
   // Its lock lasts until the new file has taken its place.
-  var kept: io.File? = none
-  file_changes.save_by_writer(out, (edit draft) => {
-    fill(bytes => draft.add(bytes))
-
-    // This comes first so that a full or failing disk is found while `keep` is still as it was.
-    draft.sync()
-
-    kept = keep_old_file(zones, out, keep)
-  })
-
+  kept = keep_old_file(zones, out.path, keep)
+  out.replace_output(draft)
   kept is not none
 }
 

@@ -12,6 +12,7 @@ import ./compiler { Summary }
 import ./geometry { Coordinate, Point }
 import ./keeping
 import ./lookup
+import ./saving { NotDurable, Place }
 import ./source { Unreadable }
 import ./zone_text
 
@@ -44,14 +45,20 @@ BatchOptions is cli.Cli { since as "--since OLD" }
 
 const bad_content = 1
 const bad_usage_or_file = 2
+const replaced_but_not_durable = 3
 const lost_output = 101
 
 data Failure { exit_code: u8, message: Text }
 
+spec fn is_output_left() -> Bool {
+  Place.replace_output never returned _ and Place.replace_output never failed NotDurable { .. }
+}
+
 fn run_compile(file: cli.File, options: CompileOptions) {
   // Nothing is printed unless the cells went to a file of their own, so no text ends up among them.
-  claim before Console.print(_) { io.save_with returned _ or keeping.save returned _ }
-  claim before keeping.save(_, out, keep, _) { keeping.check_names(out, keep) returned _ }
+  claim before Console.print(_) { io.save_with returned _ or Place.replace_output returned _ }
+  claim before keeping.save(_, out, keep, _) { keeping.check_names(out.path, keep) returned _ }
+  claim succeeds or fails NotDurable or is_output_left()
 
   if io.is_same_file(file.path(), options.out.path()) {
     fail Failure { exit_code: bad_usage_or_file, message: "the output would replace the zones" }
@@ -66,15 +73,19 @@ fn run_compile(file: cli.File, options: CompileOptions) {
 
   min_size = options.min_size else compiler.default_min_size(atlas)
   limits = Limits { max_edges: options.max_edges, min_size }
+
+  // A link that can't be followed goes this way too, since `io.save_with` says why it can't.
+  if options.keep is none
+      and (saving.is_stream(options.out.path()) catch io.Error { reason: :denied, .. } { true }) {
+    return write_to_stream(options.out.path(), atlas, limits)
+  }
+
+  out = Place.find(options.out.path())
   if options.keep is some(keep) {
-    return save_and_keep(file.path(), options.out.path(), keep.path(), keep.text(), atlas, limits)
+    save_and_keep(file.path(), out, keep.path(), keep.text(), atlas, limits)
+  } else {
+    save(out, atlas, limits)
   }
-
-  summary = save(options.out.path(), atlas, limits) catch io.Error { reason: :invalid, .. } {
-    return write_to_device(options.out.path(), atlas, limits)
-  }
-
-  print_summary(atlas, limits, summary)
 }
 
 fn print_summary(atlas: Atlas, limits: Limits, summary: Summary) {
@@ -84,7 +95,14 @@ fn print_summary(atlas: Atlas, limits: Limits, summary: Summary) {
   Console.print("{summary.file_size} bytes written")
 }
 
-fn save_and_keep(zones: Path, out: Path, keep: Path, keep_name: Str, atlas: Atlas, limits: Limits) {
+fn save_and_keep(
+  zones: Path,
+  out: Place,
+  keep: Path,
+  keep_name: Str,
+  atlas: Atlas,
+  limits: Limits,
+) {
   proved require is_finished(atlas)
   claim before system.print_name(_) { keeping.save(zones, out, keep, _) returned true }
 
@@ -100,13 +118,27 @@ fn save_and_keep(zones: Path, out: Path, keep: Path, keep_name: Str, atlas: Atla
   }
 }
 
-// Fails with `invalid` for a device.
-fn save(path: Path, atlas: Atlas, limits: Limits) -> Summary {
+fn save(out: Place, atlas: Atlas, limits: Limits) {
   proved require is_finished(atlas)
 
   var summary = Summary { undivided_squares: 0, file_size: 0 }
-  io.save_with(path, add => { summary = compiler.compile(atlas, limits, add) })
-  summary
+  draft = out.write_draft(add => { summary = compiler.compile(atlas, limits, add) })
+  out.replace_output(draft)
+  print_summary(atlas, limits, summary)
+}
+
+// Only /dev/null can be saved to as a file is, and so gets a summary.
+fn write_to_stream(path: Path, atlas: Atlas, limits: Limits) {
+  proved require is_finished(atlas)
+
+  var summary = Summary { undivided_squares: 0, file_size: 0 }
+  io.save_with(path, add => {
+    summary = compiler.compile(atlas, limits, add)
+  }) catch io.Error { reason: :invalid, .. } {
+    return write_to_device(path, atlas, limits)
+  }
+
+  print_summary(atlas, limits, summary)
 }
 
 // A device, such as /dev/stdout, can only be saved whole.
@@ -162,12 +194,18 @@ fn run() -> u8 {
 }
 
 fn main() -> u8 {
+  claim if result == bad_content or result == bad_usage_or_file { is_output_left() }
+
   run() catch e {
     match e {
       cli.Error(error) => cli.report(error)
       Failure(failure) => report(failure.exit_code, failure.message)
       BadFile(file) => report(bad_content, "{file.name}: {file.reason.message}")
       keeping.Refused(refusal) => report(bad_usage_or_file, refusal.message)
+      NotDurable(output) => report(
+        replaced_but_not_durable,
+        "{output.name}: it was replaced, but may not be safely on disk",
+      )
       OutputLost(_) => report_lost_output()
       io.Error(error) => report(bad_usage_or_file, error.unquoted())
     }

@@ -739,7 +739,7 @@ test "compiles that keep at once act as if one ran after the other" with scenari
 test "a file that another compile saves before the copy ends is the one that's kept"
     with scenarios {
   set_time_limit(120s)
-  last_operation = 60
+  last_operation = 80
   operation = each(1..=last_operation)
   with_kept_town(() => {
     original = read_file_bytes("cells")
