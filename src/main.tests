@@ -957,3 +957,24 @@ test "whichever call fails, the exit code says whether the output was replaced" 
     }
   })
 }
+
+// Returns each file in a folder, hidden or not, apart from an earlier OLD.
+fn copies_in(folder: Path) -> List<unix.Metadata> {
+  names = main_host().run_function(() => io.list_names(folder) catch e { panic("{e}") })
+  names
+    .filter(name => read_file("{folder.display()}/{name}") != "something older")
+    .map(name => metadata("{folder}/{name}"))
+}
+
+test "a private file's copy is private while it's made, whatever it replaces" with scenarios {
+  operation = each(1..=most_operations)
+  with_kept_town(() => {
+    write_file("archive/old", "something older")
+    as_other_program(() => file_details.chmod("cells", 0o600))
+    result = run_interrupted("compile zones -o cells --keep archive/old", operation, () => {
+      for copied in copies_in("archive") { expect copied.mode == 0o600 }
+    })
+
+    expect result.exit_code == 0
+  })
+}
