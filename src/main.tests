@@ -978,3 +978,63 @@ test "a private file's copy is private while it's made, whatever it replaces" wi
     expect result.exit_code == 0
   })
 }
+
+type Mode = Int where 0 <= it <= 0o777
+type Operation = Int where 1 <= it <= most_operations
+type Access { mode: Mode, is_in_other_group: Bool }
+
+fn write_with_access(path: Path, contents: Str, access: Access) {
+  remove_file(path.display())
+  write_file(path.display(), contents)
+  as_other_program(() => {
+    file_details.chown(path, none, if access.is_in_other_group { 7 } else { 0 })
+    file_details.chmod(path, access.mode)
+  })
+}
+
+// Whether a user in these groups, who doesn't own the file, may read it and may write it.
+fn rights(file: unix.Metadata, groups: [Int]) -> Int {
+  (if groups.has(file.group) { file.mode >> 3 } else { file.mode }) & 0o6
+}
+
+fn expect_none_more_open(folder: Path, original: unix.Metadata) {
+  for copied in copies_in(folder).filter(file => file.size > 0) {
+    for groups in [[1, 2], [0, 1], [1, 7], [0, 7]] {
+      expect rights(copied, groups) & ~rights(original, groups) == 0
+    }
+  }
+}
+
+// From the interruption on, each new file gets `forced_mode`, as on a disk such as FAT.
+test "nobody can ever do more with a copy than with the old file" (
+  access: Access,
+  earlier: Access?,
+  forced_mode: Mode?,
+  is_on_another_disk: Bool,
+  operation: Operation,
+) with scenarios {
+  set_time_limit(120s)
+  folder: Path = if is_on_another_disk { "/tmp/archive" } else { "archive" }
+  scenarios.run(main, autostart: false, files: [("zones", narrow_town)], () => {
+    main_host().edit_disk(disk => { disk.ignores_modes = true })
+    write_with_access("cells", "the old file", access)
+    as_other_program(() => io.make_folders(folder))
+    if earlier is some(other) { write_with_access("{folder}/old", "something older", other) }
+
+    original = metadata("cells")
+    compile = "compile zones -o cells --keep {folder.display()}/old"
+    result = run_interrupted(compile, operation, () => {
+      expect_none_more_open(folder, original)
+      main_host().edit_disk(disk => { disk.fixed_mode = forced_mode.map(mode => Int(mode)) })
+    })
+
+    expect_none_more_open(folder, original)
+
+    if forced_mode is none { expect result.exit_code == 0 }
+    if result.exit_code == 0 {
+      expect read_file("{folder.display()}/old") == "the old file"
+    } else {
+      expect result.exit_code == 2 and read_file("cells") == "the old file"
+    }
+  })
+}
