@@ -1038,3 +1038,20 @@ test "nobody can ever do more with a copy than with the old file" (
     }
   })
 }
+
+test "an output that grows during its copy is neither kept nor replaced" with scenarios {
+  operation = each(1..=most_operations)
+  with_kept_town(() => {
+    write_file("archive/old", "something older")
+    result = run_interrupted("compile zones -o cells --keep archive/old", operation, () => {
+      if copies_in("archive").any(copied => copied.size == 0) {
+        write_file("written", write_in_place("cells", :extended))
+      }
+    })
+
+    if read_file_bytes("written") is some(written) {
+      expect result == failure(2, "cells: {has_changed}")
+      expect read_file_bytes("cells") == written and read_file("archive/old") == "something older"
+    }
+  })
+}
