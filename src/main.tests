@@ -1055,3 +1055,38 @@ test "an output that grows during its copy is neither kept nor replaced" with sc
     }
   })
 }
+
+test "any write to the output is kept, or stops the compile, unless it's in the last instant"
+    with scenarios {
+  set_time_limit(120s)
+  write = each(Write.all)
+  with_kept_town(() => {
+    (done, (new_file, old_file)) = compile_afresh(town, "--keep old", most_operations, () => {})
+    var stages = List.filled_by(most_operations, i => {
+      remove_file("written")
+      (result, (out, kept)) = compile_afresh(town, "--keep old", i + 1, () => {
+        if read_file("cells") == "the old file" {
+          write_file("written", write_in_place("cells", write))
+        }
+      })
+
+      written = read_file_bytes("written")
+      if result == done {
+        expect out == new_file and (kept == written or kept == old_file)
+        return if written is none { "after" } else if kept == written { "kept" } else { "missed" }
+      }
+
+      expect result == failure(2, "cells: {has_changed}") and out == written
+      if kept == old_file { return "stopped after the copy" }
+
+      expect read_file("old") == "something older"
+      "stopped in the copy"
+    })
+
+    // After its last look at the file, it checks the name, closes OLD's folder, looks at the draft
+    // and renames that.
+    expect stages.count(stage => stage == "missed") <= 4
+    stages.dedup()
+    expect stages == ["kept", "stopped in the copy", "stopped after the copy", "missed", "after"]
+  })
+}
