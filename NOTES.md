@@ -68,6 +68,7 @@ The owner has decided all of these:
 16. The new cell file is the same with `--keep` as without it.
 17. A compile never saves zones from a file that it saw change while reading it. It fails with exit
     code 2 and doesn't try again, even if what it read has a mistake.
+18. No copy of the old file is ever more open than that file, under any name.
 
 ## Other rules
 - A lookup prints restaurants in the order of their names' bytes. Its last line is always the number
@@ -104,8 +105,11 @@ The owner has decided all of these:
 - Compiles that keep one file take turns, by a lock on it, if its disk has locks. One without
   `--keep` never waits. So if that saves in the instant before another replaces the output, its file
   is lost and not kept. The same goes for two that both find no old file.
-- OLD gets the old file's time of last change, and its permissions if OLD's disk can hold them. An
-  earlier OLD that the user may not write isn't replaced, and the compile fails.
+- OLD gets the old file's time of last change, its group and its permissions. If it can't be given
+  those permissions or that group, it stays private to the user.
+- A disk that sets every file's permissions itself, such as FAT, is refused for OLD if they'd let
+  anyone else read or write it who can't do so with the old file.
+- An earlier OLD that the user may not write isn't replaced, and the compile fails.
 - OLD's folder isn't made if it's missing.
 - In a list of addresses, only spaces and tabs can come between the ID and the point, and nothing
   can follow the point. A line that begins with `#` is a comment, so no ID does.

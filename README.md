@@ -86,6 +86,8 @@ That works from another disk too, and a lookup never meets half a file. It doesn
 to town.zones.
 
 - The old file is kept as it is, whatever it holds. OLD may be in any folder that exists.
+- The copy is private while it's made, and then gets the old file's permissions. If OLD's disk would
+  make it more open than that, as FAT can, it isn't kept and the compile fails.
 - If there's no file at the output yet, OLD is left alone, and the last line is
   `no old file to keep`.
 - The exit code is 2 if OLD and the output are one file, if either is a stream, if the old file
@@ -187,9 +189,11 @@ lookup find restaurants with the same code.
 - The exit code is never 1 or 2 once the system has said that the new cells took the output's name.
   What happens if it reports that the rename failed is only tested. Streams aren't covered.
 - A compile prints its summary only after it has saved a file. Writing to a stream doesn't count.
-- It says that it kept the old file only if it has both copied the output to OLD and saved the new
-  file. It isn't proved that the file which it copied is the one that it replaced, nor that
+- It says that it kept the old file only if it has both saved a file as OLD and saved the new file.
+  It isn't proved that OLD has the bytes of the file that it replaced, nor that
   `no old file to keep` means that there was none.
+- The test of a new copy's mode and group passes none that lets others read or write more than the
+  old file's do, and no bytes are copied until it has passed. Its later permissions are only tested.
 - It makes no copy unless it has found that OLD isn't the zones file.
 
 Also:
@@ -246,6 +250,7 @@ Also:
 - That with `--keep`, OLD has exactly the old bytes, and the new file is the same as without it.
   Whatever fails, the old file is still at the output or has been kept, and compiles that keep at
   once take turns. test/keep.py tries the refusals on real streams and links, and another disk.
+- That no copy's mode and group are more open than the old file's, at any point of a compile.
 
 ## What's checked as it runs
 Each record that's read has to match its checksum and make sense, or the lookup or batch is stopped.

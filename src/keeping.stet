@@ -1,7 +1,8 @@
 // Saves a file, and keeps the one that it replaces under another name.
 import file_details
 import io
-import ./saving { Place }
+import unix { Metadata }
+import ./saving { Draft, Place }
 
 pub data Refused { message: Text }
 
@@ -41,8 +42,8 @@ pub fn save(
   fill: fn(fn([u8]) fails io.Error) fails io.Error,
 ) -> Bool {
   claim if succeeds { Place.replace_output(out, _) returned _ }
-  claim if succeeds and result { file_details.copy_with_times(out.path, keep) returned _ }
-  claim if succeeds and not result { file_details.copy_with_times never called }
+  claim if succeeds and result { has_saved_at(keep) }
+  claim if succeeds and not result { copy_of never called }
 
   // This comes first so that a full or failing disk is found while `keep` is still as it was.
   draft = out.write_draft(fill)
@@ -53,25 +54,31 @@ pub fn save(
   kept is not none
 }
 
-// Returns the file that it kept, with a lock that makes other compiles wait to keep it.
-fn keep_old_file(zones: Path, out: Path, keep: Path) -> io.File? {
-  claim if succeeds and result is not none { file_details.copy_with_times(out, keep) returned _ }
-  claim if succeeds and result is none {
-    file_details.copy_with_times never called and give_permissions never called
-  }
+spec fn has_saved_at(path: Path) -> Bool {
+  any Place.replace(place, _) returned _ { place.path == path }
+}
 
-  claim before file_details.copy_with_times(_, to) { io.is_same_file(zones, to) returned false }
+// Returns the file that it kept, with a lock that makes other compiles wait to keep it.
+fn keep_old_file(zones: Path, out: Path, keep_path: Path) -> io.File? {
+  claim if succeeds and result is not none { has_saved_at(keep_path) }
+  claim if succeeds and result is none { copy_of never called }
+  claim before copy_of(_, to) { Place.has_file_of(to, zones) returned false }
+  claim before Place.replace(_, _) { copy_of returned _ }
   claim never uses files except [
     files.read,
+    Place.find,
     io.open_to_write,
     io.File.lock,
-    file_details.copy_with_times,
-    give_permissions,
+    copy_of,
+    Place.replace,
+    Disk.unlink,  // This removes a draft that's dropped.
   ]
 
   if io.stat(out) is none { return none }
-  if io.is_same_file(zones, keep) {
-    fail Refused { message: "{keep.display()}: the old file would replace the zones" }
+
+  keep = Place.find(keep_path)
+  if keep.has_file_of(zones) {
+    fail Refused { message: "{keep_path.display()}: the old file would replace the zones" }
   }
 
   loop {
@@ -81,20 +88,75 @@ fn keep_old_file(zones: Path, out: Path, keep: Path) -> io.File? {
     if not is_at(file, out) { continue }  // The compile that had the lock has replaced it.
 
     // It's copied and not renamed, so that `out` has a whole file wherever this is cut short.
-    file_details.copy_with_times(out, keep)
-    give_permissions(file, keep)
+    keep.replace(copy_of(file, keep))
 
     // A compile without --keep takes no lock, so one may have replaced it during the copy.
     if is_at(file, out) { return file }
   }
 }
 
-// A copy has the permissions of the file that it replaced, but a file that's moved brings its own.
-fn give_permissions(original: io.File, keep: Path) {
-  {
-    copied = io.open_to_write(keep, create: false, durable: false)
-    _ = file_details.copy_permissions(original, copied)
-  } catch io.Error { reason: :denied | :unsupported, .. } {
+// Returns a draft that's safely on disk. It's private until it has all of the bytes.
+fn copy_of(original: io.File, keep: Place) -> Draft {
+  claim before copy_bytes(_, _, _) { is_more_open returned false }
+
+  details = file_details.metadata_of(original)
+  draft = keep.blank_draft(details.mode & 0o600)
+
+  // Some disks, such as FAT, give every file the same permissions.
+  if is_more_open(file_details.metadata_of(draft.file), details) {
+    fail Refused { message: "{draft.file.name}: a file there would be more open than the old one" }
+  }
+
+  copy_bytes(original, draft.file, details.size)
+  file_details.set_metadata(draft.file, modified: details.modified, accessed: details.accessed)
+  draft.file.sync()
+
+  // That sync can be slow, so the permissions are only read now, in case they were narrowed.
+  give_permissions(original, draft.file)
+  draft.file.sync()
+  draft
+}
+
+// Whether anyone but its owner may read or write the copy, and not the original.
+fn is_more_open(copied: Metadata, original: Metadata) -> Bool {
+  // A user may be in either file's group, or in both or neither.
+  claim every in_copy_group: Bool, in_original_group: Bool {
+    if not result and (in_copy_group == in_original_group or copied.group != original.group) {
+      rights(copied, in_copy_group) & ~rights(original, in_original_group) == 0
+    }
+  }
+
+  for_all = (original.mode >> 3) & original.mode & 0o7
+  allowed = if copied.group == original.group { original.mode } else { for_all * 0o11 }
+  copied.mode & ~allowed & 0o066 != 0
+}
+
+spec fn rights(file: Metadata, is_in_group: Bool) -> Int {
+  (if is_in_group { file.mode >> 3 } else { file.mode }) & 0o6
+}
+
+const piece_size = 1 << 20
+
+fn copy_bytes(from: io.File, to: io.File, size: Int) {
+  var at = 0
+  while at < size {
+    count = min(size - at, piece_size)
+    if Disk.copy_range(from.handle, at, to.handle, at, count) is :ok(copied) and copied > 0 {
+      at += copied
+    } else {
+      // This works between any two disks, and its failure names the file that's at fault.
+      to.write_at(at, from.read_exact(at, count) else fail from.error(:changed))
+      at += count
+    }
+  }
+}
+
+// The copy stays private if this user can't give it the original's group.
+fn give_permissions(original: io.File, copied: io.File) {
+  _ = file_details.copy_permissions(original, copied) catch io.Error {
+    reason: :denied | :unsupported,
+    ..,
+  } {
     // Some disks, such as FAT, can't hold them. The bytes are kept all the same.
   }
 }

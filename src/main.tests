@@ -1090,3 +1090,28 @@ test "any write to the output is kept, or stops the compile, unless it's in the 
     expect stages == ["kept", "stopped in the copy", "stopped after the copy", "missed", "after"]
   })
 }
+
+test "a file that's made private before its bytes are copied is kept private" with scenarios {
+  operation = each(1..=most_operations)
+  with_kept_town(() => {
+    write_file("archive/old", "something older")
+    result = run_interrupted("compile zones -o cells --keep archive/old", operation, () => {
+      if copies_in("archive").all(copied => copied.size == 0) {
+        as_other_program(() => file_details.chmod("cells", 0o600))
+        write_file("is_private", "")
+      }
+    })
+
+    expect result.exit_code == 0
+    expect metadata("archive/old").mode
+      == if read_file("is_private") is none { 0o644 } else { 0o600 }
+  })
+}
+
+test "an earlier OLD that may not be written isn't replaced" with scenarios {
+  with_kept_town(() => {
+    as_other_program(() => file_details.chmod("old", 0o444))
+    expect run_without_change("compile zones -o cells --keep old")
+      == failure(2, "old: access is denied")
+  })
+}

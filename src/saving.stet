@@ -60,6 +60,8 @@ pub fn Place.has(self, file: io.Stat) -> Bool {
   @metadata() is some(found) and (found.device, found.inode) == (file.device, file.inode)
 }
 
+pub fn Place.has_file_of(self, path: Path) -> Bool { io.stat(path) is some(file) and @has(file) }
+
 pub fn Place.open_to_write(self) -> io.File {
   match take Disk.open(@folder.entry(@name.bytes), :write, :default) {
     :ok(handle) => io.File.of(handle, @path.display())
@@ -73,6 +75,13 @@ pub fn Place.write_draft(self, fill: fn(fn([u8]) fails io.Error) fails io.Error)
   file_changes.write_from(draft.file, 0, (edit writer) => fill(bytes => writer.add(bytes)))
   draft.file.sync()
   draft
+}
+
+// Returns an empty draft with this mode, which takes nothing from the file that it will replace.
+pub fn Place.blank_draft(self, mode: Int) -> Draft {
+  // It still mustn't replace a file that this user may not write.
+  @open_to_write().close() catch io.Error { reason: :missing, .. } {}
+  @new_draft(:any_file, mode)
 }
 
 fn Place.new_draft(self, overwrite: Overwrite, mode: Int?) -> Draft {
@@ -101,7 +110,13 @@ fn Place.sync(self) {
   }
 }
 
-// Puts a draft here durably. It fails with an `io.Error` only if the draft didn't get here.
+// Puts a draft here durably. A failure doesn't say whether it got here.
+pub fn Place.replace(self, take draft: Draft) {
+  draft.publish()
+  @sync()
+}
+
+// Like `replace`, but it fails with an `io.Error` only if the draft didn't get here.
 pub fn Place.replace_output(self, take draft: Draft) {
   claim if succeeds { Disk.publish returned :done }
   claim if fails io.Error { Disk.publish never returned :done }
