@@ -63,12 +63,14 @@ The owner has decided all of these:
     address or more, that's never more than separate lookups would read together.
 14. A batch writes each answer out before it waits for more input, and prints no part of a line for
     an address that meets damage. Its memory doesn't grow with the list's length.
-15. When a compile says that it kept the old file, OLD has exactly the bytes that the output had
-    before, whatever they were. When it says that there's none to keep, it hasn't touched OLD.
+15. When a compile says that it kept the old file, OLD has exactly the bytes of the file that it
+    replaced, whatever they were. When it says that there's none to keep, it hasn't touched OLD.
 16. The new cell file is the same with `--keep` as without it.
 17. A compile never saves zones from a file that it saw change while reading it. It fails with exit
     code 2 and doesn't try again, even if what it read has a mistake.
 18. No copy of the old file is ever more open than that file, under any name.
+19. If the output is written to once keeping it has begun, the compile fails with exit code 2 and
+    doesn't replace it. If that's during the copy, OLD stays as it was too.
 
 ## Other rules
 - A lookup prints restaurants in the order of their names' bytes. Its last line is always the number
@@ -105,6 +107,7 @@ The owner has decided all of these:
 - Compiles that keep one file take turns, by a lock on it, if its disk has locks. One without
   `--keep` never waits. So if that saves in the instant before another replaces the output, its file
   is lost and not kept. The same goes for two that both find no old file.
+- Keeping begins once a compile has that lock. What was written to the output before then is kept.
 - OLD gets the old file's time of last change, its group and its permissions. If it can't be given
   those permissions or that group, it stays private to the user.
 - A disk that sets every file's permissions itself, such as FAT, is refused for OLD if they'd let

@@ -99,15 +99,17 @@ to town.zones.
   so a retry would replace OLD with those, and lose the old file. Retry without `--keep`.
 
 ## Files that other programs write
-Write the zones under another name, and then rename them into place with `mv`. A compile then reads
-one whole version.
+Write the zones, or a cell file that you're putting back, under another name, and then rename it into
+place with `mv`. A compile then reads or keeps one whole version.
 
-If the zones file is written to while it's read, the compile exits with 2, says that it has changed,
-and leaves the output and OLD as they were. Pipes and empty files are accepted.
+- If the zones file is written to while it's read, the compile exits with 2, says that it has
+  changed, and leaves the output and OLD as they were. Pipes and empty files are accepted.
+- If the output is written to once `--keep` has begun to keep it, the compile exits with 2, says so
+  too, and doesn't replace it. If that's during the copy, OLD stays as it was as well.
 
 A compile only goes by a file's size and its time of last change. So it may miss a writer that
-pauses throughout. That includes a `cp` which started first, and is still emptying a large zones
-file.
+pauses throughout, or a change in the last instant before it replaces a file. A `cp` which started
+first, and is still emptying a large zones file, counts as paused.
 
 ## Options
 A square is divided while it has more than `--max-edges` edges (32 by default), and is wider than
@@ -192,6 +194,8 @@ lookup find restaurants with the same code.
 - It says that it kept the old file only if it has both saved a file as OLD and saved the new file.
   It isn't proved that OLD has the bytes of the file that it replaced, nor that
   `no old file to keep` means that there was none.
+- It replaces OLD, and then the output, only if its latest look found the old file unchanged and
+  still in place. That such a look sees a write is only tested.
 - The test of a new copy's mode and group passes none that lets others read or write more than the
   old file's do, and no bytes are copied until it has passed. Its later permissions are only tested.
 - It makes no copy unless it has found that OLD isn't the zones file.
@@ -246,7 +250,8 @@ Also:
 - The command: its options, what it prints, and that it saves just the cell file, to a file or a
   stream. A compile which fails, is killed or loses power leaves the old file or the new one.
   Whichever of its calls fails, the exit code says which. test/syncs.sh tries that on a real disk.
-- That a write to the zones while they're read stops the compile, and that a rename doesn't.
+- That a write to the zones while they're read stops the compile, and that a rename doesn't. A
+  write to the output is kept or stops the compile, unless it comes in the last instant.
 - That with `--keep`, OLD has exactly the old bytes, and the new file is the same as without it.
   Whatever fails, the old file is still at the output or has been kept, and compiles that keep at
   once take turns. test/keep.py tries the refusals on real streams and links, and another disk.

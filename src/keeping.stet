@@ -44,6 +44,7 @@ pub fn save(
   claim if succeeds { Place.replace_output(out, _) returned _ }
   claim if succeeds and result { has_saved_at(keep) }
   claim if succeeds and not result { copy_of never called }
+  claim before Place.replace_output(_, _) { copy_of never called or last is_still_at returned true }
 
   // This comes first so that a full or failing disk is found while `keep` is still as it was.
   draft = out.write_draft(fill)
@@ -60,10 +61,13 @@ spec fn has_saved_at(path: Path) -> Bool {
 
 // Returns the file that it kept, with a lock that makes other compiles wait to keep it.
 fn keep_old_file(zones: Path, out: Path, keep_path: Path) -> io.File? {
-  claim if succeeds and result is not none { has_saved_at(keep_path) }
+  claim if succeeds and result is not none {
+    has_saved_at(keep_path) and last is_still_at returned true
+  }
+
   claim if succeeds and result is none { copy_of never called }
   claim before copy_of(_, to) { Place.has_file_of(to, zones) returned false }
-  claim before Place.replace(_, _) { copy_of returned _ }
+  claim before Place.replace(_, _) { copy_of returned _ and last is_still_at returned true }
   claim never uses files except [
     files.read,
     Place.find,
@@ -85,14 +89,25 @@ fn keep_old_file(zones: Path, out: Path, keep_path: Path) -> io.File? {
     // Nothing is written to it, but a lock needs the right to.
     file = io.open_to_write(out, create: false, durable: false)
     file.lock() catch io.Error { reason: :unsupported, .. } {}  // The disk has no locks.
-    if not is_at(file, out) { continue }  // The compile that had the lock has replaced it.
+    before = file.stat()
+    if not is_at(before, out) { continue }  // The compile that had the lock has replaced it.
 
     // It's copied and not renamed, so that `out` has a whole file wherever this is cut short.
-    keep.replace(copy_of(file, keep))
+    draft = copy_of(file, keep)
+    if not is_still_at(out, file, before) { continue }
 
-    // A compile without --keep takes no lock, so one may have replaced it during the copy.
-    if is_at(file, out) { return file }
+    keep.replace(draft)
+    if is_still_at(out, file, before) { return file }
   }
+}
+
+// A compile without --keep takes no lock, so one may have replaced the file. Fails if anything has
+// written to it.
+fn is_still_at(out: Path, file: io.File, before: io.Stat) -> Bool {
+  claim if succeeds { io.File.stat returned before }
+
+  if file.stat() != before { fail file.error(:changed) }
+  is_at(before, out)
 }
 
 // Returns a draft that's safely on disk. It's private until it has all of the bytes.
@@ -161,6 +176,6 @@ fn give_permissions(original: io.File, copied: io.File) {
   }
 }
 
-fn is_at(file: io.File, path: Path) -> Bool {
-  io.stat(path) is some(stat) and stat.is_same_file(file.stat())
+fn is_at(file: io.Stat, path: Path) -> Bool {
+  io.stat(path) is some(stat) and stat.is_same_file(file)
 }
