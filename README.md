@@ -252,6 +252,7 @@ Also:
   Whichever of its calls fails, the exit code says which. test/syncs.sh tries that on a real disk.
 - That a write to the zones while they're read stops the compile, and that a rename doesn't. A
   write to the output is kept or stops the compile, unless it comes in the last instant.
+  slow/races.py races a real `cp` against a compile.
 - That with `--keep`, OLD has exactly the old bytes, and the new file is the same as without it.
   Whatever fails, the old file is still at the output or has been kept, and compiles that keep at
   once take turns. test/keep.py tries the refusals on real streams and links, and another disk.

@@ -1,7 +1,7 @@
 // Saves a file, and keeps the one that it replaces under another name.
 import file_details
 import io
-import unix { Metadata }
+import unix { FileControl, Metadata }
 import ./saving { Draft, Place }
 
 pub data Refused { message: Text }
@@ -73,6 +73,7 @@ fn keep_old_file(zones: Path, out: Path, keep_path: Path) -> io.File? {
     Place.find,
     io.open_to_write,
     io.File.lock,
+    wait_for_emptying,
     copy_of,
     Place.replace,
     Disk.unlink,  // This removes a draft that's dropped.
@@ -92,6 +93,8 @@ fn keep_old_file(zones: Path, out: Path, keep_path: Path) -> io.File? {
     before = file.stat()
     if not is_at(before, out) { continue }  // The compile that had the lock has replaced it.
 
+    if before.size == 0 { wait_for_emptying(file) }
+
     // It's copied and not renamed, so that `out` has a whole file wherever this is cut short.
     draft = copy_of(file, keep)
     if not is_still_at(out, file, before) { continue }
@@ -99,6 +102,12 @@ fn keep_old_file(zones: Path, out: Path, keep_path: Path) -> io.File? {
     keep.replace(draft)
     if is_still_at(out, file, before) { return file }
   }
+}
+
+// `cp` begins by emptying a file. For a large one that can take longer than keeping it does, and
+// its size and time stand still meanwhile. Setting no owner changes neither, but waits for the end.
+fn wait_for_emptying(file: io.File) {
+  _ = FileControl.chown_in(file.handle, "", user: none, group: none)
 }
 
 // A compile without --keep takes no lock, so one may have replaced the file. Fails if anything has
