@@ -1115,3 +1115,24 @@ test "an earlier OLD that may not be written isn't replaced" with scenarios {
       == failure(2, "old: access is denied")
   })
 }
+
+fn point_link(link: Path, target: Path) {
+  as_other_program(() => {
+    io.remove(link)
+    file_details.make_symlink(target, link)
+  })
+}
+
+test "if the output's link is switched, the file that's replaced is the one that's kept"
+    with scenarios {
+  operation = each(1..=most_operations)
+  with_kept_town(() => {
+    write_file("a", "ONE")
+    write_file("b", "TWO")
+    point_link("link", "a")
+    result =
+      run_interrupted("compile zones -o link --keep old", operation, () => point_link("link", "b"))
+    expect result.exit_code == 0
+    expect read_file("old") == if read_file("a") == "ONE" { "TWO" } else { "ONE" }
+  })
+}
