@@ -104,6 +104,8 @@ The owner has decided all of these:
   place, even where there's no file yet. That and a stream are refused before the zones are read.
 - For `--keep`, any pipe, socket or device is a stream, and so is a redirected /dev/stdout.
 - A symbolic link, as OLD or as the output, is followed and stays a link.
+- The links to the output are followed once, after the zones are read. If one is switched later, the
+  compile still replaces and keeps the file that it first found.
 - Compiles that keep one file take turns, by a lock on it, if its disk has locks. One without
   `--keep` never waits. So if that saves in the instant before another replaces the output, its file
   is lost and not kept. The same goes for two that both find no old file.

@@ -106,6 +106,8 @@ place with `mv`. A compile then reads or keeps one whole version.
   changed, and leaves the output and OLD as they were. Pipes and empty files are accepted.
 - If the output is written to once `--keep` has begun to keep it, the compile exits with 2, says so
   too, and doesn't replace it. If that's during the copy, OLD stays as it was as well.
+- If a link to the output, or to a folder above it, is switched during a compile, the file that's
+  replaced is still the one that's kept.
 
 A compile only goes by a file's size and its time of last change. So it may miss a writer that
 pauses throughout, or a change in the last instant before it replaces a file. A `cp` which started
@@ -256,6 +258,7 @@ Also:
 - That with `--keep`, OLD has exactly the old bytes, and the new file is the same as without it.
   Whatever fails, the old file is still at the output or has been kept, and compiles that keep at
   once take turns. test/keep.py tries the refusals on real streams and links, and another disk.
+- That the file which is replaced is the one that's kept, whenever a link to it is switched.
 - That no copy's mode and group are more open than the old file's, at any point of a compile.
 
 ## What's checked as it runs

@@ -50,7 +50,7 @@ pub fn save(
   draft = out.write_draft(fill)
 
   // Its lock lasts until the new file has taken its place.
-  kept = keep_old_file(zones, out.path, keep)
+  kept = keep_old_file(zones, out, keep)
   out.replace_output(draft)
   kept is not none
 }
@@ -60,7 +60,7 @@ spec fn has_saved_at(path: Path) -> Bool {
 }
 
 // Returns the file that it kept, with a lock that makes other compiles wait to keep it.
-fn keep_old_file(zones: Path, out: Path, keep_path: Path) -> io.File? {
+fn keep_old_file(zones: Path, out: Place, keep_path: Path) -> io.File? {
   claim if succeeds and result is not none {
     has_saved_at(keep_path) and last is_still_at returned true
   }
@@ -71,7 +71,7 @@ fn keep_old_file(zones: Path, out: Path, keep_path: Path) -> io.File? {
   claim never uses files except [
     files.read,
     Place.find,
-    io.open_to_write,
+    Place.open_to_write,
     io.File.lock,
     wait_for_emptying,
     copy_of,
@@ -79,7 +79,7 @@ fn keep_old_file(zones: Path, out: Path, keep_path: Path) -> io.File? {
     Disk.unlink,  // This removes a draft that's dropped.
   ]
 
-  if io.stat(out) is none { return none }
+  if out.metadata() is none { return none }
 
   keep = Place.find(keep_path)
   if keep.has_file_of(zones) {
@@ -88,10 +88,15 @@ fn keep_old_file(zones: Path, out: Path, keep_path: Path) -> io.File? {
 
   loop {
     // Nothing is written to it, but a lock needs the right to.
-    file = io.open_to_write(out, create: false, durable: false)
+    file = out.open_to_write()
     file.lock() catch io.Error { reason: :unsupported, .. } {}  // The disk has no locks.
     before = file.stat()
-    if not is_at(before, out) { continue }  // The compile that had the lock has replaced it.
+    if not out.has(before) { continue }  // The compile that had the lock has replaced it.
+
+    // A link may have been switched since the names were checked.
+    if keep.has(before) {
+      fail Refused { message: "{file.name}: it's the same file as {keep_path.display()}" }
+    }
 
     if before.size == 0 { wait_for_emptying(file) }
 
@@ -112,11 +117,11 @@ fn wait_for_emptying(file: io.File) {
 
 // A compile without --keep takes no lock, so one may have replaced the file. Fails if anything has
 // written to it.
-fn is_still_at(out: Path, file: io.File, before: io.Stat) -> Bool {
+fn is_still_at(out: Place, file: io.File, before: io.Stat) -> Bool {
   claim if succeeds { io.File.stat returned before }
 
   if file.stat() != before { fail file.error(:changed) }
-  is_at(before, out)
+  out.has(before)
 }
 
 // Returns a draft that's safely on disk. It's private until it has all of the bytes.
@@ -183,8 +188,4 @@ fn give_permissions(original: io.File, copied: io.File) {
   } {
     // Some disks, such as FAT, can't hold them. The bytes are kept all the same.
   }
-}
-
-fn is_at(file: io.Stat, path: Path) -> Bool {
-  io.stat(path) is some(stat) and stat.is_same_file(file)
 }

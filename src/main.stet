@@ -60,10 +60,7 @@ fn run_compile(file: cli.File, options: CompileOptions) {
   claim before keeping.save(_, out, keep, _) { keeping.check_names(out.path, keep) returned _ }
   claim succeeds or fails NotDurable or is_output_left()
 
-  if io.is_same_file(file.path(), options.out.path()) {
-    fail Failure { exit_code: bad_usage_or_file, message: "the output would replace the zones" }
-  }
-
+  if io.is_same_file(file.path(), options.out.path()) { fail would_replace_zones() }
   if options.keep is some(keep) { keeping.check_names(options.out.path(), keep.path()) }
 
   atlas = atlas_text.read(file.path()) catch zone_text.Mistake(mistake) {
@@ -80,12 +77,19 @@ fn run_compile(file: cli.File, options: CompileOptions) {
     return write_to_stream(options.out.path(), atlas, limits)
   }
 
+  // A link may have been switched while the zones were read.
   out = Place.find(options.out.path())
+  if out.has_file_of(file.path()) { fail would_replace_zones() }
+
   if options.keep is some(keep) {
     save_and_keep(file.path(), out, keep.path(), keep.text(), atlas, limits)
   } else {
     save(out, atlas, limits)
   }
+}
+
+fn would_replace_zones() -> Failure {
+  Failure { exit_code: bad_usage_or_file, message: "the output would replace the zones" }
 }
 
 fn print_summary(atlas: Atlas, limits: Limits, summary: Summary) {
