@@ -739,23 +739,16 @@ test "compiles that keep at once act as if one ran after the other" with scenari
 test "a file that another compile saves before the copy ends is the one that's kept"
     with scenarios {
   set_time_limit(120s)
-  last_operation = 80
-  operation = each(1..=last_operation)
+  operation = each(1..=most_operations)
   with_kept_town(() => {
     original = read_file_bytes("cells")
-    (result, other) = sim.pause_at_file_operation(
-      operation,
-      1m,
-      () => run_command("compile zones -o cells --keep old"),
-      _ => {
-        if read_file("old") == "something older" {
-          expect run_command("compile zones -o cells --max-edges 2").exit_code == 0
-          write_file("meanwhile", read_file_bytes("cells") else panic("it was just compiled"))
-        }
-      },
-    )
+    result = run_interrupted("compile zones -o cells --keep old", operation, () => {
+      if read_file("old") == "something older" {
+        expect run_command("compile zones -o cells --max-edges 2").exit_code == 0
+        write_file("meanwhile", read_file_bytes("cells") else panic("it was just compiled"))
+      }
+    })
 
-    if operation == last_operation { expect other is none }  // So no operation was left out.
     expect result == CommandResult { stdout: "{narrow_summary}kept the old file as old\n" }
     expect read_file_bytes("old") == (read_file_bytes("meanwhile") else original)
     expect read_file_bytes("cells")?.size == 179
@@ -1195,4 +1188,48 @@ test "wherever the output comes to lead, no file is lost but the earlier OLD" wi
       expect result.stderr.contains("current/link") or result.stderr.contains("the output")
     }
   })
+}
+
+test "an empty output or empty zones are fine, and a refusal loses no file" with scenarios {
+  noodles = """
+    restaurant Bao Bar
+    outline 0,0 30,0 30,30 0,30
+    restaurant Noodle Hut
+    outline 20,20 50,20 50,50 20,50
+    """
+  summary = "2 zones, 1 square, minimum size 1\n180 bytes written\n"
+  (options, kept) =
+    ("-o town.cells --keep yesterday.cells", "kept the old file as yesterday.cells\n")
+  scenarios.run(
+    main,
+    autostart: false,
+    files: [("town.cells", ""), ("town.zones", noodles)],
+    () => {
+      expect run_command("compile town.zones {options}")
+        == CommandResult { stdout: "{summary}{kept}" }
+
+      write_file("empty.zones", "")
+      expect run_command("compile empty.zones {options}")
+        == CommandResult { stdout: "0 zones, 1 square, minimum size 1\n60 bytes written\n{kept}" }
+
+      write_file("wrong.zones", "restaurant Bao Bar\noutline 0,0 30,0 30,")
+      wrong = run_without_change("compile wrong.zones {options}")
+      expect wrong.exit_code == 1
+        and wrong.stdout == ""
+        and wrong.stderr.contains("wrong.zones:2: ")
+      expect run_without_change("compile town.zones -o town.cells --keep missing/yesterday.cells")
+        == failure(2, "missing/yesterday.cells: no such file or folder")
+      expect run_without_change("compile town.zones -o town.cells --keep town.zones")
+        == failure(2, "town.zones: the old file would replace the zones")
+
+      input = "a 10,10\nb 30,30\nc 50,50\nd 51,50\n"
+      changes = run_command("batch town.cells --since yesterday.cells", input)
+      expect changes.stdout == "a\t-Bao Bar\nb\t-Bao Bar\t-Noodle Hut\nc\t-Noodle Hut\n"
+      expect changes.exit_code == 0 and changes.stderr.starts_with("4 addresses, 3 changed, ")
+
+      expect run_command("compile town.zones -o first.cells --keep town.zones")
+        == CommandResult { stdout: "{summary}no old file to keep\n" }
+      expect run_command("compile town.zones -o second.cells") == CommandResult { stdout: summary }
+    },
+  )
 }

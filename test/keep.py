@@ -79,6 +79,15 @@ def check_links_and_names(elsewhere):
     assert os.path.islink("cells_link") and os.path.islink("old_link")
 
 
+def check_piped_zones():
+    Path("cells").write_bytes(b"")
+    output = subprocess.check_output(
+        [PROGRAM, "compile", "/dev/stdin", "-o", "cells", "--keep", "old"],
+        input=Path("zones").read_bytes())
+    assert output.endswith(b"kept the old file as old\n"), output
+    assert Path("old").read_bytes() == b"" and Path("cells").read_bytes() == plain_cells("zones")
+
+
 def check_large_file():
     """The old file is about as large as a city's."""
     contents = random.Random(1).randbytes(100_000_003)
@@ -111,5 +120,6 @@ other_disk = "/dev/shm" if os.access("/dev/shm", os.W_OK) else "."
 with tempfile.TemporaryDirectory(dir=other_disk) as folder:
     check_links_and_names(folder)
 
+check_piped_zones()
 check_large_file()
 check_many_at_once()
