@@ -193,9 +193,10 @@ lookup find restaurants with the same code.
 - The exit code is never 1 or 2 once the system has said that the new cells took the output's name.
   What happens if it reports that the rename failed is only tested. Streams aren't covered.
 - A compile prints its summary only after it has saved a file. Writing to a stream doesn't count.
-- It says that it kept the old file only if it has both saved a file as OLD and saved the new file.
-  It isn't proved that OLD has the bytes of the file that it replaced, nor that
-  `no old file to keep` means that there was none.
+- It says that it kept the old file only if it has both copied the output to OLD and saved the new
+  file. The file that it copies was opened in the folder, and by the name, that the new one takes.
+  It isn't proved that the copy has the right bytes, nor that `no old file to keep` means that there
+  was none.
 - It replaces OLD, and then the output, only if its latest look found the old file unchanged and
   still in place. That such a look sees a write is only tested.
 - The test of a new copy's mode and group passes none that lets others read or write more than the

@@ -44,6 +44,7 @@ pub fn save(
   claim if succeeds { Place.replace_output(out, _) returned _ }
   claim if succeeds and result { has_saved_at(keep) }
   claim if succeeds and not result { copy_of never called }
+  claim before copy_of(original, _) { Place.open_to_write(out) returned original }
   claim before Place.replace_output(_, _) { copy_of never called or last is_still_at returned true }
 
   // This comes first so that a full or failing disk is found while `keep` is still as it was.
@@ -67,7 +68,11 @@ fn keep_old_file(zones: Path, out: Place, keep_path: Path) -> io.File? {
 
   claim if succeeds and result is none { copy_of never called }
   claim before copy_of(_, to) { Place.has_file_of(to, zones) returned false }
-  claim before Place.replace(_, _) { copy_of returned _ and last is_still_at returned true }
+  claim before copy_of(original, _) { Place.open_to_write(out) returned original }
+  claim before Place.replace(_, copied) {
+    copy_of returned copied and last is_still_at returned true
+  }
+
   claim never uses files except [
     files.read,
     Place.find,
