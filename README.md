@@ -99,8 +99,8 @@ to town.zones.
   so a retry would replace OLD with those, and lose the old file. Retry without `--keep`.
 
 ## Files that other programs write
-Write the zones, or a cell file that you're putting back, under another name, and then rename it into
-place with `mv`. A compile then reads or keeps one whole version.
+Write the zones, or a cell file that you're putting back, under another name, and then rename it
+into place with `mv`. A compile then reads or keeps one whole version.
 
 - If the zones file is written to while it's read, the compile exits with 2, says that it has
   changed, and leaves the output and OLD as they were. Pipes and empty files are accepted.

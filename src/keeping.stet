@@ -123,7 +123,8 @@ fn wait_for_emptying(file: io.File) {
 // A compile without --keep takes no lock, so one may have replaced the file. Fails if anything has
 // written to it.
 fn is_still_at(out: Place, file: io.File, before: io.Stat) -> Bool {
-  claim if succeeds { io.File.stat returned before }
+  claim if succeeds { io.File.stat(file) returned before }
+  claim if succeeds and result { Place.has(out, before) returned true }
 
   if file.stat() != before { fail file.error(:changed) }
   out.has(before)
