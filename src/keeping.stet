@@ -176,13 +176,18 @@ fn copy_bytes(from: io.File, to: io.File, size: Int) {
   var at = 0
   while at < size {
     count = min(size - at, piece_size)
-    if Disk.copy_range(from.handle, at, to.handle, at, count) is :ok(copied) and copied > 0 {
-      at += copied
-    } else {
-      // This works between any two disks, and its failure names the file that's at fault.
-      to.write_at(at, from.read_exact(at, count) else fail from.error(:changed))
-      at += count
-    }
+    :ok(copied) = Disk.copy_range(from.handle, at, to.handle, at, count) else break
+    if copied == 0 { break }
+    at += copied
+  }
+
+  // This works between any two disks, and its failure names the file that's at fault.
+  var piece = List.filled(min(size - at, 128 * 1024), u8(0))
+  while at < size {
+    count = from.read_at(at, edit piece)
+    if count == 0 { fail from.error(:changed) }
+    to.write_at(at, piece[..count])
+    at += count
   }
 }
 
