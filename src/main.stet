@@ -12,7 +12,7 @@ import ./compiler { Summary }
 import ./geometry { Coordinate, Point }
 import ./keeping
 import ./lookup
-import ./saving { NotDurable, Place }
+import ./saving { NotDurable, Place, Refused }
 import ./source { Unreadable }
 import ./zone_text
 
@@ -205,7 +205,7 @@ fn main() -> u8 {
       cli.Error(error) => cli.report(error)
       Failure(failure) => report(failure.exit_code, failure.message)
       BadFile(file) => report(bad_content, "{file.name}: {file.reason.message}")
-      keeping.Refused(refusal) => report(bad_usage_or_file, refusal.message)
+      Refused(refusal) => report(bad_usage_or_file, refusal.message)
       NotDurable(output) => report(
         replaced_but_not_durable,
         "{output.name}: it was replaced, but may not be safely on disk",

@@ -6,6 +6,9 @@ import io
 import system { FileId, FileName, FsError, OpenFile, Overwrite }
 import unix { FileInfo, Metadata }
 
+// The system would allow it, but it could lose a file or give one away.
+pub data Refused { message: Text }
+
 // The output was replaced, or may have been, and then something failed.
 pub data NotDurable { name: Text }
 

@@ -1,5 +1,6 @@
 // src/main.tests tries the rest of this module, through the command.
 import system { FakeDisk }
+import unix { FileControl }
 
 with Fs, Disk, FileInfo, FileControl = FakeDisk.new()
 
