@@ -11,8 +11,7 @@ pub fn check_names(out: Path, keep: Path) {
   out_target = file_target(out)
   is_same = {
     keep_target = file_target(keep)
-    io.is_same_file(out, keep)
-      or (io.is_within(out_target, keep_target) and io.is_within(keep_target, out_target))
+    io.is_same_file(out, keep) or is_same_place(out_target, keep_target)
   } catch io.Error { reason: :not_folder, .. } {
     false  // No file can have this name, which only matters if one has to be saved there.
   }
@@ -20,6 +19,12 @@ pub fn check_names(out: Path, keep: Path) {
   if is_same {
     fail Refused { message: "{keep.display()}: it's the same file as the output" }
   }
+}
+
+// Unlike `io.is_same_file`, this works where there's no file yet. A path counts as within itself,
+// so two that are each within the other lead to one place.
+fn is_same_place(one: Path, other: Path) -> Bool {
+  io.is_within(one, other) and io.is_within(other, one)
 }
 
 // Returns where a save to this path would put its file. Refuses a stream.
@@ -89,27 +94,46 @@ fn keep_old_file(zones: Path, out: Place, keep_path: Path) -> io.File? {
     fail Refused { message: "{keep_path.display()}: the old file would replace the zones" }
   }
 
+  // A compile without --keep takes no lock, so it can replace the file at any time. Its file is
+  // then the one to keep.
   loop {
-    // Nothing is written to it, but a lock needs the right to.
-    file = out.open_to_write()
-    file.lock() catch io.Error { reason: :unsupported, .. } {}  // The disk has no locks.
-    before = file.stat()
-    if not out.has(before) { continue }  // The compile that had the lock has replaced it.
+    (file, before) = lock_file_at(out)
 
     // A link may have been switched since the names were checked.
     if keep.has(before) {
       fail Refused { message: "{file.name}: it's the same file as {keep_path.display()}" }
     }
 
-    if before.size == 0 { wait_for_emptying(file) }
-
-    // It's copied and not renamed, so that `out` has a whole file wherever this is cut short.
-    draft = copy_of(file, keep)
-    if not is_still_at(out, file, before) { continue }
-
-    keep.replace(draft)
-    if is_still_at(out, file, before) { return file }
+    if try_to_keep(out, file, before, keep) { return file }
   }
+}
+
+// Waits for this compile's turn. Returns the file that's then in the place, and how it looked.
+fn lock_file_at(out: Place) -> (io.File, io.Stat) {
+  loop {
+    // Nothing is written to it, but a lock needs the right to.
+    file = out.open_to_write()
+    file.lock() catch io.Error { reason: :unsupported, .. } {}  // The disk has no locks.
+    stat = file.stat()
+
+    // Otherwise the compile that had the lock has replaced it.
+    if out.has(stat) { return (file, stat) }
+  }
+}
+
+// Returns false if the file has been replaced meanwhile.
+fn try_to_keep(out: Place, file: io.File, before: io.Stat, keep: Place) -> Bool {
+  if before.size == 0 { wait_for_emptying(file) }
+
+  // It's copied and not renamed, so that `out` has a whole file wherever this is cut short.
+  draft = copy_of(file, keep)
+
+  // This look protects the earlier file at `keep` from a copy that's torn or out of date.
+  if not is_still_at(out, file, before) { return false }
+  keep.replace(draft)
+
+  // That waited for the disk, so this one protects whatever has reached `out` since.
+  is_still_at(out, file, before)
 }
 
 // `cp` begins by emptying a file. For a large one that can take longer than keeping it does, and
@@ -118,8 +142,7 @@ fn wait_for_emptying(file: io.File) {
   _ = FileControl.chown_in(file.handle, "", user: none, group: none)
 }
 
-// A compile without --keep takes no lock, so one may have replaced the file. Fails if anything has
-// written to it.
+// Returns false if the file has been replaced, and fails if it has been written to.
 fn is_still_at(out: Place, file: io.File, before: io.Stat) -> Bool {
   claim if succeeds { io.File.stat(file) returned before }
   claim if succeeds and result { Place.has(out, before) returned true }
