@@ -12,6 +12,7 @@ import ./compiler { Summary }
 import ./geometry { Coordinate, Point }
 import ./keeping
 import ./lookup
+import ./output { Output }
 import ./saving { NotDurable, Place, Refused }
 import ./source { Unreadable }
 import ./zone_text
@@ -54,14 +55,21 @@ spec fn is_output_left() -> Bool {
   Place.replace_output never returned _ and Place.replace_output never failed NotDurable { .. }
 }
 
+spec fn has_kept_as_asked(file: cli.File, options: CompileOptions) -> Bool {
+  any keeping.save(zones, out, keep, _) returned true {
+    zones == file.path() and out.path == options.out.path() and keep == options.keep?.path()
+  }
+}
+
 fn run_compile(file: cli.File, options: CompileOptions) {
   // Nothing is printed unless the cells went to a file of their own, so no text ends up among them.
   claim before Console.print(_) { io.save_with returned _ or Place.replace_output returned _ }
   claim before keeping.save(_, out, keep, _) { keeping.check_names(out.path, keep) returned _ }
   claim succeeds or fails NotDurable or is_output_left()
+  claim before system.print_name(_) { has_kept_as_asked(file, options) }
 
-  if io.is_same_file(file.path(), options.out.path()) { fail would_replace_zones() }
-  if options.keep is some(keep) { keeping.check_names(options.out.path(), keep.path()) }
+  out = Output { path: options.out.path(), keep: options.keep?.path(), zones: file.path() }
+  out.check_names()
 
   atlas = atlas_text.read(file.path()) catch zone_text.Mistake(mistake) {
     message = "{file.text()}:{mistake.line_number}: {mistake.problem.message}"
@@ -71,25 +79,12 @@ fn run_compile(file: cli.File, options: CompileOptions) {
   min_size = options.min_size else compiler.default_min_size(atlas)
   limits = Limits { max_edges: options.max_edges, min_size }
 
-  // A link that can't be followed goes this way too, since `io.save_with` says why it can't.
-  if options.keep is none
-      and (saving.is_stream(options.out.path()) catch io.Error { reason: :denied, .. } { true }) {
-    return write_to_stream(options.out.path(), atlas, limits)
-  }
+  var summary: Summary? = none
+  outcome = out.write(add => { summary = compiler.compile(atlas, limits, add) })
+  :saved(has_kept) = outcome else return
 
-  // A link may have been switched while the zones were read.
-  out = Place.find(options.out.path())
-  if out.has_file_of(file.path()) { fail would_replace_zones() }
-
-  if options.keep is some(keep) {
-    save_and_keep(file.path(), out, keep.path(), keep.text(), atlas, limits)
-  } else {
-    save(out, atlas, limits)
-  }
-}
-
-fn would_replace_zones() -> Failure {
-  Failure { exit_code: bad_usage_or_file, message: "the output would replace the zones" }
+  print_summary(atlas, limits, summary else panic("the cells that were saved have been compiled"))
+  if options.keep is some(keep) { print_what_was_kept(keep, has_kept) }
 }
 
 fn print_summary(atlas: Atlas, limits: Limits, summary: Summary) {
@@ -99,59 +94,12 @@ fn print_summary(atlas: Atlas, limits: Limits, summary: Summary) {
   Console.print("{summary.file_size} bytes written")
 }
 
-fn save_and_keep(
-  zones: Path,
-  out: Place,
-  keep: Path,
-  keep_name: Str,
-  atlas: Atlas,
-  limits: Limits,
-) {
-  proved require is_finished(atlas)
-  claim before system.print_name(_) { keeping.save(zones, out, keep, _) returned true }
-
-  var summary = Summary { undivided_squares: 0, file_size: 0 }
-  has_kept =
-    keeping.save(zones, out, keep, add => { summary = compiler.compile(atlas, limits, add) })
-
-  print_summary(atlas, limits, summary)
+fn print_what_was_kept(keep: cli.File, has_kept: Bool) {
   if has_kept {
-    system.print_name("kept the old file as {keep_name}")
+    system.print_name("kept the old file as {keep.text()}")
   } else {
     Console.print("no old file to keep")
   }
-}
-
-fn save(out: Place, atlas: Atlas, limits: Limits) {
-  proved require is_finished(atlas)
-
-  var summary = Summary { undivided_squares: 0, file_size: 0 }
-  draft = out.write_draft(add => { summary = compiler.compile(atlas, limits, add) })
-  out.replace_output(draft)
-  print_summary(atlas, limits, summary)
-}
-
-// Only /dev/null can be saved to as a file is, and so gets a summary.
-fn write_to_stream(path: Path, atlas: Atlas, limits: Limits) {
-  proved require is_finished(atlas)
-
-  var summary = Summary { undivided_squares: 0, file_size: 0 }
-  io.save_with(path, add => {
-    summary = compiler.compile(atlas, limits, add)
-  }) catch io.Error { reason: :invalid, .. } {
-    return write_to_device(path, atlas, limits)
-  }
-
-  print_summary(atlas, limits, summary)
-}
-
-// A device, such as /dev/stdout, can only be saved whole.
-fn write_to_device(path: Path, atlas: Atlas, limits: Limits) {
-  proved require is_finished(atlas)
-
-  var file = List<u8>()
-  _ = compiler.compile(atlas, limits, bytes => file.extend(bytes))
-  io.save(path, file)
 }
 
 fn run_lookup(file: system.Setting, address: Point) {
