@@ -18,13 +18,31 @@ const town = """
   outline -50,20 70,20 70,140
   """
 
+// Runs a test's commands on a machine that has the program, and these files.
+fn with_files(files: [(Str, [u8])], scene: fn()) {
+  scenarios.run(main, autostart: false, files: files, scene: scene)
+}
+
 // Runs a test's commands on a machine that has the town's zones, compiled into "cells".
 fn with_town(scene: fn()) {
-  scenarios.run(main, autostart: false, files: [("zones", town)], () => {
+  with_files([("zones", town)], () => {
     expect run_command("compile zones -o cells").exit_code == 0
     scene()
   })
 }
+
+// Compiles these zones into "cells".
+fn compile_zones(zones: Str, options: Str = "") { _ = summary_of(zones, options) }
+
+// Does the same, and returns what the compile prints.
+fn summary_of(zones: Str, options: Str = "") -> Text {
+  write_file("zones", zones)
+  result = run_command("compile zones -o cells {options}")
+  expect result.exit_code == 0 and result.stderr.is_empty()
+  result.stdout
+}
+
+fn contents_of(name: Str) -> List<u8> { read_file_bytes(name) else panic("{name} is missing") }
 
 fn restaurants_at(address: Str) -> List<Text> {
   result = run_command("lookup cells {address}")
@@ -54,9 +72,13 @@ const first_format_file = """
   000027260003b30127f00100000000f0010000ef01ef01fbcba4810401353a00bacf178c05630080027b3bec492b
   """
 
+fn write_hex(name: Str, hex: Str) {
+  write_file(name, codec.from_hex(hex.replace("\n", "")) else panic("it's hex"))
+}
+
 test "a file in the first format is still read" with scenarios {
   with_town(() => {
-    write_file("old", codec.from_hex(first_format_file.replace("\n", "")) else panic("it's hex"))
+    write_hex("old", first_format_file)
     expect run_command("lookup old 30 30")
       == CommandResult { stdout: "Golden Wok\nLuigi's Pizza\n142 bytes read\n" }
   })
@@ -75,7 +97,7 @@ const second_format_file = """
 
 test "so is a file in the second format" with scenarios {
   with_town(() => {
-    write_file("old", codec.from_hex(second_format_file.replace("\n", "")) else panic("it's hex"))
+    write_hex("old", second_format_file)
     expect run_command("lookup old 30 30")
       == CommandResult { stdout: "Golden Wok\nLuigi's Pizza\n226 bytes read\n" }
   })
@@ -85,7 +107,7 @@ test "so is a file in the second format" with scenarios {
 test "the same zones and limits always give the same file" with scenarios {
   with_town(() => {
     expect run_command("compile zones -o cells --max-edges 2").exit_code == 0
-    expect xxh.xxh32(read_file_bytes("cells") else []) == 3_330_020_778
+    expect xxh.xxh32(contents_of("cells")) == 3_330_020_778
   })
 }
 
@@ -138,14 +160,6 @@ const two_cities = """
   restaurant Harbour Fish
   outline 100000000,-50000000 100000800,-50000000 100000800,-49999200 100000000,-49999200
   """
-
-// Returns what the compile prints.
-fn summary_of(zones: Str, options: Str = "") -> Text {
-  write_file("zones", zones)
-  result = run_command("compile zones -o cells {options}")
-  expect result.exit_code == 0 and result.stderr.is_empty()
-  result.stdout
-}
 
 test "a city that's far away doesn't coarsen the others" with scenarios {
   with_town(() => {
@@ -245,8 +259,7 @@ test "the help gives the default minimum size" with scenarios {
 
 test "a map with no zones serves nobody" with scenarios {
   with_town(() => {
-    write_file("zones", "# Nothing yet\n")
-    expect run_command("compile zones -o cells").exit_code == 0
+    compile_zones("# Nothing yet\n")
     expect restaurants_at("0 0").is_empty()
   })
 }
@@ -281,7 +294,7 @@ test "a carriage return doesn't hide the lines after it in a comment" with scena
 
 test "a lookup that can't be answered prints no restaurant" with scenarios {
   with_town(() => {
-    file = read_file_bytes("cells") else panic("it was just compiled")
+    file = contents_of("cells")
     write_file("short", file[..file.size - 1])
     expect run_command("lookup short 30 30")
       == failure(1, "short: the file is damaged or incomplete")
@@ -338,7 +351,7 @@ test "a wrong line is refused in its place, and the batch goes on" with scenario
     + "c 2305843009213693952,0\r\nd 1.5,2\r\ne 30,30 extra\r\nf\u{7} 30,30\r\ng#1 90,10"
   refusals = List.filled_by(6, i => "# line {i + 4} refused\n").join("")
   with_town(() => {
-    _ = summary_of(old_town, "--max-edges 2")
+    compile_zones(old_town, "--max-edges 2")
     result = run_command("batch cells", input)
     expect result.exit_code == 1
     expect result.stdout == "Zoë\tLuigi's Pizza\n{refusals}g#1\tLuigi's Pizza\tbao bar\n"
@@ -359,7 +372,7 @@ test "only the first thing in a list can be a byte order mark" with scenarios {
 
 test "a batch's summary counts its addresses and its bytes, with no commas" with scenarios {
   with_town(() => {
-    _ = summary_of(town, "--max-edges 2")
+    compile_zones(town, "--max-edges 2")
     expect run_command("batch cells") == CommandResult { stderr: "0 addresses, 66 bytes read\n" }
     expect run_command("batch cells", input: "a 30,30").stderr == "1 address, 207 bytes read\n"
     expect run_command("batch cells", input: "a 30,30\n".repeat(1200)).stderr
@@ -371,7 +384,7 @@ test "a file that a lookup can't open is refused before any line of a batch" wit
   name = each("zones", "./././zones", "short", "empty", "gone", ".")
   input = each("", "wrong\na 30,30\n")
   with_town(() => {
-    file = read_file_bytes("cells") else panic("it was just compiled")
+    file = contents_of("cells")
     write_file("short", file[..file.size - 1])
     write_file("empty", "")
     refusal = run_command("lookup {name} 30 30")
@@ -383,7 +396,7 @@ test "a file that a lookup can't open is refused before any line of a batch" wit
 
 // Makes a copy of "cells", in which only the addresses that Luigi's Pizza serves meet damage.
 fn write_damaged(name: Str) {
-  var file = read_file_bytes("cells") else panic("it was just compiled")
+  var file = contents_of("cells")
   file[file.find_bytes("Luigi") else panic("it has the name")] ^= 1
   write_file(name, file)
 }
@@ -404,7 +417,7 @@ test "a batch answers as its lines come, from the file that it opened" with scen
     service.type_text("a 50,50\nb 9")
     expect becomes_true(1s, () => service.stdout() == "a\tGolden Wok\n")
 
-    _ = summary_of("restaurant New\noutline 0,0 999,0 0,999")
+    compile_zones("restaurant New\noutline 0,0 999,0 0,999")
     expect run_command("batch cells", input: "b 90,10").stdout == "b\tNew\n"
     service.type_text("0,10\nwrong\n")
     expect becomes_true(
@@ -473,11 +486,11 @@ test "two files of the same zones show no change" with scenarios {
 test "a batch reads the earlier formats, and compares them with the current one" with scenarios {
   hex = each(first_format_file, second_format_file)
   with_town(() => {
-    write_file("old", codec.from_hex(hex.replace("\n", "")) else panic("it's hex"))
+    write_hex("old", hex)
     expect run_command("batch old", input: nine_addresses).stdout
       == run_command("batch cells", input: nine_addresses).stdout
 
-    _ = summary_of(old_town)
+    compile_zones(old_town)
     expect run_command("batch cells --since old", input: nine_addresses).stdout
       == "corner\t+bao bar\nc1\t+bao bar\n"
     expect run_command("batch old --since cells", input: nine_addresses).stdout
@@ -489,7 +502,7 @@ test "with --since, the message names whichever file is damaged" with scenarios 
   (arguments, sign) = each(("bad --since cells", "+"), ("cells --since bad", "-"))
   with_town(() => {
     write_damaged("bad")
-    _ = summary_of("")
+    compile_zones("")
     expect run_command("batch {arguments}", input: "a 50,50\nb 30,30\nc 50,50\n") == CommandResult {
       ..failure(1, "bad: the file is damaged or incomplete"),
       stdout: "a\t{sign}Golden Wok\n",
@@ -523,7 +536,7 @@ test "a batch prints the model's restaurants, and the model's changes" (
     if not marked.is_empty() { differences.add("c{i}\t{marked.join("\t")}\n") }
   }
 
-  scenarios.run(main, autostart: false, () => {
+  with_files([], () => {
     write_file("was", model.text_of(old_zones))
     write_file("now", model.text_of(new_zones))
     expect run_command("compile was -o old").exit_code == 0
@@ -543,14 +556,19 @@ const narrow_town = """
   outline -50,20 70,20 70,140
   """
 
-const narrow_summary = "2 zones, 1 square, minimum size 1\n179 bytes written\n"
+const narrow_file_size = 179
+const narrow_summary = "2 zones, 1 square, minimum size 1\n{narrow_file_size} bytes written\n"
+
+// What the output and OLD hold before a compile, where they needn't be cell files.
+const old_contents = "the old file"
+const earlier_contents = "something older"
 
 test "--keep keeps the file that a compile replaces, for --since to compare with" with scenarios {
   compile = "compile town.zones -o town.cells --keep yesterday.cells"
   compare = "batch town.cells --since yesterday.cells"
   input = "home 30,30\npark 50,50\nedge 80,10\ndropped 81,10\nnowhere 500,500\n"
   kept = CommandResult { stdout: "{narrow_summary}kept the old file as yesterday.cells\n" }
-  scenarios.run(main, autostart: false, files: [("town.zones", town)], () => {
+  with_files([("town.zones", town)], () => {
     expect run_command("{compile} --max-edges 2") == CommandResult {
       stdout: "2 zones, 37 squares, minimum size 1\n614 bytes written\nno old file to keep\n",
     }
@@ -579,9 +597,9 @@ test "what's kept needn't be a cell file, and replaces a file in another folder"
     restaurant Noodle Hut
     outline 60,0 70,0 70,10 60,10
     """
-  scenarios.run(main, autostart: false, files: [("town.zones", narrow_town)], () => {
+  with_files([("town.zones", narrow_town)], () => {
     write_file("town.cells", noodles)
-    write_file("archive/kept", "something older\n")
+    write_file("archive/kept", earlier_contents)
     expect run_command("compile town.zones --keep ./archive/kept -o town.cells")
       == CommandResult { stdout: "{narrow_summary}kept the old file as ./archive/kept\n" }
     expect run_command("compile archive/kept -o other.cells")
@@ -598,7 +616,7 @@ test "any bytes are kept exactly, and the new file is the same as without --keep
 ) with scenarios {
   set_time_limit(120s)
   keep = if is_on_another_disk { "/tmp/old" } else { "old" }
-  scenarios.run(main, autostart: false, () => {
+  with_files([], () => {
     write_file("zones", model.text_of(model.zones_of(sketches)))
     if before is some(bytes) { write_file("cells", bytes) }
     if earlier is some(bytes) { write_file(keep, bytes) }
@@ -615,7 +633,7 @@ test "any bytes are kept exactly, and the new file is the same as without --keep
 // Like `with_town`, with an earlier file at "old", and zones that have changed since the compile.
 fn with_kept_town(scene: fn()) {
   with_town(() => {
-    write_file("old", "something older")
+    write_file("old", earlier_contents)
     write_file("zones", narrow_town)
     scene()
   })
@@ -679,11 +697,9 @@ test "OLD can't be the output, however it's spelled, even if there's no file yet
   has_file = each(true, false)
   with_kept_town(() => {
     write_file("archive/other", "")
-    if has_file { write_file("town.cells", "the old file") }
-    main_host().run_function(() => {
-      file_details.make_symlink("town.cells", "link") catch e { panic("{e}") }
-      file_details.make_symlink("link", "link_to_link") catch e { panic("{e}") }
-    })
+    if has_file { write_file("town.cells", old_contents) }
+    point_link("link", "town.cells")
+    point_link("link_to_link", "link")
 
     expect run_without_change("compile zones -o {out} --keep {keep}")
       == failure(2, "{keep}: it's the same file as the output")
@@ -713,7 +729,7 @@ test "whatever fails, the old file is at the output or else it has been kept" wi
   set_time_limit(120s)
   keep = each("old", "/tmp/old")
   with_kept_town(() => {
-    write_file(keep, "something older")
+    write_file(keep, earlier_contents)
     expect run_command("compile zones -o plain").exit_code == 0
     (earlier, before) = (read_file_bytes(keep), read_file_bytes("cells"))
     result = simulate(() => run_command("compile zones -o cells --keep {keep}"))
@@ -743,22 +759,20 @@ test "a file that another compile saves before the copy ends is the one that's k
   with_kept_town(() => {
     original = read_file_bytes("cells")
     result = run_interrupted("compile zones -o cells --keep old", operation, () => {
-      if read_file("old") == "something older" {
+      if read_file("old") == earlier_contents {
         expect run_command("compile zones -o cells --max-edges 2").exit_code == 0
-        write_file("meanwhile", read_file_bytes("cells") else panic("it was just compiled"))
+        write_file("meanwhile", contents_of("cells"))
       }
     })
 
     expect result == CommandResult { stdout: "{narrow_summary}kept the old file as old\n" }
     expect read_file_bytes("old") == (read_file_bytes("meanwhile") else original)
-    expect read_file_bytes("cells")?.size == 179
+    expect read_file_bytes("cells")?.size == narrow_file_size
   })
 }
 
 fn metadata(path: Path) -> unix.Metadata {
-  main_host().run_function(() => {
-    (file_details.metadata(path, follow: true) catch e { panic("{e}") }) else panic("it's missing")
-  })
+  as_other_program(() => file_details.metadata(path, follow: true)) else panic("it's missing")
 }
 
 test "the old file keeps its time and its permissions, and so does the output its own"
@@ -766,7 +780,7 @@ test "the old file keeps its time and its permissions, and so does the output it
   mode = each(0o600, 0o666)
   keep: Path = each("old", "new", "/tmp/new")
   with_kept_town(() => {
-    main_host().run_function(() => file_details.chmod("cells", mode) catch e { panic("{e}") })
+    as_other_program(() => file_details.chmod("cells", mode))
     modified = metadata("cells").modified
     wait(1m)
 
@@ -778,7 +792,7 @@ test "the old file keeps its time and its permissions, and so does the output it
 
 test "a file is kept on a disk that has no locks, no modes or no owners" with scenarios {
   lack = each("locks", "modes", "owners")
-  scenarios.run(main, autostart: false, files: [("zones", narrow_town)], () => {
+  with_files([("zones", narrow_town)], () => {
     main_host().edit_disk(disk => match lack {
       "locks" => { disk.has_flock = false }
       "modes" => { disk.fixed_mode = 0o777 }
@@ -806,7 +820,7 @@ test "two commands at once act as if one ran after the other" (
   with_town(() => check_concurrent(first.arguments, second.arguments))
 }
 
-// More than any compile below makes.
+// More file operations than any compile in these tests makes.
 const most_operations = 80
 
 // Runs a command, and `meanwhile` just before its nth file operation, if it makes that many.
@@ -832,7 +846,7 @@ test "zones that are emptied while they're read don't replace the map" with scen
 }
 
 // Acts as another program on the machine.
-fn as_other_program(act: fn() fails io.Error) {
+fn as_other_program<T>(act: fn() -> T fails io.Error) -> T {
   main_host().run_function(() => act() catch e { panic("{e}") })
 }
 
@@ -850,7 +864,7 @@ fn write_in_place(path: Path, write: Write) -> List<u8> {
     }
   })
 
-  read_file_bytes(path.display()) else panic("it was just written")
+  contents_of(path.display())
 }
 
 // The output and OLD.
@@ -867,8 +881,8 @@ fn compile_afresh(
   meanwhile: concurrent fn(),
 ) -> (CommandResult, (List<u8>?, List<u8>?)) {
   write_file("zones", zones)
-  write_file("cells", "the old file")
-  write_file("old", "something older")
+  write_file("cells", old_contents)
+  write_file("old", earlier_contents)
   (run_interrupted("compile zones -o cells {options}", n, meanwhile), both_files())
 }
 
@@ -886,7 +900,7 @@ test "any write to the zones comes before they're read, or after, or stops the c
       if outcome == as_they_were { return "after" }
 
       expect outcome.0 == failure(2, "zones: {has_changed}")
-      expect read_file("cells") == "the old file" and read_file("old") == "something older"
+      expect read_file("cells") == old_contents and read_file("old") == earlier_contents
       "during"
     })
 
@@ -928,12 +942,12 @@ test "whichever call fails, the exit code says whether the output was replaced" 
   set_time_limit(120s)
   (out, options) = (each("cells", "link", "first"), each("", "--keep old"))
   with_kept_town(() => {
-    as_other_program(() => file_details.make_symlink("cells", "link"))
+    point_link("link", "cells")
     expect run_command("compile zones -o plain").exit_code == 0
     target = if out == "link" { "cells" } else { out }
     for good_calls in 0..=2 * most_operations {
       remove_file("first")
-      write_file("cells", "the old file")
+      write_file("cells", old_contents)
       before = read_file_bytes(target)
       main_host().edit_disk(disk => { disk.failing_calls = [good_calls] })
       result = run_command("compile zones -o {out} {options}")
@@ -953,16 +967,16 @@ test "whichever call fails, the exit code says whether the output was replaced" 
 
 // Returns each file in a folder, hidden or not, apart from an earlier OLD.
 fn copies_in(folder: Path) -> List<unix.Metadata> {
-  names = main_host().run_function(() => io.list_names(folder) catch e { panic("{e}") })
+  names = as_other_program(() => io.list_names(folder))
   names
-    .filter(name => read_file("{folder.display()}/{name}") != "something older")
+    .filter(name => read_file("{folder.display()}/{name}") != earlier_contents)
     .map(name => metadata("{folder}/{name}"))
 }
 
 test "a private file's copy is private while it's made, whatever it replaces" with scenarios {
   operation = each(1..=most_operations)
   with_kept_town(() => {
-    write_file("archive/old", "something older")
+    write_file("archive/old", earlier_contents)
     as_other_program(() => file_details.chmod("cells", 0o600))
     result = run_interrupted("compile zones -o cells --keep archive/old", operation, () => {
       for copied in copies_in("archive") { expect copied.mode == 0o600 }
@@ -1008,11 +1022,11 @@ test "nobody can ever do more with a copy than with the old file" (
 ) with scenarios {
   set_time_limit(120s)
   folder: Path = if is_on_another_disk { "/tmp/archive" } else { "archive" }
-  scenarios.run(main, autostart: false, files: [("zones", narrow_town)], () => {
+  with_files([("zones", narrow_town)], () => {
     main_host().edit_disk(disk => { disk.ignores_modes = true })
-    write_with_access("cells", "the old file", access)
+    write_with_access("cells", old_contents, access)
     as_other_program(() => io.make_folders(folder))
-    if earlier is some(other) { write_with_access("{folder}/old", "something older", other) }
+    if earlier is some(other) { write_with_access("{folder}/old", earlier_contents, other) }
 
     original = metadata("cells")
     compile = "compile zones -o cells --keep {folder.display()}/old"
@@ -1025,9 +1039,9 @@ test "nobody can ever do more with a copy than with the old file" (
 
     if forced_mode is none { expect result.exit_code == 0 }
     if result.exit_code == 0 {
-      expect read_file("{folder.display()}/old") == "the old file"
+      expect read_file("{folder.display()}/old") == old_contents
     } else {
-      expect result.exit_code == 2 and read_file("cells") == "the old file"
+      expect result.exit_code == 2 and read_file("cells") == old_contents
     }
   })
 }
@@ -1035,7 +1049,7 @@ test "nobody can ever do more with a copy than with the old file" (
 test "an output that grows during its copy is neither kept nor replaced" with scenarios {
   operation = each(1..=most_operations)
   with_kept_town(() => {
-    write_file("archive/old", "something older")
+    write_file("archive/old", earlier_contents)
     result = run_interrupted("compile zones -o cells --keep archive/old", operation, () => {
       if copies_in("archive").any(copied => copied.size == 0) {
         write_file("written", write_in_place("cells", :extended))
@@ -1044,7 +1058,7 @@ test "an output that grows during its copy is neither kept nor replaced" with sc
 
     if read_file_bytes("written") is some(written) {
       expect result == failure(2, "cells: {has_changed}")
-      expect read_file_bytes("cells") == written and read_file("archive/old") == "something older"
+      expect read_file_bytes("cells") == written and read_file("archive/old") == earlier_contents
     }
   })
 }
@@ -1058,7 +1072,7 @@ test "any write to the output is kept, or stops the compile, unless it's in the 
     var stages = List.filled_by(most_operations, i => {
       remove_file("written")
       (result, (out, kept)) = compile_afresh(town, "--keep old", i + 1, () => {
-        if read_file("cells") == "the old file" {
+        if read_file("cells") == old_contents {
           write_file("written", write_in_place("cells", write))
         }
       })
@@ -1072,7 +1086,7 @@ test "any write to the output is kept, or stops the compile, unless it's in the 
       expect result == failure(2, "cells: {has_changed}") and out == written
       if kept == old_file { return "stopped after the copy" }
 
-      expect read_file("old") == "something older"
+      expect read_file("old") == earlier_contents
       "stopped in the copy"
     })
 
@@ -1087,7 +1101,7 @@ test "any write to the output is kept, or stops the compile, unless it's in the 
 test "a file that's made private before its bytes are copied is kept private" with scenarios {
   operation = each(1..=most_operations)
   with_kept_town(() => {
-    write_file("archive/old", "something older")
+    write_file("archive/old", earlier_contents)
     result = run_interrupted("compile zones -o cells --keep archive/old", operation, () => {
       if copies_in("archive").all(copied => copied.size == 0) {
         as_other_program(() => file_details.chmod("cells", 0o600))
@@ -1161,10 +1175,10 @@ fn all_contents() -> List<List<u8>> { main_host().edit_disk(disk => disk.files.v
 test "wherever the output comes to lead, no file is lost but the earlier OLD" with scenarios {
   set_time_limit(120s)
   (switch, operation) = (each(Switch.all), each(1..=most_operations))
-  scenarios.run(main, autostart: false, files: [("zones", narrow_town)], () => {
+  with_files([("zones", narrow_town)], () => {
     write_file("r1/cells", "ONE")
     write_file("r2/link", "TWO")
-    write_file("old", "something older")
+    write_file("old", earlier_contents)
     as_other_program(() => io.make_folders("empty"))
     point_link("r1/link", "cells")
     point_link("current", "r1")
@@ -1176,12 +1190,12 @@ test "wherever the output comes to lead, no file is lost but the earlier OLD" wi
       and contents.has("TWO".bytes)
       and read_file("zones") == narrow_town
 
-    is_saved = contents.any(file => file.size == 179)
-    is_kept = read_file("old") != "something older"
+    is_saved = contents.any(file => file.size == narrow_file_size)
+    is_kept = read_file("old") != earlier_contents
     if is_saved {
       last_line = if is_kept { "kept the old file as old" } else { "no old file to keep" }
       expect result == CommandResult { stdout: "{narrow_summary}{last_line}\n" }
-      expect read_file("old") is "ONE" | "TWO" | "something older"
+      if is_kept { expect read_file("old") is "ONE" | "TWO" }
       expect contents.count(file => file == "ONE".bytes or file == "TWO".bytes) == 2
     } else {
       expect result.exit_code == 2 and result.stdout.is_empty() and not is_kept
