@@ -589,14 +589,7 @@ test "--keep keeps the file that a compile replaces, for --since to compare with
 }
 
 test "what's kept needn't be a cell file, and replaces a file in another folder" with scenarios {
-  noodles = """
-    restaurant Bao Bar
-    outline 0,0 30,0 30,30 0,30
-    restaurant Noodle Hut
-    outline 20,20 50,20 50,50 20,50
-    restaurant Noodle Hut
-    outline 60,0 70,0 70,10 60,10
-    """
+  noodles = "{noodle_town}\nrestaurant Noodle Hut\noutline 60,0 70,0 70,10 60,10"
   with_files([("town.zones", narrow_town)], () => {
     write_file("town.cells", noodles)
     write_file("archive/kept", earlier_contents)
@@ -716,12 +709,14 @@ test "with --keep, neither file can be a stream" with scenarios {
 }
 
 test "the old file never replaces the zones" with scenarios {
+  keep = each("zones", "./zones")
   with_kept_town(() => {
-    expect run_without_change("compile zones -o cells --keep ./zones")
-      == failure(2, "./zones: the old file would replace the zones")
-    expect run_command("compile zones -o first --keep zones")
+    expect run_without_change("compile zones -o cells --keep {keep}")
+      == failure(2, "{keep}: the old file would replace the zones")
+    expect run_command("compile zones -o first --keep {keep}")
       == CommandResult { stdout: "{narrow_summary}no old file to keep\n" }
     expect read_file("zones") == narrow_town
+    expect run_command("compile zones -o second") == CommandResult { stdout: narrow_summary }
   })
 }
 
@@ -1204,46 +1199,37 @@ test "wherever the output comes to lead, no file is lost but the earlier OLD" wi
   })
 }
 
-test "an empty output or empty zones are fine, and a refusal loses no file" with scenarios {
-  noodles = """
-    restaurant Bao Bar
-    outline 0,0 30,0 30,30 0,30
-    restaurant Noodle Hut
-    outline 20,20 50,20 50,50 20,50
-    """
-  summary = "2 zones, 1 square, minimum size 1\n180 bytes written\n"
-  (options, kept) =
-    ("-o town.cells --keep yesterday.cells", "kept the old file as yesterday.cells\n")
-  scenarios.run(
-    main,
-    autostart: false,
-    files: [("town.cells", ""), ("town.zones", noodles)],
-    () => {
-      expect run_command("compile town.zones {options}")
-        == CommandResult { stdout: "{summary}{kept}" }
+const noodle_town = """
+  restaurant Bao Bar
+  outline 0,0 30,0 30,30 0,30
+  restaurant Noodle Hut
+  outline 20,20 50,20 50,50 20,50
+  """
 
-      write_file("empty.zones", "")
-      expect run_command("compile empty.zones {options}")
-        == CommandResult { stdout: "0 zones, 1 square, minimum size 1\n60 bytes written\n{kept}" }
+test "an empty output is kept like any other" with scenarios {
+  with_files([("cells", "")], () => {
+    expect summary_of(noodle_town, "--keep old")
+      == "2 zones, 1 square, minimum size 1\n180 bytes written\nkept the old file as old\n"
+    expect read_file("old") == ""
+  })
+}
 
-      write_file("wrong.zones", "restaurant Bao Bar\noutline 0,0 30,0 30,")
-      wrong = run_without_change("compile wrong.zones {options}")
-      expect wrong.exit_code == 1
-        and wrong.stdout == ""
-        and wrong.stderr.contains("wrong.zones:2: ")
-      expect run_without_change("compile town.zones -o town.cells --keep missing/yesterday.cells")
-        == failure(2, "missing/yesterday.cells: no such file or folder")
-      expect run_without_change("compile town.zones -o town.cells --keep town.zones")
-        == failure(2, "town.zones: the old file would replace the zones")
+test "empty zones replace a map, and the file that's kept shows who lost what" with scenarios {
+  with_files([], () => {
+    compile_zones(noodle_town)
+    expect summary_of("", "--keep old")
+      == "0 zones, 1 square, minimum size 1\n60 bytes written\nkept the old file as old\n"
 
-      input = "a 10,10\nb 30,30\nc 50,50\nd 51,50\n"
-      changes = run_command("batch town.cells --since yesterday.cells", input)
-      expect changes.stdout == "a\t-Bao Bar\nb\t-Bao Bar\t-Noodle Hut\nc\t-Noodle Hut\n"
-      expect changes.exit_code == 0 and changes.stderr.starts_with("4 addresses, 3 changed, ")
+    changes = run_command("batch cells --since old", input: "a 10,10\nb 30,30\nc 50,50\nd 51,50\n")
+    expect changes.stdout == "a\t-Bao Bar\nb\t-Bao Bar\t-Noodle Hut\nc\t-Noodle Hut\n"
+    expect changes.exit_code == 0 and changes.stderr.starts_with("4 addresses, 3 changed, ")
+  })
+}
 
-      expect run_command("compile town.zones -o first.cells --keep town.zones")
-        == CommandResult { stdout: "{summary}no old file to keep\n" }
-      expect run_command("compile town.zones -o second.cells") == CommandResult { stdout: summary }
-    },
-  )
+test "zones that end in the middle of a point leave both files as they were" with scenarios {
+  with_kept_town(() => {
+    write_file("zones", "restaurant Bao Bar\noutline 0,0 30,0 30,")
+    result = run_without_change("compile zones -o cells --keep old")
+    expect result.exit_code == 1 and result.stdout == "" and result.stderr.contains("zones:2: ")
+  })
 }
