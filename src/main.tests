@@ -1,58 +1,28 @@
 // These tests run the real main on a simulated machine.
 import codec
 import file_details
+import unix
+import xxh
 import server/scenarios {
   CommandResult, becomes_true, check_all_or_nothing, check_concurrent, main_host, power_loss,
   read_file, read_file_bytes, remove_file, run_command, start_command, wait, write_file,
 }
-import sim
-import unix
-import xxh
-import ./model { Sketch, Small }
-
-const town = """
-  restaurant Luigi's Pizza
-  outline 0,0 100,0 100,100 0,100
-  hole 40,40 60,40 60,60 40,60
-  restaurant Golden Wok
-  outline -50,20 70,20 70,140
-  """
+import ./command_tests/helpers/kept_town {
+  copies_in, earlier_contents, narrow_file_size, narrow_summary, narrow_town, old_contents,
+  with_kept_town,
+}
+import ./command_tests/helpers/other_program {
+  as_other_program, metadata, most_operations, point_link, run_interrupted,
+}
+import ./command_tests/helpers/town {
+  Sketches, compile_zones, contents_of, failure, nine_addresses, old_town, restaurants_at,
+  summary_of, town, with_town,
+}
+import ./model { Small }
 
 // Runs a test's commands on a machine that has the program, and these files.
-fn with_files(files: [(Str, [u8])], scene: fn()) {
+pub fn with_files(files: [(Str, [u8])], scene: fn()) {
   scenarios.run(main, autostart: false, files: files, scene: scene)
-}
-
-// Runs a test's commands on a machine that has the town's zones, compiled into "cells".
-fn with_town(scene: fn()) {
-  with_files([("zones", town)], () => {
-    expect run_command("compile zones -o cells").exit_code == 0
-    scene()
-  })
-}
-
-// Compiles these zones into "cells".
-fn compile_zones(zones: Str, options: Str = "") { _ = summary_of(zones, options) }
-
-// Does the same, and returns what the compile prints.
-fn summary_of(zones: Str, options: Str = "") -> Text {
-  write_file("zones", zones)
-  result = run_command("compile zones -o cells {options}")
-  expect result.exit_code == 0 and result.stderr.is_empty()
-  result.stdout
-}
-
-fn contents_of(name: Str) -> List<u8> { read_file_bytes(name) else panic("{name} is missing") }
-
-fn restaurants_at(address: Str) -> List<Text> {
-  result = run_command("lookup cells {address}")
-  lines = result.stdout.lines()
-  expect result.exit_code == 0 and lines[lines.size - 1].ends_with(" bytes read")
-  lines[..lines.size - 1].map(line => copy line)
-}
-
-fn failure(exit_code: u8, message: Str) -> CommandResult {
-  CommandResult { exit_code, stderr: "zonecells: {message}\n" }
 }
 
 test "a compile prints a summary, and a lookup the restaurants and the bytes read" with scenarios {
@@ -310,21 +280,6 @@ test "whatever fails during a compile, the file is the old one or the new one" w
   })
 }
 
-const old_town = "{town}\nrestaurant bao bar\noutline 80,0 120,0 120,30 80,30\n"
-
-const nine_addresses = """
-  c1 30,30
-  in-hole 50,50
-  hole-edge 60,50
-  corner 100,0
-  slope -10,60
-  past-slope -10,61
-  far -2305843009213693952,2305843009213693951
-  c1 30,30
-  c1 120,30
-
-  """
-
 test "a batch prints a line for each address, in order" with scenarios {
   with_town(() => {
     expect summary_of(old_town, "--max-edges 2")
@@ -510,7 +465,6 @@ test "with --since, the message names whichever file is damaged" with scenarios 
   })
 }
 
-type Sketches = List<Sketch> where it.size <= 3
 type Addresses = List<(Small, Small)> where it.size <= 12
 
 test "a batch prints the model's restaurants, and the model's changes" (
@@ -548,20 +502,6 @@ test "a batch prints the model's restaurants, and the model's changes" (
     expect result.stderr.contains(", {differences.lines().size} changed, ")
   })
 }
-
-const narrow_town = """
-  restaurant Luigi's Pizza
-  outline 0,0 80,0 80,100 0,100
-  restaurant Golden Wok
-  outline -50,20 70,20 70,140
-  """
-
-const narrow_file_size = 179
-const narrow_summary = "2 zones, 1 square, minimum size 1\n{narrow_file_size} bytes written\n"
-
-// What the output and OLD hold before a compile, where they needn't be cell files.
-const old_contents = "the old file"
-const earlier_contents = "something older"
 
 test "--keep keeps the file that a compile replaces, for --since to compare with" with scenarios {
   compile = "compile town.zones -o town.cells --keep yesterday.cells"
@@ -620,15 +560,6 @@ test "any bytes are kept exactly, and the new file is the same as without --keep
       == CommandResult { stdout: "{plain.stdout}{last_line}\n" }
     expect read_file_bytes("cells") == read_file_bytes("plain")
     expect read_file_bytes(keep) == (before else earlier)
-  })
-}
-
-// Like `with_town`, with an earlier file at "old", and zones that have changed since the compile.
-fn with_kept_town(scene: fn()) {
-  with_town(() => {
-    write_file("old", earlier_contents)
-    write_file("zones", narrow_town)
-    scene()
   })
 }
 
@@ -766,10 +697,6 @@ test "a file that another compile saves before the copy ends is the one that's k
   })
 }
 
-fn metadata(path: Path) -> unix.Metadata {
-  as_other_program(() => file_details.metadata(path, follow: true)) else panic("it's missing")
-}
-
 test "the old file keeps its time and its permissions, and so does the output its own"
     with scenarios {
   mode = each(0o600, 0o666)
@@ -815,18 +742,6 @@ test "two commands at once act as if one ran after the other" (
   with_town(() => check_concurrent(first.arguments, second.arguments))
 }
 
-// More file operations than any compile in these tests makes.
-const most_operations = 80
-
-// Runs a command, and `meanwhile` just before its nth file operation, if it makes that many.
-fn run_interrupted(arguments: Str, n: Int, meanwhile: concurrent fn()) -> CommandResult {
-  wait(1s)  // So that a write changes a file's time.
-  (result, other) =
-    sim.pause_at_file_operation(n, 1m, () => run_command(arguments), _ => meanwhile())
-  if n == most_operations { expect other is none }  // So no operation was left out.
-  result
-}
-
 const has_changed = "it has changed since it was read"
 
 test "zones that are emptied while they're read don't replace the map" with scenarios {
@@ -838,11 +753,6 @@ test "zones that are emptied while they're read don't replace the map" with scen
 
     expect results.has(failure(2, "zones: {has_changed}"))
   })
-}
-
-// Acts as another program on the machine.
-fn as_other_program<T>(act: fn() -> T fails io.Error) -> T {
-  main_host().run_function(() => act() catch e { panic("{e}") })
 }
 
 type Write = emptied | cut | extended | overwritten
@@ -958,14 +868,6 @@ test "whichever call fails, the exit code says whether the output was replaced" 
       }
     }
   })
-}
-
-// Returns each file in a folder, hidden or not, apart from an earlier OLD.
-fn copies_in(folder: Path) -> List<unix.Metadata> {
-  names = as_other_program(() => io.list_names(folder))
-  names
-    .filter(name => read_file("{folder.display()}/{name}") != earlier_contents)
-    .map(name => metadata("{folder}/{name}"))
 }
 
 test "a private file's copy is private while it's made, whatever it replaces" with scenarios {
@@ -1115,13 +1017,6 @@ test "an earlier OLD that may not be written isn't replaced" with scenarios {
     as_other_program(() => file_details.chmod("old", 0o444))
     expect run_without_change("compile zones -o cells --keep old")
       == failure(2, "old: access is denied")
-  })
-}
-
-fn point_link(link: Path, target: Path) {
-  as_other_program(() => {
-    io.remove(link)
-    file_details.make_symlink(target, link)
   })
 }
 
