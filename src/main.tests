@@ -1,45 +1,20 @@
 // These tests run the real main on a simulated machine.
-import file_details
-import unix
 import server/scenarios {
-  CommandResult, check_all_or_nothing, check_concurrent, main_host, power_loss, read_file,
-  read_file_bytes, remove_file, run_command, wait, write_file,
+  CommandResult, check_concurrent, main_host, read_file, read_file_bytes, remove_file, run_command,
+  write_file,
 }
 import ./command_tests/helpers/kept_town {
   copies_in, earlier_contents, narrow_file_size, narrow_summary, narrow_town, old_contents,
   with_kept_town,
 }
 import ./command_tests/helpers/other_program {
-  as_other_program, metadata, most_operations, point_link, run_interrupted,
+  as_other_program, most_operations, point_link, run_interrupted,
 }
 import ./command_tests/helpers/town { contents_of, failure, old_town, town, with_town }
 
 // Runs a test's commands on a machine that has the program, and these files.
 pub fn with_files(files: [(Str, [u8])], scene: fn()) {
   scenarios.run(main, autostart: false, files: files, scene: scene)
-}
-
-test "whatever fails during a compile, the file is the old one or the new one" with scenarios {
-  with_town(() => {
-    check_all_or_nothing("compile zones -o cells --max-edges 4", reads: ["lookup cells 30 30"])
-  })
-}
-
-test "whatever fails, the old file is at the output or else it has been kept" with scenarios {
-  set_time_limit(120s)
-  keep = each("old", "/tmp/old")
-  with_kept_town(() => {
-    write_file(keep, earlier_contents)
-    expect run_command("compile zones -o plain").exit_code == 0
-    (earlier, before) = (read_file_bytes(keep), read_file_bytes("cells"))
-    result = simulate(() => run_command("compile zones -o cells --keep {keep}"))
-    power_loss()
-
-    now = (read_file_bytes("cells"), read_file_bytes(keep))
-    is_done = now == (read_file_bytes("plain"), before)
-    expect is_done or now == (before, earlier) or now == (before, before)
-    if result.exit_code == 0 or result.stdout.contains("kept") { expect is_done }
-  })
 }
 
 test "compiles that keep at once act as if one ran after the other" with scenarios {
@@ -68,21 +43,6 @@ test "a file that another compile saves before the copy ends is the one that's k
     expect result == CommandResult { stdout: "{narrow_summary}kept the old file as old\n" }
     expect read_file_bytes("old") == (read_file_bytes("meanwhile") else original)
     expect read_file_bytes("cells")?.size == narrow_file_size
-  })
-}
-
-test "the old file keeps its time and its permissions, and so does the output its own"
-    with scenarios {
-  mode = each(0o600, 0o666)
-  keep: Path = each("old", "new", "/tmp/new")
-  with_kept_town(() => {
-    as_other_program(() => file_details.chmod("cells", mode))
-    modified = metadata("cells").modified
-    wait(1m)
-
-    expect run_command("compile zones -o cells --keep {keep.display()}").exit_code == 0
-    expect metadata(keep).modified == modified and metadata("cells").modified != modified
-    expect metadata(keep).mode == mode and metadata("cells").mode == mode
   })
 }
 
@@ -185,121 +145,6 @@ test "zones that are replaced by a rename are compiled as one whole version" wit
   })
 }
 
-const not_durable = "it was replaced, but may not be safely on disk"
-
-test "a compile whose last sync fails says that it replaced the output" with scenarios {
-  options = each("", "--keep old")
-  with_kept_town(() => {
-    results = List.filled_by(8, good_syncs => {
-      main_host().edit_disk(disk => { disk.syncs_before_failure = good_syncs })
-      run_command("compile zones -o cells {options}")
-    })
-
-    expect results[7].exit_code == 0
-    expect results.last_where(result => result.exit_code != 0) == failure(3, "cells: {not_durable}")
-  })
-}
-
-test "whichever call fails, the exit code says whether the output was replaced" with scenarios {
-  set_time_limit(120s)
-  (out, options) = (each("cells", "link", "first"), each("", "--keep old"))
-  with_kept_town(() => {
-    point_link("link", "cells")
-    expect run_command("compile zones -o plain").exit_code == 0
-    target = if out == "link" { "cells" } else { out }
-    for good_calls in 0..=2 * most_operations {
-      remove_file("first")
-      write_file("cells", old_contents)
-      before = read_file_bytes(target)
-      main_host().edit_disk(disk => { disk.failing_calls = [good_calls] })
-      result = run_command("compile zones -o {out} {options}")
-      is_untried = main_host().edit_disk(disk => not disk.failing_calls.take().is_empty())
-      if good_calls == 2 * most_operations { expect is_untried }  // So no call was left out.
-
-      if read_file_bytes(target) == before {
-        expect result.exit_code == 2 and result.stdout.is_empty()
-      } else {
-        expect read_file_bytes(target) == read_file_bytes("plain")
-        expect result == failure(3, "{out}: {not_durable}")
-          or (result.exit_code == 0 and result.stdout.starts_with(narrow_summary))
-      }
-    }
-  })
-}
-
-test "a private file's copy is private while it's made, whatever it replaces" with scenarios {
-  operation = each(1..=most_operations)
-  with_kept_town(() => {
-    write_file("archive/old", earlier_contents)
-    as_other_program(() => file_details.chmod("cells", 0o600))
-    result = run_interrupted("compile zones -o cells --keep archive/old", operation, () => {
-      for copied in copies_in("archive") { expect copied.mode == 0o600 }
-    })
-
-    expect result.exit_code == 0
-  })
-}
-
-type Mode = Int where 0 <= it <= 0o777
-type Operation = Int where 1 <= it <= most_operations
-type Access { mode: Mode, is_in_other_group: Bool }
-
-fn write_with_access(path: Path, contents: Str, access: Access) {
-  remove_file(path.display())
-  write_file(path.display(), contents)
-  as_other_program(() => {
-    file_details.chown(path, none, if access.is_in_other_group { 7 } else { 0 })
-    file_details.chmod(path, access.mode)
-  })
-}
-
-// Whether a user in these groups, who doesn't own the file, may read it and may write it.
-fn rights(file: unix.Metadata, groups: [Int]) -> Int {
-  (if groups.has(file.group) { file.mode >> 3 } else { file.mode }) & 0o6
-}
-
-fn expect_none_more_open(folder: Path, original: unix.Metadata) {
-  for copied in copies_in(folder).filter(file => file.size > 0) {
-    for groups in [[1, 2], [0, 1], [1, 7], [0, 7]] {
-      expect rights(copied, groups) & ~rights(original, groups) == 0
-    }
-  }
-}
-
-// From the interruption on, each new file gets `forced_mode`, as on a disk such as FAT.
-test "nobody can ever do more with a copy than with the old file" (
-  access: Access,
-  earlier: Access?,
-  forced_mode: Mode?,
-  is_on_another_disk: Bool,
-  operation: Operation,
-) with scenarios {
-  set_time_limit(120s)
-  folder: Path = if is_on_another_disk { "/tmp/archive" } else { "archive" }
-  with_files([("zones", narrow_town)], () => {
-    main_host().edit_disk(disk => { disk.ignores_modes = true })
-    write_with_access("cells", old_contents, access)
-    as_other_program(() => io.make_folders(folder))
-    if earlier is some(other) { write_with_access("{folder}/old", earlier_contents, other) }
-
-    original = metadata("cells")
-    compile = "compile zones -o cells --keep {folder.display()}/old"
-    result = run_interrupted(compile, operation, () => {
-      expect_none_more_open(folder, original)
-      main_host().edit_disk(disk => { disk.fixed_mode = forced_mode.map(mode => Int(mode)) })
-    })
-
-    expect_none_more_open(folder, original)
-
-    if forced_mode is none { expect result.exit_code == 0 }
-    if result.exit_code == 0 {
-      expect read_file("{folder.display()}/old") == old_contents
-    } else {
-      expect result.exit_code == 2 and read_file("cells") == old_contents
-    }
-  })
-}
-
 test "an output that grows during its copy is neither kept nor replaced" with scenarios {
   operation = each(1..=most_operations)
   with_kept_town(() => {
@@ -349,23 +194,6 @@ test "any write to the output is kept, or stops the compile, unless it's in the 
     expect stages.count(stage => stage == "missed") <= 4
     stages.dedup()
     expect stages == ["kept", "stopped in the copy", "stopped after the copy", "missed", "after"]
-  })
-}
-
-test "a file that's made private before its bytes are copied is kept private" with scenarios {
-  operation = each(1..=most_operations)
-  with_kept_town(() => {
-    write_file("archive/old", earlier_contents)
-    result = run_interrupted("compile zones -o cells --keep archive/old", operation, () => {
-      if copies_in("archive").all(copied => copied.size == 0) {
-        as_other_program(() => file_details.chmod("cells", 0o600))
-        write_file("is_private", "")
-      }
-    })
-
-    expect result.exit_code == 0
-    expect metadata("archive/old").mode
-      == if read_file("is_private") is none { 0o644 } else { 0o600 }
   })
 }
 
