@@ -1,4 +1,4 @@
-// src/main.tests tries the rest of this module, through the command.
+// src/command_tests tries the rest of this module, through the command.
 import system { FakeDisk }
 
 with Fs, Disk, FileInfo, FileControl = FakeDisk.new()
