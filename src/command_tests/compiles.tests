@@ -44,14 +44,15 @@ test "a compile that's refused changes no file" with scenarios {
 }
 
 test "a carriage return doesn't hide the lines after it in a comment" with scenarios {
-  text = each(
-    "# Town\rrestaurant A\routline 0,0 9,0 0,9\r",
-    "restaurant A\noutline 0,0 9,0 0,9\n# The park\rhole 1,1 5,1 1,5\n",
+  (text, line) = each(
+    ("# Town\rrestaurant A\routline 0,0 9,0 0,9\r", 1),
+    ("restaurant A\noutline 0,0 9,0 0,9\n# The park\rhole 1,1 5,1 1,5\n", 3),
   )
+  reason = "a line has to end with a line feed, and not just a carriage return"
   with_town(() => {
     before = read_file_bytes("cells")
     write_file("zones", text)
-    expect run_command("compile zones -o cells").exit_code == 1
+    expect run_command("compile zones -o cells") == failure(1, "zones:{line}: {reason}")
     expect read_file_bytes("cells") == before
   })
 }
