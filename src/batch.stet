@@ -5,9 +5,9 @@ import streams
 import system { Setting, Stdout }
 import ./address_text { Address }
 import ./atlas { Atlas }
-import ./cells { Limits }
 import ./changes { Change, has_change }
 import ./geometry { Point }
+import ./limits { Limits }
 import ./lookup { CellFile, delivers, is_answer }
 import ./name_table { Names, listed }
 import ./source { Source, Unreadable }

@@ -3,11 +3,11 @@
 import ./atlas { Atlas, is_sound, shape_serves }
 import ./blocks { is_set }
 import ./buffer { FieldSize, is_at }
-import ./cells { Limits }
 import ./geometry { Point, Square, is_within }
 import ./layout {
   Entry, MapBody, id_size, ids_in, is_divided_body, is_map, map_bytes, most_inline_bits,
 }
+import ./limits { Limits }
 import ./name_table { has_names }
 import ./patches { edges_counted }
 import ./records { Link, body_at, checksum_size }

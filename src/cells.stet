@@ -8,6 +8,7 @@
 part proofs/cells
 
 import ./geometry { Edge, Point, Quarter, Square, is_part_of, is_within, lies_on, meets, separates }
+import ./limits { Limits }
 import ./zones { Ring, Zone, edges_of, is_enclosed, is_on, map_square, serves }
 
 pub type RestaurantId = Size
@@ -23,8 +24,6 @@ pub data Cell {
   covering: List<RestaurantId>,  // Each has a zone that covers the whole square.
   crossing: List<Crossing>,
 }
-
-pub data Limits { max_edges: Int, min_size: Int } where max_edges >= 0, min_size >= 1
 
 // Returns the cell of the whole map. `restaurants` has the id of each zone's restaurant.
 pub fn Cell.of_map(zones: [Zone], restaurants: [RestaurantId]) -> Cell {

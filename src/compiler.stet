@@ -8,13 +8,13 @@ import ./cell_file {
   Basis, basis_of, ends_with_map, has_contents, has_covering, has_edge_list, has_square,
   holds_every_address, is_crowded_and_large, is_file_of, is_map_of, without_covering,
 }
-import ./cells { Limits }
 import ./edge_lengths { edge_count, has_no_edge_over, total_length }
 import ./geometry { Quarter, Square, is_within }
 import ./layout {
   Entry, MapBody, are_ids, entry_bytes, id_size, ids_in, is_divided_body, is_entry, is_map,
   largest_entry, map_bytes, most_inline_bits, put_entry, quarters_bytes,
 }
+import ./limits { Limits }
 import ./name_table { has_names }
 import ./patches { Patch, covered_by, has_edges, has_lists }
 import ./records {

@@ -12,11 +12,11 @@ import ./cell_file {
   Basis, basis_of, ends_with_map, has_contents, has_covering, has_edge_list, has_square, is_file_of,
   is_map_of, without_covering,
 }
-import ./cells { Limits }
 import ./geometry { Point, Quarter, Square, is_within }
 import ./layout {
   Entry, MapBody, decode_ids, id_size, ids_in, is_divided_body, map_bytes, most_inline_bits,
 }
+import ./limits { Limits }
 import ./listed_edges {
   ListedEdge, add_serving_shapes, corner_bits_of, has_one_bit_for_each_ring, sides_of,
 }

@@ -2,10 +2,10 @@ import crc
 import sim
 import system { FakeDisk }
 import ./atlas_text
-import ./cells { Limits }
 import ./compiler { Summary }
 import ./geometry { Square }
 import ./layout { Entry }
+import ./limits { Limits }
 import ./model { Sketch }
 import ./records { Writer }
 import ./samples

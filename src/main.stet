@@ -7,10 +7,10 @@ import system
 import ./atlas { Atlas, is_finished }
 import ./atlas_text
 import ./batch { BadFile, Batch, OutputLost }
-import ./cells { Limits }
 import ./compiler { Summary }
 import ./geometry { Coordinate, Point }
 import ./keeping
+import ./limits { Limits }
 import ./lookup
 import ./output { Output }
 import ./saving { NotDurable, Place, Refused }

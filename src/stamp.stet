@@ -2,7 +2,7 @@
 import xxh { Xxh64 }
 import ./atlas { Atlas }
 import ./buffer { word_size }
-import ./cells { Limits }
+import ./limits { Limits }
 
 // Hashes all that a compile reads, so two files that differ almost surely have different stamps.
 pub fn of(atlas: Atlas, limits: Limits) -> u32 {

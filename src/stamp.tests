@@ -3,9 +3,9 @@ import ./atlas_text
 const town =
   "restaurant A\noutline 0,0 9,0 0,9\nhole 1,1 2,1 1,2\nrestaurant B\noutline 0,0 9,0 5,5\n"
 
-const limits = Limits { max_edges: 2, min_size: 3 }
+const town_limits = Limits { max_edges: 2, min_size: 3 }
 
-fn stamp_of(text: Str) -> u32 { of(atlas_text.parse(text), limits) }
+fn stamp_of(text: Str) -> u32 { of(atlas_text.parse(text), town_limits) }
 
 test "any change to the zones or the limits changes the stamp" {
   atlas = atlas_text.parse(town)
@@ -19,8 +19,8 @@ test "any change to the zones or the limits changes the stamp" {
     stamp_of(town.replace("hole", "outline")),
     stamp_of(town + "restaurant A\noutline 0,0 9,0 5,5"),
     stamp_of(town + "restaurant B\noutline 0,0 9,0 5,5"),
-    of(atlas, Limits { ..limits, max_edges: 3 }),
-    of(atlas, Limits { ..limits, min_size: 2 }),
+    of(atlas, Limits { ..town_limits, max_edges: 3 }),
+    of(atlas, Limits { ..town_limits, min_size: 2 }),
   ]
 
   expect Set.of(stamps).size == stamps.size

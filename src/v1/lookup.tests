@@ -1,11 +1,11 @@
 import system { FakeDisk }
-import /src/cells { Limits }
-import ./compiler
 import /src/geometry { Square }
+import /src/limits { Limits }
 import /src/lookup { Answer, look_up }
 import /src/model { Sketch }
-import ./records { Writer }
 import /src/zone_text
+import ./compiler
+import ./records { Writer }
 
 with Fs, Disk, FileInfo, FileControl = FakeDisk.new()
 
