@@ -20,8 +20,8 @@ own place in its own file. The stamp is a hash of the zones and the limits, whic
 it finds it.
 
 A lookup also reads two earlier formats. One begins with `ZCELLS2`, and differs only in having no
-stamp, and seals of 0. The other begins with `ZCELLS1`, and [src/v1/FORMAT.md](src/v1/FORMAT.md)
-describes it.
+stamp, and seals of 0. The other begins with `ZCELLS1`, and
+[src/first_format/FORMAT.md](src/first_format/FORMAT.md) describes it.
 
 ## Shapes and tables
 A *shape* is an outline with its holes, which one or more zones have. A *ring's id* is its shape's

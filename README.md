@@ -213,7 +213,7 @@ Also:
 - The build checks that a lookup or a batch changes no file, and that all of its reads of files go
   through the one function that counts them.
 - For a rectangular zone with a rectangular hole, the outlines' answer is the obvious one.
-- The plain compiler in src/v1, which only the tests run, has its own proofs that its squares give
+- The plain compiler in src/models, which only the tests run, has its own proofs that its squares give
   the outlines' answers and are divided by the same rule. The tests compare the two compilers.
 
 ### Where the proofs stop

@@ -1,7 +1,7 @@
 import sim
 import ./atlas_text
+import ./models/plain_compiler
 import ./samples
-import ./v1/compiler as plain_compiler
 import ./zone_text
 
 // The far zone makes the map wide, so that it's usually the edges which decide the size.

@@ -12,6 +12,9 @@ import ./cell_file {
   Basis, basis_of, ends_with_map, has_contents, has_covering, has_edge_list, has_square, is_file_of,
   is_map_of, without_covering,
 }
+import ./first_format/bodies as first_bodies
+import ./first_format/lookup as first_lookup
+import ./first_format/records as first_records
 import ./geometry { Point, Quarter, Square, is_within }
 import ./layout {
   Entry, MapBody, decode_ids, id_size, ids_in, is_divided_body, map_bytes, most_inline_bits,
@@ -27,9 +30,6 @@ import ./sides { are_in_order, covers, is_served_by_list, precedes, ring_blocks,
 import ./source { Source, Unreadable }
 import ./square_lists { Goal, bits_of, edges_of }
 import ./text_meaning { drawn }
-import ./v1/bodies as v1_bodies
-import ./v1/lookup as v1_lookup
-import ./v1/records as v1_records
 import ./vertex_table { bit_of, has_vertices, is_in_file }
 import ./zones { Zone, serves }
 
@@ -57,8 +57,8 @@ pub fn look_up(path: Path, address: Point) -> Answer {
 // the next is its map, and the count of bytes read.
 pub type CellFile { source: Source, map: AnyMap }
 
-// The second format's map is like the current one's.
-type AnyMap = current(MapBody) | first(v1_bodies.MapBody)
+// The second format is the current one without a stamp, so the same code reads both.
+type AnyMap = second_or_current(MapBody) | first(first_bodies.MapBody)
 
 // Reads just what a lookup of any address would.
 pub fn CellFile.open(path: Path) -> CellFile {
@@ -73,11 +73,11 @@ pub fn CellFile.open(path: Path) -> CellFile {
   signature = source.read_signature()
   map: AnyMap = if signature == layout.signature.bytes {
     source.read_stamp()
-    :current(read_map(edit source))
+    :second_or_current(read_map(edit source))
   } else if signature == layout.unsealed_signature.bytes {
-    :current(read_map(edit source))
-  } else if signature == v1_records.signature.bytes {
-    :first(v1_lookup.read_map(edit source))
+    :second_or_current(read_map(edit source))
+  } else if signature == first_records.signature.bytes {
+    :first(first_lookup.read_map(edit source))
   } else {
     fail Unreadable.wrong_kind
   }
@@ -99,8 +99,8 @@ pub fn CellFile.restaurants_at(edit self, address: Point) -> Names {
   }
 
   match @map {
-    :current(map) => names_at(edit @source, map, address)
-    :first(map) => Names.of_sorted(v1_lookup.restaurants_at(edit @source, map, address))
+    :second_or_current(map) => names_at(edit @source, map, address)
+    :first(map) => Names.of_sorted(first_lookup.restaurants_at(edit @source, map, address))
   }
 }
 
@@ -111,7 +111,7 @@ pub spec fn CellFile.name(self) -> Str { @source.name() }
 // What it kept is right for a file with these contents, which was compiled from this atlas.
 pub spec fn CellFile.is_open_on(self, contents: [u8], atlas: Atlas, limits: Limits) -> Bool {
   @source.size == contents.size
-    and @map is :current(map)
+    and @map is :second_or_current(map)
     and is_map_of(contents, map, atlas, limits)
 }
 

@@ -6,11 +6,11 @@ import ./compiler { Summary }
 import ./geometry { Square }
 import ./layout { Entry }
 import ./limits { Limits }
-import ./model { Sketch }
+import ./models/model { Sketch }
+import ./models/plain_compiler
 import ./records { Writer }
 import ./samples
 import ./stamped { open_stamped }
-import ./v1/compiler as plain_compiler
 import ./zone_text
 import ./zones { map_square }
 

@@ -1,6 +1,6 @@
 import sim
 import ./atlas_text
-import ./cells { Cell }
+import ./first_format/cells { Cell }
 import ./samples
 import ./zone_text
 

@@ -2,7 +2,7 @@
 import server/scenarios { CommandResult, becomes_true, run_command, start_command, write_file }
 import /src/geometry { Point }
 import /src/main { with_files }
-import /src/model { Small }
+import /src/models/model { Small }
 import ./helpers/town {
   Sketches, compile_zones, contents_of, failure, nine_addresses, old_town, summary_of, town,
   with_town,

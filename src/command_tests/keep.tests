@@ -4,7 +4,7 @@ import server/scenarios {
   CommandResult, main_host, read_file, read_file_bytes, run_command, write_file,
 }
 import /src/main { with_files }
-import /src/model
+import /src/models/model
 import ./helpers/kept_town {
   earlier_contents, narrow_summary, narrow_town, old_contents, with_kept_town,
 }

@@ -1,7 +1,7 @@
 // The town that most of the command's tests use, and their ways to compile it and look in it.
 import server/scenarios { CommandResult, read_file_bytes, run_command, write_file }
 import /src/main { with_files }
-import /src/model { Sketch }
+import /src/models/model { Sketch }
 
 pub const town = """
   restaurant Luigi's Pizza

@@ -2,11 +2,11 @@
 import cursor { Cursor }
 import leb128
 import cursor/low_bits
-import /src/cells { Crossing, Piece }
+import /src/first_format/cells { Crossing, Piece }
 import /src/geometry { Coordinate, Edge, Point, Square, Width }
-import ./records { Link }
 import /src/source { Unreadable }
 import /src/zones { Name }
+import ./records { Link }
 
 pub data MapBody { square: Square, root: Link }
 

@@ -2,9 +2,9 @@ import system { FakeDisk }
 import /src/geometry { Square }
 import /src/limits { Limits }
 import /src/lookup { Answer, look_up }
-import /src/model { Sketch }
+import /src/models/model { Sketch }
+import /src/models/plain_compiler
 import /src/zone_text
-import ./compiler
 import ./records { Writer }
 
 with Fs, Disk, FileInfo, FileControl = FakeDisk.new()
@@ -22,8 +22,8 @@ const town = """
   outline 0,0 9,9 0,9
   """
 
-fn compile(text: Str, max_edges: Size, min_size: Int) -> compiler.Compiled {
-  compiler.compile(zone_text.parse(text), Limits { max_edges, min_size })
+fn compile(text: Str, max_edges: Size, min_size: Int) -> plain_compiler.Compiled {
+  plain_compiler.compile(zone_text.parse(text), Limits { max_edges, min_size })
 }
 
 test "whatever the limits, a file gives the model's answers" (
@@ -33,7 +33,7 @@ test "whatever the limits, a file gives the model's answers" (
 ) {
   set_time_limit(120s)
   zones = model.zones_of(sketches)
-  Fs.files["cells"] = compiler.compile(zones, Limits { max_edges, min_size }).file
+  Fs.files["cells"] = plain_compiler.compile(zones, Limits { max_edges, min_size }).file
   for point in model.all_points() {
     expect look_up("cells", point).restaurants.list() == model.names_at(zones, point)
   }

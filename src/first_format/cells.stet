@@ -7,9 +7,11 @@
 // lookup in its files has src/listed_edges.stet.
 part proofs/cells
 
-import ./geometry { Edge, Point, Quarter, Square, is_part_of, is_within, lies_on, meets, separates }
-import ./limits { Limits }
-import ./zones { Ring, Zone, edges_of, is_enclosed, is_on, map_square, serves }
+import /src/geometry {
+  Edge, Point, Quarter, Square, is_part_of, is_within, lies_on, meets, separates,
+}
+import /src/limits { Limits }
+import /src/zones { Ring, Zone, edges_of, is_enclosed, is_on, map_square, serves }
 
 pub type RestaurantId = Size
 

@@ -1,9 +1,9 @@
 // Answers for one address, from a cell file in the first format.
-import ./bodies { MapBody }
-import /src/cells { Cell }
+import /src/first_format/cells { Cell }
 import /src/geometry { Point }
-import ./records { read_record }
 import /src/source { Source, Unreadable }
+import ./bodies { MapBody }
+import ./records { read_record }
 
 // The file's signature has been read already.
 pub fn read_map(edit source: Source) -> MapBody {

@@ -1,5 +1,5 @@
-import ./model { Owner, Sketch }
-import ./zone_text
+import /src/models/model { Owner, Sketch }
+import /src/zone_text
 
 fn cell_of(text: Str) -> Cell {
   zones = zone_text.parse(text)

@@ -1,10 +1,10 @@
 // Divides a map of zones into a tree of squares, and lays that tree out in the first file format.
 // Only the tests call this. It's the plain version that src/compiler.stet is compared with.
-import /src/cells { Cell, is_crowded_and_large, is_well_formed, matches_outlines }
+import /src/first_format/bodies { Leaf, MapBody }
+import /src/first_format/cells { Cell, is_crowded_and_large, is_well_formed, matches_outlines }
+import /src/first_format/records { Link, Writer }
 import /src/limits { Limits }
 import /src/zones { Zone, map_square }
-import ./bodies { Leaf, MapBody }
-import ./records { Link, Writer }
 
 pub data Compiled { file: List<u8>, undivided_squares: Int }
 

@@ -1,6 +1,6 @@
 // Small generated maps, and a slow, plain answer for them that shares no logic with the program.
-import ./geometry { Point }
-import ./zones { Ring, Zone }
+import /src/geometry { Point }
+import /src/zones { Ring, Zone }
 
 // On a grid this small, edges often overlap, repeat, have no length or run along a square's side.
 pub type Small = Int where -3 <= it <= 9
