@@ -1,6 +1,5 @@
-// Writes and reads the body of each kind of record. FORMAT.md has the layouts.
+// Reads the body of each kind of record. FORMAT.md has the layouts.
 import cursor { Cursor }
-import leb128
 import cursor/low_bits
 import /src/first_format/cells { Crossing, Piece }
 import /src/geometry { Coordinate, Edge, Point, Square, Width }
@@ -16,18 +15,10 @@ pub data Leaf { covering: Link, crossing: Link, corner_bits: List<u8> }
 
 pub type SquareBody = divided(quarters: [Link; 4]) | undivided(Leaf)
 
-const divided_tag = 0
-const undivided_tag = 1
+pub const divided_tag = 0
+pub const undivided_tag = 1
 
-const origin = Point { x: 0, y: 0 }
-
-pub fn encode_map(map: MapBody) -> List<u8> {
-  var body = List<u8>()
-  put_point(edit body, origin, map.square.corner)
-  put_number(edit body, map.square.width)
-  put_number(edit body, map.root)
-  body
-}
+pub const origin = Point { x: 0, y: 0 }
 
 pub fn decode_map(body: [u8]) -> MapBody {
   decode(body, (edit input) => {
@@ -36,24 +27,6 @@ pub fn decode_map(body: [u8]) -> MapBody {
     square = Square.at(corner, width) else fail Unreadable.damaged
     MapBody { square, root: input.varint_size() }
   })
-}
-
-pub fn encode_square(square: SquareBody) -> List<u8> {
-  var body = List<u8>()
-  match square {
-    :divided(quarters) => {
-      body.push(divided_tag)
-      for link in quarters { put_number(edit body, link) }
-    }
-    :undivided(leaf) => {
-      body.push(undivided_tag)
-      put_number(edit body, leaf.covering)
-      put_number(edit body, leaf.crossing)
-      body.extend(leaf.corner_bits)
-    }
-  }
-
-  body
 }
 
 pub fn decode_square(body: [u8]) -> SquareBody {
@@ -72,20 +45,6 @@ pub fn decode_square(body: [u8]) -> SquareBody {
   })
 }
 
-// Sorting makes the steps small, and gives equal sets of restaurants equal bodies.
-pub fn encode_covering(take restaurants: List<Link>) -> List<u8> {
-  restaurants.sort()
-  restaurants.dedup()
-
-  var body = List<u8>(), previous = 0
-  for link in restaurants {
-    put_number(edit body, link - previous)
-    previous = link
-  }
-
-  body
-}
-
 pub fn decode_covering(body: [u8]) -> List<Link> {
   decode(body, (edit input) => {
     var restaurants = List<Link>(), link: Link = 0
@@ -96,28 +55,6 @@ pub fn decode_covering(body: [u8]) -> List<Link> {
 
     restaurants
   })
-}
-
-pub fn encode_crossing(crossing: [Crossing]) -> List<u8> {
-  var body = List<u8>(), previous = origin
-  for zone in crossing {
-    put_number(edit body, zone.restaurant)
-    put_number(edit body, zone.holes.size)
-    put_edges(edit body, edit previous, zone.outline.edges)
-    for hole in zone.holes { put_edges(edit body, edit previous, hole.edges) }
-  }
-
-  body
-}
-
-pub fn encode_corner_bits(crossing: [Crossing]) -> List<u8> {
-  var bits = low_bits.Writer.new()
-  for zone in crossing {
-    bits.put(Int(zone.outline.encloses_corner), 1)
-    for hole in zone.holes { bits.put(Int(hole.encloses_corner), 1) }
-  }
-
-  bits.finish()
 }
 
 pub fn decode_crossing(body: [u8], corner_bits: [u8]) -> List<Crossing> {
@@ -150,17 +87,6 @@ fn decode<T>(body: [u8], parse: fn(edit Cursor) -> T fails cursor.Error | Unread
   value
 }
 
-fn put_number(edit body: List<u8>, number: Int) { leb128.put(edit body, u64(number)) }
-
-fn put_edges(edit body: List<u8>, edit previous: Point, edges: [Edge]) {
-  put_number(edit body, edges.size)
-  for edge in edges {
-    put_point(edit body, previous, edge.from)
-    put_point(edit body, edge.from, edge.to)
-    previous = edge.to
-  }
-}
-
 fn read_piece(edit input: Cursor, edit bits: low_bits.Reader, edit previous: Point) -> Piece {
   var edges = List<Edge>()
   for _ in 0..input.varint_size() {
@@ -170,11 +96,6 @@ fn read_piece(edit input: Cursor, edit bits: low_bits.Reader, edit previous: Poi
   }
 
   Piece { encloses_corner: bits.unsigned(1) == 1, edges }
-}
-
-fn put_point(edit body: List<u8>, previous: Point, point: Point) {
-  leb128.put_zigzag(edit body, point.x - previous.x)
-  leb128.put_zigzag(edit body, point.y - previous.y)
 }
 
 fn read_point(edit input: Cursor, previous: Point) -> Point {

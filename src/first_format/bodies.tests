@@ -1,3 +1,8 @@
+import leb128
+import /src/models/encoding {
+  encode_corner_bits, encode_covering, encode_crossing, encode_map, encode_square,
+}
+
 test "a map reads back" (corner: Point, level: u8, root: Link) {
   square = Square.at(corner, 1 << (Int(level) % 63)) else return
   expect decode_map(encode_map(MapBody { square, root })) == MapBody { square, root }

@@ -2,10 +2,10 @@ import system { FakeDisk }
 import /src/geometry { Square }
 import /src/limits { Limits }
 import /src/lookup { Answer, look_up }
+import /src/models/encoding
 import /src/models/model { Sketch }
 import /src/models/plain_compiler
 import /src/zone_text
-import ./records { Writer }
 
 with Fs, Disk, FileInfo, FileControl = FakeDisk.new()
 
@@ -85,12 +85,12 @@ test "a damaged byte is refused if it's among those counted as read, and harmles
 }
 
 test "links that go in a circle are refused" {
-  var writer = Writer.new()
-  root = writer.add(bodies.encode_square(:divided([20; 4])))
+  var writer = encoding.Writer.new()
+  root = writer.add(encoding.encode_square(:divided([20; 4])))
   expect root == 20
 
   square = Square { corner: Point { x: 0, y: 0 }, width: 1024 }
-  start = writer.add(bodies.encode_map(MapBody { square, root }))
+  start = writer.add(encoding.encode_map(MapBody { square, root }))
   Fs.files["cells"] = writer.finish(start)
   expect look_up("cells", Point { x: 5, y: 5 }) fails Unreadable.damaged
 }

@@ -1,6 +1,5 @@
-// A file of records that link to one another by offset. Identical records are stored once, and each
-// has its own checksum, so that a reader can trust a record without reading the rest of the file.
-// FORMAT.md has the layout.
+// Reads a file of records that link to one another by offset. Each has its own checksum, so it can
+// be trusted without reading the rest of the file. FORMAT.md has the layout.
 import crc
 import leb128
 import /src/source { Source, Unreadable }
@@ -10,42 +9,12 @@ pub type Link = Size
 
 pub const signature = "ZCELLS1\n"
 const checksum_size = 4
-const header_size = signature.size + 8 + checksum_size
+pub const header_size = signature.size + 8 + checksum_size
 
 // A reader learns a record's size from this many bytes, which even an empty record has.
-const smallest_record = 1 + checksum_size
+pub const smallest_record = 1 + checksum_size
 
-pub type Writer {
-  output: List<u8> = List.filled(header_size, u8(0)),
-  links: Map<List<u8>, Link> = Map(),
-}
-
-pub fn Writer.new() -> Writer { Writer {} }
-
-// Returns the link to a record with this body, which is only written if there isn't one yet.
-pub fn Writer.add(edit self, body: [u8]) -> Link {
-  require body.size < 1 << (7 * smallest_record)
-
-  if @links.get(body) is some(link) { return link }
-
-  link = @output.size
-  leb128.put(edit @output, u64(body.size))
-  @output.extend(body)
-  @output.put_le32(crc.crc32(0, @output[link..]))
-  @links[copy body] = link
-  link
-}
-
-// Returns the file, with a header that links to the record that a reader should start from.
-pub fn Writer.finish(take self, start: Link) -> List<u8> {
-  var header = copy signature.bytes
-  header.put_le64(u64(start))
-  header.put_le32(crc.crc32(0, header))
-  @output[..header_size].copy_from(header)
-  take @output
-}
-
-// Returns the link that was passed to `Writer.finish`. The signature has been read already.
+// Returns the link to the record to start from. The signature has been read already.
 pub fn read_start(edit source: Source) -> Link {
   var header = copy signature.bytes
   source.read(signature.size, header_size - signature.size, edit header)

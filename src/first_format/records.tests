@@ -1,4 +1,5 @@
 import system { FakeDisk }
+import /src/models/encoding { Writer }
 
 with Fs, Disk, FileInfo, FileControl = FakeDisk.new()
 

@@ -2,9 +2,10 @@
 // Only the tests call this. It's the plain version that src/compiler.stet is compared with.
 import /src/first_format/bodies { Leaf, MapBody }
 import /src/first_format/cells { Cell, is_crowded_and_large, is_well_formed, matches_outlines }
-import /src/first_format/records { Link, Writer }
+import /src/first_format/records { Link }
 import /src/limits { Limits }
 import /src/zones { Zone, map_square }
+import ./encoding { Writer }
 
 pub data Compiled { file: List<u8>, undivided_squares: Int }
 
@@ -35,7 +36,7 @@ pub fn compile(zones: [Zone], limits: Limits) -> Compiled {
 
   map = Cell.of_map(zones, restaurants)
   root = builder.add_square(Plan { zones, restaurants, limits }, map)
-  start = builder.writer.add(bodies.encode_map(MapBody { square: map.square, root }))
+  start = builder.writer.add(encoding.encode_map(MapBody { square: map.square, root }))
   Builder { writer, undivided_squares, .. } = take builder
   Compiled { file: writer.finish(start), undivided_squares }
 }
@@ -55,7 +56,7 @@ fn Builder.add_divided(edit self, plan: Plan, cell: Cell) -> Link {
 
   var quarters: [Link; 4] = [0; 4]
   for quarter in 0..4 { quarters[quarter] = @add_square(plan, cell.quarter(quarter)) }
-  @writer.add(bodies.encode_square(:divided(quarters)))
+  @writer.add(encoding.encode_square(:divided(quarters)))
 }
 
 fn Builder.add_undivided(edit self, plan: Plan, cell: Cell) -> Link {
@@ -64,12 +65,12 @@ fn Builder.add_undivided(edit self, plan: Plan, cell: Cell) -> Link {
 
   @undivided_squares += 1
   leaf = Leaf {
-    covering: @writer.add(bodies.encode_covering(cell.covering)),
-    crossing: @writer.add(bodies.encode_crossing(cell.crossing)),
-    corner_bits: bodies.encode_corner_bits(cell.crossing),
+    covering: @writer.add(encoding.encode_covering(cell.covering)),
+    crossing: @writer.add(encoding.encode_crossing(cell.crossing)),
+    corner_bits: encoding.encode_corner_bits(cell.crossing),
   }
 
-  @writer.add(bodies.encode_square(:undivided(leaf)))
+  @writer.add(encoding.encode_square(:undivided(leaf)))
 }
 
 spec fn is_right(cell: Cell, plan: Plan) -> Bool {
