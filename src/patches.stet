@@ -1,7 +1,7 @@
 // A patch is a divided square's edges, with what each of them means to each quarter.
 //
-// It does the job of a Cell (src/first_format/cells.stet), which the tests compare it with. But it
-// names edges where a Cell copies them, and it works out all four quarters in one pass.
+// It does the job of a cell in src/models/dividing.stet, which the tests compare it with. But it
+// names edges where a cell copies them, and it works out all four quarters in one pass.
 part proofs/patches
 
 import masks

@@ -1,6 +1,7 @@
 import sim
 import ./atlas_text
 import ./first_format/cells { Cell }
+import ./models/dividing
 import ./samples
 import ./zone_text
 
@@ -50,18 +51,18 @@ test "all the way down, each quarter has the edges and the covering zones of its
   text = samples.any_map()
   (zones, atlas) = (zone_text.parse(text), atlas_text.parse(text))
   names: List<Text> = zones.map(zone => zone.restaurant)
-  var cell = Cell.of_map(zones, List.filled_by(zones.size, i => i))
+  var cell = dividing.map_cell(zones, List.filled_by(zones.size, i => i))
   var patch = Patch.around_map(atlas, cell.square), quarter: Quarter = 0, spare = Patch.new()
   expect tally(kept_by_patch(patch, 0, atlas)) == tally(kept_by_cell(cell, names))
 
   while cell.square.width > 1 and not cell.crossing.is_empty() {
     spare.divide(atlas, patch, quarter, cell.square)
     swap(edit patch, edit spare)
-    parts = [0, 1, 2, 3].map(q => cell.quarter(q))
+    parts = [0, 1, 2, 3].map(q => dividing.quarter_of(cell, q))
     for q, part in parts {
       expect tally(kept_by_patch(patch, q, atlas)) == tally(kept_by_cell(part, names))
-      expect patch.has_more_edges(atlas, q, part.square, part.edge_count() - 1)
-      expect not patch.has_more_edges(atlas, q, part.square, part.edge_count())
+      expect patch.has_more_edges(atlas, q, part.square, dividing.edge_count(part) - 1)
+      expect not patch.has_more_edges(atlas, q, part.square, dividing.edge_count(part))
 
       var covering = List<Text>()
       for (at, _) in patch.covering(q) { covering.append(names_of(patch.runs[at], atlas)) }
@@ -70,7 +71,7 @@ test "all the way down, each quarter has the edges and the covering zones of its
 
     quarter = Sim.below(4)
     if parts[quarter].crossing.is_empty() {
-      quarter = parts.find_max_by(part => part.edge_count()) else 0
+      quarter = parts.find_max_by(part => dividing.edge_count(part)) else 0
     }
 
     cell = parts[quarter]

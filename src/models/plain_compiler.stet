@@ -1,10 +1,11 @@
 // Divides a map of zones into a tree of squares, and lays that tree out in the first file format.
-// Only the tests call this. It's the plain version that src/compiler.stet is compared with.
+// Only the tests run this. It's the model that src/compiler.stet is compared with.
 import /src/first_format/bodies { Leaf, MapBody }
-import /src/first_format/cells { Cell, is_crowded_and_large, is_well_formed, matches_outlines }
+import /src/first_format/cells { Cell }
 import /src/first_format/records { Link }
 import /src/limits { Limits }
 import /src/zones { Zone, map_square }
+import ./dividing { is_crowded_and_large, is_well_formed, matches_outlines }
 import ./encoding { Writer }
 
 pub data Compiled { file: List<u8>, undivided_squares: Int }
@@ -34,7 +35,7 @@ pub fn compile(zones: [Zone], limits: Limits) -> Compiled {
   var restaurants = List<Link>()
   for zone in zones { restaurants.push(builder.writer.add(zone.restaurant)) }
 
-  map = Cell.of_map(zones, restaurants)
+  map = dividing.map_cell(zones, restaurants)
   root = builder.add_square(Plan { zones, restaurants, limits }, map)
   start = builder.writer.add(encoding.encode_map(MapBody { square: map.square, root }))
   Builder { writer, undivided_squares, .. } = take builder
@@ -44,7 +45,7 @@ pub fn compile(zones: [Zone], limits: Limits) -> Compiled {
 fn Builder.add_square(edit self, plan: Plan, cell: Cell) -> Link {
   proved require is_right(cell, plan)
 
-  if cell.should_divide(plan.limits) {
+  if dividing.should_divide(cell, plan.limits) {
     @add_divided(plan, cell)
   } else {
     @add_undivided(plan, cell)
@@ -55,7 +56,10 @@ fn Builder.add_divided(edit self, plan: Plan, cell: Cell) -> Link {
   proved require is_right(cell, plan) and is_crowded_and_large(cell, plan.limits)
 
   var quarters: [Link; 4] = [0; 4]
-  for quarter in 0..4 { quarters[quarter] = @add_square(plan, cell.quarter(quarter)) }
+  for quarter in 0..4 {
+    quarters[quarter] = @add_square(plan, dividing.quarter_of(cell, quarter))
+  }
+
   @writer.add(encoding.encode_square(:divided(quarters)))
 }
 

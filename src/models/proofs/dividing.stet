@@ -1,5 +1,5 @@
 // Why a piece can leave out the edges that miss its square.
-part of cells
+part of dividing
 
 proof fn piece_matches_ring(piece: Piece, ring: Ring, square: Square) {
   require piece.encloses_corner == is_enclosed(square.corner, ring)

@@ -1,9 +1,9 @@
-import /src/models/model { Owner, Sketch }
 import /src/zone_text
+import ./model { Owner, Sketch }
 
 fn cell_of(text: Str) -> Cell {
   zones = zone_text.parse(text)
-  Cell.of_map(zones, List.filled_by(zones.size, i => i))
+  map_cell(zones, List.filled_by(zones.size, i => i))
 }
 
 fn Cell.at(self, x: geometry.Coordinate, y: geometry.Coordinate) -> List<RestaurantId> {
@@ -24,17 +24,17 @@ test "a boundary is served, whether it's an outline's or a hole's" {
 
 test "a square keeps no edges of a zone that covers it, or that has a hole over it" {
   cell = cell_of(park)
-  covered = cell.quarter(3).quarter(0)
+  covered = quarter_of(quarter_of(cell, 3), 0)
   expect covered.covering == [0] and covered.crossing.is_empty()
 
-  in_hole = cell.quarter(0).quarter(0).quarter(3)
+  in_hole = quarter_of(quarter_of(quarter_of(cell, 0), 0), 3)
   expect in_hole.covering.is_empty() and in_hole.crossing.is_empty()
 }
 
 test "a square keeps only the edges that touch it" {
   cell = cell_of(park)
-  expect cell.edge_count() == 8
-  expect [0, 1, 2, 3].map(quarter => cell.quarter(quarter).edge_count()) == [6, 2, 2, 2]
+  expect edge_count(cell) == 8
+  expect [0, 1, 2, 3].map(quarter => edge_count(quarter_of(cell, quarter))) == [6, 2, 2, 2]
 }
 
 test "holes that overlap don't cancel out, and a hole adds nothing outside its outline" {
@@ -56,14 +56,14 @@ test "the middle of a five-pointed star is gone around twice, so it isn't served
 
 test "a square is divided only if it's over both limits" {
   cell = cell_of(park)
-  expect cell.should_divide(Limits { max_edges: 7, min_size: 15 })
-  expect not cell.should_divide(Limits { max_edges: 8, min_size: 15 })
-  expect not cell.should_divide(Limits { max_edges: 7, min_size: 16 })
+  expect should_divide(cell, Limits { max_edges: 7, min_size: 15 })
+  expect not should_divide(cell, Limits { max_edges: 8, min_size: 15 })
+  expect not should_divide(cell, Limits { max_edges: 7, min_size: 16 })
 }
 
 test "at every depth, each point gets the model's answer" (sketches: List<Sketch>) {
   zones = model.zones_of(sketches)
-  map = Cell.of_map(zones, sketches.map(sketch => Int(sketch.owner)))
+  map = map_cell(zones, sketches.map(sketch => Int(sketch.owner)))
   expected = Map.of(model.all_points(), point => (point, model.names_at(zones, point)))
   for point, names in expected { expect map.square.has(point) or names.is_empty() }
 
@@ -75,7 +75,7 @@ test "at every depth, each point gets the model's answer" (sketches: List<Sketch
     }
 
     if cell.square.width > 1 {
-      for quarter in 0..4 { cells.push(cell.quarter(quarter)) }
+      for quarter in 0..4 { cells.push(quarter_of(cell, quarter)) }
     }
   }
 }
