@@ -29,14 +29,26 @@ const town = """
   outline 0,0 9,9 0,9
   """
 
+// Only the plain compiler still writes the first one.
+type Format = first | current
+
 // Saves the file as "cells".
-fn compile(text: Str, max_edges: Size, min_size: Int) -> Summary {
-  var file = List<u8>()
+fn compile(text: Str, max_edges: Size, min_size: Int, format: Format = :current) -> Summary {
   limits = Limits { max_edges, min_size }
-  summary = compiler.compile(atlas_text.parse(text), limits, bytes => file.extend(bytes))
-  expect summary.file_size == file.size
-  Fs.files["cells"] = file
-  summary
+  match format {
+    :first => {
+      plain = plain_compiler.compile(zone_text.parse(text), limits)
+      Fs.files["cells"] = plain.file
+      Summary { undivided_squares: plain.undivided_squares, file_size: plain.file.size }
+    }
+    :current => {
+      var file = List<u8>()
+      summary = compiler.compile(atlas_text.parse(text), limits, bytes => file.extend(bytes))
+      expect summary.file_size == file.size
+      Fs.files["cells"] = file
+      summary
+    }
+  }
 }
 
 test "whatever the limits, a file gives the model's answers" (
@@ -46,9 +58,11 @@ test "whatever the limits, a file gives the model's answers" (
 ) {
   set_time_limit(120s)
   zones = model.zones_of(sketches)
-  _ = compile(model.text_of(zones), max_edges, min_size)
-  for point in model.all_points() {
-    expect look_up("cells", point).restaurants.list() == model.names_at(zones, point)
+  for format in Format.all {
+    _ = compile(model.text_of(zones), max_edges, min_size, format)
+    for point in model.all_points() {
+      expect look_up("cells", point).restaurants.list() == model.names_at(zones, point)
+    }
   }
 }
 
@@ -58,13 +72,9 @@ test "an open file answers each address as a lookup does, and reads its map only
   sketches: Sketches,
   max_edges: FewEdges,
   addresses: Addresses,
-  is_first_format: Bool,
+  format: Format,
 ) {
-  zones = model.zones_of(sketches)
-  _ = compile(model.text_of(zones), max_edges, 1)
-  if is_first_format {
-    Fs.files["cells"] = plain_compiler.compile(zones, Limits { max_edges, min_size: 1 }).file
-  }
+  _ = compile(model.text_of(model.zones_of(sketches)), max_edges, 1, format)
 
   var file = CellFile.open("cells")
   opening = file.bytes_read()
@@ -131,23 +141,28 @@ test "a map that's a single point serves it" {
 }
 
 test "a restaurant is named once, even where its zones overlap" {
-  _ = compile(town, each(0, 99), 1)
+  _ = compile(town, each(0, 99), 1, each(Format.all))
   expect look_up("cells", Point { x: 1, y: 6 }).restaurants.list() == ["Deli", "Wok"]
 }
 
 test "dividing stops at either limit" {
+  format = each(Format.all)
   box = "restaurant A\noutline 0,0 15,0 15,15 0,15\n"
-  expect compile(box, 4, 1).undivided_squares == 1
-  expect compile(box, 3, 1).undivided_squares == 4
-  expect compile(box, 0, 16).undivided_squares == 1
-  expect compile(box, 0, 8).undivided_squares == 4
-  expect compile(box, 0, 7).undivided_squares == 16
-  expect compile(box, 1, 1).undivided_squares == 4 * (3 + 3 + 4)  // Only the corners are divided.
-  expect compile(box + box, 7, 1).undivided_squares == 4  // A shared edge counts for each zone.
+  expect compile(box, 4, 1, format).undivided_squares == 1
+  expect compile(box, 3, 1, format).undivided_squares == 4
+  expect compile(box, 0, 16, format).undivided_squares == 1
+  expect compile(box, 0, 8, format).undivided_squares == 4
+  expect compile(box, 0, 7, format).undivided_squares == 16
+
+  // Only the corners are divided.
+  expect compile(box, 1, 1, format).undivided_squares == 4 * (3 + 3 + 4)
+
+  // A shared edge counts for each zone.
+  expect compile(box + box, 7, 1, format).undivided_squares == 4
 }
 
 test "thousands of squares with the same lists make a small file" {
-  summary = compile("restaurant A\noutline 0,0 1023,0 1023,1023 0,1023", 0, 1)
+  summary = compile("restaurant A\noutline 0,0 1023,0 1023,1023 0,1023", 0, 1, each(Format.all))
   expect summary.undivided_squares > 10_000 and summary.file_size < 2000
 }
 
@@ -156,7 +171,7 @@ fn answer_unless_refused(address: Point) -> Answer? {
 }
 
 test "a damaged byte is refused if it's among those counted as read, and harmless if not" {
-  size = compile(town, 2, 2).file_size
+  size = compile(town, 2, 2, each(Format.all)).file_size
   address = Point { x: each(1, 3, 14, 99), y: 4 }
   answer = look_up("cells", address)
 
