@@ -8,9 +8,9 @@ import ./layout { Entry }
 import ./limits { Limits }
 import ./models/model { Sketch }
 import ./models/plain_compiler
+import ./record_files { open_stamped }
 import ./records { Writer }
 import ./samples
-import ./stamped { open_stamped }
 import ./zone_text
 import ./zones { map_square }
 

@@ -1,12 +1,12 @@
 import system { FakeDisk }
-import ./stamped { open_stamped }
 import ./atlas_text
+import ./record_files { open_stamped, save_stamped }
 
 with Fs, Disk, FileInfo, FileControl = FakeDisk.new()
 
 // Saves the table of a map whose shape i belongs to the restaurants in owners[i].
 fn save_table(owners: [[Text]]) -> Table {
-  var text = "", file = List<u8>()
+  var text = ""
   for i, names in owners {
     for name in names { text.add("restaurant {name}\noutline 0,0 9,0 {i},9\n") }
   }
@@ -14,11 +14,7 @@ fn save_table(owners: [[Text]]) -> Table {
   var atlas = atlas_text.parse(text)
   atlas.shapes.sort_by(shape => shape.rings.start)  // This puts them back in the text's order.
 
-  var writer = Writer.start("8 bytes\n", 77, bytes => file.extend(bytes))
-  table = write(edit writer, atlas, bytes => file.extend(bytes))
-  writer.flush(bytes => file.extend(bytes))
-  Fs.files["cells"] = file
-  table
+  save_stamped("cells", (edit writer, add) => write(edit writer, atlas, add))
 }
 
 data Owners { first: u8, more: List<u8>, is_wanted: Bool }

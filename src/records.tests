@@ -1,5 +1,5 @@
 import system { FakeDisk }
-import ./stamped { open_stamped }
+import ./record_files { any_stamp, open_stamped, save_stamped }
 
 with Fs, Disk, FileInfo, FileControl = FakeDisk.new()
 
@@ -16,15 +16,14 @@ fn Writer.add(edit self, body: [u8], scope: Scope) -> Link {
 
 // Writes the bodies, with a flush after each group, and checks that they all read back.
 fn links_of(groups: [[List<u8>]], scope: Scope) -> List<Link> {
-  var file = List<u8>(), links = List<Link>(), body = List<u8>()
-  var writer = Writer.start("8 bytes\n", 77, bytes => file.extend(bytes))
-  for group in groups {
-    for item in group { links.push(writer.add(item, scope)) }
-    writer.flush(bytes => file.extend(bytes))
-  }
+  var links = List<Link>(), body = List<u8>()
+  save_stamped("cells", (edit writer, add) => {
+    for group in groups {
+      for item in group { links.push(writer.add(item, scope)) }
+      writer.flush(add)
+    }
+  })
 
-  expect writer.position() == file.size
-  Fs.files["cells"] = file
   var source = open_stamped("cells")
   for i, item in groups.flat_map(group => copy group) {
     read_record(edit source, links[i], edit body)
@@ -80,11 +79,15 @@ test "a flipped bit or a missing end is noticed" {
 test "a sound record is refused at any other offset, and under any other stamp" {
   link = links_of([[copy "noodles".bytes][..]], :local)[0]
   record = copy Fs.files["cells"][link.at..]
-  expect checked(record, 77, link.at) == "noodles".bytes
+  expect checked(record, any_stamp, link.at) == "noodles".bytes
 
   step = each(1, 11, 4096, 1 << 31, 1 << 32, 1 << 40)
-  expect checked(record, 77, link.at + step) fails Unreadable.damaged
-  expect checked(record, each(none, some(u32(76)), some(u32(0))), link.at) fails Unreadable.damaged
+  expect checked(record, any_stamp, link.at + step) fails Unreadable.damaged
+  expect checked(
+    record,
+    each(none, some(any_stamp - 1), some(u32(0))),
+    link.at,
+  ) fails Unreadable.damaged
 }
 
 test "a size of many gigabytes is refused before anything is allocated" {

@@ -1,18 +1,13 @@
 import system { FakeDisk }
-import ./stamped { open_stamped }
 import ./atlas_text
+import ./record_files { open_stamped, save_stamped }
 import ./samples
 import ./zone_text
 
 with Fs, Disk, FileInfo, FileControl = FakeDisk.new()
 
 fn save_table(atlas: Atlas) -> VertexTable {
-  var file = List<u8>()
-  var writer = Writer.start("8 bytes\n", 77, bytes => file.extend(bytes))
-  table = write(edit writer, atlas, bytes => file.extend(bytes))
-  writer.flush(bytes => file.extend(bytes))
-  Fs.files["cells"] = file
-  table
+  save_stamped("cells", (edit writer, add) => write(edit writer, atlas, add))
 }
 
 test "every shape's edges read back" (_seed: u8) {
