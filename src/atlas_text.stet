@@ -46,7 +46,10 @@ const piece_size = 128 * 1024
 // Fails with `changed` if the file is written to meanwhile.
 pub fn read(path: Path) -> Atlas {
   claim never uses files except [files.read]
-  claim if succeeds { is_finished(result) and is_read_from(result, path.display()) }
+  claim if succeeds {
+    is_finished(result) and has_zones_of_file(result, path.display())
+  }
+
   claim if succeeds { io.File.fail_if_changed never failed }
 
   file = io.open(path)
@@ -63,7 +66,7 @@ pub fn read(path: Path) -> Atlas {
   }
 }
 
-spec fn is_read_from(atlas: Atlas, name: Str) -> Bool {
+spec fn has_zones_of_file(atlas: Atlas, name: Str) -> Bool {
   every text: List<u8> {
     if io.holds(name, text) { has_zones(atlas, zones_in(text)) }
   }
@@ -72,7 +75,7 @@ spec fn is_read_from(atlas: Atlas, name: Str) -> Bool {
 type Reading = parsed(Atlas) | refused(Mistake)
 
 fn read_in_pieces(file: io.File) -> Atlas {
-  claim if succeeds { is_finished(result) and is_read_from(result, file.name) }
+  claim if succeeds { is_finished(result) and has_zones_of_file(result, file.name) }
 
   var parser = Parser {}, piece = List.filled(piece_size, u8(0)), at = 0
   loop {

@@ -295,7 +295,7 @@ fn descend(
 
 fn read_edge_list(edit source: Source, map: MapBody, entry: Entry) -> List<ListedEdge> {
   claim every contents: List<u8> {
-    if succeeds and source.holds(contents) { is_read_from(result, contents, map, entry) }
+    if succeeds and source.holds(contents) { are_edges_of_entry(result, contents, map, entry) }
   }
 
   var indexes = List<Size>(), body = List<u8>()

@@ -397,11 +397,11 @@ inline fn Patch.add_single_edges(edit self, run: Run, atlas: Atlas, square: Proo
   for i in 0..count {
     invariant are_single(@runs, @ends, start + i, atlas) and @runs[..start] == (old @runs)[..start]
     invariant every n in start..start + i {
-      @runs[n].ring == run.ring and span_of(@runs[n]).0 == first + n - start
+      @runs[n].tag == run.tag and span_of(@runs[n]).0 == first + n - start
     }
 
     edge = first + i
-    @runs[start + i] = Run.of(edge, 1, run.ring)
+    @runs[start + i] = Run.of(edge, 1, run.tag)
     @ends[start + i] = if edge + 1 < near.size {
       Ends.of(near[edge], near[edge + 1])
     } else {
@@ -410,7 +410,7 @@ inline fn Patch.add_single_edges(edit self, run: Run, atlas: Atlas, square: Proo
   }
 
   @size += count
-  proof single_edges_make_the_run(@runs[start..@size], id_in(run.ring), first, atlas)
+  proof single_edges_make_the_run(@runs[start..@size], id_in(run.tag), first, atlas)
 }
 
 // How many runs ahead to ask for vertices, which are scattered through memory.
@@ -457,11 +457,10 @@ inline fn Coded.add_cut(edit self, run: Run, atlas: Atlas, square: Square) {
   end = first + run.count()
   while first < end {
     invariant sides_along(atlas, @runs)
-      == sides_along(atlas, old @runs)
-        + sides_between(atlas, id_in(run.ring), span_of(run).0, first)
+      == sides_along(atlas, old @runs) + sides_between(atlas, id_in(run.tag), span_of(run).0, first)
 
     (next, code) = cut_once(atlas, first, end, square)
-    @add(atlas, proof_only(quarters_of(square)), first, next, run.ring, code)
+    @add(atlas, proof_only(quarters_of(square)), first, next, run.tag, code)
     first = next
   }
 }

@@ -29,7 +29,7 @@ fn kept_by_patch(patch: Patch, quarter: Quarter, atlas: Atlas) -> List<Kept> {
   var kept = List<Kept>()
   for (at, is_blocking) in patch.kept(quarter) {
     run = patch.runs[at]
-    is_hole = Int(run.ring >> 1) % (1 << atlas.ring_bits) > 0
+    is_hole = Int(run.tag >> 1) % (1 << atlas.ring_bits) > 0
     for name in names_of(run, atlas) {
       for first in run.first()..run.first() + run.count() {
         kept.push(Kept { name, is_hole, edge: atlas.vertices.edge(first), is_blocking })

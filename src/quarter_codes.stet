@@ -4,6 +4,7 @@
 // from the square's corner to that quarter's.
 part proofs/quarter_codes
 
+import ./blocks { block_size }
 import ./geometry { Edge, Point, Square, meets, passes_east_of, separates, turn }
 import ./vertices { Distance, Offset, near_reach }
 
@@ -99,7 +100,6 @@ type Close = i32 where -reach <= it <= reach
 // No edge crosses the path to the first quarter, which is empty, so its bit is free for this.
 pub const out_of_reach: u8 = 16
 
-pub const batch_size = 64
 pub const lanes = 16
 
 // An edge's two offsets. Vectors can only read a record whose fields are numbers.
@@ -119,12 +119,12 @@ pub simd fn find_codes(
   count: Int,
   centre: Offset,
   half: SmallHalf,
-) -> [u8; batch_size] {
-  require edges.size >= batch_size
-  claim every i in 0..min(count, batch_size) { result[i] == lane_code(edges[i], centre, half) }
+) -> [u8; block_size] {
+  require edges.size >= block_size
+  claim every i in 0..min(count, block_size) { result[i] == lane_code(edges[i], centre, half) }
 
-  var codes = [u8(0); batch_size]
-  for group in 0..batch_size / lanes {
+  var codes = [u8(0); block_size]
+  for group in 0..block_size / lanes {
     first = group * lanes
     if first >= count { break }
 

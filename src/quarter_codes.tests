@@ -13,21 +13,21 @@ fn exact_code(edge: Edge, square: Square) -> u8 {
   code
 }
 
-// Checks a batch of edges around a square whose centre is at 0,0. Returns how many were in reach.
-fn check_batch(half: SmallHalf, coordinate: fn() -> Distance) -> Int {
+// Checks a block of edges around a square whose centre is at 0,0. Returns how many were in reach.
+fn check_block(half: SmallHalf, coordinate: fn() -> Distance) -> Int {
   square = Square { corner: Point { x: -half, y: -half }, width: 2 * half }
-  var batch = [distant_ends; batch_size], edges = List<Edge>()
-  for _ in 0..batch_size {
+  var block = [distant_ends; block_size], edges = List<Edge>()
+  for _ in 0..block_size {
     from = Offset { x: coordinate(), y: coordinate() }
     to = Offset { x: coordinate(), y: coordinate() }
     edge = Edge { from: Point { x: from.x, y: from.y }, to: Point { x: to.x, y: to.y } }
     if not edge.touches(square) { continue }
 
-    batch[edges.size] = Ends.of(from, to)
+    block[edges.size] = Ends.of(from, to)
     edges.push(edge)
   }
 
-  codes = find_codes(batch, edges.size, Offset { x: 0, y: 0 }, half)
+  codes = find_codes(block, edges.size, Offset { x: 0, y: 0 }, half)
   for i, edge in edges {
     is_close = [edge.from.x, edge.from.y, edge.to.x, edge.to.y].all(it => it.abs() <= reach)
     expect codes[i] == if is_close { exact_code(edge, square) } else { out_of_reach }
@@ -59,12 +59,12 @@ test "on a small grid, every edge gets its exact code" {
 test "so it does for edges anywhere in reach" (level: u8) {
   half = i32(1) << (Int(level) % 15)
   spread = min(3 * Int(half), reach)
-  expect check_batch(half, () => i32(Sim.below(2 * spread + 1) - spread)) > 0
+  expect check_block(half, () => i32(Sim.below(2 * spread + 1) - spread)) > 0
 }
 
 test "and at the limits of a square and of its reach" (level: u8) {
   half = i32(1) << (14 - Int(level) % 3)
-  _ = check_batch(half, () => {
+  _ = check_block(half, () => {
     size = sim.one_of([0, 1, half - 1, half, reach - 1, reach, reach, reach + 1, (1 << 30) - 1])
     if Sim.below(2) == 0 { size } else { -size }
   })

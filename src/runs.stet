@@ -18,25 +18,25 @@ import ./stretches {
 import ./quarter_codes { lanes }
 
 // Edges in a row of one ring. In a large square most edges are in long runs, which stay whole as
-// they're handed down. `edges` has the first one above a byte for their number. `ring` has the
+// they're handed down. `edges` has the first one above a byte for their number. `tag` has the
 // ring's id above a bit that says whether it blocks the square's corner.
-pub type Run { edges: u64, pub readonly ring: u64 }
+pub type Run { edges: u64, pub readonly tag: u64 }
 
 pub const longest_run = 255
 
-pub inline fn Run.of(first: Size, count: u8, ring: u64) -> Run {
-  claim result.ring == ring and span_of(result) == (first, first + count) by bits
+pub inline fn Run.of(first: Size, count: u8, tag: u64) -> Run {
+  claim result.tag == tag and span_of(result) == (first, first + count) by bits
 
-  Run { edges: (u64(first) << 8) | count, ring }
+  Run { edges: (u64(first) << 8) | count, tag }
 }
 
-pub const no_run = Run { edges: 0, ring: 0 }
+pub const no_run = Run { edges: 0, tag: 0 }
 
 pub inline fn Run.with_corner(self, is_blocking: Bool) -> Run {
   claim span_of(result) == span_of(self) by bits
-  claim id_in(result.ring) == id_in(@ring) and bit_in(result.ring) == is_blocking by bits
+  claim id_in(result.tag) == id_in(@tag) and bit_in(result.tag) == is_blocking by bits
 
-  Run { edges: @edges, ring: (@ring & ~1) | u64(is_blocking) }
+  Run { edges: @edges, tag: (@tag & ~1) | u64(is_blocking) }
 }
 
 pub inline fn Run.first(self) -> Size {
@@ -52,9 +52,9 @@ pub inline fn Run.count(self) -> u8 {
 }
 
 pub inline fn Run.shape(self, ring_bits: RingBits) -> Int {
-  claim result == shape_of(id_in(@ring), ring_bits) by bits
+  claim result == shape_of(id_in(@tag), ring_bits) by bits
 
-  Int(@ring >> (ring_bits + 1))
+  Int(@tag >> (ring_bits + 1))
 }
 
 // Vectors read whole blocks, so a list of runs has to go on for this many items past its last.
@@ -74,16 +74,16 @@ pub inline fn block_of(
   count = min(size - start, block_size)
   used = first_lanes(count)
   joins = Joins.of(runs[start..][..slack], count, ring_bits)
-  change = if start > 0 { runs[start - 1].ring ^ runs[start].ring } else { u64.max_value() }
+  change = if start > 0 { runs[start - 1].tag ^ runs[start].tag } else { u64.max_value() }
   same_ring = ((joins.ring_goes_on <<% 1) | u64(change == 0)) & used
   same_shape = ((joins.shape_goes_on <<% 1) | u64(change < u64(2) << ring_bits)) & used
   prove every k in 0..64 {
     is_set(same_ring, k)
-      == (k < count and start + k > 0 and runs[start + k - 1].ring == runs[start + k].ring)
+      == (k < count and start + k > 0 and runs[start + k - 1].tag == runs[start + k].tag)
   } by {
     shifted_bit(joins.ring_goes_on, change == 0, used, k)
     if k < count and start + k > 0 {
-      tags_differ(runs[start + k - 1].ring, runs[start + k].ring, ring_bits)
+      tags_differ(runs[start + k - 1].tag, runs[start + k].tag, ring_bits)
     }
   }
 
@@ -91,11 +91,11 @@ pub inline fn block_of(
     is_set(same_shape, k)
       == (k < count
         and start + k > 0
-        and is_one_shape(runs[start + k - 1].ring, runs[start + k].ring, ring_bits))
+        and is_one_shape(runs[start + k - 1].tag, runs[start + k].tag, ring_bits))
   } by {
     shifted_bit(joins.shape_goes_on, change < u64(2) << ring_bits, used, k)
     if k < count and start + k > 0 {
-      tags_differ(runs[start + k - 1].ring, runs[start + k].ring, ring_bits)
+      tags_differ(runs[start + k - 1].tag, runs[start + k].tag, ring_bits)
     }
   }
 
@@ -143,19 +143,19 @@ inline fn Joins.of(runs: [Run], count: Int, ring_bits: RingBits) -> Joins {
     first = group * lanes
     if first >= count { break }
 
-    var rings = [u64(0); lanes], changes = [u64(0); lanes]
-    for k in 0..lanes { rings[k] = runs[first + k].ring }
-    for k in 0..lanes { changes[k] = rings[k] ^ runs[first + k + 1].ring }
+    var tags = [u64(0); lanes], changes = [u64(0); lanes]
+    for k in 0..lanes { tags[k] = runs[first + k].tag }
+    for k in 0..lanes { changes[k] = tags[k] ^ runs[first + k + 1].tag }
     ring_goes_on = masks.bitmask_x16(k => changes[k] == 0)
     shape_goes_on = masks.bitmask_x16(k => changes[k] < shape_step)
-    blocks_corner = masks.bitmask_x16(k => rings[k] & 1 != 0)
+    blocks_corner = masks.bitmask_x16(k => tags[k] & 1 != 0)
     prove every k in 0..lanes {
-      (ring, next) = (runs[first + k].ring, runs[first + k + 1].ring)
-      is_set(ring_goes_on, k) == (ring == next)
-        and is_set(shape_goes_on, k) == is_one_shape(ring, next, ring_bits)
-        and is_set(blocks_corner, k) == bit_in(ring)
+      (tag, next) = (runs[first + k].tag, runs[first + k + 1].tag)
+      is_set(ring_goes_on, k) == (tag == next)
+        and is_set(shape_goes_on, k) == is_one_shape(tag, next, ring_bits)
+        and is_set(blocks_corner, k) == bit_in(tag)
     } by {
-      tags_differ(runs[first + k].ring, runs[first + k + 1].ring, ring_bits)
+      tags_differ(runs[first + k].tag, runs[first + k + 1].tag, ring_bits)
     }
 
     joins.ring_goes_on = with_group(joins.ring_goes_on, ring_goes_on, first)
@@ -198,18 +198,18 @@ pub spec fn span_of(run: Run) -> (Int, Int) {
   (Int(run.edges >> 8), Int(run.edges >> 8) + Int(run.edges & 0xff))
 }
 
-pub spec fn id_in(ring: u64) -> Int {
+pub spec fn id_in(tag: u64) -> Int {
   opaque
-  Int(ring >> 1)
+  Int(tag >> 1)
 }
 
-pub spec fn bit_in(ring: u64) -> Bool {
+pub spec fn bit_in(tag: u64) -> Bool {
   opaque
-  ring & 1 == 1
+  tag & 1 == 1
 }
 
 pub spec fn run_sides(atlas: Atlas, run: Run) -> [Side] {
-  sides_between(atlas, id_in(run.ring), span_of(run).0, span_of(run).1)
+  sides_between(atlas, id_in(run.tag), span_of(run).0, span_of(run).1)
 }
 
 pub spec fn sides_along(atlas: Atlas, runs: [Run]) -> [Side] {
@@ -223,12 +223,12 @@ pub spec fn is_list(runs: [Run], atlas: Atlas, region: Square?) -> Bool {
 }
 
 pub spec fn is_run(run: Run, atlas: Atlas, region: Square?) -> Bool {
-  span_of(run).0 < span_of(run).1 and is_tag(run.ring, atlas, region)
+  span_of(run).0 < span_of(run).1 and is_tag(run.tag, atlas, region)
 }
 
-pub spec fn is_tag(ring: u64, atlas: Atlas, region: Square?) -> Bool {
+pub spec fn is_tag(tag: u64, atlas: Atlas, region: Square?) -> Bool {
   opaque
-  bit_in(ring) == ring_blocks(all_sides(atlas), side_at(atlas, id_in(ring), 0), region?.corner)
+  bit_in(tag) == ring_blocks(all_sides(atlas), side_at(atlas, id_in(tag), 0), region?.corner)
 }
 
 // The shapes are just those that cover the inner square, but not the region around it.
@@ -251,7 +251,7 @@ pub spec fn covering_shapes(
   ring_bits: RingBits,
 ) -> [Int] {
   marks_from(blocks, quarter, :covering, 0)
-    .map(mark => shape_of(id_in(run_at(runs, mark).ring), ring_bits))
+    .map(mark => shape_of(id_in(run_at(runs, mark).tag), ring_bits))
 }
 
 pub spec fn run_at(runs: [Run], mark: (Int, Bool)) -> Run {
@@ -269,7 +269,7 @@ pub spec fn has_code(
 ) -> Bool {
   opaque
   sides = run_sides(atlas, run)
-  is_set(code, 4 + q) == crosses_oddly(sides, id_in(run.ring), outer?.corner, inner.corner)
+  is_set(code, 4 + q) == crosses_oddly(sides, id_in(run.tag), outer?.corner, inner.corner)
     and every side in sides { touches(side.edge, inner) == is_set(code, q) }
 }
 
@@ -300,9 +300,9 @@ pub spec fn is_block_of(
 spec fn is_lane_of(lane: Lane, runs: [Run], n: Int, ring_bits: RingBits, code: u8, q: Int) -> Bool {
   run = runs.get(n)
     else return not (lane.same_ring or lane.same_shape or lane.covering or lane.kept)
-  lane.same_ring == (n > 0 and runs[n - 1].ring == run.ring)
-    and lane.same_shape == (n > 0 and is_one_shape(runs[n - 1].ring, run.ring, ring_bits))
+  lane.same_ring == (n > 0 and runs[n - 1].tag == run.tag)
+    and lane.same_shape == (n > 0 and is_one_shape(runs[n - 1].tag, run.tag, ring_bits))
     and lane.covering
     and lane.kept == is_set(code, q)
-    and lane.blocking == (is_set(code, 4 + q) != (bit_in(run.ring) and not lane.same_ring))
+    and lane.blocking == (is_set(code, 4 + q) != (bit_in(run.tag) and not lane.same_ring))
 }

@@ -53,7 +53,7 @@ fn put_runs(
       and has_put(list, bits, size, goal, edges_before(kept, done, goal))
 
     (first, count) = (patch.runs[at].first(), patch.runs[at].count())
-    prove span_of(kept[done]) == (first, first + count) and bit_in(kept[done].ring) == is_blocking
+    prove span_of(kept[done]) == (first, first + count) and bit_in(kept[done].tag) == is_blocking
     proof run_comes_next(kept, done, goal)
     output.make_room(count * size)
     for i in 0..count {
@@ -102,7 +102,7 @@ inline fn put_single_edges(
     invariant end <= room.size and room[..end] == held(old output) + list
 
     edge = patch.runs[at].first()
-    prove span_of(kept[done]) == (edge, edge + 1) and bit_in(kept[done].ring) == is_blocking
+    prove span_of(kept[done]) == (edge, edge + 1) and bit_in(kept[done].tag) == is_blocking
     proof run_comes_next(kept, done, goal)
     proof one_more_edge(list, bits, size, goal, edges_before(kept, done, goal), edge, is_blocking)
     store_field(edit room, end, u64(edge), size)
@@ -130,7 +130,7 @@ pub fn set_corner_bits(edit bytes: [u8], patch: Patch, quarter: Quarter, goal: P
     invariant count == edges_before(kept, done, goal)
       and has_first_bits(bytes, bits_of(goal), count)
 
-    prove span_of(kept[done]) == span_of(patch.runs[at]) and bit_in(kept[done].ring) == is_blocking
+    prove span_of(kept[done]) == span_of(patch.runs[at]) and bit_in(kept[done].tag) == is_blocking
     proof run_comes_next(kept, done, goal)
     for i in 0..patch.runs[at].count() {
       add_bit(edit bytes, count, is_blocking)

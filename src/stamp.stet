@@ -28,19 +28,19 @@ pub fn of(atlas: Atlas, limits: Limits) -> u32 {
   u32.wrap(digest.hash.digest())
 }
 
-const batch_size = 4096
+const piece_size = 4096
 
 // Numbers wait until there are enough of them to hash quickly.
-type Digest { hash: Xxh64 = Xxh64.new(), batch: [u8; batch_size] = [0; batch_size], size: Size = 0 }
+type Digest { hash: Xxh64 = Xxh64.new(), piece: [u8; piece_size] = [0; piece_size], size: Size = 0 }
 
 inline fn Digest.add(edit self, first: Int, second: Int) {
-  if @size > batch_size - 2 * word_size { @flush() }
-  @batch.store_le64(@size, u64.wrap(first))
-  @batch.store_le64(@size + word_size, u64.wrap(second))
+  if @size > piece_size - 2 * word_size { @flush() }
+  @piece.store_le64(@size, u64.wrap(first))
+  @piece.store_le64(@size + word_size, u64.wrap(second))
   @size += 2 * word_size
 }
 
 fn Digest.flush(edit self) {
-  @hash.add(@batch[..@size])
+  @hash.add(@piece[..@size])
   @size = 0
 }

@@ -48,7 +48,7 @@ proof fn link_leads_to_its_quarter(
   claim has_square(file, decoded[quarter], square.quarter(quarter), square, basis)
 }
 
-spec fn is_read_from(edges: [ListedEdge], file: [u8], map: MapBody, entry: Entry) -> Bool {
+spec fn are_edges_of_entry(edges: [ListedEdge], file: [u8], map: MapBody, entry: Entry) -> Bool {
   bits = body_at(file, entry.linked_bits)
   is_inline = bits.size == 0 and edges.size <= most_inline_bits
   edges.map(edge => edge.index)
@@ -81,7 +81,7 @@ proof fn square_reads_back(
 ) {
   require is_map_of(file, map, atlas, limits),
     not entry.is_divided,
-    is_read_from(edges, file, map, entry)
+    are_edges_of_entry(edges, file, map, entry)
   require has_contents(file, without_covering(entry), square, basis_of(map, atlas, limits))
   claim is_sound(atlas)
     and map.vertices.ring_bits == atlas.ring_bits

@@ -174,7 +174,7 @@ spec fn has_single_list(patch: Patch, atlas: Atlas, square: Square) -> Bool {
 
 proof fn single_edges_make_the_run(runs: [Run], id: Int, first: Int, atlas: Atlas) {
   require every n, run in runs {
-    id_in(run.ring) == id and span_of(run) == (first + n, first + n + 1)
+    id_in(run.tag) == id and span_of(run) == (first + n, first + n + 1)
   }
 
   decreases runs.size
@@ -207,7 +207,7 @@ proof fn patch_has_lists(patch: Patch, before: [Block], codes: [u8], atlas: Atla
 
 spec fn weight_of(run: Run, atlas: Atlas) -> Int {
   (span_of(run).1 - span_of(run).0)
-    * restaurants_of(atlas, shape_of(id_in(run.ring), atlas.ring_bits)).size
+    * restaurants_of(atlas, shape_of(id_in(run.tag), atlas.ring_bits)).size
 }
 
 proof fn span_weighs(atlas: Atlas, id: Int, start: Int, count: Int) {
@@ -229,7 +229,7 @@ proof fn weights_add_up(runs: [Run], atlas: Atlas) {
 
   last = runs.last() else return
   weights_add_up(runs[..runs.size - 1], atlas)
-  span_weighs(atlas, id_in(last.ring), span_of(last).0, span_of(last).1 - span_of(last).0)
+  span_weighs(atlas, id_in(last.tag), span_of(last).0, span_of(last).1 - span_of(last).0)
 }
 
 proof fn runs_count_the_edges(patch: Patch, quarter: Quarter, atlas: Atlas, square: Square) {

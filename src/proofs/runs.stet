@@ -1,22 +1,22 @@
 // Why settled blocks of a square's runs give each quarter's lists.
 part of runs
 
-spec fn is_one_shape(ring: u64, other: u64, ring_bits: RingBits) -> Bool {
-  shape_of(id_in(ring), ring_bits) == shape_of(id_in(other), ring_bits)
+spec fn is_one_shape(tag: u64, other: u64, ring_bits: RingBits) -> Bool {
+  shape_of(id_in(tag), ring_bits) == shape_of(id_in(other), ring_bits)
 }
 
 spec fn is_join(joins: Joins, runs: [Run], ring_bits: RingBits, k: Int) -> Bool {
   0 <= k < runs.size - 1
-    and is_set(joins.ring_goes_on, k) == (runs[k].ring == runs[k + 1].ring)
-    and is_set(joins.shape_goes_on, k) == is_one_shape(runs[k].ring, runs[k + 1].ring, ring_bits)
-    and is_set(joins.blocks_corner, k) == bit_in(runs[k].ring)
+    and is_set(joins.ring_goes_on, k) == (runs[k].tag == runs[k + 1].tag)
+    and is_set(joins.shape_goes_on, k) == is_one_shape(runs[k].tag, runs[k + 1].tag, ring_bits)
+    and is_set(joins.blocks_corner, k) == bit_in(runs[k].tag)
 }
 
-proof fn tags_differ(ring: u64, other: u64, ring_bits: RingBits) {
-  claim (ring ^ other == 0) == (ring == other) by bits
-  claim (ring ^ other < u64(2) << ring_bits) == is_one_shape(ring, other, ring_bits) by bits
-  claim (ring == other) == (id_in(ring) == id_in(other) and bit_in(ring) == bit_in(other)) by bits
-  claim (ring & 1 != 0) == bit_in(ring) by bits
+proof fn tags_differ(tag: u64, other: u64, ring_bits: RingBits) {
+  claim (tag ^ other == 0) == (tag == other) by bits
+  claim (tag ^ other < u64(2) << ring_bits) == is_one_shape(tag, other, ring_bits) by bits
+  claim (tag == other) == (id_in(tag) == id_in(other) and bit_in(tag) == bit_in(other)) by bits
+  claim (tag & 1 != 0) == bit_in(tag) by bits
 }
 
 proof fn shifted_bit(mask: u64, carry: Bool, used: u64, k: Int) {
@@ -48,10 +48,10 @@ pub proof fn one_more_block(
 
 spec fn stretches_of(runs: [Run], codes: [u8], q: Int, atlas: Atlas) -> [Stretch] {
   range_list(0, runs.size).map(n => Stretch {
-    shape: shape_of(id_in(runs[n].ring), atlas.ring_bits),
-    ring: id_in(runs[n].ring),
+    shape: shape_of(id_in(runs[n].tag), atlas.ring_bits),
+    ring: id_in(runs[n].tag),
     sides: run_sides(atlas, runs[n]),
-    blocks_outer: bit_in(runs[n].ring),
+    blocks_outer: bit_in(runs[n].tag),
     touches: is_set(codes.get(n) else 0, q),
     crosses: is_set(codes.get(n) else 0, 4 + q),
   })
@@ -59,8 +59,8 @@ spec fn stretches_of(runs: [Run], codes: [u8], q: Int, atlas: Atlas) -> [Stretch
 
 pub proof fn tag_fits_each_side(run: Run, atlas: Atlas, region: Square?) {
   claim every side in run_sides(atlas, run) {
-    is_tag(run.ring, atlas, region)
-      == (bit_in(run.ring) == ring_blocks(all_sides(atlas), side, region?.corner))
+    is_tag(run.tag, atlas, region)
+      == (bit_in(run.tag) == ring_blocks(all_sides(atlas), side, region?.corner))
   }
 }
 
@@ -126,7 +126,7 @@ proof fn lanes_start_right(before: [Block], runs: [Run], codes: [u8], q: Quarter
   require are_blocks_of(before, runs, atlas.ring_bits, codes), are_grouped(pieces)
 
   claim every n in 0..block_size * before.size { starts_as(lane_at(before, q, n), pieces, n) } by {
-    if 0 < n < runs.size { tags_differ(runs[n - 1].ring, runs[n].ring, atlas.ring_bits) }
+    if 0 < n < runs.size { tags_differ(runs[n - 1].tag, runs[n].tag, atlas.ring_bits) }
   }
 }
 
@@ -167,7 +167,7 @@ proof fn kept_from(blocks: [Block], runs: [Run], q: Quarter, atlas: Atlas, inner
     run = run_at(runs, (n, lane.blocking))
     prove run_sides(atlas, run) == own
     tag_fits_each_side(run, atlas, inner)
-    prove bit_in(run.ring) == ring_blocks(all_sides(atlas), own[0], inner.corner)
+    prove bit_in(run.tag) == ring_blocks(all_sides(atlas), own[0], inner.corner)
     filter_all(own, side => counts(all_sides(atlas), side, inner))
   } else {
     filter_none(own, side => counts(all_sides(atlas), side, inner))
@@ -221,7 +221,7 @@ pub proof fn runs_have_listed_sides(runs: [Run], atlas: Atlas) {
 pub proof fn listed_shapes_exist(runs: [Run], atlas: Atlas, region: Square?) {
   require is_list(runs, atlas, region)
   claim every run in runs {
-    0 <= shape_of(id_in(run.ring), atlas.ring_bits) < atlas.shapes.size
+    0 <= shape_of(id_in(run.tag), atlas.ring_bits) < atlas.shapes.size
   } by {
     atlas_sides.side_is_in_its_ring(atlas, run_sides(atlas, run)[0])
   }

@@ -20,7 +20,7 @@ proof fn run_comes_next(kept: [Run], done: Int, goal: Goal) {
   claim edges_before(kept, done + 1, goal) == start + end - first <= edges_of(goal).size
   claim end <= goal.atlas.vertices.points.size
   claim every i in start..start + end - first {
-    edges_of(goal)[i] == first + i - start and bits_of(goal)[i] == bit_in(kept[done].ring)
+    edges_of(goal)[i] == first + i - start and bits_of(goal)[i] == bit_in(kept[done].tag)
   }
 
   (atlas, all) = (goal.atlas, all_sides(goal.atlas))
