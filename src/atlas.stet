@@ -7,7 +7,7 @@ part proofs/atlas
 import ./geometry { Bounds, Edge, Point, Square, is_within, lies_on, passes_east_of }
 import ./text_meaning { Drawn, closed }
 import ./vertices { Span, Vertices, is_in_bounds }
-import ./zones { Name, Ring, Zone, edges_of, fit_in_box, is_loop, serves }
+import ./zones { Name, Ring, Zone, edges_of, serves }
 
 pub data Shape {
   rings: Span,              // These are indexes of `Atlas.rings`. The outline comes first.

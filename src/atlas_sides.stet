@@ -7,8 +7,8 @@ import ./atlas {
 }
 import ./geometry { Edge, Point, Square, is_within, lies_on, meets, passes_east_of, separates }
 import ./sides {
-  Side, covers, touches, are_in_order, are_rings, ring_blocks, crosses, crosses_oddly, crossings,
-  has_shape, is_closed, is_on_edge, is_on_ring, is_served, precedes,
+  Side, covers, are_in_order, are_rings, ring_blocks, crosses, crosses_oddly, crossings, is_closed,
+  is_on_edge, is_on_ring, is_served,
 }
 import ./vertices { edge_at }
 import ./zones { is_loop }

@@ -12,8 +12,7 @@ import ./atlas {
 }
 import ./geometry { Coordinate, Point }
 import ./text_meaning {
-  Drawn, Meaning, Progress, after, after_lines, meaning_of, point_in, points_in, ring_in,
-  without_mark, zones_in,
+  Drawn, Meaning, Progress, after, after_lines, meaning_of, point_in, points_in, ring_in, zones_in,
 }
 import ./vertices { Excerpt, Vertices }
 import ./zone_text { Mistake, Problem }

@@ -3,29 +3,25 @@ part proofs/compiler
 
 import ./atlas { Atlas, is_finished, is_sound }
 import ./atlas_sides { all_sides }
-import ./buffer { Buffer, FieldSize, between, held, is_at, is_extended }
+import ./buffer { Buffer, FieldSize, between, held, is_at }
 import ./cell_file {
-  Basis, basis_of, ends_with_map, has_contents, has_covering, has_edge_list, has_square,
-  holds_every_address, is_crowded_and_large, is_file_of, is_map_of, without_covering,
+  Basis, basis_of, ends_with_map, has_contents, has_edge_list, has_square, holds_every_address,
+  is_crowded_and_large, is_file_of, is_map_of,
 }
 import ./edge_lengths { edge_count, has_no_edge_over, total_length }
 import ./geometry { Quarter, Square, is_within }
 import ./layout {
-  Entry, MapBody, are_ids, entry_bytes, id_size, ids_in, is_divided_body, is_entry, is_map,
-  largest_entry, map_bytes, most_inline_bits, put_entry, quarters_bytes,
+  Entry, MapBody, id_size, ids_in, is_entry, is_map, most_inline_bits, quarters_bytes,
 }
 import ./limits { Limits }
 import ./name_table { has_names }
 import ./patches { Patch, covered_by, has_edges, has_lists }
 import ./records {
-  Link, Writer, body_at, body_from, checksum_size, flush_size, has_added, is_at_rest, is_link,
-  is_writing,
+  Link, Writer, body_at, body_from, flush_size, has_added, is_at_rest, is_link, is_writing,
 }
 import ./runs { is_covering_list }
 import ./sides
-import ./square_lists {
-  Goal, added, bits_of, edges_of, has_put, put_covering, put_edges, set_corner_bits,
-}
+import ./square_lists { Goal, bits_of, edges_of, has_put, put_covering, put_edges, set_corner_bits }
 import ./stamp
 import ./vertex_table { bit_of, has_vertices }
 

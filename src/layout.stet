@@ -3,7 +3,7 @@ part proofs/layout
 
 import ./atlas { RingBits }
 import ./buffer {
-  Buffer, FieldSize, Number, between, field_bytes, field_in, field_size, fits, is_at, is_extended,
+  Buffer, FieldSize, Number, field_bytes, field_in, field_size, fits, is_at, is_extended,
   number_bytes, number_end, number_in, read_field, read_number, word_size,
 }
 import ./geometry { Coordinate, Point, Square, lowest_coordinate }

@@ -4,11 +4,8 @@
 // the square, so the edges that were left out can't cross it.
 import ./atlas { RingBits }
 import ./atlas_sides { place_of, shape_of }
-import ./geometry { Edge, Point, lies_on, separates }
-import ./sides {
-  Side, are_in_order, crosses, crosses_oddly, crossings, has_shape, is_on_edge, is_on_ring,
-  is_served_by_list,
-}
+import ./geometry { Edge, Point }
+import ./sides { Side, are_in_order, crosses_oddly, crossings, is_on_ring, is_served_by_list }
 import ./source { Unreadable }
 
 // `ring` is its ring's id, and `is_blocking` says whether that ring blocks the square's corner.

@@ -2,35 +2,30 @@
 part proofs/lookup
 
 import io
-import ./atlas {
-  Atlas, has_restaurant, has_zones, is_sound, outlines_of, restaurants_of, zone_of, shape_serves,
-}
+import ./atlas { Atlas, has_restaurant, has_zones, is_sound, outlines_of, shape_serves }
 import ./atlas_sides { all_sides }
 import ./blocks { is_set }
-import ./buffer { between, is_at }
 import ./cell_file {
-  Basis, basis_of, ends_with_map, has_contents, has_covering, has_edge_list, has_square, is_file_of,
-  is_map_of, without_covering,
+  Basis, basis_of, ends_with_map, has_contents, has_edge_list, has_square, is_file_of, is_map_of,
+  without_covering,
 }
 import ./first_format/bodies as first_bodies
 import ./first_format/lookup as first_lookup
 import ./first_format/records as first_records
 import ./geometry { Point, Quarter, Square, is_within }
-import ./layout {
-  Entry, MapBody, decode_ids, id_size, ids_in, is_divided_body, map_bytes, most_inline_bits,
-}
+import ./layout { Entry, MapBody, decode_ids, id_size, ids_in, is_divided_body, most_inline_bits }
 import ./limits { Limits }
 import ./listed_edges {
   ListedEdge, add_serving_shapes, corner_bits_of, has_one_bit_for_each_ring, sides_of,
 }
-import ./name_table { Names, are_names_of, is_rising, is_sorted_from, items_for, listed }
+import ./name_table { Names, is_rising, is_sorted_from, items_for, listed }
 import ./records { Link, body_at, checksum_size, read_record }
 import ./runs { is_covering_list }
-import ./sides { are_in_order, covers, is_served_by_list, precedes, ring_blocks, sides_in }
+import ./sides { are_in_order, covers, is_served_by_list, sides_in }
 import ./source { Source, Unreadable }
 import ./square_lists { Goal, bits_of, edges_of }
 import ./text_meaning { drawn }
-import ./vertex_table { bit_of, has_vertices, is_in_file }
+import ./vertex_table { bit_of, is_in_file }
 import ./zones { Zone, serves }
 
 pub data Answer { restaurants: Names, bytes_read: Int }

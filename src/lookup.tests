@@ -2,8 +2,8 @@ import crc
 import sim
 import system { FakeDisk }
 import ./atlas_text
+import ./buffer
 import ./compiler { Summary }
-import ./geometry { Square }
 import ./layout { Entry }
 import ./limits { Limits }
 import ./models/model { Sketch }

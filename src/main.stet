@@ -4,7 +4,7 @@
 import cli
 import io
 import system
-import ./atlas { Atlas, is_finished }
+import ./atlas { Atlas }
 import ./atlas_text
 import ./batch { BadFile, Batch, OutputLost }
 import ./compiler { Summary }

@@ -5,9 +5,7 @@
 part proofs/name_table
 
 import ./atlas { Atlas, are_distinct, has_restaurant, is_sound, restaurants_of }
-import ./buffer {
-  Buffer, between, held, is_at, is_extended, number_bytes, number_end, number_in, word_size,
-}
+import ./buffer { Buffer, between, held, is_at, number_bytes, number_end, number_in, word_size }
 import ./records {
   Link, Table, Writer, body_at, checksum_size, end_of_run, flush_size, is_at_rest, is_link,
   read_record, read_size, row_at,

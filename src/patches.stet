@@ -6,23 +6,20 @@ part proofs/patches
 
 import masks
 import ./atlas { Atlas, PackedRing, is_packed, is_sound, restaurants_of, rings_in }
-import ./atlas_sides {
-  all_sides, ring_id, ring_sides, ring_with, shape_of, sides_below, sides_between,
-}
+import ./atlas_sides { all_sides, ring_id, shape_of, sides_below, sides_between }
 import ./blocks { Block, block_size, is_set, is_settled }
-import ./geometry { Edge, Point, Quarter, Square, meets, passes_east_of, separates }
+import ./geometry { Edge, Quarter, Square, meets }
 import ./marks { Marks, marks_from }
 import ./quarter_codes {
-  Ends, are_ends_of, code_of, distant_ends, find_codes, is_code, lane_code, out_of_reach,
-  widest_small_square,
+  Ends, are_ends_of, code_of, distant_ends, find_codes, is_code, out_of_reach, widest_small_square,
 }
 import ./runs {
-  Run, are_blocks_of, bit_in, block_of, covering_shapes, first_lanes, has_code, id_in,
-  is_covering_list, is_list, is_run, is_tag, kept_runs, longest_run, no_run, one_more_block, run_at,
-  run_sides, runs_have_listed_sides, sides_along, slack, span_of,
+  Run, are_blocks_of, block_of, covering_shapes, first_lanes, has_code, id_in, is_covering_list,
+  is_list, is_run, is_tag, kept_runs, longest_run, no_run, one_more_block, run_sides, sides_along,
+  slack, span_of,
 }
-import ./sides { counts, crosses, crossings, is_inside, sides_in, touches }
-import ./vertices { Offset, Vertices, edge_at, is_in_bounds, is_offset }
+import ./sides { counts, crosses, is_inside, sides_in, touches }
+import ./vertices { Offset, Vertices, edge_at, is_offset }
 
 // A patch's lists are reused from one square to the next. `runs` and `ends` go on for `slack` items
 // past the patch's `size`.

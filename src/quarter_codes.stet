@@ -5,7 +5,7 @@
 part proofs/quarter_codes
 
 import ./blocks { block_size }
-import ./geometry { Edge, Point, Square, meets, passes_east_of, separates, turn }
+import ./geometry { Edge, Point, Square, meets, separates, turn }
 import ./vertices { Distance, Offset, near_reach }
 
 // Returns the code of any edge that touches the square. It has no branches, since a processor can't

@@ -10,12 +10,9 @@ import ./blocks {
 }
 import ./geometry { Quarter, Square }
 import ./marks { marks_from }
-import ./sides { Side, ring_blocks, counts, covers, crosses_oddly, is_inside, sides_in, touches }
-import ./stretches {
-  Stretch, are_grouped, are_list, blocks_inner, is_covering, is_kept, is_true, joins_ring,
-  joins_shape, sides_of,
-}
 import ./quarter_codes { lanes }
+import ./sides { Side, ring_blocks, counts, covers, crosses_oddly, is_inside, sides_in, touches }
+import ./stretches { Stretch, are_grouped, are_list, is_covering, is_true }
 
 // Edges in a row of one ring. In a large square most edges are in long runs, which stay whole as
 // they're handed down. `edges` has the first one above a byte for their number. `tag` has the

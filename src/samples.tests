@@ -1,6 +1,6 @@
 // Generated maps that are large or odd enough to take each of the fast code's paths.
 import sim
-import ./geometry { Point, highest_coordinate, lowest_coordinate }
+import ./geometry { highest_coordinate, lowest_coordinate }
 
 // Each scale takes another path: vector lanes, edges that are out of their reach, large squares,
 // vertices that take 16 bytes, and the whole grid.

@@ -2,9 +2,10 @@
 part proofs/vertex_table
 
 import ./atlas { Atlas, PackedRing, RingBits, is_packed, is_sound }
-import ./atlas_sides { all_sides, place_of, ring_id, ring_with, shape_of }
+import ./atlas_sides { all_sides, place_of, ring_id }
+import ./blocks { is_set }
 import ./buffer {
-  FieldSize, field_bytes, field_in, field_size, fits, held, is_at, is_extended, read_field,
+  FieldSize, field_bytes, field_in, field_size, fits, is_at, is_extended, read_field,
 }
 import ./geometry { Bounds, Coordinate, Edge, Point }
 import ./listed_edges { ListedEdge }
@@ -12,8 +13,6 @@ import ./records {
   Link, Table, Writer, checksum_size, end_of_run, flush_size, is_at_rest, is_link, row_at, row_in,
 }
 import ./source { Source, Unreadable }
-import ./vertices { edge_at, is_in_bounds }
-import ./blocks { is_set }
 
 // A record has a vertex less `lowest`, and then its ring's id in whatever bytes are left.
 pub data VertexTable {

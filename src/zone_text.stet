@@ -5,7 +5,7 @@
 //   hole X,Y X,Y X,Y …       a hole in the outline above
 import ./geometry { Coordinate, Point }
 import ./text_meaning {
-  Drawn, Meaning, Progress, after, after_lines, closed, coordinate_in, drawn, meaning_of, point_in,
+  Meaning, Progress, after, after_lines, closed, coordinate_in, drawn, meaning_of, point_in,
   points_in, ring_in, without_mark, zones_in,
 }
 import ./zones { Name, Ring, Zone }
