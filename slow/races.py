@@ -9,25 +9,27 @@ import os
 import random
 import shutil
 import subprocess
+import sys
 import time
 from pathlib import Path
-from subprocess import DEVNULL, PIPE
 
-PROGRAM = os.environ["PROGRAM"]
+sys.path.append(str(Path(__file__).resolve().parents[1] / "test"))
+from program import run, start
+
 TRIES = 20
 rng = random.Random(1)
 
 
-def start(*arguments):
-    return subprocess.Popen([PROGRAM, "compile", *arguments], stdout=PIPE, stderr=PIPE, text=True)
+def start_compile(*arguments):
+    return start("compile", *arguments, text=True)
 
 
-def is_refused(run, name):
-    output, errors = run.communicate()
-    if run.returncode != 0:
-        assert run.returncode == 2 and not output, errors
+def is_refused(process, name):
+    output, errors = process.communicate()
+    if process.returncode != 0:
+        assert process.returncode == 2 and not output, errors
         assert errors == f"zonecells: {name}: it has changed since it was read\n", errors
-    return run.returncode != 0
+    return process.returncode != 0
 
 
 def is_same(one, other):
@@ -42,15 +44,15 @@ with open("city.zones", "w") as text:
         print(f"restaurant {number}\noutline", *points, f"{x},{y + 15_000}", file=text)
 
 Path("small.zones").write_text("restaurant Wok\noutline 0,0 100,0 0,100\n")
-subprocess.run([PROGRAM, "compile", "city.zones", "-o", "city.cells"], check=True, stdout=DEVNULL)
+run("compile", "city.zones", "-o", "city.cells")
 
 for _ in range(TRIES):
     shutil.copy("city.zones", "zones")
     Path("cells").write_text("GOOD")
-    run = start("zones", "-o", "cells")
+    process = start_compile("zones", "-o", "cells")
     time.sleep(0.01)
     subprocess.run(["cp", "city.zones", "zones"], check=True)
-    if is_refused(run, "zones"):
+    if is_refused(process, "zones"):
         assert Path("cells").read_text() == "GOOD"
     else:
         assert is_same("cells", "city.cells")
@@ -65,6 +67,7 @@ for output, is_synced in [("small.zones", True), ("city.cells", True), ("city.ce
 
         with subprocess.Popen(["cp", "old", "cells"]):
             time.sleep(0.005)
-            was_refused = is_refused(start("small.zones", "-o", "cells", "--keep", "old"), "cells")
+            process = start_compile("small.zones", "-o", "cells", "--keep", "old")
+            was_refused = is_refused(process, "cells")
 
         assert is_same("cells" if was_refused else "old", "city.cells")

@@ -6,20 +6,14 @@ outlines and the rule for dividing, and lookups are compared with the outlines a
 the records they need.
 """
 import math
-import os
 import random
-import subprocess
 from collections import namedtuple
 from fractions import Fraction
 
-PROGRAM = os.environ["PROGRAM"]
+from program import look_up, run
+
 LOWEST, HIGHEST = -2**61, 2**61 - 1
 rng = random.Random(1)
-
-
-def run(*arguments):
-    command = [PROGRAM, *map(str, arguments)]
-    return subprocess.run(command, check=True, capture_output=True, text=True).stdout.splitlines()
 
 
 def edges_of(ring):
@@ -273,8 +267,8 @@ def check_map(pick_coordinate, all_limits, has_copy=False):
         assert sorted(shapes) == sorted([outline] + holes for _, outline, holes in zones[:5])
         check_square(file, file.root, shapes, zones, (max_edges, min_size), [])
         for (x, y), names in expected.items():
-            last_line = f"{file.bytes_needed(x, y, shapes)} bytes read"
-            assert run("lookup", "cells", x, y) == names + [last_line], (zones, x, y)
+            size = file.bytes_needed(x, y, shapes)
+            assert look_up("cells", x, y) == (names, size), (zones, x, y)
 
 
 for _ in range(4):

@@ -6,22 +6,14 @@ import re
 import select
 import subprocess
 import time
-from subprocess import DEVNULL, PIPE
 
-PROGRAM = os.environ["PROGRAM"]
-PATIENCE = 60  # seconds
+from program import PATIENCE, run, start
 
 
 def compile_zone(name, cells):
     with open("zones", "w") as text:
         text.write(f"restaurant {name}\noutline 0,0 100,0 0,100\n")
-    subprocess.run([PROGRAM, "compile", "zones", "-o", cells, "--max-edges", "1"], check=True,
-                   stdout=DEVNULL)
-
-
-def start(*arguments, stdin=PIPE, stdout=PIPE):
-    return subprocess.Popen([PROGRAM, *arguments], stdin=stdin, stdout=stdout, stderr=PIPE,
-                            bufsize=0)
+    run("compile", "zones", "-o", cells, "--max-edges", 1)
 
 
 def ask(service, lines):
@@ -76,7 +68,7 @@ def check_memory():
     compile_zone("Wok", "cells")
     with open("zones", "a") as text:
         text.write("restaurant Kiosk\noutline -9,-9 -5,-9 -9,-5\n")
-    subprocess.run([PROGRAM, "compile", "zones", "-o", "old"], check=True, stdout=DEVNULL)
+    run("compile", "zones", "-o", "old")
 
     service, peaks = start("batch", "cells", "--since", "old"), []
     for part in range(10):

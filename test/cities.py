@@ -11,15 +11,15 @@ Each is then compiled with one more restaurant, which mustn't make lookups in th
 import filecmp
 import heapq
 import math
-import os
 import random
 import shutil
 import statistics
-import subprocess
 import sys
 import time
+from subprocess import DEVNULL, PIPE
 
-PROGRAM = os.environ["PROGRAM"]
+from program import lines_from, look_up, run
+
 LOOKUPS = int(sys.argv[1]) if sys.argv[1:] else 100
 WIDTH, WEST, SOUTH = 400_000, 13_200_000, 52_300_000
 rng = random.Random(1)
@@ -92,10 +92,6 @@ def postal_city():
         yield name, [(outline, []) for _, outline in nearest]
 
 
-def run(*arguments):
-    return subprocess.check_output([PROGRAM, *map(str, arguments)], text=True).splitlines()
-
-
 def check(title, city):
     with open("zones", "w") as text:
         for name, zones in city:
@@ -107,10 +103,10 @@ def check(title, city):
 
     addresses = [(WEST + rng.randrange(WIDTH), SOUTH + rng.randrange(WIDTH)) for _ in range(LOOKUPS)]
     started = time.monotonic()
-    summary = run("compile", "zones", "-o", "cells")
+    summary = lines_from("compile", "zones", "-o", "cells")
     compiled = time.monotonic()
     for x, y in addresses:
-        run("lookup", "cells", x, y)
+        look_up("cells", x, y)
     looked_up = time.monotonic()
     print(f"{title}: {', '.join(summary)} in {compiled - started:.2f} s, "
           f"and {LOOKUPS} lookups in {looked_up - compiled:.2f} s")
@@ -121,34 +117,33 @@ def check(title, city):
         expected = sorted(name for name, zones in city if any(
             outline.place(x, y) >= 0 and all(hole.place(x, y) <= 0 for hole in holes)
             for outline, holes in zones))
-        assert run("lookup", "cells", x, y)[:-1] == expected, (title, x, y)
+        assert look_up("cells", x, y)[0] == expected, (title, x, y)
 
     check_batch(title, addresses[:100] + on_borders, (looked_up - compiled) / LOOKUPS)
     check_with_far_outlines(title, addresses[:100])
 
 
-def batch(addresses, *arguments, stdout=subprocess.PIPE):
+def batch(addresses, *arguments, stdout=PIPE):
     """Returns how it ended, and the seconds that it took for each address."""
     lines = "".join(f"c{i} {x},{y}\n" for i, (x, y) in enumerate(addresses))
     started = time.monotonic()
-    ended = subprocess.run([PROGRAM, "batch", *arguments], input=lines, text=True, check=True,
-                           stdout=stdout, stderr=subprocess.PIPE)
+    ended = run("batch", *arguments, input=lines, text=True, stdout=stdout)
     return ended, (time.monotonic() - started) / len(addresses)
 
 
 def check_batch(title, addresses, lookup_time):
-    outputs = [run("lookup", "cells", x, y) for x, y in addresses]
+    answers = [look_up("cells", x, y) for x, y in addresses]
     ended, _ = batch(addresses, "cells")
-    assert ended.stdout.splitlines() == ["\t".join([f"c{i}", *output[:-1]])
-                                         for i, output in enumerate(outputs)], title
-    assert int(ended.stderr.split()[-3]) <= sum(int(output[-1].split()[0]) for output in outputs)
+    assert ended.stdout.splitlines() == ["\t".join([f"c{i}", *names])
+                                         for i, (names, _) in enumerate(answers)], title
+    assert int(ended.stderr.split()[-3]) <= sum(size for _, size in answers)
 
     # These have a generator of their own, so that their number doesn't change the next city.
     spread = random.Random(2)
     many = [(WEST + spread.randrange(WIDTH), SOUTH + spread.randrange(WIDTH))
             for _ in range(200 * LOOKUPS)]
     run("compile", "zones", "-o", "coarse", "--max-edges", 100)
-    _, batch_time = batch(many, "cells", stdout=subprocess.DEVNULL)
+    _, batch_time = batch(many, "cells", stdout=DEVNULL)
     ended, since_time = batch(many, "cells", "--since", "coarse")
     print(f"{title}: a batch of {len(many)} takes {batch_time * 1e6:.0f} us an address, "
           f"and {since_time * 1e6:.0f} us with --since")
@@ -156,25 +151,24 @@ def check_batch(title, addresses, lookup_time):
     assert 3 * batch_time < lookup_time, title
 
 
-def look_up(cells, addresses):
+def look_up_all(cells, addresses):
     """Returns the names at each address, and the bytes that a typical lookup reads."""
-    outputs = [run("lookup", cells, x, y) for x, y in addresses]
-    sizes = [int(output[-1].removesuffix(" bytes read")) for output in outputs]
-    return [output[:-1] for output in outputs], statistics.median_low(sizes)
+    names, sizes = zip(*(look_up(cells, x, y) for x, y in addresses))
+    return names, statistics.median_low(sizes)
 
 
 def check_with_far_outlines(title, addresses):
-    names, size = look_up("cells", addresses)
+    names, size = look_up_all("cells", addresses)
     for kind, outline in FAR_OUTLINES.items():
         shutil.copy("zones", "wide")
         with open("wide", "a") as text:
             print(f"restaurant Far\noutline {outline}", file=text)
 
-        min_size = run("compile", "wide", "-o", "default")[0].split()[-1]
+        min_size = lines_from("compile", "wide", "-o", "default")[0].split()[-1]
         run("compile", "wide", "-o", "given", "--min-size", min_size)
         assert filecmp.cmp("default", "given", shallow=False), (title, kind)
 
-        wide_names, wide_size = look_up("default", addresses)
+        wide_names, wide_size = look_up_all("default", addresses)
         print(f"{title}, with {kind}: a lookup reads {wide_size} bytes in place of {size}")
         assert wide_names == names and wide_size < 2 * size, (title, kind)
 

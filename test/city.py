@@ -5,11 +5,10 @@ The city is 30 km wide on a grid of metres. Its 10,000 zones have 680,000 edges 
 about 300 zones overlap at a typical address.
 """
 import math
-import os
 import random
-import subprocess
 
-PROGRAM = os.environ["PROGRAM"]
+from program import look_up, run
+
 rng = random.Random(1)
 
 
@@ -42,14 +41,13 @@ with open("zones", "w") as text:
         print("outline", *(f"{x},{y}" for x, y in outline), file=text)
         print("hole", *(f"{x},{y}" for x, y in hole), file=text)
 
-subprocess.run([PROGRAM, "compile", "zones", "-o", "cells"], check=True)
+run("compile", "zones", "-o", "cells")
 
 for _, (centre_x, centre_y), outline, hole in rng.sample(zones, 10):
     for x, y in [outline[7], hole[3], (centre_x + 300, centre_y)]:
         expected = sorted(name for name, centre, outer, inner in zones
                           if math.dist(centre, (x, y)) < 5000
                           and place(outer, x, y) >= 0 >= place(inner, x, y))
-        output = subprocess.check_output([PROGRAM, "lookup", "cells", str(x), str(y)], text=True)
-        *names, last_line = output.splitlines()
+        names, size = look_up("cells", x, y)
         assert names == expected, (x, y)
-        assert int(last_line.removesuffix(" bytes read")) < 10_000, last_line
+        assert size < 10_000, size

@@ -3,12 +3,12 @@
 compiles at once."""
 import os
 import random
-import subprocess
 import tempfile
 from pathlib import Path
 from subprocess import DEVNULL, PIPE
 
-PROGRAM = os.environ["PROGRAM"]
+from program import PATIENCE, run, start
+
 BEFORE, EARLIER = b"the old file", b"something older"
 
 
@@ -17,17 +17,16 @@ def write_zones(path, name):
 
 
 def plain_cells(zones):
-    return subprocess.check_output([PROGRAM, "compile", zones, "-o", "/dev/stdout"])
+    return run("compile", zones, "-o", "/dev/stdout").stdout
 
 
-def start(out, keep, zones="zones", stdout=PIPE):
-    return subprocess.Popen([PROGRAM, "compile", zones, "-o", out, "--keep", keep],
-                            stdin=DEVNULL, stdout=stdout, stderr=PIPE)
+def start_keeping(out, keep, zones="zones", stdout=PIPE):
+    return start("compile", zones, "-o", out, "--keep", keep, stdin=DEVNULL, stdout=stdout)
 
 
-def expect_kept(run, keep):
-    output, errors = run.communicate(timeout=60)
-    assert run.returncode == 0 and not errors, errors
+def expect_kept(process, keep):
+    output, errors = process.communicate(timeout=PATIENCE)
+    assert process.returncode == 0 and not errors, errors
     assert output.splitlines()[2:] == [b"kept the old file as " + os.fsencode(keep)], output
 
 
@@ -38,9 +37,9 @@ def expect_refused(out, keep, at_fault):
     with open("printed", "wb") as printed:
         names = set(os.listdir())
         for stdout in PIPE, printed:
-            run = start(out, keep, stdout=stdout)
-            output, errors = run.communicate(timeout=60)
-            assert run.returncode == 2 and f"zonecells: {at_fault}" in errors.decode(), errors
+            process = start_keeping(out, keep, stdout=stdout)
+            output, errors = process.communicate(timeout=PATIENCE)
+            assert process.returncode == 2 and f"zonecells: {at_fault}" in errors.decode(), errors
             assert not output and not Path("printed").read_bytes()
             assert Path("cells").read_bytes() == BEFORE and Path("old").read_bytes() == EARLIER
             assert set(os.listdir()) == names
@@ -72,7 +71,7 @@ def check_links_and_names(elsewhere):
     os.symlink(f"{elsewhere}/linked", "old_link")
     for keep in "old_link", f"{elsewhere}//./old", os.fsdecode(b"not \xff UTF-8"):
         Path("cells").write_bytes(BEFORE)
-        expect_kept(start("cells_link", keep), keep)
+        expect_kept(start_keeping("cells_link", keep), keep)
         assert Path(keep).read_bytes() == BEFORE
         assert Path("cells").read_bytes() == plain_cells("zones")
 
@@ -81,9 +80,8 @@ def check_links_and_names(elsewhere):
 
 def check_piped_zones():
     Path("cells").write_bytes(b"")
-    output = subprocess.check_output(
-        [PROGRAM, "compile", "/dev/stdin", "-o", "cells", "--keep", "old"],
-        input=Path("zones").read_bytes())
+    output = run("compile", "/dev/stdin", "-o", "cells", "--keep", "old",
+                 input=Path("zones").read_bytes()).stdout
     assert output.endswith(b"kept the old file as old\n"), output
     assert Path("old").read_bytes() == b"" and Path("cells").read_bytes() == plain_cells("zones")
 
@@ -92,7 +90,7 @@ def check_large_file():
     """The old file is about as large as a city's."""
     contents = random.Random(1).randbytes(100_000_003)
     Path("cells").write_bytes(contents)
-    expect_kept(start("cells", "old"), "old")
+    expect_kept(start_keeping("cells", "old"), "old")
     assert Path("old").read_bytes() == contents
 
 
@@ -103,9 +101,9 @@ def check_many_at_once():
     for n in numbers:
         write_zones(f"zones{n}", f"Kitchen {n}")
 
-    runs = [start("cells", f"old{n}", f"zones{n}") for n in numbers]
-    for n, run in enumerate(runs):
-        expect_kept(run, f"old{n}")
+    processes = [start_keeping("cells", f"old{n}", f"zones{n}") for n in numbers]
+    for n, process in enumerate(processes):
+        expect_kept(process, f"old{n}")
 
     found = [Path(name).read_bytes() for name in ["cells", *(f"old{n}" for n in numbers)]]
     assert sorted(found) == sorted([BEFORE, *(plain_cells(f"zones{n}") for n in numbers)])

@@ -2,11 +2,10 @@
 """Mixes the files of two maps that are nearly alike, as an interrupted copy would, and checks that
 each lookup is refused or right."""
 import math
-import os
 import random
-import subprocess
 
-PROGRAM = os.environ["PROGRAM"]
+from program import run
+
 PAGE = 4096
 rng = random.Random(1)
 
@@ -21,7 +20,7 @@ def zone(number):
 def compiled(zones):
     with open("zones", "w") as text:
         text.writelines(zones)
-    subprocess.run([PROGRAM, "compile", "zones", "-o", "cells"], check=True, capture_output=True)
+    run("compile", "zones", "-o", "cells")
     with open("cells", "rb") as file:
         return file.read()
 
@@ -30,11 +29,11 @@ def answers(data):
     """Returns what each lookup prints, or None where it's refused as damaged."""
     with open("cells", "wb") as file:
         file.write(data)
-    runs = [subprocess.run([PROGRAM, "lookup", "cells", str(x), str(y)], capture_output=True)
-            for x, y in addresses]
-    for run in runs:
-        assert run.returncode == 0 or (run.returncode == 1 and b"damaged" in run.stderr), run
-    return [None if run.returncode else run.stdout for run in runs]
+    lookups = [run("lookup", "cells", x, y, check=False) for x, y in addresses]
+    for ended in lookups:
+        is_refused = ended.returncode == 1 and b"damaged" in ended.stderr
+        assert ended.returncode == 0 or is_refused, ended
+    return [None if ended.returncode else ended.stdout for ended in lookups]
 
 
 zones = [zone(number) for number in range(300)]
