@@ -18,6 +18,7 @@ import sys
 import time
 from subprocess import DEVNULL, PIPE
 
+from made_up_zones import Ring, blob, names_at, write_city
 from program import lines_from, look_up, run
 
 LOOKUPS = int(sys.argv[1]) if sys.argv[1:] else 100
@@ -27,26 +28,6 @@ FAR_OUTLINES = {
     "another city": "151200000,-33900000 151230000,-33900000 151200000,-33870000",
     "a mistyped point": "13300000,52400000 13310000,52400000 5013300000,52410000",
 }
-
-
-class Ring:
-    def __init__(self, points):
-        self.points = [(WEST + round(x), SOUTH + round(y)) for x, y in points]
-        self.text = " ".join(f"{x},{y}" for x, y in self.points)
-        xs, ys = zip(*self.points)
-        self.box = min(xs), min(ys), max(xs), max(ys)
-
-    def place(self, x, y):
-        """Returns 1 inside the ring, 0 on it and -1 outside, by its winding number."""
-        if not (self.box[0] <= x <= self.box[2] and self.box[1] <= y <= self.box[3]):
-            return -1
-        winding = 0
-        for (ax, ay), (bx, by) in zip(self.points, self.points[1:] + self.points[:1]):
-            area = (ax - x) * (by - y) - (ay - y) * (bx - x)
-            if area == 0 and (ax - x) * (bx - x) + (ay - y) * (by - y) <= 0:
-                return 0
-            winding += (ax <= x < bx and area < 0) - (bx <= x < ax and area > 0)
-        return 1 if winding else -1
 
 
 def anywhere():
@@ -61,20 +42,17 @@ def restaurants():
         yield f"Restaurant {number}", crowded if number % 2 else anywhere()
 
 
-def blob(centre, radius, point_count):
-    angles = [i * math.tau / point_count for i in range(point_count)]
-    reaches = [radius * rng.uniform(0.88, 1.12) for _ in angles]
-    return Ring((centre[0] + reach * math.cos(angle), centre[1] + reach * math.sin(angle))
-                for angle, reach in zip(angles, reaches))
+def ragged_ring(centre, radius, point_count):
+    return blob(centre, point_count, lambda _: radius * rng.uniform(0.88, 1.12), (WEST, SOUTH))
 
 
 def ragged_city():
     centres = [anywhere() for _ in range(80)]
-    parks = [(centre, blob(centre, rng.uniform(800, 2500), 24)) for centre in centres]
+    parks = [(centre, ragged_ring(centre, rng.uniform(800, 2500), 24)) for centre in centres]
     for name, position in restaurants():
         radius = rng.uniform(15_000, 40_000)
         holes = [park for centre, park in parks if math.dist(centre, position) < 0.8 * radius]
-        yield name, [(blob(position, radius, rng.randint(60, 200)), holes)]
+        yield name, [(ragged_ring(position, radius, rng.randint(60, 200)), holes)]
 
 
 def postal_city():
@@ -84,7 +62,8 @@ def postal_city():
               for x in range(201) for y in range(201)}
     border = ([(i, 0) for i in range(10)] + [(10, i) for i in range(10)]
               + [(10 - i, 10) for i in range(10)] + [(0, 10 - i) for i in range(10)])
-    districts = [(points[x + 5, y + 5], Ring(points[x + dx, y + dy] for dx, dy in border))
+    districts = [(points[x + 5, y + 5],
+                  Ring([points[x + dx, y + dy] for dx, dy in border], (WEST, SOUTH)))
                  for x in range(0, 200, 10) for y in range(0, 200, 10)]
     for name, position in restaurants():
         nearest = heapq.nsmallest(rng.randint(4, 9), districts,
@@ -93,13 +72,7 @@ def postal_city():
 
 
 def check(title, city):
-    with open("zones", "w") as text:
-        for name, zones in city:
-            print("restaurant", name, file=text)
-            for outline, holes in zones:
-                print("outline", outline.text, file=text)
-                for hole in holes:
-                    print("hole", hole.text, file=text)
+    write_city("zones", city)
 
     addresses = [(WEST + rng.randrange(WIDTH), SOUTH + rng.randrange(WIDTH)) for _ in range(LOOKUPS)]
     started = time.monotonic()
@@ -114,10 +87,7 @@ def check(title, city):
     on_borders = [rng.choice(ring.points) for _, [(outline, holes), *_] in rng.sample(city, 10)
                   for ring in [outline] + holes[:1]]
     for x, y in addresses[:10] + on_borders:
-        expected = sorted(name for name, zones in city if any(
-            outline.place(x, y) >= 0 and all(hole.place(x, y) <= 0 for hole in holes)
-            for outline, holes in zones))
-        assert look_up("cells", x, y)[0] == expected, (title, x, y)
+        assert look_up("cells", x, y)[0] == names_at(city, x, y), (title, x, y)
 
     check_batch(title, addresses[:100] + on_borders, (looked_up - compiled) / LOOKUPS)
     check_with_far_outlines(title, addresses[:100])

@@ -1,25 +1,22 @@
 #!/usr/bin/env python3
 """Mixes the files of two maps that are nearly alike, as an interrupted copy would, and checks that
 each lookup is refused or right."""
-import math
 import random
 
+from made_up_zones import blob, write_city
 from program import run
 
 PAGE = 4096
 rng = random.Random(1)
 
 
-def zone(number):
-    x, y, radius = rng.randrange(10_000), rng.randrange(10_000), rng.randint(500, 2000)
-    reaches = [(i * math.tau / 30, radius * rng.uniform(0.8, 1.2)) for i in range(30)]
-    points = [f"{round(x + r * math.cos(a))},{round(y + r * math.sin(a))}" for a, r in reaches]
-    return f"restaurant Kitchen {number}\noutline {' '.join(points)}\n"
+def restaurant(number):
+    centre, radius = (rng.randrange(10_000), rng.randrange(10_000)), rng.randint(500, 2000)
+    return f"Kitchen {number}", [(blob(centre, 30, lambda _: radius * rng.uniform(0.8, 1.2)), [])]
 
 
-def compiled(zones):
-    with open("zones", "w") as text:
-        text.writelines(zones)
+def compiled(city):
+    write_city("zones", city)
     run("compile", "zones", "-o", "cells")
     with open("cells", "rb") as file:
         return file.read()
@@ -36,10 +33,10 @@ def answers(data):
     return [None if ended.returncode else ended.stdout for ended in lookups]
 
 
-zones = [zone(number) for number in range(300)]
+city = [restaurant(number) for number in range(300)]
 addresses = [(rng.randrange(10_000), rng.randrange(10_000)) for _ in range(300)]
-first, second = compiled(zones), compiled(zones[:-1])
-assert compiled(zones) == first
+first, second = compiled(city), compiled(city[:-1])
+assert compiled(city) == first
 expected = answers(first)
 assert None not in expected
 
