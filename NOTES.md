@@ -46,7 +46,7 @@ None.
 - Two `restaurant` lines with exactly the same name are one restaurant.
 - A name can't hold control characters, or marks that change the direction of text.
 - A restaurant needs an outline, and an outline or a hole needs three points. A last point that
-  repeats the first is dropped.
+  repeats the first is dropped. A file with no restaurants is fine.
 - A ring with no area is accepted. Such an outline serves just the points on its edges.
 - A ring that crosses itself is accepted, and a place that it goes around twice isn't enclosed.
 - A hole never adds to a zone. Where its edge runs outside the outline, or through another hole,

@@ -1,10 +1,15 @@
 # zonecells
 
-Compiles restaurants' overlapping delivery zones into a tree of map squares, and says who delivers
-to an address by reading just a few records of that file.
+zonecells tells a food delivery service which restaurants deliver to an address. You give it each
+restaurant's delivery zones, as outlines on a grid, and it compiles them into a *cell file*, which
+holds a tree of map squares. A lookup then reads just the parts of that file that concern the
+address.
 
-Build it with `stet release -o out/zonecells`. Then save this as town.zones:
+## Compiling and looking up
+Build the program with `stet release -o out/zonecells`. You can then run this page's examples in
+order, from the same folder. First write down a town's zones:
 
+    $ cat > town.zones <<'END'
     # Each outline belongs to the restaurant above it, and each hole to the outline above it.
     restaurant Luigi's Pizza
     outline 0,0 100,0 100,100 0,100
@@ -12,24 +17,30 @@ Build it with `stet release -o out/zonecells`. Then save this as town.zones:
 
     restaurant Golden Wok
     outline -50,20 70,20 70,140
+    END
 
-and run:
+Compile them, and ask who delivers to the point 30,30:
 
-    $ out/zonecells compile town.zones -o town.cells --max-edges 2
-    2 zones, 37 squares, minimum size 1
-    614 bytes written
+    $ out/zonecells compile town.zones -o town.cells
+    2 zones, 1 square, minimum size 1
+    218 bytes written
     $ out/zonecells lookup town.cells 30 30
     Golden Wok
     Luigi's Pizza
-    207 bytes read
+    218 bytes read
 
-A restaurant can have several outlines. Coordinates are whole numbers from -2^61 to 2^61 - 1. A
-point on the boundary of an outline or a hole counts as inside the zone. The exit code is 1 for a
-mistake in the zones or a damaged cell file, and 2 for a wrong command line or a file that can't be
-read or written. A compile that exits with either hasn't replaced its output. It's 3 if the output
-was replaced, but may not be safely on disk. It's 101 if standard output can't be written, even if a
-compile has saved its file by then. With `-o /dev/stdout`, a compile prints the cell file and no
-summary.
+A restaurant can have several outlines, and a hole is a place that its couriers can't enter. A point
+on the boundary of an outline or a hole counts as inside the zone. Coordinates are whole numbers
+from -2^61 to 2^61 - 1. With `-o /dev/stdout`, a compile prints the cell file and no summary.
+
+| Exit code | What it means |
+|-|-|
+| 1 | The zones have a mistake, or a cell file is damaged. |
+| 2 | The command line is wrong, or a file can't be read or written. |
+| 3 | The output was replaced, but may not be safely on disk. |
+| 101 | Standard output can't be written. A compile may have saved its file by then. |
+
+A compile that exits with 1 or 2 hasn't replaced its output.
 
 [FORMAT.md](FORMAT.md) describes the cell file. Files in the two earlier formats, which begin with
 `ZCELLS1` or `ZCELLS2`, are still read, but you should compile them again. Only in the current
@@ -42,15 +53,19 @@ point. It prints the ID, and then a tab and a name for each restaurant:
     $ printf 'c17 30,30\nc18 999,0\n' | out/zonecells batch town.cells
     c17	Golden Wok	Luigi's Pizza
     c18
-    2 addresses, 207 bytes read
+    2 addresses, 218 bytes read
 
 With `--since OLD`, it prints only the addresses whose restaurants differ from those in an older
 cell file, with `+` before each one gained and `-` before each one lost. The files' limits, extents
-and formats needn't match. If new.cells is the town without Luigi's hole:
+and formats needn't match. This takes out Luigi's hole, and shows who gains by that:
 
+    $ grep -v '^hole' town.zones > new.zones
+    $ out/zonecells compile new.zones -o new.cells
+    2 zones, 1 square, minimum size 1
+    179 bytes written
     $ printf 'c17 30,30\nc19 50,50\n' | out/zonecells batch new.cells --since town.cells
     c19	+Luigi's Pizza
-    2 addresses, 1 changed, 650 bytes read
+    2 addresses, 1 changed, 641 bytes read
 
 - An ID is like a restaurant's name, but has no spaces. Blank lines, comments and line endings are
   as in a zones file.
@@ -65,9 +80,9 @@ and formats needn't match. If new.cells is the town without Luigi's hole:
 
 ## Keeping the old file
 With `--keep OLD`, the file that a compile replaces is kept as OLD, in place of any earlier one.
-Take Luigi's hole out of town.zones, and then:
+This puts the new zones from above in place of the town's:
 
-    $ out/zonecells compile town.zones -o town.cells --keep yesterday.cells
+    $ out/zonecells compile new.zones -o town.cells --keep yesterday.cells
     2 zones, 1 square, minimum size 1
     179 bytes written
     kept the old file as yesterday.cells
@@ -76,14 +91,13 @@ See who was affected:
 
     $ printf 'c17 30,30\nc19 50,50\n' | out/zonecells batch town.cells --since yesterday.cells
     c19	+Luigi's Pizza
-    2 addresses, 1 changed, 650 bytes read
+    2 addresses, 1 changed, 641 bytes read
 
 If that's wrong, go back to the old file before you compile again, which would replace it:
 
     $ cp -p yesterday.cells town.cells.tmp && mv town.cells.tmp town.cells
 
-That works from another disk too, and a lookup never meets half a file. It doesn't undo the change
-to town.zones.
+That works from another disk too, and a lookup never meets half a file.
 
 - The old file is kept as it is, whatever it holds. OLD may be in any folder that exists.
 - The copy is private while it's made, and then gets the old file's permissions. If OLD's disk would
@@ -109,25 +123,44 @@ into place with `mv`. A compile then reads or keeps one whole version.
 - If a link to the output, or to a folder above it, is switched during a compile, the file that's
   replaced is still the one that's kept.
 
-A compile only goes by a file's size and its time of last change. So it may miss a writer that
-pauses throughout, or a change in the last instant before it replaces a file. A `cp` which started
-first, and is still emptying a large zones file, counts as paused.
-
 ## Options
 A square is divided while it has more than `--max-edges` edges (32 by default), and is wider than
 `--min-size`. Lower values make a larger file, of which a lookup usually reads less. Neither changes
-an answer.
+an answer. The town has only 11 edges, so it takes a low limit to have it divided at all:
+
+    $ out/zonecells compile town.zones -o divided.cells --max-edges 2
+    2 zones, 37 squares, minimum size 1
+    614 bytes written
 
 The default minimum size is the smaller of the map's width / 4096 and a quarter of the edges'
 average length, rounded down, and at least 1. So one file can hold cities that are far apart. An
 edge's length is the larger of its differences in x and in y, and each edge of an outline or a hole
 counts once for each zone that has it. The summary prints the size that was used.
 
-That's one size for the whole map. So very long edges, such as a stray point's among few zones,
-still raise it, which makes lookups read far more. Give `--min-size` then.
+## Known limits
+**Speed**
+- There's one minimum size for the whole map, and one vast edge, such as a stray point's, raises its
+  default. That can make each lookup read nearly the whole file, even among 10,000 zones. The sign
+  is a summary with few squares and a large minimum size, and giving `--min-size` cures it.
+- A border that more than `--max-edges` zones share is divided down to the minimum size all along
+  its length, so a tiny `--min-size` on a vast map can take a very long time.
 
-A border that more than `--max-edges` zones share is divided down to the minimum size all along its
-length, so a tiny `--min-size` on a vast map can take a very long time.
+**Mistakes that aren't caught**
+- Zones that are empty or cut short may be accepted. So an export that fails can give a map with few
+  zones or none, and exit code 0.
+- Commenting out only a `restaurant` line gives its outlines to the restaurant above.
+- An address whose ID begins with `#` is skipped as a comment.
+- A byte order mark inside a list, as when two lists are joined, becomes part of an ID.
+
+**Files that are shared**
+- A `--keep` compile waits for any lock on the output, including `flock`'s. So it never ends if it's
+  run under a `flock` of that file.
+- If two `--keep` compiles both find no old file, one's cells are lost and not kept.
+- A compile only goes by a file's size and its time of last change. So it may miss a writer that
+  pauses throughout, or a change in the last instant before it replaces a file. A writer that a busy
+  machine stalls for a few milliseconds counts as paused. So does a `cp` which started first, and is
+  still emptying a large zones file.
+- If the output is a link, the way to go back that's shown above replaces the link and not its file.
 
 ## Speed
 test/cities.py makes two cities of 10,000 restaurants. With the defaults, on one core of a shared
@@ -157,64 +190,56 @@ It takes about 1 MB of memory there, however long the list is. A very long line 
 size.
 
 ## What's proved
-"The outlines" means the even-odd rule with boundaries included, as `serves` in src/zones.stet
-states it. The proofs are about the code that the command runs, for any zones and any "limits",
-which are `--max-edges` and `--min-size`. They go from the text to the answer in three steps.
+These are proved about the code that the command runs, for any zones and any "limits", which here
+are `--max-edges` and `--min-size`. Read them with "Where the proofs stop", below.
 
-**Reading the text** (`read` in src/atlas_text.stet). If a text is accepted, the map has each of its
-zones, under the right name, and no others. src/text_meaning.stet says which zones a text has.
-It never accepts a file after its check for a change has failed. That the check sees a write is only
-tested.
+**A lookup agrees with the outlines.** If it answers, it names exactly the restaurants whose
+outlines serve the address, each once and in order. So the limits can't change an answer. Outlines
+serve an address by the even-odd rule, with boundaries included, and for a rectangular zone with a
+rectangular hole, that's proved to be the obvious answer. The proof has three steps:
+1. If a text is accepted, the map has each of its zones, under the right name, and no others.
+2. The bytes that a compile puts together are a cell file of that map. Each square's lists give the
+   outlines' answer at every point in it, and no address that's served is off the map.
+3. A lookup decodes such a file as it was written.
 
-**Compiling** (`compile` in src/compiler.stet). The bytes that it puts together are a cell file of
-that map, as src/cell_file.stet defines one:
-- Each square lists exactly the zones that cover it but not the square that it's a quarter of.
-- An undivided square lists exactly the edges that touch it. But it leaves out a zone's edges if
-  it's wholly outside that zone's outline, or wholly inside one of its holes.
-- Those lists give exactly the outlines' answer at every point in the square.
-- No address that's served is outside the map's square.
-- A square is divided exactly when it has too many edges and is above the minimum size.
-- Each quarter's link leads to that quarter.
-- Each outline, with its holes, is stored with the names of just the restaurants that have it.
+**A batch gives the same answers,** whichever addresses came before. With `--since`, the gains that
+it finds for an address are exactly the restaurants whose outlines serve it in the new map and not
+in the old, and the losses are the reverse. So two files of one map show no change, whatever their
+limits. Comparing two sorted lists of names gives each change once, and in order.
 
-**Looking up** (`look_up` in src/lookup.stet). It decodes such a file as it was written. If it
-answers, it names exactly the restaurants whose outlines serve the address, each once and in order.
-So the limits can't change an answer.
+**A square is divided exactly when it has too many edges and is above the minimum size.** It lists
+exactly the zones that cover it but not the square that it's a quarter of. An undivided square lists
+exactly the edges that touch it, but leaves out a zone's edges if it's wholly outside that zone's
+outline, or wholly inside one of its holes.
 
-**Batches** (`CellFile` in src/lookup.stet, and `changes_at` in src/batch.stet). A batch and a
-lookup find restaurants with the same code.
-- An open file gives that same exact answer for each address, whichever it was asked for before.
-- The gains that are found for an address are exactly the restaurants whose outlines serve it in the
-  new map and not in the old, and the losses are the reverse. So two files of one map show no
-  change, whatever their limits.
-- Comparing two sorted lists of names gives each change once, and in order.
+**The default minimum size is exactly what Options says,** where the map's width is that of its
+square, which is a power of two. Above 1, it's never more than a quarter of the edges' average
+length, however far apart the cities lie. That doesn't promise small lookups (see "Known limits").
 
-**Saving and keeping** (src/main.stet, src/saving.stet and src/keeping.stet).
-- The exit code is never 1 or 2 once the system has said that the new cells took the output's name.
-  What happens if it reports that the rename failed is only tested. Streams aren't covered.
-- A compile prints its summary only after it has saved a file. Writing to a stream doesn't count.
-- It says that it kept the old file only if it has both copied the output to OLD and saved the new
-  file. The file that it copies was opened in the folder, and by the name, that the new one takes.
-  It isn't proved that the copy has the right bytes, nor that `no old file to keep` means that there
-  was none.
+**A compile that exits with 1 or 2 hasn't replaced its output.** That is, the system hasn't said
+that the new cells took the output's name. What happens if it reports that the rename failed is only
+tested, and streams aren't covered. A compile prints its summary only after it has saved the cells,
+which `-o /dev/null` counts as doing.
+
+**A compile says that it kept the old file only if it has copied it to OLD and saved the new one.**
+It isn't proved that the copy has the right bytes, nor that `no old file to keep` means that there
+was none.
+- The file that it copies was opened in the folder, and by the name, that the new one takes.
 - It replaces OLD, and then the output, only if its latest look found the old file unchanged and
   still in place. That such a look sees a write is only tested.
-- The test of a new copy's mode and group passes none that lets others read or write more than the
-  old file's do, and no bytes are copied until it has passed. Its later permissions are only tested.
+- No bytes are copied until the copy's mode and group have been found to let nobody else read or
+  write more than the old file's do. Its later permissions are only tested.
 - It makes no copy unless it has found that OLD isn't the zones file.
 
-Also:
-- The default minimum size is exactly what Options says, where the map's width is that of its
-  square, which is a power of two. Above 1, it's never more than a quarter of the edges' average
-  length, however far apart the cities lie. That doesn't promise small lookups, since one very long
-  edge can raise the average, even among thousands of zones.
-- A record that matches its checksum in one place can't do so at another offset in the first 4 GiB,
-  or at the same offset in a file with another stamp, which is a hash of the zones and the limits.
-- The build checks that a lookup or a batch changes no file, and that all of its reads of files go
-  through the one function that counts them.
-- For a rectangular zone with a rectangular hole, the outlines' answer is the obvious one.
-- The plain compiler in src/models, which only the tests run, has its own proofs that its squares give
-  the outlines' answers and are divided by the same rule. The tests compare the two compilers.
+**Zones are never accepted once they've been seen to change** while they were read. That a write is
+seen is only tested.
+
+**A record that's out of place fails its checksum.** One that matches in one place can't do so at
+another offset in the first 4 GiB, or at the same offset in a file with another stamp, which is a
+hash of the zones and the limits.
+
+**A lookup or a batch changes no file,** and all of its reads of files go through the one function
+that counts them. The build checks that.
 
 ### Where the proofs stop
 - They say that a result is right, and not that there is one. They'd still hold if a good text or a
@@ -267,3 +292,16 @@ Each record that's read has to match its checksum and make sense, or the lookup 
 The checksum covers the record's place and the file's stamp, so a record from elsewhere is refused
 too, except in files of the two earlier formats. That catches all but about one accident in four
 billion, but not someone who rewrites the checksums too.
+
+## Finding your way in the code
+`stet prove --thorough` checks the proofs, and `stet test --thorough --scripts` runs the tests.
+
+| Where | What's there |
+|-|-|
+| src/zones.stet, text_meaning.stet and cell_file.stet | They define who an outline serves, which zones a text has and what a cell file is. |
+| src/atlas_text.stet, compiler.stet, lookup.stet and batch.stet | They read zones, compile them and answer, and have the claims about that. |
+| src/output.stet, saving.stet, keeping.stet and copying.stet | They save the cells and keep the old file, for src/main.stet. |
+| src/first_format | This reader of `ZCELLS1` files ships in the program. |
+| src/models | Only the tests run these. The plain compiler, which the real one is compared with, writes the first format. It has its own proofs that its squares give the outlines' answers and are divided by the same rule. |
+| src/command_tests | These tests run the whole command on a simulated machine, with a file for each subject. |
+| test | These scripts run the built program. test/readme.py runs this page's examples. |
