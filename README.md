@@ -29,6 +29,8 @@ Compile them, and ask who delivers to the point 30,30:
     Luigi's Pizza
     218 bytes read
 
+This town is so small that the lookup reads all of its file. In a city it reads a few kilobytes.
+
 A restaurant can have several outlines, and a hole is a place that its couriers can't enter. A point
 on the boundary of an outline or a hole counts as inside the zone. Coordinates are whole numbers
 from -2^61 to 2^61 - 1. With `-o /dev/stdout`, a compile prints the cell file and no summary.
@@ -234,9 +236,9 @@ was none.
 **Zones are never accepted once they've been seen to change** while they were read. That a write is
 seen is only tested.
 
-**A record that's out of place fails its checksum.** One that matches in one place can't do so at
-another offset in the first 4 GiB, or at the same offset in a file with another stamp, which is a
-hash of the zones and the limits.
+**A record's checksum ties it to its place.** One that matches in one place can't do so at another
+offset in the first 4 GiB, or at the same offset in a file with another stamp, which is a hash of
+the zones and the limits.
 
 **A lookup or a batch changes no file,** and all of its reads of files go through the one function
 that counts them. The build checks that.
@@ -269,7 +271,8 @@ that counts them. The build checks that.
 - That a text's default minimum size is the plain compiler's, with repeated zones counted, and that
   giving that size gives the same file.
 - That a lookup reads only what it needs, and reports the count rightly. In the two test cities, a
-  far restaurant or a mistyped point doesn't double what a typical one reads.
+  far restaurant, or a point that's mistyped by 5 billion units, doesn't double what a typical one
+  reads. A point that's much further off can (see "Known limits").
 - That files in the two earlier formats are still read, by a lookup and by a batch.
 - That a batch prints the plain model's restaurants and changes, refuses just the wrong lines, and
   stops at damage or a stream that fails. test/batch.py checks on real pipes that it answers before
